@@ -1,0 +1,27 @@
+# Notes
+
+## Open questions about the spec
+1. **What makes a move the latest?** Each move has a time, and the greatest time wins, in whatever
+   order the moves are listed. Of two with the same time, the one listed or folded in later wins.
+2. **What if a move arrives late?** An image keeps only the time of its newest move, since a time
+   for each number would be several times larger than all the rest. So a fold can't tell whether an
+   older move has been overtaken, and refuses it. Building from scratch accepts it.
+3. **What if a move names an unassigned number?** The whole build or fold is refused. If the move
+   were dropped and its block assigned on a later day, folding and building would disagree.
+4. **Can a day's changes withdraw a block, or assign it again?** No. They're new blocks and moves.
+   Anything else takes a build from scratch.
+
+## Rules that must always hold
+1. A number's latest move always wins, and a number that never moved has its block's carrier.
+2. An unassigned number never gets a carrier.
+3. Leading zeros matter: 0123 and 123 are different numbers.
+4. Folding in changes gives the same bytes as building from scratch.
+5. Each block's default is its commonest carrier, and it uses the smaller of its two forms.
+6. A lookup reads the image in place, without unpacking it or allocating.
+7. A damaged image is refused when it's opened, and never crashes the program that opens it.
+
+## Other rules
+- If carriers tie for commonest in a block, the one with the lowest id is the default.
+- If the two forms take the same number of bytes, the block uses the bitmap.
+- Blocks that touch stay separate blocks, even if they have the same carrier.
+- A move to the carrier that a number already has is accepted, and counts as a move at that time.
