@@ -1,0 +1,46 @@
+// Phone numbers, as strings of digits in which leading zeros matter.
+
+// The most that fit in a key. An international number has up to 15, after a prefix such as 011.
+const max_digits = 18
+
+// A number's digits with a 1 in front, so that 007 is 1007 and 7 is 17. Consecutive numbers of one
+// length have consecutive keys, and no two numbers share a key.
+pub type Key = Int where 10 <= it < 2_000_000_000_000_000_000
+
+pub type Number { internal key: Key }
+
+pub Number is Equal, Ordered
+
+pub Number is Shown {
+  fn text(self) -> Text {
+    digits = "{@key}"
+    digits[1..]
+  }
+}
+
+pub data NotANumber {}
+
+pub NotANumber is Shown {
+  fn text(self) -> Text {
+    "a phone number is 1 to {max_digits} digits, and nothing else"
+  }
+}
+
+const powers_of_ten: List<Int> = List.filled_by(max_digits + 1, n => 10.pow(n))
+
+// Accepts only digits. A + is refused, since it might stand for 00, 011 or nothing, and each of
+// those makes a different number.
+pub fn Number.parse(digits: Str) -> Number fails NotANumber {
+  if digits.size > max_digits { fail NotANumber {} }
+  value = digits.bytes.parse_digits(10) else fail NotANumber {}
+  Number { key: powers_of_ten[digits.size] + value }
+}
+
+pub fn Number.digit_count(self) -> Int { @key.ilog10() }
+
+// Returns the number that's `steps` further on, or none if no number of the same length is.
+pub fn Number.plus(self, steps: Int) -> Number? {
+  key = try @key.checked_add(steps)
+  all_zeros = powers_of_ten[@digit_count()]
+  if all_zeros <= key < 2 * all_zeros { Number { key } } else { none }
+}

@@ -1,0 +1,36 @@
+type Digit = Int where 0 <= it <= 9
+
+fn spelled(first: Digit, rest: [Digit]) -> Text {
+  var text = "{first}"
+  for digit in rest.first_items(17) { text.add("{digit}") }
+  text
+}
+
+test "leading zeros make a different number" {
+  expect Number.parse("0123") != Number.parse("123")
+  expect Number.parse("0") != Number.parse("00")
+  expect Number.parse("0123") == Number.parse("0123")
+}
+
+test "a number prints as it was written" (first: Digit, rest: List<Digit>) {
+  digits = spelled(first, rest)
+  number = Number.parse(digits)
+  expect "{number}" == digits and number.digit_count() == digits.size
+}
+
+test "the shortest and longest numbers" {
+  digits = each("0", "9").repeat(each(1, 18))
+  expect "{Number.parse(digits)}" == digits
+}
+
+test "anything but 1 to 18 digits is refused" {
+  text = each("", "+44", "-1", " 12", "12 ", "1_000", "12a", "١٢", "0000000000000000000")
+  expect Number.parse(text) fails NotANumber {}
+}
+
+test "counting on keeps a number's length" {
+  expect Number.parse("0099").plus(1) == Number.parse("0100")
+  expect Number.parse("0100").plus(-100) == Number.parse("0000")
+  expect Number.parse("0100").plus(-101) is none
+  expect Number.parse("99").plus(each(1, 901, Int.max_value(), Int.min_value())) is none
+}
