@@ -1,0 +1,71 @@
+// Numbers packed into bytes at any width, lowest bit first.
+//
+// A read loads whole words, so it can reach past the bits that it uses. Whoever stores packed bits
+// has to put at least `read_ahead` more bytes after them.
+
+pub const read_ahead = 32
+
+// One load has 57 or more bits from any starting bit. This is the whole bytes' worth of those.
+pub const window_width = 56
+
+pub type Width = Int where 0 <= it <= window_width
+
+// Returns the bytes that this many bits take.
+pub inline fn byte_size(bit_count: Int) -> Int { (bit_count + 7) >> 3 }
+
+// Returns the `width` bits that start at this bit.
+pub inline fn read_at(bytes: [u8], bit: Int, width: Width) -> u64 {
+  (bytes.load_le64(bit >> 3) >> (bit & 7)) & ((u64(1) << width) - 1)
+}
+
+// Returns one of the numbers that put_fields wrote, starting at byte `start`.
+pub inline fn field(bytes: [u8], start: Int, width: Width, index: Int) -> Int {
+  Int(read_at(bytes, start * 8 + index * width, width))
+}
+
+// Appends value(0), value(1) and so on, in that order, and pads them with zeros to a whole byte.
+pub inline fn put_fields(edit out: List<u8>, count: Int, width: Width, value: fn(Int) -> Int) {
+  var pending = u64(0), pending_bits = 0
+  for index in 0..count {
+    next = u64(value(index))
+    pending |= next <<% pending_bits
+    pending_bits += width
+    if pending_bits >= 64 {
+      out.put_le64(pending)
+      pending_bits -= 64
+      pending = next >> (width - pending_bits)
+    }
+  }
+
+  for shift in 0..pending_bits by 8 { out.push(u8.wrap(pending >> shift)) }
+}
+
+// Appends `size` bits, of which only place(0), place(1) and so on are set.
+pub inline fn put_ones(edit out: List<u8>, size: Int, count: Int, place: fn(Int) -> Int) {
+  start = out.size
+  out.grow_by(byte_size(size), 0)
+  for index in 0..count {
+    bit = place(index)
+    out[start + (bit >> 3)] |= u8(1) << (bit & 7)
+  }
+}
+
+// Calls visit with the place of each one among the first `size` bits, in order.
+pub inline fn each_one(bytes: [u8], size: Int, visit: fn(Int)) {
+  for start in 0..size by window_width {
+    var ones = read_at(bytes, start, min(size - start, window_width))
+    while ones != 0 {
+      visit(start + ones.trailing_zeros())
+      ones &= ones - 1
+    }
+  }
+}
+
+// Appends how many of the rising offsets are below 0, below `step`, below twice that and so on.
+pub fn put_ranks(edit out: List<u8>, offsets: [Int], count: Int, step: Int) {
+  var rank = 0
+  put_fields(edit out, count, offsets.size.bit_width(), index => {
+    while rank < offsets.size and offsets[rank] < index * step { rank += 1 }
+    rank
+  })
+}
