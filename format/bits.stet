@@ -69,3 +69,26 @@ pub fn put_ranks(edit out: List<u8>, offsets: [Int], count: Int, step: Int) {
     rank
   })
 }
+
+// For each byte, the places of its ones.
+const ones_in_byte: List<u8> = List.filled_by(256 * 8, at => plain_select(u64(at / 8), at % 8))
+
+fn plain_select(word: u64, rank: Int) -> u8 {
+  var rest = word
+  for _ in 0..rank { rest &= rest -% 1 }
+  u8(rest.trailing_zeros())
+}
+
+// Returns the place of the one that has `rank` ones below it. The word must have such a one.
+pub inline fn select(word: u64, rank: Int) -> Int {
+  each_byte: u64 = 0x0101_0101_0101_0101
+  pairs = word -% ((word >> 1) & (each_byte * 0x55))
+  nibbles = (pairs & (each_byte * 0x33)) +% ((pairs >> 2) & (each_byte * 0x33))
+
+  // Each byte of `totals` counts the ones up to the end of that byte of the word.
+  totals = ((nibbles +% (nibbles >> 4)) & (each_byte * 0x0f)) *% each_byte
+  is_past_rank = ((totals | (each_byte * 0x80)) -% u64(rank + 1) *% each_byte) & (each_byte * 0x80)
+  shift = is_past_rank.trailing_zeros() - 7
+  ones_below = Int(u8.wrap((totals <<% 8) >> shift))
+  shift + Int(ones_in_byte[Int(u8.wrap(word >> shift)) * 8 + rank - ones_below])
+}

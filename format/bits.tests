@@ -31,3 +31,19 @@ test "the ones that were set are visited, and none of the padding" (numbers: Lis
   each_one(padded(out), size, place => visited.push(place))
   expect visited == places
 }
+
+fn check_select(word: u64) {
+  var rank = 0
+  for place in 0..64 {
+    if (word >> place) & 1 == 1 {
+      expect select(word, rank) == place
+      rank += 1
+    }
+  }
+}
+
+test "select finds each one of a word" (word: u64) {
+  check_select(word)
+  check_select(~word)
+  check_select(word *% 0x9e37_79b9_7f4a_7c15)
+}

@@ -1,0 +1,107 @@
+// A set of offsets as an Elias-Fano list, which suits a set that's sparse. Each offset is split
+// into its low bits, and its high bits, which name its bucket. The split leaves one or two buckets
+// for each offset.
+//
+//   ranks   for each group of 64 buckets, how many offsets are before it. Each is as wide as the
+//           count
+//   highs   for each bucket, a one for each of its offsets and then a zero
+//   lows    each offset's low bits
+//
+// Each part is padded with zeros to a whole byte. The empty set takes no bytes.
+
+import ./bits { Width, window_width }
+
+const group_size = 64
+
+// Where the parts are, for a set of `count` offsets that are all below `universe`.
+pub type Shape { count: Int, low_width: Width, bucket_count: Int }
+
+pub inline fn Shape.new(universe: Int, count: Int) -> Shape {
+  require 0 <= count <= universe
+
+  if count == 0 { return Shape { count, low_width: 0, bucket_count: 0 } }
+
+  // This is the logarithm of universe / count, rounded down, without a division.
+  estimate = universe.bit_width() - count.bit_width()
+  low_width = min(estimate - Int(universe >> estimate < count), window_width)
+  Shape { count, low_width, bucket_count: ((universe - 1) >> low_width) + 1 }
+}
+
+inline fn Shape.group_count(self) -> Int { (@bucket_count + group_size - 1) / group_size }
+
+inline fn Shape.highs_start(self) -> Int { bits.byte_size(@group_count() * @count.bit_width()) }
+
+inline fn Shape.lows_start(self) -> Int { @highs_start() + bits.byte_size(@count + @bucket_count) }
+
+pub inline fn Shape.byte_size(self) -> Int { @lows_start() + bits.byte_size(@count * @low_width) }
+
+inline fn Shape.low_bits(self, offset: Int) -> Int { offset & ((1 << @low_width) - 1) }
+
+inline fn Shape.low_at(self, bytes: [u8], index: Int) -> Int {
+  bits.field(bytes, @lows_start(), @low_width, index)
+}
+
+// The offsets have to be rising.
+pub fn Shape.write(self, offsets: [Int], edit out: List<u8>) {
+  require offsets.size == @count
+
+  bits.put_ranks(edit out, offsets, @group_count(), group_size << @low_width)
+  bits.put_ones(edit out, @count + @bucket_count, @count, at => (offsets[at] >> @low_width) + at)
+  bits.put_fields(edit out, @count, @low_width, at => @low_bits(offsets[at]))
+}
+
+// Returns how many of the set's offsets are below this one, or none if it isn't in the set.
+pub inline fn Shape.find(self, bytes: [u8], offset: Int) -> Int? {
+  if @count == 0 { return none }
+  bucket = offset >> @low_width
+  var index = @count_before(bytes, bucket)
+  var left = @zeros_at(bytes, bucket + index).trailing_zeros()
+  if left == 0 { return none }
+  if left >= window_width { left = @count_through(bytes, bucket) - index }
+
+  low = @low_bits(offset)
+  while left > 1 {
+    half = left / 2
+    index += half * Int(@low_at(bytes, index + half) <= low)
+    left -= half
+  }
+
+  if @low_at(bytes, index) == low { index } else { none }
+}
+
+// Returns a window of the highs, with ones where they have zeros.
+inline fn Shape.zeros_at(self, bytes: [u8], place: Int) -> u64 {
+  bits.read_at(bytes, @highs_start() * 8 + place, window_width) ^ ((u64(1) << window_width) - 1)
+}
+
+// Returns how many offsets are in the buckets before this one.
+inline fn Shape.count_before(self, bytes: [u8], bucket: Int) -> Int {
+  var to_skip = bucket % group_size
+  var place = bucket - to_skip + bits.field(bytes, 0, @count.bit_width(), bucket / group_size)
+  loop {
+    zeros = @zeros_at(bytes, place)
+
+    // The extra one at the bottom is what's selected if there are no zeros to skip.
+    if to_skip <= zeros.count_ones() {
+      return place + bits.select((zeros << 1) | 1, to_skip) - bucket
+    }
+
+    to_skip -= zeros.count_ones()
+    place += window_width
+  }
+}
+
+fn Shape.count_through(self, bytes: [u8], bucket: Int) -> Int {
+  if bucket + 1 == @bucket_count { @count } else { @count_before(bytes, bucket + 1) }
+}
+
+// Appends the set's offsets. If the bytes are damaged, there may be fewer than `count` of them, and
+// they may be out of order or out of range.
+pub fn Shape.unpack(self, bytes: [u8], edit offsets: List<Int>) {
+  var index = 0
+  bits.each_one(bytes[@highs_start()..], @count + @bucket_count, place => {
+    if index == @count { return }
+    offsets.push(((place - index) << @low_width) | @low_at(bytes, index))
+    index += 1
+  })
+}
