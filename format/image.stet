@@ -1,0 +1,118 @@
+// The bytes of a whole table. All numbers are little-endian.
+//
+//   header    4 bytes   "MPN" and the version, 1
+//             4 bytes   the CRC-32C of everything after it
+//             8 bytes   how many blocks there are
+//             8 bytes   the time of the newest move, or 0 if there's none
+//   bodies    each block's body (block.stet), in the order of their keys
+//   entries   for each block:
+//             8 bytes   how many numbers it has
+//             6 bytes   where its body starts in the image
+//             2 bytes   its default carrier
+//             5 bytes   how many exceptions it has
+//             1 byte    their form: 0 for an Elias-Fano list, and 1 for a bitmap
+//             2 bytes   how many carriers are in its palette
+//   keys      the key of each block's first number (number.stet), in 8 bytes
+//
+// The entries and keys come last so that reads of packed bits can run on into them.
+
+import crc
+import ./block { Encoder, Header }
+import ./listing { Carrier, Listing }
+
+const magic = "MPN"
+const version = 1
+const checksum_at = 4
+const block_count_at = 8
+const newest_move_at = 16
+const header_size = 24
+const entry_size = 24
+
+// The widths of two of an entry's fields. To outgrow either would take terabytes of moves.
+const start_width = 48
+const count_width = 40
+
+pub type Image { pub readonly bytes: List<u8>, pub readonly block_count: Int, entries_start: Int }
+
+inline fn Image.keys_start(self) -> Int { @entries_start + @block_count * entry_size }
+
+pub inline fn Image.first_key(self, index: Int) -> Int {
+  Int(@bytes.load_le64(@keys_start() + index * 8))
+}
+
+// Returns a block's header, and where its body starts.
+pub inline fn Image.entry(self, index: Int) -> (Header, Int) {
+  entry = @bytes[@entries_start + index * entry_size..][..entry_size]
+  header = Header {
+    size: Int(entry.load_le64(0)),
+    default: entry.load_le16(14),
+    exception_count: Int(entry.load_le64(16) % (1 << count_width)),
+    form: if entry[21] == 0 { :elias_fano } else { :bitmap },
+    palette_size: entry.load_le16(22),
+  }
+
+  (header, Int(entry.load_le64(8) % (1 << start_width)))
+}
+
+pub fn Image.newest_move(self) -> u64 { @bytes.load_le64(newest_move_at) }
+
+// Returns how many blocks start at or before this key.
+inline fn Image.blocks_up_to(self, key: Int) -> Int {
+  var low = 0, high = @block_count
+  while low < high {
+    middle = (low + high) / 2
+    if @first_key(middle) <= key { low = middle + 1 } else { high = middle }
+  }
+
+  low
+}
+
+// Returns none if the key isn't in any block.
+pub fn Image.carrier_of(self, key: Int) -> Carrier? {
+  index = @blocks_up_to(key) - 1
+  if index < 0 { return none }
+  (header, start) = @entry(index)
+  offset = key - @first_key(index)
+  if offset >= header.size { return none }
+  header.carrier_at(@bytes[start..], offset)
+}
+
+// Makes an image from blocks, which have to come in the order of their keys, and not overlap.
+pub type Writer { bytes: List<u8>, entries: List<u8>, keys: List<Int>, encoder: Encoder }
+
+pub fn Writer.new() -> Writer {
+  Writer { bytes: List.filled(header_size, u8(0)), entries: [], keys: [], encoder: Encoder() }
+}
+
+pub fn Writer.add(edit self, first_key: Int, edit listing: Listing) {
+  start = @bytes.size
+  header = @encoder.write(edit listing, edit @bytes)
+  @add_entry(first_key, header, start)
+}
+
+fn Writer.add_entry(edit self, first_key: Int, header: Header, start: Int) {
+  require start < 1 << start_width, header.exception_count < 1 << count_width
+
+  @keys.push(first_key)
+  @entries.put_le64(u64(header.size))
+  @entries.put_le64(u64(start) | (u64(header.default) << start_width))
+  @entries.extend(u64(header.exception_count).le_bytes()[..count_width / 8])
+  @entries.push(u8(header.form is :bitmap))
+  @entries.put_le16(header.palette_size)
+}
+
+pub fn Writer.finish(take self, newest_move: u64) -> Image {
+  var bytes = take @bytes
+  entries_start = bytes.size
+  bytes.extend(@entries)
+  bytes.put_le64s(@keys, key => u64(key))
+
+  bytes[..magic.size].copy_from(magic.bytes)
+  bytes[magic.size] = version
+  bytes.store_le64(block_count_at, u64(@keys.size))
+  bytes.store_le64(newest_move_at, newest_move)
+  bytes.store_le32(checksum_at, checksum(bytes))
+  Image { bytes, block_count: @keys.size, entries_start }
+}
+
+fn checksum(bytes: [u8]) -> u32 { crc.crc32c(0, bytes[checksum_at + 4..]) }
