@@ -1,8 +1,32 @@
 // Says which carrier serves a phone number, even if its owner has switched and kept the number.
+//
+// A table is one run of bytes, its image, which lookups read in place. format/ describes it.
 
 pub module
 
+import ./builder
+import ./changes
+import ./format/image { Image }
+import ./format/listing
 import ./number
 
 pub type Number = number.Number
 pub type NotANumber = number.NotANumber
+pub type Carrier = listing.Carrier
+pub type Assignment = changes.Assignment
+pub type Move = changes.Move
+pub type Refused = changes.Refused
+
+pub type Table { image: Image }
+
+// The blocks and moves can be in any order. A number gets the carrier of its move with the greatest
+// time, and of two at one time, the one that's listed later.
+pub fn build(assignments: [Assignment], moves: [Move]) -> Table fails Refused {
+  Table { image: builder.build(assignments, moves) }
+}
+
+// Returns the carrier that serves a number, or none if it isn't in any block.
+pub fn Table.lookup(self, phone: Number) -> Carrier? { @image.carrier_of(phone.key) }
+
+// Returns the image, to save or send.
+pub fn Table.bytes(self) -> [u8] { @image.bytes }

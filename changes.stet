@@ -1,0 +1,56 @@
+// What goes into a table: blocks that are assigned to carriers, and numbers that move.
+
+import ./format/listing { Carrier }
+import ./number { Number }
+
+// The block of numbers from `first` to `last`, both included, which have to be of one length.
+pub data Assignment { first: Number, last: Number, carrier: Carrier }
+
+// The time can be in any unit that later moves have more of, such as seconds or a serial number.
+pub data Move { number: Number, carrier: Carrier, time: u64 }
+
+pub type Refused = not_a_block(Assignment) | assigned_twice(Number) | unassigned(Move)
+
+pub Refused is Shown {
+  fn text(self) -> Text {
+    match self {
+      :not_a_block(block) => "{block.first} to {block.last} isn't a range of numbers of one length"
+      :assigned_twice(number) => "{number} is in two blocks"
+      :unassigned(move) => "{move.number} can't move, because it isn't in any block"
+    }
+  }
+}
+
+// Returns the assignments in the order of their first numbers.
+internal fn sorted_blocks(assignments: [Assignment]) -> List<Assignment> fails Refused {
+  for block in assignments {
+    if block.first > block.last or block.first.digit_count() != block.last.digit_count() {
+      fail :not_a_block(block)
+    }
+  }
+
+  var blocks = assignments.list()
+  blocks.sort_by_int(block => block.first.key)
+  blocks
+}
+
+// Returns each number's latest move, in the order of the numbers. Of two moves at one time, the one
+// that's listed later wins.
+internal fn latest_moves(moves: [Move]) -> List<Move> {
+  var sorted = moves.list()
+  sorted.sort_by_int(move => move.number.key)
+
+  var kept = 0
+  for index in 0..sorted.size {
+    move = sorted[index]
+    if kept == 0 or sorted[kept - 1].number != move.number {
+      sorted[kept] = move
+      kept += 1
+    } else if move.time >= sorted[kept - 1].time {
+      sorted[kept - 1] = move
+    }
+  }
+
+  sorted.truncate(kept)
+  sorted
+}

@@ -1,0 +1,11 @@
+import porting { Assignment, Carrier, Move, Number, Table }
+
+pub fn block(first: Str, last: Str, carrier: Carrier) -> Assignment {
+  Assignment { first: Number.parse(first), last: Number.parse(last), carrier }
+}
+
+pub fn move(digits: Str, carrier: Carrier, time: u64) -> Move {
+  Move { number: Number.parse(digits), carrier, time }
+}
+
+pub fn ask(table: Table, digits: Str) -> Carrier? { table.lookup(Number.parse(digits)) }
