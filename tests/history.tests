@@ -1,0 +1,61 @@
+// Invents small histories, in which ties, repeated moves and takeovers of a block are common.
+
+import porting { Assignment, Move, Number }
+import random
+
+pub data Day { blocks: List<Assignment> = [], moves: List<Move> = [] }
+
+const carriers: [u16; 6] = [1, 2, 0, 3, 256, 65_535]
+
+// Each day's moves are in no order, and none is older than a move of an earlier day.
+pub fn invent_days(seed: u64) -> List<Day> {
+  var rng = random.new(i128(seed)), days = List<Day>(), assigned = List<(Assignment, Int)>()
+  var free = invent_blocks(edit rng)
+  for day_number in 0..rng.between(1, 4) {
+    var day = Day {}
+    for _ in 0..rng.below(5) {
+      (block, size) = free.pop() else break
+      day.blocks.push(block)
+      assigned.push((block, size))
+    }
+
+    for (block, size) in assigned {
+      choices = rng.between(1, carriers.size)
+      for _ in 0..[0, 1, size / 16, size / 4, min(2 * size, 100)][rng.below(5)] {
+        number = further_on(block.first, rng.below(size))
+        time = u64(2 * day_number + rng.below(3))
+        day.moves.push(Move { number, carrier: carriers[rng.below(choices)], time })
+      }
+    }
+
+    rng.shuffle(edit day.moves)
+    days.push(day)
+  }
+
+  days
+}
+
+// Returns blocks and their sizes. Some touch, and some differ only in their leading zeros.
+fn invent_blocks(edit rng: random.Rng) -> List<(Assignment, Int)> {
+  var blocks = List<(Assignment, Int)>()
+  for digits in ["0000", "00000", "999999999999990000"] {
+    var first = Number.parse(digits)
+    for _ in 0..3 {
+      size = [1, 2, 10, 10, 64, 100, 300][rng.below(7)]
+      carrier = carriers[rng.below(carriers.size)]
+      blocks.push((Assignment { first, last: further_on(first, size - 1), carrier }, size))
+      first = further_on(first, size + rng.below(2))
+    }
+  }
+
+  rng.shuffle(edit blocks)
+  blocks
+}
+
+fn further_on(number: Number, steps: Int) -> Number {
+  number.plus(steps) else panic("there's room")
+}
+
+pub fn all_of(days: [Day]) -> Day {
+  Day { blocks: days.flat_map(day => day.blocks), moves: days.flat_map(day => day.moves) }
+}

@@ -1,0 +1,24 @@
+import porting { Number, build }
+import ./history { all_of, invent_days }
+import ./plain
+
+test "lookups agree with the plain version, in and around each block" (seed: u64) {
+  all = all_of(invent_days(seed))
+  table = build(all.blocks, all.moves)
+  moves_of = all.moves.group_by(move => move.number.text())
+  for block in all.blocks {
+    var next: Number? = block.first.plus(-1) else block.first
+    while next is some(number) and number <= (block.last.plus(1) else block.last) {
+      digits = number.text()
+      expect table.lookup(number)
+        == plain.carrier_of(digits, all.blocks, moves_of.get(digits) else [])
+      next = number.plus(1)
+    }
+  }
+}
+
+// The plain version counts each block's carriers, and writes both forms to keep the smaller.
+test "an image has the same bytes as the plain version's" (seed: u64) {
+  all = all_of(invent_days(seed))
+  expect build(all.blocks, all.moves).bytes() == plain.image_of(all.blocks, all.moves)
+}
