@@ -38,6 +38,13 @@ pub fn Number.parse(digits: Str) -> Number fails NotANumber {
 
 pub fn Number.digit_count(self) -> Int { @key.ilog10() }
 
+// Whether this key and those that follow it, `count` in all, belong to numbers of one length.
+pub fn is_run_of_numbers(first_key: Int, count: Int) -> Bool {
+  key = Key.of(first_key) else return false
+  all_zeros = powers_of_ten[key.ilog10()]
+  1 <= count <= 2 * all_zeros - key
+}
+
 // Returns the number that's `steps` further on, or none if no number of the same length is.
 pub fn Number.plus(self, steps: Int) -> Number? {
   key = try @key.checked_add(steps)

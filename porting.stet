@@ -16,6 +16,7 @@ pub type Carrier = listing.Carrier
 pub type Assignment = changes.Assignment
 pub type Move = changes.Move
 pub type Refused = changes.Refused
+pub type Damaged = image.Damaged
 
 pub type Table { image: Image }
 
@@ -24,6 +25,10 @@ pub type Table { image: Image }
 pub fn build(assignments: [Assignment], moves: [Move]) -> Table fails Refused {
   Table { image: builder.build(assignments, moves) }
 }
+
+// Checks every byte of an image that was saved or sent, and keeps it. That takes about as long as
+// unpacking it, so open an image once, and not for each lookup.
+pub fn open(take bytes: List<u8>) -> Table fails Damaged { Table { image: image.open(bytes) } }
 
 // Returns the carrier that serves a number, or none if it isn't in any block.
 pub fn Table.lookup(self, phone: Number) -> Carrier? { @image.carrier_of(phone.key) }

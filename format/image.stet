@@ -19,6 +19,7 @@
 import crc
 import ./block { Encoder, Header }
 import ./listing { Carrier, Listing }
+import ../number
 
 const magic = "MPN"
 const version = 1
@@ -27,6 +28,7 @@ const block_count_at = 8
 const newest_move_at = 16
 const header_size = 24
 const entry_size = 24
+const key_size = 8
 
 // The widths of two of an entry's fields. To outgrow either would take terabytes of moves.
 const start_width = 48
@@ -36,15 +38,16 @@ pub type Image { pub readonly bytes: List<u8>, pub readonly block_count: Int, en
 
 inline fn Image.keys_start(self) -> Int { @entries_start + @block_count * entry_size }
 
+// In a damaged image, a key or a size may come out negative, and `open` refuses that.
 pub inline fn Image.first_key(self, index: Int) -> Int {
-  Int(@bytes.load_le64(@keys_start() + index * 8))
+  Int.wrap(@bytes.load_le64(@keys_start() + index * key_size))
 }
 
 // Returns a block's header, and where its body starts.
 pub inline fn Image.entry(self, index: Int) -> (Header, Int) {
   entry = @bytes[@entries_start + index * entry_size..][..entry_size]
   header = Header {
-    size: Int(entry.load_le64(0)),
+    size: Int.wrap(entry.load_le64(0)),
     default: entry.load_le16(14),
     exception_count: Int(entry.load_le64(16) % (1 << count_width)),
     form: if entry[21] == 0 { :elias_fano } else { :bitmap },
@@ -75,6 +78,56 @@ pub fn Image.carrier_of(self, key: Int) -> Carrier? {
   offset = key - @first_key(index)
   if offset >= header.size { return none }
   header.carrier_at(@bytes[start..], offset)
+}
+
+pub type Damaged = not_an_image | unknown_version(u8) | wrong_checksum | malformed
+
+pub Damaged is Shown {
+  fn text(self) -> Text {
+    match self {
+      :not_an_image => "this isn't an image of a phone number table"
+      :unknown_version(found) => "the image is of version {found}, and only {version} is known"
+      :wrong_checksum => "the image has been changed or cut short"
+      :malformed => "the image has a correct checksum, but isn't one that a build could make"
+    }
+  }
+}
+
+// Accepts only what a Writer could have made. Lookups rely on that to stay inside the bytes, and a
+// fold relies on it to copy the blocks that haven't changed.
+pub fn open(take bytes: List<u8>) -> Image fails Damaged {
+  if bytes.size < header_size or not bytes.starts_with(magic) { fail :not_an_image }
+  if bytes[magic.size] != version { fail :unknown_version(bytes[magic.size]) }
+  if bytes.load_le32(checksum_at) != checksum(bytes) { fail :wrong_checksum }
+
+  block_count = Size.of(bytes.load_le64(block_count_at)) else fail :malformed
+  entries_start = bytes.size - block_count * (entry_size + key_size)
+  if entries_start < header_size { fail :malformed }
+
+  image = Image { bytes, block_count, entries_start }
+  if image.written_again().bytes != image.bytes { fail :malformed }
+  image
+}
+
+// Unpacks and writes each block of an image that can't be trusted yet. Only what unpacking needs is
+// checked here, since any other flaw makes the two images differ.
+fn Image.written_again(self) -> Image fails Damaged {
+  var writer = Writer(), listing = Listing {}, first_free_key = 0
+  for index in 0..@block_count {
+    (header, start) = @entry(index)
+    first_key = @first_key(index)
+    is_readable = first_key >= first_free_key
+      and number.is_run_of_numbers(first_key, header.size)
+      and header.exception_count < header.size
+      and start == writer.bytes.size
+      and header.body_size() <= @entries_start - start
+    if not (is_readable and header.unpack(@bytes[start..], edit listing)) { fail :malformed }
+
+    writer.add(first_key, edit listing)
+    first_free_key = first_key + header.size
+  }
+
+  writer.finish(@newest_move())
 }
 
 // Makes an image from blocks, which have to come in the order of their keys, and not overlap.

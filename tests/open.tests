@@ -1,0 +1,105 @@
+import crc
+import porting { Assignment, Move, Number, Table, build, open }
+import ./helpers { ask, block, move }
+import ./history { all_of, invent_days }
+
+// Has a block with no exceptions, a list and a bitmap, and palettes of two sizes.
+fn sample() -> Table {
+  build(
+    [block("00", "09", 1), block("100", "199", 2), block("200", "215", 3)],
+    [
+      move("107", 4, time: 1),
+      move("108", 5, time: 1),
+      move("190", 6, time: 1),
+      move("200", 1, time: 2),
+      move("203", 2, time: 2),
+      move("204", 2, time: 2),
+      move("215", 1, time: 3),
+    ],
+  )
+}
+
+fn with_checksum_mended(take bytes: List<u8>) -> List<u8> {
+  bytes.store_le32(4, crc.crc32c(0, bytes[8..]))
+  bytes
+}
+
+// A forged image may be a true image of other data. If so, it has to be safe to read.
+fn check_forgery(take bytes: List<u8>) {
+  table = open(with_checksum_mended(bytes)) catch e {
+    expect e is :malformed
+    return
+  }
+
+  for value in 0..300 { _ = ask(table, value.zero_pad(3)) }
+}
+
+test "an image opens, and gives the same answers" (seed: u64) {
+  all = all_of(invent_days(seed))
+  built = build(all.blocks, all.moves)
+  opened = open(built.bytes())
+  expect opened.bytes() == built.bytes()
+  for each_move in all.moves {
+    expect opened.lookup(each_move.number) == built.lookup(each_move.number)
+  }
+}
+
+test "an empty table, and the largest block, both open" {
+  expect ask(open(build([], []).bytes()), "1") is none
+  (first, last) = ("0".repeat(18), "9".repeat(18))
+  expect ask(open(build([block(first, last, 1)], [move(last, 2, time: 1)]).bytes()), last) == 2
+}
+
+test "other files and later versions are named as such" {
+  expect open([]) fails :not_an_image
+  expect open("number,carrier\n5551234,2\n".bytes) fails :not_an_image
+
+  var bytes = sample().bytes().list()
+  bytes[3] = 2
+  expect open(bytes) fails :unknown_version(2)
+}
+
+test "an image that's cut short, extended or has any bit flipped is refused" {
+  bytes = sample().bytes().list()
+  for size in 0..bytes.size { expect open(bytes[..size]) fails _ }
+  expect open(bytes + [0]) fails :wrong_checksum
+  for bit in 32..bytes.size * 8 {
+    var damaged = copy bytes
+    damaged[bit / 8] ^= u8(1) << (bit % 8)
+    expect open(damaged) fails :wrong_checksum
+  }
+}
+
+test "an image with a flipped bit and a correct checksum can't cause a panic" {
+  bytes = sample().bytes().list()
+  for bit in 64..bytes.size * 8 {
+    var forged = copy bytes
+    forged[bit / 8] ^= u8(1) << (bit % 8)
+    check_forgery(forged)
+  }
+}
+
+test "nor can one with whole words changed" (edits: List<(u16, u64)>, cut: u8?) {
+  var forged = sample().bytes().list()
+  for (at, word) in edits.first_items(3) {
+    forged.store_le64(8 + Int(at) % (forged.size - 15), word)
+  }
+
+  if cut is some(size) { forged.truncate(24 + Int(size)) }
+  check_forgery(forged)
+}
+
+test "blocks that overlap, or run past the last number of their length, are refused" {
+  var forged = sample().bytes().list()
+  forged.store_le64(forged.size - 8, each(u64(1199), 1990, 2000, 5, u64.max_value()))
+  expect open(with_checksum_mended(forged)) fails :malformed
+}
+
+// It would give the right answers, but a fold would copy it, and so differ from a build.
+test "a block whose default isn't its commonest carrier is refused" {
+  var forged = build([block("0", "1", 1)], [move("1", 2, time: 0)]).bytes().list()
+  (palette_at, default_at) = (24, 42)
+  expect forged[palette_at] == 2 and forged[default_at] == 1
+  forged.swap(palette_at, default_at)
+  expect open(with_checksum_mended(forged)) fails :malformed
+}
