@@ -1,19 +1,28 @@
-// Walks through blocks and moves together, in the order of their numbers, and writes an image.
+// Walks through an image's blocks, new blocks and moves together, in the order of their numbers,
+// and writes a fresh image. A build is a fold into the empty image.
 
-import ./changes { Assignment, Move, Refused, latest_moves, sorted_blocks }
+import ./changes { Assignment, Move, Refused, latest_moves, newest_time, sorted_blocks }
 import ./format/image { Image, Writer }
 import ./format/listing { Listing }
 import ./number { Number }
 
-internal fn build(assignments: [Assignment], moves: [Move]) -> Image fails Refused {
+internal fn fold(base: Image, assignments: [Assignment], moves: [Move]) -> Image fails Refused {
+  newest = newest_time(moves, since: base.newest_move())
   blocks = sorted_blocks(assignments)
   latest = latest_moves(moves)
-  var builder = Builder { writer: Writer(), moves_left: latest }
-  for block in blocks { builder.add_new(block) }
-  if builder.moves_left.first() is some(move) { fail :unassigned(move) }
 
-  var newest = u64(0)
-  for move in latest { newest = max(newest, move.time) }
+  var builder = Builder { writer: Writer(), moves_left: latest }, next_old = 0
+  for block in blocks {
+    while next_old < base.block_count and base.first_key(next_old) <= block.first.key {
+      builder.add_old(base, next_old)
+      next_old += 1
+    }
+
+    builder.add_new(block)
+  }
+
+  for index in next_old..base.block_count { builder.add_old(base, index) }
+  if builder.moves_left.first() is some(move) { fail :unassigned(move) }
   (take builder.writer).finish(newest)
 }
 
@@ -21,16 +30,27 @@ type Builder {
   writer: Writer,
   moves_left: [Move],
   first_free_key: Int = 0,
-  listing: Listing = Listing {},
+  before: Listing = Listing {},
+  after: Listing = Listing {},
 }
 
 fn Builder.add_new(edit self, block: Assignment) fails Refused {
-  first_key = block.first.key
-  size = block.last.key - first_key + 1
-  moves = @enter_block(first_key, size)
-  @listing.reset(size, block.carrier)
-  for move in moves { @listing.add(move.number.key - first_key, move.carrier) }
-  @writer.add(first_key, edit @listing)
+  size = block.last.key - block.first.key + 1
+  moves = @enter_block(block.first.key, size)
+  @before.reset(size, block.carrier)
+  @add_moved(block.first.key, moves)
+}
+
+fn Builder.add_old(edit self, base: Image, index: Int) fails Refused {
+  first_key = base.first_key(index)
+  (header, start) = base.entry(index)
+  moves = @enter_block(first_key, header.size)
+  if moves.is_empty() {
+    @writer.add_copy(base, index)
+  } else {
+    if not header.unpack(base.bytes[start..], edit @before) { panic("an open image is sound") }
+    @add_moved(first_key, moves)
+  }
 }
 
 // Steps past the next block, and returns the moves that are in it.
@@ -43,4 +63,24 @@ fn Builder.enter_block(edit self, first_key: Int, size: Int) -> [Move] fails Ref
   count = moves.find_where(move => move.number.key >= first_key + size) else moves.size
   @moves_left = moves[count..]
   moves[..count]
+}
+
+// Writes the block that `before` lists, as it is after these moves.
+fn Builder.add_moved(edit self, first_key: Int, moves: [Move]) {
+  @after.reset(@before.size, @before.default)
+  (offsets, carriers) = (@before.offsets[..], @before.carriers[..])
+  var next = 0
+  for move in moves {
+    offset = move.number.key - first_key
+    while next < offsets.size and offsets[next] <= offset {
+      if offsets[next] < offset { @after.add(offsets[next], carriers[next]) }
+      next += 1
+    }
+
+    @after.add(offset, move.carrier)
+  }
+
+  @after.offsets.extend(offsets[next..])
+  @after.carriers.extend(carriers[next..])
+  @writer.add(first_key, edit @after)
 }

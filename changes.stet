@@ -9,7 +9,7 @@ pub data Assignment { first: Number, last: Number, carrier: Carrier }
 // The time can be in any unit that later moves have more of, such as seconds or a serial number.
 pub data Move { number: Number, carrier: Carrier, time: u64 }
 
-pub type Refused = not_a_block(Assignment) | assigned_twice(Number) | unassigned(Move)
+pub type Refused = not_a_block(Assignment) | assigned_twice(Number) | unassigned(Move) | late(Move)
 
 pub Refused is Shown {
   fn text(self) -> Text {
@@ -17,6 +17,7 @@ pub Refused is Shown {
       :not_a_block(block) => "{block.first} to {block.last} isn't a range of numbers of one length"
       :assigned_twice(number) => "{number} is in two blocks"
       :unassigned(move) => "{move.number} can't move, because it isn't in any block"
+      :late(move) => "the move of {move.number} at {move.time} is older than the table's newest"
     }
   }
 }
@@ -32,6 +33,22 @@ internal fn sorted_blocks(assignments: [Assignment]) -> List<Assignment> fails R
   var blocks = assignments.list()
   blocks.sort_by_int(block => block.first.key)
   blocks
+}
+
+// Returns the time of a table's newest move once these are folded in. The table doesn't know when
+// each number last moved, so a move from before `since` might undo a later one, and is refused.
+internal fn newest_time(moves: [Move], since: u64) -> u64 fails Refused {
+  claim fails == moves.any(move => move.time < since)
+  claim if succeeds { result >= since and moves.all(move => move.time <= result) }
+  claim if succeeds { result == since or moves.any(move => move.time == result) }
+
+  var newest = since
+  for move in moves {
+    if move.time < since { fail :late(move) }
+    newest = max(newest, move.time)
+  }
+
+  newest
 }
 
 // Returns each number's latest move, in the order of the numbers. Of two moves at one time, the one

@@ -23,7 +23,7 @@ pub type Table { image: Image }
 // The blocks and moves can be in any order. A number gets the carrier of its move with the greatest
 // time, and of two at one time, the one that's listed later.
 pub fn build(assignments: [Assignment], moves: [Move]) -> Table fails Refused {
-  Table { image: builder.build(assignments, moves) }
+  Table { image: builder.fold(Image.empty(), assignments, moves) }
 }
 
 // Checks every byte of an image that was saved or sent, and keeps it. That takes about as long as
@@ -32,6 +32,16 @@ pub fn open(take bytes: List<u8>) -> Table fails Damaged { Table { image: image.
 
 // Returns the carrier that serves a number, or none if it isn't in any block.
 pub fn Table.lookup(self, phone: Number) -> Carrier? { @image.carrier_of(phone.key) }
+
+// Returns a fresh table that also has these blocks and moves, and leaves this one as it is. The new
+// one has the same bytes as a build from all the blocks and moves so far, with these listed last.
+// No move may be older than `newest_move_time`.
+pub fn Table.fold(self, assignments: [Assignment], moves: [Move]) -> Table fails Refused {
+  Table { image: builder.fold(@image, assignments, moves) }
+}
+
+// Returns 0 if there have been no moves.
+pub fn Table.newest_move_time(self) -> u64 { @image.newest_move() }
 
 // Returns the image, to save or send.
 pub fn Table.bytes(self) -> [u8] { @image.bytes }

@@ -36,6 +36,8 @@ const count_width = 40
 
 pub type Image { pub readonly bytes: List<u8>, pub readonly block_count: Int, entries_start: Int }
 
+pub fn Image.empty() -> Image { Writer().finish(newest_move: 0) }
+
 inline fn Image.keys_start(self) -> Int { @entries_start + @block_count * entry_size }
 
 // In a damaged image, a key or a size may come out negative, and `open` refuses that.
@@ -141,6 +143,13 @@ pub fn Writer.add(edit self, first_key: Int, edit listing: Listing) {
   start = @bytes.size
   header = @encoder.write(edit listing, edit @bytes)
   @add_entry(first_key, header, start)
+}
+
+// Adds a block of another image, without unpacking it.
+pub fn Writer.add_copy(edit self, other: Image, index: Int) {
+  (header, start) = other.entry(index)
+  @add_entry(other.first_key(index), header, @bytes.size)
+  @bytes.extend(other.bytes[start..start + header.body_size()])
 }
 
 fn Writer.add_entry(edit self, first_key: Int, header: Header, start: Int) {

@@ -24,7 +24,7 @@ fn with_checksum_mended(take bytes: List<u8>) -> List<u8> {
   bytes
 }
 
-// A forged image may be a true image of other data. If so, it has to be safe to read.
+// A forged image may be a true image of other data. If so, it has to be safe to use.
 fn check_forgery(take bytes: List<u8>) {
   table = open(with_checksum_mended(bytes)) catch e {
     expect e is :malformed
@@ -32,6 +32,10 @@ fn check_forgery(take bytes: List<u8>) {
   }
 
   for value in 0..300 { _ = ask(table, value.zero_pad(3)) }
+  for digits in ["05", "108", "203"] {
+    if ask(table, digits) is none { continue }
+    expect ask(table.fold([], [move(digits, 9, u64.max_value())]), digits) == 9
+  }
 }
 
 test "an image opens, and gives the same answers" (seed: u64) {

@@ -1,0 +1,64 @@
+import porting { Number, build, open }
+import ./helpers { ask, block, move }
+import ./history { all_of, invent_days }
+
+test "folding in each day gives the same bytes as building from scratch" (seed: u64) {
+  days = invent_days(seed)
+  var table = build([], [])
+  for index, day in days {
+    table = open(table.bytes()).fold(day.blocks, day.moves)
+    all = all_of(days[..index + 1])
+    expect table.bytes() == build(all.blocks, all.moves).bytes()
+  }
+}
+
+// On the way there and back, the block changes its form and its default, and passes through ties.
+test "a block that's won one number at a time, and then won back" {
+  blocks = [block("000", "099", 2)]
+  var table = build(blocks, []), moves = List<porting.Move>()
+  for step in 0..200 {
+    next = move((step * 37 % 100).zero_pad(3), if step < 100 { 1 } else { 2 }, time: 0)
+    moves.push(next)
+    table = table.fold([], [next])
+    expect table.bytes() == build(blocks, moves).bytes()
+  }
+
+  expect table.bytes() == build(blocks, []).bytes()
+}
+
+test "a fold leaves the old table as it was" {
+  monday = build([block("10", "19", 1)], [move("15", 2, time: 1)])
+  tuesday = monday.fold([block("20", "29", 4)], [move("15", 3, time: 2), move("20", 1, time: 2)])
+  expect ask(monday, "15") == 2 and ask(monday, "20") is none and monday.newest_move_time() == 1
+  expect ask(tuesday, "15") == 3 and ask(tuesday, "20") == 1 and tuesday.newest_move_time() == 2
+}
+
+test "a day with no changes gives the same bytes" {
+  table = build([block("10", "19", 1)], [move("15", 2, time: 7)])
+  expect table.fold([], []).bytes() == table.bytes()
+}
+
+test "an older move can't undo a newer one, even one that took the number home" {
+  table = build([block("10", "19", 1)], [move("15", each(1, 2), time: 7)])
+  late = move("15", 3, time: 6)
+  expect table.fold([], [move("16", 3, time: 8), late]) fails :late(named) and named == late
+  expect ask(table.fold([], [move("15", 3, time: 7)]), "15") == 3
+}
+
+test "a fold can't assign a number again" {
+  table = build([block("10", "19", 1)], [])
+  (other, shared) = each(
+    (block("19", "25", 2), "19"),
+    (block("05", "10", 2), "10"),
+    (block("00", "99", 2), "10"),
+    (block("10", "19", 1), "10"),
+  )
+
+  expect table.fold([other], []) fails :assigned_twice(named) and named == Number.parse(shared)
+}
+
+test "a fold can't move an unassigned number" {
+  table = build([block("10", "19", 1), block("30", "39", 1)], [])
+  stray = move(each("09", "20", "40", "015"), 2, time: 1)
+  expect table.fold([], [stray]) fails :unassigned(named) and named == stray
+}
