@@ -1,0 +1,58 @@
+// Times each call on an invented country with 200,000 blocks and 20 million moves.
+
+import porting { Number, Table }
+import ./country { Country }
+
+const block_count = 200_000
+const move_count = 20_000_000
+const moves_in_a_day = 100_000
+const lookup_count = 2_000_000
+
+fn timed<T: Owned, E>(name: Str, work: fn() -> T fails E) -> T fails E {
+  start = Clock.monotonic()
+  answer = work()
+  Console.print("{name.pad_end(32)} {(Clock.monotonic() - start).ms()} ms")
+  answer
+}
+
+// Prints the best of several rounds, and a total of the answers so that none can be skipped.
+fn time_lookups(name: Str, count: Int, total_of_carriers: fn() -> Int) {
+  var best = 1h, total = 0
+  for _ in 0..5 {
+    start = Clock.monotonic()
+    total = total_of_carriers()
+    best = min(best, Clock.monotonic() - start)
+  }
+
+  Console.print("{name.pad_end(32)} {best.micros() * 1000 / count} ns each (total {total})")
+}
+
+fn time_table(name: Str, table: Table, numbers: [Number]) {
+  time_lookups("lookup, {name}", numbers.size, () => {
+    numbers.sum(number => Int(table.lookup(number) else 0))
+  })
+}
+
+// A firm has taken a million numbers in a row out of the largest block there can be.
+fn time_crowded_block() {
+  (first, last) = (Number.parse("0".repeat(18)), Number.parse("9".repeat(18)))
+  numbers = List.filled_by(1_000_000, index => first.plus(index) else panic("the block has room"))
+  moves = numbers.map(number => porting.Move { number, carrier: 2, time: 1 })
+  table = porting.build([porting.Assignment { first, last, carrier: 1 }], moves)
+  time_table("one long run", table, List.filled_by(10_000, index => numbers[index * 100]))
+}
+
+fn main() {
+  var country = Country(block_count)
+  moves = country.moves(move_count)
+  day = country.moves(moves_in_a_day)
+
+  built = timed("build", () => porting.build(country.blocks, moves))
+  table = timed("open", () => porting.open(built.bytes()))
+  _ = timed("fold in a day", () => table.fold([], day))
+  Console.print("{"image".pad_end(32)} {table.bytes().size.with_commas()} bytes")
+
+  time_table("any number", table, country.numbers(lookup_count))
+  time_table("moved numbers", table, moves[..lookup_count].map(move => move.number))
+  time_crowded_block()
+}

@@ -1,0 +1,39 @@
+// Builds, opens and folds a table of five million moves, and checks it against a plain Map.
+
+import porting { Assignment, Carrier, Move, Number, Table }
+import ../bench/country { Country }
+
+fn expected_carrier(number: Number, blocks: [Assignment], moved: Map<Number, Carrier>) -> Carrier? {
+  if moved.get(number) is some(carrier) { return carrier }
+  block = try blocks.get(blocks.partition_point(block => block.first <= number) - 1)
+  if number <= block.last { block.carrier } else { none }
+}
+
+// The blocks are in order, and the moves are in the order of their times.
+fn check_answers(table: Table, blocks: [Assignment], moves: [Move], others: [Number]) {
+  var moved = Map<Number, Carrier>()
+  for move in moves { moved[move.number] = move.carrier }
+  for number in moved.keys() + others {
+    if table.lookup(number) != expected_carrier(number, blocks, moved) {
+      panic("{number} has the wrong carrier")
+    }
+  }
+}
+
+fn main() {
+  var country = Country(block_count: 100_000)
+  var moves = country.moves(5_000_000)
+  var table = porting.build(country.blocks, moves)
+  for _ in 0..3 {
+    day = country.moves(50_000)
+    table = porting.open(table.bytes()).fold([], day)
+    moves.extend(day)
+  }
+
+  if table.bytes() != porting.build(country.blocks, moves).bytes() {
+    panic("folding and building gave different bytes")
+  }
+
+  others = country.numbers(1_000_000)
+  check_answers(table, country.blocks, moves, others)
+}
