@@ -33,6 +33,13 @@ fn time_table(name: Str, table: Table, numbers: [Number]) {
   })
 }
 
+// This one fits in the processor's cache.
+fn time_small_table() {
+  var country = Country(block_count / 100)
+  moves = country.moves(move_count / 100)
+  time_table("small table", porting.build(country.blocks, moves), country.numbers(lookup_count))
+}
+
 // A firm has taken a million numbers in a row out of the largest block there can be.
 fn time_crowded_block() {
   (first, last) = (Number.parse("0".repeat(18)), Number.parse("9".repeat(18)))
@@ -54,5 +61,6 @@ fn main() {
 
   time_table("any number", table, country.numbers(lookup_count))
   time_table("moved numbers", table, moves[..lookup_count].map(move => move.number))
+  time_small_table()
   time_crowded_block()
 }

@@ -26,6 +26,12 @@ pub fn Shape.write(self, offsets: [Int], edit out: List<u8>) {
   bits.put_ones(edit out, @universe, @count, index => offsets[index])
 }
 
+// Starts to load what `find` will read.
+pub inline fn Shape.prefetch(self, bytes: [u8], offset: Int) {
+  bytes.prefetch(offset / group_size * @count.bit_width() / 8)
+  bytes.prefetch(@bits_start() + offset / 8)
+}
+
 // Returns how many of the set's offsets are below this one, or none if it isn't in the set.
 pub inline fn Shape.find(self, bytes: [u8], offset: Int) -> Int? {
   group = offset / group_size

@@ -53,6 +53,20 @@ pub fn Header.body_size(self) -> Int {
   @codes_start() + bits.byte_size(@exception_count * @code_width())
 }
 
+// Each read in carrier_at depends on the one before. This starts them all at once, at the places
+// they would be if the exceptions were evenly spread.
+pub inline fn Header.prefetch(self, body: [u8], offset: Int) {
+  if @exception_count == 0 { return }
+  share = F64(offset) / F64(@size)
+  rank = (share * F64(@exception_count)).to_int_clamped(0, @exception_count)
+  body.prefetch(0)
+  body.prefetch(@codes_start() + rank * @code_width() / 8)
+  match @form {
+    :elias_fano => @list().prefetch(body[@offsets_start()..], offset, rank)
+    :bitmap => @bitmap().prefetch(body[@offsets_start()..], offset)
+  }
+}
+
 // Returns the carrier of the number at this offset from the block's start.
 pub inline fn Header.carrier_at(self, body: [u8], offset: Int) -> Carrier {
   offsets = body[@offsets_start()..]

@@ -50,6 +50,14 @@ pub fn Shape.write(self, offsets: [Int], edit out: List<u8>) {
   bits.put_fields(edit out, @count, @low_width, at => @low_bits(offsets[at]))
 }
 
+// Starts to load what `find` will read, given a guess at its answer.
+pub inline fn Shape.prefetch(self, bytes: [u8], offset: Int, rank: Int) {
+  bucket = offset >> @low_width
+  bytes.prefetch(bucket / group_size * @count.bit_width() / 8)
+  bytes.prefetch(@highs_start() + (bucket + rank) / 8)
+  bytes.prefetch(@lows_start() + rank * @low_width / 8)
+}
+
 // Returns how many of the set's offsets are below this one, or none if it isn't in the set.
 pub inline fn Shape.find(self, bytes: [u8], offset: Int) -> Int? {
   if @count == 0 { return none }

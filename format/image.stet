@@ -6,15 +6,15 @@
 //             8 bytes   the time of the newest move, or 0 if there's none
 //   bodies    each block's body (block.stet), in the order of their keys
 //   entries   for each block:
+//             8 bytes   the key of its first number (number.stet)
 //             8 bytes   how many numbers it has
 //             6 bytes   where its body starts in the image
 //             2 bytes   its default carrier
 //             5 bytes   how many exceptions it has
 //             1 byte    their form: 0 for an Elias-Fano list, and 1 for a bitmap
 //             2 bytes   how many carriers are in its palette
-//   keys      the key of each block's first number (number.stet), in 8 bytes
 //
-// The entries and keys come last so that reads of packed bits can run on into them.
+// The entries come last so that reads of packed bits can run on into them.
 
 import crc
 import ./block { Encoder, Header }
@@ -27,58 +27,79 @@ const checksum_at = 4
 const block_count_at = 8
 const newest_move_at = 16
 const header_size = 24
-const entry_size = 24
-const key_size = 8
+const entry_size = 32
 
 // The widths of two of an entry's fields. To outgrow either would take terabytes of moves.
 const start_width = 48
 const count_width = 40
 
-pub type Image { pub readonly bytes: List<u8>, pub readonly block_count: Int, entries_start: Int }
+// A search reads one group of entries, whose cache lines all load at once.
+const group_size = 8
+
+pub type Image {
+  pub readonly bytes: List<u8>,
+  pub readonly block_count: Int,
+  // The first key of each group. It's small enough to stay in the cache, as the entries don't.
+  group_keys: List<Int>,
+}
+
+fn Image.new(take bytes: List<u8>, block_count: Int) -> Image {
+  var image = Image { bytes, block_count, group_keys: [] }
+  for index in 0..block_count by group_size { image.group_keys.push(image.first_key(index)) }
+  image
+}
 
 pub fn Image.empty() -> Image { Writer().finish(newest_move: 0) }
 
-inline fn Image.keys_start(self) -> Int { @entries_start + @block_count * entry_size }
+inline fn Image.entry_start(self, index: Int) -> Int {
+  @bytes.size - (@block_count - index) * entry_size
+}
 
 // In a damaged image, a key or a size may come out negative, and `open` refuses that.
 pub inline fn Image.first_key(self, index: Int) -> Int {
-  Int.wrap(@bytes.load_le64(@keys_start() + index * key_size))
+  Int.wrap(@bytes.load_le64(@entry_start(index)))
 }
 
 // Returns a block's header, and where its body starts.
 pub inline fn Image.entry(self, index: Int) -> (Header, Int) {
-  entry = @bytes[@entries_start + index * entry_size..][..entry_size]
+  entry = @bytes[@entry_start(index)..][..entry_size]
   header = Header {
-    size: Int.wrap(entry.load_le64(0)),
-    default: entry.load_le16(14),
-    exception_count: Int(entry.load_le64(16) % (1 << count_width)),
-    form: if entry[21] == 0 { :elias_fano } else { :bitmap },
-    palette_size: entry.load_le16(22),
+    size: Int.wrap(entry.load_le64(8)),
+    default: entry.load_le16(22),
+    exception_count: Int(entry.load_le64(24) % (1 << count_width)),
+    form: if entry[29] == 0 { :elias_fano } else { :bitmap },
+    palette_size: entry.load_le16(30),
   }
 
-  (header, Int(entry.load_le64(8) % (1 << start_width)))
+  (header, Int(entry.load_le64(16) % (1 << start_width)))
 }
 
 pub fn Image.newest_move(self) -> u64 { @bytes.load_le64(newest_move_at) }
 
-// Returns how many blocks start at or before this key.
-inline fn Image.blocks_up_to(self, key: Int) -> Int {
-  var low = 0, high = @block_count
-  while low < high {
-    middle = (low + high) / 2
-    if @first_key(middle) <= key { low = middle + 1 } else { high = middle }
-  }
-
-  low
+// Returns the last group that starts at or before this key.
+inline fn Image.group_for(self, key: Int) -> Int? {
+  count = @group_keys.partition_point(first => first <= key)
+  if count > 0 { count - 1 } else { none }
 }
 
-// Returns none if the key isn't in any block.
-pub fn Image.carrier_of(self, key: Int) -> Carrier? {
-  index = @blocks_up_to(key) - 1
-  if index < 0 { return none }
+// Returns the last block of the group that starts at or before this key.
+inline fn Image.block_for(self, key: Int, group: Int) -> Int {
+  first = group * group_size
+  var index = first
+  for other in first + 1..min(first + group_size, @block_count) {
+    index += Int(@first_key(other) <= key)
+  }
+
+  index
+}
+
+// Returns none if the key isn't in any block. It's `simd` to get the instructions that count bits.
+pub simd fn Image.carrier_of(self, key: Int) -> Carrier? {
+  index = @block_for(key, try @group_for(key))
   (header, start) = @entry(index)
   offset = key - @first_key(index)
   if offset >= header.size { return none }
+  header.prefetch(@bytes[start..], offset)
   header.carrier_at(@bytes[start..], offset)
 }
 
@@ -103,10 +124,9 @@ pub fn open(take bytes: List<u8>) -> Image fails Damaged {
   if bytes.load_le32(checksum_at) != checksum(bytes) { fail :wrong_checksum }
 
   block_count = Size.of(bytes.load_le64(block_count_at)) else fail :malformed
-  entries_start = bytes.size - block_count * (entry_size + key_size)
-  if entries_start < header_size { fail :malformed }
+  if block_count > (bytes.size - header_size) / entry_size { fail :malformed }
 
-  image = Image { bytes, block_count, entries_start }
+  image = Image(bytes, block_count)
   if image.written_again().bytes != image.bytes { fail :malformed }
   image
 }
@@ -122,7 +142,7 @@ fn Image.written_again(self) -> Image fails Damaged {
       and number.is_run_of_numbers(first_key, header.size)
       and header.exception_count < header.size
       and start == writer.bytes.size
-      and header.body_size() <= @entries_start - start
+      and header.body_size() <= @entry_start(0) - start
     if not (is_readable and header.unpack(@bytes[start..], edit listing)) { fail :malformed }
 
     writer.add(first_key, edit listing)
@@ -133,10 +153,10 @@ fn Image.written_again(self) -> Image fails Damaged {
 }
 
 // Makes an image from blocks, which have to come in the order of their keys, and not overlap.
-pub type Writer { bytes: List<u8>, entries: List<u8>, keys: List<Int>, encoder: Encoder }
+pub type Writer { bytes: List<u8>, entries: List<u8>, encoder: Encoder }
 
 pub fn Writer.new() -> Writer {
-  Writer { bytes: List.filled(header_size, u8(0)), entries: [], keys: [], encoder: Encoder() }
+  Writer { bytes: List.filled(header_size, u8(0)), entries: [], encoder: Encoder() }
 }
 
 pub fn Writer.add(edit self, first_key: Int, edit listing: Listing) {
@@ -155,7 +175,7 @@ pub fn Writer.add_copy(edit self, other: Image, index: Int) {
 fn Writer.add_entry(edit self, first_key: Int, header: Header, start: Int) {
   require start < 1 << start_width, header.exception_count < 1 << count_width
 
-  @keys.push(first_key)
+  @entries.put_le64(u64(first_key))
   @entries.put_le64(u64(header.size))
   @entries.put_le64(u64(start) | (u64(header.default) << start_width))
   @entries.extend(u64(header.exception_count).le_bytes()[..count_width / 8])
@@ -165,16 +185,15 @@ fn Writer.add_entry(edit self, first_key: Int, header: Header, start: Int) {
 
 pub fn Writer.finish(take self, newest_move: u64) -> Image {
   var bytes = take @bytes
-  entries_start = bytes.size
+  block_count = @entries.size / entry_size
   bytes.extend(@entries)
-  bytes.put_le64s(@keys, key => u64(key))
 
   bytes[..magic.size].copy_from(magic.bytes)
   bytes[magic.size] = version
-  bytes.store_le64(block_count_at, u64(@keys.size))
+  bytes.store_le64(block_count_at, u64(block_count))
   bytes.store_le64(newest_move_at, newest_move)
   bytes.store_le32(checksum_at, checksum(bytes))
-  Image { bytes, block_count: @keys.size, entries_start }
+  Image(bytes, block_count)
 }
 
 fn checksum(bytes: [u8]) -> u32 { crc.crc32c(0, bytes[checksum_at + 4..]) }

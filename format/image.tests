@@ -7,9 +7,9 @@ test "an image of one block, worked by hand" {
 
   // The palette, and the list's ranks, highs and lows. With one carrier, the codes take no bits.
   expect bytes[24..29] == [9, 0, 0, 0b001, 42]
-  expect bytes[29..45] == [100, 0, 0, 0, 0, 0, 0, 0, 24, 0, 0, 0, 0, 0, 7, 0]
-  expect bytes[45..53] == [1, 0, 0, 0, 0, 0, 1, 0]
-  expect bytes[53..] == u64(1500).le_bytes()
+  expect bytes[29..37] == u64(1500).le_bytes()
+  expect bytes[37..53] == [100, 0, 0, 0, 0, 0, 0, 0, 24, 0, 0, 0, 0, 0, 7, 0]
+  expect bytes[53..] == [1, 0, 0, 0, 0, 0, 1, 0]
 }
 
 test "a key is found only inside a block" (count: u8) {

@@ -95,14 +95,14 @@ test "nor can one with whole words changed" (edits: List<(u16, u64)>, cut: u8?) 
 
 test "blocks that overlap, or run past the last number of their length, are refused" {
   var forged = sample().bytes().list()
-  forged.store_le64(forged.size - 8, each(u64(1199), 1990, 2000, 5, u64.max_value()))
+  forged.store_le64(forged.size - 32, each(u64(1199), 1990, 2000, 5, u64.max_value()))
   expect open(with_checksum_mended(forged)) fails :malformed
 }
 
 // It would give the right answers, but a fold would copy it, and so differ from a build.
 test "a block whose default isn't its commonest carrier is refused" {
   var forged = build([block("0", "1", 1)], [move("1", 2, time: 0)]).bytes().list()
-  (palette_at, default_at) = (24, 42)
+  (palette_at, default_at) = (24, 50)
   expect forged[palette_at] == 2 and forged[default_at] == 1
   forged.swap(palette_at, default_at)
   expect open(with_checksum_mended(forged)) fails :malformed

@@ -23,7 +23,7 @@ pub fn carrier_of(digits: Str, blocks: [Assignment], moves: [Move]) -> Carrier? 
 // Lists every number of every block, so the blocks have to be small.
 pub fn image_of(blocks: [Assignment], moves: [Move]) -> List<u8> {
   moves_of = moves.group_by(move => move.number.text())
-  var bodies = List<u8>(), entries = List<u8>(), keys = List<Int>()
+  var bodies = List<u8>(), entries = List<u8>()
   for block in blocks.sorted_by(block => key_of(block.first.text())) {
     (first, last) = (key_of(block.first.text()), key_of(block.last.text()))
     carriers = List.filled_by(last - first + 1, offset => {
@@ -32,19 +32,19 @@ pub fn image_of(blocks: [Assignment], moves: [Move]) -> List<u8> {
     })
 
     (entry, body) = block_of(carriers, start: 24 + bodies.size)
-    keys.push(first)
-    entries.extend(entry)
+    entries.extend(packed([first], 64) + entry)
     bodies.extend(body)
   }
 
   newest = moves.map(move => move.time).max() else 0
-  rest = concat([packed([blocks.size], 64), newest.le_bytes(), bodies, entries, packed(keys, 64)])
+  rest = concat([packed([blocks.size], 64), newest.le_bytes(), bodies, entries])
   concat(["MPN", packed([1], 8), crc.crc32c(0, rest).le_bytes(), rest])
 }
 
 fn key_of(digits: Str) -> Int { "1{digits}".to_int() else panic("digits") }
 
-// Returns a block's entry and body. It writes out both forms, to see which is smaller.
+// Returns a block's entry, less its key, and its body. It writes out both forms, to see which is
+// smaller.
 fn block_of(carriers: [Carrier], start: Int) -> (List<u8>, List<u8>) {
   ids = Set.of(carriers).keys().sorted()
   default = ids.sorted_by(id => -carriers.count(carrier => carrier == id))[0]
