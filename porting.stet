@@ -33,6 +33,9 @@ pub fn open(take bytes: List<u8>) -> Table fails Damaged { Table { image: image.
 // Returns the carrier that serves a number, or none if it isn't in any block.
 pub fn Table.lookup(self, phone: Number) -> Carrier? { @image.carrier_of(phone.key) }
 
+// Returns what `lookup` would for each number. On a large table, it's several times as fast.
+pub fn Table.lookup_all(self, phones: [Number]) -> List<Carrier?> { @image.carriers_of(phones) }
+
 // Returns a fresh table that also has these blocks and moves, and leaves this one as it is. The new
 // one has the same bytes as a build from all the blocks and moves so far, with these listed last.
 // No move may be older than `newest_move_time`.

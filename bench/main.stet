@@ -31,6 +31,10 @@ fn time_table(name: Str, table: Table, numbers: [Number]) {
   time_lookups("lookup, {name}", numbers.size, () => {
     numbers.sum(number => Int(table.lookup(number) else 0))
   })
+
+  time_lookups("lookup_all, {name}", numbers.size, () => {
+    table.lookup_all(numbers).sum(carrier => Int(carrier else 0))
+  })
 }
 
 // This one fits in the processor's cache.

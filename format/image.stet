@@ -19,7 +19,7 @@
 import crc
 import ./block { Encoder, Header }
 import ./listing { Carrier, Listing }
-import ../number
+import ../number { Number }
 
 const magic = "MPN"
 const version = 1
@@ -35,6 +35,8 @@ const count_width = 40
 
 // A search reads one group of entries, whose cache lines all load at once.
 const group_size = 8
+const cache_line_size = 64
+const batch_size = 32
 
 pub type Image {
   pub readonly bytes: List<u8>,
@@ -76,31 +78,60 @@ pub inline fn Image.entry(self, index: Int) -> (Header, Int) {
 
 pub fn Image.newest_move(self) -> u64 { @bytes.load_le64(newest_move_at) }
 
+// A lookup has three stages. Each starts to load the memory that the next will read.
+
 // Returns the last group that starts at or before this key.
-inline fn Image.group_for(self, key: Int) -> Int? {
+inline fn Image.find_group(self, key: Int) -> Int? {
   count = @group_keys.partition_point(first => first <= key)
-  if count > 0 { count - 1 } else { none }
+  if count == 0 { return none }
+  start = @entry_start((count - 1) * group_size)
+  for at in 0..=group_size * entry_size by cache_line_size { @bytes.prefetch(start + at) }
+  count - 1
 }
 
-// Returns the last block of the group that starts at or before this key.
-inline fn Image.block_for(self, key: Int, group: Int) -> Int {
+// Returns the block of that group that has this key.
+inline fn Image.find_block(self, key: Int, group: Int) -> Int? {
   first = group * group_size
   var index = first
   for other in first + 1..min(first + group_size, @block_count) {
     index += Int(@first_key(other) <= key)
   }
 
-  index
-}
-
-// Returns none if the key isn't in any block. It's `simd` to get the instructions that count bits.
-pub simd fn Image.carrier_of(self, key: Int) -> Carrier? {
-  index = @block_for(key, try @group_for(key))
   (header, start) = @entry(index)
   offset = key - @first_key(index)
   if offset >= header.size { return none }
   header.prefetch(@bytes[start..], offset)
-  header.carrier_at(@bytes[start..], offset)
+  index
+}
+
+inline fn Image.carrier_in_block(self, key: Int, index: Int) -> Carrier {
+  (header, start) = @entry(index)
+  header.carrier_at(@bytes[start..], key - @first_key(index))
+}
+
+// Returns none if the key isn't in any block. It's `simd` to get the instructions that count bits.
+pub simd fn Image.carrier_of(self, key: Int) -> Carrier? {
+  @carrier_in_block(key, try @find_block(key, try @find_group(key)))
+}
+
+// Takes a batch of numbers through each stage together, so that their waits for memory overlap.
+pub simd fn Image.carriers_of(self, numbers: [Number]) -> List<Carrier?> {
+  var carriers = List<Carrier?>(), found: [Int?; batch_size] = [none; batch_size]
+  carriers.reserve(numbers.size)
+  for batch in numbers.chunks(batch_size) {
+    for at, phone in batch { found[at] = @find_group(phone.key) }
+    for at, phone in batch {
+      if found[at] is some(group) { found[at] = @find_block(phone.key, group) }
+    }
+
+    for at, phone in batch {
+      carriers.push(
+        if found[at] is some(index) { @carrier_in_block(phone.key, index) } else { none }
+      )
+    }
+  }
+
+  carriers
 }
 
 pub type Damaged = not_an_image | unknown_version(u8) | wrong_checksum | malformed

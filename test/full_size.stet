@@ -13,8 +13,10 @@ fn expected_carrier(number: Number, blocks: [Assignment], moved: Map<Number, Car
 fn check_answers(table: Table, blocks: [Assignment], moves: [Move], others: [Number]) {
   var moved = Map<Number, Carrier>()
   for move in moves { moved[move.number] = move.carrier }
-  for number in moved.keys() + others {
-    if table.lookup(number) != expected_carrier(number, blocks, moved) {
+  numbers = moved.keys() + others
+  for index, answer in table.lookup_all(numbers) {
+    number = numbers[index]
+    if answer != expected_carrier(number, blocks, moved) or answer != table.lookup(number) {
       panic("{number} has the wrong carrier")
     }
   }

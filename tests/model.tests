@@ -17,6 +17,15 @@ test "lookups agree with the plain version, in and around each block" (seed: u64
   }
 }
 
+test "looking up many numbers gives the same answers as one at a time" (seed: u64) {
+  all = all_of(invent_days(seed))
+  table = build(all.blocks, all.moves)
+  numbers = [Number.parse("0"), Number.parse("9".repeat(18))]
+    + all.moves.flat_map(move => [-1, 0, 1].filter_map(steps => move.number.plus(steps)))
+  expect table.lookup_all(numbers) == numbers.map(number => table.lookup(number))
+  expect table.lookup_all([]) == []
+}
+
 // The plain version counts each block's carriers, and writes both forms to keep the smaller.
 test "an image has the same bytes as the plain version's" (seed: u64) {
   all = all_of(invent_days(seed))
