@@ -6,12 +6,15 @@
 //           count
 //   highs   for each bucket, a one for each of its offsets and then a zero
 //   lows    each offset's low bits
+//   marks   the buckets of the offsets with 256, 512 and so on before them, which let a search jump
+//           over a long run. Each is as wide as the count of buckets
 //
 // Each part is padded with zeros to a whole byte. The empty set takes no bytes.
 
 import ./bits { Width, window_width }
 
 const group_size = 64
+const mark_step = 256
 
 // Where the parts are, for a set of `count` offsets that are all below `universe`.
 pub type Shape { count: Int, low_width: Width, bucket_count: Int }
@@ -33,7 +36,13 @@ inline fn Shape.highs_start(self) -> Int { bits.byte_size(@group_count() * @coun
 
 inline fn Shape.lows_start(self) -> Int { @highs_start() + bits.byte_size(@count + @bucket_count) }
 
-pub inline fn Shape.byte_size(self) -> Int { @lows_start() + bits.byte_size(@count * @low_width) }
+inline fn Shape.marks_start(self) -> Int { @lows_start() + bits.byte_size(@count * @low_width) }
+
+inline fn Shape.mark_count(self) -> Int { max(@count - 1, 0) / mark_step }
+
+pub inline fn Shape.byte_size(self) -> Int {
+  @marks_start() + bits.byte_size(@mark_count() * @bucket_count.bit_width())
+}
 
 inline fn Shape.low_bits(self, offset: Int) -> Int { offset & ((1 << @low_width) - 1) }
 
@@ -48,6 +57,9 @@ pub fn Shape.write(self, offsets: [Int], edit out: List<u8>) {
   bits.put_ranks(edit out, offsets, @group_count(), group_size << @low_width)
   bits.put_ones(edit out, @count + @bucket_count, @count, at => (offsets[at] >> @low_width) + at)
   bits.put_fields(edit out, @count, @low_width, at => @low_bits(offsets[at]))
+  bits.put_fields(edit out, @mark_count(), @bucket_count.bit_width(), mark => {
+    offsets[(mark + 1) * mark_step] >> @low_width
+  })
 }
 
 // Starts to load what `find` will read, given a guess at its answer.
@@ -84,19 +96,45 @@ inline fn Shape.zeros_at(self, bytes: [u8], place: Int) -> u64 {
 
 // Returns how many offsets are in the buckets before this one.
 inline fn Shape.count_before(self, bytes: [u8], bucket: Int) -> Int {
-  var to_skip = bucket % group_size
-  var place = bucket - to_skip + bits.field(bytes, 0, @count.bit_width(), bucket / group_size)
-  loop {
+  group = bucket / group_size
+  rank = bits.field(bytes, 0, @count.bit_width(), group)
+  @scan(bytes, group * group_size, rank, to_bucket: bucket) else @count_from_mark(bytes, bucket)
+}
+
+// Does the same by reading the highs, from the place that has `bucket` zeros and `rank` ones before
+// it. It gives up once it has passed more ones than there are between two marks.
+inline fn Shape.scan(self, bytes: [u8], bucket: Int, rank: Int, to_bucket: Int) -> Int? {
+  var to_skip = to_bucket - bucket
+  for distance in 0..mark_step + group_size by window_width {
+    place = bucket + rank + distance
     zeros = @zeros_at(bytes, place)
 
     // The extra one at the bottom is what's selected if there are no zeros to skip.
     if to_skip <= zeros.count_ones() {
-      return place + bits.select((zeros << 1) | 1, to_skip) - bucket
+      return place + bits.select((zeros << 1) | 1, to_skip) - to_bucket
     }
 
     to_skip -= zeros.count_ones()
-    place += window_width
   }
+
+  none
+}
+
+// Scans from the last mark before the bucket. If a scan from its group gave up, there is one.
+fn Shape.count_from_mark(self, bytes: [u8], bucket: Int) -> Int {
+  var mark = 0, left = @mark_count()
+  while left > 1 {
+    half = left / 2
+    mark += half * Int(@bucket_at_mark(bytes, mark + half) < bucket)
+    left -= half
+  }
+
+  count = @scan(bytes, @bucket_at_mark(bytes, mark), (mark + 1) * mark_step, to_bucket: bucket)
+  count else panic("a bucket starts within one step of the mark before it")
+}
+
+inline fn Shape.bucket_at_mark(self, bytes: [u8], mark: Int) -> Int {
+  bits.field(bytes, @marks_start(), @bucket_count.bit_width(), mark)
 }
 
 fn Shape.count_through(self, bytes: [u8], bucket: Int) -> Int {

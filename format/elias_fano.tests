@@ -53,7 +53,18 @@ test "evenly spread offsets, over many groups of buckets" {
 // This is what a firm does when it takes all its numbers to a new carrier.
 test "a run of offsets that crowds a few buckets" {
   universe = each(100_000, largest_universe)
-  count = each(1, 55, 56, 57, 600)
+  count = each(1, 55, 56, 57, 256, 257, 273, 274, 336, 337, 512, 513, 600, 1500)
   start = each(0, universe / 3, universe - count)
   check_round_trip(universe, List.filled_by(count, index => start + index))
+}
+
+test "several runs, with gaps of any size" (runs: List<(u16, u16)>, spare: u32) {
+  var offsets = List<Int>(), next = 0
+  for (gap, length) in runs.first_items(4) {
+    start = next + Int(gap)
+    next = start + Int(length) % 700
+    for offset in start..next { offsets.push(offset) }
+  }
+
+  check_round_trip(next + 1 + Int(spare), offsets)
 }

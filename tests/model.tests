@@ -1,4 +1,5 @@
 import porting { Number, build }
+import ./helpers { block, move }
 import ./history { all_of, invent_days }
 import ./plain
 
@@ -30,4 +31,13 @@ test "looking up many numbers gives the same answers as one at a time" (seed: u6
 test "an image has the same bytes as the plain version's" (seed: u64) {
   all = all_of(invent_days(seed))
   expect build(all.blocks, all.moves).bytes() == plain.image_of(all.blocks, all.moves)
+}
+
+// Invented histories have smaller blocks than this, whose lists need no marks.
+test "so has a block with many exceptions, on both sides of the change of form" {
+  blocks = [block("0000", "1999", 1)]
+  step = each(1, 3)
+  count = each(256, 257, 450, 500, 513, 550, 600)
+  moves = List.filled_by(count, at => move((at * step).zero_pad(4), u16(2 + at % 3), time: 1))
+  expect build(blocks, moves).bytes() == plain.image_of(blocks, moves)
 }

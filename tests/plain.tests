@@ -89,7 +89,13 @@ fn list_of(size: Int, offsets: [Int]) -> List<u8> {
 
   highs.grow_to(offsets.size + size.ceil_div(bucket_size), 0)
   lows = offsets.map(offset => offset % bucket_size)
-  ranks(offsets, size, 64 * bucket_size) + packed(highs, 1) + packed(lows, low_width)
+  marked = below(offsets.size).filter(index => index > 0 and index % 256 == 0)
+  concat([
+    ranks(offsets, size, 64 * bucket_size),
+    packed(highs, 1),
+    packed(lows, low_width),
+    packed(marked.map(index => offsets[index] / bucket_size), width_of(size.ceil_div(bucket_size))),
+  ])
 }
 
 fn ranks(offsets: [Int], size: Int, step: Int) -> List<u8> {
