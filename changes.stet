@@ -54,11 +54,29 @@ internal fn newest_time(moves: [Move], since: u64) -> u64 fails Refused {
 // Returns each number's latest move, in the order of the numbers. Of two moves at one time, the one
 // that's listed later wins.
 internal fn latest_moves(moves: [Move]) -> List<Move> {
+  claim every at in 1..result.size { result[at - 1].number.key < result[at].number.key }
+  claim every winner in result { moves.has(winner) }
+  claim every move in moves {
+    any winner in result { winner.number == move.number and winner.time >= move.time }
+  }
+
   var sorted = moves.list()
   sorted.sort_by_int(move => move.number.key)
 
+  spec all = sorted
   var kept = 0
   for index in 0..sorted.size {
+    invariant sorted.size == all.size and 0 <= kept <= index and (index == 0 or kept > 0)
+    invariant every at in index..all.size { sorted[at] == all[at] }
+    invariant kept == 0 or sorted[kept - 1].number == all[index - 1].number
+    invariant every at in 1..kept { sorted[at - 1].number.key < sorted[at].number.key }
+    invariant every at in 0..kept { all.has(sorted[at]) }
+    invariant every at in 0..index {
+      any k in 0..kept {
+        sorted[k].number == all[at].number and sorted[k].time >= all[at].time
+      }
+    }
+
     move = sorted[index]
     if kept == 0 or sorted[kept - 1].number != move.number {
       sorted[kept] = move

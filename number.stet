@@ -31,8 +31,14 @@ const powers_of_ten: List<Int> = List.filled_by(max_digits + 1, n => 10.pow(n))
 // Accepts only digits. A + is refused, since it might stand for 00, 011 or nothing, and each of
 // those makes a different number.
 pub fn Number.parse(digits: Str) -> Number fails NotANumber {
+  claim succeeds == (1 <= digits.size <= 18 and digits.bytes.all(byte => '0' <= byte <= '9'))
+  claim if succeeds {
+    powers_of_ten[digits.size] <= result.key < 2 * powers_of_ten[digits.size]
+  }
+
   if digits.size > max_digits { fail NotANumber {} }
   value = digits.bytes.parse_digits(10) else fail NotANumber {}
+  proof value_is_below_power(digits.bytes)
   Number { key: powers_of_ten[digits.size] + value }
 }
 
@@ -50,4 +56,24 @@ pub fn Number.plus(self, steps: Int) -> Number? {
   key = try @key.checked_add(steps)
   all_zeros = powers_of_ten[@digit_count()]
   if all_zeros <= key < 2 * all_zeros { Number { key } } else { none }
+}
+
+// However many zeros they begin with, numbers of different lengths are never confused.
+pub proof fn leading_zeros_matter(shorter: Str, longer: Str) {
+  require shorter.size < longer.size
+  claim (Number.parse(shorter) != Number.parse(longer)) catch _ { true }
+
+  if longer.size <= max_digits {
+    prove 2 * powers_of_ten[shorter.size] <= powers_of_ten[longer.size] by { cases shorter.size }
+  }
+}
+
+proof fn value_is_below_power(digits: [u8]) {
+  require digits.size <= max_digits, every byte in digits { '0' <= byte <= '9' }
+  claim value_of_digits(digits, 10) < powers_of_ten[digits.size]
+
+  if digits.size > 0 {
+    value_is_below_power(digits[..digits.size - 1])
+    prove powers_of_ten[digits.size] == 10 * powers_of_ten[digits.size - 1] by { cases digits.size }
+  }
 }

@@ -31,7 +31,12 @@ pub fn build(assignments: [Assignment], moves: [Move]) -> Table fails Refused {
 pub fn open(take bytes: List<u8>) -> Table fails Damaged { Table { image: image.open(bytes) } }
 
 // Returns the carrier that serves a number, or none if it isn't in any block.
-pub fn Table.lookup(self, phone: Number) -> Carrier? { @image.carrier_of(phone.key) }
+pub fn Table.lookup(self, phone: Number) -> Carrier? {
+  claim never allocates
+  claim if result is not none { @image.covers(phone.key) }
+
+  @image.carrier_of(phone.key)
+}
 
 // Returns what `lookup` would for each number. On a large table, it's several times as fast.
 pub fn Table.lookup_all(self, phones: [Number]) -> List<Carrier?> { @image.carriers_of(phones) }

@@ -43,7 +43,7 @@ pub type Image {
   pub readonly block_count: Int,
   // The first key of each group. It's small enough to stay in the cache, as the entries don't.
   group_keys: List<Int>,
-}
+} where 0 <= block_count <= (bytes.size - header_size) / entry_size
 
 fn Image.new(take bytes: List<u8>, block_count: Int) -> Image {
   var image = Image { bytes, block_count, group_keys: [] }
@@ -78,6 +78,15 @@ pub inline fn Image.entry(self, index: Int) -> (Header, Int) {
 
 pub fn Image.newest_move(self) -> u64 { @bytes.load_le64(newest_move_at) }
 
+// Whether the key is in the range of one of the image's blocks.
+pub spec fn Image.covers(self, key: Int) -> Bool {
+  any index in 0..@block_count { @block_covers(index, key) }
+}
+
+spec fn Image.block_covers(self, index: Int, key: Int) -> Bool {
+  @first_key(index) <= key < @first_key(index) + @entry(index).0.size
+}
+
 // A lookup has three stages. Each starts to load the memory that the next will read.
 
 // Returns the last group that starts at or before this key.
@@ -91,6 +100,9 @@ inline fn Image.find_group(self, key: Int) -> Int? {
 
 // Returns the block of that group that has this key.
 inline fn Image.find_block(self, key: Int, group: Int) -> Int? {
+  require 0 <= group * group_size < @block_count
+  claim if result is some(found) { 0 <= found < @block_count and @block_covers(found, key) }
+
   first = group * group_size
   var index = first
   for other in first + 1..min(first + group_size, @block_count) {
@@ -99,7 +111,7 @@ inline fn Image.find_block(self, key: Int, group: Int) -> Int? {
 
   (header, start) = @entry(index)
   offset = key - @first_key(index)
-  if offset >= header.size { return none }
+  if not (0 <= offset < header.size) { return none }
   header.prefetch(@bytes[start..], offset)
   index
 }
@@ -111,6 +123,8 @@ inline fn Image.carrier_in_block(self, key: Int, index: Int) -> Carrier {
 
 // Returns none if the key isn't in any block. It's `simd` to get the instructions that count bits.
 pub simd fn Image.carrier_of(self, key: Int) -> Carrier? {
+  claim if result is not none { @covers(key) }
+
   @carrier_in_block(key, try @find_block(key, try @find_group(key)))
 }
 
