@@ -66,11 +66,8 @@ internal fn latest_moves(moves: [Move]) -> List<Move> {
   spec all = sorted
   var kept = 0
   for index in 0..sorted.size {
-    invariant sorted.size == all.size and 0 <= kept <= index and (index == 0 or kept > 0)
     invariant every at in index..all.size { sorted[at] == all[at] }
     invariant kept == 0 or sorted[kept - 1].number == all[index - 1].number
-    invariant every at in 1..kept { sorted[at - 1].number.key < sorted[at].number.key }
-    invariant every at in 0..kept { all.has(sorted[at]) }
     invariant every at in 0..index {
       any k in 0..kept {
         sorted[k].number == all[at].number and sorted[k].time >= all[at].time

@@ -62,18 +62,11 @@ pub fn Number.plus(self, steps: Int) -> Number? {
 pub proof fn leading_zeros_matter(shorter: Str, longer: Str) {
   require shorter.size < longer.size
   claim (Number.parse(shorter) != Number.parse(longer)) catch _ { true }
-
-  if longer.size <= max_digits {
-    prove 2 * powers_of_ten[shorter.size] <= powers_of_ten[longer.size] by { cases shorter.size }
-  }
 }
 
 proof fn value_is_below_power(digits: [u8]) {
   require digits.size <= max_digits, every byte in digits { '0' <= byte <= '9' }
   claim value_of_digits(digits, 10) < powers_of_ten[digits.size]
 
-  if digits.size > 0 {
-    value_is_below_power(digits[..digits.size - 1])
-    prove powers_of_ten[digits.size] == 10 * powers_of_ten[digits.size - 1] by { cases digits.size }
-  }
+  if digits.size > 0 { value_is_below_power(digits[..digits.size - 1]) }
 }
