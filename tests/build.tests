@@ -65,3 +65,12 @@ test "blocks may touch, but not overlap" {
     and named == Number.parse(shared)
   expect ask(build([block("10", "19", 1), block("20", "20", 2)], []), "20") == 2
 }
+
+test "a block in which every carrier there can be has a number" {
+  first = Number.parse("00000")
+  numbers = List.filled_by(65_536, steps => first.plus(steps) else panic("five digits"))
+  moves =
+    List.filled_by(65_536, id => porting.Move { number: numbers[id], carrier: u16(id), time: 1 })
+  table = porting.open(build([block("00000", each("65535", "99999"), 7)], moves).bytes())
+  expect table.lookup_all(numbers) == moves.map(each_move => some(each_move.carrier))
+}
