@@ -34,6 +34,8 @@ pub inline fn Shape.prefetch(self, bytes: [u8], offset: Int) {
 
 // Returns how many of the set's offsets are below this one, or none if it isn't in the set.
 pub inline fn Shape.find(self, bytes: [u8], offset: Int) -> Int? {
+  require bytes.size >= @byte_size() + bits.read_ahead
+
   group = offset / group_size
   bit = offset % group_size
   start = @bits_start() + group * (group_size / 8)
@@ -53,5 +55,7 @@ pub inline fn Shape.find(self, bytes: [u8], offset: Int) -> Int? {
 
 // Appends the set's offsets. If the bytes are damaged, there may not be `count` of them.
 pub fn Shape.unpack(self, bytes: [u8], edit offsets: List<Int>) {
+  require bytes.size >= @byte_size() + bits.read_ahead
+
   bits.each_one(bytes[@bits_start()..], @universe, offset => offsets.push(offset))
 }

@@ -69,6 +69,8 @@ pub inline fn Header.prefetch(self, body: [u8], offset: Int) {
 
 // Returns the carrier of the number at this offset from the block's start.
 pub inline fn Header.carrier_at(self, body: [u8], offset: Int) -> Carrier {
+  require body.size >= @body_size() + bits.read_ahead
+
   offsets = body[@offsets_start()..]
   found = match @form {
     :elias_fano => @list().find(offsets, offset)
@@ -118,6 +120,8 @@ pub fn Encoder.write(edit self, edit listing: Listing, edit out: List<u8>) -> He
 
 // Unpacks a body into the listing. Returns false if the body is too damaged to make a listing.
 pub fn Header.unpack(self, body: [u8], edit listing: Listing) -> Bool {
+  require body.size >= @body_size() + bits.read_ahead
+
   listing.reset(@size, @default)
   match @form {
     :elias_fano => @list().unpack(body[@offsets_start()..], edit listing.offsets)

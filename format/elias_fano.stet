@@ -72,6 +72,8 @@ pub inline fn Shape.prefetch(self, bytes: [u8], offset: Int, rank: Int) {
 
 // Returns how many of the set's offsets are below this one, or none if it isn't in the set.
 pub inline fn Shape.find(self, bytes: [u8], offset: Int) -> Int? {
+  require bytes.size >= @byte_size() + bits.read_ahead
+
   if @count == 0 { return none }
   bucket = offset >> @low_width
   var index = @count_before(bytes, bucket)
@@ -144,6 +146,8 @@ fn Shape.count_through(self, bytes: [u8], bucket: Int) -> Int {
 // Appends the set's offsets. If the bytes are damaged, there may be fewer than `count` of them, and
 // they may be out of order or out of range.
 pub fn Shape.unpack(self, bytes: [u8], edit offsets: List<Int>) {
+  require bytes.size >= @byte_size() + bits.read_ahead
+
   var index = 0
   bits.each_one(bytes[@highs_start()..], @count + @bucket_count, place => {
     if index == @count { return }
