@@ -18,6 +18,7 @@
 
 import crc
 import ./block { Encoder, Header }
+import ./index { Index }
 import ./listing { Carrier, Listing }
 import ../number { Number }
 
@@ -33,21 +34,14 @@ const entry_size = 32
 const start_width = 48
 const count_width = 40
 
-// A search reads one group of entries, whose cache lines all load at once.
-const group_size = 8
-const cache_line_size = 64
 const batch_size = 32
 
-pub type Image {
-  pub readonly bytes: List<u8>,
-  pub readonly block_count: Int,
-  // The first key of each group. It's small enough to stay in the cache, as the entries don't.
-  group_keys: List<Int>,
-} where 0 <= block_count <= (bytes.size - header_size) / entry_size
+pub type Image { pub readonly bytes: List<u8>, pub readonly block_count: Int, search: Index }
+  where 0 <= block_count <= (bytes.size - header_size) / entry_size
 
 fn Image.new(take bytes: List<u8>, block_count: Int) -> Image {
-  var image = Image { bytes, block_count, group_keys: [] }
-  for index in 0..block_count by group_size { image.group_keys.push(image.first_key(index)) }
+  var image = Image { bytes, block_count, search: Index([]) }
+  image.search = Index(List.filled_by(block_count, index => image.first_key(index)))
   image
 }
 
@@ -89,25 +83,21 @@ spec fn Image.block_covers(self, index: Int, key: Int) -> Bool {
 
 // A lookup has three stages. Each starts to load the memory that the next will read.
 
-// Returns the last group that starts at or before this key.
-inline fn Image.find_group(self, key: Int) -> Int? {
-  count = @group_keys.partition_point(first => first <= key)
-  if count == 0 { return none }
-  start = @entry_start((count - 1) * group_size)
-  for at in 0..=group_size * entry_size by cache_line_size { @bytes.prefetch(start + at) }
-  count - 1
+// Returns how many blocks start at or before this key, or a few more.
+inline fn Image.count_candidates(self, key: Int) -> Int? {
+  count = @search.count_through(key)
+  @bytes.prefetch(@entry_start(count - 1))
+  count
 }
 
-// Returns the block of that group that has this key.
-inline fn Image.find_block(self, key: Int, group: Int) -> Int? {
-  require 0 <= group * group_size < @block_count
-  claim if result is some(found) { 0 <= found < @block_count and @block_covers(found, key) }
+// Returns the block that has this key, which is one of the first `count`.
+inline fn Image.find_block(self, key: Int, count: Int) -> Int? {
+  require count <= @block_count
+  tested claim if result is some(found) { 0 <= found < @block_count and @block_covers(found, key) }
 
-  first = group * group_size
-  var index = first
-  for other in first + 1..min(first + group_size, @block_count) {
-    index += Int(@first_key(other) <= key)
-  }
+  var index = count - 1
+  while index >= 0 and @first_key(index) > key { index -= 1 }
+  if index < 0 { return none }
 
   (header, start) = @entry(index)
   offset = key - @first_key(index)
@@ -125,7 +115,7 @@ inline fn Image.carrier_in_block(self, key: Int, index: Int) -> Carrier {
 pub simd fn Image.carrier_of(self, key: Int) -> Carrier? {
   claim if result is not none { @covers(key) }
 
-  @carrier_in_block(key, try @find_block(key, try @find_group(key)))
+  @carrier_in_block(key, try @find_block(key, try @count_candidates(key)))
 }
 
 // Takes a batch of numbers through each stage together, so that their waits for memory overlap.
@@ -133,9 +123,9 @@ pub simd fn Image.carriers_of(self, numbers: [Number]) -> List<Carrier?> {
   var carriers = List<Carrier?>(), found: [Int?; batch_size] = [none; batch_size]
   carriers.reserve(numbers.size)
   for batch in numbers.chunks(batch_size) {
-    for at, phone in batch { found[at] = @find_group(phone.key) }
+    for at, phone in batch { found[at] = @count_candidates(phone.key) }
     for at, phone in batch {
-      if found[at] is some(group) { found[at] = @find_block(phone.key, group) }
+      if found[at] is some(count) { found[at] = @find_block(phone.key, count) }
     }
 
     for at, phone in batch {
@@ -171,8 +161,9 @@ pub fn open(take bytes: List<u8>) -> Image fails Damaged {
   block_count = Size.of(bytes.load_le64(block_count_at)) else fail :malformed
   if block_count > (bytes.size - header_size) / entry_size { fail :malformed }
 
-  image = Image(bytes, block_count)
-  if image.written_again().bytes != image.bytes { fail :malformed }
+  unchecked = Image { bytes, block_count, search: Index([]) }
+  image = unchecked.written_again()
+  if image.bytes != unchecked.bytes { fail :malformed }
   image
 }
 
