@@ -17,7 +17,7 @@
 // The entries come last so that reads of packed bits can run on into them.
 
 import crc
-import ./block { Encoder, Header }
+import ./v1/block { Encoder, Header }
 import ./index { Index }
 import ./listing { Carrier, Listing }
 import ../number { Number }

@@ -1,4 +1,4 @@
-import ./bits { offsets_below, padded }
+import ../bits { offsets_below, padded }
 
 fn check_round_trip(universe: Int, offsets: [Int]) {
   shape = Shape { universe, count: offsets.size }

@@ -1,5 +1,5 @@
-import ./bits { padded }
-import ./listing { FewCarriers, listing_of, spelled_out }
+import ../bits { padded }
+import ../listing { FewCarriers, listing_of, spelled_out }
 
 // Writes a block, and checks that it has the same carriers, both in place and unpacked.
 fn check_round_trip(take listing: Listing) -> Header {

@@ -1,4 +1,4 @@
-import ./bits { offsets_below, padded }
+import ../bits { offsets_below, padded }
 
 const largest_universe = 1_000_000_000_000_000_000
 

@@ -11,7 +11,7 @@
 //
 // Each part is padded with zeros to a whole byte. The empty set takes no bytes.
 
-import ./bits { Width, window_width }
+import ../bits { Width, window_width }
 
 const group_size = 64
 const mark_step = 256

@@ -5,7 +5,7 @@
 //
 // Each part is padded with zeros to a whole byte.
 
-import ./bits
+import ../bits
 
 const group_size = 256
 

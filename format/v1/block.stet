@@ -8,9 +8,9 @@
 // A block with no exceptions has an empty body.
 
 import ./bitmap
-import ./bits
+import ../bits
 import ./elias_fano
-import ./listing { Carrier, Listing, Tally, commonest }
+import ../listing { Carrier, Listing, Tally, commonest }
 
 pub type Form = elias_fano | bitmap
 
