@@ -13,9 +13,12 @@ pub type Width = Int where 0 <= it <= window_width
 // Returns the bytes that this many bits take.
 pub inline fn byte_size(bit_count: Int) -> Int { (bit_count + 7) >> 3 }
 
+// Returns a word's lowest `count` bits.
+pub inline fn lowest(word: u64, count: Int) -> u64 { word & ((u64(1) << count) - 1) }
+
 // Returns the `width` bits that start at this bit.
 pub inline fn read_at(bytes: [u8], bit: Int, width: Width) -> u64 {
-  (bytes.load_le64(bit >> 3) >> (bit & 7)) & ((u64(1) << width) - 1)
+  lowest(bytes.load_le64(bit >> 3) >> (bit & 7), width)
 }
 
 // Returns one of the numbers that put_fields wrote, starting at byte `start`.

@@ -1,0 +1,60 @@
+// A set of offsets as one bit for each possible offset, which suits a set that's dense.
+//
+//   ranks   for groups of 256 bits (ranks.stet)
+//   bits    `universe` bits, padded with zeros to a whole byte
+
+import ./bits
+import ./ranks { Ranks }
+
+const group_width = 8
+const group_size = 1 << group_width
+
+// Where the parts are, for a set of `count` offsets that are all below `universe`.
+pub data Shape { universe: Int, count: Int }
+
+inline fn Shape.ranks(self) -> Ranks { Ranks { universe: @universe, count: @count, group_width } }
+
+inline fn Shape.bits_start(self) -> Int { @ranks().byte_size() }
+
+pub inline fn Shape.byte_size(self) -> Int { @bits_start() + bits.byte_size(@universe) }
+
+// The offsets have to be rising.
+pub simd fn Shape.write(self, offsets: [Int], edit out: List<u8>) {
+  require offsets.size == @count
+
+  @ranks().write(offsets, edit out)
+  bits.put_ones(edit out, @universe, @count, index => offsets[index])
+}
+
+// Starts to load what `find` will read.
+pub inline fn Shape.prefetch(self, bytes: [u8], offset: Int) {
+  bytes.prefetch(2 * (offset >> group_width))
+  bytes.prefetch(@bits_start() + (offset >> 3))
+}
+
+// Returns how many of the set's offsets are below this one, or none if it isn't in the set.
+pub inline fn Shape.find(self, bytes: [u8], offset: Int) -> Int? {
+  if @has(bytes, offset) { @count_below(bytes, offset) } else { none }
+}
+
+inline fn Shape.has(self, bytes: [u8], offset: Int) -> Bool {
+  (bytes[@bits_start() + (offset >> 3)] >> (offset & 7)) & 1 == 1
+}
+
+inline fn Shape.count_below(self, bytes: [u8], offset: Int) -> Int {
+  (group, bit) = (offset >> group_width, offset & (group_size - 1))
+  words = bytes[@bits_start() + group * (group_size / 8)..][..group_size / 8]
+  var rank = @ranks().before(bytes, 0, group)
+
+  // A loop that stopped at the offset's word would end at a place that can't be predicted.
+  for index in 0..group_size / 64 - 1 {
+    rank += words.load_le64(index * 8).count_ones() * Int(index < bit / 64)
+  }
+
+  rank + bits.lowest(words.load_le64(bit / 64 * 8), bit % 64).count_ones()
+}
+
+// Appends the set's offsets. If the bytes are damaged, there may not be `count` of them.
+pub simd fn Shape.unpack(self, bytes: [u8], edit offsets: List<Int>) {
+  bits.each_one(bytes[@bits_start()..], @universe, offset => offsets.push(offset))
+}

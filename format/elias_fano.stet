@@ -1,0 +1,195 @@
+// A set of offsets as an Elias-Fano list, which suits a set that's sparse. Each offset is split
+// into its low bits, and its high bits, which name its bucket.
+//
+// The classic split leaves one or two buckets for each offset. This one takes at least eight low
+// bits, and keeps those eight in bytes of their own. Then one comparison of a group's bytes rules
+// out most offsets that aren't in the set, with no need to count through the highs.
+//
+//   tails   each offset's lowest eight bits
+//   ranks   for groups that each span 16 classic buckets, or one of ours if that's more, and so
+//           have 8 to 16 offsets on average (ranks.stet)
+//   highs   for each bucket, a one for each of its offsets and then a zero
+//   mids    the rest of each offset's low bits, which only a very sparse set has
+//   marks   the buckets of the offsets with 512, 1,024 and so on before them, in eight bytes each.
+//           They let a search jump over a long run
+//
+// Each part is padded with zeros to a whole byte.
+
+import hint
+import masks
+import ./bits { Width, window_width }
+import ./ranks { Ranks }
+
+const tail_width = 8
+const mark_step = 512
+
+// A group with more offsets than this is searched by halves.
+const row_size = 32
+
+// Where the parts are, for a set of `count` offsets that are all below `universe`.
+pub type Shape { universe: Int, count: Int, classic_width: Width }
+
+pub inline fn Shape.new(universe: Int, count: Int) -> Shape {
+  require 0 < count <= universe
+
+  // This is the logarithm of universe / count, rounded down, without a division.
+  estimate = universe.bit_width() - count.bit_width()
+  classic_width = min(estimate - Int(universe >> estimate < count), window_width)
+  Shape { universe, count, classic_width }
+}
+
+inline fn Shape.low_width(self) -> Width { max(@classic_width, tail_width) }
+
+inline fn Shape.mid_width(self) -> Width { @low_width() - tail_width }
+
+inline fn Shape.group_width(self) -> Int { max(@classic_width + 4, tail_width) }
+
+inline fn Shape.bucket_count(self) -> Int { ((@universe - 1) >> @low_width()) + 1 }
+
+inline fn Shape.first_bucket(self, group: Int) -> Int { group << (@group_width() - @low_width()) }
+
+inline fn Shape.mark_count(self) -> Int { (@count - 1) / mark_step }
+
+inline fn Shape.ranks(self) -> Ranks {
+  Ranks { universe: @universe, count: @count, group_width: @group_width() }
+}
+
+inline fn Shape.highs_start(self) -> Int { @count + @ranks().byte_size() }
+
+inline fn Shape.mids_start(self) -> Int {
+  @highs_start() + bits.byte_size(@count + @bucket_count())
+}
+
+inline fn Shape.marks_start(self) -> Int { @mids_start() + bits.byte_size(@count * @mid_width()) }
+
+pub inline fn Shape.byte_size(self) -> Int { @marks_start() + 8 * @mark_count() }
+
+inline fn Shape.low_bits(self, offset: Int) -> Int { offset & ((1 << @low_width()) - 1) }
+
+inline fn Shape.low_at(self, bytes: [u8], index: Int) -> Int {
+  if @mid_width() == 0 { return bytes[index] }
+  (bits.field(bytes, @mids_start(), @mid_width(), index) << tail_width) | Int(bytes[index])
+}
+
+inline fn Shape.count_before_group(self, bytes: [u8], group: Int) -> Int {
+  @ranks().before(bytes, @count, group)
+}
+
+inline fn Shape.highs_at(self, bytes: [u8], place: Int) -> u64 {
+  bits.read_at(bytes, @highs_start() * 8 + place, window_width)
+}
+
+inline fn Shape.bucket_at_mark(self, bytes: [u8], mark: Int) -> Int {
+  Int.wrap(bytes.load_le64(@marks_start() + 8 * (mark - 1)))
+}
+
+// The offsets have to be rising.
+pub simd fn Shape.write(self, offsets: [Int], edit out: List<u8>) {
+  require offsets.size == @count
+
+  for offset in offsets { out.push(u8.wrap(offset)) }
+  @ranks().write(offsets, edit out)
+  bits.put_ones(edit out, @count + @bucket_count(), @count, at => {
+    (offsets[at] >> @low_width()) + at
+  })
+
+  if @mid_width() > 0 {
+    bits.put_fields(edit out, @count, @mid_width(), at => @low_bits(offsets[at]) >> tail_width)
+  }
+
+  for mark in 1..=@mark_count() { out.put_le64(u64(offsets[mark * mark_step] >> @low_width())) }
+}
+
+// Starts to load the tails that `find` will read, given a guess at its answer.
+pub inline fn Shape.prefetch(self, bytes: [u8], rank: Int) {
+  bytes.prefetch(rank - row_size / 2)
+  bytes.prefetch(rank + row_size)
+}
+
+// Returns how many of the set's offsets are below this one, or none if it isn't in the set.
+pub inline fn Shape.find(self, bytes: [u8], offset: Int) -> Int? {
+  group = offset >> @group_width()
+  first = @count_before_group(bytes, group)
+  size = @count_before_group(bytes, group + 1) - first
+  if size > row_size {
+    hint.cold_path()
+    (rank, is_found) = @search(bytes, offset)
+    return if is_found { rank } else { none }
+  }
+
+  row = bytes[first..first + row_size]
+  var matches = bits.lowest(masks.bitmask_x32(lane => row[lane] == u8.wrap(offset)), size)
+  while matches != 0 {
+    // An offset is in the bucket if its one in the highs is the right distance into the group's.
+    lane = matches.trailing_zeros()
+    highs = @highs_at(bytes, @first_bucket(group) + first)
+    place = lane + (offset >> @low_width()) - @first_bucket(group)
+    is_in_bucket = ((highs >> place) & 1 == 1) & (bits.lowest(highs, place).count_ones() == lane)
+    if is_in_bucket and @low_at(bytes, first + lane) == @low_bits(offset) { return first + lane }
+    matches &= matches - 1
+  }
+
+  none
+}
+
+// Returns how many of the set's offsets are below this one, and whether it's in the set.
+pub simd fn Shape.search(self, bytes: [u8], offset: Int) -> (Int, Bool) {
+  (bucket, low) = (offset >> @low_width(), @low_bits(offset))
+  var index = @count_before(bytes, bucket)
+  var left = (~@highs_at(bytes, bucket + index)).trailing_zeros()
+  if left == 0 { return (index, false) }
+  if left >= window_width { left = @count_through(bytes, bucket) - index }
+
+  while left > 1 {
+    half = left / 2
+    index += half * Int(@low_at(bytes, index + half) <= low)
+    left -= half
+  }
+
+  nearest = @low_at(bytes, index)
+  (index + Int(nearest < low), nearest == low)
+}
+
+inline fn Shape.count_through(self, bytes: [u8], bucket: Int) -> Int {
+  if bucket + 1 == @bucket_count() { @count } else { @count_before(bytes, bucket + 1) }
+}
+
+// Returns how many offsets are in the buckets before this one. It reads the highs from the start of
+// the bucket's group, or from the group's last mark before the bucket if there is one.
+inline fn Shape.count_before(self, bytes: [u8], bucket: Int) -> Int {
+  group = bucket >> (@group_width() - @low_width())
+  var from = @first_bucket(group), rank = @count_before_group(bytes, group)
+  var low = rank / mark_step + 1, high = (@count_before_group(bytes, group + 1) - 1) / mark_step
+  while low <= high {
+    mark = (low + high) / 2
+    if @bucket_at_mark(bytes, mark) < bucket {
+      (from, rank, low) = (@bucket_at_mark(bytes, mark), mark * mark_step, mark + 1)
+    } else {
+      high = mark - 1
+    }
+  }
+
+  var place = from + rank, to_skip = bucket - from
+  loop {
+    zeros = bits.lowest(~@highs_at(bytes, place), window_width)
+
+    // The extra one at the bottom is what's selected if there are no zeros to skip.
+    if to_skip <= zeros.count_ones() {
+      return place + bits.select((zeros << 1) | 1, to_skip) - bucket
+    }
+
+    to_skip -= zeros.count_ones()
+    place += window_width
+  }
+}
+
+// Appends the set's offsets. If the bytes are damaged, there may be fewer than `count` of them, and
+// they may be out of order or out of range.
+pub simd fn Shape.unpack(self, bytes: [u8], edit offsets: List<Int>) {
+  var index = 0
+  bits.each_one(bytes[@highs_start()..], @count + @bucket_count(), place => {
+    if index == @count { return }
+    offsets.push(((place - index) << @low_width()) | @low_at(bytes, index))
+    index += 1
+  })
+}

@@ -1,0 +1,44 @@
+// A set's ranks say how many of its offsets come before each of its groups, and then how many it
+// has in all. Each takes two bytes, or eight in a set that's too large for that.
+
+// For a set of `count` offsets, all below `universe`, whose groups each span 2^group_width.
+pub data Ranks { universe: Int, count: Int, group_width: Int }
+
+pub inline fn Ranks.group_count(self) -> Int { ((@universe - 1) >> @group_width) + 1 }
+
+inline fn Ranks.is_narrow(self) -> Bool { @count <= u16.max_value() }
+
+pub inline fn Ranks.byte_size(self) -> Int {
+  (@group_count() + 1) * if @is_narrow() { 2 } else { 8 }
+}
+
+// Returns how many offsets come before this group. The ranks begin at `start`.
+pub inline fn Ranks.before(self, bytes: [u8], start: Int, group: Int) -> Int {
+  if @is_narrow() {
+    bytes.load_le16(start + 2 * group)
+  } else {
+    Int.wrap(bytes.load_le64(start + 8 * group))
+  }
+}
+
+inline fn Ranks.set(self, edit bytes: [u8], group: Int, rank: Int) {
+  if @is_narrow() {
+    bytes.store_le16(2 * group, u16(rank))
+  } else {
+    bytes.store_le64(8 * group, u64(rank))
+  }
+}
+
+// The offsets have to be rising.
+pub inline fn Ranks.write(self, offsets: [Int], edit out: List<u8>) {
+  out.grow_by(@byte_size(), 0)
+  edit bytes = out.last_items(@byte_size())
+  for index, offset in offsets { @set(edit bytes, (offset >> @group_width) + 1, index + 1) }
+
+  // That left a 0 after each empty group.
+  var rank = 0
+  for group in 1..=@group_count() {
+    rank = max(rank, @before(bytes, 0, group))
+    @set(edit bytes, group, rank)
+  }
+}
