@@ -2,7 +2,9 @@
 // and writes a fresh image. A build is a fold into the empty image.
 
 import ./changes { Assignment, Move, Refused, latest_moves, newest_time, sorted_blocks }
-import ./format/image { Image, Writer }
+import ./format/image { Image }
+import ./format/palette as palettes { Palette, Seen }
+import ./format/writer { Section }
 import ./format/listing { Listing }
 import ./number { Number }
 
@@ -11,9 +13,27 @@ internal fn fold(base: Image, assignments: [Assignment], moves: [Move]) -> Image
   blocks = sorted_blocks(assignments)
   latest = latest_moves(moves)
 
-  var builder = Builder { writer: Writer(), moves_left: latest }, next_old = 0
+  var named = Seen()
+  for carrier in base.carriers() { named.add(carrier) }
+  for block in blocks { named.add(block.carrier) }
+  for move in latest { named.add(move.carrier) }
+  palette = Palette(named.list())
+
+  // Blocks can only be copied from an image that has the same codes.
+  section = if named.count == base.layout.palette_size {
+    merge(base, blocks, latest, palette)
+  } else {
+    merge(writer.recoded(base, palette), blocks, latest, palette)
+  }
+
+  writer.finish([section], palette, newest)
+}
+
+fn merge(base: Image, blocks: [Assignment], latest: [Move], palette: Palette) -> Section
+    fails Refused {
+  var builder = Builder { section: Section(palette), palette, moves_left: latest }, next_old = 0
   for block in blocks {
-    while next_old < base.block_count and base.first_key(next_old) <= block.first.key {
+    while next_old < base.block_count() and base.first_key(next_old) <= block.first.key {
       builder.add_old(base, next_old)
       next_old += 1
     }
@@ -21,13 +41,14 @@ internal fn fold(base: Image, assignments: [Assignment], moves: [Move]) -> Image
     builder.add_new(block)
   }
 
-  for index in next_old..base.block_count { builder.add_old(base, index) }
+  for index in next_old..base.block_count() { builder.add_old(base, index) }
   if builder.moves_left.first() is some(move) { fail :unassigned(move) }
-  (take builder.writer).finish(newest)
+  take builder.section
 }
 
 type Builder {
-  writer: Writer,
+  section: Section,
+  palette: read Palette,
   moves_left: [Move],
   first_free_key: Int = 0,
   before: Listing = Listing {},
@@ -37,19 +58,18 @@ type Builder {
 fn Builder.add_new(edit self, block: Assignment) fails Refused {
   size = block.last.key - block.first.key + 1
   moves = @enter_block(block.first.key, size)
-  @before.reset(size, block.carrier)
+  @before.reset(size, @palette.code_of(block.carrier))
   @add_moved(block.first.key, moves)
 }
 
 fn Builder.add_old(edit self, base: Image, index: Int) fails Refused {
-  first_key = base.first_key(index)
-  (header, start) = base.entry(index)
-  moves = @enter_block(first_key, header.size)
+  entry = base.entry(index)
+  moves = @enter_block(entry.first_key, entry.header.size)
   if moves.is_empty() {
-    @writer.add_copy(base, index)
+    @section.add_copy(entry, base.body(entry))
   } else {
-    if not header.unpack(base.bytes[start..], edit @before) { panic("an open image is sound") }
-    @add_moved(first_key, moves)
+    if not entry.header.unpack(base.body(entry), edit @before) { panic("an open image is sound") }
+    @add_moved(entry.first_key, moves)
   }
 }
 
@@ -77,10 +97,10 @@ fn Builder.add_moved(edit self, first_key: Int, moves: [Move]) {
       next += 1
     }
 
-    @after.add(offset, move.carrier)
+    @after.add(offset, @palette.code_of(move.carrier))
   }
 
   @after.offsets.extend(offsets[next..])
   @after.carriers.extend(carriers[next..])
-  @writer.add(first_key, edit @after)
+  @section.add(first_key, edit @after)
 }

@@ -8,6 +8,8 @@ import ./builder
 import ./changes
 import ./format/image { Image }
 import ./format/listing
+import ./format/opening
+import ./format/writer
 import ./number
 
 pub type Number = number.Number
@@ -16,24 +18,24 @@ pub type Carrier = listing.Carrier
 pub type Assignment = changes.Assignment
 pub type Move = changes.Move
 pub type Refused = changes.Refused
-pub type Damaged = image.Damaged
+pub type Damaged = opening.Damaged
 
 pub type Table { image: Image }
 
 // The blocks and moves can be in any order. A number gets the carrier of its move with the greatest
 // time, and of two at one time, the one that's listed later.
 pub fn build(assignments: [Assignment], moves: [Move]) -> Table fails Refused {
-  Table { image: builder.fold(Image.empty(), assignments, moves) }
+  Table { image: builder.fold(writer.empty(), assignments, moves) }
 }
 
 // Checks every byte of an image that was saved or sent, and keeps it. That takes about as long as
 // unpacking it, so open an image once, and not for each lookup.
-pub fn open(take bytes: List<u8>) -> Table fails Damaged { Table { image: image.open(bytes) } }
+pub fn open(take bytes: List<u8>) -> Table fails Damaged { Table { image: opening.open(bytes) } }
 
 // Returns the carrier that serves a number, or none if it isn't in any block.
 pub fn Table.lookup(self, phone: Number) -> Carrier? {
   claim never allocates
-  claim if result is not none { @image.covers(phone.key) }
+  tested claim if result is not none { @image.covers(phone.key) }
 
   @image.carrier_of(phone.key)
 }

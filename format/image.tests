@@ -1,25 +1,34 @@
+import crc
+import ./listing { Listing }
+import ./palette { Palette }
+import ./writer
+
 test "an image of one block, worked by hand" {
-  var writer = Writer(), listing = Listing { size: 100, default: 7, offsets: [42], carriers: [9] }
-  writer.add(1500, edit listing)
-  bytes = writer.finish(newest_move: 3).bytes
-  expect bytes[..4] == ['M', 'P', 'N', 1] and bytes.load_le32(4) == crc.crc32c(0, bytes[8..])
+  bytes = writer.of_listings(1, Palette([7, 9]), 3, (_, edit listing) => {
+    listing = Listing { size: 100, default: 7, offsets: [42], carriers: [9] }
+    1500
+  }).bytes
+
+  expect bytes[..4] == ['M', 'P', 'N', 2] and bytes.load_le32(4) == crc.crc32c(0, bytes[8..])
   expect bytes[8..24] == [1, 0, 0, 0, 0, 0, 0, 0, 3, 0, 0, 0, 0, 0, 0, 0]
 
-  // The palette, and the list's ranks, highs and lows. With one carrier, the codes take no bits.
-  expect bytes[24..29] == [9, 0, 0, 0b001, 42]
-  expect bytes[29..37] == u64(1500).le_bytes()
-  expect bytes[37..53] == [100, 0, 0, 0, 0, 0, 0, 0, 24, 0, 0, 0, 0, 0, 7, 0]
-  expect bytes[53..] == [1, 0, 0, 0, 0, 0, 1, 0]
+  // The palette's size, the widths and the palette. The only body starts at 0, which takes no
+  // bytes.
+  expect bytes[24..36] == [2, 0, 0, 0, 2, 1, 1, 0, 7, 0, 9, 0]
+  expect bytes[36..42] == [0, 0, 0xdc, 0x05, 100, 2]
+
+  // The codes, and the list's tails, ranks and highs.
+  expect bytes[42..49] == [1, 42, 0, 0, 1, 0, 0b01]
+  expect bytes[49..] == List.filled(32, u8(0))
 }
 
 test "a key is found only inside a block" (count: u8) {
-  var writer = Writer()
-  for index in 0..Int(count) {
-    var listing = Listing { size: 2, default: u16(index) }
-    writer.add(100 + 3 * index, edit listing)
-  }
+  carriers = List.filled_by(count, index => u16(index))
+  image = writer.of_listings(count, Palette(carriers), 0, (index, edit listing) => {
+    listing.reset(2, u16(index))
+    100 + 3 * index
+  })
 
-  image = writer.finish(newest_move: 0)
   expect image.carrier_of(99) is none and image.carrier_of(100 + 3 * Int(count)) is none
   for index in 0..Int(count) {
     expect image.carrier_of(100 + 3 * index) == u16(index)

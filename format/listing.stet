@@ -24,6 +24,12 @@ pub inline fn Listing.add(edit self, offset: Int, carrier: Carrier) {
   @carriers.push(carrier)
 }
 
+// Changes carriers to their codes, or codes to their carriers.
+pub inline fn Listing.rename(edit self, new_name: fn(u16) -> u16) {
+  @default = new_name(@default)
+  for edit carrier in @carriers { carrier = new_name(carrier) }
+}
+
 // Lists the same carriers against another default, leaving out the numbers that have it.
 pub fn Listing.set_default(edit self, default: Carrier) {
   if default != @default { @list_every_number() }

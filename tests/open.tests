@@ -2,10 +2,21 @@ import crc
 import porting { Assignment, Move, Number, Table, build, open }
 import ./helpers { ask, block, move }
 import ./history { all_of, invent_days }
+import ./plain_v1
 
-// Has a block with no exceptions, a list and a bitmap, and palettes of two sizes.
-fn sample() -> Table {
-  build(
+type Version = one | two
+
+fn image_in(version: Version, blocks: [Assignment], moves: [Move]) -> List<u8> {
+  match version {
+    :one => plain_v1.image_of(blocks, moves)
+    :two => build(blocks, moves).bytes()
+  }
+}
+
+// Has a block with no exceptions, a list and a bitmap, and in version 1, palettes of two sizes.
+fn sample(version: Version) -> List<u8> {
+  image_in(
+    version,
     [block("00", "09", 1), block("100", "199", 2), block("200", "215", 3)],
     [
       move("107", 4, time: 1),
@@ -58,13 +69,13 @@ test "other files and later versions are named as such" {
   expect open([]) fails :not_an_image
   expect open("number,carrier\n5551234,2\n".bytes) fails :not_an_image
 
-  var bytes = sample().bytes().list()
-  bytes[3] = 2
-  expect open(bytes) fails :unknown_version(2)
+  var bytes = sample(:two)
+  bytes[3] = 3
+  expect open(bytes) fails :unknown_version(3)
 }
 
 test "an image that's cut short, extended or has any bit flipped is refused" {
-  bytes = sample().bytes().list()
+  bytes = sample(each(Version.all))
   for size in 0..bytes.size { expect open(bytes[..size]) fails _ }
   expect open(bytes + [0]) fails :wrong_checksum
   for bit in 32..bytes.size * 8 {
@@ -75,7 +86,7 @@ test "an image that's cut short, extended or has any bit flipped is refused" {
 }
 
 test "an image with a flipped bit and a correct checksum can't cause a panic" {
-  bytes = sample().bytes().list()
+  bytes = sample(each(Version.all))
   for bit in 64..bytes.size * 8 {
     var forged = copy bytes
     forged[bit / 8] ^= u8(1) << (bit % 8)
@@ -83,8 +94,8 @@ test "an image with a flipped bit and a correct checksum can't cause a panic" {
   }
 }
 
-test "nor can one with whole words changed" (edits: List<(u16, u64)>, cut: u8?) {
-  var forged = sample().bytes().list()
+test "nor can one with whole words changed" (version: Version, edits: List<(u16, u64)>, cut: u8?) {
+  var forged = sample(version)
   for (at, word) in edits.first_items(3) {
     forged.store_le64(8 + Int(at) % (forged.size - 15), word)
   }
@@ -94,16 +105,23 @@ test "nor can one with whole words changed" (edits: List<(u16, u64)>, cut: u8?) 
 }
 
 test "blocks that overlap, or run past the last number of their length, are refused" {
-  var forged = sample().bytes().list()
-  forged.store_le64(forged.size - 32, each(u64(1199), 1990, 2000, 5, u64.max_value()))
+  key = each(u64(1199), 1990, 2000, 5, u64.max_value())
+  var forged = sample(:one)
+  forged.store_le64(forged.size - 32, key)
+  expect open(with_checksum_mended(forged)) fails :malformed
+
+  forged = sample(:two)
+  last_key_at = 60
+  expect forged.load_le16(last_key_at) == 1200
+  forged.store_le16(last_key_at, u16.wrap(key))
   expect open(with_checksum_mended(forged)) fails :malformed
 }
 
 // It would give the right answers, but a fold would copy it, and so differ from a build.
 test "a block whose default isn't its commonest carrier is refused" {
-  var forged = build([block("0", "1", 1)], [move("1", 2, time: 0)]).bytes().list()
-  (palette_at, default_at) = (24, 50)
-  expect forged[palette_at] == 2 and forged[default_at] == 1
-  forged.swap(palette_at, default_at)
+  (version, exception_at, default_at) = each((Version.one, 24, 50), (Version.two, 41, 36))
+  var forged = image_in(version, [block("0", "1", 1)], [move("1", 2, time: 0)])
+  expect forged[exception_at] == forged[default_at] + 1
+  forged.swap(exception_at, default_at)
   expect open(with_checksum_mended(forged)) fails :malformed
 }

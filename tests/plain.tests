@@ -20,67 +20,97 @@ pub fn carrier_of(digits: Str, blocks: [Assignment], moves: [Move]) -> Carrier? 
   carrier
 }
 
-// Lists every number of every block, so the blocks have to be small.
-pub fn image_of(blocks: [Assignment], moves: [Move]) -> List<u8> {
+// Returns each block's first key and the carrier of its every number, so they have to be small.
+pub fn spelled_out(blocks: [Assignment], moves: [Move]) -> List<(Int, List<Carrier>)> {
   moves_of = moves.group_by(move => move.number.text())
-  var bodies = List<u8>(), entries = List<u8>()
-  for block in blocks.sorted_by(block => key_of(block.first.text())) {
+  blocks.sorted_by(block => key_of(block.first.text())).map(block => {
     (first, last) = (key_of(block.first.text()), key_of(block.last.text()))
     carriers = List.filled_by(last - first + 1, offset => {
       digits = "{first + offset}"
       carrier_of(digits[1..], [block], moves_of.get(digits[1..]) else []) else panic("in its block")
     })
 
-    (entry, body) = block_of(carriers, start: 24 + bodies.size)
-    entries.extend(packed([first], 64) + entry)
-    bodies.extend(body)
-  }
-
-  newest = moves.map(move => move.time).max() else 0
-  rest = concat([packed([blocks.size], 64), newest.le_bytes(), bodies, entries])
-  concat(["MPN", packed([1], 8), crc.crc32c(0, rest).le_bytes(), rest])
+    (first, carriers)
+  })
 }
 
 fn key_of(digits: Str) -> Int { "1{digits}".to_int() else panic("digits") }
 
-// Returns a block's entry, less its key, and its body. It writes out both forms, to see which is
-// smaller.
-fn block_of(carriers: [Carrier], start: Int) -> (List<u8>, List<u8>) {
+// It writes out both forms of each block, to see which is smaller.
+pub fn image_of(blocks: [Assignment], moves: [Move]) -> List<u8> {
+  spelled = spelled_out(blocks, moves)
+  palette = Set.of(spelled.flat_map(block => block.1)).keys().sorted()
+  var bodies = List<u8>(), rows = List<[Int; 5]>()
+  for (first, carriers) in spelled {
+    (default, offsets) = exceptions_of(carriers)
+    (list, bitmap) = (list_of(carriers.size, offsets), bitmap_of(carriers.size, offsets))
+    is_list = list.size < bitmap.size
+    count_and_form = 2 * offsets.size + if is_list { 0 } else { 1 }
+    rows.push([code_of(default, palette), first, carriers.size, count_and_form, bodies.size])
+
+    codes = offsets.map(offset => code_of(carriers[offset], palette))
+    bodies.extend(packed(codes, width_of(palette.size - 1)) + if is_list { list } else { bitmap })
+  }
+
+  widths = below(5).map(field => {
+    if field == 0 {
+      2
+    } else {
+      width_of(rows.map(row => row[field]).max() else 0).ceil_div(8)
+    }
+  })
+
+  rest = concat([
+    packed([blocks.size], 64),
+    newest_of(moves).le_bytes(),
+    packed([palette.size], 32),
+    packed(widths[1..], 8),
+    packed(palette.map(id => Int(id)), 16),
+    rows.flat_map(row => below(5).flat_map(field => packed([row[field]], 8 * widths[field]))),
+    bodies,
+    List.filled(32, u8(0)),
+  ])
+
+  concat(["MPN", packed([2], 8), crc.crc32c(0, rest).le_bytes(), rest])
+}
+
+pub fn newest_of(moves: [Move]) -> u64 { moves.map(move => move.time).max() else 0 }
+
+// Returns a block's commonest carrier, and the offsets of the numbers that have another.
+pub fn exceptions_of(carriers: [Carrier]) -> (Carrier, List<Int>) {
   ids = Set.of(carriers).keys().sorted()
   default = ids.sorted_by(id => -carriers.count(carrier => carrier == id))[0]
-  palette = ids.filter(id => id != default)
-  offsets = below(carriers.size).filter(offset => carriers[offset] != default)
-  codes = offsets.map(offset => palette.find(carriers[offset]) else panic("in the palette"))
+  (default, below(carriers.size).filter(offset => carriers[offset] != default))
+}
 
-  (list, bitmap) = (list_of(carriers.size, offsets), bitmap_of(carriers.size, offsets))
-  is_list = list.size < bitmap.size
-  entry = concat([
-    packed([carriers.size], 64),
-    packed([start], 48),
-    packed([Int(default)], 16),
-    packed([offsets.size], 40),
-    packed([if is_list { 0 } else { 1 }], 8),
-    packed([palette.size], 16),
-  ])
-
-  body = concat([
-    packed(palette.map(id => Int(id)), 16),
-    if is_list { list } else { bitmap },
-    packed(codes, width_of(palette.size - 1)),
-  ])
-
-  (entry, body)
+pub fn code_of(carrier: Carrier, palette: [Carrier]) -> Int {
+  palette.find(carrier) else panic("in the palette")
 }
 
 fn bitmap_of(size: Int, offsets: [Int]) -> List<u8> {
+  ranks(offsets, size, 256) + bits_of(size, offsets)
+}
+
+pub fn bits_of(size: Int, offsets: [Int]) -> List<u8> {
   members = Set.of(offsets)
-  ranks(offsets, size, 256) + packed(below(size).map(offset => Int(members.has(offset))), 1)
+  packed(below(size).map(offset => Int(members.has(offset))), 1)
 }
 
 fn list_of(size: Int, offsets: [Int]) -> List<u8> {
   if offsets.is_empty() { return [] }
-  low_width = width_of(size / offsets.size) - 1
-  bucket_size = 2.pow(low_width)
+  classic_size = 2.pow(width_of(size / offsets.size) - 1)
+  bucket_size = max(classic_size, 256)
+  marked = below(offsets.size).filter(index => index > 0 and index % 512 == 0)
+  concat([
+    packed(offsets.map(offset => offset % 256), 8),
+    ranks(offsets, size, max(16 * classic_size, bucket_size)),
+    highs_of(size, offsets, bucket_size),
+    packed(offsets.map(offset => offset % bucket_size / 256), width_of(bucket_size / 256 - 1)),
+    packed(marked.map(index => offsets[index] / bucket_size), 64),
+  ])
+}
+
+pub fn highs_of(size: Int, offsets: [Int], bucket_size: Int) -> List<u8> {
   var highs = List<Int>()
   for index, offset in offsets {
     highs.grow_to(offset / bucket_size + index, 0)
@@ -88,30 +118,24 @@ fn list_of(size: Int, offsets: [Int]) -> List<u8> {
   }
 
   highs.grow_to(offsets.size + size.ceil_div(bucket_size), 0)
-  lows = offsets.map(offset => offset % bucket_size)
-  marked = below(offsets.size).filter(index => index > 0 and index % 256 == 0)
-  concat([
-    ranks(offsets, size, 64 * bucket_size),
-    packed(highs, 1),
-    packed(lows, low_width),
-    packed(marked.map(index => offsets[index] / bucket_size), width_of(size.ceil_div(bucket_size))),
-  ])
+  packed(highs, 1)
 }
 
 fn ranks(offsets: [Int], size: Int, step: Int) -> List<u8> {
-  counts = below(size.ceil_div(step)).map(group => offsets.count(offset => offset < group * step))
-  packed(counts, width_of(offsets.size))
+  counts =
+    below(size.ceil_div(step) + 1).map(group => offsets.count(offset => offset < group * step))
+  packed(counts, if offsets.size < 65_536 { 16 } else { 64 })
 }
 
-fn below(count: Int) -> List<Int> { List.filled_by(count, index => index) }
+pub fn below(count: Int) -> List<Int> { List.filled_by(count, index => index) }
 
-fn width_of(value: Int) -> Int {
+pub fn width_of(value: Int) -> Int {
   var width = 0
   while 2.pow(width) <= value { width += 1 }
   width
 }
 
-fn packed(values: [Int], width: Int) -> List<u8> {
+pub fn packed(values: [Int], width: Int) -> List<u8> {
   var bytes = List.filled((values.size * width).ceil_div(8), u8(0))
   for bit in 0..values.size * width {
     bytes[bit / 8] |= u8((values[bit / width] >> (bit % width)) & 1) << (bit % 8)

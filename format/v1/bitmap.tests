@@ -9,7 +9,6 @@ fn check_round_trip(universe: Int, offsets: [Int]) {
   bytes = padded(out)
   shape.unpack(bytes, edit unpacked)
   expect unpacked == offsets
-  for offset in 0..universe { expect shape.find(bytes, offset) == offsets.find(offset) }
 }
 
 test "a bitmap, worked by hand" {
@@ -18,7 +17,7 @@ test "a bitmap, worked by hand" {
   expect out == [0, 0b101, 0b10]
 }
 
-test "a bitmap finds its offsets and no others" (numbers: List<u64>, last: u8) {
+test "a bitmap keeps its offsets" (numbers: List<u64>, last: u8) {
   universe = 3 * Int(last) + 1
   check_round_trip(universe, offsets_below(universe, numbers))
 }

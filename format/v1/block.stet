@@ -1,4 +1,4 @@
-// One block of numbers: a default carrier, and the exceptions that have another. Its body is:
+// Version 1's block: a default carrier, and the exceptions that have another. Its body is:
 //
 //   palette     the exceptions' carriers, each once and rising, as u16s
 //   offsets     which numbers are exceptions, as an Elias-Fano list or a bitmap
@@ -51,34 +51,6 @@ inline fn Header.codes_start(self) -> Int {
 
 pub fn Header.body_size(self) -> Int {
   @codes_start() + bits.byte_size(@exception_count * @code_width())
-}
-
-// Each read in carrier_at depends on the one before. This starts them all at once, at the places
-// they would be if the exceptions were evenly spread.
-pub inline fn Header.prefetch(self, body: [u8], offset: Int) {
-  if @exception_count == 0 { return }
-  share = F64(offset) / F64(@size)
-  rank = (share * F64(@exception_count)).to_int_clamped(0, @exception_count)
-  body.prefetch(0)
-  body.prefetch(@codes_start() + rank * @code_width() / 8)
-  match @form {
-    :elias_fano => @list().prefetch(body[@offsets_start()..], offset, rank)
-    :bitmap => @bitmap().prefetch(body[@offsets_start()..], offset)
-  }
-}
-
-// Returns the carrier of the number at this offset from the block's start.
-pub inline fn Header.carrier_at(self, body: [u8], offset: Int) -> Carrier {
-  require body.size >= @body_size() + bits.read_ahead
-
-  offsets = body[@offsets_start()..]
-  found = match @form {
-    :elias_fano => @list().find(offsets, offset)
-    :bitmap => @bitmap().find(offsets, offset)
-  }
-
-  rank = found else return @default
-  body.load_le16(2 * bits.field(body, @codes_start(), @code_width(), rank))
 }
 
 // Holds the scratch space that writing a block needs, so that many blocks can share it.

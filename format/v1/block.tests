@@ -1,7 +1,7 @@
 import ../bits { padded }
 import ../listing { FewCarriers, listing_of, spelled_out }
 
-// Writes a block, and checks that it has the same carriers, both in place and unpacked.
+// Writes a block, and checks that it has the same carriers when it's unpacked.
 fn check_round_trip(take listing: Listing) -> Header {
   carriers = spelled_out(listing)
   var encoder = Encoder(), out = List<u8>(), unpacked = Listing {}
@@ -9,7 +9,6 @@ fn check_round_trip(take listing: Listing) -> Header {
   expect out.size == header.body_size()
 
   body = padded(out)
-  for offset, carrier in carriers { expect header.carrier_at(body, offset) == carrier }
   expect header.unpack(body, edit unpacked) and spelled_out(unpacked) == carriers
   header
 }

@@ -1,6 +1,5 @@
-// A set of offsets as an Elias-Fano list, which suits a set that's sparse. Each offset is split
-// into its low bits, and its high bits, which name its bucket. The split leaves one or two buckets
-// for each offset.
+// Version 1's set of offsets as an Elias-Fano list. Each offset is split into its low bits, and its
+// high bits, which name its bucket. The split leaves one or two buckets for each offset.
 //
 //   ranks   for each group of 64 buckets, how many offsets are before it. Each is as wide as the
 //           count
@@ -60,87 +59,6 @@ pub fn Shape.write(self, offsets: [Int], edit out: List<u8>) {
   bits.put_fields(edit out, @mark_count(), @bucket_count.bit_width(), mark => {
     offsets[(mark + 1) * mark_step] >> @low_width
   })
-}
-
-// Starts to load what `find` will read, given a guess at its answer.
-pub inline fn Shape.prefetch(self, bytes: [u8], offset: Int, rank: Int) {
-  bucket = offset >> @low_width
-  bytes.prefetch(bucket / group_size * @count.bit_width() / 8)
-  bytes.prefetch(@highs_start() + (bucket + rank) / 8)
-  bytes.prefetch(@lows_start() + rank * @low_width / 8)
-}
-
-// Returns how many of the set's offsets are below this one, or none if it isn't in the set.
-pub inline fn Shape.find(self, bytes: [u8], offset: Int) -> Int? {
-  require bytes.size >= @byte_size() + bits.read_ahead
-
-  if @count == 0 { return none }
-  bucket = offset >> @low_width
-  var index = @count_before(bytes, bucket)
-  var left = @zeros_at(bytes, bucket + index).trailing_zeros()
-  if left == 0 { return none }
-  if left >= window_width { left = @count_through(bytes, bucket) - index }
-
-  low = @low_bits(offset)
-  while left > 1 {
-    half = left / 2
-    index += half * Int(@low_at(bytes, index + half) <= low)
-    left -= half
-  }
-
-  if @low_at(bytes, index) == low { index } else { none }
-}
-
-// Returns a window of the highs, with ones where they have zeros.
-inline fn Shape.zeros_at(self, bytes: [u8], place: Int) -> u64 {
-  bits.read_at(bytes, @highs_start() * 8 + place, window_width) ^ ((u64(1) << window_width) - 1)
-}
-
-// Returns how many offsets are in the buckets before this one.
-inline fn Shape.count_before(self, bytes: [u8], bucket: Int) -> Int {
-  group = bucket / group_size
-  rank = bits.field(bytes, 0, @count.bit_width(), group)
-  @scan(bytes, group * group_size, rank, to_bucket: bucket) else @count_from_mark(bytes, bucket)
-}
-
-// Does the same by reading the highs, from the place that has `bucket` zeros and `rank` ones before
-// it. It gives up once it has passed more ones than there are between two marks.
-inline fn Shape.scan(self, bytes: [u8], bucket: Int, rank: Int, to_bucket: Int) -> Int? {
-  var to_skip = to_bucket - bucket
-  for distance in 0..mark_step + group_size by window_width {
-    place = bucket + rank + distance
-    zeros = @zeros_at(bytes, place)
-
-    // The extra one at the bottom is what's selected if there are no zeros to skip.
-    if to_skip <= zeros.count_ones() {
-      return place + bits.select((zeros << 1) | 1, to_skip) - to_bucket
-    }
-
-    to_skip -= zeros.count_ones()
-  }
-
-  none
-}
-
-// Scans from the last mark before the bucket. If a scan from its group gave up, there is one.
-fn Shape.count_from_mark(self, bytes: [u8], bucket: Int) -> Int {
-  var mark = 0, left = @mark_count()
-  while left > 1 {
-    half = left / 2
-    mark += half * Int(@bucket_at_mark(bytes, mark + half) < bucket)
-    left -= half
-  }
-
-  count = @scan(bytes, @bucket_at_mark(bytes, mark), (mark + 1) * mark_step, to_bucket: bucket)
-  count else panic("a bucket starts within one step of the mark before it")
-}
-
-inline fn Shape.bucket_at_mark(self, bytes: [u8], mark: Int) -> Int {
-  bits.field(bytes, @marks_start(), @bucket_count.bit_width(), mark)
-}
-
-fn Shape.count_through(self, bytes: [u8], bucket: Int) -> Int {
-  if bucket + 1 == @bucket_count { @count } else { @count_before(bytes, bucket + 1) }
 }
 
 // Appends the set's offsets. If the bytes are damaged, there may be fewer than `count` of them, and

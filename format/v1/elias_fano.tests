@@ -2,7 +2,6 @@ import ../bits { offsets_below, padded }
 
 const largest_universe = 1_000_000_000_000_000_000
 
-// Looks for each offset, the ones on either side of it, and both ends of the universe.
 fn check_round_trip(universe: Int, offsets: [Int]) {
   shape = Shape(universe, offsets.size)
   var out = List<u8>(), unpacked = List<Int>()
@@ -12,11 +11,6 @@ fn check_round_trip(universe: Int, offsets: [Int]) {
   bytes = padded(out)
   shape.unpack(bytes, edit unpacked)
   expect unpacked == offsets
-
-  ranks = Map.of_pairs(List.filled_by(offsets.size, rank => (offsets[rank], rank)))
-  for offset in offsets.flat_map(at => [at - 1, at, at + 1]) + [0, universe - 1] {
-    if 0 <= offset < universe { expect shape.find(bytes, offset) == ranks.get(offset) }
-  }
 }
 
 test "a list, worked by hand" {
@@ -26,7 +20,7 @@ test "a list, worked by hand" {
   expect out == [0, 0b01_0_0_011, 0b10_101_011, 0b1]
 }
 
-test "a list finds its offsets and no others" (numbers: List<u64>, last: u16) {
+test "a list keeps its offsets" (numbers: List<u64>, last: u16) {
   universe = Int(last) + 1
   check_round_trip(universe, offsets_below(universe, numbers))
 }

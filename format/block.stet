@@ -1,0 +1,140 @@
+// One block of numbers: a default carrier, and the exceptions that have another. Its body is:
+//
+//   codes     each exception's carrier (palette.stet), padded with zeros to a whole byte
+//   offsets   which numbers are exceptions, as an Elias-Fano list or a bitmap
+//
+// A block with no exceptions has an empty body, and counts as a list. The listings here hold codes
+// in place of carriers.
+
+import ./bitmap
+import ./bits
+import ./elias_fano
+import ./listing { Listing, Tally, commonest }
+import ./palette { Code, CodeWidth }
+
+pub type Form = elias_fano | bitmap
+
+// What it takes to read a body.
+pub data Header {
+  size: Int,
+  default: Code,
+  exception_count: Int,
+  form: Form,
+  code_width: CodeWidth,
+}
+
+// Returns the bytes that a block's offsets take in this form.
+pub inline fn Form.byte_size(self, block_size: Int, exception_count: Int) -> Int {
+  match self {
+    :elias_fano if exception_count == 0 => 0
+    :elias_fano => elias_fano.Shape(block_size, exception_count).byte_size()
+    :bitmap => bitmap.Shape { universe: block_size, count: exception_count }.byte_size()
+  }
+}
+
+// A tie goes to the bitmap, which is quicker to read.
+inline fn smaller_form(block_size: Int, exception_count: Int) -> Form {
+  tested claim every form: Form {
+    result.byte_size(block_size, exception_count) <= form.byte_size(block_size, exception_count)
+  }
+
+  as_list = Form.elias_fano.byte_size(block_size, exception_count)
+  if as_list < Form.bitmap.byte_size(block_size, exception_count) { :elias_fano } else { :bitmap }
+}
+
+inline fn Header.list(self) -> elias_fano.Shape { elias_fano.Shape(@size, @exception_count) }
+
+inline fn Header.bitmap(self) -> bitmap.Shape {
+  bitmap.Shape { universe: @size, count: @exception_count }
+}
+
+inline fn Header.offsets_start(self) -> Int { bits.byte_size(@exception_count * @code_width) }
+
+pub inline fn Header.body_size(self) -> Int {
+  @offsets_start() + @form.byte_size(@size, @exception_count)
+}
+
+pub inline fn Header.exception_code(self, body: [u8], rank: Int) -> Code {
+  u16(bits.field(body, 0, @code_width, rank))
+}
+
+// Each read in code_at depends on the one before. This starts them all at once, at the places they
+// would be if the exceptions were evenly spread.
+pub inline fn Header.prefetch(self, body: [u8], offset: Int) {
+  if @exception_count == 0 { return }
+  share = F64(offset) / F64(@size)
+  rank = (share * F64(@exception_count)).to_int_clamped(0, @exception_count)
+  body.prefetch((rank * @code_width) >> 3)
+  match @form {
+    :elias_fano => @list().prefetch(body[@offsets_start()..], rank)
+    :bitmap => @bitmap().prefetch(body[@offsets_start()..], offset)
+  }
+}
+
+// Returns the code of the number at this offset from the block's start.
+pub inline fn Header.code_at(self, body: [u8], offset: Int) -> Code {
+  if @exception_count == 0 { return @default }
+  offsets = body[@offsets_start()..]
+  found = match @form {
+    :elias_fano => @list().find(offsets, offset)
+    :bitmap => @bitmap().find(offsets, offset)
+  }
+
+  @exception_code(body, found else return @default)
+}
+
+// Appends a block's body, which depends only on what carrier each number has, and not on how the
+// listing says so. The listing is left with just the exceptions.
+pub simd fn write(
+  edit listing: Listing,
+  code_width: CodeWidth,
+  edit tally: Tally,
+  edit out: List<u8>,
+) -> Header {
+  is_mostly_unlisted = 2 * listing.offsets.size < listing.size
+  default = if is_mostly_unlisted {
+    listing.default
+  } else {
+    commonest(tally.shares(listing)).carrier
+  }
+
+  listing.set_default(default)
+
+  (size, exception_count) = (listing.size, listing.offsets.size)
+  header = Header {
+    size,
+    default,
+    exception_count,
+    form: smaller_form(size, exception_count),
+    code_width,
+  }
+
+  if exception_count == 0 { return header }
+
+  codes = listing.carriers[..]
+  bits.put_fields(edit out, codes.size, code_width, at => Int(codes[at]))
+  match header.form {
+    :elias_fano => header.list().write(listing.offsets, edit out)
+    :bitmap => header.bitmap().write(listing.offsets, edit out)
+  }
+
+  header
+}
+
+// Unpacks a body into the listing. Returns false if the body is too damaged to make a listing.
+pub simd fn Header.unpack(self, body: [u8], edit listing: Listing) -> Bool {
+  listing.reset(@size, @default)
+  if @exception_count == 0 { return true }
+  match @form {
+    :elias_fano => @list().unpack(body[@offsets_start()..], edit listing.offsets)
+    :bitmap => @bitmap().unpack(body[@offsets_start()..], edit listing.offsets)
+  }
+
+  for rank in 0..@exception_count { listing.carriers.push(@exception_code(body, rank)) }
+  offsets = listing.offsets[..]
+  for at in 1..offsets.size {
+    if offsets[at - 1] >= offsets[at] { return false }
+  }
+
+  offsets.size == @exception_count and offsets[offsets.size - 1] < @size
+}
