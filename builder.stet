@@ -68,7 +68,7 @@ fn Builder.add_old(edit self, base: Image, index: Int) fails Refused {
   if moves.is_empty() {
     @section.add_copy(entry, base.body(entry))
   } else {
-    if not entry.header.unpack(base.body(entry), edit @before) { panic("an open image is sound") }
+    entry.header.unpack(base.body(entry), edit @before)
     @add_moved(entry.first_key, moves)
   }
 }

@@ -54,7 +54,27 @@ inline fn Shape.count_below(self, bytes: [u8], offset: Int) -> Int {
   rank + bits.lowest(words.load_le64(bit / 64 * 8), bit % 64).count_ones()
 }
 
-// Appends the set's offsets. If the bytes are damaged, there may not be `count` of them.
+// Appends the set's offsets.
 pub simd fn Shape.unpack(self, bytes: [u8], edit offsets: List<Int>) {
   bits.each_one(bytes[@bits_start()..], @universe, offset => offsets.push(offset))
+}
+
+// Whether `write` could have made these bytes.
+pub inline fn Shape.is_sound(self, bytes: [u8]) -> Bool {
+  ones = bytes[@bits_start()..]
+  var rank = 0
+  for group in 0..@ranks().group_count() {
+    if @ranks().before(bytes, 0, group) != rank { return false }
+    words = ones[group * (group_size / 8)..]
+    left = @universe - group * group_size
+    rank += if left >= group_size {
+      bits.count_ones(words, group_size)
+    } else {
+      bits.count_ones(words, left)
+    }
+  }
+
+  rank == @count
+    and @ranks().before(bytes, 0, @ranks().group_count()) == rank
+    and bits.is_padded(ones, @universe)
 }

@@ -8,7 +8,7 @@ fn check_round_trip(universe: Int, offsets: [Int]) {
 
   bytes = padded(out)
   shape.unpack(bytes, edit unpacked)
-  expect unpacked == offsets
+  expect unpacked == offsets and shape.is_sound(bytes)
   for offset in 0..universe { expect shape.find(bytes, offset) == offsets.find(offset) }
 }
 
@@ -39,5 +39,17 @@ test "a bitmap on both sides of the change to wide ranks" {
   bytes = padded(out)
   for rank in [0, 127, 128, count - 1] {
     expect shape.find(bytes, 2 * rank) == rank and shape.find(bytes, 2 * rank + 1) is none
+  }
+}
+
+test "a bitmap with any one bit flipped isn't sound" {
+  universe = each(5, 256, 601)
+  shape = Shape { universe, count: universe.ceil_div(3) }
+  var out = List<u8>()
+  shape.write(List.filled_by(shape.count, index => 3 * index), edit out)
+  for bit in 0..8 * out.size {
+    var bytes = padded(out)
+    bytes[bit / 8] ^= u8(1) << (bit % 8)
+    expect not shape.is_sound(bytes)
   }
 }

@@ -26,6 +26,11 @@ pub inline fn field(bytes: [u8], start: Int, width: Width, index: Int) -> Int {
   Int(read_at(bytes, start * 8 + index * width, width))
 }
 
+// Whether the bits that pad this many to a whole byte are zeros.
+pub inline fn is_padded(bytes: [u8], bit_count: Int) -> Bool {
+  read_at(bytes, bit_count, -bit_count & 7) == 0
+}
+
 // Appends value(0), value(1) and so on, in that order, and pads them with zeros to a whole byte.
 pub inline fn put_fields(edit out: List<u8>, count: Int, width: Width, value: fn(Int) -> Int) {
   var pending = u64(0), pending_bits = 0
@@ -62,6 +67,13 @@ pub inline fn each_one(bytes: [u8], size: Int, visit: fn(Int)) {
       ones &= ones - 1
     }
   }
+}
+
+// Returns how many of the first `size` bits are set.
+pub inline fn count_ones(bytes: [u8], size: Int) -> Int {
+  var count = lowest(bytes.load_le64(size / 64 * 8), size % 64).count_ones()
+  for word in 0..size / 64 { count += bytes.load_le64(8 * word).count_ones() }
+  count
 }
 
 // Appends how many of the rising offsets are below 0, below `step`, below twice that and so on.

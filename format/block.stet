@@ -10,7 +10,7 @@ import ./bitmap
 import ./bits
 import ./elias_fano
 import ./listing { Listing, Tally, commonest }
-import ./palette { Code, CodeWidth }
+import ./palette { Code, CodeChecker, CodeWidth }
 
 pub type Form = elias_fano | bitmap
 
@@ -121,20 +121,46 @@ pub simd fn write(
   header
 }
 
-// Unpacks a body into the listing. Returns false if the body is too damaged to make a listing.
-pub simd fn Header.unpack(self, body: [u8], edit listing: Listing) -> Bool {
+// Unpacks a sound body into the listing.
+pub simd fn Header.unpack(self, body: [u8], edit listing: Listing) {
   listing.reset(@size, @default)
-  if @exception_count == 0 { return true }
+  if @exception_count == 0 { return }
   match @form {
     :elias_fano => @list().unpack(body[@offsets_start()..], edit listing.offsets)
     :bitmap => @bitmap().unpack(body[@offsets_start()..], edit listing.offsets)
   }
 
   for rank in 0..@exception_count { listing.carriers.push(@exception_code(body, rank)) }
-  offsets = listing.offsets[..]
-  for at in 1..offsets.size {
-    if offsets[at - 1] >= offsets[at] { return false }
+}
+
+inline fn Header.has_commonest_default(self, body: [u8], edit tally: Tally) -> Bool {
+  2 * @exception_count < @size or @commonest_code(body, edit tally) == @default
+}
+
+simd fn Header.commonest_code(self, body: [u8], edit tally: Tally) -> Code {
+  for rank in 0..@exception_count { tally.add(@exception_code(body, rank), 1) }
+  if @exception_count < @size { tally.add(@default, @size - @exception_count) }
+  commonest(tally.take_shares()).carrier
+}
+
+// Checks the blocks of an image with a palette of this size, and holds the scratch space for that.
+pub type Checker { codes: CodeChecker, tally: Tally = Tally(), starts: List<Int> = [] }
+
+pub fn Checker.new(palette_size: Int) -> Checker { Checker { codes: CodeChecker(palette_size) } }
+
+// Whether `write` could have made this header and body.
+pub inline fn Checker.accepts(edit self, header: Header, body: [u8]) -> Bool {
+  require 0 <= header.exception_count < header.size
+  require body.size >= header.body_size() + bits.read_ahead
+
+  offsets = body[header.offsets_start()..]
+  has_sound_offsets = match header.form {
+    :elias_fano => header.exception_count == 0 or header.list().is_sound(offsets, edit @starts)
+    :bitmap => header.bitmap().is_sound(offsets)
   }
 
-  offsets.size == @exception_count and offsets[offsets.size - 1] < @size
+  has_sound_offsets
+    and header.form == smaller_form(header.size, header.exception_count)
+    and @codes.accepts(header.default, body, header.exception_count)
+    and header.has_commonest_default(body, edit @tally)
 }

@@ -10,7 +10,11 @@ fn check_round_trip(take listing: Listing) -> Header {
 
   body = padded(out)
   for offset, carrier in carriers { expect header.code_at(body, offset) == carrier }
-  expect header.unpack(body, edit unpacked) and spelled_out(unpacked) == carriers
+  header.unpack(body, edit unpacked)
+  expect spelled_out(unpacked) == carriers
+
+  var checker = Checker(palette_size: 1 << 16)
+  expect checker.accepts(header, body)
   header
 }
 

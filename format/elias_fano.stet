@@ -183,13 +183,96 @@ inline fn Shape.count_before(self, bytes: [u8], bucket: Int) -> Int {
   }
 }
 
-// Appends the set's offsets. If the bytes are damaged, there may be fewer than `count` of them, and
-// they may be out of order or out of range.
+// Appends the set's offsets.
 pub simd fn Shape.unpack(self, bytes: [u8], edit offsets: List<Int>) {
   var index = 0
   bits.each_one(bytes[@highs_start()..], @count + @bucket_count(), place => {
-    if index == @count { return }
     offsets.push(((place - index) << @low_width()) | @low_at(bytes, index))
     index += 1
   })
+}
+
+// Whether `write` could have made these bytes. `starts` is scratch space.
+pub inline fn Shape.is_sound(self, bytes: [u8], edit starts: List<Int>) -> Bool {
+  starts.grow_to(@bucket_count() + 1, 0)
+  edit own = starts[..@bucket_count() + 1]
+  @find_starts(bytes, edit own)
+    and @has_right_ranks(bytes, own)
+    and @has_right_marks(bytes, own)
+    and @has_rising_lows(bytes, own)
+    and @ends_in_universe(bytes, own)
+    and bits.is_padded(bytes[@highs_start()..], @count + @bucket_count())
+    and bits.is_padded(bytes[@mids_start()..], @count * @mid_width())
+}
+
+// Notes how many offsets come before each bucket, and then how many there are. Returns false if the
+// highs don't have `count` ones and a zero to end each bucket.
+inline fn Shape.find_starts(self, bytes: [u8], edit starts: [Int]) -> Bool {
+  size = @count + @bucket_count()
+  var bucket = 0
+  for start in 0..size by window_width {
+    var zeros = bits.lowest(~@highs_at(bytes, start), min(size - start, window_width))
+    if bucket + zeros.count_ones() >= starts.size { return false }
+    while zeros != 0 {
+      starts[bucket + 1] = start + zeros.trailing_zeros() - bucket
+      bucket += 1
+      zeros &= zeros - 1
+    }
+  }
+
+  bucket == @bucket_count() and starts[bucket] == @count
+}
+
+inline fn Shape.has_right_ranks(self, bytes: [u8], starts: [Int]) -> Bool {
+  for group in 0..=@ranks().group_count() {
+    bucket = min(@first_bucket(group), @bucket_count())
+    if @count_before_group(bytes, group) != starts[bucket] { return false }
+  }
+
+  true
+}
+
+inline fn Shape.has_right_marks(self, bytes: [u8], starts: [Int]) -> Bool {
+  for mark in 1..=@mark_count() {
+    bucket = @bucket_at_mark(bytes, mark)
+    is_right =
+      0 <= bucket < @bucket_count() and starts[bucket] <= mark * mark_step < starts[bucket + 1]
+    if not is_right { return false }
+  }
+
+  true
+}
+
+// The lows may only fail to rise where a bucket starts. It's quicker to count all such places, and
+// then those at the starts, than to go through the buckets' offsets.
+inline fn Shape.has_rising_lows(self, bytes: [u8], starts: [Int]) -> Bool {
+  if @mid_width() > 0 {
+    for bucket in 0..@bucket_count() {
+      for at in starts[bucket] + 1..starts[bucket + 1] {
+        if @low_at(bytes, at) <= @low_at(bytes, at - 1) { return false }
+      }
+    }
+
+    return true
+  }
+
+  var falls = 0
+  for at in 0..@count - 1 by row_size {
+    row = bytes[at..at + row_size + 1]
+    are_falls = masks.bitmask_x32(lane => row[lane + 1] <= row[lane])
+    falls += bits.lowest(are_falls, min(@count - 1 - at, row_size)).count_ones()
+  }
+
+  for bucket in 0..@bucket_count() {
+    end = starts[bucket + 1]
+    is_last_of_bucket = (end > starts[bucket]) & (end < @count)
+    falls -= Int(is_last_of_bucket & (bytes[end] <= bytes[max(end - 1, 0)]))
+  }
+
+  falls == 0
+}
+
+// Only the last bucket can reach past the universe.
+inline fn Shape.ends_in_universe(self, bytes: [u8], starts: [Int]) -> Bool {
+  (starts[@bucket_count() - 1] == @count) | (@low_at(bytes, @count - 1) <= @low_bits(@universe - 1))
 }

@@ -14,6 +14,9 @@ fn check_round_trip(universe: Int, offsets: [Int]) {
   shape.unpack(bytes, edit unpacked)
   expect unpacked == offsets
 
+  var starts = List<Int>()
+  expect shape.is_sound(bytes, edit starts)
+
   for offset in offsets.flat_map(at => [at - 256, at - 1, at, at + 1]) + [0, universe - 1] {
     if not (0 <= offset < universe) { continue }
     rank = offsets.partition_point(other => other < offset)
@@ -76,4 +79,49 @@ test "several runs, with gaps of any size" (runs: List<(u16, u16)>, spare: u32) 
 test "a list on both sides of the change to wide ranks" {
   count = each(65_535, 65_536)
   check_round_trip(20 * count, List.filled_by(count, index => 20 * index))
+}
+
+// The plain check: read the bytes one bit at a time, and see if writing that gives them back.
+fn is_written_again(shape: Shape, bytes: [u8]) -> Bool {
+  var offsets = List<Int>()
+  for place in 0..shape.count + shape.bucket_count() {
+    if shape.highs_at(bytes, place) & 1 == 0 { continue }
+    if offsets.size == shape.count { return false }
+    offset = ((place - offsets.size) << shape.low_width()) | shape.low_at(bytes, offsets.size)
+    if offset <= (offsets.last() else -1) or offset >= shape.universe { return false }
+    offsets.push(offset)
+  }
+
+  if offsets.size < shape.count { return false }
+  var again = List<u8>()
+  shape.write(offsets, edit again)
+  bytes.starts_with(again)
+}
+
+fn check_forgery(shape: Shape, written: [u8], flips: [Int]) {
+  var bytes = padded(written), starts = List<Int>()
+  for bit in flips { bytes[bit / 8] ^= u8(1) << (bit % 8) }
+  expect shape.is_sound(bytes, edit starts) == is_written_again(shape, bytes)
+}
+
+// Flipping two bits in a row moves an offset to the next bucket.
+test "a list with flipped bits is sound only if it could have been written" {
+  (universe, count) = each((1000, 40), (3000, 35), (5000, 7), (6000, 513))
+  offsets = offsets_below(universe, List.filled_by(count, at => u64(at * 4099 % universe)))
+  shape = Shape(universe, count)
+  var out = List<u8>()
+  shape.write(offsets, edit out)
+  for bit in max(0, 8 * (count - 40))..8 * out.size {
+    check_forgery(shape, out, [bit])
+    if count < 100 { check_forgery(shape, out, [bit, bit + 1]) }
+  }
+}
+
+test "so is any list, with any bits flipped" (numbers: List<u64>, last: u16, flips: List<u16>) {
+  universe = Int(last) + 1
+  offsets = offsets_below(universe, numbers + [0])
+  shape = Shape(universe, offsets.size)
+  var out = List<u8>()
+  shape.write(offsets, edit out)
+  check_forgery(shape, out, flips.first_items(2).map(bit => Int(bit) % (8 * out.size)))
 }

@@ -14,10 +14,6 @@ internal fn Image.new(take bytes: List<u8>, layout: Layout, take search: Index) 
   Image { bytes, layout, search }
 }
 
-internal fn index_of(layout: Layout, bytes: [u8]) -> Index {
-  Index(List.filled_by(layout.block_count, index => layout.first_key(bytes, index)))
-}
-
 pub inline fn Image.block_count(self) -> Size { @layout.block_count }
 
 pub inline fn Image.first_key(self, index: Int) -> Int { @layout.first_key(@bytes, index) }

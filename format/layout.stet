@@ -46,6 +46,10 @@ pub inline fn Entry.fields(self) -> Fields {
   [@first_key, @header.size, count_and_form, @start]
 }
 
+pub inline fn larger(a: Fields, b: Fields) -> Fields {
+  [max(a[0], b[0]), max(a[1], b[1]), max(a[2], b[2]), max(a[3], b[3])]
+}
+
 // Where a field is in its entry, and which bits of the word there belong to it.
 type Column { at: Int where 0 <= it <= entry_window - 8, mask: u64 }
 
@@ -145,6 +149,10 @@ pub inline fn Layout.entry(self, bytes: [u8], index: Int) -> Entry {
 
 pub inline fn Layout.first_key(self, bytes: [u8], index: Int) -> Int {
   @columns[0].read(bytes[@entry_start(index)..])
+}
+
+pub fn Layout.first_keys(self, bytes: [u8]) -> List<Int> {
+  List.filled_by(@block_count, index => @first_key(bytes, index))
 }
 
 // Returns the bytes from the start of a block's body to the end of the image.

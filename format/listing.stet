@@ -55,26 +55,30 @@ fn Listing.list_every_number(edit self) {
   @offsets = List.filled_by(@size, offset => offset)
 }
 
-// Scratch space for counting carriers. Every count is 0 between calls.
-pub type Tally { counts: List<Int> = [] }
+// Counts carriers, for one block after another.
+pub type Tally { counts: List<Int> = [], present: List<Carrier> = [] }
 
 pub fn Tally.new() -> Tally { Tally {} }
 
+// The count has to be positive.
+pub inline fn Tally.add(edit self, carrier: Carrier, count: Int) {
+  if carrier >= @counts.size { @counts.grow_to(Int(carrier) + 1, 0) }
+  if @counts[carrier] == 0 { @present.push(carrier) }
+  @counts[carrier] += count
+}
+
+// Returns each carrier that was added, with its count, lowest id first, and starts again.
+pub fn Tally.take_shares(edit self) -> List<Share> {
+  present = @present.take().sorted()
+  present.map(carrier => Share { carrier, count: replace(edit @counts[carrier], 0) })
+}
+
 // Returns each carrier that serves any of the block's numbers, with how many, lowest id first.
 pub fn Tally.shares(edit self, listing: Listing) -> List<Share> {
-  var present = List<Carrier>()
-  @counts.grow_to(Int(max(listing.default, listing.carriers.max() else 0)) + 1, 0)
-  for carrier in listing.carriers {
-    if @counts[carrier] == 0 { present.push(carrier) }
-    @counts[carrier] += 1
-  }
-
+  for carrier in listing.carriers { @add(carrier, 1) }
   unlisted = listing.size - listing.carriers.size
-  if unlisted > 0 and @counts[listing.default] == 0 { present.push(listing.default) }
-  @counts[listing.default] += unlisted
-
-  present.sort()
-  present.map(carrier => Share { carrier, count: replace(edit @counts[carrier], 0) })
+  if unlisted > 0 { @add(listing.default, unlisted) }
+  @take_shares()
 }
 
 pub data Share { carrier: Carrier, count: Int }

@@ -1,13 +1,15 @@
 // Checks the bytes of an image that was saved or sent.
 
+import parallel
 import ./bits
+import ./block { Checker }
 import ./image { Image }
-import ./layout { Layout, magic, version }
-import ./listing { Listing }
-import ./palette { Palette }
+import ./index { Index }
+import ./layout { Fields, Layout, magic, version }
 import ./v1/image as v1
-import ./writer { Section }
 import ../number
+
+const blocks_per_check = 512
 
 pub type Damaged = not_an_image | unknown_version(u8) | wrong_checksum | malformed
 
@@ -28,40 +30,95 @@ pub fn open(take bytes: List<u8>) -> Image fails Damaged {
   if bytes.size < v1.header_size or not bytes.starts_with(magic) { fail :not_an_image }
   found = bytes[magic.size]
   if found != version and found != v1.version { fail :unknown_version(found) }
-  if not layout.has_right_checksum(bytes) { fail :wrong_checksum }
-  if found == v1.version { return v1.converted(bytes) else fail :malformed }
-
-  again = written_again(bytes) else fail :malformed
-  if again.bytes != bytes { fail :malformed }
-  again
-}
-
-// Unpacks and writes each block of an image that can't be trusted yet. Only what unpacking needs is
-// checked here, since any other flaw makes the two images differ.
-fn written_again(bytes: [u8]) -> Image? {
-  places = try Layout.read(bytes)
-  var seen = palette.Seen()
-  for carrier in places.carriers(bytes) { seen.add(carrier) }
-  if seen.count != places.palette_size { return none }
-
-  colors = Palette(seen.list())
-  var section = Section(colors), listing = Listing {}, first_free_key = 0, next_start = 0
-  for index in 0..places.block_count {
-    entry = places.entry(bytes, index)
-    header = entry.header
-    is_readable = entry.first_key >= first_free_key
-      and number.is_run_of_numbers(entry.first_key, header.size)
-      and 0 <= header.exception_count < min(header.size, 8 * bytes.size)
-      and entry.start == next_start
-      and header.body_size() <= bytes.size - places.bodies_start() - next_start - bits.read_ahead
-      and header.unpack(places.body(bytes, entry), edit listing)
-      and max(header.default, listing.carriers.max() else 0) < places.palette_size
-    if not is_readable { return none }
-
-    section.add(entry.first_key, edit listing)
-    first_free_key = entry.first_key + header.size
-    next_start += header.body_size()
+  if found == v1.version {
+    if not layout.has_right_checksum(bytes) { fail :wrong_checksum }
+    return v1.converted(bytes) else fail :malformed
   }
 
-  writer.finish([section], colors, layout.newest_move(bytes))
+  (has_right_checksum, checked) =
+    parallel.both_complete(() => layout.has_right_checksum(bytes), () => check(bytes))
+  if not has_right_checksum { fail :wrong_checksum }
+  (places, search) = checked else fail :malformed
+  Image(bytes, places, search)
+}
+
+fn check(bytes: [u8]) -> (Layout, Index)? {
+  places = try Layout.read(bytes)
+  (search, is_all_sound) =
+    parallel.both_complete(() => index_of(places, bytes), () => is_sound(places, bytes))
+  if is_all_sound { (places, try search) } else { none }
+}
+
+// Returns none unless the keys are positive and rising.
+fn index_of(places: Layout, bytes: [u8]) -> Index? {
+  keys = places.first_keys(bytes)
+  var previous = 0
+  for key in keys {
+    if key <= previous { return none }
+    previous = key
+  }
+
+  Index(keys)
+}
+
+fn is_sound(places: Layout, bytes: [u8]) -> Bool {
+  first_start = if places.block_count == 0 {
+    bodies_size(places, bytes)
+  } else {
+    places.entry(bytes, 0).start
+  }
+
+  if first_start != 0 or bytes.last_items(bits.read_ahead).any(byte => byte != 0) { return false }
+
+  checks = parallel.filled_by(places.block_count.ceil_div(blocks_per_check), at => {
+    check_blocks(
+      places,
+      bytes,
+      at * blocks_per_check,
+      min((at + 1) * blocks_per_check, places.block_count),
+    )
+  })
+
+  var largest = [0; 4]
+  for fields in checks { largest = layout.larger(largest, fields else return false) }
+
+  carriers = places.carriers(bytes)
+  places.widths == layout.widths_for(largest)
+    and carriers.is_sorted()
+    and Set.of(carriers).size == carriers.size
+    and places.codes_in_use(bytes).size == carriers.size
+}
+
+fn bodies_size(places: Layout, bytes: [u8]) -> Int {
+  bytes.size - bits.read_ahead - places.bodies_start()
+}
+
+// Checks that each of these blocks is sound, ends before the next one, and has a body that ends
+// where the next one's starts. If so, returns the largest of their entries' fields.
+simd fn check_blocks(places: Layout, bytes: [u8], from: Int, to: Int) -> Fields? {
+  room = bodies_size(places, bytes)
+  var checker = Checker(places.palette_size), largest = [0; 4]
+  for index in from..to {
+    entry = places.entry(bytes, index)
+    header = entry.header
+    (next_key, end) = if index + 1 < places.block_count {
+      next = places.entry(bytes, index + 1)
+      (next.first_key, next.start)
+    } else {
+      (Int.max_value(), room)
+    }
+
+    // Each exception takes at least a bit, and testing that first keeps the sizes from overflowing.
+    is_block_sound = number.is_run_of_numbers(entry.first_key, header.size)
+      and entry.first_key + header.size <= next_key
+      and 0 <= entry.start <= end <= room
+      and 0 <= header.exception_count < header.size
+      and header.exception_count <= 8 * (end - entry.start)
+      and header.body_size() == end - entry.start
+      and checker.accepts(header, places.body(bytes, entry))
+    if not is_block_sound { return none }
+    largest = layout.larger(largest, entry.fields())
+  }
+
+  largest
 }

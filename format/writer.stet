@@ -4,6 +4,7 @@ import parallel
 import ./bits
 import ./block
 import ./image { Image }
+import ./index { Index }
 import ./layout { Entry, Fields, Layout }
 import ./listing { Carrier, Listing, Tally }
 import ./palette as palettes { CodeWidth, Palette }
@@ -37,8 +38,7 @@ pub inline fn Section.add_copy(edit self, entry: Entry, body: [u8]) {
 
 inline fn Section.add_entry(edit self, entry: Entry) {
   @entries.push(entry)
-  fields = entry.fields()
-  for field in 0..4 { @largest[field] = max(@largest[field], fields[field]) }
+  @largest = layout.larger(@largest, entry.fields())
 }
 
 pub fn empty() -> Image { join([], Palette([]), newest_move: 0) }
@@ -56,7 +56,7 @@ fn join(take sections: List<Section>, palette: Palette, newest_move: u64) -> Ima
   for at, section in sections {
     var fields = copy section.largest
     if not section.entries.is_empty() { fields[3] += bytes_before[at] }
-    for field in 0..4 { largest[field] = max(largest[field], fields[field]) }
+    largest = layout.larger(largest, fields)
     blocks_before.push(blocks_before[at] + section.entries.size)
     bytes_before.push(bytes_before[at] + section.bodies.size)
   }
@@ -77,7 +77,7 @@ fn join(take sections: List<Section>, palette: Palette, newest_move: u64) -> Ima
   })
 
   (sum, search) =
-    parallel.both_complete(() => layout.checksum(bytes), () => image.index_of(places, bytes))
+    parallel.both_complete(() => layout.checksum(bytes), () => Index(places.first_keys(bytes)))
   layout.set_checksum(edit bytes, sum)
   Image(bytes, places, search)
 }
@@ -109,7 +109,7 @@ pub fn recoded(base: Image, palette: Palette) -> Image {
   carriers: List<Carrier> = base.carriers()
   of_listings(base.block_count(), palette, base.newest_move(), (index, edit listing) => {
     entry = base.entry(index)
-    if not entry.header.unpack(base.body(entry), edit listing) { panic("an open image is sound") }
+    entry.header.unpack(base.body(entry), edit listing)
     listing.rename(code => carriers[code])
     entry.first_key
   })

@@ -117,6 +117,58 @@ test "blocks that overlap, or run past the last number of their length, are refu
   expect open(with_checksum_mended(forged)) fails :malformed
 }
 
+// Returns the image that a build makes from a forged table's answers, if they're for `blocks`.
+fn built_from_answers(table: Table, blocks: [Assignment]) -> List<u8> {
+  var moves = List<Move>()
+  for assignment in blocks {
+    var next: Number? = assignment.first
+    while next is some(number) and number <= assignment.last {
+      carrier = table.lookup(number) else panic("the blocks weren't changed")
+      moves.push(Move { number, carrier, time: table.newest_move_time() })
+      next = number.plus(1)
+    }
+  }
+
+  build(blocks, moves).bytes()
+}
+
+test "a forged palette or body is only accepted if a build could have made it" {
+  blocks = [block("00", "09", 1), block("100", "199", 2), block("200", "215", 3)]
+  bytes = sample(:two)
+  (palette_at, entries_at, bodies_at) = (32, 44, 65)
+  for bit in 8 * palette_at..8 * bytes.size {
+    if 8 * entries_at <= bit < 8 * bodies_at { continue }
+    var forged = copy bytes
+    forged[bit / 8] ^= u8(1) << (bit % 8)
+    table = open(with_checksum_mended(forged)) catch _ { continue }
+    expect table.bytes() == built_from_answers(table, blocks)
+  }
+}
+
+test "a spare carrier, a field that's too wide and the larger form are all refused" {
+  bytes = build([block("0", "9", 1)], []).bytes().list()
+  (header, carrier, entry, padding) = (bytes[..32], bytes[32..34], bytes[34..38], bytes[38..])
+  var forged = List<u8>()
+  match each(0..3) {
+    0 => {
+      forged = concat([header, carrier, u16(2).le_bytes(), entry, padding])
+      forged[24] = 2
+    }
+
+    1 => {
+      forged = concat([header, carrier, entry, [u8(0)], padding])
+      forged[29] = 2
+    }
+
+    else => {
+      forged = concat([header, carrier, entry, [u8(1), 0, 0, 0, 0, 0, 0], padding])
+      forged[30] = 1
+    }
+  }
+
+  expect open(with_checksum_mended(forged)) fails :malformed
+}
+
 // It would give the right answers, but a fold would copy it, and so differ from a build.
 test "a block whose default isn't its commonest carrier is refused" {
   (version, exception_at, default_at) = each((Version.one, 24, 50), (Version.two, 41, 36))
