@@ -1,58 +1,141 @@
 // Walks through an image's blocks, new blocks and moves together, in the order of their numbers,
 // and writes a fresh image. A build is a fold into the empty image.
+//
+// The numbers are cut into sections, which are written on separate cores. Where the cuts fall makes
+// no difference to the image, or to which refusal is the first.
 
+import parallel
 import ./changes { Assignment, Move, Refused, latest_moves, newest_time, sorted_blocks }
 import ./format/image { Image }
+import ./format/listing { Listing }
 import ./format/palette as palettes { Palette, Seen }
 import ./format/writer { Section }
-import ./format/listing { Listing }
 import ./number { Number }
+import ./survey { Survey }
 
-internal fn fold(base: Image, assignments: [Assignment], moves: [Move]) -> Image fails Refused {
-  newest = newest_time(moves, since: base.newest_move())
-  blocks = sorted_blocks(assignments)
-  latest = latest_moves(moves)
+// A section has about this many blocks or moves at most, so that its work fits in a core's cache.
+internal data Grain { blocks: Int = 1024, moves: Int = 32_768 }
+
+// However large the table is, this many cuts by each measure are enough to share out the work.
+const max_cuts = 1024
+
+internal fn fold(
+  base: Image,
+  assignments: [Assignment],
+  moves: [Move],
+  grain: Grain = Grain {},
+) -> Image fails Refused {
+  blocks = sorted_blocks(assignments) catch refusal {
+    _ = newest_time(moves, since: base.newest_move())  // A late move is the first to be refused.
+    fail refusal
+  }
+
+  cuts = choose_cuts(base, blocks, moves, grain)
+  found = Survey(moves, cuts, since: base.newest_move())
 
   var named = Seen()
   for carrier in base.carriers() { named.add(carrier) }
   for block in blocks { named.add(block.carrier) }
-  for move in latest { named.add(move.carrier) }
+  found.note_carriers(edit named)
   palette = Palette(named.list())
 
   // Blocks can only be copied from an image that has the same codes.
-  section = if named.count == base.layout.palette_size {
-    merge(base, blocks, latest, palette)
+  newest = found.newest()
+  sections = if named.count == base.layout.palette_size {
+    write_sections(base, blocks, found, cuts, palette)
   } else {
-    merge(writer.recoded(base, palette), blocks, latest, palette)
+    write_sections(writer.recoded(base, palette), blocks, found, cuts, palette)
   }
 
-  writer.finish([section], palette, newest)
+  writer.finish(sections, palette, newest)
 }
 
-fn merge(base: Image, blocks: [Assignment], latest: [Move], palette: Palette) -> Section
-    fails Refused {
-  var builder = Builder { section: Section(palette), palette, moves_left: latest }, next_old = 0
-  for block in blocks {
-    while next_old < base.block_count() and base.first_key(next_old) <= block.first.key {
-      builder.add_old(base, next_old)
-      next_old += 1
+// Returns rising keys, each of which is the first of a block, so that no block is cut in two.
+fn choose_cuts(base: Image, blocks: [Assignment], moves: [Move], grain: Grain) -> List<Int> {
+  var cuts = List<Int>()
+  sample(base.block_count(), grain.blocks, at => cuts.push(base.first_key(at)))
+  sample(blocks.size, grain.blocks, at => cuts.push(blocks[at].first.key))
+  sample(moves.size, grain.moves, at => {
+    (old_count, new_count) = blocks_below(moves[at].number.key + 1, base, blocks)
+    last_old = if old_count > 0 { base.first_key(old_count - 1) } else { 0 }
+    cuts.push(max(last_old, if new_count > 0 { blocks[new_count - 1].first.key } else { 0 }))
+  })
+
+  cuts.sort()
+  cuts.dedup()
+  cuts
+}
+
+fn sample(count: Int, step: Int, visit: fn(Int)) {
+  wide_step = max(step, count / max_cuts)
+  for at in wide_step..count by wide_step { visit(at) }
+}
+
+// Returns how many of the image's blocks, and how many of the new ones, start below this key.
+fn blocks_below(key: Int, base: Image, blocks: [Assignment]) -> (Int, Int) {
+  (base.count_below(key), blocks.partition_point(block => block.first.key < key))
+}
+
+fn write_sections(
+  base: Image,
+  blocks: [Assignment],
+  take found: Survey,
+  cuts: [Int],
+  palette: Palette,
+) -> List<Section> fails Refused {
+  parallel.filled_by(cuts.size + 1, at => {
+    (old_start, new_start) = if at == 0 { (0, 0) } else { blocks_below(cuts[at - 1], base, blocks) }
+    (old_end, new_end) = if at == cuts.size {
+      (base.block_count(), blocks.size)
+    } else {
+      blocks_below(cuts[at], base, blocks)
     }
 
-    builder.add_new(block)
-  }
+    latest = latest_moves(found.moves_in(at))
+    var builder = Builder {
+      section: Section(palette),
+      palette,
+      moves_left: latest,
+      first_free_key: end_of_blocks(base, old_start, blocks[..new_start]),
+    }
 
-  for index in next_old..base.block_count() { builder.add_old(base, index) }
-  if builder.moves_left.first() is some(move) { fail :unassigned(move) }
-  take builder.section
+    builder.add_all(base, old_start, old_end, blocks[new_start..new_end])
+    take builder.section
+  })
+}
+
+// Returns the key after the image's first `count` blocks and these new ones, unless any overlap.
+fn end_of_blocks(base: Image, count: Int, blocks: [Assignment]) -> Int {
+  new_end = blocks.last().map(block => block.last.key + 1) else 0
+  if count == 0 { return new_end }
+  last_old = base.entry(count - 1)
+  max(new_end, last_old.first_key + last_old.header.size)
 }
 
 type Builder {
   section: Section,
   palette: read Palette,
   moves_left: [Move],
-  first_free_key: Int = 0,
+  first_free_key: Int,
   before: Listing = Listing {},
   after: Listing = Listing {},
+}
+
+// Adds the image's blocks from `start` up to `end`, and the new ones among them.
+fn Builder.add_all(edit self, base: Image, start: Int, end: Int, blocks: [Assignment])
+    fails Refused {
+  var next_old = start
+  for block in blocks {
+    while next_old < end and base.first_key(next_old) <= block.first.key {
+      @add_old(base, next_old)
+      next_old += 1
+    }
+
+    @add_new(block)
+  }
+
+  for index in next_old..end { @add_old(base, index) }
+  if @moves_left.first() is some(move) { fail :unassigned(move) }
 }
 
 fn Builder.add_new(edit self, block: Assignment) fails Refused {

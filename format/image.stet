@@ -26,6 +26,13 @@ pub fn Image.carriers(self) -> List<Carrier> { @layout.carriers(@bytes) }
 
 pub fn Image.newest_move(self) -> u64 { layout.newest_move(@bytes) }
 
+// Returns how many blocks start below this key.
+pub fn Image.count_below(self, key: Int) -> Int {
+  var count = @search.count_through(key)
+  while count > 0 and @first_key(count - 1) >= key { count -= 1 }
+  count
+}
+
 // Whether the key is in the range of one of the image's blocks.
 pub spec fn Image.covers(self, key: Int) -> Bool {
   any index in 0..@block_count() { @block_covers(index, key) }
