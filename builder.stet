@@ -9,6 +9,7 @@ import ./changes { Assignment, Move, Refused, latest_moves, newest_time, sorted_
 import ./format/image { Image }
 import ./format/listing { Listing }
 import ./format/palette as palettes { Palette, Seen }
+import ./format/splice { Edit }
 import ./format/writer { Section }
 import ./number { Number }
 import ./survey { Survey }
@@ -117,6 +118,7 @@ type Builder {
   palette: read Palette,
   moves_left: [Move],
   first_free_key: Int,
+  edits: List<Edit> = [],
   before: Listing = Listing {},
   after: Listing = Listing {},
 }
@@ -145,15 +147,21 @@ fn Builder.add_new(edit self, block: Assignment) fails Refused {
   @add_moved(block.first.key, moves)
 }
 
-fn Builder.add_old(edit self, base: Image, index: Int) fails Refused {
+simd fn Builder.add_old(edit self, base: Image, index: Int) fails Refused {
   entry = base.entry(index)
   moves = @enter_block(entry.first_key, entry.header.size)
-  if moves.is_empty() {
-    @section.add_copy(entry, base.body(entry))
-  } else {
-    entry.header.unpack(base.body(entry), edit @before)
-    @add_moved(entry.first_key, moves)
+  body = base.body(entry)
+  if moves.is_empty() { return @section.add_copy(entry, body) }
+
+  @edits.clear()
+  for move in moves {
+    offset = move.number.key - entry.first_key
+    @edits.push(entry.header.edit_for(body, offset, @palette.code_of(move.carrier)))
   }
+
+  if @section.add_edited(entry, body, @edits) { return }
+  entry.header.unpack(body, edit @before)
+  @add_moved(entry.first_key, moves)
 }
 
 // Steps past the next block, and returns the moves that are in it.

@@ -5,6 +5,7 @@
 
 import ./bits
 import ./ranks { Ranks }
+import ./splice { Edit }
 
 const group_width = 8
 const group_size = 1 << group_width
@@ -26,6 +27,22 @@ pub simd fn Shape.write(self, offsets: [Int], edit out: List<u8>) {
   bits.put_ones(edit out, @universe, @count, index => offsets[index])
 }
 
+// Appends the set as it is after these edits to the one that `earlier` and the bytes describe.
+pub inline fn Shape.write_edited(
+  self,
+  earlier: Shape,
+  bytes: [u8],
+  edits: [Edit],
+  edit out: List<u8>,
+) {
+  @ranks().write_edited(earlier.ranks(), bytes, edits, edit out)
+  start = out.size
+  out.extend(bytes[earlier.bits_start()..earlier.byte_size()])
+  for change in edits {
+    out[start + (change.offset >> 3)] ^= u8(change.adds != change.removes) << (change.offset & 7)
+  }
+}
+
 // Starts to load what `find` will read.
 pub inline fn Shape.prefetch(self, bytes: [u8], offset: Int) {
   bytes.prefetch(2 * (offset >> group_width))
@@ -35,6 +52,11 @@ pub inline fn Shape.prefetch(self, bytes: [u8], offset: Int) {
 // Returns how many of the set's offsets are below this one, or none if it isn't in the set.
 pub inline fn Shape.find(self, bytes: [u8], offset: Int) -> Int? {
   if @has(bytes, offset) { @count_below(bytes, offset) } else { none }
+}
+
+// Returns how many of the set's offsets are below this one, and whether it's in the set.
+pub inline fn Shape.search(self, bytes: [u8], offset: Int) -> (Int, Bool) {
+  (@count_below(bytes, offset), @has(bytes, offset))
 }
 
 inline fn Shape.has(self, bytes: [u8], offset: Int) -> Bool {

@@ -11,6 +11,7 @@ import ./bits
 import ./elias_fano
 import ./listing { Listing, Tally, commonest }
 import ./palette { Code, CodeChecker, CodeWidth }
+import ./splice as splices { Edit, splice }
 
 pub type Form = elias_fano | bitmap
 
@@ -119,6 +120,56 @@ pub simd fn write(
   }
 
   header
+}
+
+// Returns the edit that gives the number at this offset this code.
+pub inline fn Header.edit_for(self, body: [u8], offset: Int, code: Code) -> Edit {
+  offsets = body[@offsets_start()..]
+  (rank, removes) = match @form {
+    :elias_fano if @exception_count == 0 => (0, false)
+    :elias_fano => @list().search(offsets, offset)
+    :bitmap => @bitmap().search(offsets, offset)
+  }
+
+  Edit { offset, rank, removes, adds: code != @default, code }
+}
+
+// Appends the body that `write` would after these edits, without unpacking the block. If they
+// change its default, its form or its list's split, it appends nothing and returns none.
+pub simd fn Header.write_edited(
+  self,
+  body: [u8],
+  edits: [Edit],
+  edit tally: Tally,
+  edit out: List<u8>,
+) -> Header? {
+  fresh = Header { ..self, exception_count: @exception_count + splices.growth(edits) }
+  has_same_shape = min(@exception_count, fresh.exception_count) > 0
+    and smaller_form(@size, fresh.exception_count) == @form
+    and (@form is :bitmap or fresh.list().is_split_like(@list()))
+  if not has_same_shape { return none }
+
+  start = out.size
+  splice(
+    body,
+    @exception_count * @code_width,
+    @code_width,
+    edits,
+    at => at.rank * @code_width,
+    at => Int(at.code),
+    edit out,
+  )
+  offsets = body[@offsets_start()..]
+  match @form {
+    :elias_fano => fresh.list().write_edited(@list(), offsets, edits, edit out)
+    :bitmap => fresh.bitmap().write_edited(@bitmap(), offsets, edits, edit out)
+  }
+
+  end = out.size
+  out.grow_by(bits.read_ahead, 0)
+  has_same_default = fresh.has_commonest_default(out[start..], edit tally)
+  out.truncate(if has_same_default { end } else { start })
+  if has_same_default { fresh } else { none }
 }
 
 // Unpacks a sound body into the listing.

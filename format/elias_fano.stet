@@ -19,6 +19,7 @@ import hint
 import masks
 import ./bits { Width, window_width }
 import ./ranks { Ranks }
+import ./splice as splices { Edit, splice }
 
 const tail_width = 8
 const mark_step = 512
@@ -98,6 +99,74 @@ pub simd fn Shape.write(self, offsets: [Int], edit out: List<u8>) {
   }
 
   for mark in 1..=@mark_count() { out.put_le64(u64(offsets[mark * mark_step] >> @low_width())) }
+}
+
+// Whether the two lists have the same buckets and groups, so that one can be edited into the other.
+pub inline fn Shape.is_split_like(self, other: Shape) -> Bool {
+  @group_width() == other.group_width()
+}
+
+// Appends the set as it is after these edits to the one that `earlier` and the bytes describe.
+pub inline fn Shape.write_edited(
+  self,
+  earlier: Shape,
+  bytes: [u8],
+  edits: [Edit],
+  edit out: List<u8>,
+) {
+  require @is_split_like(earlier)
+
+  start = out.size
+  splice(
+    bytes,
+    8 * earlier.count,
+    tail_width,
+    edits,
+    at => 8 * at.rank,
+    at => at.offset & 0xff,
+    edit out,
+  )
+  @ranks().write_edited(earlier.ranks(), bytes[earlier.count..], edits, edit out)
+  splice(
+    bytes[earlier.highs_start()..],
+    earlier.count + @bucket_count(),
+    1,
+    edits,
+    at => at.rank + (at.offset >> @low_width()),
+    _ => 1,
+    edit out,
+  )
+
+  if @mid_width() > 0 {
+    splice(
+      bytes[earlier.mids_start()..],
+      earlier.count * @mid_width(),
+      @mid_width(),
+      edits,
+      at => at.rank * @mid_width(),
+      at => @low_bits(at.offset) >> tail_width,
+      edit out,
+    )
+  }
+
+  if @mark_count() > 0 { @append_marks(start, edit out) }
+}
+
+// Works out the marks from the highs of the list that's been written from `start` on.
+simd fn Shape.append_marks(self, start: Int, edit out: List<u8>) {
+  out.grow_by(8 * @mark_count(), 0)
+  edit bytes = out[start..]
+  var place = 0, rank = 0
+  for mark in 1..=@mark_count() {
+    wanted = mark * mark_step
+    while rank + @highs_at(bytes, place).count_ones() <= wanted {
+      rank += @highs_at(bytes, place).count_ones()
+      place += window_width
+    }
+
+    bucket = place + bits.select(@highs_at(bytes, place), wanted - rank) - wanted
+    bytes.store_le64(@marks_start() + 8 * (mark - 1), u64(bucket))
+  }
 }
 
 // Starts to load the tails that `find` will read, given a guess at its answer.

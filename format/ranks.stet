@@ -1,6 +1,8 @@
 // A set's ranks say how many of its offsets come before each of its groups, and then how many it
 // has in all. Each takes two bytes, or eight in a set that's too large for that.
 
+import ./splice { Edit }
+
 // For a set of `count` offsets, all below `universe`, whose groups each span 2^group_width.
 pub data Ranks { universe: Int, count: Int, group_width: Int }
 
@@ -40,5 +42,26 @@ pub inline fn Ranks.write(self, offsets: [Int], edit out: List<u8>) {
   for group in 1..=@group_count() {
     rank = max(rank, @before(bytes, 0, group))
     @set(edit bytes, group, rank)
+  }
+}
+
+// Appends these ranks, given those from before the edits, which had the same groups.
+pub inline fn Ranks.write_edited(
+  self,
+  earlier: Ranks,
+  bytes: [u8],
+  edits: [Edit],
+  edit out: List<u8>,
+) {
+  out.grow_by(@byte_size(), 0)
+  edit fresh = out.last_items(@byte_size())
+  var next = 0, growth = 0
+  for group in 1..=@group_count() {
+    while next < edits.size and edits[next].offset >> @group_width < group {
+      growth += edits[next].growth()
+      next += 1
+    }
+
+    @set(edit fresh, group, earlier.before(bytes, 0, group) + growth)
   }
 }

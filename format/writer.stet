@@ -8,6 +8,7 @@ import ./index { Index }
 import ./layout { Entry, Fields, Layout }
 import ./listing { Carrier, Listing, Tally }
 import ./palette as palettes { CodeWidth, Palette }
+import ./splice { Edit }
 
 const blocks_per_section = 1024
 
@@ -34,6 +35,14 @@ pub fn Section.add(edit self, first_key: Int, edit listing: Listing) {
 pub inline fn Section.add_copy(edit self, entry: Entry, body: [u8]) {
   @add_entry(Entry { ..entry, start: @bodies.size })
   @bodies.extend(body[..entry.header.body_size()])
+}
+
+// Does the same with a few changes. Returns false, and adds nothing, if it has to be unpacked.
+pub inline fn Section.add_edited(edit self, entry: Entry, body: [u8], edits: [Edit]) -> Bool {
+  start = @bodies.size
+  header = entry.header.write_edited(body, edits, edit @tally, edit @bodies) else return false
+  @add_entry(Entry { ..entry, header, start })
+  true
 }
 
 inline fn Section.add_entry(edit self, entry: Entry) {

@@ -1,4 +1,5 @@
 import porting { Number, build, open }
+import random
 import ./helpers { ask, block, move }
 import ./history { all_of, invent_days }
 
@@ -61,4 +62,39 @@ test "a fold can't move an unassigned number" {
   table = build([block("10", "19", 1), block("30", "39", 1)], [])
   stray = move(each("09", "20", "40", "015"), 2, time: 1)
   expect table.fold([], [stray]) fails :unassigned(named) and named == stray
+}
+
+// These blocks are large enough for marks, mids and long copies, which invented histories aren't.
+test "small folds into a large block give the same bytes as a build" (seed: u64) {
+  var rng = random.new(i128(seed))
+  digits = rng.between(3, 7)
+  first = Number.parse("0".repeat(digits))
+  span = min(10.pow(digits), [300, 3000, 10_000_000][rng.below(3)])
+  blocks = [block("0".repeat(digits), "9".repeat(digits), 1)]
+  counts = [[3, 40, 520, 1100][rng.below(4)], 1, 5, 30]
+  moves = List.filled_by(counts.sum(), _ => {
+    number = first.plus(rng.below(span)) else panic("it's in the block")
+    porting.Move { number, carrier: u16(rng.below(5)), time: 0 }
+  })
+
+  var table = build(blocks, []), done = 0
+  for count in counts {
+    table = table.fold([], moves[done..done + count])
+    done += count
+  }
+
+  expect table.bytes() == build(blocks, moves).bytes()
+  expect open(table.bytes()).bytes() == table.bytes()
+}
+
+test "a fold across the change to wide ranks, and back" {
+  first = Number.parse("0000000")
+  blocks = [block("0000000", each("0199999", "0999999"), 1)]
+  moves = List.filled_by(65_536, at => {
+    porting.Move { number: first.plus(3 * at) else panic("it's in the block"), carrier: 2, time: 0 }
+  })
+
+  (narrow, wide) = (build(blocks, moves[1..]), build(blocks, moves))
+  expect narrow.fold([], moves[..1]).bytes() == wide.bytes()
+  expect wide.fold([], [move("0000000", 1, time: 0)]).bytes() == narrow.bytes()
 }
