@@ -34,3 +34,23 @@ test "counting on keeps a number's length" {
   expect Number.parse("0100").plus(-101) is none
   expect Number.parse("99").plus(each(1, 901, Int.max_value(), Int.min_value())) is none
 }
+
+fn plain_key(text: Str) -> Int? {
+  if not (1 <= text.size <= 18) { return none }
+  var key = 1
+  for byte in text.bytes { key = 10 * key + Int(try byte.to_digit(10)) }
+  key
+}
+
+// The last two take two and three bytes, which have their top bits set.
+test "a stray character is refused in any place, at any length" {
+  strays = List.filled_by(128, byte => "{Char(u8(byte))}") + ["°", "๐"]
+  digits = "9081726354453627180"
+  size = each(0..=18)
+  for at in 0..=size {
+    for stray in strays {
+      text = "{digits[..at]}{stray}{digits[at..size]}"
+      expect (some(Number.parse(text).key) catch _ { none }) == plain_key(text)
+    }
+  }
+}

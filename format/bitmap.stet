@@ -3,7 +3,7 @@
 //   ranks   for groups of 256 bits (ranks.stet)
 //   bits    `universe` bits, padded with zeros to a whole byte
 
-import ./bits
+import ./bits { Count, Offset }
 import ./ranks { Ranks }
 import ./splice { Edit }
 
@@ -11,7 +11,7 @@ const group_width = 8
 const group_size = 1 << group_width
 
 // Where the parts are, for a set of `count` offsets that are all below `universe`.
-pub data Shape { universe: Int, count: Int }
+pub data Shape { universe: Offset, count: Count }
 
 inline fn Shape.ranks(self) -> Ranks { Ranks { universe: @universe, count: @count, group_width } }
 

@@ -8,6 +8,12 @@ pub const read_ahead = 32
 // One load has 57 or more bits from any starting bit. This is the whole bytes' worth of those.
 pub const window_width = 56
 
+// These ranges let a lookup do without most of its overflow checks. No block has so many numbers,
+// and no image in memory has so many exceptions or bytes.
+pub type Offset = Int where 0 <= it < 1 << 60
+pub type Count = Int where 0 <= it < 1 << 47
+pub type Position = Int where 0 <= it < 1 << 58
+
 pub type Width = Int where 0 <= it <= window_width
 
 // Returns the bytes that this many bits take.

@@ -7,7 +7,7 @@
 // in place of carriers.
 
 import ./bitmap
-import ./bits
+import ./bits { Count, Offset, Position }
 import ./elias_fano
 import ./listing { Listing, Tally, commonest }
 import ./palette { Code, CodeChecker, CodeWidth }
@@ -17,9 +17,9 @@ pub type Form = elias_fano | bitmap
 
 // What it takes to read a body.
 pub data Header {
-  size: Int,
+  size: Offset,
   default: Code,
-  exception_count: Int,
+  exception_count: Count,
   form: Form,
   code_width: CodeWidth,
 }
@@ -60,28 +60,46 @@ pub inline fn Header.exception_code(self, body: [u8], rank: Int) -> Code {
 }
 
 // Each read in code_at depends on the one before. This starts them all at once, at the places they
-// would be if the exceptions were evenly spread.
-pub inline fn Header.prefetch(self, body: [u8], offset: Int) {
+// would be if the exceptions were evenly spread. The body is at `start` in the image.
+pub inline fn Header.prefetch(self, image: [u8], start: Position, offset: Offset) {
   if @exception_count == 0 { return }
-  share = F64(offset) / F64(@size)
-  rank = (share * F64(@exception_count)).to_int_clamped(0, @exception_count)
-  body.prefetch((rank * @code_width) >> 3)
+  rank = @prefetch_code(image, start, offset)
   match @form {
-    :elias_fano => @list().prefetch(body[@offsets_start()..], rank)
-    :bitmap => @bitmap().prefetch(body[@offsets_start()..], offset)
+    :elias_fano => @list().prefetch(image, start + @offsets_start(), offset, rank)
+    :bitmap => @bitmap().prefetch(image[start + @offsets_start()..], offset)
   }
 }
 
-// Returns the code of the number at this offset from the block's start.
-pub inline fn Header.code_at(self, body: [u8], offset: Int) -> Code {
+// Returns its guess at the offset's rank. That wraps in a vast block, but a bad guess does no harm.
+inline fn Header.prefetch_code(self, image: [u8], start: Position, offset: Offset) -> u32 {
+  rank = u32.wrap(offset) *% u32.wrap(@exception_count) / (u32.wrap(@size) | 1)
+  image.prefetch(start + ((Int(rank) * @code_width) >> 3))
+  rank
+}
+
+// Returns the code of the number at this offset from the block's start. Unless the caller has, it
+// does what `prefetch` does, which is quicker here than in a call of its own.
+pub inline fn Header.code_at(
+  self,
+  image: [u8],
+  start: Position,
+  offset: Offset,
+  is_prefetched: Bool,
+) -> Code {
   if @exception_count == 0 { return @default }
-  offsets = body[@offsets_start()..]
+  guess = if is_prefetched { 0 } else { @prefetch_code(image, start, offset) }
+  offsets_start = start + @offsets_start()
   found = match @form {
-    :elias_fano => @list().find(offsets, offset)
-    :bitmap => @bitmap().find(offsets, offset)
+    :elias_fano => {
+      list = @list()
+      if not is_prefetched { list.prefetch(image, offsets_start, offset, guess) }
+      list.find(image, offsets_start, offset)
+    }
+
+    :bitmap => @bitmap().find(image[offsets_start..], offset)
   }
 
-  @exception_code(body, found else return @default)
+  @exception_code(image[start..], found else return @default)
 }
 
 // Appends a block's body, which depends only on what carrier each number has, and not on how the

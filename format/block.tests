@@ -9,7 +9,10 @@ fn check_round_trip(take listing: Listing) -> Header {
   expect out.size == header.body_size()
 
   body = padded(out)
-  for offset, carrier in carriers { expect header.code_at(body, offset) == carrier }
+  for offset, carrier in carriers {
+    expect header.code_at(body, 0, offset, is_prefetched: false) == carrier
+  }
+
   header.unpack(body, edit unpacked)
   expect spelled_out(unpacked) == carriers
 

@@ -17,7 +17,7 @@
 
 import hint
 import masks
-import ./bits { Width, window_width }
+import ./bits { Count, Offset, Position, Width, window_width }
 import ./ranks { Ranks }
 import ./splice as splices { Edit, splice }
 
@@ -28,9 +28,9 @@ const mark_step = 512
 const row_size = 32
 
 // Where the parts are, for a set of `count` offsets that are all below `universe`.
-pub type Shape { universe: Int, count: Int, classic_width: Width }
+pub type Shape { universe: Offset, count: Count, classic_width: Width }
 
-pub inline fn Shape.new(universe: Int, count: Int) -> Shape {
+pub inline fn Shape.new(universe: Offset, count: Count) -> Shape {
   require 0 < count <= universe
 
   // This is the logarithm of universe / count, rounded down, without a division.
@@ -169,40 +169,54 @@ simd fn Shape.append_marks(self, start: Int, edit out: List<u8>) {
   }
 }
 
-// Starts to load the tails that `find` will read, given a guess at its answer.
-pub inline fn Shape.prefetch(self, bytes: [u8], rank: Int) {
-  bytes.prefetch(rank - row_size / 2)
-  bytes.prefetch(rank + row_size)
+// These two are given the whole image, and where the list starts in it, to save making a slice.
+
+// Starts to load what `find` will read, given a guess at its answer.
+pub inline fn Shape.prefetch(self, image: [u8], start: Position, offset: Offset, rank: u32) {
+  image.prefetch(start + @count + 2 * (offset >> @group_width()))
+  image.prefetch(start + @highs_start() + ((Int(rank) + (offset >> tail_width)) >> 3))
+  image.prefetch(start + rank - row_size / 2)
+  image.prefetch(start + rank + row_size)
 }
 
 // Returns how many of the set's offsets are below this one, or none if it isn't in the set.
-pub inline fn Shape.find(self, bytes: [u8], offset: Int) -> Int? {
+pub inline fn Shape.find(self, image: [u8], start: Position, offset: Offset) -> Count? {
   group = offset >> @group_width()
-  first = @count_before_group(bytes, group)
-  size = @count_before_group(bytes, group + 1) - first
-  if size > row_size {
+  (first, size) = @ranks().narrow_span(image, start + @count, group) else (0, -1)
+  if not (0 <= size <= row_size) {
     hint.cold_path()
-    (rank, is_found) = @search(bytes, offset)
+    (rank, is_found) = @search(image[start..], offset)
     return if is_found { rank } else { none }
   }
 
-  row = bytes[first..first + row_size]
+  row = image[start + first..start + first + row_size]
   var matches = bits.lowest(masks.bitmask_x32(lane => row[lane] == u8.wrap(offset)), size)
-  while matches != 0 {
+
+  // Most lookups end here. With a `while`, the compiler would do the loop's setup before this test.
+  if matches == 0 { return none }
+  loop {
     // An offset is in the bucket if its one in the highs is the right distance into the group's.
     lane = matches.trailing_zeros()
-    highs = @highs_at(bytes, @first_bucket(group) + first)
+    highs = @highs_at(image[start..], @first_bucket(group) + first)
     place = lane + (offset >> @low_width()) - @first_bucket(group)
     is_in_bucket = ((highs >> place) & 1 == 1) & (bits.lowest(highs, place).count_ones() == lane)
-    if is_in_bucket and @low_at(bytes, first + lane) == @low_bits(offset) { return first + lane }
-    matches &= matches - 1
-  }
+    if is_in_bucket and (@mid_width() == 0 or @has_low(image[start..], first + lane, offset)) {
+      return first + lane
+    }
 
-  none
+    matches &= matches - 1
+    if matches == 0 { return none }
+  }
+}
+
+fn Shape.has_low(self, bytes: [u8], index: Int, offset: Offset) -> Bool {
+  hint.no_inline()
+  @low_at(bytes, index) == @low_bits(offset)
 }
 
 // Returns how many of the set's offsets are below this one, and whether it's in the set.
 pub simd fn Shape.search(self, bytes: [u8], offset: Int) -> (Int, Bool) {
+  hint.no_inline()
   (bucket, low) = (offset >> @low_width(), @low_bits(offset))
   var index = @count_before(bytes, bucket)
   var left = (~@highs_at(bytes, bucket + index)).trailing_zeros()

@@ -22,7 +22,7 @@ fn check_round_trip(universe: Int, offsets: [Int]) {
     rank = offsets.partition_point(other => other < offset)
     is_found = offsets.get(rank) == offset
     expect shape.search(bytes, offset) == (rank, is_found)
-    expect shape.find(bytes, offset) == if is_found { rank } else { none }
+    expect shape.find(bytes, 0, offset) == if is_found { rank } else { none }
   }
 }
 

@@ -1,11 +1,15 @@
 // The bytes of a whole table (layout.stet), and lookups in them.
 
+import hint
 import ./index { Index }
 import ./layout { Entry, Layout }
 import ./listing { Carrier }
-import ../number { Number }
+import ../number { Key, Number }
 
 const batch_size = 32
+
+// A core takes this many numbers at a time.
+const share_size = 128
 
 // Only writer.stet and opening.stet make one, so its bytes are sound.
 pub type Image { pub readonly bytes: List<u8>, pub readonly layout: Layout, search: Index }
@@ -16,9 +20,9 @@ internal fn Image.new(take bytes: List<u8>, layout: Layout, take search: Index) 
 
 pub inline fn Image.block_count(self) -> Size { @layout.block_count }
 
-pub inline fn Image.first_key(self, index: Int) -> Int { @layout.first_key(@bytes, index) }
+pub inline fn Image.first_key(self, index: Size) -> Int { @layout.first_key(@bytes, index) }
 
-pub inline fn Image.entry(self, index: Int) -> Entry { @layout.entry(@bytes, index) }
+pub inline fn Image.entry(self, index: Size) -> Entry { @layout.entry(@bytes, index) }
 
 pub inline fn Image.body(self, entry: Entry) -> [u8] { @layout.body(@bytes, entry) }
 
@@ -28,7 +32,8 @@ pub fn Image.newest_move(self) -> u64 { layout.newest_move(@bytes) }
 
 // Returns how many blocks start below this key.
 pub fn Image.count_below(self, key: Int) -> Int {
-  var count = @search.count_through(key)
+  hint.no_inline()
+  var count = @search.count_through(key, _ => {})
   while count > 0 and @first_key(count - 1) >= key { count -= 1 }
   count
 }
@@ -44,53 +49,81 @@ spec fn Image.block_covers(self, index: Int, key: Int) -> Bool {
 
 // A lookup has three stages. Each starts to load the memory that the next will read.
 
-// Returns how many blocks start at or before this key, or a few more.
-inline fn Image.count_candidates(self, key: Int) -> Int {
-  count = @search.count_through(key)
-  @bytes.prefetch(@layout.entry_start(count - 1))
-  count
+// Returns how many blocks start at or before this key, or rarely a few more.
+inline fn Image.count_candidates(self, key: Key) -> Size {
+  @search.count_through(key, estimate => {
+    @bytes.prefetch(@layout.entry_start(estimate) - 16)
+    @bytes.prefetch(@layout.entry_start(estimate) + 48)
+  })
 }
 
 // Returns the entry of the block that has this key, which is one of the first `count`.
-inline fn Image.find_block(self, key: Int, count: Int) -> Entry? {
-  require count <= @block_count()
+inline fn Image.find_block(self, key: Key, count: Size) -> Entry? {
   tested claim if result is not none { @covers(key) }
 
-  for index in reverse 0..count {
-    entry = @entry(index)
-    offset = key - entry.first_key
-    if offset < 0 { continue }
-    if offset >= entry.header.size { return none }
-    entry.header.prefetch(@body(entry), offset)
-    return entry
+  if count == 0 { return none }
+  entry = @entry(count - 1)
+  if entry.first_key > key {
+    hint.cold_path()
+    return @find_earlier_block(key)
   }
 
-  none
+  if key - entry.first_key < entry.header.size { entry } else { none }
 }
 
-inline fn Image.carrier_in_block(self, key: Int, entry: Entry) -> Carrier {
-  layout.carrier(@bytes, entry.header.code_at(@body(entry), key - entry.first_key))
+fn Image.find_earlier_block(self, key: Key) -> Entry? {
+  hint.no_inline()
+  entry = @entry(try Size.of(@count_below(key + 1) - 1))
+  if 0 <= key - entry.first_key < entry.header.size { entry } else { none }
+}
+
+inline fn Image.carrier_in_block(self, key: Key, entry: Entry, is_prefetched: Bool) -> Carrier {
+  start = @layout.bodies_start + entry.start
+  layout.carrier(@bytes, entry.header.code_at(@bytes, start, key - entry.first_key, is_prefetched))
 }
 
 // Returns none if the key isn't in any block.
-pub simd fn Image.carrier_of(self, key: Int) -> Carrier? {
+pub simd fn Image.carrier_of(self, key: Key) -> Carrier? {
   tested claim if result is not none { @covers(key) }
 
-  @carrier_in_block(key, try @find_block(key, @count_candidates(key)))
+  @carrier_in_block(key, try @find_block(key, @count_candidates(key)), is_prefetched: false)
 }
 
-// Takes a batch of numbers through each stage together, so that their waits for memory overlap.
-pub simd fn Image.carriers_of(self, numbers: [Number]) -> List<Carrier?> {
-  var carriers = List<Carrier?>(), counts = [0; batch_size]
-  var found: [Entry?; batch_size] = [none; batch_size]
-  carriers.reserve(numbers.size)
-  for batch in numbers.chunks(batch_size) {
-    for at, phone in batch { counts[at] = @count_candidates(phone.key) }
-    for at, phone in batch { found[at] = @find_block(phone.key, counts[at]) }
-    for at, phone in batch {
-      carriers.push(found[at].map(entry => @carrier_in_block(phone.key, entry)))
-    }
+pub fn Image.carriers_of(self, numbers: [Number]) -> List<Carrier?> {
+  var carriers = List<Carrier?>.filled(numbers.size, none)
+  if numbers.size < 2 * share_size {
+    @fill_carriers(numbers, edit carriers)
+  } else {
+    carriers.parallel_chunks(share_size, (start, edit share) => {
+      @fill_carriers(numbers[start..start + share.size], edit share)
+    })
   }
 
   carriers
+}
+
+// Takes a batch of numbers through each stage together, so that their waits for memory overlap.
+simd fn Image.fill_carriers(self, numbers: [Number], edit carriers: [Carrier?]) {
+  require carriers.size == numbers.size
+
+  var counts: [Size; batch_size] = [0; batch_size], found: [Entry?; batch_size] = [none; batch_size]
+  for start in 0..numbers.size by batch_size {
+    batch = numbers[start..].first_items(batch_size)
+    for at, phone in batch { counts[at] = @count_candidates(phone.key) }
+    for at, phone in batch {
+      found[at] = @find_block(phone.key, counts[at])
+      if found[at] is some(entry) {
+        entry.header.prefetch(
+          @bytes,
+          @layout.bodies_start + entry.start,
+          phone.key - entry.first_key,
+        )
+      }
+    }
+
+    for at, phone in batch {
+      carriers[start + at] =
+        found[at].map(entry => @carrier_in_block(phone.key, entry, is_prefetched: true))
+    }
+  }
 }

@@ -22,6 +22,22 @@ test "an image of one block, worked by hand" {
   expect bytes[49..] == List.filled(32, u8(0))
 }
 
+// The far block makes the index coarse, so it counts blocks that start just after the key.
+test "a key is found among blocks that the index can't tell apart" {
+  keys = [1_000_000_000_000, 1_000_000_000_010, 1_000_000_000_020, 1_999_000_000_000]
+  image = writer.of_listings(4, Palette([0, 1, 2, 3]), 0, (index, edit listing) => {
+    listing.reset(5, u16(index))
+    keys[index]
+  })
+
+  numbers = keys.flat_map(key => List.filled_by(100, at => Number { key: key + at - 1 }))
+  expected =
+    numbers.map(phone => keys.find_where(key => key <= phone.key < key + 5).map(at => u16(at)))
+  expect image.search.count_through(keys[0], _ => {}) == 3
+  expect numbers.map(phone => image.carrier_of(phone.key)) == expected
+  expect image.carriers_of(numbers) == expected
+}
+
 test "a key is found only inside a block" (count: u8) {
   carriers = List.filled_by(count, index => u16(index))
   image = writer.of_listings(count, Palette(carriers), 0, (index, edit listing) => {

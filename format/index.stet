@@ -10,27 +10,28 @@ const keys_per_root_node = 64
 const keys_per_slot = 3
 const row_size = 16
 
-type Shift = Int where 0 <= it < 64
+type Natural = Int where it >= 0
+type Shift = u8 where it < 64
 
 // Cuts the values from `low` to `low + span` into cells of 2^shift.
-type Scale { low: Int, span: Int, shift: Shift }
+type Scale { low: Natural, span: Natural, shift: Shift, tag_shift: Shift }
 
-fn Scale.new(low: Int, high: Int, max_cell: Int) -> Scale {
+fn Scale.new(low: Natural, high: Natural, max_cell: Int) -> Scale {
   var shift = 0
   while (high - low) >> shift > max_cell { shift += 1 }
-  Scale { low, span: high - low, shift }
+  Scale { low, span: high - low, shift: u8(shift), tag_shift: u8(max(shift - 16, 0)) }
 }
 
 // A value that's out of range counts as the nearest one that's in it.
-inline fn Scale.distance(self, value: Int) -> Int { min(max(value - @low, 0), @span) }
+inline fn Scale.distance(self, value: Natural) -> Natural { min(max(value - @low, 0), @span) }
 
-inline fn Scale.cell(self, value: Int) -> Int { @distance(value) >> @shift }
+inline fn Scale.cell(self, value: Natural) -> Natural { @distance(value) >> @shift }
 
 // Says where a value is within its cell. Values that are very close may have the same tag.
-inline fn Scale.tag(self, value: Int) -> u16 { u16.wrap(@distance(value) >> max(@shift - 16, 0)) }
+inline fn Scale.tag(self, value: Natural) -> u16 { u16.wrap(@distance(value) >> @tag_shift) }
 
 // Rises with the key, at about the rate of its logarithm.
-inline fn magnitude(key: Int) -> Int { Int.wrap(F64(key).bits()) }
+inline fn magnitude(key: Natural) -> Natural { Int(F32(key).bits()) }
 
 type Node { scale: Scale, first_slot: Size }
 
@@ -38,7 +39,7 @@ type Node { scale: Scale, first_slot: Size }
 // byte is this instead, the rest is the place of the slot's own node.
 const crowded = 0xff
 
-pub type Index { root: Scale, nodes: List<Node>, slots: List<Int>, tags: List<u16> }
+pub type Index { root: Scale, nodes: List<Node>, slots: List<Size>, tags: List<u16> }
 
 // The keys have to be rising, and not negative.
 pub fn Index.new(keys: [Int]) -> Index {
@@ -92,13 +93,15 @@ fn Index.add_slots(edit self, keys: [Int], before: Int) -> Node {
 }
 
 // Returns how many keys are at or below this one. Rarely, it also counts some of the next 16.
-pub inline fn Index.count_through(self, key: Int) -> Int {
+// `near` is told an estimate first, which is usually a few too low.
+pub inline fn Index.count_through(self, key: Natural, near: fn(Size)) -> Size {
   var place = @root.cell(magnitude(key))
   loop {
     node = @nodes[place]
     slot = @slots[node.first_slot + node.scale.cell(key)]
     place = slot >> 8
     if slot & 0xff != crowded {
+      near(place)
       (row, tag) = (@tags[place..place + row_size], node.scale.tag(key))
       passed = u64(masks.bitmask_x16(lane => row[lane] <= tag))
       return place + (passed & ((u64(1) << (slot & 31)) - 1)).count_ones()

@@ -3,7 +3,7 @@ fn check_counts(keys: [Int]) {
   index = Index(keys)
   for key in keys.flat_map(at => [at - 1, at, at + 1]) + [0, 2_000_000_000_000_000_000] {
     exact = keys.partition_point(other => other <= key)
-    expect exact <= index.count_through(key) <= min(exact + row_size, keys.size)
+    expect exact <= index.count_through(key, _ => {}) <= min(exact + row_size, keys.size)
   }
 }
 
@@ -29,5 +29,7 @@ test "the count is exact for keys that are evenly spread" {
   step = each(1, 1000)
   keys = List.filled_by(3000, at => 10_000_000_000 + step * at)
   index = Index(keys)
-  for at, key in keys { expect index.count_through(key) == at + 1 }
+  for at, key in keys {
+    expect index.count_through(key, _ => {}) == at + 1
+  }
 }

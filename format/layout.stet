@@ -19,10 +19,11 @@
 // Each of those four fields takes the fewest bytes that hold its value in every entry.
 
 import crc
-import ./bits
+import ./bits { Offset }
 import ./block { Header }
 import ./listing { Carrier }
 import ./palette { Code, CodeWidth }
+import ../number { Key }
 
 pub const magic = "MPN"
 pub const version = 2
@@ -32,11 +33,12 @@ const block_count_at = 8
 const newest_move_at = 16
 const palette_size_at = 24
 const widths_at = 28
+const key_at = 2
 
 // Enough to load a whole word at the last field of the largest entry.
-const entry_window = 40
+const entry_window = 32
 
-pub data Entry { first_key: Int, header: Header, start: Int }
+pub data Entry { first_key: Key, header: Header, start: Size }
 
 // A number for each of an entry's fields whose width can vary.
 pub type Fields = [Int; 4]
@@ -50,29 +52,53 @@ pub inline fn larger(a: Fields, b: Fields) -> Fields {
   [max(a[0], b[0]), max(a[1], b[1]), max(a[2], b[2]), max(a[3], b[3])]
 }
 
-// Where a field is in its entry, and which bits of the word there belong to it.
-type Column { at: Int where 0 <= it <= entry_window - 8, mask: u64 }
+// A count or a start that needs more than six bytes would take terabytes of moves.
+const max_widths: Fields = [8, 8, 6, 6]
 
+type FieldStart = Int where 2 <= it <= entry_window - 8
+type Mask48 = u64 where it < 1 << 48
+
+// The masks pick each field out of the word that starts with it.
 pub type Layout {
   pub readonly block_count: Size,
   pub readonly palette_size: Int where 0 <= it <= 1 << 16,
   pub readonly code_width: CodeWidth,
-  pub readonly entry_size: Int where 2 <= it <= entry_window,
   pub readonly widths: Fields,
-  columns: [Column; 4],
+  pub readonly bodies_start: Size,
+  entries_start: Size,
+  entry_size: Int where 2 <= it <= entry_window,
+  size_at: FieldStart,
+  count_at: FieldStart,
+  start_at: FieldStart,
+  key_mask: u64,
+  size_mask: u64,
+  count_mask: Mask48,
+  start_mask: Mask48,
 }
 
-// Each width is in bytes, and at most 8.
+// Each width is in bytes.
 pub fn Layout.new(block_count: Size, palette_size: Int, widths: Fields) -> Layout {
-  var columns = [Column { at: 0, mask: 0 }; 4], at = 2
-  for field, width in widths {
-    mask = if width == 0 { 0 } else { u64.max_value() >> (64 - 8 * width) }
-    columns[field] = Column { at, mask }
-    at += width
+  (entries_start, entry_size) = (header_size + 2 * palette_size, key_at + widths.sum())
+  Layout {
+    block_count,
+    palette_size,
+    code_width: palette.code_width(palette_size),
+    widths,
+    bodies_start: entries_start + block_count * entry_size,
+    entries_start,
+    entry_size,
+    size_at: key_at + widths[..1].sum(),
+    count_at: key_at + widths[..2].sum(),
+    start_at: key_at + widths[..3].sum(),
+    key_mask: mask_for(widths[0]),
+    size_mask: mask_for(widths[1]),
+    count_mask: mask_for(widths[2]),
+    start_mask: mask_for(widths[3]),
   }
+}
 
-  code_width = palette.code_width(palette_size)
-  Layout { block_count, palette_size, code_width, entry_size: at, widths, columns }
+fn mask_for(width: Int) -> u64 {
+  if width == 0 { 0 } else { u64.max_value() >> (64 - 8 * width) }
 }
 
 pub fn widths_for(largest: Fields) -> Fields {
@@ -84,16 +110,18 @@ pub fn widths_for(largest: Fields) -> Fields {
 // Reads a header that can't be trusted. Returns none unless its palette and entries fit.
 pub fn Layout.read(bytes: [u8]) -> Layout? {
   if bytes.size < header_size { return none }
-  block_count = try Size.of(bytes.load_le64(block_count_at))
+  block_count = bytes.load_le64(block_count_at)
   palette_size = Int(bytes.load_le32(palette_size_at))
-  var widths = [0; 4]
-  for field in 0..4 { widths[field] = bytes[widths_at + field] }
-  if palette_size > 1 << 16 or widths.any(width => width > 8) { return none }
+  if block_count > bytes.size or palette_size > 1 << 16 { return none }
 
-  // A key takes at least one byte, and a size another.
-  if block_count > 0 and (widths[0] == 0 or widths[1] == 0) { return none }
-  layout = Layout(block_count, palette_size, widths)
-  if layout.bodies_start() + bits.read_ahead > bytes.size { return none }
+  var widths = [0; 4]
+  for field in 0..4 {
+    widths[field] = bytes[widths_at + field]
+    if widths[field] > max_widths[field] { return none }
+  }
+
+  layout = Layout(Int(block_count), palette_size, widths)
+  if layout.bodies_start + bits.read_ahead > bytes.size { return none }
   layout
 }
 
@@ -124,31 +152,35 @@ pub fn Layout.carriers(self, bytes: [u8]) -> List<Carrier> {
   List.filled_by(@palette_size, code => carrier(bytes, u16(code)))
 }
 
-pub inline fn Layout.entry_start(self, index: Int) -> Int {
-  header_size + 2 * @palette_size + index * @entry_size
+pub inline fn Layout.entry_start(self, index: Size) -> Int { @entries_start + index * @entry_size }
+
+inline fn Layout.window(self, bytes: [u8], index: Size) -> [u8] {
+  bytes[@entry_start(index)..@entry_start(index) + entry_window]
 }
 
-pub inline fn Layout.bodies_start(self) -> Int { @entry_start(@block_count) }
-
-// In a damaged image, a field may come out negative, and `open` refuses that.
-inline fn Column.read(self, entry: [u8]) -> Int { Int.wrap(entry.load_le64(@at) & @mask) }
-
-pub inline fn Layout.entry(self, bytes: [u8], index: Int) -> Entry {
-  entry = bytes[@entry_start(index)..][..@columns[3].at + 8]
-  count_and_form = @columns[2].read(entry)
+// Returns none if the key or the size is out of range, which only happens in a damaged image.
+pub inline fn Layout.checked_entry(self, bytes: [u8], index: Size) -> Entry? {
+  entry = @window(bytes, index)
+  count_and_form = Int(entry.load_le64(@count_at) & @count_mask)
   header = Header {
-    size: @columns[1].read(entry),
+    size: try Offset.of(entry.load_le64(@size_at) & @size_mask),
     default: entry.load_le16(0),
     exception_count: count_and_form >> 1,
     form: if count_and_form & 1 == 0 { :elias_fano } else { :bitmap },
     code_width: @code_width,
   }
 
-  Entry { first_key: @columns[0].read(entry), header, start: @columns[3].read(entry) }
+  first_key = try Key.of(entry.load_le64(key_at) & @key_mask)
+  Entry { first_key, header, start: Int(entry.load_le64(@start_at) & @start_mask) }
 }
 
-pub inline fn Layout.first_key(self, bytes: [u8], index: Int) -> Int {
-  @columns[0].read(bytes[@entry_start(index)..])
+pub inline fn Layout.entry(self, bytes: [u8], index: Size) -> Entry {
+  @checked_entry(bytes, index) else panic("an open image is sound")
+}
+
+// In a damaged image, this may come out negative.
+pub inline fn Layout.first_key(self, bytes: [u8], index: Size) -> Int {
+  Int.wrap(@window(bytes, index).load_le64(key_at) & @key_mask)
 }
 
 pub fn Layout.first_keys(self, bytes: [u8]) -> List<Int> {
@@ -157,7 +189,7 @@ pub fn Layout.first_keys(self, bytes: [u8]) -> List<Int> {
 
 // Returns the bytes from the start of a block's body to the end of the image.
 pub inline fn Layout.body(self, bytes: [u8], entry: Entry) -> [u8] {
-  bytes[@bodies_start() + entry.start..]
+  bytes[@bodies_start + entry.start..]
 }
 
 // Fills `out` with these entries, whose bodies have moved on by `shift` bytes.
@@ -167,7 +199,9 @@ pub fn Layout.write_entries(self, entries: [Entry], shift: Int, edit out: [u8]) 
     edit window = packed[index * @entry_size..][..entry_window]
     window.store_le16(0, entry.header.default)
     fields = Entry { ..entry, start: entry.start + shift }.fields()
-    for field in 0..4 { window.store_le64(@columns[field].at, u64(fields[field])) }
+    for field, at in [key_at, @size_at, @count_at, @start_at] {
+      window.store_le64(at, u64(fields[field]))
+    }
   }
 
   out.copy_from(packed[..out.size])

@@ -1,10 +1,11 @@
 // A set's ranks say how many of its offsets come before each of its groups, and then how many it
 // has in all. Each takes two bytes, or eight in a set that's too large for that.
 
+import ./bits { Count, Offset }
 import ./splice { Edit }
 
 // For a set of `count` offsets, all below `universe`, whose groups each span 2^group_width.
-pub data Ranks { universe: Int, count: Int, group_width: Int }
+pub data Ranks { universe: Offset, count: Count, group_width: Int where 8 <= it <= 60 }
 
 pub inline fn Ranks.group_count(self) -> Int { ((@universe - 1) >> @group_width) + 1 }
 
@@ -21,6 +22,13 @@ pub inline fn Ranks.before(self, bytes: [u8], start: Int, group: Int) -> Int {
   } else {
     Int.wrap(bytes.load_le64(start + 8 * group))
   }
+}
+
+// Returns the rank of a group's first offset, and how many it has, or none if the ranks are wide.
+pub inline fn Ranks.narrow_span(self, bytes: [u8], start: Int, group: Int) -> (Count, Int)? {
+  if not @is_narrow() { return none }
+  pair = bytes.load_le32(start + 2 * group)
+  (Int(u16.wrap(pair)), Int(pair >> 16) - Int(u16.wrap(pair)))
 }
 
 inline fn Ranks.set(self, edit bytes: [u8], group: Int, rank: Int) {

@@ -72,11 +72,11 @@ fn join(take sections: List<Section>, palette: Palette, newest_move: u64) -> Ima
 
   count = sections.size
   places = Layout(blocks_before[count], palette.carriers.size, layout.widths_for(largest))
-  var bytes = List.filled(places.bodies_start() + bytes_before[count] + bits.read_ahead, u8(0))
+  var bytes = List.filled(places.bodies_start + bytes_before[count] + bits.read_ahead, u8(0))
   places.write(palette.carriers, newest_move, edit bytes)
 
   bounds = blocks_before[..count].map(index => places.entry_start(index))
-    + bytes_before.map(start => places.bodies_start() + start)
+    + bytes_before.map(start => places.bodies_start + start)
   parallel.parts(edit bytes, bounds, (at, edit part) => {
     if at < count {
       places.write_entries(sections[at].entries, bytes_before[at], edit part)
