@@ -1,12 +1,12 @@
 import system { FakeLog, FakeStdout }
 
 const expected = """
-  Monday, in 88 bytes:
+  Monday, in 89 bytes:
     07700900001  Heron Mobile
     07700900123  Otter Telecom
     7700900123   unassigned
     01632960555  unassigned
-  Tuesday, in 98 bytes:
+  Tuesday, in 100 bytes:
     07700900001  Heron Mobile
     07700900123  Gull Wireless
     7700900123   unassigned

@@ -10,6 +10,7 @@ pub const window_width = 56
 
 // These ranges let a lookup do without most of its overflow checks. No block has so many numbers,
 // and no image in memory has so many exceptions or bytes.
+pub type Natural = Int where it >= 0
 pub type Offset = Int where 0 <= it < 1 << 60
 pub type Count = Int where 0 <= it < 1 << 47
 pub type Position = Int where 0 <= it < 1 << 58

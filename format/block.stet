@@ -3,8 +3,7 @@
 //   codes     each exception's carrier (palette.stet), padded with zeros to a whole byte
 //   offsets   which numbers are exceptions, as an Elias-Fano list or a bitmap
 //
-// A block with no exceptions has an empty body, and counts as a list. The listings here hold codes
-// in place of carriers.
+// A block with no exceptions has an empty body. The listings here hold codes in place of carriers.
 
 import ./bitmap
 import ./bits { Count, Offset, Position }
@@ -13,21 +12,28 @@ import ./listing { Listing, Tally, commonest }
 import ./palette { Code, CodeChecker, CodeWidth }
 import ./splice as splices { Edit, splice }
 
-pub type Form = elias_fano | bitmap
+type Form = elias_fano | bitmap
+
+// Says that a body is empty or has a bitmap, or else gives its list's group width. That follows
+// from the block's size and count, but a lookup is quicker if it needn't work it out.
+pub type Style = Int where 0 <= it < 64
+
+const empty_style = 0
+const bitmap_style = 1
+const first_list_style = 8
 
 // What it takes to read a body.
 pub data Header {
   size: Offset,
   default: Code,
   exception_count: Count,
-  form: Form,
+  style: Style,
   code_width: CodeWidth,
 }
 
 // Returns the bytes that a block's offsets take in this form.
-pub inline fn Form.byte_size(self, block_size: Int, exception_count: Int) -> Int {
+inline fn Form.byte_size(self, block_size: Int, exception_count: Int) -> Int {
   match self {
-    :elias_fano if exception_count == 0 => 0
     :elias_fano => elias_fano.Shape(block_size, exception_count).byte_size()
     :bitmap => bitmap.Shape { universe: block_size, count: exception_count }.byte_size()
   }
@@ -35,6 +41,7 @@ pub inline fn Form.byte_size(self, block_size: Int, exception_count: Int) -> Int
 
 // A tie goes to the bitmap, which is quicker to read.
 inline fn smaller_form(block_size: Int, exception_count: Int) -> Form {
+  require 0 < exception_count <= block_size
   tested claim every form: Form {
     result.byte_size(block_size, exception_count) <= form.byte_size(block_size, exception_count)
   }
@@ -43,7 +50,21 @@ inline fn smaller_form(block_size: Int, exception_count: Int) -> Form {
   if as_list < Form.bitmap.byte_size(block_size, exception_count) { :elias_fano } else { :bitmap }
 }
 
-inline fn Header.list(self) -> elias_fano.Shape { elias_fano.Shape(@size, @exception_count) }
+pub inline fn style_for(block_size: Offset, exception_count: Count) -> Style {
+  if exception_count == 0 { return empty_style }
+  match smaller_form(block_size, exception_count) {
+    :elias_fano => elias_fano.Shape(block_size, exception_count).group_width
+    :bitmap => bitmap_style
+  }
+}
+
+inline fn Header.has_list(self) -> Bool { @style >= first_list_style }
+
+inline fn Header.has_bitmap(self) -> Bool { @style == bitmap_style }
+
+inline fn Header.list(self) -> elias_fano.Shape {
+  elias_fano.Shape { universe: @size, count: @exception_count, group_width: @style }
+}
 
 inline fn Header.bitmap(self) -> bitmap.Shape {
   bitmap.Shape { universe: @size, count: @exception_count }
@@ -52,7 +73,8 @@ inline fn Header.bitmap(self) -> bitmap.Shape {
 inline fn Header.offsets_start(self) -> Int { bits.byte_size(@exception_count * @code_width) }
 
 pub inline fn Header.body_size(self) -> Int {
-  @offsets_start() + @form.byte_size(@size, @exception_count)
+  if @has_list() { return @offsets_start() + @list().byte_size() }
+  if @has_bitmap() { @offsets_start() + @bitmap().byte_size() } else { 0 }
 }
 
 pub inline fn Header.exception_code(self, body: [u8], rank: Int) -> Code {
@@ -62,11 +84,11 @@ pub inline fn Header.exception_code(self, body: [u8], rank: Int) -> Code {
 // Each read in code_at depends on the one before. This starts them all at once, at the places they
 // would be if the exceptions were evenly spread. The body is at `start` in the image.
 pub inline fn Header.prefetch(self, image: [u8], start: Position, offset: Offset) {
-  if @exception_count == 0 { return }
   rank = @prefetch_code(image, start, offset)
-  match @form {
-    :elias_fano => @list().prefetch(image, start + @offsets_start(), offset, rank)
-    :bitmap => @bitmap().prefetch(image[start + @offsets_start()..], offset)
+  if @has_list() {
+    @list().prefetch(image, start + @offsets_start(), offset, rank)
+  } else if @has_bitmap() {
+    @bitmap().prefetch(image[start + @offsets_start()..], offset)
   }
 }
 
@@ -78,7 +100,7 @@ inline fn Header.prefetch_code(self, image: [u8], start: Position, offset: Offse
 }
 
 // Returns the code of the number at this offset from the block's start. Unless the caller has, it
-// does what `prefetch` does, which is quicker here than in a call of its own.
+// calls `prefetch`, and in each branch so that the form is only tested once.
 pub inline fn Header.code_at(
   self,
   image: [u8],
@@ -86,17 +108,14 @@ pub inline fn Header.code_at(
   offset: Offset,
   is_prefetched: Bool,
 ) -> Code {
-  if @exception_count == 0 { return @default }
-  guess = if is_prefetched { 0 } else { @prefetch_code(image, start, offset) }
-  offsets_start = start + @offsets_start()
-  found = match @form {
-    :elias_fano => {
-      list = @list()
-      if not is_prefetched { list.prefetch(image, offsets_start, offset, guess) }
-      list.find(image, offsets_start, offset)
-    }
-
-    :bitmap => @bitmap().find(image[offsets_start..], offset)
+  found = if @has_list() {
+    if not is_prefetched { @prefetch(image, start, offset) }
+    @list().find(image, start + @offsets_start(), offset)
+  } else if @has_bitmap() {
+    if not is_prefetched { @prefetch(image, start, offset) }
+    @bitmap().find(image[start + @offsets_start()..], offset)
+  } else {
+    none
   }
 
   @exception_code(image[start..], found else return @default)
@@ -124,7 +143,7 @@ pub simd fn write(
     size,
     default,
     exception_count,
-    form: smaller_form(size, exception_count),
+    style: style_for(size, exception_count),
     code_width,
   }
 
@@ -132,9 +151,10 @@ pub simd fn write(
 
   codes = listing.carriers[..]
   bits.put_fields(edit out, codes.size, code_width, at => Int(codes[at]))
-  match header.form {
-    :elias_fano => header.list().write(listing.offsets, edit out)
-    :bitmap => header.bitmap().write(listing.offsets, edit out)
+  if header.has_list() {
+    header.list().write(listing.offsets, edit out)
+  } else {
+    header.bitmap().write(listing.offsets, edit out)
   }
 
   header
@@ -143,17 +163,19 @@ pub simd fn write(
 // Returns the edit that gives the number at this offset this code.
 pub inline fn Header.edit_for(self, body: [u8], offset: Int, code: Code) -> Edit {
   offsets = body[@offsets_start()..]
-  (rank, removes) = match @form {
-    :elias_fano if @exception_count == 0 => (0, false)
-    :elias_fano => @list().search(offsets, offset)
-    :bitmap => @bitmap().search(offsets, offset)
+  (rank, removes) = if @has_list() {
+    @list().search(offsets, offset)
+  } else if @has_bitmap() {
+    @bitmap().search(offsets, offset)
+  } else {
+    (0, false)
   }
 
   Edit { offset, rank, removes, adds: code != @default, code }
 }
 
 // Appends the body that `write` would after these edits, without unpacking the block. If they
-// change its default, its form or its list's split, it appends nothing and returns none.
+// change its default or its style, it appends nothing and returns none.
 pub simd fn Header.write_edited(
   self,
   body: [u8],
@@ -162,10 +184,8 @@ pub simd fn Header.write_edited(
   edit out: List<u8>,
 ) -> Header? {
   fresh = Header { ..self, exception_count: @exception_count + splices.growth(edits) }
-  has_same_shape = min(@exception_count, fresh.exception_count) > 0
-    and smaller_form(@size, fresh.exception_count) == @form
-    and (@form is :bitmap or fresh.list().is_split_like(@list()))
-  if not has_same_shape { return none }
+  if style_for(@size, fresh.exception_count) != @style { return none }
+  if @style == empty_style { return fresh }
 
   start = out.size
   splice(
@@ -178,9 +198,10 @@ pub simd fn Header.write_edited(
     edit out,
   )
   offsets = body[@offsets_start()..]
-  match @form {
-    :elias_fano => fresh.list().write_edited(@list(), offsets, edits, edit out)
-    :bitmap => fresh.bitmap().write_edited(@bitmap(), offsets, edits, edit out)
+  if @has_list() {
+    fresh.list().write_edited(@list(), offsets, edits, edit out)
+  } else {
+    fresh.bitmap().write_edited(@bitmap(), offsets, edits, edit out)
   }
 
   end = out.size
@@ -193,10 +214,12 @@ pub simd fn Header.write_edited(
 // Unpacks a sound body into the listing.
 pub simd fn Header.unpack(self, body: [u8], edit listing: Listing) {
   listing.reset(@size, @default)
-  if @exception_count == 0 { return }
-  match @form {
-    :elias_fano => @list().unpack(body[@offsets_start()..], edit listing.offsets)
-    :bitmap => @bitmap().unpack(body[@offsets_start()..], edit listing.offsets)
+  if @has_list() {
+    @list().unpack(body[@offsets_start()..], edit listing.offsets)
+  }
+
+  if @has_bitmap() {
+    @bitmap().unpack(body[@offsets_start()..], edit listing.offsets)
   }
 
   for rank in 0..@exception_count { listing.carriers.push(@exception_code(body, rank)) }
@@ -217,19 +240,18 @@ pub type Checker { codes: CodeChecker, tally: Tally = Tally(), starts: List<Int>
 
 pub fn Checker.new(palette_size: Int) -> Checker { Checker { codes: CodeChecker(palette_size) } }
 
-// Whether `write` could have made this header and body.
-pub inline fn Checker.accepts(edit self, header: Header, body: [u8]) -> Bool {
-  require 0 <= header.exception_count < header.size
-  require body.size >= header.body_size() + bits.read_ahead
+// Whether `write` could have made this header, and a body of `size` bytes that starts like these.
+pub inline fn Checker.accepts(edit self, header: Header, body: [u8], size: Size) -> Bool {
+  require body.size >= size + bits.read_ahead
+
+  is_readable = header.exception_count < header.size
+    and header.style == style_for(header.size, header.exception_count)
+    and header.body_size() == size
+  if not is_readable { return false }
 
   offsets = body[header.offsets_start()..]
-  has_sound_offsets = match header.form {
-    :elias_fano => header.exception_count == 0 or header.list().is_sound(offsets, edit @starts)
-    :bitmap => header.bitmap().is_sound(offsets)
-  }
-
-  has_sound_offsets
-    and header.form == smaller_form(header.size, header.exception_count)
+  (not header.has_list() or header.list().is_sound(offsets, edit @starts))
+    and (not header.has_bitmap() or header.bitmap().is_sound(offsets))
     and @codes.accepts(header.default, body, header.exception_count)
     and header.has_commonest_default(body, edit @tally)
 }

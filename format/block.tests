@@ -17,7 +17,7 @@ fn check_round_trip(take listing: Listing) -> Header {
   expect spelled_out(unpacked) == carriers
 
   var checker = Checker(palette_size: 1 << 16)
-  expect checker.accepts(header, body)
+  expect checker.accepts(header, body, out.size)
   header
 }
 
@@ -31,10 +31,11 @@ test "a block with no exceptions has no body" {
 }
 
 test "few exceptions make a list, and many make a bitmap" {
-  (step, form) = each((50, Form.elias_fano), (3, Form.bitmap))
+  (step, is_list) = each((50, true), (3, false))
   var listing = Listing { size: 600, default: 65_535 }
   for offset in 0..600 by step { listing.add(offset, u16(offset % 7)) }
-  expect check_round_trip(listing).form == form
+  header = check_round_trip(listing)
+  expect header.has_list() == is_list and header.has_bitmap() != is_list
 }
 
 test "a carrier that has won most of a block becomes its default" {

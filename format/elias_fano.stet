@@ -27,8 +27,17 @@ const mark_step = 512
 // A group with more offsets than this is searched by halves.
 const row_size = 32
 
+// A group spans 2^group_width offsets.
+pub type GroupWidth = Int where tail_width <= it < 64
+
+// A group spans 2^4 classic buckets.
+const buckets_width = 4
+
+// In a list of a few hundred, a group's highs are at most about this far after its rank.
+const highs_distance = 40
+
 // Where the parts are, for a set of `count` offsets that are all below `universe`.
-pub type Shape { universe: Offset, count: Count, classic_width: Width }
+pub data Shape { universe: Offset, count: Count, group_width: GroupWidth }
 
 pub inline fn Shape.new(universe: Offset, count: Count) -> Shape {
   require 0 < count <= universe
@@ -36,23 +45,21 @@ pub inline fn Shape.new(universe: Offset, count: Count) -> Shape {
   // This is the logarithm of universe / count, rounded down, without a division.
   estimate = universe.bit_width() - count.bit_width()
   classic_width = min(estimate - Int(universe >> estimate < count), window_width)
-  Shape { universe, count, classic_width }
+  Shape { universe, count, group_width: max(classic_width + buckets_width, tail_width) }
 }
 
-inline fn Shape.low_width(self) -> Width { max(@classic_width, tail_width) }
+inline fn Shape.low_width(self) -> Int { max(@group_width - buckets_width, tail_width) }
 
 inline fn Shape.mid_width(self) -> Width { @low_width() - tail_width }
 
-inline fn Shape.group_width(self) -> Int { max(@classic_width + 4, tail_width) }
-
 inline fn Shape.bucket_count(self) -> Int { ((@universe - 1) >> @low_width()) + 1 }
 
-inline fn Shape.first_bucket(self, group: Int) -> Int { group << (@group_width() - @low_width()) }
+inline fn Shape.first_bucket(self, group: Int) -> Int { group << (@group_width - @low_width()) }
 
 inline fn Shape.mark_count(self) -> Int { (@count - 1) / mark_step }
 
 inline fn Shape.ranks(self) -> Ranks {
-  Ranks { universe: @universe, count: @count, group_width: @group_width() }
+  Ranks { universe: @universe, count: @count, group_width: @group_width }
 }
 
 inline fn Shape.highs_start(self) -> Int { @count + @ranks().byte_size() }
@@ -101,11 +108,6 @@ pub simd fn Shape.write(self, offsets: [Int], edit out: List<u8>) {
   for mark in 1..=@mark_count() { out.put_le64(u64(offsets[mark * mark_step] >> @low_width())) }
 }
 
-// Whether the two lists have the same buckets and groups, so that one can be edited into the other.
-pub inline fn Shape.is_split_like(self, other: Shape) -> Bool {
-  @group_width() == other.group_width()
-}
-
 // Appends the set as it is after these edits to the one that `earlier` and the bytes describe.
 pub inline fn Shape.write_edited(
   self,
@@ -114,7 +116,7 @@ pub inline fn Shape.write_edited(
   edits: [Edit],
   edit out: List<u8>,
 ) {
-  require @is_split_like(earlier)
+  require @group_width == earlier.group_width
 
   start = out.size
   splice(
@@ -173,15 +175,16 @@ simd fn Shape.append_marks(self, start: Int, edit out: List<u8>) {
 
 // Starts to load what `find` will read, given a guess at its answer.
 pub inline fn Shape.prefetch(self, image: [u8], start: Position, offset: Offset, rank: u32) {
-  image.prefetch(start + @count + 2 * (offset >> @group_width()))
-  image.prefetch(start + @highs_start() + ((Int(rank) + (offset >> tail_width)) >> 3))
+  rank_at = start + @count + 2 * (offset >> @group_width)
+  image.prefetch(rank_at)
+  image.prefetch(rank_at + highs_distance)
   image.prefetch(start + rank - row_size / 2)
   image.prefetch(start + rank + row_size)
 }
 
 // Returns how many of the set's offsets are below this one, or none if it isn't in the set.
 pub inline fn Shape.find(self, image: [u8], start: Position, offset: Offset) -> Count? {
-  group = offset >> @group_width()
+  group = offset >> @group_width
   (first, size) = @ranks().narrow_span(image, start + @count, group) else (0, -1)
   if not (0 <= size <= row_size) {
     hint.cold_path()
@@ -240,7 +243,7 @@ inline fn Shape.count_through(self, bytes: [u8], bucket: Int) -> Int {
 // Returns how many offsets are in the buckets before this one. It reads the highs from the start of
 // the bucket's group, or from the group's last mark before the bucket if there is one.
 inline fn Shape.count_before(self, bytes: [u8], bucket: Int) -> Int {
-  group = bucket >> (@group_width() - @low_width())
+  group = bucket >> (@group_width - @low_width())
   var from = @first_bucket(group), rank = @count_before_group(bytes, group)
   var low = rank / mark_step + 1, high = (@count_before_group(bytes, group + 1) - 1) / mark_step
   while low <= high {

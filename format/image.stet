@@ -63,12 +63,10 @@ inline fn Image.find_block(self, key: Key, count: Size) -> Entry? {
 
   if count == 0 { return none }
   entry = @entry(count - 1)
-  if entry.first_key > key {
-    hint.cold_path()
-    return @find_earlier_block(key)
-  }
-
-  if key - entry.first_key < entry.header.size { entry } else { none }
+  if 0 <= key - entry.first_key < entry.header.size { return entry }
+  if key >= entry.first_key { return none }
+  hint.cold_path()
+  @find_earlier_block(key)
 }
 
 fn Image.find_earlier_block(self, key: Key) -> Entry? {

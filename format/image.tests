@@ -15,11 +15,11 @@ test "an image of one block, worked by hand" {
   // The palette's size, the widths and the palette. The only body starts at 0, which takes no
   // bytes.
   expect bytes[24..36] == [2, 0, 0, 0, 2, 1, 1, 0, 7, 0, 9, 0]
-  expect bytes[36..42] == [0, 0, 0xdc, 0x05, 100, 2]
+  expect bytes[36..43] == [0, 0, 10, 0xdc, 0x05, 100, 1]
 
   // The codes, and the list's tails, ranks and highs.
-  expect bytes[42..49] == [1, 42, 0, 0, 1, 0, 0b01]
-  expect bytes[49..] == List.filled(32, u8(0))
+  expect bytes[43..50] == [1, 42, 0, 0, 1, 0, 0b01]
+  expect bytes[50..] == List.filled(32, u8(0))
 }
 
 // The far block makes the index coarse, so it counts blocks that start just after the key.

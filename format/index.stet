@@ -5,12 +5,12 @@
 // bits of each of those are then compared at once. A slot with too many keys has its own node.
 
 import masks
+import ./bits { Natural }
 
 const keys_per_root_node = 64
 const keys_per_slot = 3
 const row_size = 16
 
-type Natural = Int where it >= 0
 type Shift = u8 where it < 64
 
 // Cuts the values from `low` to `low + span` into cells of 2^shift.

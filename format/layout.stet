@@ -9,9 +9,10 @@
 //   palette   each carrier that serves any number, rising, in 2 bytes (palette.stet)
 //   entries   for each block, in the order of their keys:
 //             2 bytes   the code of its default carrier
+//             1 byte    its style (block.stet)
 //             the key of its first number (number.stet)
 //             how many numbers it has
-//             twice how many exceptions it has, plus 1 if their form is a bitmap
+//             how many exceptions it has
 //             where its body starts, counting from the first body
 //   bodies    each block's body (block.stet), in the same order
 //   padding   32 zeros, which reads of packed bits can run on into
@@ -19,11 +20,10 @@
 // Each of those four fields takes the fewest bytes that hold its value in every entry.
 
 import crc
-import ./bits { Offset }
+import ./bits { Count, Natural, Offset }
 import ./block { Header }
 import ./listing { Carrier }
 import ./palette { Code, CodeWidth }
-import ../number { Key }
 
 pub const magic = "MPN"
 pub const version = 2
@@ -33,19 +33,19 @@ const block_count_at = 8
 const newest_move_at = 16
 const palette_size_at = 24
 const widths_at = 28
-const key_at = 2
+const style_at = 2
+const key_at = 3
 
 // Enough to load a whole word at the last field of the largest entry.
-const entry_window = 32
+const entry_window = 33
 
-pub data Entry { first_key: Key, header: Header, start: Size }
+pub data Entry { first_key: Natural, header: Header, start: Size }
 
 // A number for each of an entry's fields whose width can vary.
 pub type Fields = [Int; 4]
 
 pub inline fn Entry.fields(self) -> Fields {
-  count_and_form = 2 * @header.exception_count + Int(@header.form is :bitmap)
-  [@first_key, @header.size, count_and_form, @start]
+  [@first_key, @header.size, @header.exception_count, @start]
 }
 
 pub inline fn larger(a: Fields, b: Fields) -> Fields {
@@ -56,9 +56,9 @@ pub inline fn larger(a: Fields, b: Fields) -> Fields {
 const max_widths: Fields = [8, 8, 6, 6]
 
 type FieldStart = Int where 2 <= it <= entry_window - 8
-type Mask48 = u64 where it < 1 << 48
 
-// The masks pick each field out of the word that starts with it.
+// The masks pick each field out of the word that starts with it. They leave out any top bits that
+// no sound entry has, so that its numbers are in range without a test.
 pub type Layout {
   pub readonly block_count: Size,
   pub readonly palette_size: Int where 0 <= it <= 1 << 16,
@@ -70,10 +70,10 @@ pub type Layout {
   size_at: FieldStart,
   count_at: FieldStart,
   start_at: FieldStart,
-  key_mask: u64,
-  size_mask: u64,
-  count_mask: Mask48,
-  start_mask: Mask48,
+  key_mask: Natural,
+  size_mask: Offset,
+  count_mask: Count,
+  start_mask: Size,
 }
 
 // Each width is in bytes.
@@ -90,15 +90,15 @@ pub fn Layout.new(block_count: Size, palette_size: Int, widths: Fields) -> Layou
     size_at: key_at + widths[..1].sum(),
     count_at: key_at + widths[..2].sum(),
     start_at: key_at + widths[..3].sum(),
-    key_mask: mask_for(widths[0]),
-    size_mask: mask_for(widths[1]),
-    count_mask: mask_for(widths[2]),
-    start_mask: mask_for(widths[3]),
+    key_mask: mask_for(widths[0], 63),
+    size_mask: mask_for(widths[1], 60),
+    count_mask: mask_for(widths[2], 47),
+    start_mask: mask_for(widths[3], 48),
   }
 }
 
-fn mask_for(width: Int) -> u64 {
-  if width == 0 { 0 } else { u64.max_value() >> (64 - 8 * width) }
+fn mask_for(width: Int, max_bits: Int) -> Int {
+  Int(bits.lowest(u64.max_value(), min(8 * width, max_bits)))
 }
 
 pub fn widths_for(largest: Fields) -> Fields {
@@ -158,29 +158,38 @@ inline fn Layout.window(self, bytes: [u8], index: Size) -> [u8] {
   bytes[@entry_start(index)..@entry_start(index) + entry_window]
 }
 
-// Returns none if the key or the size is out of range, which only happens in a damaged image.
-pub inline fn Layout.checked_entry(self, bytes: [u8], index: Size) -> Entry? {
-  entry = @window(bytes, index)
-  count_and_form = Int(entry.load_le64(@count_at) & @count_mask)
-  header = Header {
-    size: try Offset.of(entry.load_le64(@size_at) & @size_mask),
-    default: entry.load_le16(0),
-    exception_count: count_and_form >> 1,
-    form: if count_and_form & 1 == 0 { :elias_fano } else { :bitmap },
-    code_width: @code_width,
-  }
-
-  first_key = try Key.of(entry.load_le64(key_at) & @key_mask)
-  Entry { first_key, header, start: Int(entry.load_le64(@start_at) & @start_mask) }
+inline fn read_field(entry: [u8], at: FieldStart, mask: Natural) -> Int {
+  Int(entry.load_le64(at) & u64(mask))
 }
 
 pub inline fn Layout.entry(self, bytes: [u8], index: Size) -> Entry {
-  @checked_entry(bytes, index) else panic("an open image is sound")
+  entry = @window(bytes, index)
+  header = Header {
+    size: read_field(entry, @size_at, @size_mask),
+    default: entry.load_le16(0),
+    exception_count: read_field(entry, @count_at, @count_mask),
+    style: entry[style_at] & 63,
+    code_width: @code_width,
+  }
+
+  Entry {
+    first_key: read_field(entry, key_at, @key_mask),
+    header,
+    start: read_field(entry, @start_at, @start_mask),
+  }
 }
 
-// In a damaged image, this may come out negative.
-pub inline fn Layout.first_key(self, bytes: [u8], index: Size) -> Int {
-  Int.wrap(@window(bytes, index).load_le64(key_at) & @key_mask)
+// Whether an entry has any of the bits that the masks leave out.
+pub inline fn Layout.has_stray_bits(self, bytes: [u8], index: Size) -> Bool {
+  entry = @window(bytes, index)
+  entry[style_at] > 63
+    or (@widths[0] == 8 and entry[@size_at - 1] >> 7 != 0)
+    or (@widths[1] == 8 and entry[@count_at - 1] >> 4 != 0)
+    or (@widths[2] == 6 and entry[@start_at - 1] >> 7 != 0)
+}
+
+pub inline fn Layout.first_key(self, bytes: [u8], index: Size) -> Natural {
+  read_field(@window(bytes, index), key_at, @key_mask)
 }
 
 pub fn Layout.first_keys(self, bytes: [u8]) -> List<Int> {
@@ -198,9 +207,10 @@ pub fn Layout.write_entries(self, entries: [Entry], shift: Int, edit out: [u8]) 
   for index, entry in entries {
     edit window = packed[index * @entry_size..][..entry_window]
     window.store_le16(0, entry.header.default)
+    window[style_at] = u8(entry.header.style)
     fields = Entry { ..entry, start: entry.start + shift }.fields()
-    for field, at in [key_at, @size_at, @count_at, @start_at] {
-      window.store_le64(at, u64(fields[field]))
+    for which, at in [key_at, @size_at, @count_at, @start_at] {
+      window.store_le64(at, u64(fields[which]))
     }
   }
 

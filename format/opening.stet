@@ -65,7 +65,7 @@ fn is_sound(places: Layout, bytes: [u8]) -> Bool {
   first_start = if places.block_count == 0 {
     bodies_size(places, bytes)
   } else {
-    places.checked_entry(bytes, 0)?.start else -1
+    places.entry(bytes, 0).start
   }
 
   if first_start != 0 or bytes.last_items(bits.read_ahead).any(byte => byte != 0) { return false }
@@ -99,23 +99,20 @@ simd fn check_blocks(places: Layout, bytes: [u8], from: Int, to: Int) -> Fields?
   room = bodies_size(places, bytes)
   var checker = Checker(places.palette_size), largest = [0; 4]
   for index in from..to {
-    entry = try places.checked_entry(bytes, index)
+    entry = places.entry(bytes, index)
     header = entry.header
     (next_key, end) = if index + 1 < places.block_count {
-      next = try places.checked_entry(bytes, index + 1)
+      next = places.entry(bytes, index + 1)
       (next.first_key, next.start)
     } else {
       (Int.max_value(), room)
     }
 
-    // Each exception takes at least a bit, and testing that first keeps the sizes from overflowing.
-    is_block_sound = number.is_run_of_numbers(entry.first_key, header.size)
+    is_block_sound = not places.has_stray_bits(bytes, index)
+      and number.is_run_of_numbers(entry.first_key, header.size)
       and entry.first_key + header.size <= next_key
       and entry.start <= end <= room
-      and header.exception_count < header.size
-      and header.exception_count <= 8 * (end - entry.start)
-      and header.body_size() == end - entry.start
-      and checker.accepts(header, places.body(bytes, entry))
+      and checker.accepts(header, places.body(bytes, entry), size: end - entry.start)
     if not is_block_sound { return none }
     largest = layout.larger(largest, entry.fields())
   }

@@ -5,7 +5,7 @@ import ./bits { Count, Offset }
 import ./splice { Edit }
 
 // For a set of `count` offsets, all below `universe`, whose groups each span 2^group_width.
-pub data Ranks { universe: Offset, count: Count, group_width: Int where 8 <= it <= 60 }
+pub data Ranks { universe: Offset, count: Count, group_width: Int where 8 <= it < 64 }
 
 pub inline fn Ranks.group_count(self) -> Int { ((@universe - 1) >> @group_width) + 1 }
 

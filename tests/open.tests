@@ -111,7 +111,7 @@ test "blocks that overlap, or run past the last number of their length, are refu
   expect open(with_checksum_mended(forged)) fails :malformed
 
   forged = sample(:two)
-  last_key_at = 60
+  last_key_at = 63
   expect forged.load_le16(last_key_at) == 1200
   forged.store_le16(last_key_at, u16.wrap(key))
   expect open(with_checksum_mended(forged)) fails :malformed
@@ -135,7 +135,7 @@ fn built_from_answers(table: Table, blocks: [Assignment]) -> List<u8> {
 test "a forged palette or body is only accepted if a build could have made it" {
   blocks = [block("00", "09", 1), block("100", "199", 2), block("200", "215", 3)]
   bytes = sample(:two)
-  (palette_at, entries_at, bodies_at) = (32, 44, 65)
+  (palette_at, entries_at, bodies_at) = (32, 44, 68)
   for bit in 8 * palette_at..8 * bytes.size {
     if 8 * entries_at <= bit < 8 * bodies_at { continue }
     var forged = copy bytes
@@ -145,9 +145,9 @@ test "a forged palette or body is only accepted if a build could have made it" {
   }
 }
 
-test "a spare carrier, a field that's too wide and the larger form are all refused" {
+test "a spare carrier, a field that's too wide and a needless bitmap are all refused" {
   bytes = build([block("0", "9", 1)], []).bytes().list()
-  (header, carrier, entry, padding) = (bytes[..32], bytes[32..34], bytes[34..38], bytes[38..])
+  (header, carrier, entry, padding) = (bytes[..32], bytes[32..34], bytes[34..39], bytes[39..])
   var forged = List<u8>()
   match each(0..3) {
     0 => {
@@ -161,17 +161,26 @@ test "a spare carrier, a field that's too wide and the larger form are all refus
     }
 
     else => {
-      forged = concat([header, carrier, entry, [u8(1), 0, 0, 0, 0, 0, 0], padding])
-      forged[30] = 1
+      forged = concat([header, carrier, entry, [u8(0), 0, 0, 0, 0, 0], padding])
+      forged[36] = 1
     }
   }
 
   expect open(with_checksum_mended(forged)) fails :malformed
 }
 
+test "top bits that a lookup would ignore are refused" {
+  var forged = build([block("0".repeat(18), "9".repeat(18), 1)], []).bytes().list()
+  (style_at, key_top_at, size_top_at) = (36, 44, 52)
+  (at, bit) =
+    each((style_at, 6), (style_at, 7), (key_top_at, 7), (size_top_at, 4), (size_top_at, 7))
+  forged[at] |= u8(1) << bit
+  expect open(with_checksum_mended(forged)) fails :malformed
+}
+
 // It would give the right answers, but a fold would copy it, and so differ from a build.
 test "a block whose default isn't its commonest carrier is refused" {
-  (version, exception_at, default_at) = each((Version.one, 24, 50), (Version.two, 41, 36))
+  (version, exception_at, default_at) = each((Version.one, 24, 50), (Version.two, 42, 36))
   var forged = image_in(version, [block("0", "1", 1)], [move("1", 2, time: 0)])
   expect forged[exception_at] == forged[default_at] + 1
   forged.swap(exception_at, default_at)

@@ -40,21 +40,28 @@ fn key_of(digits: Str) -> Int { "1{digits}".to_int() else panic("digits") }
 pub fn image_of(blocks: [Assignment], moves: [Move]) -> List<u8> {
   spelled = spelled_out(blocks, moves)
   palette = Set.of(spelled.flat_map(block => block.1)).keys().sorted()
-  var bodies = List<u8>(), rows = List<[Int; 5]>()
+  var bodies = List<u8>(), rows = List<[Int; 6]>()
   for (first, carriers) in spelled {
     (default, offsets) = exceptions_of(carriers)
     (list, bitmap) = (list_of(carriers.size, offsets), bitmap_of(carriers.size, offsets))
     is_list = list.size < bitmap.size
-    count_and_form = 2 * offsets.size + if is_list { 0 } else { 1 }
-    rows.push([code_of(default, palette), first, carriers.size, count_and_form, bodies.size])
+    style = if offsets.is_empty() {
+      0
+    } else if is_list {
+      width_of(group_size(carriers.size, offsets.size) - 1)
+    } else {
+      1
+    }
+
+    rows.push([code_of(default, palette), style, first, carriers.size, offsets.size, bodies.size])
 
     codes = offsets.map(offset => code_of(carriers[offset], palette))
     bodies.extend(packed(codes, width_of(palette.size - 1)) + if is_list { list } else { bitmap })
   }
 
-  widths = below(5).map(field => {
-    if field == 0 {
-      2
+  widths = below(6).map(field => {
+    if field < 2 {
+      [2, 1][field]
     } else {
       width_of(rows.map(row => row[field]).max() else 0).ceil_div(8)
     }
@@ -64,9 +71,9 @@ pub fn image_of(blocks: [Assignment], moves: [Move]) -> List<u8> {
     packed([blocks.size], 64),
     newest_of(moves).le_bytes(),
     packed([palette.size], 32),
-    packed(widths[1..], 8),
+    packed(widths[2..], 8),
     packed(palette.map(id => Int(id)), 16),
-    rows.flat_map(row => below(5).flat_map(field => packed([row[field]], 8 * widths[field]))),
+    rows.flat_map(row => below(6).flat_map(field => packed([row[field]], 8 * widths[field]))),
     bodies,
     List.filled(32, u8(0)),
   ])
@@ -96,14 +103,17 @@ pub fn bits_of(size: Int, offsets: [Int]) -> List<u8> {
   packed(below(size).map(offset => Int(members.has(offset))), 1)
 }
 
+fn classic_bucket_size(size: Int, count: Int) -> Int { 2.pow(width_of(size / count) - 1) }
+
+fn group_size(size: Int, count: Int) -> Int { max(16 * classic_bucket_size(size, count), 256) }
+
 fn list_of(size: Int, offsets: [Int]) -> List<u8> {
   if offsets.is_empty() { return [] }
-  classic_size = 2.pow(width_of(size / offsets.size) - 1)
-  bucket_size = max(classic_size, 256)
+  bucket_size = max(classic_bucket_size(size, offsets.size), 256)
   marked = below(offsets.size).filter(index => index > 0 and index % 512 == 0)
   concat([
     packed(offsets.map(offset => offset % 256), 8),
-    ranks(offsets, size, max(16 * classic_size, bucket_size)),
+    ranks(offsets, size, group_size(size, offsets.size)),
     highs_of(size, offsets, bucket_size),
     packed(offsets.map(offset => offset % bucket_size / 256), width_of(bucket_size / 256 - 1)),
     packed(marked.map(index => offsets[index] / bucket_size), 64),
