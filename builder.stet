@@ -15,10 +15,15 @@ import ./number { Number }
 import ./survey { Survey }
 
 // A section has about this many blocks or moves at most, so that its work fits in a core's cache.
-internal data Grain { blocks: Int = 1024, moves: Int = 32_768 }
+internal data Grain { blocks: Int = 1024, moves: Int = 16_384 }
 
-// However large the table is, this many cuts by each measure are enough to share out the work.
-const max_cuts = 1024
+// This keeps the count of sections within a u16, however large the table is.
+const max_samples = 20_000
+const samples_per_cut = 16
+
+// Room is reserved for a section's bodies by these guesses, in bytes.
+const usual_move_size = 3
+const spare_size = 128
 
 internal fn fold(
   base: Image,
@@ -53,13 +58,16 @@ internal fn fold(
 
 // Returns rising keys, each of which is the first of a block, so that no block is cut in two.
 fn choose_cuts(base: Image, blocks: [Assignment], moves: [Move], grain: Grain) -> List<Int> {
-  var cuts = List<Int>()
-  sample(base.block_count(), grain.blocks, at => cuts.push(base.first_key(at)))
-  sample(blocks.size, grain.blocks, at => cuts.push(blocks[at].first.key))
-  sample(moves.size, grain.moves, at => {
-    (old_count, new_count) = blocks_below(moves[at].number.key + 1, base, blocks)
+  var cuts = sample(base.block_count(), grain.blocks, at => base.first_key(at))
+  cuts += sample(blocks.size, grain.blocks, at => blocks[at].first.key)
+
+  // With one sample for each cut, some sections would have many times their share of the moves.
+  step = grain.moves.ceil_div(samples_per_cut)
+  keys = sample(moves.size, step, at => moves[at].number.key).sorted()
+  cuts += sample(keys.size, samples_per_cut, at => {
+    (old_count, new_count) = blocks_below(keys[at] + 1, base, blocks)
     last_old = if old_count > 0 { base.first_key(old_count - 1) } else { 0 }
-    cuts.push(max(last_old, if new_count > 0 { blocks[new_count - 1].first.key } else { 0 }))
+    max(last_old, if new_count > 0 { blocks[new_count - 1].first.key } else { 0 })
   })
 
   cuts.sort()
@@ -67,9 +75,10 @@ fn choose_cuts(base: Image, blocks: [Assignment], moves: [Move], grain: Grain) -
   cuts
 }
 
-fn sample(count: Int, step: Int, visit: fn(Int)) {
-  wide_step = max(step, count / max_cuts)
-  for at in wide_step..count by wide_step { visit(at) }
+// Returns the keys at every `step`th place, or further apart if that would be too many.
+fn sample(count: Int, step: Int, key_at: fn(Int) -> Int) -> List<Int> {
+  wide_step = max(step, count.ceil_div(max_samples))
+  List.filled_by(max(count - 1, 0) / wide_step, at => key_at((at + 1) * wide_step))
 }
 
 // Returns how many of the image's blocks, and how many of the new ones, start below this key.
@@ -100,7 +109,18 @@ fn write_sections(
       first_free_key: end_of_blocks(base, old_start, blocks[..new_start]),
     }
 
+    builder.section.reserve(
+      old_end - old_start + new_end - new_start,
+      base.bodies_size(old_end)
+        - base.bodies_size(old_start)
+        + usual_move_size * latest.size
+        + spare_size,
+    )
+
     builder.add_all(base, old_start, old_end, blocks[new_start..new_end])
+
+    // The guess is only far out if the moves are most of the section.
+    if old_end == old_start { builder.section.shrink() }
     take builder.section
   })
 }

@@ -16,7 +16,7 @@ type Form = elias_fano | bitmap
 
 // Says that a body is empty or has a bitmap, or else gives its list's group width. That follows
 // from the block's size and count, but a lookup is quicker if it needn't work it out.
-pub type Style = Int where 0 <= it < 64
+pub type Style = u8 where it < 64
 
 const empty_style = 0
 const bitmap_style = 1
@@ -53,7 +53,7 @@ inline fn smaller_form(block_size: Int, exception_count: Int) -> Form {
 pub inline fn style_for(block_size: Offset, exception_count: Count) -> Style {
   if exception_count == 0 { return empty_style }
   match smaller_form(block_size, exception_count) {
-    :elias_fano => elias_fano.Shape(block_size, exception_count).group_width
+    :elias_fano => u8(elias_fano.Shape(block_size, exception_count).group_width)
     :bitmap => bitmap_style
   }
 }
@@ -230,7 +230,27 @@ inline fn Header.has_commonest_default(self, body: [u8], edit tally: Tally) -> B
 }
 
 simd fn Header.commonest_code(self, body: [u8], edit tally: Tally) -> Code {
-  for rank in 0..@exception_count { tally.add(@exception_code(body, rank), 1) }
+  var counted = 0
+
+  // Eight narrow codes fill whole bytes, and one load has them all.
+  if @code_width <= 8 and @exception_count >= 256 {
+    var counts = [0; 256]
+    for run in 0..@exception_count / 8 {
+      var codes = body.load_le64(run * @code_width)
+      for _ in 0..8 {
+        counts[u8.wrap(bits.lowest(codes, @code_width))] += 1
+        codes >>= @code_width
+      }
+    }
+
+    for code, count in counts[..1 << @code_width] {
+      if count > 0 { tally.add(u16(code), count) }
+    }
+
+    counted = @exception_count / 8 * 8
+  }
+
+  for rank in counted..@exception_count { tally.add(@exception_code(body, rank), 1) }
   if @exception_count < @size { tally.add(@default, @size - @exception_count) }
   commonest(tally.take_shares()).carrier
 }

@@ -38,6 +38,18 @@ test "few exceptions make a list, and many make a bitmap" {
   expect header.has_list() == is_list and header.has_bitmap() != is_list
 }
 
+test "a default that has only just kept a large block is accepted, and one that lost isn't" {
+  (code_width, rival_count) = (each(6, 8, 9), each(300, 301, 302))
+  var listing = Listing { size: 1003, default: 5 }, out = List<u8>(), tally = Tally()
+  for offset in 0..702 {
+    listing.add(offset, if offset < rival_count { 4 } else { u16(6 + offset % 50) })
+  }
+
+  header = Header { size: 1003, default: 5, exception_count: 702, style: bitmap_style, code_width }
+  bits.put_fields(edit out, 702, code_width, at => Int(listing.carriers[at]))
+  expect header.has_commonest_default(padded(out), edit tally) == (rival_count < 301)
+}
+
 test "a carrier that has won most of a block becomes its default" {
   header =
     check_round_trip(Listing { size: 5, default: 1, offsets: [0, 1, 4], carriers: [2, 2, 2] })

@@ -6,7 +6,7 @@ import ./layout { Entry, Layout }
 import ./listing { Carrier }
 import ../number { Key, Number }
 
-const batch_size = 32
+const batch_size = 64
 
 // A core takes this many numbers at a time.
 const share_size = 128
@@ -25,6 +25,11 @@ pub inline fn Image.first_key(self, index: Size) -> Int { @layout.first_key(@byt
 pub inline fn Image.entry(self, index: Size) -> Entry { @layout.entry(@bytes, index) }
 
 pub inline fn Image.body(self, entry: Entry) -> [u8] { @layout.body(@bytes, entry) }
+
+// Returns how many bytes the bodies of the first `count` blocks take.
+pub fn Image.bodies_size(self, count: Size) -> Size {
+  if count < @block_count() { @entry(count).start } else { @layout.bodies_size(@bytes) }
+}
 
 pub fn Image.carriers(self) -> List<Carrier> { @layout.carriers(@bytes) }
 
@@ -49,12 +54,10 @@ spec fn Image.block_covers(self, index: Int, key: Int) -> Bool {
 
 // A lookup has three stages. Each starts to load the memory that the next will read.
 
-// Returns how many blocks start at or before this key, or rarely a few more.
-inline fn Image.count_candidates(self, key: Key) -> Size {
-  @search.count_through(key, estimate => {
-    @bytes.prefetch(@layout.entry_start(estimate) - 16)
-    @bytes.prefetch(@layout.entry_start(estimate) + 48)
-  })
+// Starts to load the last of the first `count` entries, and this many bytes after it.
+inline fn Image.prefetch_entries(self, count: Size, reach: Int) {
+  @bytes.prefetch(@layout.entry_start(count) - @layout.entry_size)
+  @bytes.prefetch(@layout.entry_start(count) + reach)
 }
 
 // Returns the entry of the block that has this key, which is one of the first `count`.
@@ -84,7 +87,8 @@ inline fn Image.carrier_in_block(self, key: Key, entry: Entry, is_prefetched: Bo
 pub simd fn Image.carrier_of(self, key: Key) -> Carrier? {
   tested claim if result is not none { @covers(key) }
 
-  @carrier_in_block(key, try @find_block(key, @count_candidates(key)), is_prefetched: false)
+  count = @search.count_through(key, estimate => @prefetch_entries(estimate, reach: 44))
+  @carrier_in_block(key, try @find_block(key, count), is_prefetched: false)
 }
 
 pub fn Image.carriers_of(self, numbers: [Number]) -> List<Carrier?> {
@@ -107,7 +111,11 @@ simd fn Image.fill_carriers(self, numbers: [Number], edit carriers: [Carrier?]) 
   var counts: [Size; batch_size] = [0; batch_size], found: [Entry?; batch_size] = [none; batch_size]
   for start in 0..numbers.size by batch_size {
     batch = numbers[start..].first_items(batch_size)
-    for at, phone in batch { counts[at] = @count_candidates(phone.key) }
+    for at, phone in batch {
+      counts[at] = @search.count_through(phone.key, _ => {})
+      @prefetch_entries(counts[at], reach: 0)
+    }
+
     for at, phone in batch {
       found[at] = @find_block(phone.key, counts[at])
       if found[at] is some(entry) {

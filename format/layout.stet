@@ -66,7 +66,7 @@ pub type Layout {
   pub readonly widths: Fields,
   pub readonly bodies_start: Size,
   entries_start: Size,
-  entry_size: Int where 2 <= it <= entry_window,
+  pub readonly entry_size: Int where 2 <= it <= entry_window,
   size_at: FieldStart,
   count_at: FieldStart,
   start_at: FieldStart,
@@ -154,6 +154,8 @@ pub fn Layout.carriers(self, bytes: [u8]) -> List<Carrier> {
 
 pub inline fn Layout.entry_start(self, index: Size) -> Int { @entries_start + index * @entry_size }
 
+pub fn Layout.bodies_size(self, bytes: [u8]) -> Int { bytes.size - bits.read_ahead - @bodies_start }
+
 inline fn Layout.window(self, bytes: [u8], index: Size) -> [u8] {
   bytes[@entry_start(index)..@entry_start(index) + entry_window]
 }
@@ -207,7 +209,7 @@ pub fn Layout.write_entries(self, entries: [Entry], shift: Int, edit out: [u8]) 
   for index, entry in entries {
     edit window = packed[index * @entry_size..][..entry_window]
     window.store_le16(0, entry.header.default)
-    window[style_at] = u8(entry.header.style)
+    window[style_at] = entry.header.style
     fields = Entry { ..entry, start: entry.start + shift }.fields()
     for which, at in [key_at, @size_at, @count_at, @start_at] {
       window.store_le64(at, u64(fields[which]))

@@ -63,7 +63,7 @@ fn index_of(places: Layout, bytes: [u8]) -> Index? {
 
 fn is_sound(places: Layout, bytes: [u8]) -> Bool {
   first_start = if places.block_count == 0 {
-    bodies_size(places, bytes)
+    places.bodies_size(bytes)
   } else {
     places.entry(bytes, 0).start
   }
@@ -89,14 +89,10 @@ fn is_sound(places: Layout, bytes: [u8]) -> Bool {
     and places.codes_in_use(bytes).size == carriers.size
 }
 
-fn bodies_size(places: Layout, bytes: [u8]) -> Int {
-  bytes.size - bits.read_ahead - places.bodies_start
-}
-
 // Checks that each of these blocks is sound, ends before the next one, and has a body that ends
 // where the next one's starts. If so, returns the largest of their entries' fields.
 simd fn check_blocks(places: Layout, bytes: [u8], from: Int, to: Int) -> Fields? {
-  room = bodies_size(places, bytes)
+  room = places.bodies_size(bytes)
   var checker = Checker(places.palette_size), largest = [0; 4]
   for index in from..to {
     entry = places.entry(bytes, index)

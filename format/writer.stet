@@ -24,6 +24,13 @@ pub type Section {
 
 pub fn Section.new(palette: Palette) -> Section { Section { code_width: palette.code_width() } }
 
+pub fn Section.reserve(edit self, block_count: Int, byte_count: Int) {
+  @entries.reserve_exact(block_count)
+  @bodies.reserve_exact(byte_count)
+}
+
+pub fn Section.shrink(edit self) { @bodies.shrink_to_fit() }
+
 // The listing holds codes.
 pub fn Section.add(edit self, first_key: Int, edit listing: Listing) {
   start = @bodies.size
