@@ -54,9 +54,9 @@ internal fn newest_time(moves: [Move], since: u64) -> u64 fails Refused {
 // Returns each number's latest move, in the order of the numbers. Of two moves at one time, the one
 // that's listed later wins.
 internal fn latest_moves(take moves: List<Move>) -> List<Move> {
-  tested claim every at in 1..result.size { result[at - 1].number.key < result[at].number.key }
-  tested claim every winner in result { moves.has(winner) }
-  tested claim every move in moves {
+  claim every at in 1..result.size { result[at - 1].number.key < result[at].number.key }
+  claim every winner in result { moves.has(winner) }
+  claim every move in moves {
     any winner in result { winner.number == move.number and winner.time >= move.time }
   }
 

@@ -31,8 +31,8 @@ const powers_of_ten: List<Int> = List.filled_by(max_digits + 1, n => 10.pow(n))
 // Accepts only digits. A + is refused, since it might stand for 00, 011 or nothing, and each of
 // those makes a different number.
 pub fn Number.parse(digits: Str) -> Number fails NotANumber {
-  tested claim succeeds == (1 <= digits.size <= 18 and digits.bytes.all(byte => '0' <= byte <= '9'))
-  tested claim if succeeds {
+  claim succeeds == (1 <= digits.size <= 18 and digits.bytes.all(byte => '0' <= byte <= '9'))
+  claim if succeeds {
     powers_of_ten[digits.size] <= result.key < 2 * powers_of_ten[digits.size]
   }
 
@@ -54,22 +54,87 @@ const each_byte: u64 = 0x0101_0101_0101_0101
 // processor couldn't predict it, and would stop overlapping one lookup's wait with the next.
 inline fn two_words(digits: [u8]) -> Int? {
   require 8 < digits.size <= 16
+  claim (result is not none) == digits.all(byte => '0' <= byte <= '9')
+  claim if result is some(value) { 0 <= value < powers_of_ten[digits.size] }
 
-  head = (digits.load_le64(0) ^ (each_byte * '0')) <<% (8 * (16 - digits.size))
-  tail = digits.load_le64(digits.size - 8) ^ (each_byte * '0')
-  if (are_over_nine(head) | are_over_nine(tail)) != 0 { return none }
-  eight_digits(head) * 100_000_000 + eight_digits(tail)
+  (front, tail) = (values_at(digits, 0), values_at(digits, digits.size - 8))
+  if (are_over_nine(front) | are_over_nine(tail)) != 0 { return none }
+  leading_digits(front, digits.size - 8) * 100_000_000 + leading_digits(tail, 8)
+}
+
+spec fn byte_of(word: u64, at: Int) -> u8 {
+  require 0 <= at < 8
+
+  u8.wrap(word >> (8 * at))
+}
+
+// Returns eight bytes, with each digit turned into its value, and anything else into more than 9.
+inline fn values_at(digits: [u8], start: Int) -> u64 {
+  require 0 <= start <= digits.size - 8
+  claim every at in 0..8 {
+    (byte_of(result, at) <= 9) == ('0' <= digits[start + at] <= '9')
+  }
+
+  digits.load_le64(start) ^ (each_byte * '0')
 }
 
 inline fn are_over_nine(word: u64) -> u64 {
+  claim (result == 0) == every at in 0..8 { byte_of(word, at) <= 9 } by bits
+
   ((word +% each_byte * 0x76) | word) & (each_byte * 0x80)
 }
 
-// Each byte is a digit's value, and the lowest is the first. Each step joins neighbors in pairs.
-inline fn eight_digits(word: u64) -> Int {
-  twos = ((word *% (1 + (10 << 8))) >> 8) & 0x00ff_00ff_00ff_00ff
-  fours = ((twos *% (1 + (100 << 16))) >> 16) & 0x0000_ffff_0000_ffff
-  Int((fours *% (1 + (10_000 << 32))) >> 32)
+// Reads the word's lowest `count` bytes as digits.
+inline fn leading_digits(word: u64, count: Int) -> Int {
+  require 1 <= count <= 8
+  claim if every at in 0..8 { byte_of(word, at) <= 9 } { 0 <= result < powers_of_ten[count] } by {
+    cases count
+  }
+
+  ones = word <<% (8 * (8 - count))
+  prove every at in 0..8 {
+    byte_of(ones, at) == if at < 8 - count { 0 } else { byte_of(word, (at + count) & 7) }
+  } by bits
+
+  Int(join_fours(join_twos(join_ones(ones))))
+}
+
+spec fn quarter_of(word: u64, at: Int) -> Int {
+  require 0 <= at < 4
+
+  Int(u16.wrap(word >> (16 * at)))
+}
+
+// Each of these joins a word's numbers in pairs, with the lower of each pair as the first digits.
+
+inline fn join_ones(word: u64) -> u64 {
+  claim if every at in 0..8 { byte_of(word, at) <= 9 } {
+    every at in 0..4 {
+      quarter_of(result, at) == 10 * Int(byte_of(word, 2 * at)) + Int(byte_of(word, 2 * at + 1))
+    }
+  } by bits
+
+  ((word *% (1 + (10 << 8))) >> 8) & 0x00ff_00ff_00ff_00ff
+}
+
+inline fn join_twos(word: u64) -> u64 {
+  claim if every at in 0..4 { quarter_of(word, at) <= 99 } {
+    every at in 0..2 {
+      quarter_of(result, 2 * at) == 100 * quarter_of(word, 2 * at) + quarter_of(word, 2 * at + 1)
+    }
+  } by bits
+
+  claim result & 0xffff_0000_ffff_0000 == 0 by bits
+
+  ((word *% (1 + (100 << 16))) >> 16) & 0x0000_ffff_0000_ffff
+}
+
+inline fn join_fours(word: u64) -> u64 {
+  claim if word & 0xffff_0000_ffff_0000 == 0 {
+    result == 10_000 * quarter_of(word, 0) + quarter_of(word, 2)
+  } by bits
+
+  (word *% (1 + (10_000 << 32))) >> 32
 }
 
 pub fn Number.digit_count(self) -> Int { @key.ilog10() }

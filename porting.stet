@@ -35,7 +35,7 @@ pub fn open(take bytes: List<u8>) -> Table fails Damaged { Table { image: openin
 // Returns the carrier that serves a number, or none if it isn't in any block.
 pub fn Table.lookup(self, phone: Number) -> Carrier? {
   claim never allocates
-  tested claim if result is not none { @image.covers(phone.key) }
+  claim if result is not none { @image.covers(phone.key) }
 
   @image.carrier_of(phone.key)
 }

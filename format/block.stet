@@ -42,7 +42,7 @@ inline fn Form.byte_size(self, block_size: Int, exception_count: Int) -> Int {
 // A tie goes to the bitmap, which is quicker to read.
 inline fn smaller_form(block_size: Int, exception_count: Int) -> Form {
   require 0 < exception_count <= block_size
-  tested claim every form: Form {
+  claim every form: Form {
     result.byte_size(block_size, exception_count) <= form.byte_size(block_size, exception_count)
   }
 

@@ -62,20 +62,30 @@ inline fn Image.prefetch_entries(self, count: Size, reach: Int) {
 
 // Returns the entry of the block that has this key, which is one of the first `count`.
 inline fn Image.find_block(self, key: Key, count: Size) -> Entry? {
-  tested claim if result is not none { @covers(key) }
+  require count <= @block_count()
+  claim if result is not none { @covers(key) }
 
   if count == 0 { return none }
   entry = @entry(count - 1)
   if 0 <= key - entry.first_key < entry.header.size { return entry }
   if key >= entry.first_key { return none }
   hint.cold_path()
-  @find_earlier_block(key)
+  @find_earlier_block(key, count - 1)
 }
 
-fn Image.find_earlier_block(self, key: Key) -> Entry? {
+fn Image.find_earlier_block(self, key: Key, count: Size) -> Entry? {
+  require count <= @block_count()
+  claim if result is not none { @covers(key) }
+
   hint.no_inline()
-  entry = @entry(try Size.of(@count_below(key + 1) - 1))
-  if 0 <= key - entry.first_key < entry.header.size { entry } else { none }
+  for index in reverse 0..count {
+    entry = @entry(index)
+    if key >= entry.first_key {
+      return if key - entry.first_key < entry.header.size { entry } else { none }
+    }
+  }
+
+  none
 }
 
 inline fn Image.carrier_in_block(self, key: Key, entry: Entry, is_prefetched: Bool) -> Carrier {
@@ -85,7 +95,7 @@ inline fn Image.carrier_in_block(self, key: Key, entry: Entry, is_prefetched: Bo
 
 // Returns none if the key isn't in any block.
 pub simd fn Image.carrier_of(self, key: Key) -> Carrier? {
-  tested claim if result is not none { @covers(key) }
+  claim if result is not none { @covers(key) }
 
   count = @search.count_through(key, estimate => @prefetch_entries(estimate, reach: 44))
   @carrier_in_block(key, try @find_block(key, count), is_prefetched: false)

@@ -65,6 +65,7 @@ pub fn Index.new(keys: [Int]) -> Index {
 }
 
 // Returns a node for these keys, which have `before` others before them.
+// allow(may-not-terminate): a crowded slot is cut into at least three, so the span keeps shrinking.
 fn Index.add_slots(edit self, keys: [Int], before: Int) -> Node {
   high = keys.last() else 0
   scale = Scale(keys.first() else 0, high, max_cell: keys.size / keys_per_slot)

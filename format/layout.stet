@@ -78,6 +78,8 @@ pub type Layout {
 
 // Each width is in bytes.
 pub fn Layout.new(block_count: Size, palette_size: Int, widths: Fields) -> Layout {
+  require every field in 0..4 { widths[field] <= max_widths[field] }
+
   (entries_start, entry_size) = (header_size + 2 * palette_size, key_at + widths.sum())
   Layout {
     block_count,
