@@ -10,6 +10,9 @@
    were dropped and its block assigned on a later day, folding and building would disagree.
 4. **Can a day's changes withdraw a block, or assign it again?** No. They're new blocks and moves.
    Anything else takes a build from scratch.
+5. **May the image's format change?** It did, to version 2, since lookups in version 1 took over half
+   as long again however they were tuned. Images of version 1 still open. But a partner who has the
+   earlier package can't open version 2, so partners have to upgrade before whoever builds.
 
 ## Rules that must always hold
 1. A number's latest move always wins, and a number that never moved has its block's carrier.
@@ -19,9 +22,12 @@
 5. Each block's default is its commonest carrier, and it uses the smaller of its two forms.
 6. A lookup reads the image in place, without unpacking it or allocating.
 7. A damaged image is refused when it's opened, and never crashes the program that opens it.
+8. An image of version 1 opens, and becomes the same bytes that a build would make today.
 
 ## Other rules
 - If carriers tie for commonest in a block, the one with the lowest id is the default.
 - If the two forms take the same number of bytes, the block uses the bitmap.
+- If the input has several flaws, a late move is refused first, then a range that isn't a block, and
+  then whichever overlap or unassigned move comes first in the order of the numbers.
 - Blocks that touch stay separate blocks, even if they have the same carrier.
 - A move to the carrier that a number already has is accepted, and counts as a move at that time.

@@ -28,8 +28,8 @@ pub fn build(assignments: [Assignment], moves: [Move]) -> Table fails Refused {
   Table { image: builder.fold(writer.empty(), assignments, moves) }
 }
 
-// Checks every byte of an image that was saved or sent, and keeps it. That takes about as long as
-// unpacking it, so open an image once, and not for each lookup.
+// Checks every byte of an image that was saved or sent, and keeps it. So open an image once, and
+// not for each lookup. One of version 1 is converted, and `bytes` then returns the current version.
 pub fn open(take bytes: List<u8>) -> Table fails Damaged { Table { image: opening.open(bytes) } }
 
 // Returns the carrier that serves a number, or none if it isn't in any block.

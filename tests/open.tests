@@ -1,3 +1,4 @@
+import codec
 import crc
 import porting { Assignment, Move, Number, Table, build, open }
 import ./helpers { ask, block, move }
@@ -63,6 +64,16 @@ test "an empty table, and the largest block, both open" {
   expect ask(open(build([], []).bytes()), "1") is none
   (first, last) = ("0".repeat(18), "9".repeat(18))
   expect ask(open(build([block(first, last, 1)], [move(last, 2, time: 1)]).bytes()), last) == 2
+}
+
+test "bytes that version 1 of the package wrote still open" {
+  hex = "4d504e0140f0724c02000000000000000900000000000000010002000009029001000107"
+    + "b004000000000000080000000000000018000000000003000200000000010200"
+    + "742700000000000064000000000000001f000000000002000100000000000100"
+  table = open(codec.from_hex(hex) else panic("it's hex"))
+  expect ask(table, "0107") == 400 and ask(table, "0108") == 2 and ask(table, "107") is none
+  expect ask(table, "200") == 1 and ask(table, "203") == 2 and ask(table, "207") == 3
+  expect table.newest_move_time() == 9
 }
 
 test "other files and later versions are named as such" {
