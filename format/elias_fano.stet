@@ -15,7 +15,6 @@
 //
 // Each part is padded with zeros to a whole byte.
 
-import hint
 import masks
 import ./bits { Count, Offset, Position, Width, window_width }
 import ./ranks { Ranks }
@@ -187,7 +186,6 @@ pub inline fn Shape.find(self, image: [u8], start: Position, offset: Offset) -> 
   group = offset >> @group_width
   (first, size) = @ranks().narrow_span(image, start + @count, group) else (0, -1)
   if not (0 <= size <= row_size) {
-    hint.cold_path()
     (rank, is_found) = @search(image[start..], offset)
     return if is_found { rank } else { none }
   }
@@ -203,7 +201,8 @@ pub inline fn Shape.find(self, image: [u8], start: Position, offset: Offset) -> 
     highs = @highs_at(image[start..], @first_bucket(group) + first)
     place = lane + (offset >> @low_width()) - @first_bucket(group)
     is_in_bucket = ((highs >> place) & 1 == 1) & (bits.lowest(highs, place).count_ones() == lane)
-    if is_in_bucket and (@mid_width() == 0 or @has_low(image[start..], first + lane, offset)) {
+    if is_in_bucket
+        and (@mid_width() == 0 or @low_at(image[start..], first + lane) == @low_bits(offset)) {
       return first + lane
     }
 
@@ -212,14 +211,8 @@ pub inline fn Shape.find(self, image: [u8], start: Position, offset: Offset) -> 
   }
 }
 
-fn Shape.has_low(self, bytes: [u8], index: Int, offset: Offset) -> Bool {
-  hint.no_inline()
-  @low_at(bytes, index) == @low_bits(offset)
-}
-
 // Returns how many of the set's offsets are below this one, and whether it's in the set.
 pub simd fn Shape.search(self, bytes: [u8], offset: Int) -> (Int, Bool) {
-  hint.no_inline()
   (bucket, low) = (offset >> @low_width(), @low_bits(offset))
   var index = @count_before(bytes, bucket)
   var left = (~@highs_at(bytes, bucket + index)).trailing_zeros()

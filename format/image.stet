@@ -1,6 +1,5 @@
 // The bytes of a whole table (layout.stet), and lookups in them.
 
-import hint
 import ./index { Index }
 import ./layout { Entry, Layout }
 import ./listing { Carrier }
@@ -37,7 +36,6 @@ pub fn Image.newest_move(self) -> u64 { layout.newest_move(@bytes) }
 
 // Returns how many blocks start below this key.
 pub fn Image.count_below(self, key: Int) -> Int {
-  hint.no_inline()
   var count = @search.count_through(key, _ => {})
   while count > 0 and @first_key(count - 1) >= key { count -= 1 }
   count
@@ -69,7 +67,6 @@ inline fn Image.find_block(self, key: Key, count: Size) -> Entry? {
   entry = @entry(count - 1)
   if 0 <= key - entry.first_key < entry.header.size { return entry }
   if key >= entry.first_key { return none }
-  hint.cold_path()
   @find_earlier_block(key, count - 1)
 }
 
@@ -77,7 +74,6 @@ fn Image.find_earlier_block(self, key: Key, count: Size) -> Entry? {
   require count <= @block_count()
   claim if result is not none { @covers(key) }
 
-  hint.no_inline()
   for index in reverse 0..count {
     entry = @entry(index)
     if key >= entry.first_key {
