@@ -3,7 +3,7 @@
 //   ranks   for groups of 256 bits (ranks.stet)
 //   bits    `universe` bits, padded with zeros to a whole byte
 
-import ./bits { Count, Offset }
+import ./bits { Count, Offset, Sound }
 import ./ranks { Ranks }
 import ./splice { Edit }
 
@@ -27,14 +27,15 @@ pub simd fn Shape.write(self, offsets: [Int], edit out: List<u8>) {
   bits.put_ones(edit out, @universe, @count, index => offsets[index])
 }
 
-// Appends the set as it is after these edits to the one that `earlier` and the bytes describe.
+// Appends the set as it is after these edits to the one that `earlier` and `set` describe.
 pub inline fn Shape.write_edited(
   self,
   earlier: Shape,
-  bytes: [u8],
+  set: Sound,
   edits: [Edit],
   edit out: List<u8>,
 ) {
+  bytes = set.bytes()
   @ranks().write_edited(earlier.ranks(), bytes, edits, edit out)
   start = out.size
   out.extend(bytes[earlier.bits_start()..earlier.byte_size()])
@@ -44,18 +45,20 @@ pub inline fn Shape.write_edited(
 }
 
 // Starts to load what `find` will read.
-pub inline fn Shape.prefetch(self, bytes: [u8], offset: Int) {
-  bytes.prefetch(2 * (offset >> group_width))
-  bytes.prefetch(@bits_start() + (offset >> 3))
+pub inline fn Shape.prefetch(self, set: Sound, offset: Int) {
+  set.prefetch(2 * (offset >> group_width))
+  set.prefetch(@bits_start() + (offset >> 3))
 }
 
 // Returns how many of the set's offsets are below this one, or none if it isn't in the set.
-pub inline fn Shape.find(self, bytes: [u8], offset: Int) -> Int? {
+pub inline fn Shape.find(self, set: Sound, offset: Int) -> Int? {
+  bytes = set.bytes()
   if @has(bytes, offset) { @count_below(bytes, offset) } else { none }
 }
 
 // Returns how many of the set's offsets are below this one, and whether it's in the set.
-pub inline fn Shape.search(self, bytes: [u8], offset: Int) -> (Int, Bool) {
+pub inline fn Shape.search(self, set: Sound, offset: Int) -> (Int, Bool) {
+  bytes = set.bytes()
   (@count_below(bytes, offset), @has(bytes, offset))
 }
 
@@ -77,12 +80,14 @@ inline fn Shape.count_below(self, bytes: [u8], offset: Int) -> Int {
 }
 
 // Appends the set's offsets.
-pub simd fn Shape.unpack(self, bytes: [u8], edit offsets: List<Int>) {
-  bits.each_one(bytes[@bits_start()..], @universe, offset => offsets.push(offset))
+pub simd fn Shape.unpack(self, set: Sound, edit offsets: List<Int>) {
+  bits.each_one(set.bytes()[@bits_start()..], @universe, offset => offsets.push(offset))
 }
 
 // Whether `write` could have made these bytes.
 pub inline fn Shape.is_sound(self, bytes: [u8]) -> Bool {
+  require bytes.size >= @byte_size() + bits.read_ahead
+
   ones = bytes[@bits_start()..]
   var rank = 0
   for group in 0..@ranks().group_count() {

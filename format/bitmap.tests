@@ -7,9 +7,11 @@ fn check_round_trip(universe: Int, offsets: [Int]) {
   expect out.size == shape.byte_size()
 
   bytes = padded(out)
-  shape.unpack(bytes, edit unpacked)
+  shape.unpack(Sound { image: bytes }, edit unpacked)
   expect unpacked == offsets and shape.is_sound(bytes)
-  for offset in 0..universe { expect shape.find(bytes, offset) == offsets.find(offset) }
+  for offset in 0..universe {
+    expect shape.find(Sound { image: bytes }, offset) == offsets.find(offset)
+  }
 }
 
 test "a bitmap, worked by hand" {
@@ -38,7 +40,8 @@ test "a bitmap on both sides of the change to wide ranks" {
 
   bytes = padded(out)
   for rank in [0, 127, 128, count - 1] {
-    expect shape.find(bytes, 2 * rank) == rank and shape.find(bytes, 2 * rank + 1) is none
+    expect shape.find(Sound { image: bytes }, 2 * rank) == rank
+      and shape.find(Sound { image: bytes }, 2 * rank + 1) is none
   }
 }
 

@@ -13,9 +13,22 @@ pub const window_width = 56
 pub type Natural = Int where it >= 0
 pub type Offset = Int where 0 <= it < 1 << 60
 pub type Count = Int where 0 <= it < 1 << 47
-pub type Position = Int where 0 <= it < 1 << 58
+type Position = Int where 0 <= it < 1 << 58
 
 pub type Width = Int where 0 <= it <= window_width
+
+// A place in bytes that a writer made or `open` accepted, with `read_ahead` bytes to spare.
+// Whatever takes one trusts what it reads there. It isn't a slice, since making those slows a
+// lookup.
+pub data Sound { image: [u8], start: Position = 0 }
+
+pub inline fn Sound.skip(self, count: Int) -> Sound {
+  Sound { image: @image, start: @start + count }
+}
+
+pub inline fn Sound.bytes(self) -> [u8] { @image[@start..] }
+
+pub inline fn Sound.prefetch(self, at: Int) { @image.prefetch(@start + at) }
 
 // Returns the bytes that this many bits take.
 pub inline fn byte_size(bit_count: Int) -> Int { (bit_count + 7) >> 3 }

@@ -6,7 +6,7 @@
 // A block with no exceptions has an empty body. The listings here hold codes in place of carriers.
 
 import ./bitmap
-import ./bits { Count, Offset, Position }
+import ./bits { Count, Offset, Sound }
 import ./elias_fano
 import ./listing { Listing, Tally, commonest }
 import ./palette { Code, CodeChecker, CodeWidth }
@@ -82,43 +82,37 @@ pub inline fn Header.exception_code(self, body: [u8], rank: Int) -> Code {
 }
 
 // Each read in code_at depends on the one before. This starts them all at once, at the places they
-// would be if the exceptions were evenly spread. The body is at `start` in the image.
-pub inline fn Header.prefetch(self, image: [u8], start: Position, offset: Offset) {
-  rank = @prefetch_code(image, start, offset)
+// would be if the exceptions were evenly spread.
+pub inline fn Header.prefetch(self, body: Sound, offset: Offset) {
+  rank = @prefetch_code(body, offset)
   if @has_list() {
-    @list().prefetch(image, start + @offsets_start(), offset, rank)
+    @list().prefetch(body.skip(@offsets_start()), offset, rank)
   } else if @has_bitmap() {
-    @bitmap().prefetch(image[start + @offsets_start()..], offset)
+    @bitmap().prefetch(body.skip(@offsets_start()), offset)
   }
 }
 
 // Returns its guess at the offset's rank. That wraps in a vast block, but a bad guess does no harm.
-inline fn Header.prefetch_code(self, image: [u8], start: Position, offset: Offset) -> u32 {
+inline fn Header.prefetch_code(self, body: Sound, offset: Offset) -> u32 {
   rank = u32.wrap(offset) *% u32.wrap(@exception_count) / (u32.wrap(@size) | 1)
-  image.prefetch(start + ((Int(rank) * @code_width) >> 3))
+  body.prefetch((Int(rank) * @code_width) >> 3)
   rank
 }
 
 // Returns the code of the number at this offset from the block's start. Unless the caller has, it
 // calls `prefetch`, and in each branch so that the form is only tested once.
-pub inline fn Header.code_at(
-  self,
-  image: [u8],
-  start: Position,
-  offset: Offset,
-  is_prefetched: Bool,
-) -> Code {
+pub inline fn Header.code_at(self, body: Sound, offset: Offset, is_prefetched: Bool) -> Code {
   found = if @has_list() {
-    if not is_prefetched { @prefetch(image, start, offset) }
-    @list().find(image, start + @offsets_start(), offset)
+    if not is_prefetched { @prefetch(body, offset) }
+    @list().find(body.skip(@offsets_start()), offset)
   } else if @has_bitmap() {
-    if not is_prefetched { @prefetch(image, start, offset) }
-    @bitmap().find(image[start + @offsets_start()..], offset)
+    if not is_prefetched { @prefetch(body, offset) }
+    @bitmap().find(body.skip(@offsets_start()), offset)
   } else {
     none
   }
 
-  @exception_code(image[start..], found else return @default)
+  @exception_code(body.bytes(), found else return @default)
 }
 
 // Appends a block's body, which depends only on what carrier each number has, and not on how the
@@ -161,8 +155,8 @@ pub simd fn write(
 }
 
 // Returns the edit that gives the number at this offset this code.
-pub inline fn Header.edit_for(self, body: [u8], offset: Int, code: Code) -> Edit {
-  offsets = body[@offsets_start()..]
+pub inline fn Header.edit_for(self, body: Sound, offset: Int, code: Code) -> Edit {
+  offsets = body.skip(@offsets_start())
   (rank, removes) = if @has_list() {
     @list().search(offsets, offset)
   } else if @has_bitmap() {
@@ -178,7 +172,7 @@ pub inline fn Header.edit_for(self, body: [u8], offset: Int, code: Code) -> Edit
 // change its default or its style, it appends nothing and returns none.
 pub simd fn Header.write_edited(
   self,
-  body: [u8],
+  body: Sound,
   edits: [Edit],
   edit tally: Tally,
   edit out: List<u8>,
@@ -189,7 +183,7 @@ pub simd fn Header.write_edited(
 
   start = out.size
   splice(
-    body,
+    body.bytes(),
     @exception_count * @code_width,
     @code_width,
     edits,
@@ -197,7 +191,7 @@ pub simd fn Header.write_edited(
     at => Int(at.code),
     edit out,
   )
-  offsets = body[@offsets_start()..]
+  offsets = body.skip(@offsets_start())
   if @has_list() {
     fresh.list().write_edited(@list(), offsets, edits, edit out)
   } else {
@@ -211,21 +205,23 @@ pub simd fn Header.write_edited(
   if has_same_default { fresh } else { none }
 }
 
-// Unpacks a sound body into the listing.
-pub simd fn Header.unpack(self, body: [u8], edit listing: Listing) {
+// Unpacks a body into the listing.
+pub simd fn Header.unpack(self, body: Sound, edit listing: Listing) {
   listing.reset(@size, @default)
   if @has_list() {
-    @list().unpack(body[@offsets_start()..], edit listing.offsets)
+    @list().unpack(body.skip(@offsets_start()), edit listing.offsets)
   }
 
   if @has_bitmap() {
-    @bitmap().unpack(body[@offsets_start()..], edit listing.offsets)
+    @bitmap().unpack(body.skip(@offsets_start()), edit listing.offsets)
   }
 
-  for rank in 0..@exception_count { listing.carriers.push(@exception_code(body, rank)) }
+  for rank in 0..@exception_count { listing.carriers.push(@exception_code(body.bytes(), rank)) }
 }
 
 inline fn Header.has_commonest_default(self, body: [u8], edit tally: Tally) -> Bool {
+  require body.size >= @offsets_start() + bits.read_ahead
+
   2 * @exception_count < @size or @commonest_code(body, edit tally) == @default
 }
 

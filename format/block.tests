@@ -10,10 +10,10 @@ fn check_round_trip(take listing: Listing) -> Header {
 
   body = padded(out)
   for offset, carrier in carriers {
-    expect header.code_at(body, 0, offset, is_prefetched: false) == carrier
+    expect header.code_at(Sound { image: body }, offset, is_prefetched: false) == carrier
   }
 
-  header.unpack(body, edit unpacked)
+  header.unpack(Sound { image: body }, edit unpacked)
   expect spelled_out(unpacked) == carriers
 
   var checker = Checker(palette_size: 1 << 16)

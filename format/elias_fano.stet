@@ -16,7 +16,7 @@
 // Each part is padded with zeros to a whole byte.
 
 import masks
-import ./bits { Count, Offset, Position, Width, window_width }
+import ./bits { Count, Offset, Sound, Width, window_width }
 import ./ranks { Ranks }
 import ./splice as splices { Edit, splice }
 
@@ -107,17 +107,17 @@ pub simd fn Shape.write(self, offsets: [Int], edit out: List<u8>) {
   for mark in 1..=@mark_count() { out.put_le64(u64(offsets[mark * mark_step] >> @low_width())) }
 }
 
-// Appends the set as it is after these edits to the one that `earlier` and the bytes describe.
+// Appends the set as it is after these edits to the one that `earlier` and `list` describe.
 pub inline fn Shape.write_edited(
   self,
   earlier: Shape,
-  bytes: [u8],
+  list: Sound,
   edits: [Edit],
   edit out: List<u8>,
 ) {
   require @group_width == earlier.group_width
 
-  start = out.size
+  (bytes, start) = (list.bytes(), out.size)
   splice(
     bytes,
     8 * earlier.count,
@@ -170,23 +170,22 @@ simd fn Shape.append_marks(self, start: Int, edit out: List<u8>) {
   }
 }
 
-// These two are given the whole image, and where the list starts in it, to save making a slice.
-
 // Starts to load what `find` will read, given a guess at its answer.
-pub inline fn Shape.prefetch(self, image: [u8], start: Position, offset: Offset, rank: u32) {
-  rank_at = start + @count + 2 * (offset >> @group_width)
-  image.prefetch(rank_at)
-  image.prefetch(rank_at + highs_distance)
-  image.prefetch(start + rank - row_size / 2)
-  image.prefetch(start + rank + row_size)
+pub inline fn Shape.prefetch(self, list: Sound, offset: Offset, rank: u32) {
+  rank_at = @count + 2 * (offset >> @group_width)
+  list.prefetch(rank_at)
+  list.prefetch(rank_at + highs_distance)
+  list.prefetch(rank - row_size / 2)
+  list.prefetch(rank + row_size)
 }
 
 // Returns how many of the set's offsets are below this one, or none if it isn't in the set.
-pub inline fn Shape.find(self, image: [u8], start: Position, offset: Offset) -> Count? {
+pub inline fn Shape.find(self, list: Sound, offset: Offset) -> Count? {
+  (image, start) = (list.image, list.start)
   group = offset >> @group_width
   (first, size) = @ranks().narrow_span(image, start + @count, group) else (0, -1)
   if not (0 <= size <= row_size) {
-    (rank, is_found) = @search(image[start..], offset)
+    (rank, is_found) = @search(list, offset)
     return if is_found { rank } else { none }
   }
 
@@ -198,11 +197,11 @@ pub inline fn Shape.find(self, image: [u8], start: Position, offset: Offset) -> 
   loop {
     // An offset is in the bucket if its one in the highs is the right distance into the group's.
     lane = matches.trailing_zeros()
-    highs = @highs_at(image[start..], @first_bucket(group) + first)
+    highs = @highs_at(list.bytes(), @first_bucket(group) + first)
     place = lane + (offset >> @low_width()) - @first_bucket(group)
     is_in_bucket = ((highs >> place) & 1 == 1) & (bits.lowest(highs, place).count_ones() == lane)
     if is_in_bucket
-        and (@mid_width() == 0 or @low_at(image[start..], first + lane) == @low_bits(offset)) {
+        and (@mid_width() == 0 or @low_at(list.bytes(), first + lane) == @low_bits(offset)) {
       return first + lane
     }
 
@@ -212,8 +211,8 @@ pub inline fn Shape.find(self, image: [u8], start: Position, offset: Offset) -> 
 }
 
 // Returns how many of the set's offsets are below this one, and whether it's in the set.
-pub simd fn Shape.search(self, bytes: [u8], offset: Int) -> (Int, Bool) {
-  (bucket, low) = (offset >> @low_width(), @low_bits(offset))
+pub simd fn Shape.search(self, list: Sound, offset: Int) -> (Int, Bool) {
+  (bytes, bucket, low) = (list.bytes(), offset >> @low_width(), @low_bits(offset))
   var index = @count_before(bytes, bucket)
   var left = (~@highs_at(bytes, bucket + index)).trailing_zeros()
   if left == 0 { return (index, false) }
@@ -263,7 +262,8 @@ inline fn Shape.count_before(self, bytes: [u8], bucket: Int) -> Int {
 }
 
 // Appends the set's offsets.
-pub simd fn Shape.unpack(self, bytes: [u8], edit offsets: List<Int>) {
+pub simd fn Shape.unpack(self, list: Sound, edit offsets: List<Int>) {
+  bytes = list.bytes()
   var index = 0
   bits.each_one(bytes[@highs_start()..], @count + @bucket_count(), place => {
     offsets.push(((place - index) << @low_width()) | @low_at(bytes, index))
@@ -273,6 +273,8 @@ pub simd fn Shape.unpack(self, bytes: [u8], edit offsets: List<Int>) {
 
 // Whether `write` could have made these bytes. `starts` is scratch space.
 pub inline fn Shape.is_sound(self, bytes: [u8], edit starts: List<Int>) -> Bool {
+  require bytes.size >= @byte_size() + bits.read_ahead
+
   starts.grow_to(@bucket_count() + 1, 0)
   edit own = starts[..@bucket_count() + 1]
   @find_starts(bytes, edit own)

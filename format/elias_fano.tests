@@ -11,7 +11,8 @@ fn check_round_trip(universe: Int, offsets: [Int]) {
   expect out.size == shape.byte_size()
 
   bytes = padded(out)
-  shape.unpack(bytes, edit unpacked)
+  list = Sound { image: bytes }
+  shape.unpack(list, edit unpacked)
   expect unpacked == offsets
 
   var starts = List<Int>()
@@ -21,8 +22,8 @@ fn check_round_trip(universe: Int, offsets: [Int]) {
     if not (0 <= offset < universe) { continue }
     rank = offsets.partition_point(other => other < offset)
     is_found = offsets.get(rank) == offset
-    expect shape.search(bytes, offset) == (rank, is_found)
-    expect shape.find(bytes, 0, offset) == if is_found { rank } else { none }
+    expect shape.search(list, offset) == (rank, is_found)
+    expect shape.find(list, offset) == if is_found { rank } else { none }
   }
 }
 

@@ -1,5 +1,6 @@
 // The bytes of a whole table (layout.stet), and lookups in them.
 
+import ./bits { Sound }
 import ./index { Index }
 import ./layout { Entry, Layout }
 import ./listing { Carrier }
@@ -23,7 +24,9 @@ pub inline fn Image.first_key(self, index: Size) -> Int { @layout.first_key(@byt
 
 pub inline fn Image.entry(self, index: Size) -> Entry { @layout.entry(@bytes, index) }
 
-pub inline fn Image.body(self, entry: Entry) -> [u8] { @layout.body(@bytes, entry) }
+pub inline fn Image.body(self, entry: Entry) -> Sound {
+  Sound { image: @bytes, start: @layout.bodies_start + entry.start }
+}
 
 // Returns how many bytes the bodies of the first `count` blocks take.
 pub fn Image.bodies_size(self, count: Size) -> Size {
@@ -85,8 +88,7 @@ fn Image.find_earlier_block(self, key: Key, count: Size) -> Entry? {
 }
 
 inline fn Image.carrier_in_block(self, key: Key, entry: Entry, is_prefetched: Bool) -> Carrier {
-  start = @layout.bodies_start + entry.start
-  layout.carrier(@bytes, entry.header.code_at(@bytes, start, key - entry.first_key, is_prefetched))
+  layout.carrier(@bytes, entry.header.code_at(@body(entry), key - entry.first_key, is_prefetched))
 }
 
 // Returns none if the key isn't in any block.
@@ -125,11 +127,7 @@ simd fn Image.fill_carriers(self, numbers: [Number], edit carriers: [Carrier?]) 
     for at, phone in batch {
       found[at] = @find_block(phone.key, counts[at])
       if found[at] is some(entry) {
-        entry.header.prefetch(
-          @bytes,
-          @layout.bodies_start + entry.start,
-          phone.key - entry.first_key,
-        )
+        entry.header.prefetch(@body(entry), phone.key - entry.first_key)
       }
     }
 

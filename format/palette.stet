@@ -78,6 +78,8 @@ pub fn CodeChecker.new(palette_size: Int) -> CodeChecker {
 // Whether `default` and the `count` codes that the bytes start with are all in the palette, and
 // none of those is `default`.
 pub inline fn CodeChecker.accepts(self, default: Code, bytes: [u8], count: Int) -> Bool {
+  require bytes.size >= bits.byte_size(count * @width) + bits.read_ahead
+
   if default >= @palette_size { return false }
   if @width == 0 { return count == 0 }
 

@@ -23,6 +23,8 @@ pub inline fn splice(
   value: fn(Edit) -> Int,
   edit out: List<u8>,
 ) {
+  require from.size >= bits.byte_size(size) + bits.read_ahead
+
   start = out.size
   out.grow_by(bits.byte_size(size + edits.size * width) + spare_size, 0)
   edit to = out[start..]

@@ -1,7 +1,7 @@
 // Makes an image from sections, which are runs of blocks that can be written on separate cores.
 
 import parallel
-import ./bits
+import ./bits { Sound }
 import ./block
 import ./image { Image }
 import ./index { Index }
@@ -39,13 +39,13 @@ pub fn Section.add(edit self, first_key: Int, edit listing: Listing) {
 }
 
 // Adds a block of an image that has the same palette, without unpacking it.
-pub inline fn Section.add_copy(edit self, entry: Entry, body: [u8]) {
+pub inline fn Section.add_copy(edit self, entry: Entry, body: Sound) {
   @add_entry(Entry { ..entry, start: @bodies.size })
-  @bodies.extend(body[..entry.header.body_size()])
+  @bodies.extend(body.bytes()[..entry.header.body_size()])
 }
 
 // Does the same with a few changes. Returns false, and adds nothing, if it has to be unpacked.
-pub inline fn Section.add_edited(edit self, entry: Entry, body: [u8], edits: [Edit]) -> Bool {
+pub inline fn Section.add_edited(edit self, entry: Entry, body: Sound, edits: [Edit]) -> Bool {
   start = @bodies.size
   header = entry.header.write_edited(body, edits, edit @tally, edit @bodies) else return false
   @add_entry(Entry { ..entry, header, start })

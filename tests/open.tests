@@ -128,6 +128,29 @@ test "blocks that overlap, or run past the last number of their length, are refu
   expect open(with_checksum_mended(forged)) fails :malformed
 }
 
+// These blocks have marks, mids, crowded groups and a carrier that nearly has the most numbers.
+test "nor can a forged image of larger blocks" (flips: List<u16>) {
+  blocks = [block("0000", "5999", 1), block("6000", "6599", 2), block("7000", "9999", 3)]
+  values = List.filled_by(520, at => 3 * at) + List.filled_by(400, at => 6000 + at) + [7000, 9000]
+  moves = values.map(value => move(value.zero_pad(4), u16(4 + value % 3), time: 1))
+  var forged = build(blocks, moves).bytes().list()
+  for flip in flips.first_items(2) {
+    bit = 64 + Int(flip) % (8 * forged.size - 64)
+    forged[bit / 8] ^= u8(1) << (bit % 8)
+  }
+
+  table = open(with_checksum_mended(forged)) catch e {
+    expect e is :malformed
+    return
+  }
+
+  kept = moves.filter(each_move => table.lookup(each_move.number) is not none)
+  later =
+    kept.first_items(3).map(each_move => Move { ..each_move, carrier: 1, time: u64.max_value() })
+  folded = open(table.fold([], later).bytes())
+  expect later.all(each_move => folded.lookup(each_move.number) == 1)
+}
+
 // Returns the image that a build makes from a forged table's answers, if they're for `blocks`.
 fn built_from_answers(table: Table, blocks: [Assignment]) -> List<u8> {
   var moves = List<Move>()
