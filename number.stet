@@ -1,5 +1,7 @@
 // Phone numbers, as strings of digits in which leading zeros matter.
 
+part proofs/number
+
 // The most that fit in a key. An international number has up to 15, after a prefix such as 011.
 const max_digits = 18
 
@@ -36,6 +38,10 @@ pub fn Number.parse(digits: Str) -> Number fails NotANumber {
     powers_of_ten[digits.size] <= result.key < 2 * powers_of_ten[digits.size]
   }
 
+  claim if succeeds {
+    result.key == powers_of_ten[digits.size] + value_of_digits(digits.bytes, 10)
+  }
+
   if 8 < digits.size <= 16 {
     return Number {
       key: powers_of_ten[digits.size] + (two_words(digits.bytes) else fail NotANumber {}),
@@ -56,9 +62,14 @@ inline fn two_words(digits: [u8]) -> Int? {
   require 8 < digits.size <= 16
   claim (result is not none) == digits.all(byte => '0' <= byte <= '9')
   claim if result is some(value) { 0 <= value < powers_of_ten[digits.size] }
+  claim if result is some(value) { value == value_of_digits(digits, 10) }
 
   (front, tail) = (values_at(digits, 0), values_at(digits, digits.size - 8))
   if (are_over_nine(front) | are_over_nine(tail)) != 0 { return none }
+
+  proof word_spells(digits, 0, front, digits.size - 8)
+  proof word_spells(digits, digits.size - 8, tail, 8)
+  proof value_splits(digits, 8)
   leading_digits(front, digits.size - 8) * 100_000_000 + leading_digits(tail, 8)
 }
 
@@ -75,6 +86,10 @@ inline fn values_at(digits: [u8], start: Int) -> u64 {
     (byte_of(result, at) <= 9) == ('0' <= digits[start + at] <= '9')
   }
 
+  claim every at in 0..8 {
+    byte_of(result, at) > 9 or Int(byte_of(result, at)) == digits[start + at] - '0'
+  }
+
   digits.load_le64(start) ^ (each_byte * '0')
 }
 
@@ -84,11 +99,29 @@ inline fn are_over_nine(word: u64) -> u64 {
   ((word +% each_byte * 0x76) | word) & (each_byte * 0x80)
 }
 
+// The number whose digits are the word's lowest `count` bytes.
+spec fn value_of_bytes(word: u64, count: Int) -> Int {
+  require 0 <= count <= 8
+
+  if count == 0 {
+    0
+  } else {
+    10 * value_of_bytes(word, count - 1) + byte_of(word, count - 1)
+  }
+}
+
 // Reads the word's lowest `count` bytes as digits.
 inline fn leading_digits(word: u64, count: Int) -> Int {
   require 1 <= count <= 8
   claim if every at in 0..8 { byte_of(word, at) <= 9 } { 0 <= result < powers_of_ten[count] } by {
     cases count
+  }
+
+  claim if every at in 0..8 { byte_of(word, at) <= 9 } {
+    result == value_of_bytes(word, count)
+  } by {
+    cases count
+    unfold value_of_bytes(word, count) 9
   }
 
   ones = word <<% (8 * (8 - count))
@@ -159,9 +192,13 @@ pub proof fn leading_zeros_matter(shorter: Str, longer: Str) {
   claim (Number.parse(shorter) != Number.parse(longer)) catch _ { true }
 }
 
-proof fn value_is_below_power(digits: [u8]) {
-  require digits.size <= max_digits, every byte in digits { '0' <= byte <= '9' }
-  claim value_of_digits(digits, 10) < powers_of_ten[digits.size]
+// No two texts make the same number, even if they're of one length.
+pub proof fn no_two_texts_share_a_number(a: Str, b: Str) {
+  claim if Number.parse(a) returns first and Number.parse(b) returns second {
+    (first == second) == (a == b)
+  }
 
-  if digits.size > 0 { value_is_below_power(digits[..digits.size - 1]) }
+  if a.size == b.size and are_digits(a.bytes) and are_digits(b.bytes) {
+    one_spelling(a.bytes, b.bytes)
+  }
 }
