@@ -4,6 +4,7 @@ import ./bits { Sound }
 import ./index { Index }
 import ./layout { Entry, Layout }
 import ./listing { Carrier }
+import ./palette { Code }
 import ../number { Key, Number }
 
 const batch_size = 64
@@ -13,8 +14,11 @@ const share_size = 128
 
 // Only writer.stet and opening.stet make one, so its bytes are sound.
 pub type Image { pub readonly bytes: List<u8>, pub readonly layout: Layout, search: Index }
+  claim @layout.fits_in(@bytes.size)
 
 internal fn Image.new(take bytes: List<u8>, layout: Layout, take search: Index) -> Image {
+  proved require layout.fits_in(bytes.size)
+
   Image { bytes, layout, search }
 }
 
@@ -23,6 +27,13 @@ pub inline fn Image.block_count(self) -> Size { @layout.block_count }
 pub inline fn Image.first_key(self, index: Size) -> Int { @layout.first_key(@bytes, index) }
 
 pub inline fn Image.entry(self, index: Size) -> Entry { @layout.entry(@bytes, index) }
+
+// Every entry, and every carrier of the palette, can be read without leaving the image's bytes.
+pub proof fn entries_fit(image: Image, index: Size, code: Code) {
+  claim if index < image.block_count() { image.entry(index) returns _ }
+  claim if index < image.block_count() { image.first_key(index) returns _ }
+  claim if code < image.layout.palette_size { layout.carrier(image.bytes, code) returns _ }
+}
 
 pub inline fn Image.body(self, entry: Entry) -> Sound {
   Sound { image: @bytes, start: @layout.bodies_start + entry.start }

@@ -75,6 +75,12 @@ pub type Layout {
   count_mask: Count,
   start_mask: Size,
 }
+  // The entries come between the palette and the bodies.
+  claim @entries_start == header_size + 2 * @palette_size and @entry_size >= key_at
+  claim @bodies_start == @entries_start + @block_count * @entry_size
+
+// Whether an image of this size has room for the header, the palette, the entries and the padding.
+pub spec fn Layout.fits_in(self, size: Int) -> Bool { @bodies_start + bits.read_ahead <= size }
 
 // Each width is in bytes.
 pub fn Layout.new(block_count: Size, palette_size: Int, widths: Fields) -> Layout {
@@ -111,6 +117,9 @@ pub fn widths_for(largest: Fields) -> Fields {
 
 // Reads a header that can't be trusted. Returns none unless its palette and entries fit.
 pub fn Layout.read(bytes: [u8]) -> Layout? {
+  claim never panics
+  claim if result is some(layout) { layout.fits_in(bytes.size) }
+
   if bytes.size < header_size { return none }
   block_count = bytes.load_le64(block_count_at)
   palette_size = Int(bytes.load_le32(palette_size_at))
