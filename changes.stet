@@ -51,22 +51,47 @@ internal fn newest_time(moves: [Move], since: u64) -> u64 fails Refused {
   newest
 }
 
+// Whether a move is in the list, and beats each other move of its number: those listed before it
+// are no newer, and those listed after it are older.
+internal spec fn wins(winner: Move, moves: [Move]) -> Bool {
+  any at in 0..moves.size { moves[at] == winner and wins_at(moves, at) }
+}
+
+internal spec fn wins_at(moves: [Move], at: Int) -> Bool {
+  require 0 <= at < moves.size
+
+  every other, move in moves {
+    if move.number == moves[at].number {
+      if other <= at { move.time <= moves[at].time } else { move.time < moves[at].time }
+    }
+  }
+}
+
 // Returns each number's latest move, in the order of the numbers. Of two moves at one time, the one
 // that's listed later wins.
 internal fn latest_moves(take moves: List<Move>) -> List<Move> {
   claim every at in 1..result.size { result[at - 1].number.key < result[at].number.key }
   claim every winner in result { moves.has(winner) }
+  claim every winner in result { wins(winner, moves) }
   claim every move in moves {
     any winner in result { winner.number == move.number and winner.time >= move.time }
   }
 
+  spec listed = moves
   var sorted = moves
   sorted.sort_by_int(move => move.number.key)
 
   spec all = sorted
+  spec var places = List<Int>()
   var kept = 0
   for index in 0..sorted.size {
     invariant every at in index..all.size { sorted[at] == all[at] }
+    invariant places.size == kept
+    invariant every k in 0..kept - 1 { sorted[k].number.key < all[index - 1].number.key }
+    invariant every k in 0..kept {
+      0 <= places[k] < index and sorted[k] == all[places[k]] and wins_at(all[..index], places[k])
+    }
+
     invariant kept == 0 or sorted[kept - 1].number == all[index - 1].number
     invariant every at in 0..index {
       any k in 0..kept {
@@ -78,11 +103,23 @@ internal fn latest_moves(take moves: List<Move>) -> List<Move> {
     if kept == 0 or sorted[kept - 1].number != move.number {
       sorted[kept] = move
       kept += 1
+      spec places = places + [index]
     } else if move.time >= sorted[kept - 1].time {
       sorted[kept - 1] = move
+      spec places = places.with_item_at(kept - 1, index)
     }
+  }
+
+  prove every k in 0..kept { wins(sorted[k], listed) } by {
+    won_before_sort(all, listed, places[k])
   }
 
   sorted.truncate(kept)
   sorted
+}
+
+proof fn won_before_sort(sorted: [Move], moves: [Move], at: Int) {
+  require keeps_ties(sorted, moves, (a, b) => a.number.key < b.number.key)
+  require 0 <= at < sorted.size, wins_at(sorted, at)
+  claim wins(sorted[at], moves)
 }
