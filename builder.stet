@@ -48,9 +48,9 @@ internal fn fold(
   // Blocks can only be copied from an image that has the same codes.
   newest = found.newest()
   sections = if named.count == base.layout.palette_size {
-    write_sections(base, blocks, found, cuts, palette)
+    write_sections(base, blocks, found, palette)
   } else {
-    write_sections(writer.recoded(base, palette), blocks, found, cuts, palette)
+    write_sections(writer.recoded(base, palette), blocks, found, palette)
   }
 
   writer.finish(sections, palette, newest)
@@ -58,6 +58,8 @@ internal fn fold(
 
 // Returns rising keys, each of which is the first of a block, so that no block is cut in two.
 fn choose_cuts(base: Image, blocks: [Assignment], moves: [Move], grain: Grain) -> List<Int> {
+  claim result.sorted((a, b) => a < b)
+
   var cuts = sample(base.block_count(), grain.blocks, at => base.first_key(at))
   cuts += sample(blocks.size, grain.blocks, at => blocks[at].first.key)
 
@@ -90,9 +92,9 @@ fn write_sections(
   base: Image,
   blocks: [Assignment],
   take found: Survey,
-  cuts: [Int],
   palette: Palette,
 ) -> List<Section> fails Refused {
+  cuts = found.cuts
   parallel.filled_by(cuts.size + 1, at => {
     (old_start, new_start) = if at == 0 { (0, 0) } else { blocks_below(cuts[at - 1], base, blocks) }
     (old_end, new_end) = if at == cuts.size {

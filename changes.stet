@@ -39,6 +39,7 @@ internal fn sorted_blocks(assignments: [Assignment]) -> List<Assignment> fails R
 // each number last moved, so a move from before `since` might undo a later one, and is refused.
 internal fn newest_time(moves: [Move], since: u64) -> u64 fails Refused {
   claim fails == moves.any(move => move.time < since)
+  claim if fails { fails :late(_) }
   claim if succeeds { result >= since and moves.all(move => move.time <= result) }
   claim if succeeds { result == since or moves.any(move => move.time == result) }
 

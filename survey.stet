@@ -1,6 +1,8 @@
 // Reads through a list of moves on every core, and notes which section of the table each one is in.
 // That takes two bytes for each move, where a sorted copy of the list would take eighteen.
 
+part proofs/survey
+
 import parallel
 import ./changes { Move, Refused, newest_time }
 import ./format/listing { Carrier }
@@ -14,24 +16,52 @@ const min_piece_count = 16
 // A section's moves are far apart in the list, so each is fetched this many turns before it's read.
 const fetch_ahead = 24
 
+// Section k has the keys below cuts[k] that no earlier one has, and a last section has the rest.
+internal spec fn is_in_section(key: Int, cuts: [Int], section: Int) -> Bool {
+  0 <= section <= cuts.size
+    and (section == 0 or cuts[section - 1] <= key)
+    and (section == cuts.size or key < cuts[section])
+}
+
+internal spec fn moves_of_section(moves: [Move], cuts: [Int], section: Int) -> List<Move> {
+  moves.filter(move => is_in_section(move.number.key, cuts, section))
+}
+
 // In a piece's share of `places`, those from starts[k] up to starts[k + 1] are of section k's
 // moves.
-type Piece { starts: List<u32>, newest: u64, carriers: List<Carrier> }
+type Piece { starts: List<u32>, is_late: Bool, newest: u64, carriers: List<Carrier> }
 
 // Each piece's places are in the order of their sections, and then in the order of the list. They
 // share one large list, since that memory can be used again for the image.
 internal type Survey {
-  moves: [Move],
+  pub readonly moves: [Move],
+  pub readonly cuts: [Int],
   piece_size: Size,
   pieces: List<Piece>,
   places: List<u16>,
-  since: u64,
+  pub readonly since: u64,
 }
+  claim @piece_size > 0 and @places.size == @moves.size
+  claim not @pieces.any(piece => piece.is_late)
+  claim @pieces.size == @moves.size.ceil_div(@piece_size)
+  claim every at, piece in @pieces {
+    piece.describes(
+      part_of(@moves, @piece_size, at),
+      part_of(@places, @piece_size, at),
+      @cuts,
+      @since,
+    )
+  }
 
-// Section k has the keys below cuts[k] that no earlier one has, and a last section has the rest.
 // Refuses the first move that's older than `since`.
 internal fn Survey.new(moves: [Move], cuts: [Int], since: u64) -> Survey fails Refused {
   require cuts.size < 1 << 16
+  proved require cuts.sorted((a, b) => a < b)
+  claim fails == moves.any(move => move.time < since)
+  claim if fails { fails :late(_) }
+  claim if succeeds {
+    result.moves == moves and result.cuts == cuts and result.since == since
+  }
 
   piece_size = (moves.size / min_piece_count).clamp(min_piece_size, max_piece_size)
   var places = List.filled(moves.size, u16(0))
@@ -41,29 +71,104 @@ internal fn Survey.new(moves: [Move], cuts: [Int], since: u64) -> Survey fails R
     Piece(moves[bounds[at]..bounds[at + 1]], cuts, since, edit share)
   })
 
-  Survey { moves, piece_size, pieces, places, since }
+  prove every at, piece in pieces {
+    piece.describes(part_of(moves, piece_size, at), part_of(places, piece_size, at), cuts, since)
+  }
+
+  prove every at, move in moves { move.time >= since or pieces[at / piece_size].is_late } by {
+    is_in_a_part(moves, piece_size, at)
+  }
+
+  prove every at, piece in pieces {
+    if piece.is_late { moves.any(move => move.time < since) }
+  } by {
+    prove part_of(moves, piece_size, at).any(move => move.time < since)
+  }
+
+  // The check of the whole list names the first late move. A pass that failed would hide its
+  // results from the proof.
+  if pieces.any(piece => piece.is_late) { _ = newest_time(moves, since) }
+
+  Survey { moves, cuts, piece_size, pieces, places, since }
 }
 
-fn Piece.new(moves: [Move], cuts: [Int], since: u64, edit places: [u16]) -> Piece fails Refused {
+fn Piece.new(moves: [Move], cuts: [Int], since: u64, edit places: [u16]) -> Piece {
+  proved require cuts.sorted((a, b) => a < b), places.size == moves.size
+  claim result.describes(moves, places, cuts, since)
+
   var starts = List.filled(cuts.size + 3, u32(0)), named = Seen()
   sections = moves.map(move => u16(cuts.partition_point(cut => cut <= move.number.key)))
+  prove every at, move in moves {
+    every k in 0..=cuts.size {
+      is_in_section(move.number.key, cuts, k) == (sections[at] == k)
+    }
+  }
+
   for at, move in moves {
+    invariant starts.size == cuts.size + 3 and starts[0] == 0 and starts[1] == 0
+    invariant every k in 0..=cuts.size { starts[k + 2] == count_in(sections, at, k) }
+
     starts[Int(sections[at]) + 2] += 1
     named.add(move.carrier)
   }
 
   // Each start is one place late for now, and is counted up to the next section's.
-  for at in 1..starts.size { starts[at] += starts[at - 1] }
+  for at in 1..starts.size {
+    invariant starts.size == cuts.size + 3 and starts[0] == 0
+    invariant every k in 1..starts.size {
+      starts[k]
+        == if k < at or k == 1 {
+          start_of(sections, k - 1)
+        } else {
+          count_in(sections, sections.size, k - 2)
+        }
+    }
+
+    starts[at] += starts[at - 1]
+  }
+
   for at, section in sections {
+    invariant starts.size == cuts.size + 3 and starts[0] == 0
+    invariant every k in 0..=cuts.size {
+      starts[k + 1] == start_of(sections, k) + count_in(sections, at, k)
+    }
+
+    invariant every i in 0..at {
+      places.get(place_of(sections, i)) is some(place) and place == i
+    }
+
+    prove every i in 0..at { place_of(sections, i) != place_of(sections, at) } by {
+      places_differ(sections, i, at)
+    }
+
     places[starts[Int(section) + 1]] = u16(at)
     starts[Int(section) + 1] += 1
   }
 
-  Piece { starts, newest: newest_time(moves, since), carriers: named.list() }
+  prove every k in 0..=cuts.size {
+    lists(places, starts[k], starts[k + 1], moves, moves_of_section(moves, cuts, k))
+  } by {
+    section_is_listed(moves, cuts, sections, places, k, moves.size)
+  }
+
+  (newest, is_late) = (newest_time(moves, since), false) catch _ { (since, true) }
+  Piece { starts, is_late, newest, carriers: named.list() }
 }
 
 // Returns the time of a table's newest move once these are folded in.
-internal fn Survey.newest(self) -> u64 { @pieces.map(piece => piece.newest).max() else @since }
+internal fn Survey.newest(self) -> u64 {
+  claim is_newest(result, @moves, @since)
+
+  var newest = @since
+  for at, piece in @pieces {
+    invariant is_newest(newest, first_parts(@moves, @piece_size, at), @since)
+
+    proof parts_add_up(@moves, @piece_size, at)
+    newest = max(newest, piece.newest)
+  }
+
+  newest
+}
 
 internal fn Survey.note_carriers(self, edit named: Seen) {
   for piece in @pieces {
@@ -73,12 +178,27 @@ internal fn Survey.note_carriers(self, edit named: Seen) {
 
 // Returns a section's moves, in the order of the list.
 internal fn Survey.moves_in(self, section: Int) -> List<Move> {
+  proved require 0 <= section <= @cuts.size
+  claim result == moves_of_section(@moves, @cuts, section)
+
   var places = List<Int>()
   places.reserve_exact(@pieces.sum(piece => Int(piece.starts[section + 1] - piece.starts[section])))
   for at, piece in @pieces {
-    for place in @places[at * @piece_size..][piece.starts[section]..piece.starts[section + 1]] {
+    spec earlier = moves_of_section(first_parts(@moves, @piece_size, at), @cuts, section)
+
+    invariant points_to(places, @moves, earlier)
+
+    spec own = moves_of_section(part_of(@moves, @piece_size, at), @cuts, section)
+    share = @places[at * @piece_size..][piece.starts[section]..piece.starts[section + 1]]
+    prove share.size == own.size
+      and every i, place in share { @moves.get(at * @piece_size + place) == own[i] }
+    for done, place in share {
+      invariant points_to(places, @moves, earlier + own[..done])
+
       places.push(at * @piece_size + Int(place))
     }
+
+    proof parts_add_up(@moves, @piece_size, at)
   }
 
   List.filled_by(places.size, at => {

@@ -1,0 +1,136 @@
+// Why sorting a piece's places by counting keeps each section's moves, in order.
+
+part of survey
+
+spec fn part_of<T: Exact>(items: [T], size: Int, at: Int) -> [T] {
+  require size >= 0, at >= 0
+
+  items[min(at * size, items.size)..min((at + 1) * size, items.size)]
+}
+
+spec fn first_parts(moves: [Move], size: Int, count: Int) -> [Move] {
+  require size >= 0, count >= 0
+
+  moves[..min(count * size, moves.size)]
+}
+
+proof fn parts_add_up(moves: [Move], size: Int, at: Int) {
+  require size >= 0, at >= 0
+  claim first_parts(moves, size, at + 1) == first_parts(moves, size, at) + part_of(moves, size, at)
+}
+
+proof fn is_in_a_part(moves: [Move], size: Int, at: Int) {
+  require size > 0, 0 <= at < moves.size
+  claim 0 <= at / size < moves.size.ceil_div(size)
+  claim part_of(moves, size, at / size).get(at % size) == moves[at]
+}
+
+spec fn points_to(places: [Int], moves: [Move], wanted: [Move]) -> Bool {
+  places.size == wanted.size and every at, place in places { moves.get(place) == wanted[at] }
+}
+
+spec fn is_newest(time: Int, moves: [Move], since: Int) -> Bool {
+  time >= since
+    and moves.all(move => move.time <= time)
+    and (time == since or moves.any(move => move.time == time))
+}
+
+// Whether places[start..end] says where in `moves` each of the `wanted` ones is.
+spec fn lists(places: [u16], start: Int, end: Int, moves: [Move], wanted: [Move]) -> Bool {
+  0 <= start <= end <= places.size and end - start == wanted.size and every at in start..end {
+    places[at] < moves.size and moves[places[at]] == wanted[at - start]
+  }
+}
+
+spec fn Piece.describes(self, moves: [Move], places: [u16], cuts: [Int], since: u64) -> Bool {
+  opaque
+  @is_late == moves.any(move => move.time < since)
+    and (@is_late or is_newest(@newest, moves, since))
+    and @starts.size == cuts.size + 3
+    and every k in 0..=cuts.size {
+      lists(places, @starts[k], @starts[k + 1], moves, moves_of_section(moves, cuts, k))
+    }
+}
+
+// How many of the first `count` moves are in this section.
+spec fn count_in(sections: [u16], count: Int, section: Int) -> Int {
+  require count <= sections.size
+  claim result >= 0
+
+  if count <= 0 {
+    0
+  } else {
+    count_in(sections, count - 1, section) + Int(sections[count - 1] == section)
+  }
+}
+
+// How many moves are in the sections before this one.
+spec fn start_of(sections: [u16], section: Int) -> Int {
+  claim result >= 0
+
+  if section <= 0 {
+    0
+  } else {
+    start_of(sections, section - 1) + count_in(sections, sections.size, section - 1)
+  }
+}
+
+spec fn place_of(sections: [u16], at: Int) -> Int {
+  require 0 <= at < sections.size
+
+  start_of(sections, sections[at]) + count_in(sections, at, sections[at])
+}
+
+proof fn counts_rise(sections: [u16], few: Int, many: Int, section: Int) {
+  require few <= many <= sections.size
+  claim count_in(sections, few, section) <= count_in(sections, many, section)
+}
+
+proof fn starts_rise(sections: [u16], low: Int, high: Int) {
+  require low <= high
+  claim start_of(sections, low) <= start_of(sections, high)
+}
+
+proof fn places_differ(sections: [u16], i: Int, j: Int) {
+  require 0 <= i < j < sections.size
+  claim place_of(sections, i) != place_of(sections, j)
+
+  counts_rise(sections, i + 1, j, sections[i])
+  counts_rise(sections, i + 1, sections.size, sections[i])
+  counts_rise(sections, j + 1, sections.size, sections[j])
+  if sections[i] < sections[j] { starts_rise(sections, sections[i] + 1, sections[j]) }
+  if sections[j] < sections[i] { starts_rise(sections, sections[j] + 1, sections[i]) }
+}
+
+proof fn section_is_listed(
+  moves: [Move],
+  cuts: [Int],
+  sections: [u16],
+  places: [u16],
+  section: Int,
+  count: Int,
+) {
+  require sections.size == moves.size, 0 <= count <= moves.size, section >= 0
+  require every at, move in moves {
+    is_in_section(move.number.key, cuts, section) == (sections[at] == section)
+  }
+
+  require every i in 0..sections.size {
+    places.get(place_of(sections, i)) is some(place) and place == i
+  }
+
+  require start_of(sections, section) <= places.size
+  claim lists(
+    places,
+    start_of(sections, section),
+    start_of(sections, section) + count_in(sections, count, section),
+    moves,
+    moves_of_section(moves[..count], cuts, section),
+  )
+
+  if count > 0 {
+    section_is_listed(moves, cuts, sections, places, section, count - 1)
+    prove places.get(place_of(sections, count - 1)) is some(place) and place == count - 1
+    prove moves[..count] == moves[..count - 1] + [moves[count - 1]]
+  }
+}
