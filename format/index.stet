@@ -4,6 +4,8 @@
 // A node cuts the range that its own keys span into equal slots, with a few keys in each. Sixteen
 // bits of each of those are then compared at once. A slot with too many keys has its own node.
 
+part proofs/index
+
 import masks
 import ./bits { Natural }
 
@@ -15,8 +17,11 @@ type Shift = u8 where it < 64
 
 // Cuts the values from `low` to `low + span` into cells of 2^shift.
 type Scale { low: Natural, span: Natural, shift: Shift, tag_shift: Shift }
+  claim @tag_shift == max(@shift - 16, 0)
 
 fn Scale.new(low: Natural, high: Natural, max_cell: Int) -> Scale {
+  claim result.low == low and result.span == high - low
+
   var shift = 0
   while (high - low) >> shift > max_cell { shift += 1 }
   Scale { low, span: high - low, shift: u8(shift), tag_shift: u8(max(shift - 16, 0)) }
@@ -30,81 +35,196 @@ inline fn Scale.cell(self, value: Natural) -> Natural { @distance(value) >> @shi
 // Says where a value is within its cell. Values that are very close may have the same tag.
 inline fn Scale.tag(self, value: Natural) -> u16 { u16.wrap(@distance(value) >> @tag_shift) }
 
-// Rises with the key, at about the rate of its logarithm.
-inline fn magnitude(key: Natural) -> Natural { Int(F32(key).bits()) }
+// Rises with the key, at about the rate of its logarithm, as the bits of a float would.
+inline fn magnitude(key: Natural) -> Natural {
+  zeros = (u64(key) | 1).leading_zeros()
+  ((64 - zeros) << 23) + Int((u64(key) <<% zeros) >> 40)
+}
 
-type Node { scale: Scale, first_slot: Size }
+// It's for the keys from `start` up to `end`.
+type Node { scale: Scale, first_slot: Size, start: ProofOnly<Int>, end: ProofOnly<Int> }
 
 // A slot's low byte is how many keys it has, and the rest is how many come before it. If the low
 // byte is this instead, the rest is the place of the slot's own node.
 const crowded = 0xff
 
-pub type Index { root: Scale, nodes: List<Node>, slots: List<Size>, tags: List<u16> }
+// The first nodes are the root's, one for each of its cells.
+type Tree {
+  root: Scale,
+  nodes: List<Node>,
+  slots: List<Size>,
+  tags: List<u16>,
+  keys: ProofOnly<List<Int>>,
+}
 
-// The keys have to be rising, and not negative.
+pub type Index { tree: Tree }
+  claim @tree.is_complete()
+
+pub spec fn Index.keys(self) -> [Int] { @tree.keys }
+
+pub spec fn are_rising(keys: [Int]) -> Bool {
+  every j in 0..keys.size {
+    keys[j] >= 0 and every i in 0..j { keys[i] < keys[j] }
+  }
+}
+
 pub fn Index.new(keys: [Int]) -> Index {
+  require every at in 0..keys.size { keys[at] > (keys.get(at - 1) else -1) }
+  claim result.keys() == keys
+
+  prove are_rising(keys)
   (low, high) = (magnitude(keys.first() else 0), magnitude(keys.last() else 0))
   root = Scale(low, high, max_cell: keys.size / keys_per_root_node)
-  var index = Index {
+  unset = Node { scale: root, first_slot: 0, start: proof_only(0), end: proof_only(0) }
+  var tree = Tree {
     root,
-    nodes: List.filled(root.cell(high) + 1, Node { scale: root, first_slot: 0 }),
+    nodes: List.filled(root.cell(high) + 1, unset),
     slots: [],
     tags: List.filled(keys.size + row_size, u16(0)),
+    keys: proof_only(keys),
   }
 
-  index.slots.reserve(keys.size / keys_per_slot + index.nodes.size)
+  tree.slots.reserve(keys.size / keys_per_slot + tree.nodes.size)
+  spec cells = root_cells(root, keys)
+  proof root_cells_rise(root, keys)
   var start = 0
-  for cell in 0..index.nodes.size {
+  for cell in 0..tree.nodes.size {
+    invariant tree.root == root and tree.keys == keys and tree.has_room()
+    invariant start == edge(cells, cell)
+    invariant every at in 0..cell { tree.nodes[at].spans(0, cells, at) }
+    invariant every at, node in tree.nodes {
+      if at < cell or at >= root.cell_count() { tree.has_node(node, 0, 0, start) }
+    }
+
     end = start + keys[start..].partition_point(key => root.cell(magnitude(key)) <= cell)
-    node = index.add_slots(keys[start..end], before: start)
-    index.nodes[cell] = node
+    prove end == edge(cells, cell + 1)
+    spec earlier = tree
+    node = tree.add_slots(keys[start..end], before: start)
+    spec grown = tree
+    tree.nodes[cell] = node
+    proof nodes_are_kept(earlier, tree, 0, 0, start)
+    proof nodes_are_kept(grown, tree, 0, start, end)
     start = end
   }
 
-  index
+  Index { tree }
 }
 
 // Returns a node for these keys, which have `before` others before them.
 // allow(may-not-terminate): a crowded slot is cut into at least three, so the span keeps shrinking.
-fn Index.add_slots(edit self, keys: [Int], before: Int) -> Node {
+fn Tree.add_slots(edit self, keys: [Int], before: Int) -> Node {
+  proved require @has_room() and 0 <= before <= @keys.size - keys.size
+  proved require keys == @keys[before..before + keys.size]
+  claim @extends(old self, before, before + keys.size)
+  claim result.start == before and result.end == before + keys.size
+  claim @has_node(result, old @slots.size, before, before + keys.size)
+  claim every at in old @nodes.size..@nodes.size {
+    @has_node(@nodes[at], old @slots.size, before, before + keys.size)
+  }
+
   high = keys.last() else 0
   scale = Scale(keys.first() else 0, high, max_cell: keys.size / keys_per_slot)
   first_slot = @slots.size
   @slots.grow_by(scale.cell(high) + 1, 0)
+  spec cells = cells_of(scale, keys)
+  spec slots_end = first_slot + scale.cell_count()
+  proof cells_rise(scale, keys)
   for at, key in keys {
+    invariant @extends(old self, before, before + keys.size)
+    invariant @slots.size == slots_end and @nodes.size == old @nodes.size
+    invariant every cell in 0..scale.cell_count() {
+      @slots[first_slot + cell] == min(at, edge(cells, cell + 1)) - min(at, edge(cells, cell))
+    }
+
+    invariant every i in 0..at { @tags[before + i] == scale.tag(keys[i]) }
+
     @slots[first_slot + scale.cell(key)] += 1
     @tags[before + at] = scale.tag(key)
   }
 
   var start = 0
-  for slot in first_slot..=first_slot + scale.cell(high) {
+  for cell in 0..scale.cell(high) + 1 {
+    invariant @extends(old self, before, before + keys.size) and @slots.size >= slots_end
+    invariant start == edge(cells, cell)
+    invariant every later in cell..scale.cell_count() {
+      @slots[first_slot + later] == edge(cells, later + 1) - edge(cells, later)
+    }
+
+    invariant every i in start..keys.size { @tags[before + i] == scale.tag(keys[i]) }
+    invariant every done in 0..cell {
+      @has_slot(
+        @slots[first_slot + done],
+        scale,
+        before + edge(cells, done),
+        before + edge(cells, done + 1),
+      )
+    }
+
+    invariant every at in old @nodes.size..@nodes.size {
+      @has_node(@nodes[at], slots_end, before, before + start)
+    }
+
+    spec earlier = self
+    slot = first_slot + cell
     count = @slots[slot]
     if count <= row_size {
       @slots[slot] = ((before + start) << 8) | count
     } else {
       node = @add_slots(keys[start..start + count], before + start)
+      spec grown = self
       @slots[slot] = (@nodes.size << 8) | crowded
       @nodes.push(node)
+      proof nodes_are_kept(grown, self, slots_end, before + start, before + start + count)
+    }
+
+    proof nodes_are_kept(earlier, self, slots_end, before, before + start)
+    prove @has_slot(@slots[slot], scale, before + start, before + start + count)
+    prove every done in 0..cell {
+      @has_slot(
+        @slots[first_slot + done],
+        scale,
+        before + edge(cells, done),
+        before + edge(cells, done + 1),
+      )
+    } by {
+      slot_is_kept(
+        earlier,
+        self,
+        @slots[first_slot + done],
+        scale,
+        before + edge(cells, done),
+        before + edge(cells, done + 1),
+      )
     }
 
     start += count
   }
 
-  Node { scale, first_slot }
+  Node { scale, first_slot, start: proof_only(before), end: proof_only(before + keys.size) }
 }
 
 // Returns how many keys are at or below this one. Rarely, it also counts some of the next 16.
 // `near` is told an estimate first, which is usually a few too low.
 pub inline fn Index.count_through(self, key: Natural, near: fn(Size)) -> Size {
-  var place = @root.cell(magnitude(key))
+  claim result <= @keys().size
+  claim every at in result..@keys().size { @keys()[at] > key }
+  claim every at in 0..result - row_size { @keys()[at] <= key }
+
+  var place = @tree.root.cell(magnitude(key))
+  proof root_cell_surrounds(@tree, key)
   loop {
-    node = @nodes[place]
-    slot = @slots[node.first_slot + node.scale.cell(key)]
+    invariant 0 <= place < @tree.nodes.size
+    invariant surround(@keys(), @tree.nodes[place].start, @tree.nodes[place].end, key)
+
+    node = @tree.nodes[place]
+    proof slot_surrounds(@tree, node, key)
+    slot = @tree.slots[node.first_slot + node.scale.cell(key)]
     place = slot >> 8
     if slot & 0xff != crowded {
       near(place)
-      (row, tag) = (@tags[place..place + row_size], node.scale.tag(key))
+      (row, tag) = (@tree.tags[place..place + row_size], node.scale.tag(key))
       passed = u64(masks.bitmask_x16(lane => row[lane] <= tag))
+      proof passed_lanes_are_counted(passed, slot & 0xff)
       return place + (passed & ((u64(1) << (slot & 31)) - 1)).count_ones()
     }
   }

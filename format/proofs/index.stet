@@ -1,0 +1,251 @@
+// What the index's nodes and slots say about its keys, and why a search can rely on them.
+
+part of index
+
+spec fn Scale.cell_count(self) -> Int { (@span >> @shift) + 1 }
+
+spec fn cells_of(scale: Scale, keys: [Int]) -> [Int] {
+  claim result.size == keys.size
+
+  keys.map(key => Natural.of(key).map(value => Int(scale.cell(value))) else 0)
+}
+
+spec fn root_cells(root: Scale, keys: [Int]) -> [Int] {
+  claim result.size == keys.size
+
+  keys.map(key => Natural.of(key).map(value => Int(root.cell(magnitude(value)))) else 0)
+}
+
+// Returns how many keys come before a cell, given the cell of each key.
+spec fn edge(cells: [Int], cell: Int) -> Int {
+  opaque
+
+  claim 0 <= result <= cells.size
+  claim every at in 0..result { cells[at] < cell }
+  claim result == cells.size or cells[result] >= cell
+
+  cells.find_where(other => other >= cell) else cells.size
+}
+
+spec fn Node.spans(self, before: Int, cells: [Int], cell: Int) -> Bool {
+  @start == before + edge(cells, cell) and @end == before + edge(cells, cell + 1)
+}
+
+spec fn Tree.has_room(self) -> Bool {
+  are_rising(@keys) and @tags.size == @keys.size + row_size and @nodes.size >= @root.cell_count()
+}
+
+// Whether a slot is right for the keys from `start` up to `end`.
+spec fn Tree.has_slot(self, slot: Size, scale: Scale, start: Int, end: Int) -> Bool {
+  place = slot >> 8
+  if slot & 0xff == crowded {
+    @root.cell_count() <= place < @nodes.size
+      and @nodes[place].start == start
+      and @nodes[place].end == end
+  } else {
+    place == start
+      and end == start + (slot & 0xff)
+      and end <= min(start + row_size, min(@keys.size, @tags.size))
+      and every at in start..end { @keys[at] >= 0 and @tags[at] == scale.tag(@keys[at]) }
+  }
+}
+
+// Whether each of a node's slots is right, none is before `first_slot`, and its keys are among
+// those from `start` up to `end`.
+spec fn Tree.has_node(self, node: Node, first_slot: Int, start: Int, end: Int) -> Bool {
+  first_slot <= node.first_slot and start <= node.start and node.end <= end and @has_slots(node)
+}
+
+spec fn Tree.has_slots(self, node: Node) -> Bool {
+  opaque
+
+  if not (0 <= node.start <= node.end <= @keys.size) { return false }
+  cells = cells_of(node.scale, @keys[node.start..node.end])
+  node.first_slot + node.scale.cell_count() <= @slots.size
+    and every cell in 0..node.scale.cell_count() {
+      @has_slot(
+        @slots[node.first_slot + cell],
+        node.scale,
+        node.start + edge(cells, cell),
+        node.start + edge(cells, cell + 1),
+      )
+    }
+}
+
+spec fn Tree.is_complete(self) -> Bool {
+  @has_room()
+    and (every node in @nodes { @has_slots(node) })
+    and every cell in 0..@root.cell_count() {
+      @nodes[cell].spans(0, root_cells(@root, @keys), cell)
+    }
+}
+
+// Whether all that's changed is that nodes and slots were added, and the tags of these keys.
+spec fn Tree.extends(self, earlier: Tree, start: Int, end: Int) -> Bool {
+  @root == earlier.root
+    and @keys == earlier.keys
+    and @nodes.size >= earlier.nodes.size
+    and (every at, node in earlier.nodes { @nodes[at] == node })
+    and @slots.size >= earlier.slots.size
+    and (every at, slot in earlier.slots { @slots[at] == slot })
+    and @tags.size == earlier.tags.size
+    and every at, tag in earlier.tags { start <= at < end or @tags[at] == tag }
+}
+
+// Whether the tags of these keys, and all but the root's nodes, are as they were.
+spec fn Tree.keeps(self, earlier: Tree, start: Int, end: Int) -> Bool {
+  @root == earlier.root
+    and @keys == earlier.keys
+    and @nodes.size >= earlier.nodes.size
+    and (every at, node in earlier.nodes { at < @root.cell_count() or @nodes[at] == node })
+    and @tags.size == earlier.tags.size
+    and every at, tag in earlier.tags {
+      if start <= at < end { @tags[at] == tag }
+    }
+}
+
+proof fn slot_is_kept(earlier: Tree, later: Tree, slot: Size, scale: Scale, start: Int, end: Int) {
+  require later.keeps(earlier, start, end), earlier.has_slot(slot, scale, start, end)
+  claim later.has_slot(slot, scale, start, end)
+}
+
+proof fn nodes_are_kept(earlier: Tree, later: Tree, first_slot: Int, start: Int, end: Int) {
+  require later.keeps(earlier, start, end), later.slots.size >= earlier.slots.size
+  require every at, slot in earlier.slots { at < first_slot or later.slots[at] == slot }
+  claim every node: Node {
+    if earlier.has_node(node, first_slot, start, end) { later.has_slots(node) }
+  } by {
+    unfold earlier.has_slots(node)
+    unfold later.has_slots(node)
+  }
+}
+
+proof fn magnitude_rises(low: Natural, high: Natural) {
+  require low <= high
+  claim magnitude(low) <= magnitude(high) by bits
+}
+
+proof fn scale_rises(scale: Scale, low: Natural, high: Natural) {
+  require low <= high
+  claim scale.cell(low) <= scale.cell(high) < scale.cell_count()
+  claim if scale.cell(low) == scale.cell(high) { scale.tag(low) <= scale.tag(high) }
+
+  shifts_keep_order(scale.distance(low), scale.distance(high), scale.shift)
+  shifts_keep_order(scale.distance(high), scale.span, scale.shift)
+}
+
+proof fn shifts_keep_order(low: Natural, high: Natural, shift: Shift) {
+  require low <= high
+  claim low >> shift <= high >> shift by bits
+  claim if low >> shift == high >> shift {
+    u16.wrap(low >> max(shift - 16, 0)) <= u16.wrap(high >> max(shift - 16, 0))
+  } by bits
+}
+
+spec fn are_in_order(cells: [Int]) -> Bool {
+  every j in 0..cells.size {
+    cells[j] >= 0 and every i in 0..j { cells[i] <= cells[j] }
+  }
+}
+
+proof fn edges_divide(cells: [Int]) {
+  require are_in_order(cells)
+
+  about are_in_order(cells)
+  claim every cell: Int {
+    every at, own in cells { (at < edge(cells, cell)) == (own < cell) }
+  }
+}
+
+proof fn cells_rise(scale: Scale, keys: List<Int>) {
+  require are_rising(keys)
+  claim every at, key in keys { cells_of(scale, keys)[at] == scale.cell(key) }
+  claim are_in_order(cells_of(scale, keys))
+
+  prove every j in 0..keys.size {
+    every i in 0..j { scale.cell(keys[i]) <= scale.cell(keys[j]) }
+  } by {
+    scale_rises(scale, keys[i], keys[j])
+  }
+}
+
+proof fn root_cells_rise(root: Scale, keys: List<Int>) {
+  require are_rising(keys)
+  claim every at, key in keys { root_cells(root, keys)[at] == root.cell(magnitude(key)) }
+  claim are_in_order(root_cells(root, keys))
+
+  prove every j in 0..keys.size {
+    every i in 0..j {
+      root.cell(magnitude(keys[i])) <= root.cell(magnitude(keys[j]))
+    }
+  } by {
+    magnitude_rises(keys[i], keys[j])
+    scale_rises(root, magnitude(keys[i]), magnitude(keys[j]))
+  }
+}
+
+// Whether the keys before `start` are at or below this one, and those from `end` on are above it.
+spec fn surround(keys: [Int], start: Int, end: Int, key: Int) -> Bool {
+  0 <= start <= end <= keys.size
+    and (every at in 0..start { keys[at] <= key })
+    and every at in end..keys.size { keys[at] > key }
+}
+
+proof fn root_cell_surrounds(tree: Tree, key: Natural) {
+  require tree.is_complete()
+
+  spec cell = tree.root.cell(magnitude(key))
+  claim cell < tree.nodes.size
+    and surround(tree.keys, tree.nodes[cell].start, tree.nodes[cell].end, key)
+
+  root_cells_rise(tree.root, tree.keys)
+  scale_rises(tree.root, magnitude(key), magnitude(key))
+  prove every at, other in tree.keys {
+    if other <= key {
+      root_cells(tree.root, tree.keys)[at] <= cell
+    } else {
+      root_cells(tree.root, tree.keys)[at] >= cell
+    }
+  } by {
+    magnitude_rises(min(other, key), max(other, key))
+    scale_rises(tree.root, magnitude(min(other, key)), magnitude(max(other, key)))
+  }
+}
+
+proof fn slot_surrounds(tree: Tree, node: Node, key: Natural) {
+  require tree.has_room(), tree.has_slots(node), surround(tree.keys, node.start, node.end, key)
+
+  spec cells = cells_of(node.scale, tree.keys[node.start..node.end])
+  spec cell = node.scale.cell(key)
+  spec start = node.start + edge(cells, cell)
+  spec end = node.start + edge(cells, cell + 1)
+  claim node.first_slot + cell < tree.slots.size
+    and tree.has_slot(tree.slots[node.first_slot + cell], node.scale, start, end)
+  claim surround(tree.keys, start, end, key)
+  claim every at in start..end {
+    if tree.keys[at] <= key { node.scale.tag(tree.keys[at]) <= node.scale.tag(key) }
+  }
+
+  unfold tree.has_slots(node)
+  cells_rise(node.scale, tree.keys[node.start..node.end])
+  scale_rises(node.scale, key, key)
+  prove every at in node.start..node.end {
+    if tree.keys[at] <= key {
+      cells[at - node.start] <= cell
+        and (cells[at - node.start] < cell or node.scale.tag(tree.keys[at]) <= node.scale.tag(key))
+    } else {
+      cells[at - node.start] >= cell
+    }
+  } by {
+    scale_rises(node.scale, min(tree.keys[at], key), max(tree.keys[at], key))
+  }
+}
+
+// The count stops at a lane that didn't pass, or after one.
+proof fn passed_lanes_are_counted(passed: u64, size: Int) {
+  require 0 <= size <= row_size
+
+  spec count = (passed & ((u64(1) << size) - 1)).count_ones()
+  claim count <= size by bits
+  claim count == size or any lane in 0..16 { lane <= count and (passed >> lane) & 1 == 0 } by bits
+}
