@@ -1,4 +1,5 @@
 import ./tests/history { Day, invent_days }
+import ./tests/large_history { invent_large_days }
 
 // Returns the image's bytes or the refusal, whichever there is.
 fn outcome(base: Image, day: Day, grain: Grain) -> (List<u8>, Refused?) {
@@ -17,6 +18,39 @@ test "cutting the work into sections doesn't change the image" (seed: u64) {
     check_every_grain(base, day)
     base = fold(base, day.blocks, day.moves)
   }
+}
+
+type Way = copied | edited | unpacked | recoded
+
+// Works out how a fold must have written one of the base's blocks.
+fn way_written(base: Image, folded: Image, index: Size, moves: [Move]) -> Way {
+  before = base.entry(index)
+  after = folded.entry(folded.count_below(before.first_key)).header
+  if folded.carriers() != base.carriers() { return :recoded }
+  if not moves.any(move => 0 <= move.number.key - before.first_key < after.size) { return :copied }
+  is_alike = after.style == before.header.style and after.default == before.header.default
+  if is_alike { :edited } else { :unpacked }
+}
+
+// Without this, a change to the inventor could leave the tests that use it passing, but idle.
+test "large histories write both forms of a large block in each of the four ways" {
+  set_time_limit(120s)
+  var seen = Set<(Way, Bool)>()
+  for seed in 0..30 {
+    var base = writer.empty()
+    for day in invent_large_days(u64(seed)) {
+      folded = fold(base, day.blocks, day.moves)
+      for index in 0..base.block_count() {
+        header = base.entry(index).header
+        if header.exception_count < 256 { continue }
+        seen.add((way_written(base, folded, index, day.moves), header.style == 1))
+      }
+
+      base = folded
+    }
+  }
+
+  expect seen.size == 2 * Way.all.size
 }
 
 fn number_near(offset: u8) -> Number { Number { key: 1000 + Int(offset) } }

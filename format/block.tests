@@ -1,3 +1,4 @@
+import random
 import ./bits { padded }
 import ./listing { FewCarriers, listing_of, spelled_out }
 
@@ -54,4 +55,45 @@ test "a carrier that has won most of a block becomes its default" {
   header =
     check_round_trip(Listing { size: 5, default: 1, offsets: [0, 1, 4], carriers: [2, 2, 2] })
   expect header.default == 2 and header.exception_count == 2
+}
+
+fn listing_from(size: Int, default: Code, codes: Map<Int, Code>) -> Listing {
+  var listing = Listing { size, default }
+  for offset in codes.keys().sorted() { listing.add(offset, codes[offset]) }
+  listing
+}
+
+test "an edit in place gives a fresh write's bytes, or declines for a new style or default" (
+  seed: u64,
+) {
+  var rng = random.new(i128(seed))
+  size = [2, 300, 700, 6000, 1_000_000, 10.pow(18)][rng.below(6)]
+  (span, code_width) = (min(size, [40, 1500, size][rng.below(3)]), rng.between(1, 16))
+  (start, choices) =
+    ((size - span) / rng.between(1, 3), min(1 << code_width, [2, 3, 65_536][rng.below(3)]))
+  var codes = Map<Int, Code>(), tally = Tally(), body = List<u8>()
+  for _ in 0..[0, 5, 100, 1030, 2100][rng.below(5)] {
+    codes[start + rng.below(span)] = u16(rng.below(choices))
+  }
+
+  var listing = listing_from(size, 0, codes)
+  header = write(edit listing, code_width, edit tally, edit body)
+
+  earlier = padded(body)
+  offsets = List.filled_by([1, 4, 60][rng.below(3)], _ => start + rng.below(span))
+  var edits = List<Edit>()
+  for offset in Set.of(offsets).keys().sorted() {
+    codes[offset] = u16(rng.below(choices))
+    edits.push(header.edit_for(Sound { image: earlier }, offset, codes[offset]))
+  }
+
+  var edited: List<u8> = [0xff], written: List<u8> = [0xff]
+  listing = listing_from(size, 0, codes)
+  fresh = write(edit listing, code_width, edit tally, edit written)
+  outcome = header.write_edited(Sound { image: earlier }, edits, edit tally, edit edited)
+  if fresh.style == header.style and fresh.default == header.default {
+    expect outcome == fresh and edited == written
+  } else {
+    expect outcome is none and edited == [0xff]
+  }
 }

@@ -2,6 +2,7 @@ import porting { Number, build, open }
 import random
 import ./helpers { ask, block, move }
 import ./history { all_of, invent_days }
+import ./large_history { invent_large_days }
 
 test "folding in each day gives the same bytes as building from scratch" (seed: u64) {
   days = invent_days(seed)
@@ -11,6 +12,23 @@ test "folding in each day gives the same bytes as building from scratch" (seed: 
     all = all_of(days[..index + 1])
     expect table.bytes() == build(all.blocks, all.moves).bytes()
   }
+}
+
+test "so does folding into a table of many blocks, some of them vast" (seed: u64) {
+  set_time_limit(120s)
+  days = invent_large_days(seed)
+  var table = build([], [])
+  for index, day in days {
+    table = open(table.bytes()).fold(day.blocks, day.moves)
+    all = all_of(days[..index + 1])
+    expect table.bytes() == build(all.blocks, all.moves).bytes()
+  }
+
+  // The days' moves are listed in the order of their times.
+  all = all_of(days)
+  var expected = Map.of(all.blocks, assignment => (assignment.last, assignment.carrier))
+  for each_move in all.moves { expected[each_move.number] = each_move.carrier }
+  expect table.lookup_all(expected.keys()) == expected.values().map(carrier => some(carrier))
 }
 
 // On the way there and back, the block changes its form and its default, and passes through ties.

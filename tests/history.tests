@@ -52,7 +52,7 @@ fn invent_blocks(edit rng: random.Rng) -> List<(Assignment, Int)> {
   blocks
 }
 
-fn further_on(number: Number, steps: Int) -> Number {
+pub fn further_on(number: Number, steps: Int) -> Number {
   number.plus(steps) else panic("there's room")
 }
 
