@@ -62,6 +62,8 @@ fn index_of(places: Layout, bytes: [u8]) -> Index? {
 }
 
 fn is_sound(places: Layout, bytes: [u8]) -> Bool {
+  if places.block_count == 0 and layout.newest_move(bytes) != 0 { return false }
+
   first_start = if places.block_count == 0 {
     places.bodies_size(bytes)
   } else {

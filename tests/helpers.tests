@@ -1,3 +1,4 @@
+import crc
 import porting { Assignment, Carrier, Move, Number, Table }
 
 pub fn block(first: Str, last: Str, carrier: Carrier) -> Assignment {
@@ -9,3 +10,8 @@ pub fn move(digits: Str, carrier: Carrier, time: u64) -> Move {
 }
 
 pub fn ask(table: Table, digits: Str) -> Carrier? { table.lookup(Number.parse(digits)) }
+
+pub fn with_checksum_mended(take bytes: List<u8>) -> List<u8> {
+  bytes.store_le32(4, crc.crc32c(0, bytes[8..]))
+  bytes
+}

@@ -1,7 +1,6 @@
 import codec
-import crc
 import porting { Assignment, Move, Number, Table, build, open }
-import ./helpers { ask, block, move }
+import ./helpers { ask, block, move, with_checksum_mended }
 import ./history { all_of, invent_days }
 import ./plain_v1
 
@@ -29,11 +28,6 @@ fn sample(version: Version) -> List<u8> {
       move("215", 1, time: 3),
     ],
   )
-}
-
-fn with_checksum_mended(take bytes: List<u8>) -> List<u8> {
-  bytes.store_le32(4, crc.crc32c(0, bytes[8..]))
-  bytes
 }
 
 // A forged image may be a true image of other data. If so, it has to be safe to use.
@@ -200,6 +194,13 @@ test "a spare carrier, a field that's too wide and a needless bitmap are all ref
     }
   }
 
+  expect open(with_checksum_mended(forged)) fails :malformed
+}
+
+// A fold into it would refuse moves as late, though nothing has ever moved.
+test "a table with no blocks can't have had a move" {
+  var forged = image_in(each(Version.all), [], [])
+  forged[16] = 1
   expect open(with_checksum_mended(forged)) fails :malformed
 }
 

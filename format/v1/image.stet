@@ -38,7 +38,9 @@ type Entry { first_key: Int, header: Header, start: Int }
 // Returns the same table in the current version, or none unless version 1 could have made these
 // bytes. Their header is there, and their checksum is right.
 pub fn converted(bytes: [u8]) -> Image? {
-  entries = try entries_of(bytes)
+  (entries, newest_move) = (try entries_of(bytes), bytes.load_le64(newest_move_at))
+  if entries.is_empty() and newest_move != 0 { return none }
+
   verdicts = parallel.map(entries.chunks(blocks_per_check).list(), run => are_sound(run, bytes))
   if verdicts.has(false) { return none }
 
@@ -50,7 +52,6 @@ pub fn converted(bytes: [u8]) -> Image? {
     }
   }
 
-  newest_move = bytes.load_le64(newest_move_at)
   writer.of_listings(entries.size, Palette(seen.list()), newest_move, (index, edit listing) => {
     entry = entries[index]
     if not entry.header.unpack(bytes[entry.start..], edit listing) { panic("it was checked") }
