@@ -81,7 +81,7 @@ inline fn Shape.count_below(self, bytes: [u8], offset: Int) -> Int {
 
 // Appends the set's offsets.
 pub simd fn Shape.unpack(self, set: Sound, edit offsets: List<Int>) {
-  bits.each_one(set.bytes()[@bits_start()..], @universe, offset => offsets.push(offset))
+  bits.list_ones(set.bytes()[@bits_start()..], @universe, edit offsets)
 }
 
 // Whether `write` could have made these bytes.

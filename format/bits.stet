@@ -3,6 +3,11 @@
 // A read loads whole words, so it can reach past the bits that it uses. Whoever stores packed bits
 // has to put at least `read_ahead` more bytes after them.
 
+part proofs/bits
+
+import cursor/low_bits { bit_at, number_at, word_matches }
+import ./rising { are_rising, is_set, rank_of }
+
 pub const read_ahead = 32
 
 // One load has 57 or more bits from any starting bit. This is the whole bytes' worth of those.
@@ -30,6 +35,43 @@ pub inline fn Sound.bytes(self) -> [u8] { @image[@start..] }
 
 pub inline fn Sound.prefetch(self, at: Int) { @image.prefetch(@start + at) }
 
+// Whether the bytes start with these values, in `width` bits each.
+pub spec fn has_fields(bytes: [u8], width: Int, values: [Int]) -> Bool {
+  every at, value in values { number_at(bytes, at * width, width) == value }
+}
+
+// Whether the bytes are just those values, padded with zeros.
+pub spec fn are_fields(bytes: [u8], width: Int, values: [Int]) -> Bool {
+  opaque
+
+  has_fields(bytes, width, values) and ends_after(bytes, values.size * width)
+}
+
+// Whether the bytes are just `size` bits that are set at these places, padded with zeros.
+pub spec fn are_ones(bytes: [u8], size: Int, places: [Int]) -> Bool {
+  opaque
+
+  is_set(places, size)
+    and ends_after(bytes, size)
+    and every at in 0..size { bit_at(bytes, at) == Int(places.has(at)) }
+}
+
+pub spec fn ends_after(bytes: [u8], bit_count: Int) -> Bool {
+  bit_count <= 8 * bytes.size < bit_count + 8
+    and every at in bit_count..8 * bytes.size { bit_at(bytes, at) == 0 }
+}
+
+// Returns the places of the ones among the first `size` bits.
+pub spec fn ones_of(bytes: [u8], size: Int) -> [Int] {
+  opaque
+
+  claim is_set(result, size)
+  claim every at in 0..size { bit_at(bytes, at) == Int(result.has(at)) }
+
+  if size <= 0 { return [] }
+  ones_of(bytes, size - 1) + if bit_at(bytes, size - 1) == 1 { [size - 1] } else { [] }
+}
+
 // Returns the bytes that this many bits take.
 pub inline fn byte_size(bit_count: Int) -> Int { (bit_count + 7) >> 3 }
 
@@ -38,6 +80,9 @@ pub inline fn lowest(word: u64, count: Int) -> u64 { word & ((u64(1) << count) -
 
 // Returns the `width` bits that start at this bit.
 pub inline fn read_at(bytes: [u8], bit: Int, width: Width) -> u64 {
+  claim bit >= 0 and result == number_at(bytes, bit, width) by { word_is_read(bytes, bit, width) }
+  claim word_matches(result, bytes, bit, 0, width) by { word_is_read(bytes, bit, width) }
+
   lowest(bytes.load_le64(bit >> 3) >> (bit & 7), width)
 }
 
@@ -48,13 +93,30 @@ pub inline fn field(bytes: [u8], start: Int, width: Width, index: Int) -> Int {
 
 // Whether the bits that pad this many to a whole byte are zeros.
 pub inline fn is_padded(bytes: [u8], bit_count: Int) -> Bool {
+  claim if result { ends_after(bytes[..byte_size(bit_count)], bit_count) } by {
+    zero_has_no_ones(bytes, bit_count, -bit_count & 7)
+  }
+
   read_at(bytes, bit_count, -bit_count & 7) == 0
 }
 
 // Appends value(0), value(1) and so on, in that order, and pads them with zeros to a whole byte.
 pub inline fn put_fields(edit out: List<u8>, count: Int, width: Width, value: fn(Int) -> Int) {
+  require count >= 0
+  spec values = range_list(0, count).map(at => value(at))
+  claim out.size == old out.size + byte_size(count * width) and (old out).is_prefix_of(out)
+  claim if all_fit(values, width) { are_fields(out[old out.size..], width, values) }
+
   var pending = u64(0), pending_bits = 0
   for index in 0..count {
+    invariant (old out).is_prefix_of(out) and 0 <= pending_bits < 64
+    invariant 8 * (out.size - old out.size) + pending_bits == index * width
+    invariant if all_fit(values, width) {
+      is_packing(out[old out.size..], pending, width, values, index)
+    }
+
+    spec earlier = out[old out.size..]
+    spec waiting = pending
     next = u64(value(index))
     pending |= next <<% pending_bits
     pending_bits += width
@@ -63,36 +125,90 @@ pub inline fn put_fields(edit out: List<u8>, count: Int, width: Width, value: fn
       pending_bits -= 64
       pending = next >> (width - pending_bits)
     }
+
+    proof if all_fit(values, width) {
+      field_is_packed(earlier, waiting, out[old out.size..], pending, width, values, index, next)
+    }
   }
 
-  for shift in 0..pending_bits by 8 { out.push(u8.wrap(pending >> shift)) }
+  spec whole = out[old out.size..]
+  out.extend(pending.le_bytes()[..byte_size(pending_bits)])
+  proof if all_fit(values, width) {
+    packing_ends(whole, pending, out[old out.size..], width, values)
+  }
 }
 
 // Appends `size` bits, of which only place(0), place(1) and so on are set.
 pub inline fn put_ones(edit out: List<u8>, size: Int, count: Int, place: fn(Int) -> Int) {
+  require size >= 0, count >= 0
+  spec places = range_list(0, count).map(at => place(at))
+  claim if is_set(places, size) {
+    (old out).is_prefix_of(out) and are_ones(out[old out.size..], size, places)
+  }
+
   start = out.size
   out.grow_by(byte_size(size), 0)
   for index in 0..count {
+    invariant out.size == start + max(byte_size(size), 0)
+    invariant if is_set(places, size) {
+      (old out).is_prefix_of(out) and every at in 0..8 * byte_size(size) {
+        bit_at(out[start..], at) == Int(places[..index].has(at))
+      }
+    }
+
+    spec earlier = out[start..]
     bit = place(index)
     out[start + (bit >> 3)] |= u8(1) << (bit & 7)
+    proof if is_set(places, size) { one_bit_is_set(earlier, out[start..], bit) }
   }
 }
 
-// Calls visit with the place of each one among the first `size` bits, in order.
-pub inline fn each_one(bytes: [u8], size: Int, visit: fn(Int)) {
-  for start in 0..size by window_width {
-    var ones = read_at(bytes, start, min(size - start, window_width))
+// Appends the place of each one among the first `size` bits, in order.
+pub inline fn list_ones(bytes: [u8], size: Int, edit places: List<Int>) {
+  claim places == old places + ones_of(bytes, size)
+
+  var start = 0
+  while start < size {
+    invariant 0 <= start <= max(size, 0) and places == old places + ones_of(bytes, start)
+
+    width = min(size - start, window_width)
+    word = read_at(bytes, start, width)
+    var ones = word
+    spec var done = 0
     while ones != 0 {
-      visit(start + ones.trailing_zeros())
+      invariant 0 <= done <= width and ones == (word >> done) <<% done
+      invariant places == old places + ones_of(bytes, start + done)
+
+      proof lowest_one_is_next(word, width, done)
+      proof zeros_add_no_ones(bytes, start + done, start + ones.trailing_zeros())
+      places.push(start + ones.trailing_zeros())
+      spec done = ones.trailing_zeros() + 1
       ones &= ones - 1
     }
+
+    proof lowest_one_is_next(word, width, done)
+    proof zeros_add_no_ones(bytes, start + done, start + width)
+    start += width
   }
 }
 
 // Returns how many of the first `size` bits are set.
 pub inline fn count_ones(bytes: [u8], size: Int) -> Int {
+  require size >= 0
+  claim result == ones_before(bytes, size)
+
   var count = lowest(bytes.load_le64(size / 64 * 8), size % 64).count_ones()
-  for word in 0..size / 64 { count += bytes.load_le64(8 * word).count_ones() }
+  proof load_is_counted(bytes, size / 64 * 8, size % 64)
+  for word in 0..size / 64 {
+    invariant count
+      == ones_before(bytes, size)
+        - ones_before(bytes, size / 64 * 64)
+        + ones_before(bytes, 64 * word)
+
+    proof load_is_counted(bytes, 8 * word, 64)
+    count += bytes.load_le64(8 * word).count_ones()
+  }
+
   count
 }
 

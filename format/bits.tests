@@ -23,12 +23,12 @@ test "fields of any width read back" (numbers: List<u64>, width: Width) {
   for index, value in values { expect field(bytes, 1, width, index) == value }
 }
 
-test "the ones that were set are visited, and none of the padding" (numbers: List<u64>, last: u8) {
+test "the ones that were set are listed, and none of the padding" (numbers: List<u64>, last: u8) {
   size = Int(last) + 1
   places = offsets_below(size, numbers)
   var out = List<u8>(), visited = List<Int>()
   put_ones(edit out, size, places.size, index => places[index])
-  each_one(padded(out), size, place => visited.push(place))
+  list_ones(padded(out), size, edit visited)
   expect visited == places
 }
 

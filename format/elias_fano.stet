@@ -261,14 +261,15 @@ inline fn Shape.count_before(self, bytes: [u8], bucket: Int) -> Int {
   }
 }
 
-// Appends the set's offsets.
+// Fills the list with the set's offsets.
 pub simd fn Shape.unpack(self, list: Sound, edit offsets: List<Int>) {
+  require offsets.is_empty()
+
   bytes = list.bytes()
-  var index = 0
-  bits.each_one(bytes[@highs_start()..], @count + @bucket_count(), place => {
-    offsets.push(((place - index) << @low_width()) | @low_at(bytes, index))
-    index += 1
-  })
+  bits.list_ones(bytes[@highs_start()..], @count + @bucket_count(), edit offsets)
+  for index in 0..offsets.size {
+    offsets[index] = ((offsets[index] - index) << @low_width()) | @low_at(bytes, index)
+  }
 }
 
 // Whether `write` could have made these bytes. `starts` is scratch space.

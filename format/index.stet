@@ -8,6 +8,7 @@ part proofs/index
 
 import masks
 import ./bits { Natural }
+import ./rising { are_in_order, are_rising, rank_of }
 
 const keys_per_root_node = 64
 const keys_per_slot = 3
@@ -62,12 +63,6 @@ pub type Index { tree: Tree }
 
 pub spec fn Index.keys(self) -> [Int] { @tree.keys }
 
-pub spec fn are_rising(keys: [Int]) -> Bool {
-  every j in 0..keys.size {
-    keys[j] >= 0 and every i in 0..j { keys[i] < keys[j] }
-  }
-}
-
 pub fn Index.new(keys: [Int]) -> Index {
   require every at in 0..keys.size { keys[at] > (keys.get(at - 1) else -1) }
   claim result.keys() == keys
@@ -90,14 +85,14 @@ pub fn Index.new(keys: [Int]) -> Index {
   var start = 0
   for cell in 0..tree.nodes.size {
     invariant tree.root == root and tree.keys == keys and tree.has_room()
-    invariant start == edge(cells, cell)
+    invariant start == rank_of(cells, cell)
     invariant every at in 0..cell { tree.nodes[at].spans(0, cells, at) }
     invariant every at, node in tree.nodes {
       if at < cell or at >= root.cell_count() { tree.has_node(node, 0, 0, start) }
     }
 
     end = start + keys[start..].partition_point(key => root.cell(magnitude(key)) <= cell)
-    prove end == edge(cells, cell + 1)
+    prove end == rank_of(cells, cell + 1)
     spec earlier = tree
     node = tree.add_slots(keys[start..end], before: start)
     spec grown = tree
@@ -133,7 +128,7 @@ fn Tree.add_slots(edit self, keys: [Int], before: Int) -> Node {
     invariant @extends(old self, before, before + keys.size)
     invariant @slots.size == slots_end and @nodes.size == old @nodes.size
     invariant every cell in 0..scale.cell_count() {
-      @slots[first_slot + cell] == min(at, edge(cells, cell + 1)) - min(at, edge(cells, cell))
+      @slots[first_slot + cell] == min(at, rank_of(cells, cell + 1)) - min(at, rank_of(cells, cell))
     }
 
     invariant every i in 0..at { @tags[before + i] == scale.tag(keys[i]) }
@@ -145,9 +140,9 @@ fn Tree.add_slots(edit self, keys: [Int], before: Int) -> Node {
   var start = 0
   for cell in 0..scale.cell(high) + 1 {
     invariant @extends(old self, before, before + keys.size) and @slots.size >= slots_end
-    invariant start == edge(cells, cell)
+    invariant start == rank_of(cells, cell)
     invariant every later in cell..scale.cell_count() {
-      @slots[first_slot + later] == edge(cells, later + 1) - edge(cells, later)
+      @slots[first_slot + later] == rank_of(cells, later + 1) - rank_of(cells, later)
     }
 
     invariant every i in start..keys.size { @tags[before + i] == scale.tag(keys[i]) }
@@ -155,8 +150,8 @@ fn Tree.add_slots(edit self, keys: [Int], before: Int) -> Node {
       @has_slot(
         @slots[first_slot + done],
         scale,
-        before + edge(cells, done),
-        before + edge(cells, done + 1),
+        before + rank_of(cells, done),
+        before + rank_of(cells, done + 1),
       )
     }
 
@@ -183,8 +178,8 @@ fn Tree.add_slots(edit self, keys: [Int], before: Int) -> Node {
       @has_slot(
         @slots[first_slot + done],
         scale,
-        before + edge(cells, done),
-        before + edge(cells, done + 1),
+        before + rank_of(cells, done),
+        before + rank_of(cells, done + 1),
       )
     } by {
       slot_is_kept(
@@ -192,8 +187,8 @@ fn Tree.add_slots(edit self, keys: [Int], before: Int) -> Node {
         self,
         @slots[first_slot + done],
         scale,
-        before + edge(cells, done),
-        before + edge(cells, done + 1),
+        before + rank_of(cells, done),
+        before + rank_of(cells, done + 1),
       )
     }
 

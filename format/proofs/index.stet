@@ -16,19 +16,8 @@ spec fn root_cells(root: Scale, keys: [Int]) -> [Int] {
   keys.map(key => Natural.of(key).map(value => Int(root.cell(magnitude(value)))) else 0)
 }
 
-// Returns how many keys come before a cell, given the cell of each key.
-spec fn edge(cells: [Int], cell: Int) -> Int {
-  opaque
-
-  claim 0 <= result <= cells.size
-  claim every at in 0..result { cells[at] < cell }
-  claim result == cells.size or cells[result] >= cell
-
-  cells.find_where(other => other >= cell) else cells.size
-}
-
 spec fn Node.spans(self, before: Int, cells: [Int], cell: Int) -> Bool {
-  @start == before + edge(cells, cell) and @end == before + edge(cells, cell + 1)
+  @start == before + rank_of(cells, cell) and @end == before + rank_of(cells, cell + 1)
 }
 
 spec fn Tree.has_room(self) -> Bool {
@@ -66,8 +55,8 @@ spec fn Tree.has_slots(self, node: Node) -> Bool {
       @has_slot(
         @slots[node.first_slot + cell],
         node.scale,
-        node.start + edge(cells, cell),
-        node.start + edge(cells, cell + 1),
+        node.start + rank_of(cells, cell),
+        node.start + rank_of(cells, cell + 1),
       )
     }
 }
@@ -142,21 +131,6 @@ proof fn shifts_keep_order(low: Natural, high: Natural, shift: Shift) {
   } by bits
 }
 
-spec fn are_in_order(cells: [Int]) -> Bool {
-  every j in 0..cells.size {
-    cells[j] >= 0 and every i in 0..j { cells[i] <= cells[j] }
-  }
-}
-
-proof fn edges_divide(cells: [Int]) {
-  require are_in_order(cells)
-
-  about are_in_order(cells)
-  claim every cell: Int {
-    every at, own in cells { (at < edge(cells, cell)) == (own < cell) }
-  }
-}
-
 proof fn cells_rise(scale: Scale, keys: List<Int>) {
   require are_rising(keys)
   claim every at, key in keys { cells_of(scale, keys)[at] == scale.cell(key) }
@@ -217,8 +191,8 @@ proof fn slot_surrounds(tree: Tree, node: Node, key: Natural) {
 
   spec cells = cells_of(node.scale, tree.keys[node.start..node.end])
   spec cell = node.scale.cell(key)
-  spec start = node.start + edge(cells, cell)
-  spec end = node.start + edge(cells, cell + 1)
+  spec start = node.start + rank_of(cells, cell)
+  spec end = node.start + rank_of(cells, cell + 1)
   claim node.first_slot + cell < tree.slots.size
     and tree.has_slot(tree.slots[node.first_slot + cell], node.scale, start, end)
   claim surround(tree.keys, start, end, key)

@@ -30,5 +30,5 @@ pub fn Shape.write(self, offsets: [Int], edit out: List<u8>) {
 pub fn Shape.unpack(self, bytes: [u8], edit offsets: List<Int>) {
   require bytes.size >= @byte_size() + bits.read_ahead
 
-  bits.each_one(bytes[@bits_start()..], @universe, offset => offsets.push(offset))
+  bits.list_ones(bytes[@bits_start()..], @universe, edit offsets)
 }

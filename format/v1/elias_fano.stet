@@ -66,10 +66,10 @@ pub fn Shape.write(self, offsets: [Int], edit out: List<u8>) {
 pub fn Shape.unpack(self, bytes: [u8], edit offsets: List<Int>) {
   require bytes.size >= @byte_size() + bits.read_ahead
 
-  var index = 0
-  bits.each_one(bytes[@highs_start()..], @count + @bucket_count, place => {
-    if index == @count { return }
-    offsets.push(((place - index) << @low_width) | @low_at(bytes, index))
-    index += 1
-  })
+  start = offsets.size
+  bits.list_ones(bytes[@highs_start()..], @count + @bucket_count, edit offsets)
+  offsets.truncate(start + @count)
+  for index, edit offset in offsets[start..] {
+    offset = ((offset - index) << @low_width) | @low_at(bytes, index)
+  }
 }

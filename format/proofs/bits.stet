@@ -1,0 +1,221 @@
+// Lemmas that tie loads, stores and counts of words to the single bits of a run of bytes.
+
+part of bits
+
+pub spec fn all_fit(values: [Int], width: Int) -> Bool {
+  width >= 0 and every value in values { 0 <= value < 1 << width }
+}
+
+// Returns how many of the first `size` bits are set.
+pub spec fn ones_before(bytes: [u8], size: Int) -> Int {
+  opaque
+
+  claim 0 <= result <= max(size, 0)
+
+  if size <= 0 { 0 } else { ones_before(bytes, size - 1) + bit_at(bytes, size - 1) }
+}
+
+// Returns how many of a word's lowest `count` bits are set.
+pub spec fn ones_below(word: u64, count: Int) -> Int {
+  require 0 <= count <= 64
+
+  if count == 64 { word.count_ones() } else { lowest(word, count).count_ones() }
+}
+
+pub proof fn slice_has_same_bits(bytes: [u8], start: Int, end: Int) {
+  require 0 <= start <= end <= bytes.size
+  claim every at in 0..8 * (end - start) {
+    bit_at(bytes[start..end], at) == bit_at(bytes, 8 * start + at)
+  }
+}
+
+proof fn word_is_read(bytes: [u8], bit: Int, width: Width) {
+  require 0 <= bit, bit / 8 + 8 <= bytes.size
+
+  spec word = bytes.load_le64(bit >> 3) >> (bit & 7)
+  claim lowest(word, width) == number_at(bytes, bit, width)
+  claim word_matches(lowest(word, width), bytes, bit, 0, width)
+
+  low_bits.shifted_load_matches(bytes, bit)
+  low_bits.field_is_number(word, bytes, bit, 0, width)
+  lowest_keeps_bits(word, width)
+}
+
+pub proof fn lowest_keeps_bits(word: u64, count: Int) {
+  require 0 <= count < 64
+  claim every at in 0..64 {
+    has_bit(lowest(word, count), at) == (at < count and has_bit(word, at))
+  } by bits
+
+  claim lowest(word, count) >> count == 0 by bits
+}
+
+proof fn zero_has_no_ones(bytes: [u8], bit: Int, width: Int) {
+  decreases width
+  require number_at(bytes, bit, width) == 0
+  claim every at in bit..bit + width { bit_at(bytes, at) == 0 }
+
+  if width > 0 { zero_has_no_ones(bytes, bit + 1, width - 1) }
+}
+
+pub proof fn one_more_is_counted(word: u64, count: Int) {
+  require 0 <= count < 64
+  claim ones_below(word, count + 1) == ones_below(word, count) + Int(has_bit(word, count)) by {
+    cases count
+  }
+}
+
+pub proof fn word_is_counted(word: u64, bytes: [u8], start: Int, count: Int) {
+  require start >= 0, 0 <= count <= 64, word_matches(word, bytes, start, 0, count)
+  claim ones_below(word, count) == ones_before(bytes, start + count) - ones_before(bytes, start)
+
+  if count > 0 {
+    word_is_counted(word, bytes, start, count - 1)
+    one_more_is_counted(word, count - 1)
+    unfold ones_before(bytes, start + count)
+  }
+}
+
+pub proof fn load_is_counted(bytes: [u8], at: Int, count: Int) {
+  require 0 <= at <= bytes.size - 8, 0 <= count <= 64
+  claim ones_below(bytes.load_le64(at), count)
+    == ones_before(bytes, 8 * at + count) - ones_before(bytes, 8 * at)
+
+  low_bits.load_matches(bytes, at)
+  word_is_counted(bytes.load_le64(at), bytes, 8 * at, count)
+}
+
+// Says what's between bit `done` and the next one, or the end of the word's `width` bits.
+pub proof fn lowest_one_is_next(word: u64, width: Width, done: Int) {
+  require 0 <= done <= width, word >> width == 0
+
+  spec rest = (word >> done) <<% done
+  spec next = rest.trailing_zeros()
+  claim every at in 0..64 {
+    if done <= at < next { not has_bit(word, at) }
+  } by bits
+
+  claim if rest == 0 { next == 64 } else { done <= next < width and has_bit(word, next) } by bits
+  claim if rest != 0 { rest & (rest - 1) == (word >> (next + 1)) <<% (next + 1) } by bits
+}
+
+proof fn zeros_add_no_ones(bytes: [u8], start: Int, end: Int) {
+  require 0 <= start <= end, every at in start..end { bit_at(bytes, at) == 0 }
+  claim ones_of(bytes, end) == ones_of(bytes, start)
+
+  if start < end { zeros_add_no_ones(bytes, start, end - 1) }
+}
+
+proof fn one_bit_is_set(before: [u8], after: [u8], bit: Int) {
+  require 0 <= bit < 8 * before.size
+  require after == before.with_item_at(bit >> 3, before[bit >> 3] | (u8(1) << (bit & 7)))
+  claim every at in 0..8 * before.size {
+    bit_at(after, at) == if at == bit { 1 } else { bit_at(before, at) }
+  }
+}
+
+// The bit of a stream that's `bytes` and then `pending`.
+spec fn packed_bit(bytes: [u8], pending: u64, at: Int) -> Int {
+  if at < 8 * bytes.size { bit_at(bytes, at) } else { Int(has_bit(pending, at - 8 * bytes.size)) }
+}
+
+// Whether such a stream has the first `count` values, and then zeros.
+spec fn is_packing(bytes: [u8], pending: u64, width: Int, values: [Int], count: Int) -> Bool {
+  opaque
+
+  0 <= count <= values.size
+    and (every at in count * width..8 * bytes.size + 64 { packed_bit(bytes, pending, at) == 0 })
+    and every index in 0..count {
+      every bit in 0..width {
+        packed_bit(bytes, pending, index * width + bit) == bit_of(values[index], bit)
+      }
+    }
+}
+
+spec fn bit_of(value: Int, bit: Int) -> Int { Int(has_bit(u64.of(value) else 0, bit)) }
+
+proof fn field_is_packed(
+  bytes: [u8],
+  pending: u64,
+  more: [u8],
+  rest: u64,
+  width: Width,
+  values: [Int],
+  index: Int,
+  next: u64,
+) {
+  spec used = index * width - 8 * bytes.size
+
+  require 0 <= used < 64, 0 <= index < values.size, values[index] == next, next < 1 << width
+  require is_packing(bytes, pending, width, values, index)
+
+  spec joined = pending | (next <<% used)
+
+  require if used + width < 64 {
+    more == bytes and rest == joined
+  } else {
+    more.size == bytes.size + 8
+      and bytes.is_prefix_of(more)
+      and more.load_le64(bytes.size) == joined
+      and rest == next >> (64 - used)
+  }
+
+  claim is_packing(more, rest, width, values, index + 1)
+
+  unfold is_packing(bytes, pending, width, values, index)
+  words_join(pending, next, used, width)
+  if used + width >= 64 { low_bits.load_matches(more, bytes.size) }
+  prove every at in 0..8 * more.size + 64 {
+    packed_bit(more, rest, at)
+      == if at < index * width {
+        packed_bit(bytes, pending, at)
+      } else {
+        Int(has_bit(next, at - index * width))
+      }
+  }
+
+  prove every earlier in 0..index { earlier * width + width <= index * width }
+  unfold is_packing(more, rest, width, values, index + 1)
+}
+
+proof fn words_join(pending: u64, next: u64, used: Int, width: Width) {
+  require 0 <= used < 64, next < 1 << width
+  claim every at in 0..64 {
+    has_bit(pending | (next <<% used), at) == (has_bit(pending, at) or has_bit(next, at - used))
+  } by bits
+
+  claim if used > 0 {
+    every at in 0..64 {
+      has_bit(next >> (64 - used), at) == has_bit(next, at + 64 - used)
+    }
+  } by bits
+
+  claim every at in 0..64 { at < width or not has_bit(next, at) } by bits
+}
+
+proof fn bits_make_number(bytes: [u8], start: Int, width: Width, value: u64) {
+  require value < 1 << width, word_matches(value, bytes, start, 0, width)
+  claim number_at(bytes, start, width) == value
+
+  low_bits.field_is_number(value, bytes, start, 0, width)
+}
+
+proof fn packing_ends(bytes: [u8], pending: u64, all: [u8], width: Width, values: [Int]) {
+  spec used = values.size * width - 8 * bytes.size
+
+  require 0 <= used < 64, all == bytes + pending.le_bytes()[..byte_size(used)]
+  require all_fit(values, width), is_packing(bytes, pending, width, values, values.size)
+
+  claim are_fields(all, width, values)
+
+  unfold is_packing(bytes, pending, width, values, values.size)
+  prove every at in 0..64 { bit_at(pending.le_bytes(), at) == Int(has_bit(pending, at)) } by {
+    cases at
+  }
+
+  prove every at in 0..8 * all.size { bit_at(all, at) == packed_bit(bytes, pending, at) }
+  prove every index, value in values { number_at(all, index * width, width) == value } by {
+    prove index * width + width <= values.size * width
+    bits_make_number(all, index * width, width, u64(value))
+  }
+}
