@@ -6,6 +6,7 @@
 part proofs/bits
 
 import cursor/low_bits { bit_at, number_at, word_matches }
+import ./contents { Contents }
 import ./rising { are_rising, is_set, rank_of }
 
 pub const read_ahead = 32
@@ -22,14 +23,27 @@ type Position = Int where 0 <= it < 1 << 58
 
 pub type Width = Int where 0 <= it <= window_width
 
-// A place in bytes that a writer made or `open` accepted, with `read_ahead` bytes to spare.
-// Whatever takes one trusts what it reads there. It isn't a slice, since making those slows a
-// lookup.
-pub data Sound { image: [u8], start: Position = 0 }
-
-pub inline fn Sound.skip(self, count: Int) -> Sound {
-  Sound { image: @image, start: @start + count }
+// A place in a block's body, and the contents that the body was written for. Whatever takes one
+// trusts what it reads there, so it has its callers prove that: see `Header.holds` in block.stet.
+// It isn't a slice, since making those slows a lookup.
+pub data Sound {
+  image: [u8],
+  start: Position = 0,
+  contents: ProofOnly<Contents> = proof_only(Contents {}),
 }
+
+// Whether it has this many bytes, and `read_ahead` more to spare.
+pub spec fn Sound.has_room(self, size: Int) -> Bool {
+  0 <= size <= @image.size - read_ahead - @start
+}
+
+pub spec fn Sound.first_bytes(self, size: Int) -> [u8] {
+  require @has_room(size)
+
+  @image[@start..@start + size]
+}
+
+pub inline fn Sound.skip(self, count: Int) -> Sound { Sound { ..self, start: @start + count } }
 
 pub inline fn Sound.bytes(self) -> [u8] { @image[@start..] }
 

@@ -2,6 +2,7 @@
 // has in all. Each takes two bytes, or eight in a set that's too large for that.
 
 import ./bits { Count, Offset }
+import ./rising { are_in_order, is_set, rank_of, shifted }
 import ./splice { Edit }
 
 // For a set of `count` offsets, all below `universe`, whose groups each span 2^group_width.
@@ -13,6 +14,40 @@ inline fn Ranks.is_narrow(self) -> Bool { @count <= u16.max_value() }
 
 pub inline fn Ranks.byte_size(self) -> Int {
   (@group_count() + 1) * if @is_narrow() { 2 } else { 8 }
+}
+
+// Whether the bytes are just the ranks of this set.
+pub spec fn Ranks.are_written(self, bytes: [u8], offsets: [Int]) -> Bool {
+  opaque
+
+  bytes.size == @byte_size() and @are_at(bytes, 0, offsets)
+}
+
+// Whether the ranks of this set begin at `start`.
+pub spec fn Ranks.are_at(self, bytes: [u8], start: Int, offsets: [Int]) -> Bool {
+  0 <= start <= bytes.size - @byte_size() and every group in 0..=@group_count() {
+    @stored(bytes, start, group) == rank_of(shifted(offsets, @group_width), group)
+  }
+}
+
+pub spec fn Ranks.stored(self, bytes: [u8], start: Int, group: Int) -> Int {
+  require 0 <= start <= bytes.size - @byte_size(), 0 <= group <= @group_count()
+
+  if @is_narrow() {
+    Int(bytes.load_le16(start + 2 * group))
+  } else {
+    Int.wrap(bytes.load_le64(start + 8 * group))
+  }
+}
+
+pub proof fn Ranks.are_read(self, bytes: [u8], start: Int, offsets: [Int]) {
+  require 0 <= start <= bytes.size - @byte_size()
+
+  spec own = bytes[start..start + @byte_size()]
+  claim @are_written(own, offsets) == @are_at(bytes, start, offsets)
+
+  unfold @are_written(own, offsets)
+  prove every group in 0..=@group_count() { @stored(own, 0, group) == @stored(bytes, start, group) }
 }
 
 // Returns how many offsets come before this group. The ranks begin at `start`.
@@ -32,6 +67,11 @@ pub inline fn Ranks.narrow_span(self, bytes: [u8], start: Int, group: Int) -> (C
 }
 
 inline fn Ranks.set(self, edit bytes: [u8], group: Int, rank: Int) {
+  proved require bytes.size == @byte_size() and 0 <= group <= @group_count()
+  claim every other in 0..=@group_count() {
+    @stored(bytes, 0, other) == if other == group { rank } else { @stored(old bytes, 0, other) }
+  }
+
   if @is_narrow() {
     bytes.store_le16(2 * group, u16(rank))
   } else {
@@ -39,18 +79,46 @@ inline fn Ranks.set(self, edit bytes: [u8], group: Int, rank: Int) {
   }
 }
 
-// The offsets have to be rising.
 pub inline fn Ranks.write(self, offsets: [Int], edit out: List<u8>) {
+  proved require is_set(offsets, @universe)
+  claim (old out).is_prefix_of(out) and out.size == old out.size + @byte_size()
+  claim @are_written(out[old out.size..], offsets)
+
+  spec groups = shifted(offsets, @group_width)
+  proof rising.shifted_set_is_in_order(offsets, @universe, @group_width)
   out.grow_by(@byte_size(), 0)
   edit bytes = out.last_items(@byte_size())
-  for index, offset in offsets { @set(edit bytes, (offset >> @group_width) + 1, index + 1) }
+  for index, offset in offsets {
+    invariant every group in 0..=@group_count() {
+      @stored(bytes, 0, group) == end_so_far(groups, index, group - 1)
+    }
+
+    @set(edit bytes, (offset >> @group_width) + 1, index + 1)
+  }
 
   // That left a 0 after each empty group.
   var rank = 0
-  for group in 1..=@group_count() {
+  for group in 1..@group_count() + 1 {
+    invariant rank == rank_of(groups, group - 1)
+    invariant every other in 0..=@group_count() {
+      @stored(bytes, 0, other)
+        == if other < group {
+          rank_of(groups, other)
+        } else {
+          end_so_far(groups, groups.size, other - 1)
+        }
+    }
+
     rank = max(rank, @before(bytes, 0, group))
     @set(edit bytes, group, rank)
   }
+}
+
+// Returns how many of the first `count` offsets are in this group or before it, or 0 if none of
+// them is in it.
+spec fn end_so_far(groups: [Int], count: Int, group: Int) -> Int {
+  end = min(count, rank_of(groups, group + 1))
+  if rank_of(groups, group) < end { end } else { 0 }
 }
 
 // Appends these ranks, given those from before the edits, which had the same groups.

@@ -71,3 +71,52 @@ pub proof fn set_fits(values: [Int], limit: Int) {
 
   if values.size > 0 { rising_values_spread(values, 0, values.size - 1) }
 }
+
+// Returns each value without its lowest bits, which names the group or the bucket that it's in.
+pub spec fn shifted(values: [Int], width: Int) -> [Int] {
+  opaque
+
+  require 0 <= width < 64
+  claim result.size == values.size
+  claim every at, value in values { result[at] == value >> width }
+
+  values.map(value => value >> width)
+}
+
+pub proof fn shift_keeps_order(low: Int, high: Int, width: Int) {
+  require 0 <= low <= high < 1 << 63, 0 <= width < 64
+  claim 0 <= low >> width <= high >> width by bits
+}
+
+pub proof fn shifted_set_is_in_order(values: [Int], limit: Int, width: Int) {
+  require is_set(values, limit), limit < 1 << 63, 0 <= width < 64
+  claim are_in_order(shifted(values, width))
+  claim every value in shifted(values, width) { value <= (limit - 1) >> width }
+
+  prove every j in 0..values.size {
+    every i in 0..=j { 0 <= values[i] >> width <= values[j] >> width }
+  } by {
+    shift_keeps_order(values[i], values[j], width)
+  }
+
+  prove every value in values { value >> width <= (limit - 1) >> width } by {
+    shift_keeps_order(value, limit - 1, width)
+  }
+}
+
+pub proof fn ranks_agree(a: [Int], a_limit: Int, b: [Int], b_limit: Int) {
+  require a.size == b.size, every at, value in a { (value < a_limit) == (b[at] < b_limit) }
+  claim rank_of(a, a_limit) == rank_of(b, b_limit)
+}
+
+pub proof fn same_members(a: [Int], b: [Int], limit: Int) {
+  require is_set(a, limit),
+    is_set(b, limit),
+    every value in 0..limit { a.has(value) == b.has(value) }
+  claim a == b
+
+  prove every value in a { b.has(value) }
+  prove every value in b { a.has(value) }
+
+  same_members_sorted(a, b, (x, y) => x < y)
+}

@@ -219,3 +219,45 @@ proof fn packing_ends(bytes: [u8], pending: u64, all: [u8], width: Width, values
     bits_make_number(all, index * width, width, u64(value))
   }
 }
+
+// Counting the ones in a run of bits counts the places that they stand for.
+pub proof fn ones_are_ranked(bytes: [u8], start: Int, places: [Int], first: Int, count: Int) {
+  require are_rising(places), start >= 0, count >= 0
+  require every at in 0..count { bit_at(bytes, start + at) == Int(places.has(first + at)) }
+  claim ones_before(bytes, start + count) - ones_before(bytes, start)
+    == rank_of(places, first + count) - rank_of(places, first)
+
+  if count > 0 {
+    ones_are_ranked(bytes, start, places, first, count - 1)
+    rising.rank_steps(places, first + count - 1)
+    unfold ones_before(bytes, start + count)
+  }
+}
+
+// Reads the ones in bytes[start..end] from the whole.
+pub proof fn ones_are_read(bytes: [u8], start: Int, end: Int, size: Int, places: [Int]) {
+  require 0 <= start <= end <= bytes.size, are_ones(bytes[start..end], size, places)
+  claim is_set(places, size) and end - start == (size + 7) / 8
+  claim every at in 0..size { bit_at(bytes, 8 * start + at) == Int(places.has(at)) }
+
+  unfold are_ones(bytes[start..end], size, places)
+  slice_has_same_bits(bytes, start, end)
+}
+
+pub proof fn padded_ones_are_written(bytes: [u8], size: Int) {
+  require 0 <= size <= 8 * bytes.size, ends_after(bytes[..(size + 7) / 8], size)
+  claim are_ones(bytes[..(size + 7) / 8], size, ones_of(bytes, size))
+
+  slice_has_same_bits(bytes, 0, (size + 7) / 8)
+  unfold are_ones(bytes[..(size + 7) / 8], size, ones_of(bytes, size))
+}
+
+pub proof fn ones_are_found(bytes: [u8], start: Int, size: Int, places: [Int]) {
+  require 0 <= start <= bytes.size, size <= 8 * (bytes.size - start), is_set(places, size)
+  require every at in 0..size { bit_at(bytes, 8 * start + at) == Int(places.has(at)) }
+  claim ones_of(bytes[start..], size) == places
+
+  slice_has_same_bits(bytes, start, bytes.size)
+  prove every at in 0..size { ones_of(bytes[start..], size).has(at) == places.has(at) }
+  rising.same_members(ones_of(bytes[start..], size), places, size)
+}

@@ -1,0 +1,72 @@
+// How a bitmap's parts read from the bytes that they're in.
+
+part of bitmap
+
+proof fn groups_are_ranked(offsets: [Int], group: Int) {
+  claim rank_of(shifted(offsets, group_width), group) == rank_of(offsets, group * group_size)
+
+  rising.ranks_agree(shifted(offsets, group_width), group, offsets, group * group_size)
+}
+
+proof fn Shape.is_read(self, set: Sound) {
+  require @holds(set)
+
+  spec bytes = set.bytes()
+  spec offsets = set.contents.offsets
+  claim is_set(offsets, @universe) and @ranks().are_at(bytes, 0, offsets)
+  claim every at in 0..@universe {
+    bit_at(bytes, 8 * @bits_start() + at) == Int(offsets.has(at))
+  }
+
+  prove set.first_bytes(@byte_size())[..@bits_start()] == bytes[..@bits_start()]
+  prove set.first_bytes(@byte_size())[@bits_start()..] == bytes[@bits_start()..@byte_size()]
+  @ranks().are_read(bytes, 0, offsets)
+  bits.ones_are_read(bytes, @bits_start(), @byte_size(), @universe, offsets)
+}
+
+proof fn Shape.group_is_counted(self, set: Sound, words: [u8], group: Int, bit: Int) {
+  spec start = @bits_start() + group * (group_size / 8)
+
+  require @holds(set), group >= 0, 0 <= bit < group_size, group * group_size + bit < @universe
+  require words == set.bytes()[start..start + group_size / 8]
+
+  claim @ranks().stored(set.bytes(), 0, group) + ones_before(words, bit)
+    == rank_of(set.contents.offsets, group * group_size + bit)
+
+  @is_read(set)
+  groups_are_ranked(set.contents.offsets, group)
+  bits.slice_has_same_bits(set.bytes(), start, start + group_size / 8)
+  prove every at in 0..bit {
+    bit_at(set.bytes(), 8 * @bits_start() + (group * group_size + at))
+      == Int(set.contents.offsets.has(group * group_size + at))
+  }
+
+  bits.ones_are_ranked(words, 0, set.contents.offsets, group * group_size, bit)
+}
+
+proof fn Shape.is_checked(self, bytes: [u8]) {
+  spec offsets = @offsets_in(bytes)
+  spec groups = @ranks().group_count()
+
+  require bytes.size >= @byte_size(), rank_of(offsets, @universe) == @count
+  require every group in 0..groups {
+    @ranks().stored(bytes, 0, group) == rank_of(offsets, group * group_size)
+  }
+
+  require @ranks().stored(bytes, 0, groups) == @count
+  require bits.ends_after(bytes[@bits_start()..][..bits.byte_size(@universe)], @universe)
+
+  claim @is_written(bytes[..@byte_size()], offsets)
+
+  prove every group in 0..=groups {
+    @ranks().stored(bytes, 0, group) == rank_of(shifted(offsets, group_width), group)
+  } by {
+    groups_are_ranked(offsets, group)
+  }
+
+  @ranks().are_read(bytes, 0, offsets)
+  bits.padded_ones_are_written(bytes[@bits_start()..], @universe)
+  prove bytes[..@byte_size()][@bits_start()..]
+    == bytes[@bits_start()..][..bits.byte_size(@universe)]
+  prove bytes[..@byte_size()][..@bits_start()] == bytes[..@bits_start()]
+}
