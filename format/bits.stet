@@ -95,6 +95,7 @@ pub inline fn lowest(word: u64, count: Int) -> u64 { word & ((u64(1) << count) -
 // Returns the `width` bits that start at this bit.
 pub inline fn read_at(bytes: [u8], bit: Int, width: Width) -> u64 {
   claim bit >= 0 and result == number_at(bytes, bit, width) by { word_is_read(bytes, bit, width) }
+  claim result >> width == 0 by bits
   claim word_matches(result, bytes, bit, 0, width) by { word_is_read(bytes, bit, width) }
 
   lowest(bytes.load_le64(bit >> 3) >> (bit & 7), width)
@@ -244,16 +245,58 @@ fn plain_select(word: u64, rank: Int) -> u8 {
   u8(rest.trailing_zeros())
 }
 
-// Returns the place of the one that has `rank` ones below it. The word must have such a one.
+const each_byte: u64 = 0x0101_0101_0101_0101
+
+// Returns the place of the one that has `rank` ones below it.
 pub inline fn select(word: u64, rank: Int) -> Int {
-  each_byte: u64 = 0x0101_0101_0101_0101
+  proved require 0 <= rank < word.count_ones()
+  claim 0 <= result < 64 and has_bit(word, result) and ones_below(word, result) == rank
+
+  totals = running_totals(count_in_bytes(word))
+  prove every at in 0..8 {
+    ones_below(word, 8 * at + 8) == ones_below(word, 8 * at) + byte_of(word, at).count_ones()
+  } by {
+    byte_is_counted(word, 8 * at, 8)
+  }
+
+  prove every at in 0..8 { byte_of(totals, at) == ones_below(word, 8 * at + 8) }
+  (shift, passed) = first_total_above(totals, rank)
+  byte = u8.wrap(word >> shift)
+  proof byte_is_counted(word, shift, 8)
+  proof table_selects(byte, rank - passed)
+  place = Int(ones_in_byte[Int(byte) * 8 + rank - passed])
+  proof byte_is_counted(word, shift, place)
+  shift + place
+}
+
+// Replaces each byte by how many ones it has.
+inline fn count_in_bytes(word: u64) -> u64 {
+  claim every at in 0..8 { byte_of(result, at) == byte_of(word, at).count_ones() } by bits
+
   pairs = word -% ((word >> 1) & (each_byte * 0x55))
   nibbles = (pairs & (each_byte * 0x33)) +% ((pairs >> 2) & (each_byte * 0x33))
+  (nibbles +% (nibbles >> 4)) & (each_byte * 0x0f)
+}
 
-  // Each byte of `totals` counts the ones up to the end of that byte of the word.
-  totals = ((nibbles +% (nibbles >> 4)) & (each_byte * 0x0f)) *% each_byte
+// Adds to each byte all those below it.
+inline fn running_totals(counts: u64) -> u64 {
+  proved require every at in 0..8 { byte_of(counts, at) <= 8 }
+  claim byte_of(result, 0) == byte_of(counts, 0) by bits
+  claim every at in 1..8 {
+    byte_of(result, at) == Int(byte_of(result, at - 1)) + byte_of(counts, at)
+  } by bits
+
+  counts *% each_byte
+}
+
+// Returns the first bit of the first byte that's above `rank`, and the byte before that one.
+inline fn first_total_above(totals: u64, rank: Int) -> (Int, Int) {
+  proved require 0 <= rank < byte_of(totals, 7) and every at in 0..8 { byte_of(totals, at) <= 64 }
+  claim 0 <= result.0 < 64 and result.0 % 8 == 0 by bits
+  claim result.1 <= rank < byte_of(totals, result.0 / 8) by bits
+  claim result.1 == if result.0 == 0 { 0 } else { byte_of(totals, result.0 / 8 - 1) } by bits
+
   is_past_rank = ((totals | (each_byte * 0x80)) -% u64(rank + 1) *% each_byte) & (each_byte * 0x80)
   shift = is_past_rank.trailing_zeros() - 7
-  ones_below = Int(u8.wrap((totals <<% 8) >> shift))
-  shift + Int(ones_in_byte[Int(u8.wrap(word >> shift)) * 8 + rank - ones_below])
+  (shift, Int(u8.wrap((totals <<% 8) >> shift)))
 }

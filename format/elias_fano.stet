@@ -15,9 +15,15 @@
 //
 // Each part is padded with zeros to a whole byte.
 
+part proofs/elias_fano
+
 import masks
-import ./bits { Count, Offset, Sound, Width, window_width }
+import cursor/low_bits { bit_at, number_at, word_matches }
+import ./bits {
+  Count, Offset, Sound, Width, are_fields, are_ones, ones_before, ones_below, window_width,
+}
 import ./ranks { Ranks }
+import ./rising { are_in_order, are_rising, is_set, rank_of, shifted }
 import ./splice as splices { Edit, splice }
 
 const tail_width = 8
@@ -90,21 +96,82 @@ inline fn Shape.bucket_at_mark(self, bytes: [u8], mark: Int) -> Int {
   Int.wrap(bytes.load_le64(@marks_start() + 8 * (mark - 1)))
 }
 
-// The offsets have to be rising.
+// Whether the bytes are just this set's list.
+pub spec fn Shape.is_written(self, bytes: [u8], offsets: [Int]) -> Bool {
+  opaque
+
+  bytes.size == @byte_size()
+    and offsets.size == @count
+    and is_set(offsets, @universe)
+    and (every at, offset in offsets { bytes[at] == offset & 0xff })
+    and @ranks().are_written(bytes[@count..@highs_start()], offsets)
+    and are_ones(bytes[@highs_start()..@mids_start()], @count + @bucket_count(), @places(offsets))
+    and are_fields(bytes[@mids_start()..@marks_start()], @mid_width(), @mids(offsets))
+    and every mark in 1..=@mark_count() {
+      @bucket_at_mark(bytes, mark) == @buckets(offsets)[mark * mark_step]
+    }
+}
+
+pub spec fn Shape.holds(self, list: Sound) -> Bool {
+  list.has_room(@byte_size()) and @is_written(list.first_bytes(@byte_size()), list.contents.offsets)
+}
+
+spec fn Shape.buckets(self, offsets: [Int]) -> [Int] { shifted(offsets, @low_width()) }
+
+// Returns the place of each offset's one in the highs.
+spec fn Shape.places(self, offsets: [Int]) -> [Int] {
+  opaque
+
+  claim result.size == offsets.size
+  claim every at, bucket in @buckets(offsets) { result[at] == bucket + at }
+
+  range_list(0, offsets.size).map(at => @buckets(offsets)[at] + at)
+}
+
+spec fn Shape.mids(self, offsets: [Int]) -> [Int] { offsets.map(offset => @mid_of(offset)) }
+
+spec fn Shape.mid_of(self, offset: Int) -> Int {
+  (offset & ((1 << @low_width()) - 1)) >> tail_width
+}
+
 pub simd fn Shape.write(self, offsets: [Int], edit out: List<u8>) {
   require offsets.size == @count
+  proved require is_set(offsets, @universe)
+  claim (old out).is_prefix_of(out) and out.size == old out.size + @byte_size()
+  claim @is_written(out[old out.size..], offsets)
 
+  spec start = out.size
   for offset in offsets { out.push(u8.wrap(offset)) }
+  spec tails = out
+  prove tails.size == start + @count
+    and every at, offset in offsets { tails[start + at] == offset & 0xff }
   @ranks().write(offsets, edit out)
+  spec ranks = out
+  proof @places_rise(offsets)
+  prove range_list(0, @count).map(at => (offsets[at] >> @low_width()) + at) == @places(offsets)
   bits.put_ones(edit out, @count + @bucket_count(), @count, at => {
     (offsets[at] >> @low_width()) + at
   })
 
+  spec highs = out
+  proof @mids_fit(offsets)
   if @mid_width() > 0 {
+    prove range_list(0, @count).map(at => @low_bits(offsets[at]) >> tail_width) == @mids(offsets)
     bits.put_fields(edit out, @count, @mid_width(), at => @low_bits(offsets[at]) >> tail_width)
   }
 
-  for mark in 1..=@mark_count() { out.put_le64(u64(offsets[mark * mark_step] >> @low_width())) }
+  spec mids = out
+  prove are_fields(mids[highs.size..], @mid_width(), @mids(offsets))
+  for mark in 1..@mark_count() + 1 {
+    invariant mids.is_prefix_of(out) and out.size == mids.size + 8 * (mark - 1)
+    invariant every done in 1..mark {
+      out.load_le64(mids.size + 8 * (done - 1)) == @buckets(offsets)[done * mark_step]
+    }
+
+    out.put_le64(u64(offsets[mark * mark_step] >> @low_width()))
+  }
+
+  proof @parts_join(start, tails, ranks, highs, mids, out, offsets)
 }
 
 // Appends the set as it is after these edits to the one that `earlier` and `list` describe.
@@ -181,6 +248,12 @@ pub inline fn Shape.prefetch(self, list: Sound, offset: Offset, rank: u32) {
 
 // Returns how many of the set's offsets are below this one, or none if it isn't in the set.
 pub inline fn Shape.find(self, list: Sound, offset: Offset) -> Count? {
+  proved require @holds(list) and offset < @universe
+  spec offsets = list.contents.offsets
+  claim result == if offsets.has(offset) { some(rank_of(offsets, offset)) } else { none }
+
+  proof @is_read(list)
+  proof @group_has_offset(list, offset)
   (image, start) = (list.image, list.start)
   group = offset >> @group_width
   (first, size) = @ranks().narrow_span(image, start + @count, group) else (0, -1)
@@ -192,14 +265,40 @@ pub inline fn Shape.find(self, list: Sound, offset: Offset) -> Count? {
   row = image[start + first..start + first + row_size]
   var matches = bits.lowest(masks.bitmask_x32(lane => row[lane] == u8.wrap(offset)), size)
 
+  spec wanted = rank_of(offsets, offset) - first
+  proof bits.lowest_keeps_bits(masks.bitmask_x32(lane => row[lane] == u8.wrap(offset)), size)
+  prove every lane in 0..64 {
+    has_bit(matches, lane) == (lane < size and offsets[first + lane] & 0xff == offset & 0xff)
+  }
+
+  spec all = matches
+
   // Most lookups end here. With a `while`, the compiler would do the loop's setup before this test.
   if matches == 0 { return none }
   loop {
+    invariant matches != 0
+      and every lane in 0..64 { has_bit(all, lane) or not has_bit(matches, lane) }
+    invariant if offsets.has(offset) { has_bit(matches, wanted) }
+
+    proof bits.lowest_one_is_cleared(matches)
+
     // An offset is in the bucket if its one in the highs is the right distance into the group's.
     lane = matches.trailing_zeros()
     highs = @highs_at(list.bytes(), @first_bucket(group) + first)
     place = lane + (offset >> @low_width()) - @first_bucket(group)
     is_in_bucket = ((highs >> place) & 1 == 1) & (bits.lowest(highs, place).count_ones() == lane)
+    proof @one_is_in_bucket(
+      list,
+      highs,
+      @first_bucket(group) + first,
+      first,
+      lane,
+      offset >> @low_width(),
+    )
+    prove is_in_bucket == (offsets[first + lane] >> @low_width() == offset >> @low_width())
+    proof @low_is_read(list, first + lane)
+    proof @offsets_compare(offsets[first + lane], offset)
+    proof rising.rank_is_place(offsets, first + lane)
     if is_in_bucket
         and (@mid_width() == 0 or @low_at(list.bytes(), first + lane) == @low_bits(offset)) {
       return first + lane
@@ -212,33 +311,67 @@ pub inline fn Shape.find(self, list: Sound, offset: Offset) -> Count? {
 
 // Returns how many of the set's offsets are below this one, and whether it's in the set.
 pub simd fn Shape.search(self, list: Sound, offset: Int) -> (Int, Bool) {
+  proved require @holds(list) and 0 <= offset < @universe
+  spec offsets = list.contents.offsets
+  claim result.0 == rank_of(offsets, offset) and result.1 == offsets.has(offset)
+
+  proof @is_read(list)
+  proof @bucket_has_offset(offsets, offset)
   (bytes, bucket, low) = (list.bytes(), offset >> @low_width(), @low_bits(offset))
-  var index = @count_before(bytes, bucket)
+  var index = @count_before(list, bucket)
   var left = (~@highs_at(bytes, bucket + index)).trailing_zeros()
+  spec end = rank_of(@buckets(offsets), bucket + 1)
+  spec start = index
+  proof @run_is_measured(list, @highs_at(bytes, bucket + index), bucket)
   if left == 0 { return (index, false) }
-  if left >= window_width { left = @count_through(bytes, bucket) - index }
+  if left >= window_width { left = @count_through(list, bucket) - index }
 
   while left > 1 {
+    invariant start <= index and left >= 1 and index + left <= end
+    invariant index == start or offsets[index] <= offset
+    invariant every at in index + left..offsets.size { offsets[at] > offset }
+
     half = left / 2
+    proof @low_is_read(list, index + half)
+    proof @offsets_compare(offsets[index + half], offset)
     index += half * Int(@low_at(bytes, index + half) <= low)
     left -= half
+  }
+
+  proof @low_is_read(list, index)
+  proof @offsets_compare(offsets[index], offset)
+  proof rising.rank_steps(offsets, offset)
+  prove every at, other in offsets {
+    (other < offset) == (at < index + Int(offsets[index] < offset))
   }
 
   nearest = @low_at(bytes, index)
   (index + Int(nearest < low), nearest == low)
 }
 
-inline fn Shape.count_through(self, bytes: [u8], bucket: Int) -> Int {
-  if bucket + 1 == @bucket_count() { @count } else { @count_before(bytes, bucket + 1) }
+inline fn Shape.count_through(self, list: Sound, bucket: Int) -> Int {
+  if bucket + 1 == @bucket_count() { @count } else { @count_before(list, bucket + 1) }
 }
 
 // Returns how many offsets are in the buckets before this one. It reads the highs from the start of
 // the bucket's group, or from the group's last mark before the bucket if there is one.
-inline fn Shape.count_before(self, bytes: [u8], bucket: Int) -> Int {
+inline fn Shape.count_before(self, list: Sound, bucket: Int) -> Int {
+  proved require @holds(list) and 0 <= bucket < @bucket_count()
+  spec buckets = @buckets(list.contents.offsets)
+  claim result == rank_of(buckets, bucket)
+
+  bytes = list.bytes()
+  proof @is_read(list)
   group = bucket >> (@group_width - @low_width())
+  proof @group_is_buckets(list, group)
+  proof @group_is_buckets(list, group + 1)
   var from = @first_bucket(group), rank = @count_before_group(bytes, group)
   var low = rank / mark_step + 1, high = (@count_before_group(bytes, group + 1) - 1) / mark_step
   while low <= high {
+    invariant low >= 1 and high <= @mark_count()
+    invariant 0 <= from <= bucket and rank_of(buckets, from) <= rank <= rank_of(buckets, from + 1)
+    invariant from < bucket or rank == rank_of(buckets, from)
+
     mark = (low + high) / 2
     if @bucket_at_mark(bytes, mark) < bucket {
       (from, rank, low) = (@bucket_at_mark(bytes, mark), mark * mark_step, mark + 1)
@@ -248,8 +381,17 @@ inline fn Shape.count_before(self, bytes: [u8], bucket: Int) -> Int {
   }
 
   var place = from + rank, to_skip = bucket - from
+  spec goal = bucket + rank_of(buckets, bucket)
+  proof @bucket_is_a_run(list, from, place)
+  proof rising.ranks_rise(buckets, min(from + 1, bucket), bucket)
   loop {
+    invariant 0 <= place <= goal
+      and to_skip == bucket - @zeros_before(bytes, place)
+      and to_skip >= 0
+    decreases goal - place
+
     zeros = bits.lowest(~@highs_at(bytes, place), window_width)
+    proof @zeros_lead_to_bucket(list, @highs_at(bytes, place), place, bucket)
 
     // The extra one at the bottom is what's selected if there are no zeros to skip.
     if to_skip <= zeros.count_ones() {
@@ -264,10 +406,22 @@ inline fn Shape.count_before(self, bytes: [u8], bucket: Int) -> Int {
 // Fills the list with the set's offsets.
 pub simd fn Shape.unpack(self, list: Sound, edit offsets: List<Int>) {
   require offsets.is_empty()
+  proved require @holds(list)
+  spec all = list.contents.offsets
+  claim offsets == all
 
   bytes = list.bytes()
+  proof @is_read(list)
+  proof bits.ones_are_found(bytes, @highs_start(), @count + @bucket_count(), @places(all))
   bits.list_ones(bytes[@highs_start()..], @count + @bucket_count(), edit offsets)
   for index in 0..offsets.size {
+    invariant offsets.size == all.size
+    invariant every at, offset in offsets {
+      offset == if at < index { all[at] } else { @places(all)[at] }
+    }
+
+    proof @low_is_read(list, index)
+    proof @offsets_compare(all[index], all[index])
     offsets[index] = ((offsets[index] - index) << @low_width()) | @low_at(bytes, index)
   }
 }

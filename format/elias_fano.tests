@@ -82,12 +82,12 @@ test "a list on both sides of the change to wide ranks" {
   check_round_trip(20 * count, List.filled_by(count, index => 20 * index))
 }
 
-fn bit_at(bytes: [u8], place: Int) -> Int { Int(bytes[place / 8] >> (place % 8)) & 1 }
+fn plain_bit(bytes: [u8], place: Int) -> Int { Int(bytes[place / 8] >> (place % 8)) & 1 }
 
 fn plain_low(shape: Shape, bytes: [u8], index: Int) -> Int {
   var low = Int(bytes[index])
   for bit in 0..shape.mid_width() {
-    low |= bit_at(bytes, 8 * shape.mids_start() + index * shape.mid_width() + bit) << (8 + bit)
+    low |= plain_bit(bytes, 8 * shape.mids_start() + index * shape.mid_width() + bit) << (8 + bit)
   }
 
   low
@@ -97,7 +97,7 @@ fn plain_low(shape: Shape, bytes: [u8], index: Int) -> Int {
 fn is_written_again(shape: Shape, bytes: [u8]) -> Bool {
   var offsets = List<Int>()
   for place in 0..shape.count + shape.bucket_count() {
-    if bit_at(bytes, 8 * shape.highs_start() + place) == 0 { continue }
+    if plain_bit(bytes, 8 * shape.highs_start() + place) == 0 { continue }
     if offsets.size == shape.count { return false }
     offset = ((place - offsets.size) << shape.low_width()) | plain_low(shape, bytes, offsets.size)
     if offset <= (offsets.last() else -1) or offset >= shape.universe { return false }

@@ -261,3 +261,104 @@ pub proof fn ones_are_found(bytes: [u8], start: Int, size: Int, places: [Int]) {
   prove every at in 0..size { ones_of(bytes[start..], size).has(at) == places.has(at) }
   rising.same_members(ones_of(bytes[start..], size), places, size)
 }
+
+proof fn byte_is_counted(word: u64, shift: Int, count: Int) {
+  require 0 <= shift <= 56, 0 <= count <= 8
+
+  spec byte = u64(u8.wrap(word >> shift))
+  claim ones_below(word, shift + count) == ones_below(word, shift) + ones_below(byte, count)
+  claim count == 8 or has_bit(byte, count) == has_bit(word, shift + count) by bits
+
+  if count > 0 {
+    byte_is_counted(word, shift, count - 1)
+    one_more_is_counted(word, shift + count - 1)
+    one_more_is_counted(byte, count - 1)
+  }
+}
+
+proof fn table_selects(byte: u8, rank: Int) {
+  require 0 <= rank < ones_below(byte, 8)
+
+  spec place = Int(ones_in_byte[Int(byte) * 8 + rank])
+  claim rank < 8 and place < 8 and has_bit(byte, place) and ones_below(byte, place) == rank by {
+    cases byte
+  }
+}
+
+// Reads one of the fields in bytes[start..end] from the whole.
+pub proof fn field_is_read(
+  bytes: [u8],
+  start: Int,
+  end: Int,
+  width: Width,
+  values: [Int],
+  index: Int,
+) {
+  require 0 <= start <= end <= bytes.size, are_fields(bytes[start..end], width, values)
+  require 0 <= index < values.size
+  claim number_at(bytes, start * 8 + index * width, width) == values[index]
+  claim 0 <= index * width <= 8 * (end - start) - width
+
+  unfold are_fields(bytes[start..end], width, values)
+  prove index * width + width <= values.size * width
+  low_bits.slice_has_same_number(bytes, start, end, index * width, width)
+}
+
+// Returns the numbers that the first `count` fields hold.
+pub spec fn fields_of(bytes: [u8], width: Int, count: Int) -> [Int] {
+  opaque
+
+  claim result.size == max(count, 0) and has_fields(bytes, width, result)
+
+  range_list(0, count).map(at => number_at(bytes, at * width, width))
+}
+
+pub proof fn padded_fields_are_written(bytes: [u8], width: Width, values: [Int]) {
+  spec size = (values.size * width + 7) / 8
+
+  require size <= bytes.size,
+    has_fields(bytes, width, values),
+    ends_after(bytes[..size], values.size * width)
+
+  claim are_fields(bytes[..size], width, values)
+
+  prove every at, value in values { number_at(bytes[..size], at * width, width) == value } by {
+    prove at * width + width <= values.size * width
+    low_bits.slice_has_same_number(bytes, 0, size, at * width, width)
+  }
+
+  unfold are_fields(bytes[..size], width, values)
+}
+
+pub proof fn lowest_one_is_cleared(word: u64) {
+  require word != 0
+
+  spec place = word.trailing_zeros()
+  claim place < 64 and has_bit(word, place) by bits
+  claim every at in 0..64 {
+    has_bit(word & (word - 1), at) == (has_bit(word, at) and at != place)
+  } by bits
+}
+
+pub proof fn ones_add_up(bytes: [u8], start: Int, end: Int) {
+  require start <= end
+  claim 0 <= ones_before(bytes, end) - ones_before(bytes, start) <= end - start
+
+  if start < end {
+    ones_add_up(bytes, start, end - 1)
+    unfold ones_before(bytes, end)
+  }
+}
+
+// Turning a window's bits over counts its zeros.
+pub proof fn zeros_are_counted(word: u64, width: Width, count: Int) {
+  require 0 <= count <= width
+  claim ones_below(lowest(~word, width), count) == count - ones_below(word, count)
+  claim count == width or has_bit(lowest(~word, width), count) != has_bit(word, count) by bits
+
+  if count > 0 {
+    zeros_are_counted(word, width, count - 1)
+    one_more_is_counted(word, count - 1)
+    one_more_is_counted(lowest(~word, width), count - 1)
+  }
+}
