@@ -15,7 +15,7 @@
 //
 // Each part is padded with zeros to a whole byte.
 
-part proofs/elias_fano
+part proofs/elias_fano, proofs/elias_fano_checks
 
 import masks
 import cursor/low_bits { bit_at, number_at, word_matches }
@@ -426,9 +426,26 @@ pub simd fn Shape.unpack(self, list: Sound, edit offsets: List<Int>) {
   }
 }
 
+// Returns the set that these bytes are the list of, if they're sound.
+pub spec fn Shape.offsets_in(self, bytes: [u8]) -> [Int] {
+  opaque
+
+  claim result.size == @buckets_in(bytes).size
+  claim every at, bucket in @buckets_in(bytes) {
+    result[at] == (bucket << @low_width()) + @low_in(bytes, at)
+  }
+
+  range_list(0, @buckets_in(bytes).size)
+    .map(at => (@buckets_in(bytes)[at] << @low_width()) + @low_in(bytes, at))
+}
+
 // Whether `write` could have made these bytes. `starts` is scratch space.
 pub inline fn Shape.is_sound(self, bytes: [u8], edit starts: List<Int>) -> Bool {
   require bytes.size >= @byte_size() + bits.read_ahead
+  proved require 0 < @count <= @universe
+  claim if result { @is_written(bytes[..@byte_size()], @offsets_in(bytes)) } by {
+    @is_checked(bytes)
+  }
 
   starts.grow_to(@bucket_count() + 1, 0)
   edit own = starts[..@bucket_count() + 1]
@@ -444,23 +461,62 @@ pub inline fn Shape.is_sound(self, bytes: [u8], edit starts: List<Int>) -> Bool 
 // Notes how many offsets come before each bucket, and then how many there are. Returns false if the
 // highs don't have `count` ones and a zero to end each bucket.
 inline fn Shape.find_starts(self, bytes: [u8], edit starts: [Int]) -> Bool {
+  proved require bytes.size >= @byte_size() + bits.read_ahead and starts.size == @bucket_count() + 1
+  claim if result { @are_starts(starts, bytes) }
+
   size = @count + @bucket_count()
-  var bucket = 0
-  for start in 0..size by window_width {
-    var zeros = bits.lowest(~@highs_at(bytes, start), min(size - start, window_width))
-    if bucket + zeros.count_ones() >= starts.size { return false }
+  spec places = @places_in(bytes)
+  spec buckets = @buckets_in(bytes)
+  proof @buckets_in_are_in_order(bytes)
+  var bucket = 0, start = 0
+  starts[0] = 0
+  while start < size {
+    invariant 0 <= start <= size
+      and bucket == start - rank_of(places, start)
+      and 0 <= bucket < starts.size
+    invariant every done in 0..=bucket { starts[done] == rank_of(buckets, done) }
+
+    width = min(size - start, window_width)
+    window = bits.lowest(~@highs_at(bytes, start), width)
+    proof @window_has_zeros(bytes, @highs_at(bytes, start), start, width)
+    if bucket + window.count_ones() >= starts.size { return false }
+
+    var zeros = window
+    spec var seen = 0
     while zeros != 0 {
+      invariant 0 <= seen <= width and zeros == (window >> seen) <<% seen
+      invariant bucket == start + seen - rank_of(places, start + seen) and 0 <= bucket < starts.size
+      invariant every done in 0..=bucket { starts[done] == rank_of(buckets, done) }
+      decreases width - seen
+
+      proof bits.lowest_one_is_next(window, width, seen)
+      spec zero_at = start + zeros.trailing_zeros()
+      proof rising.run_is_ranked(places, start + seen, zero_at)
+      proof @zero_ends_bucket(bytes, zero_at)
+      proof rising.rank_grows_slowly(places, zero_at + 1, start + width)
       starts[bucket + 1] = start + zeros.trailing_zeros() - bucket
       bucket += 1
+      spec seen = zeros.trailing_zeros() + 1
       zeros &= zeros - 1
     }
+
+    proof bits.lowest_one_is_next(window, width, seen)
+    proof rising.run_is_ranked(places, start + seen, start + width)
+    start += width
   }
 
   bucket == @bucket_count() and starts[bucket] == @count
 }
 
 inline fn Shape.has_right_ranks(self, bytes: [u8], starts: [Int]) -> Bool {
-  for group in 0..=@ranks().group_count() {
+  proved require bytes.size >= @byte_size() and @are_starts(starts, bytes)
+  claim if result { @has_ranks(bytes) }
+
+  for group in 0..@ranks().group_count() + 1 {
+    invariant every done in 0..group {
+      @ranks().stored(bytes, @count, done) == rank_of(@buckets_in(bytes), @first_bucket(done))
+    }
+
     bucket = min(@first_bucket(group), @bucket_count())
     if @count_before_group(bytes, group) != starts[bucket] { return false }
   }
@@ -469,7 +525,14 @@ inline fn Shape.has_right_ranks(self, bytes: [u8], starts: [Int]) -> Bool {
 }
 
 inline fn Shape.has_right_marks(self, bytes: [u8], starts: [Int]) -> Bool {
-  for mark in 1..=@mark_count() {
+  proved require bytes.size >= @byte_size() and @are_starts(starts, bytes)
+  claim if result { @has_marks(bytes) }
+
+  for mark in 1..@mark_count() + 1 {
+    invariant every done in 1..mark {
+      @bucket_at_mark(bytes, done) == @buckets_in(bytes)[done * mark_step]
+    }
+
     bucket = @bucket_at_mark(bytes, mark)
     is_right =
       0 <= bucket < @bucket_count() and starts[bucket] <= mark * mark_step < starts[bucket + 1]
@@ -482,9 +545,19 @@ inline fn Shape.has_right_marks(self, bytes: [u8], starts: [Int]) -> Bool {
 // The lows may only fail to rise where a bucket starts. It's quicker to count all such places, and
 // then those at the starts, than to go through the buckets' offsets.
 inline fn Shape.has_rising_lows(self, bytes: [u8], starts: [Int]) -> Bool {
+  proved require bytes.size >= @byte_size() + bits.read_ahead and @are_starts(starts, bytes)
+  proved require @count > 0
+  claim if result { @lows_rise(bytes, @count) }
+
   if @mid_width() > 0 {
     for bucket in 0..@bucket_count() {
+      invariant @lows_rise(bytes, starts[bucket])
+
       for at in starts[bucket] + 1..starts[bucket + 1] {
+        invariant @lows_rise(bytes, min(at, starts[bucket + 1]))
+
+        proof @low_in_is_read(bytes, at)
+        proof @low_in_is_read(bytes, at - 1)
         if @low_at(bytes, at) <= @low_at(bytes, at - 1) { return false }
       }
     }
@@ -494,13 +567,22 @@ inline fn Shape.has_rising_lows(self, bytes: [u8], starts: [Int]) -> Bool {
 
   var falls = 0
   for at in 0..@count - 1 by row_size {
+    invariant falls == falls_before(bytes, min(at, @count - 1))
+
     row = bytes[at..at + row_size + 1]
     are_falls = masks.bitmask_x32(lane => row[lane + 1] <= row[lane])
+    proof falls_are_counted(bytes, are_falls, at, min(@count - 1 - at, row_size))
     falls += bits.lowest(are_falls, min(@count - 1 - at, row_size)).count_ones()
   }
 
   for bucket in 0..@bucket_count() {
+    spec unseen =
+      falls_before(bytes, @count - 1) - falls_before(bytes, min(starts[bucket], @count - 1))
+
+    invariant falls > unseen or (falls == unseen and @lows_rise(bytes, starts[bucket]))
+
     end = starts[bucket + 1]
+    proof @bucket_has_no_falls(bytes, starts, bucket)
     is_last_of_bucket = (end > starts[bucket]) & (end < @count)
     falls -= Int(is_last_of_bucket & (bytes[end] <= bytes[max(end - 1, 0)]))
   }
@@ -510,5 +592,10 @@ inline fn Shape.has_rising_lows(self, bytes: [u8], starts: [Int]) -> Bool {
 
 // Only the last bucket can reach past the universe.
 inline fn Shape.ends_in_universe(self, bytes: [u8], starts: [Int]) -> Bool {
+  proved require bytes.size >= @byte_size() + bits.read_ahead and @are_starts(starts, bytes)
+  proved require 0 < @count <= @universe
+  claim if result { @last_is_in_universe(bytes) }
+
+  proof @low_in_is_read(bytes, @count - 1)
   (starts[@bucket_count() - 1] == @count) | (@low_at(bytes, @count - 1) <= @low_bits(@universe - 1))
 }

@@ -120,3 +120,23 @@ pub proof fn same_members(a: [Int], b: [Int], limit: Int) {
 
   same_members_sorted(a, b, (x, y) => x < y)
 }
+
+pub proof fn run_is_ranked(values: [Int], start: Int, end: Int) {
+  require are_rising(values), start <= end, every value in start..end { values.has(value) }
+  claim rank_of(values, end) == rank_of(values, start) + end - start
+
+  if start < end {
+    run_is_ranked(values, start, end - 1)
+    rank_steps(values, end - 1)
+  }
+}
+
+pub proof fn rank_grows_slowly(values: [Int], start: Int, end: Int) {
+  require are_rising(values), start <= end
+  claim rank_of(values, end) <= rank_of(values, start) + end - start
+
+  if start < end {
+    rank_grows_slowly(values, start, end - 1)
+    rank_steps(values, end - 1)
+  }
+}
