@@ -184,10 +184,10 @@ pub simd fn Header.write_edited(
   start = out.size
   splice(
     body.bytes(),
-    @exception_count * @code_width,
+    @exception_count,
     @code_width,
     edits,
-    at => at.rank * @code_width,
+    at => at.rank,
     at => Int(at.code),
     edit out,
   )

@@ -185,15 +185,7 @@ pub inline fn Shape.write_edited(
   require @group_width == earlier.group_width
 
   (bytes, start) = (list.bytes(), out.size)
-  splice(
-    bytes,
-    8 * earlier.count,
-    tail_width,
-    edits,
-    at => 8 * at.rank,
-    at => at.offset & 0xff,
-    edit out,
-  )
+  splice(bytes, earlier.count, tail_width, edits, at => at.rank, at => at.offset & 0xff, edit out)
   @ranks().write_edited(earlier.ranks(), bytes[earlier.count..], edits, edit out)
   splice(
     bytes[earlier.highs_start()..],
@@ -208,10 +200,10 @@ pub inline fn Shape.write_edited(
   if @mid_width() > 0 {
     splice(
       bytes[earlier.mids_start()..],
-      earlier.count * @mid_width(),
+      earlier.count,
       @mid_width(),
       edits,
-      at => at.rank * @mid_width(),
+      at => at.rank,
       at => @low_bits(at.offset) >> tail_width,
       edit out,
     )

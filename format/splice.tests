@@ -28,14 +28,6 @@ test "a splice is the same as packing the edited fields" (
   after.extend(before[next..])
   var out: List<u8> = [0xff]
   from = padded(packed(before, width)[1..])
-  splice(
-    from,
-    Int(count) * width,
-    width,
-    edits,
-    at => at.rank * width,
-    at => field[at.code],
-    edit out,
-  )
+  splice(from, count, width, edits, at => at.rank, at => field[at.code], edit out)
   expect out == packed(after, width)
 }

@@ -193,7 +193,7 @@ proof fn words_join(pending: u64, next: u64, used: Int, width: Width) {
   claim every at in 0..64 { at < width or not has_bit(next, at) } by bits
 }
 
-proof fn bits_make_number(bytes: [u8], start: Int, width: Width, value: u64) {
+pub proof fn bits_make_number(bytes: [u8], start: Int, width: Width, value: u64) {
   require value < 1 << width, word_matches(value, bytes, start, 0, width)
   claim number_at(bytes, start, width) == value
 
