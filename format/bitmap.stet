@@ -9,7 +9,7 @@ import cursor/low_bits { bit_at }
 import ./bits { Count, Offset, Sound, are_ones, ones_before }
 import ./ranks { Ranks }
 import ./rising { is_set, rank_of, shifted }
-import ./splice { Edit }
+import ./splice { Edit, are_edits_of, edited_set }
 
 const group_width = 8
 const group_size = 1 << group_width
@@ -60,13 +60,31 @@ pub inline fn Shape.write_edited(
   edits: [Edit],
   edit out: List<u8>,
 ) {
+  spec offsets = set.contents.offsets
+  spec after = edited_set(offsets, edits, 0)
+  proved require earlier.holds(set) and are_edits_of(edits, offsets, @universe)
+  proved require @universe == earlier.universe and @count == after.size
+  claim (old out).is_prefix_of(out) and @is_written(out[old out.size..], after)
+
   bytes = set.bytes()
-  @ranks().write_edited(earlier.ranks(), bytes, edits, edit out)
+  proof earlier.is_read(set)
+  @ranks().write_edited(earlier.ranks(), bytes, proof_only(offsets), edits, edit out)
+  spec ranked = out
   start = out.size
   out.extend(bytes[earlier.bits_start()..earlier.byte_size()])
-  for change in edits {
+  prove out[start..] == set.first_bytes(earlier.byte_size())[earlier.bits_start()..]
+  proof @flips_start(out[start..], offsets, edits)
+  for index, change in edits {
+    invariant ranked.is_prefix_of(out) and @is_flipped(out[start..], offsets, edits, index)
+
+    spec before = out[start..]
     out[start + (change.offset >> 3)] ^= u8(change.adds != change.removes) << (change.offset & 7)
+    proof @bit_is_flipped(before, out[start..], offsets, edits, index)
   }
+
+  proof @flips_end(out[start..], offsets, edits)
+  prove out[old out.size..][..@bits_start()] == ranked[old out.size..]
+  prove out[old out.size..][@bits_start()..] == out[start..]
 }
 
 // Starts to load what `find` will read.

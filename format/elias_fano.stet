@@ -15,7 +15,7 @@
 //
 // Each part is padded with zeros to a whole byte.
 
-part proofs/elias_fano, proofs/elias_fano_checks
+part proofs/elias_fano, proofs/elias_fano_checks, proofs/elias_fano_edits
 
 import masks
 import cursor/low_bits { bit_at, number_at, word_matches }
@@ -24,7 +24,9 @@ import ./bits {
 }
 import ./ranks { Ranks }
 import ./rising { are_in_order, are_rising, is_set, rank_of, shifted }
-import ./splice as splices { Edit, splice }
+import ./splice as splices {
+  Edit, Step, are_edits_of, are_steps, edited_set, splice, spliced, steps_of,
+}
 
 const tail_width = 8
 const mark_step = 512
@@ -183,47 +185,160 @@ pub inline fn Shape.write_edited(
   edit out: List<u8>,
 ) {
   require @group_width == earlier.group_width
+  spec offsets = list.contents.offsets
+  spec after = edited_set(offsets, edits, 0)
+  proved require earlier.holds(list) and are_edits_of(edits, offsets, @universe)
+  proved require @universe == earlier.universe and @count == after.size
+  claim (old out).is_prefix_of(out) and out.size == old out.size + @byte_size()
+  claim @is_written(out[old out.size..], after)
 
   (bytes, start) = (list.bytes(), out.size)
-  splice(bytes, earlier.count, tail_width, edits, at => at.rank, at => at.offset & 0xff, edit out)
-  @ranks().write_edited(earlier.ranks(), bytes[earlier.count..], edits, edit out)
+  proof splices.edits_keep_a_set(offsets, @universe, edits, 0)
+  @write_edited_tails(earlier, list, edits, edit out)
+  spec tails = out
+  proof earlier.is_read(list)
+  proof earlier.ranks().are_at_start(bytes, earlier.count, offsets)
+  @ranks()
+    .write_edited(earlier.ranks(), bytes[earlier.count..], proof_only(offsets), edits, edit out)
+  spec ranks = out
+  @write_edited_highs(earlier, list, edits, edit out)
+  spec highs = out
+  proof @mids_fit(after)
+  if @mid_width() > 0 { @write_edited_mids(earlier, list, edits, edit out) }
+  spec mids = out
+  prove are_fields(mids[highs.size..], @mid_width(), @mids(after))
+  proof @parts_have_sizes(start, tails, ranks, highs, mids, after)
+  if @mark_count() > 0 { @append_marks(start, proof_only(after), edit out) }
+  proof @parts_join(start, tails, ranks, highs, mids, out, after)
+}
+
+// Whether this is the shape of the set that `earlier` and `list` describe, after these edits.
+spec fn Shape.follows(self, earlier: Shape, list: Sound, edits: [Edit]) -> Bool {
+  earlier.holds(list)
+    and are_edits_of(edits, list.contents.offsets, @universe)
+    and @universe == earlier.universe
+    and @group_width == earlier.group_width
+    and @count == edited_set(list.contents.offsets, edits, 0).size
+}
+
+inline fn Shape.write_edited_tails(
+  self,
+  earlier: Shape,
+  list: Sound,
+  edits: [Edit],
+  edit out: List<u8>,
+) {
+  proved require @follows(earlier, list, edits)
+  spec after = edited_set(list.contents.offsets, edits, 0)
+  claim (old out).is_prefix_of(out) and out.size == old out.size + @count
+  claim every at, offset in after { out[old out.size + at] == offset & 0xff }
+
+  proof earlier.tails_are_spliced(list, edits)
   splice(
-    bytes[earlier.highs_start()..],
+    list.bytes(),
+    earlier.count,
+    tail_width,
+    edits,
+    at => at.rank,
+    at => at.offset & 0xff,
+    edit out,
+  )
+  proof fields_are_bytes(out[old out.size..], after.map(offset => offset & 0xff))
+}
+
+inline fn Shape.write_edited_highs(
+  self,
+  earlier: Shape,
+  list: Sound,
+  edits: [Edit],
+  edit out: List<u8>,
+) {
+  proved require @follows(earlier, list, edits)
+  spec after = edited_set(list.contents.offsets, edits, 0)
+  claim (old out).is_prefix_of(out)
+  claim are_ones(out[old out.size..], @count + @bucket_count(), @places(after))
+
+  proof earlier.highs_are_spliced(list, edits)
+  splice(
+    list.bytes()[earlier.highs_start()..],
     earlier.count + @bucket_count(),
     1,
     edits,
-    at => at.rank + (at.offset >> @low_width()),
+    at => at.rank + (at.offset >> earlier.low_width()),
     _ => 1,
     edit out,
   )
 
-  if @mid_width() > 0 {
-    splice(
-      bytes[earlier.mids_start()..],
-      earlier.count,
-      @mid_width(),
-      edits,
-      at => at.rank,
-      at => @low_bits(at.offset) >> tail_width,
-      edit out,
-    )
-  }
+  proof splices.edits_keep_a_set(list.contents.offsets, @universe, edits, 0)
+  proof @places_rise(after)
+  prove @places(after) == earlier.places(after)
+  proof bits.flags_are_ones(out[old out.size..], @count + @bucket_count(), @places(after))
+}
 
-  if @mark_count() > 0 { @append_marks(start, edit out) }
+inline fn Shape.write_edited_mids(
+  self,
+  earlier: Shape,
+  list: Sound,
+  edits: [Edit],
+  edit out: List<u8>,
+) {
+  proved require @follows(earlier, list, edits)
+  spec after = edited_set(list.contents.offsets, edits, 0)
+  claim (old out).is_prefix_of(out) and are_fields(out[old out.size..], @mid_width(), @mids(after))
+
+  proof earlier.mids_are_spliced(list, edits)
+  prove steps_of(edits, at => at.rank, at => @low_bits(at.offset) >> tail_width)
+    == steps_of(edits, at => at.rank, at => earlier.mid_of(at.offset))
+  prove @mids(after) == earlier.mids(after)
+  splice(
+    list.bytes()[earlier.mids_start()..],
+    earlier.count,
+    @mid_width(),
+    edits,
+    at => at.rank,
+    at => @low_bits(at.offset) >> tail_width,
+    edit out,
+  )
 }
 
 // Works out the marks from the highs of the list that's been written from `start` on.
-simd fn Shape.append_marks(self, start: Int, edit out: List<u8>) {
+simd fn Shape.append_marks(self, start: Int, offsets: ProofOnly<List<Int>>, edit out: List<u8>) {
+  spec places = @places(offsets)
+  proved require is_set(offsets, @universe) and offsets.size == @count
+  proved require start >= 0 and out.size == start + @marks_start()
+  proved require are_ones(
+    out[start + @highs_start()..start + @mids_start()],
+    @count + @bucket_count(),
+    places,
+  )
+  claim (old out).is_prefix_of(out) and out.size == old out.size + 8 * @mark_count()
+  claim every mark in 1..=@mark_count() {
+    out.load_le64(old out.size + 8 * (mark - 1)) == @buckets(offsets)[mark * mark_step]
+  }
+
   out.grow_by(8 * @mark_count(), 0)
   edit bytes = out[start..]
+  proof @places_rise(offsets)
   var place = 0, rank = 0
-  for mark in 1..=@mark_count() {
+  for mark in 1..@mark_count() + 1 {
+    invariant bytes[..@marks_start()] == (old out)[start..]
+    invariant place >= 0 and rank == rank_of(places, place) and rank <= (mark - 1) * mark_step
+    invariant every done in 1..mark {
+      bytes.load_le64(@marks_start() + 8 * (done - 1)) == @buckets(offsets)[done * mark_step]
+    }
+
     wanted = mark * mark_step
+    prove bytes[@highs_start()..@mids_start()]
+      == (old out)[start + @highs_start()..start + @mids_start()]
     while rank + @highs_at(bytes, place).count_ones() <= wanted {
+      invariant place >= 0 and rank == rank_of(places, place) and rank <= wanted
+
+      proof @ones_lead_to_mark(bytes, places, @highs_at(bytes, place), place, wanted)
       rank += @highs_at(bytes, place).count_ones()
       place += window_width
     }
 
+    proof @ones_lead_to_mark(bytes, places, @highs_at(bytes, place), place, wanted)
     bucket = place + bits.select(@highs_at(bytes, place), wanted - rank) - wanted
     bytes.store_le64(@marks_start() + 8 * (mark - 1), u64(bucket))
   }

@@ -3,7 +3,7 @@
 
 import ./bits { Count, Offset }
 import ./rising { are_in_order, is_set, rank_of, shifted }
-import ./splice { Edit }
+import ./splice { Edit, are_edits_of, edited_set }
 
 // For a set of `count` offsets, all below `universe`, whose groups each span 2^group_width.
 pub data Ranks { universe: Offset, count: Count, group_width: Int where 8 <= it < 64 }
@@ -48,6 +48,15 @@ pub proof fn Ranks.are_read(self, bytes: [u8], start: Int, offsets: [Int]) {
 
   unfold @are_written(own, offsets)
   prove every group in 0..=@group_count() { @stored(own, 0, group) == @stored(bytes, start, group) }
+}
+
+pub proof fn Ranks.are_at_start(self, bytes: [u8], start: Int, offsets: [Int]) {
+  require @are_at(bytes, start, offsets)
+  claim @are_at(bytes[start..], 0, offsets)
+
+  prove every group in 0..=@group_count() {
+    @stored(bytes[start..], 0, group) == @stored(bytes, start, group)
+  }
 }
 
 // Returns how many offsets come before this group. The ranks begin at `start`.
@@ -126,18 +135,57 @@ pub inline fn Ranks.write_edited(
   self,
   earlier: Ranks,
   bytes: [u8],
+  offsets: ProofOnly<List<Int>>,
   edits: [Edit],
   edit out: List<u8>,
 ) {
+  proved require earlier.universe == @universe and earlier.group_width == @group_width
+  proved require earlier.are_at(bytes, 0, offsets) and are_edits_of(edits, offsets, @universe)
+  spec after = edited_set(offsets, edits, 0)
+  claim (old out).is_prefix_of(out) and out.size == old out.size + @byte_size()
+  claim @are_written(out[old out.size..], after)
+
+  proof splice.edits_keep_a_set(offsets, @universe, edits, 0)
+  proof rising.shifted_set_is_in_order(after, @universe, @group_width)
   out.grow_by(@byte_size(), 0)
   edit fresh = out.last_items(@byte_size())
   var next = 0, growth = 0
-  for group in 1..=@group_count() {
+  for group in 1..@group_count() + 1 {
+    invariant 0 <= next <= edits.size and growth == edits[..next].sum(change => change.growth())
+    invariant next == 0 or edits[next - 1].offset >> @group_width < group
+    invariant every done in 0..group {
+      @stored(fresh, 0, done) == rank_of(shifted(after, @group_width), done)
+    }
+
     while next < edits.size and edits[next].offset >> @group_width < group {
+      invariant 0 <= next <= edits.size and growth == edits[..next].sum(change => change.growth())
+      invariant next == 0 or edits[next - 1].offset >> @group_width < group
+
       growth += edits[next].growth()
       next += 1
     }
 
+    proof @group_is_edited(offsets, edits, next, group)
     @set(edit fresh, group, earlier.before(bytes, 0, group) + growth)
   }
+}
+
+proof fn Ranks.group_is_edited(self, offsets: [Int], edits: [Edit], next: Int, group: Int) {
+  require are_edits_of(edits, offsets, @universe), 0 <= next <= edits.size, group >= 0
+  require next == 0 or edits[next - 1].offset >> @group_width < group
+  require next == edits.size or edits[next].offset >> @group_width >= group
+
+  spec after = edited_set(offsets, edits, 0)
+  claim rank_of(shifted(after, @group_width), group)
+    == rank_of(shifted(offsets, @group_width), group) + edits[..next].sum(change => change.growth())
+
+  start = min(group << @group_width, @universe)
+  prove every offset in 0..@universe { (offset >> @group_width < group) == (offset < start) } by {
+    cases @group_width
+  }
+
+  splice.edits_keep_a_set(offsets, @universe, edits, 0)
+  splice.growth_adds_up(edits, 0, next, start)
+  rising.ranks_agree(shifted(after, @group_width), group, after, start)
+  rising.ranks_agree(shifted(offsets, @group_width), group, offsets, start)
 }

@@ -1,6 +1,6 @@
 // Writes packed bits again with a few changes, by copying the runs between them a word at a time.
 
-part proofs/splice
+part proofs/splice, proofs/edits
 
 import cursor/low_bits { bit_at, number_at, word_matches }
 import ./bits { Width, all_fit, are_fields, fields_of, has_fields, window_width }
@@ -30,9 +30,9 @@ pub spec fn steps_of(edits: [Edit], place: fn(Edit) -> Int, value: fn(Edit) -> I
 
 pub spec fn Step.end(self) -> Int { @at + Int(@removes) }
 
-pub spec fn Step.applied_to<T: Exact>(self, items: [T], item: T) -> [T] {
-  if not (0 <= @at <= @end() <= items.size) { return items }
-  items[..@at] + (if @adds { [item] } else { [] }) + items[@end()..]
+pub spec fn Step.applied_to(self, values: [Int]) -> [Int] {
+  if not (0 <= @at <= @end() <= values.size) { return values }
+  values[..@at] + (if @adds { [@value] } else { [] }) + values[@end()..]
 }
 
 // Takes the steps from `first` on. It starts with the last, so that their places don't shift.
@@ -43,7 +43,7 @@ pub spec fn spliced(values: [Int], steps: [Step], first: Int) -> [Int] {
   decreases steps.size - first
 
   step = steps.get(first) else return values
-  step.applied_to(spliced(values, steps, first + 1), step.value)
+  step.applied_to(spliced(values, steps, first + 1))
 }
 
 pub spec fn are_steps(steps: [Step], count: Int, width: Int) -> Bool {
@@ -53,6 +53,26 @@ pub spec fn are_steps(steps: [Step], count: Int, width: Int) -> Bool {
       and 0 <= step.value < 1 << width
       and (at == 0 or steps[at - 1].end() <= step.at)
   }
+}
+
+// Whether these are edits of this set, to rising offsets below `limit`.
+pub spec fn are_edits_of(edits: [Edit], offsets: [Int], limit: Int) -> Bool {
+  is_set(offsets, limit)
+    and (every change in edits { change.is_edit_of(offsets, limit) })
+    and every j in 0..edits.size {
+      every i in 0..j { edits[i].offset < edits[j].offset }
+    }
+}
+
+pub spec fn Edit.is_edit_of(self, offsets: [Int], limit: Int) -> Bool {
+  0 <= @offset < limit and @rank == rank_of(offsets, @offset) and @removes == offsets.has(@offset)
+}
+
+// Returns the set as it is after the edits from `first` on.
+pub spec fn edited_set(offsets: [Int], edits: [Edit], first: Int) -> [Int] {
+  require first >= 0
+
+  spliced(offsets, steps_of(edits, at => at.rank, at => at.offset), first)
 }
 
 // Appends `count` fields of `from` with these edits made, padded with zeros to a whole byte. Each

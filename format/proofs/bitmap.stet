@@ -70,3 +70,62 @@ proof fn Shape.is_checked(self, bytes: [u8]) {
     == bytes[@bits_start()..][..bits.byte_size(@universe)]
   prove bytes[..@byte_size()][..@bits_start()] == bytes[..@bits_start()]
 }
+
+// Whether the bits are the edited set's below the offset of edit `next`, and the old set's after.
+spec fn Shape.is_flipped(self, bytes: [u8], offsets: [Int], edits: [Edit], next: Int) -> Bool {
+  after = edited_set(offsets, edits, 0)
+  end = edits.get(next).map(change => change.offset) else @universe
+  bits.ends_after(bytes, @universe) and every at in 0..@universe {
+    bit_at(bytes, at) == Int(if at < end { after.has(at) } else { offsets.has(at) })
+  }
+}
+
+proof fn Shape.flips_start(self, bytes: [u8], offsets: [Int], edits: [Edit]) {
+  require are_ones(bytes, @universe, offsets), are_edits_of(edits, offsets, @universe)
+  claim @is_flipped(bytes, offsets, edits, 0)
+
+  unfold are_ones(bytes, @universe, offsets)
+  prove every at in 0..@universe {
+    if edits.size == 0 or at < edits[0].offset {
+      edited_set(offsets, edits, 0).has(at) == offsets.has(at)
+    }
+  } by {
+    splice.edits_decide_members(offsets, @universe, edits, 0, at)
+  }
+}
+
+proof fn Shape.bit_is_flipped(
+  self,
+  before: [u8],
+  after: [u8],
+  offsets: [Int],
+  edits: [Edit],
+  index: Int,
+) {
+  require are_edits_of(edits, offsets, @universe),
+    0 <= index < edits.size,
+    @is_flipped(before, offsets, edits, index)
+
+  spec change = edits[index]
+  spec flip = u8(change.adds != change.removes) << (change.offset & 7)
+
+  require after == before.with_item_at(change.offset >> 3, before[change.offset >> 3] ^ flip)
+
+  claim @is_flipped(after, offsets, edits, index + 1)
+
+  bits.one_bit_is_flipped(before, after, change.offset, change.adds != change.removes)
+  end = edits.get(index + 1).map(later => later.offset) else @universe
+  prove every at in change.offset..end {
+    bit_at(after, at) == Int(edited_set(offsets, edits, 0).has(at))
+  } by {
+    splice.edits_decide_members(offsets, @universe, edits, 0, at)
+  }
+}
+
+proof fn Shape.flips_end(self, bytes: [u8], offsets: [Int], edits: [Edit]) {
+  require are_edits_of(edits, offsets, @universe), @is_flipped(bytes, offsets, edits, edits.size)
+  claim are_ones(bytes, @universe, edited_set(offsets, edits, 0))
+
+  splice.edits_keep_a_set(offsets, @universe, edits, 0)
+  unfold are_ones(bytes, @universe, edited_set(offsets, edits, 0))
+}

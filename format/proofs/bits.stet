@@ -342,6 +342,7 @@ pub proof fn lowest_one_is_cleared(word: u64) {
 
 pub proof fn ones_add_up(bytes: [u8], start: Int, end: Int) {
   require start <= end
+  decreases end - start
   claim 0 <= ones_before(bytes, end) - ones_before(bytes, start) <= end - start
 
   if start < end {
@@ -360,5 +361,63 @@ pub proof fn zeros_are_counted(word: u64, width: Width, count: Int) {
     zeros_are_counted(word, width, count - 1)
     one_more_is_counted(word, count - 1)
     one_more_is_counted(lowest(~word, width), count - 1)
+  }
+}
+
+pub proof fn one_bit_is_flipped(before: [u8], after: [u8], bit: Int, flips: Bool) {
+  require 0 <= bit < 8 * before.size
+  require after == before.with_item_at(bit >> 3, before[bit >> 3] ^ (u8(flips) << (bit & 7)))
+  claim every at in 0..8 * before.size {
+    bit_at(after, at)
+      == if at == bit and flips { 1 - bit_at(before, at) } else { bit_at(before, at) }
+  } by {
+    if at / 8 == bit / 8 { byte_is_flipped(before[bit / 8], bit % 8, at % 8, flips) }
+  }
+}
+
+proof fn byte_is_flipped(byte: u8, bit: Int, at: Int, flips: Bool) {
+  require 0 <= bit < 8, 0 <= at < 8
+  claim (Int((byte ^ (u8(flips) << bit)) >> at) % 2 != Int(byte >> at) % 2)
+    == (flips and at == bit) by bits
+}
+
+pub proof fn ones_below_rise(word: u64, low: Int, high: Int) {
+  require 0 <= low <= high <= 64
+  claim ones_below(word, low) <= ones_below(word, high)
+
+  if low < high {
+    ones_below_rise(word, low, high - 1)
+    one_more_is_counted(word, high - 1)
+  }
+}
+
+// Returns a 1 or a 0 for each of the first `size` places, so that a set can be treated as fields.
+pub spec fn flags_of(places: [Int], size: Int) -> [Int] {
+  opaque
+
+  claim result.size == max(size, 0) and every at, flag in result { flag == Int(places.has(at)) }
+
+  range_list(0, size).map(at => Int(places.has(at)))
+}
+
+pub proof fn flags_are_ones(bytes: [u8], size: Int, places: [Int]) {
+  require size >= 0, is_set(places, size), are_fields(bytes, 1, flags_of(places, size))
+  claim are_ones(bytes, size, places)
+
+  unfold are_fields(bytes, 1, flags_of(places, size))
+  prove every at in 0..size { bit_at(bytes, at) == flags_of(places, size)[at] } by {
+    unfold number_at(bytes, at, 1) 2
+  }
+
+  unfold are_ones(bytes, size, places)
+}
+
+pub proof fn fields_are_found(bytes: [u8], start: Int, end: Int, width: Width, values: [Int]) {
+  require 0 <= start <= end <= bytes.size, are_fields(bytes[start..end], width, values)
+  claim fields_of(bytes[start..], width, values.size) == values
+
+  prove every at, value in values { number_at(bytes[start..], at * width, width) == value } by {
+    field_is_read(bytes, start, end, width, values, at)
+    low_bits.slice_has_same_number(bytes, start, bytes.size, at * width, width)
   }
 }

@@ -60,9 +60,7 @@ proof fn Shape.parts_join(
 
   claim all.size == start + @byte_size() and @is_written(all[start..], offsets)
 
-  prove ranks.size == start + @highs_start()
-  prove highs.size == start + @mids_start()
-  prove mids.size == start + @marks_start()
+  @parts_have_sizes(start, tails, ranks, highs, mids, offsets)
   prove all[start..][@count..@highs_start()] == ranks[tails.size..]
   prove all[start..][@highs_start()..@mids_start()] == highs[ranks.size..]
   prove all[start..][@mids_start()..@marks_start()] == mids[highs.size..]
