@@ -6,16 +6,164 @@ import ./rising { is_set, rank_of }
 // is a carrier or its code.
 pub spec data Contents {
   size: Int = 1,
-  default: u16 = 0,
+  default: Int = 0,
   offsets: List<Int> = [],
-  ids: List<u16> = [],
+  ids: List<Int> = [],
 }
 
 pub spec fn Contents.is_valid(self) -> Bool {
   @size > 0 and is_set(@offsets, @size) and @ids.size == @offsets.size
 }
 
-pub spec fn Contents.id_at(self, offset: Int) -> u16 {
+pub spec fn Contents.id_at(self, offset: Int) -> Int {
   rank = rank_of(@offsets, offset)
   if @offsets.get(rank) == offset { @ids.get(rank) else @default } else { @default }
+}
+
+// Whether each number has the same id in both.
+pub spec fn Contents.agrees_with(self, other: Contents) -> Bool {
+  @size == other.size and every offset in 0..@size { @id_at(offset) == other.id_at(offset) }
+}
+
+pub spec fn Contents.is_below(self, limit: Int) -> Bool {
+  0 <= @default < limit and every id in @ids { 0 <= id < limit }
+}
+
+// Returns how many of the block's numbers have this id, as `share_is_a_count` shows.
+pub spec fn Contents.share(self, id: Int) -> Int {
+  @ids.count(other => other == id) + if id == @default { @size - @ids.size } else { 0 }
+}
+
+// Whether no id has more numbers than this one, and none that's lower has as many.
+pub spec fn Contents.is_commonest(self, id: Int) -> Bool {
+  opaque
+
+  every other in 0..1 << 16 {
+    @share(other) < @share(id) or (@share(other) == @share(id) and other >= id)
+  }
+}
+
+// Whether the default is the commonest id, and only the exceptions to it are listed.
+pub spec fn Contents.is_canonical(self) -> Bool {
+  @is_valid() and @is_below(1 << 16) and not @ids.has(@default) and @is_commonest(@default)
+}
+
+pub proof fn Contents.share_is_a_count(self, id: Int) {
+  require @is_valid()
+  claim @share(id) == range_list(0, @size).count(offset => @id_at(offset) == id)
+
+  @count_so_far(id, @size)
+  prove @ids[..rank_of(@offsets, @size)] == @ids
+}
+
+proof fn Contents.count_so_far(self, id: Int, end: Int) {
+  require @is_valid(), end >= 0
+
+  spec rank = rank_of(@offsets, end)
+  claim range_list(0, end).count(offset => @id_at(offset) == id)
+    == @ids[..rank].count(other => other == id) + if id == @default { end - rank } else { 0 }
+
+  if end > 0 {
+    @count_so_far(id, end - 1)
+    rising.rank_steps(@offsets, end - 1)
+    prove range_list(0, end) == range_list(0, end - 1) + [end - 1]
+    prove if @offsets.has(end - 1) { @ids[..rank] == @ids[..rank - 1] + [@ids[rank - 1]] }
+  }
+}
+
+pub proof fn Contents.shares_agree(self, other: Contents, id: Int) {
+  require @is_valid(), other.is_valid(), @agrees_with(other)
+  claim @is_commonest(id) == other.is_commonest(id)
+  claim @share(id) == other.share(id)
+
+  prove every each in 0..1 << 16 { @share(each) == other.share(each) } by {
+    @share_agrees(other, each)
+  }
+
+  @share_agrees(other, id)
+  unfold @is_commonest(id)
+  unfold other.is_commonest(id)
+}
+
+proof fn Contents.share_agrees(self, other: Contents, id: Int) {
+  require @is_valid(), other.is_valid(), @agrees_with(other)
+  claim @share(id) == other.share(id)
+
+  @share_is_a_count(id)
+  other.share_is_a_count(id)
+  count_same(
+    range_list(0, @size),
+    offset => @id_at(offset) == id,
+    offset => other.id_at(offset) == id,
+  )
+}
+
+// A default that keeps over half of a block is its commonest id, so it needs no count.
+pub proof fn Contents.majority_is_commonest(self) {
+  require 2 * @ids.size < @size
+  claim @is_commonest(@default)
+
+  unfold @is_commonest(@default)
+}
+
+pub proof fn Contents.lists(self, at: Int) {
+  require @is_valid(), 0 <= at < @offsets.size
+  claim @id_at(@offsets[at]) == @ids[at]
+
+  rising.rank_is_place(@offsets, at)
+}
+
+pub proof fn Contents.id_is_listed(self, offset: Int) {
+  require @is_valid()
+
+  spec rank = rank_of(@offsets, offset)
+  claim if @offsets.has(offset) {
+    rank < @ids.size and @offsets[rank] == offset and @id_at(offset) == @ids[rank]
+  } else {
+    @id_at(offset) == @default
+  }
+
+  rising.rank_steps(@offsets, offset)
+}
+
+// Some number has the default.
+pub proof fn Contents.default_is_used(self) {
+  require @is_canonical()
+  claim @offsets.size < @size
+
+  unfold @is_commonest(@default)
+  prove if @ids.size > 0 { @share(@ids[0]) > 0 }
+}
+
+// There's only one such way to list a block's ids.
+pub proof fn Contents.is_unique(self, other: Contents) {
+  require @is_canonical(), other.is_canonical(), @agrees_with(other)
+  claim self == other
+
+  @shares_agree(other, @default)
+  unfold other.is_commonest(@default)
+  unfold other.is_commonest(other.default)
+  prove @default == other.default
+  prove every offset in 0..@size { @offsets.has(offset) == other.offsets.has(offset) } by {
+    @id_is_listed(offset)
+    other.id_is_listed(offset)
+  }
+
+  rising.same_members(@offsets, other.offsets, @size)
+  prove every at, id in @ids { id == other.ids[at] } by {
+    @lists(at)
+    other.lists(at)
+  }
+}
+
+// Listing one more number, after all the others, changes only that one.
+pub proof fn Contents.is_extended(self, longer: Contents, offset: Int, id: Int) {
+  require @is_valid(), 0 <= offset < @size, every other in @offsets { other < offset }
+  require longer == Contents { ..self, offsets: @offsets + [offset], ids: @ids + [id] }
+  claim longer.is_valid()
+  claim every other in 0..@size {
+    longer.id_at(other) == if other == offset { id } else { @id_at(other) }
+  } by {
+    prove rank_of(longer.offsets, other) == rank_of(@offsets, other) + Int(offset < other)
+  }
 }

@@ -1,5 +1,8 @@
 // The carriers of one block's numbers, unpacked so that they can be changed.
 
+import ./contents { Contents }
+import ./rising { rank_of }
+
 pub type Carrier = u16
 
 // The number at offsets[i] from the block's start has carriers[i], and every other has `default`.
@@ -9,6 +12,10 @@ pub data Listing {
   default: Carrier = 0,
   offsets: List<Int> = [],
   carriers: List<Carrier> = [],
+}
+
+pub spec fn Listing.contents(self) -> Contents {
+  Contents { size: @size, default: @default, offsets: @offsets, ids: @carriers }
 }
 
 // Starts again with a block whose numbers all have one carrier, and keeps the lists' memory.
@@ -32,11 +39,32 @@ pub inline fn Listing.rename(edit self, new_name: fn(u16) -> u16) {
 
 // Lists the same carriers against another default, leaving out the numbers that have it.
 pub fn Listing.set_default(edit self, default: Carrier) {
+  proved require @contents().is_valid()
+  claim @contents().is_valid() and @contents().agrees_with((old self).contents())
+  claim @default == default and not @carriers.has(default)
+  claim every carrier in @carriers { carrier == old @default or (old @carriers).has(carrier) }
+
   if default != @default { @list_every_number() }
   @default = default
 
+  spec all = @contents()
+  prove all.agrees_with((old self).contents()) by {
+    prove every offset in 0..@size { all.id_at(offset) == (old self).contents().id_at(offset) } by {
+      if default != old @default { all.lists(offset) }
+    }
+  }
+
   var kept = 0
   for index in 0..@offsets.size {
+    invariant @size == all.size and @default == default and 0 <= kept <= index
+    invariant @offsets.size == all.offsets.size and @carriers.size == all.offsets.size
+    invariant every at in index..@offsets.size {
+      @offsets[at] == all.offsets[at] and @carriers[at] == all.ids[at]
+    }
+
+    invariant @offsets[..kept] == exceptions_among(all, index).offsets
+    invariant @carriers[..kept] == exceptions_among(all, index).ids
+
     @offsets[kept] = @offsets[index]
     @carriers[kept] = @carriers[index]
     kept += Int(@carriers[index] != default)
@@ -44,24 +72,100 @@ pub fn Listing.set_default(edit self, default: Carrier) {
 
   @offsets.truncate(kept)
   @carriers.truncate(kept)
+  proof exceptions_are_enough(all, all.offsets.size)
+  prove @contents() == exceptions_among(all, all.offsets.size)
+}
+
+// Returns the contents with just those of the first `count` listed numbers that are exceptions.
+spec fn exceptions_among(all: Contents, count: Int) -> Contents {
+  require count <= all.offsets.size, count <= all.ids.size
+
+  if count <= 0 { return Contents { size: all.size, default: all.default } }
+  rest = exceptions_among(all, count - 1)
+  if all.ids[count - 1] == all.default { return rest }
+  Contents {
+    ..rest,
+    offsets: rest.offsets + [all.offsets[count - 1]],
+    ids: rest.ids + [all.ids[count - 1]],
+  }
+}
+
+proof fn exceptions_are_enough(all: Contents, count: Int) {
+  require all.is_valid(), 0 <= count <= all.offsets.size
+
+  spec kept = exceptions_among(all, count)
+  spec end = all.offsets.get(count) else all.size
+  claim kept.is_valid() and kept.size == all.size and kept.default == all.default
+  claim every offset in kept.offsets { offset < end }
+  claim every id in kept.ids { id != all.default and all.ids.has(id) }
+  claim every offset in 0..end { kept.id_at(offset) == all.id_at(offset) } by {
+    all.id_is_listed(offset)
+    if count > 0 {
+      rest = exceptions_among(all, count - 1)
+      all.lists(count - 1)
+      rest.id_is_listed(offset)
+      if all.ids[count - 1] != all.default {
+        rest.is_extended(kept, all.offsets[count - 1], all.ids[count - 1])
+      }
+    }
+  }
+
+  if count > 0 { exceptions_are_enough(all, count - 1) }
 }
 
 // A listed carrier can only be the commonest if half the block is listed, so using this to change
 // to the commonest at most doubles the lists, however large the block is.
 fn Listing.list_every_number(edit self) {
+  spec before = (old self).contents()
+  proved require before.is_valid()
+  claim @size == old @size and @default == old @default
+  claim @offsets == range_list(0, @size) and @carriers.size == @size
+  claim every offset, carrier in @carriers { carrier == before.id_at(offset) }
+
   var carriers = List.filled(@size, @default)
-  for index, offset in @offsets { carriers[offset] = @carriers[index] }
+  for index, offset in @offsets {
+    invariant carriers.size == @size
+    invariant every at, carrier in carriers {
+      carrier == if rank_of(@offsets, at) < index { before.id_at(at) } else { @default }
+    }
+
+    proof rising.rank_is_place(@offsets, index)
+    carriers[offset] = @carriers[index]
+  }
+
   @carriers = carriers
   @offsets = List.filled_by(@size, offset => offset)
 }
 
 // Counts carriers, for one block after another.
 pub type Tally { counts: List<Int> = [], present: List<Carrier> = [] }
+  claim every carrier in 0..1 << 16 {
+    @count(carrier) >= 0 and @present.has(u16(carrier)) == (@count(carrier) > 0)
+  }
 
-pub fn Tally.new() -> Tally { Tally {} }
+pub spec fn Tally.count(self, carrier: Int) -> Int { @counts.get(carrier) else 0 }
 
-// The count has to be positive.
+pub spec fn Tally.is_clear(self) -> Bool {
+  every carrier in 0..1 << 16 { @count(carrier) == 0 }
+}
+
+// Whether it has counted each of this block's numbers, and nothing else.
+pub spec fn Tally.has_counted(self, contents: Contents) -> Bool {
+  every carrier in 0..1 << 16 { @count(carrier) == contents.share(carrier) }
+}
+
+pub fn Tally.new() -> Tally {
+  claim result.is_clear()
+
+  Tally {}
+}
+
 pub inline fn Tally.add(edit self, carrier: Carrier, count: Int) {
+  require count > 0
+  claim every other in 0..1 << 16 {
+    @count(other) == (old self).count(other) + if other == carrier { count } else { 0 }
+  }
+
   if carrier >= @counts.size { @counts.grow_to(Int(carrier) + 1, 0) }
   if @counts[carrier] == 0 { @present.push(carrier) }
   @counts[carrier] += count
@@ -69,16 +173,56 @@ pub inline fn Tally.add(edit self, carrier: Carrier, count: Int) {
 
 // Returns each carrier that was added, with its count, lowest id first, and starts again.
 pub fn Tally.take_shares(edit self) -> List<Share> {
+  claim @is_clear()
+  claim every share in result {
+    share.count > 0 and share.count == (old self).count(share.carrier)
+  }
+
+  claim every carrier in 0..1 << 16 {
+    (old self).count(carrier) == 0 or result.any(share => share.carrier == carrier)
+  }
+
   present = @present.take().sorted()
-  present.map(carrier => Share { carrier, count: replace(edit @counts[carrier], 0) })
+  shares = present.map(carrier => Share { carrier, count: @counts[carrier] })
+  for at, carrier in present {
+    invariant @present.is_empty() and @counts.size == old @counts.size
+    invariant every other in 0..1 << 16 {
+      (@counts.get(other) else 0) == 0 or present[at..].has(u16(other))
+    }
+
+    @counts[carrier] = 0
+  }
+
+  shares
 }
 
 // Returns each carrier that serves any of the block's numbers, with how many, lowest id first.
 pub fn Tally.shares(edit self, listing: Listing) -> List<Share> {
-  for carrier in listing.carriers { @add(carrier, 1) }
+  proved require @is_clear() and listing.contents().is_valid()
+  claim @is_clear() and are_shares(result, listing.contents())
+
+  spec ids = listing.contents().ids
+  for at, carrier in listing.carriers {
+    invariant every id in 0..1 << 16 { @count(id) == ids[..at].count(other => other == id) }
+
+    @add(carrier, 1)
+  }
+
+  proof rising.set_fits(listing.offsets, listing.size)
   unlisted = listing.size - listing.carriers.size
   if unlisted > 0 { @add(listing.default, unlisted) }
+  prove @has_counted(listing.contents())
   @take_shares()
+}
+
+// Whether these are the shares of all the ids that any of the block's numbers has.
+pub spec fn are_shares(shares: [Share], contents: Contents) -> Bool {
+  (every share in shares {
+    share.count > 0 and share.count == contents.share(share.carrier)
+  })
+    and every id in 0..1 << 16 {
+      contents.share(id) == 0 or shares.any(share => share.carrier == id)
+    }
 }
 
 pub data Share { carrier: Carrier, count: Int }
@@ -100,4 +244,12 @@ pub fn commonest(shares: [Share]) -> Share {
   }
 
   best
+}
+
+pub proof fn highest_share_is_commonest(shares: [Share], contents: Contents) {
+  require shares.size > 0, are_shares(shares, contents)
+  claim contents.is_commonest(commonest(shares).carrier)
+  claim contents.ids.has(commonest(shares).carrier) or commonest(shares).carrier == contents.default
+
+  unfold contents.is_commonest(commonest(shares).carrier)
 }
