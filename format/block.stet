@@ -5,12 +5,17 @@
 //
 // A block with no exceptions has an empty body. The listings here hold codes in place of carriers.
 
+part proofs/block
+
+import cursor/low_bits { number_at, word_matches }
 import ./bitmap
-import ./bits { Count, Offset, Sound }
+import ./bits { Count, Offset, Sound, are_fields, has_fields }
+import ./contents { Contents }
 import ./elias_fano
-import ./listing { Listing, Tally, commonest }
+import ./listing as listings { Listing, Tally, commonest }
 import ./palette { Code, CodeChecker, CodeWidth }
-import ./splice as splices { Edit, splice }
+import ./rising { rank_of }
+import ./splice as splices { Edit, are_edits_of, edited_set, splice, spliced, steps_of }
 
 type Form = elias_fano | bitmap
 
@@ -77,6 +82,49 @@ pub inline fn Header.body_size(self) -> Int {
   if @has_bitmap() { @offsets_start() + @bitmap().byte_size() } else { 0 }
 }
 
+// Whether this header and just these bytes are what `write` makes of a block with these contents.
+pub spec fn Header.is_written(self, bytes: [u8], contents: Contents) -> Bool {
+  opaque
+
+  @describes(contents)
+    and bytes.size == @body_size()
+    and are_fields(bytes[..@offsets_start()], @code_width, contents.ids)
+    and (not @has_list() or @list().is_written(bytes[@offsets_start()..], contents.offsets))
+    and (not @has_bitmap() or @bitmap().is_written(bytes[@offsets_start()..], contents.offsets))
+}
+
+pub spec fn Header.describes(self, contents: Contents) -> Bool {
+  contents.is_canonical()
+    and contents.size == @size
+    and contents.default == @default
+    and contents.offsets.size == @exception_count
+    and @exception_count < @size
+    and @style == style_for(@size, @exception_count)
+}
+
+// This is what a Sound means: the body of its contents is there, with `read_ahead` bytes after it.
+pub spec fn Header.holds(self, body: Sound) -> Bool {
+  body.has_room(@body_size()) and @is_written(body.first_bytes(@body_size()), body.contents)
+}
+
+// However the other form were written, it wouldn't be smaller than the one that's in the body.
+pub proof fn smaller_form_is_written(header: Header, body: [u8], contents: Contents, other: [u8]) {
+  require header.is_written(body, contents), header.exception_count > 0
+
+  spec (size, count) = (header.size, header.exception_count)
+  spec offsets = body[header.offsets_start()..]
+  claim if elias_fano.Shape(size, count).is_written(other, contents.offsets) {
+    offsets.size <= other.size
+  }
+
+  claim if bitmap.Shape { universe: size, count }.is_written(other, contents.offsets) {
+    offsets.size <= other.size
+  }
+
+  unfold header.is_written(body, contents)
+  unfold elias_fano.Shape(size, count).is_written(other, contents.offsets)
+}
+
 pub inline fn Header.exception_code(self, body: [u8], rank: Int) -> Code {
   u16(bits.field(body, 0, @code_width, rank))
 }
@@ -102,6 +150,11 @@ inline fn Header.prefetch_code(self, body: Sound, offset: Offset) -> u32 {
 // Returns the code of the number at this offset from the block's start. Unless the caller has, it
 // calls `prefetch`, and in each branch so that the form is only tested once.
 pub inline fn Header.code_at(self, body: Sound, offset: Offset, is_prefetched: Bool) -> Code {
+  proved require @holds(body) and offset < @size
+  claim result == body.contents.id_at(offset)
+
+  proof @is_read(body)
+  proof body.contents.id_is_listed(offset)
   found = if @has_list() {
     if not is_prefetched { @prefetch(body, offset) }
     @list().find(body.skip(@offsets_start()), offset)
@@ -123,14 +176,17 @@ pub simd fn write(
   edit tally: Tally,
   edit out: List<u8>,
 ) -> Header {
-  is_mostly_unlisted = 2 * listing.offsets.size < listing.size
-  default = if is_mostly_unlisted {
-    listing.default
-  } else {
-    commonest(tally.shares(listing)).carrier
-  }
+  spec before = (old listing).contents()
+  proved require before.is_valid() and before.is_below(1 << code_width) and tally.is_clear()
+  claim (old out).is_prefix_of(out) and result.is_written(out[old out.size..], listing.contents())
+  claim listing.contents().agrees_with(before) and listing.contents().has_ids_of(before)
+  claim result.code_width == code_width and tally.is_clear()
 
+  default = commonest_listed(listing, edit tally)
   listing.set_default(default)
+  spec contents = listing.contents()
+  proof contents.shares_agree(before, default)
+  proof contents.default_is_used()
 
   (size, exception_count) = (listing.size, listing.offsets.size)
   header = Header {
@@ -141,21 +197,48 @@ pub simd fn write(
     code_width,
   }
 
-  if exception_count == 0 { return header }
+  if exception_count == 0 {
+    proof header.is_empty(out[old out.size..], contents)
+    return header
+  }
 
   codes = listing.carriers[..]
+  prove range_list(0, codes.size).map(at => Int(codes[at])) == contents.ids
   bits.put_fields(edit out, codes.size, code_width, at => Int(codes[at]))
+  spec coded = out
   if header.has_list() {
     header.list().write(listing.offsets, edit out)
   } else {
     header.bitmap().write(listing.offsets, edit out)
   }
 
+  proof header.parts_join(old out.size, coded, out, contents)
   header
+}
+
+inline fn commonest_listed(listing: Listing, edit tally: Tally) -> Code {
+  spec contents = listing.contents()
+  proved require contents.is_valid() and tally.is_clear()
+  claim contents.is_commonest(result) and tally.is_clear()
+  claim result == contents.default or contents.ids.has(result)
+
+  if 2 * listing.offsets.size < listing.size {
+    proof contents.majority_is_commonest()
+    return listing.default
+  }
+
+  shares = tally.shares(listing)
+  proof if shares.size > 0 { listings.highest_share_is_commonest(shares, contents) }
+  commonest(shares).carrier
 }
 
 // Returns the edit that gives the number at this offset this code.
 pub inline fn Header.edit_for(self, body: Sound, offset: Int, code: Code) -> Edit {
+  proved require @holds(body) and 0 <= offset < @size
+  claim result.offset == offset and result.code == code and result.adds == (code != @default)
+  claim result.is_edit_of(body.contents.offsets, @size)
+
+  proof @is_read(body)
   offsets = body.skip(@offsets_start())
   (rank, removes) = if @has_list() {
     @list().search(offsets, offset)
@@ -207,6 +290,10 @@ pub simd fn Header.write_edited(
 
 // Unpacks a body into the listing.
 pub simd fn Header.unpack(self, body: Sound, edit listing: Listing) {
+  proved require @holds(body)
+  claim listing.contents() == body.contents
+
+  proof @is_read(body)
   listing.reset(@size, @default)
   if @has_list() {
     @list().unpack(body.skip(@offsets_start()), edit listing.offsets)
@@ -216,7 +303,11 @@ pub simd fn Header.unpack(self, body: Sound, edit listing: Listing) {
     @bitmap().unpack(body.skip(@offsets_start()), edit listing.offsets)
   }
 
-  for rank in 0..@exception_count { listing.carriers.push(@exception_code(body.bytes(), rank)) }
+  for rank in 0..@exception_count {
+    invariant listing.contents() == Contents { ..body.contents, ids: body.contents.ids[..rank] }
+
+    listing.carriers.push(@exception_code(body.bytes(), rank))
+  }
 }
 
 inline fn Header.has_commonest_default(self, body: [u8], edit tally: Tally) -> Bool {

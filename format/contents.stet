@@ -29,6 +29,13 @@ pub spec fn Contents.is_below(self, limit: Int) -> Bool {
   0 <= @default < limit and every id in @ids { 0 <= id < limit }
 }
 
+// Whether it names no id that the other doesn't.
+pub spec fn Contents.has_ids_of(self, other: Contents) -> Bool {
+  other.names(@default) and every id in @ids { other.names(id) }
+}
+
+pub spec fn Contents.names(self, id: Int) -> Bool { id == @default or @ids.has(id) }
+
 // Returns how many of the block's numbers have this id, as `share_is_a_count` shows.
 pub spec fn Contents.share(self, id: Int) -> Int {
   @ids.count(other => other == id) + if id == @default { @size - @ids.size } else { 0 }
