@@ -5,7 +5,7 @@
 //
 // A block with no exceptions has an empty body. The listings here hold codes in place of carriers.
 
-part proofs/block
+part proofs/block, proofs/block_edits
 
 import cursor/low_bits { number_at, word_matches }
 import ./bitmap
@@ -251,6 +251,24 @@ pub inline fn Header.edit_for(self, body: Sound, offset: Int, code: Code) -> Edi
   Edit { offset, rank, removes, adds: code != @default, code }
 }
 
+// Whether these are edits of a block with these contents, to codes below `limit`.
+pub spec fn can_edit(contents: Contents, edits: [Edit], limit: Int) -> Bool {
+  are_edits_of(edits, contents.offsets, contents.size) and every change in edits {
+    change.code < limit and change.adds == (change.code != contents.default)
+  }
+}
+
+// Returns the contents as they are after the edits from `first` on.
+pub spec fn edited(contents: Contents, edits: [Edit], first: Int) -> Contents {
+  require first >= 0
+
+  Contents {
+    ..contents,
+    offsets: edited_set(contents.offsets, edits, first),
+    ids: spliced(contents.ids, steps_of(edits, at => at.rank, at => Int(at.code)), first),
+  }
+}
+
 // Appends the body that `write` would after these edits, without unpacking the block. If they
 // change its default or its style, it appends nothing and returns none.
 pub simd fn Header.write_edited(
@@ -260,11 +278,32 @@ pub simd fn Header.write_edited(
   edit tally: Tally,
   edit out: List<u8>,
 ) -> Header? {
+  spec after = edited(body.contents, edits, 0)
+  proved require @holds(body)
+    and can_edit(body.contents, edits, 1 << @code_width)
+    and tally.is_clear()
+  claim tally.is_clear() and (old out).is_prefix_of(out)
+  claim result is not none or out == old out
+  claim if result is some(fresh) {
+    fresh.is_written(out[old out.size..], after) and fresh.code_width == @code_width
+  }
+
+  proof @is_read(body)
+  proof edits_keep_contents(body.contents, edits, 0, 1 << @code_width)
+  proof splices.edits_keep_a_set(body.contents.offsets, @size, edits, 0)
   fresh = Header { ..self, exception_count: @exception_count + splices.growth(edits) }
   if style_for(@size, fresh.exception_count) != @style { return none }
-  if @style == empty_style { return fresh }
+  proof rising.set_fits(after.offsets, @size)
+  proof fresh.has_one_form()
+  if @style == empty_style {
+    proof after.majority_is_commonest()
+    proof fresh.is_empty(out[old out.size..], after)
+    return fresh
+  }
 
   start = out.size
+  proof splices.edits_are_in_order(body.contents.offsets, @size, edits)
+  prove bits.fields_of(body.bytes(), @code_width, @exception_count) == body.contents.ids
   splice(
     body.bytes(),
     @exception_count,
@@ -274,6 +313,7 @@ pub simd fn Header.write_edited(
     at => Int(at.code),
     edit out,
   )
+  spec coded = out
   offsets = body.skip(@offsets_start())
   if @has_list() {
     fresh.list().write_edited(@list(), offsets, edits, edit out)
@@ -282,9 +322,19 @@ pub simd fn Header.write_edited(
   }
 
   end = out.size
+  spec all = out
   out.grow_by(bits.read_ahead, 0)
+  prove out[start..coded.size] == coded[start..]
+  proof bits.fields_are_found(out, start, coded.size, @code_width, after.ids)
   has_same_default = fresh.has_commonest_default(out[start..], edit tally)
   out.truncate(if has_same_default { end } else { start })
+  proof if has_same_default {
+    after.commonest_ignores_offsets()
+    after.default_is_used()
+    fresh.parts_join(start, coded, all, after)
+    prove out == all
+  }
+
   if has_same_default { fresh } else { none }
 }
 
@@ -310,52 +360,123 @@ pub simd fn Header.unpack(self, body: Sound, edit listing: Listing) {
   }
 }
 
+// Returns the block's contents but for its offsets, which make no difference to its shares.
+spec fn Header.codes_in(self, body: [u8]) -> Contents {
+  Contents {
+    size: @size,
+    default: @default,
+    ids: bits.fields_of(body, @code_width, @exception_count),
+  }
+}
+
 inline fn Header.has_commonest_default(self, body: [u8], edit tally: Tally) -> Bool {
   require body.size >= @offsets_start() + bits.read_ahead
+  proved require @exception_count <= @size and tally.is_clear()
+  claim tally.is_clear() and (not result or @codes_in(body).is_commonest(@default))
 
+  proof if 2 * @exception_count < @size { @codes_in(body).majority_is_commonest() }
   2 * @exception_count < @size or @commonest_code(body, edit tally) == @default
 }
 
 simd fn Header.commonest_code(self, body: [u8], edit tally: Tally) -> Code {
+  proved require @exception_count <= @size and tally.is_clear()
+  claim tally.is_clear() and @codes_in(body).is_commonest(result)
+
+  spec ids = @codes_in(body).ids
   var counted = 0
 
   // Eight narrow codes fill whole bytes, and one load has them all.
   if @code_width <= 8 and @exception_count >= 256 {
     var counts = [0; 256]
     for run in 0..@exception_count / 8 {
+      invariant every code in 0..256 { counts[code] == ids[..8 * run].count(id => id == code) }
+
       var codes = body.load_le64(run * @code_width)
-      for _ in 0..8 {
+      spec word = codes
+      for place in 0..8 {
+        invariant place == 8 or codes == word >> (place * @code_width)
+        invariant every code in 0..256 {
+          counts[code] == ids[..8 * run + place].count(id => id == code)
+        }
+
+        proof code_is_in_word(body, @code_width, run, place)
+        prove ids[8 * run + place] == u8.wrap(bits.lowest(codes, @code_width))
         counts[u8.wrap(bits.lowest(codes, @code_width))] += 1
         codes >>= @code_width
       }
     }
 
     for code, count in counts[..1 << @code_width] {
+      invariant every other in 0..1 << 16 {
+        tally.count(other) == if other < code { counts[other] } else { 0 }
+      }
+
       if count > 0 { tally.add(u16(code), count) }
     }
 
     counted = @exception_count / 8 * 8
+    prove every id in ids { id < 1 << @code_width }
   }
 
-  for rank in counted..@exception_count { tally.add(@exception_code(body, rank), 1) }
+  for rank in counted..@exception_count {
+    invariant every code in 0..1 << 16 { tally.count(code) == ids[..rank].count(id => id == code) }
+
+    tally.add(@exception_code(body, rank), 1)
+  }
+
   if @exception_count < @size { tally.add(@default, @size - @exception_count) }
-  commonest(tally.take_shares()).carrier
+  prove tally.has_counted(@codes_in(body))
+  shares = tally.take_shares()
+  proof if shares.size > 0 { listings.highest_share_is_commonest(shares, @codes_in(body)) }
+  commonest(shares).carrier
 }
 
 // Checks the blocks of an image with a palette of this size, and holds the scratch space for that.
 pub type Checker { codes: CodeChecker, tally: Tally = Tally(), starts: List<Int> = [] }
+  claim @tally.is_clear() and @codes.width == palette.code_width(@codes.palette_size)
 
-pub fn Checker.new(palette_size: Int) -> Checker { Checker { codes: CodeChecker(palette_size) } }
+pub spec fn Checker.palette_size(self) -> Int { @codes.palette_size }
+
+pub fn Checker.new(palette_size: Int) -> Checker {
+  claim result.palette_size() == palette_size
+
+  Checker { codes: CodeChecker(palette_size) }
+}
+
+// Returns the contents that this body was written for, if it's sound.
+pub spec fn Header.contents_in(self, body: [u8]) -> Contents {
+  opaque
+
+  bytes = body[min(@offsets_start(), body.size)..]
+  offsets = if @has_list() {
+    @list().offsets_in(bytes)
+  } else if @has_bitmap() {
+    @bitmap().offsets_in(bytes)
+  } else {
+    []
+  }
+
+  Contents { ..@codes_in(body), offsets }
+}
 
 // Whether `write` could have made this header, and a body of `size` bytes that starts like these.
 pub inline fn Checker.accepts(edit self, header: Header, body: [u8], size: Size) -> Bool {
   require body.size >= size + bits.read_ahead
+  proved require header.code_width == palette.code_width(@palette_size())
+  spec contents = header.contents_in(body)
+  claim @palette_size() == (old self).palette_size()
+  claim if result {
+    header.is_written(body[..size], contents) and contents.is_below(@palette_size())
+  } by {
+    header.is_checked(body, @palette_size())
+  }
 
   is_readable = header.exception_count < header.size
     and header.style == style_for(header.size, header.exception_count)
     and header.body_size() == size
   if not is_readable { return false }
 
+  proof header.has_one_form()
   offsets = body[header.offsets_start()..]
   (not header.has_list() or header.list().is_sound(offsets, edit @starts))
     and (not header.has_bitmap() or header.bitmap().is_sound(offsets))

@@ -174,3 +174,11 @@ pub proof fn Contents.is_extended(self, longer: Contents, offset: Int, id: Int) 
     prove rank_of(longer.offsets, other) == rank_of(@offsets, other) + Int(offset < other)
   }
 }
+
+pub proof fn Contents.commonest_ignores_offsets(self) {
+  spec unplaced = Contents { ..self, offsets: [] }
+  claim @is_commonest(@default) == unplaced.is_commonest(@default)
+
+  unfold @is_commonest(@default)
+  unfold unplaced.is_commonest(@default)
+}

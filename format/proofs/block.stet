@@ -64,3 +64,50 @@ pub proof fn Header.is_read(self, body: Sound) {
     bits.field_is_read(body.bytes(), 0, @offsets_start(), @code_width, body.contents.ids, at)
   }
 }
+
+proof fn code_is_in_word(body: [u8], width: CodeWidth, run: Int, place: Int) {
+  require width <= 8, run >= 0, run * width + 8 <= body.size, 0 <= place < 8
+
+  spec word = body.load_le64(run * width)
+  claim bits.lowest(word >> (place * width), width)
+    == number_at(body, (8 * run + place) * width, width)
+  claim place == 7 or (word >> (place * width)) >> width == word >> ((place + 1) * width) by {
+    cases width, place
+  }
+
+  low_bits.load_matches(body, run * width)
+  low_bits.field_is_number(word, body, 8 * run * width, place * width, width)
+}
+
+proof fn Header.is_checked(self, body: [u8], palette_size: Int) {
+  spec offsets = body[@offsets_start()..]
+
+  require @exception_count < @size, @style == style_for(@size, @exception_count)
+  require @offsets_start() <= body.size, @body_size() <= body.size, @default < palette_size
+  require not @has_list()
+    or @list().is_written(offsets[..@list().byte_size()], @list().offsets_in(offsets))
+  require not @has_bitmap()
+    or @bitmap().is_written(offsets[..@bitmap().byte_size()], @bitmap().offsets_in(offsets))
+  require every id in @codes_in(body).ids { id < palette_size and id != @default }
+  require bits.ends_after(body[..@offsets_start()], @exception_count * @code_width)
+  require @codes_in(body).is_commonest(@default)
+
+  claim @is_written(body[..@body_size()], @contents_in(body))
+    and @contents_in(body).is_below(palette_size)
+
+  (own, contents) = (body[..@body_size()], @contents_in(body))
+  unfold @contents_in(body)
+  @has_one_form()
+  if @has_list() {
+    unfold @list().is_written(offsets[..@list().byte_size()], contents.offsets)
+  }
+
+  prove contents.is_valid()
+  prove contents.is_below(1 << 16) and contents.is_below(palette_size)
+  contents.commonest_ignores_offsets()
+  prove @describes(contents)
+  bits.padded_fields_are_written(body, @code_width, contents.ids)
+  prove own[..@offsets_start()] == body[..@offsets_start()]
+  prove own[@offsets_start()..] == offsets[..@body_size() - @offsets_start()]
+  unfold @is_written(own, contents)
+}
