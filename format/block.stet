@@ -88,6 +88,7 @@ pub spec fn Header.is_written(self, bytes: [u8], contents: Contents) -> Bool {
 
   @describes(contents)
     and bytes.size == @body_size()
+    and 0 <= @offsets_start() <= bytes.size
     and are_fields(bytes[..@offsets_start()], @code_width, contents.ids)
     and (not @has_list() or @list().is_written(bytes[@offsets_start()..], contents.offsets))
     and (not @has_bitmap() or @bitmap().is_written(bytes[@offsets_start()..], contents.offsets))

@@ -5,6 +5,8 @@ import ./index { Index }
 import ./layout { Entry, Layout }
 import ./listing { Carrier }
 import ./palette { Code }
+import ./rising { are_rising, rank_of }
+import ./stored { Block, are_apart, block_of }
 import ../number { Key, Number }
 
 const batch_size = 64
@@ -12,14 +14,53 @@ const batch_size = 64
 // A core takes this many numbers at a time.
 const share_size = 128
 
-// Only writer.stet and opening.stet make one, so its bytes are sound.
-pub type Image { pub readonly bytes: List<u8>, pub readonly layout: Layout, search: Index }
+pub type Image {
+  pub readonly bytes: List<u8>,
+  pub readonly layout: Layout,
+  search: Index,
+  pub readonly palette: ProofOnly<List<Carrier>>,
+  pub readonly blocks: ProofOnly<List<Block>>,
+}
   claim @layout.fits_in(@bytes.size)
+  // Its bytes hold its palette and its blocks, each of which is as a build would write it.
+  claim @layout.has_carriers(@bytes, @palette) and are_rising(@palette)
+  claim @layout.has_blocks(@bytes, @blocks) and are_apart(@blocks)
+  claim @search.keys() == stored.first_keys(@blocks)
 
-internal fn Image.new(take bytes: List<u8>, layout: Layout, take search: Index) -> Image {
-  proved require layout.fits_in(bytes.size)
+internal fn Image.new(
+  take bytes: List<u8>,
+  layout: Layout,
+  take search: Index,
+  palette: ProofOnly<List<Carrier>>,
+  blocks: ProofOnly<List<Block>>,
+) -> Image {
+  proved require layout.has_carriers(bytes, palette) and are_rising(palette)
+  proved require layout.has_blocks(bytes, blocks) and are_apart(blocks)
+  proved require search.keys() == stored.first_keys(blocks)
+  claim result.bytes == bytes
+    and result.layout == layout
+    and result.palette == palette
+    and result.blocks == blocks
 
-  Image { bytes, layout, search }
+  Image { bytes, layout, search, palette, blocks }
+}
+
+// Returns the carrier that the image's blocks give this key, if any of them has it.
+pub spec fn Image.answer(self, key: Int) -> Carrier? {
+  block = block_of(@blocks, key) else return none
+  block.carrier_of(@palette, key)
+}
+
+// Whether its bytes are the only ones that a build makes of its palette, its blocks and this time.
+pub spec fn Image.is_packed(self, newest_move: u64) -> Bool {
+  @layout.has_header(@bytes, @palette, newest_move)
+    and @layout.is_laid_out(@bytes, @blocks)
+    and layout.has_right_checksum(@bytes)
+}
+
+// Whether some number has each of its palette's carriers.
+pub spec fn Image.has_no_spare_carrier(self) -> Bool {
+  every carrier in @palette { @blocks.any(block => block.serves(@palette, carrier)) }
 }
 
 pub inline fn Image.block_count(self) -> Size { @layout.block_count }
@@ -36,7 +77,27 @@ pub proof fn entries_fit(image: Image, index: Size, code: Code) {
 }
 
 pub inline fn Image.body(self, entry: Entry) -> Sound {
-  Sound { image: @bytes, start: @layout.bodies_start + entry.start }
+  Sound {
+    image: @bytes,
+    start: @layout.bodies_start + entry.start,
+    contents: proof_only(stored.contents_of(@blocks, entry.first_key)),
+  }
+}
+
+// An entry leads to a body that its readers can trust.
+pub proof fn Image.body_is_sound(self, index: Size) {
+  require index < @block_count()
+
+  spec (entry, block) = (@entry(index), @blocks[index])
+  claim entry.first_key == block.first_key
+    and entry.header == block.header
+    and @first_key(index) == block.first_key
+  claim entry.header.holds(@body(entry)) and @body(entry).contents == block.contents
+  claim @body(entry).first_bytes(entry.header.body_size()) == block.body
+
+  @layout.block_is_read(@bytes, @blocks, index)
+  block.header.has_contents(block.body, block.contents)
+  stored.block_is_found(@blocks, index, block.first_key)
 }
 
 // Returns how many bytes the bodies of the first `count` blocks take.
@@ -44,7 +105,11 @@ pub fn Image.bodies_size(self, count: Size) -> Size {
   if count < @block_count() { @entry(count).start } else { @layout.bodies_size(@bytes) }
 }
 
-pub fn Image.carriers(self) -> List<Carrier> { @layout.carriers(@bytes) }
+pub fn Image.carriers(self) -> List<Carrier> {
+  claim result == @palette
+
+  @layout.carriers(@bytes)
+}
 
 pub fn Image.newest_move(self) -> u64 { layout.newest_move(@bytes) }
 

@@ -1,10 +1,26 @@
 import crc
 import ./listing { Listing }
 import ./palette { Palette }
-import ./writer
+import ./writer { Section }
+
+// `list` is given each block's place, lists its carriers, and returns its first key.
+fn image_of(
+  block_count: Int,
+  palette: Palette,
+  newest_move: u64,
+  list: fn(Int, edit Listing) -> Int,
+) -> Image {
+  var section = Section(palette), listing = Listing {}
+  for index in 0..block_count {
+    first_key = list(index, edit listing)
+    section.add_listed(first_key, edit listing, palette)
+  }
+
+  writer.finish([section], palette, newest_move)
+}
 
 test "an image of one block, worked by hand" {
-  bytes = writer.of_listings(1, Palette([7, 9]), 3, (_, edit listing) => {
+  bytes = image_of(1, Palette([7, 9]), 3, (_, edit listing) => {
     listing = Listing { size: 100, default: 7, offsets: [42], carriers: [9] }
     1500
   }).bytes
@@ -25,7 +41,7 @@ test "an image of one block, worked by hand" {
 // The far block makes the index coarse, so it counts blocks that start just after the key.
 test "a key is found among blocks that the index can't tell apart" {
   keys = [1_000_000_000_000, 1_000_000_000_010, 1_000_000_000_020, 1_999_000_000_000]
-  image = writer.of_listings(4, Palette([0, 1, 2, 3]), 0, (index, edit listing) => {
+  image = image_of(4, Palette([0, 1, 2, 3]), 0, (index, edit listing) => {
     listing.reset(5, u16(index))
     keys[index]
   })
@@ -40,7 +56,7 @@ test "a key is found among blocks that the index can't tell apart" {
 
 test "a key is found only inside a block" (count: u8) {
   carriers = List.filled_by(count, index => u16(index))
-  image = writer.of_listings(count, Palette(carriers), 0, (index, edit listing) => {
+  image = image_of(count, Palette(carriers), 0, (index, edit listing) => {
     listing.reset(2, u16(index))
     100 + 3 * index
   })

@@ -19,11 +19,15 @@
 //
 // Each of those four fields takes the fewest bytes that hold its value in every entry.
 
+part proofs/layout
+
 import crc
 import ./bits { Count, Natural, Offset }
 import ./block { Header }
 import ./listing { Carrier }
 import ./palette { Code, CodeWidth }
+import ./rising { are_rising }
+import ./stored { Block, bodies_of }
 
 pub const magic = "MPN"
 pub const version = 2
@@ -65,7 +69,7 @@ pub type Layout {
   pub readonly code_width: CodeWidth,
   pub readonly widths: Fields,
   pub readonly bodies_start: Size,
-  entries_start: Size,
+  pub readonly entries_start: Size,
   pub readonly entry_size: Int where 2 <= it <= entry_window,
   size_at: FieldStart,
   count_at: FieldStart,
@@ -78,13 +82,113 @@ pub type Layout {
   // The entries come between the palette and the bodies.
   claim @entries_start == header_size + 2 * @palette_size and @entry_size >= key_at
   claim @bodies_start == @entries_start + @block_count * @entry_size
+  // An entry's fields follow each other, and each mask is as wide as its field.
+  claim every which in 0..4 { 0 <= @widths[which] <= max_widths[which] }
+  claim @size_at == key_at + @widths[0] and @count_at == @size_at + @widths[1]
+  claim @start_at == @count_at + @widths[2] and @entry_size == @start_at + @widths[3]
+  claim @key_mask == mask_for(@widths[0], 63) and @size_mask == mask_for(@widths[1], 60)
+  claim @count_mask == mask_for(@widths[2], 47) and @start_mask == mask_for(@widths[3], 48)
+  claim @code_width == palette.code_width(@palette_size)
 
 // Whether an image of this size has room for the header, the palette, the entries and the padding.
 pub spec fn Layout.fits_in(self, size: Int) -> Bool { @bodies_start + bits.read_ahead <= size }
 
+// Whether the bytes have an entry for each of these blocks, which leads to its body.
+pub spec fn Layout.has_blocks(self, bytes: [u8], blocks: [Block]) -> Bool {
+  @fits_in(bytes.size)
+    and blocks.size == @block_count
+    and stored.are_sound(blocks, @palette_size)
+    and every index, block in blocks { @has_block(bytes, index, block) }
+}
+
+pub spec fn Layout.has_block(self, bytes: [u8], index: Int, block: Block) -> Bool {
+  opaque
+
+  @fits_in(bytes.size)
+    and 0 <= index < @block_count
+    and @is_entry_of(bytes, @entry(bytes, index), block)
+}
+
+pub spec fn Layout.is_entry_of(self, bytes: [u8], entry: Entry, block: Block) -> Bool {
+  start = @bodies_start + entry.start
+  entry.first_key == block.first_key
+    and entry.header == block.header
+    and start + block.body.size + bits.read_ahead <= bytes.size
+    and bytes[start..start + block.body.size] == block.body
+}
+
+pub spec fn Layout.has_carriers(self, bytes: [u8], carriers: [Carrier]) -> Bool {
+  @fits_in(bytes.size)
+    and carriers.size == @palette_size
+    and every code, carrier in carriers { bytes.load_le16(header_size + 2 * code) == carrier }
+}
+
+// Returns the bytes of these blocks' entries, if their bodies start at `shift`.
+pub spec fn Layout.entries_of(self, blocks: [Block], shift: Int) -> [u8] {
+  opaque
+
+  claim result.size == blocks.size * @entry_size
+
+  last = blocks.last() else return []
+  earlier = blocks[..blocks.size - 1]
+  @entries_of(earlier, shift) + @entry_of(last, shift + bodies_of(earlier).size)
+}
+
+spec fn Layout.entry_of(self, block: Block, start: Int) -> [u8] {
+  opaque
+
+  claim result.size == @entry_size
+
+  block.header.default.le_bytes()
+    + [u8(block.header.style)]
+    + field_bytes(block.first_key, @widths[0])
+    + field_bytes(block.header.size, @widths[1])
+    + field_bytes(block.header.exception_count, @widths[2])
+    + field_bytes(start, @widths[3])
+}
+
+spec fn field_bytes(value: Int, width: Int) -> [u8] {
+  require 0 <= width <= 8
+
+  (u64.of(value) else 0).le_bytes()[..width]
+}
+
+// Whether the bytes start with this header and palette, apart from the checksum.
+pub spec fn Layout.has_header(self, bytes: [u8], carriers: [Carrier], newest_move: u64) -> Bool {
+  @has_carriers(bytes, carriers)
+    and bytes[..magic.size] == magic.bytes
+    and bytes[magic.size] == version
+    and bytes.load_le64(block_count_at) == @block_count
+    and bytes.load_le64(newest_move_at) == newest_move
+    and bytes.load_le32(palette_size_at) == @palette_size
+    and every which in 0..4 { bytes[widths_at + which] == @widths[which] }
+}
+
+// Whether all that follows the palette is as a build lays out these blocks.
+pub spec fn Layout.is_laid_out(self, bytes: [u8], blocks: [Block]) -> Bool {
+  @fits_in(bytes.size)
+    and blocks.size == @block_count
+    and (every which in 0..4 {
+      @widths[which] == width_for(stored.largest_field(blocks, which))
+    })
+    and bytes[@entries_start..@bodies_start] == @entries_of(blocks, 0)
+    and bytes[@bodies_start..] == bodies_of(blocks) + repeated_byte(0, bits.read_ahead)
+}
+
+// Returns the fewest bytes that hold a value.
+pub spec fn width_for(value: Int) -> Int {
+  opaque
+
+  if 0 <= value < 1 << 63 { (value.bit_width() + 7) / 8 } else { 9 }
+}
+
 // Each width is in bytes.
 pub fn Layout.new(block_count: Size, palette_size: Int, widths: Fields) -> Layout {
   require every field in 0..4 { widths[field] <= max_widths[field] }
+  proved require every field in 0..4 { widths[field] >= 0 }
+  claim result.block_count == block_count
+    and result.palette_size == palette_size
+    and result.widths == widths
 
   (entries_start, entry_size) = (header_size + 2 * palette_size, key_at + widths.sum())
   Layout {
@@ -110,6 +214,10 @@ fn mask_for(width: Int, max_bits: Int) -> Int {
 }
 
 pub fn widths_for(largest: Fields) -> Fields {
+  claim every which in 0..4 {
+    result[which] == width_for(largest[which]) and result[which] >= 0
+  }
+
   var widths = largest
   for edit width in widths { width = bits.byte_size(width.bit_width()) }
   widths
@@ -138,13 +246,24 @@ pub fn Layout.read(bytes: [u8]) -> Layout? {
 
 // Writes the header and the palette, apart from the checksum.
 pub fn Layout.write(self, carriers: [Carrier], newest_move: u64, edit bytes: [u8]) {
+  proved require @fits_in(bytes.size) and carriers.size == @palette_size
+  claim @has_header(bytes, carriers, newest_move)
+  claim bytes[@bodies_start..] == (old bytes)[@bodies_start..]
+
   bytes[..magic.size].copy_from(magic.bytes)
   bytes[magic.size] = version
   bytes.store_le64(block_count_at, u64(@block_count))
   bytes.store_le64(newest_move_at, newest_move)
   bytes.store_le32(palette_size_at, u32(@palette_size))
   for field, width in @widths { bytes[widths_at + field] = u8(width) }
-  for code, carrier in carriers { bytes.store_le16(header_size + 2 * code, carrier) }
+  spec header = bytes[..header_size]
+  for code, carrier in carriers {
+    invariant bytes[..header_size] == header
+      and bytes[@bodies_start..] == (old bytes)[@bodies_start..]
+    invariant every done in 0..code { bytes.load_le16(header_size + 2 * done) == carriers[done] }
+
+    bytes.store_le16(header_size + 2 * code, carrier)
+  }
 }
 
 pub fn newest_move(bytes: [u8]) -> u64 { bytes.load_le64(newest_move_at) }
@@ -153,13 +272,20 @@ pub fn checksum(bytes: [u8]) -> u32 { crc.crc32c(0, bytes[checksum_at + 4..]) }
 
 pub fn has_right_checksum(bytes: [u8]) -> Bool { bytes.load_le32(checksum_at) == checksum(bytes) }
 
-pub fn set_checksum(edit bytes: [u8], sum: u32) { bytes.store_le32(checksum_at, sum) }
+pub fn set_checksum(edit bytes: [u8], sum: u32) {
+  claim bytes == (old bytes)[..checksum_at] + sum.le_bytes() + (old bytes)[checksum_at + 4..]
+
+  bytes.store_le32(checksum_at, sum)
+}
 
 pub inline fn carrier(bytes: [u8], code: Code) -> Carrier {
   bytes.load_le16(header_size + 2 * Int(code))
 }
 
 pub fn Layout.carriers(self, bytes: [u8]) -> List<Carrier> {
+  proved require @fits_in(bytes.size)
+  claim @has_carriers(bytes, result)
+
   List.filled_by(@palette_size, code => carrier(bytes, u16(code)))
 }
 
@@ -206,6 +332,9 @@ pub inline fn Layout.first_key(self, bytes: [u8], index: Size) -> Natural {
 }
 
 pub fn Layout.first_keys(self, bytes: [u8]) -> List<Int> {
+  claim result.size == @block_count
+    and every index, key in result { key == @first_key(bytes, index) }
+
   List.filled_by(@block_count, index => @first_key(bytes, index))
 }
 
@@ -215,37 +344,116 @@ pub inline fn Layout.body(self, bytes: [u8], entry: Entry) -> [u8] {
 }
 
 // Fills `out` with these entries, whose bodies have moved on by `shift` bytes.
-pub fn Layout.write_entries(self, entries: [Entry], shift: Int, edit out: [u8]) {
+pub fn Layout.write_entries(
+  self,
+  entries: [Entry],
+  blocks: ProofOnly<List<Block>>,
+  shift: Int,
+  edit out: [u8],
+) {
+  proved require are_entries_of(entries, blocks) and out.size == entries.size * @entry_size
+  claim out == @entries_of(blocks, shift)
+
   var packed = List.filled(out.size + entry_window, u8(0))
   for index, entry in entries {
+    invariant packed.size == out.size + entry_window and index * @entry_size <= out.size
+    invariant packed[..index * @entry_size] == @entries_of(blocks[..index], shift)
+
     edit window = packed[index * @entry_size..][..entry_window]
-    window.store_le16(0, entry.header.default)
-    window[style_at] = entry.header.style
-    fields = Entry { ..entry, start: entry.start + shift }.fields()
-    for which, at in [key_at, @size_at, @count_at, @start_at] {
-      window.store_le64(at, u64(fields[which]))
-    }
+    @write_entry(
+      Entry { ..entry, start: entry.start + shift },
+      proof_only(blocks[index]),
+      edit window,
+    )
+    proof @entry_is_added(blocks, index, shift)
   }
 
   out.copy_from(packed[..out.size])
 }
 
+// Whether these are the entries of these blocks, whose bodies follow each other from 0.
+pub spec fn are_entries_of(entries: [Entry], blocks: [Block]) -> Bool {
+  entries.size == blocks.size and every at, entry in entries {
+    entry.first_key == blocks[at].first_key
+      and entry.header == blocks[at].header
+      and entry.start == bodies_of(blocks[..at]).size
+  }
+}
+
+// Each field is stored as a whole word, whose spare bytes the next one overwrites.
+inline fn Layout.write_entry(self, entry: Entry, block: ProofOnly<Block>, edit window: [u8]) {
+  proved require window.size == entry_window
+    and entry.first_key == block.first_key
+    and entry.header == block.header
+  claim window[..@entry_size] == @entry_of(block, entry.start)
+
+  window.store_le16(0, entry.header.default)
+  window[style_at] = entry.header.style
+  prove window[..key_at] == entry.header.default.le_bytes() + [u8(entry.header.style)]
+  write_field(edit window, key_at, proof_only(@size_at), entry.first_key)
+  write_field(edit window, @size_at, proof_only(@count_at), entry.header.size)
+  write_field(edit window, @count_at, proof_only(@start_at), entry.header.exception_count)
+  write_field(edit window, @start_at, proof_only(@entry_size), entry.start)
+  proof unfold @entry_of(block, entry.start)
+}
+
+inline fn write_field(edit window: [u8], at: FieldStart, end: ProofOnly<Int>, value: Natural) {
+  proved require at <= end <= at + 8 <= window.size
+  claim window[..end] == (old window)[..at] + field_bytes(value, end - at)
+
+  window.store_le64(at, u64(value))
+  prove window[at..at + 8] == u64(value).le_bytes()
+}
+
 // Returns the codes that any number has. It stops reading as soon as it has seen them all.
-pub fn Layout.codes_in_use(self, bytes: [u8]) -> List<Code> {
+pub fn Layout.codes_in_use(self, bytes: [u8], blocks: ProofOnly<List<Block>>) -> List<Code> {
+  proved require @has_blocks(bytes, blocks)
+  claim rising.is_set(result, @palette_size)
+  claim every code in 0..@palette_size {
+    result.has(u16(code)) == blocks.any(block => block.contents.names(code))
+  }
+
   var seen = palette.Seen()
   for index in 0..@block_count {
+    invariant has_only_codes_of(seen, blocks)
+    invariant every block in blocks[..index] { seen.has(block.contents.default) }
+
     if seen.count == @palette_size { break }
+    proof @block_is_read(bytes, blocks, index)
     seen.add(@entry(bytes, index).header.default)
   }
 
   for index in 0..@block_count {
+    invariant has_only_codes_of(seen, blocks)
+    invariant seen.count == @palette_size
+      or every block in blocks { seen.has(block.contents.default) }
+    invariant every block in blocks[..index] {
+      every id in block.contents.ids { seen.has(id) }
+    }
+
     if seen.count == @palette_size { break }
+    proof @block_is_read(bytes, blocks, index)
     entry = @entry(bytes, index)
     body = @body(bytes, entry)
     for rank in 0..entry.header.exception_count {
+      invariant has_only_codes_of(seen, blocks)
+      invariant every block in blocks { seen.has(block.contents.default) }
+      invariant every block in blocks[..index] {
+        every id in block.contents.ids { seen.has(id) }
+      }
+
+      invariant every id in blocks[index].contents.ids[..rank] { seen.has(id) }
+
       seen.add(entry.header.exception_code(body, rank))
     }
   }
 
-  seen.list()
+  codes = seen.list()
+  prove every code in codes { code < @palette_size } by {
+    prove seen.has(code)
+    prove every block in blocks { block.contents.is_below(@palette_size) }
+  }
+
+  proof if codes.size == @palette_size { rising.full_set_has_all(codes) }
+  codes
 }

@@ -31,10 +31,14 @@ pub inline fn Listing.add(edit self, offset: Int, carrier: Carrier) {
   @carriers.push(carrier)
 }
 
-// Changes carriers to their codes, or codes to their carriers.
-pub inline fn Listing.rename(edit self, new_name: fn(u16) -> u16) {
-  @default = new_name(@default)
-  for edit carrier in @carriers { carrier = new_name(carrier) }
+// Changes codes to their carriers.
+pub inline fn Listing.decode(edit self, palette: [Carrier]) {
+  claim @size == old @size and @offsets == old @offsets and palette.get(old @default) == @default
+  claim @carriers.size == old @carriers.size
+  claim every at, code in old @carriers { palette.get(code) == @carriers[at] }
+
+  @default = palette[@default]
+  for edit carrier in @carriers { carrier = palette[carrier] }
 }
 
 // Lists the same carriers against another default, leaving out the numbers that have it.

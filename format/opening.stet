@@ -39,7 +39,7 @@ pub fn open(take bytes: List<u8>) -> Image fails Damaged {
     parallel.both_complete(() => layout.has_right_checksum(bytes), () => check(bytes))
   if not has_right_checksum { fail :wrong_checksum }
   (places, search) = checked else fail :malformed
-  Image(bytes, places, search)
+  Image(bytes, places, search, proof_only([]), proof_only([]))
 }
 
 fn check(bytes: [u8]) -> (Layout, Index)? {
@@ -88,7 +88,7 @@ fn is_sound(places: Layout, bytes: [u8]) -> Bool {
   places.widths == layout.widths_for(largest)
     and carriers.is_sorted()
     and Set.of(carriers).size == carriers.size
-    and places.codes_in_use(bytes).size == carriers.size
+    and places.codes_in_use(bytes, proof_only([])).size == carriers.size
 }
 
 // Checks that each of these blocks is sound, ends before the next one, and has a body that ends

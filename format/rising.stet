@@ -133,10 +133,19 @@ pub proof fn run_is_ranked(values: [Int], start: Int, end: Int) {
 
 pub proof fn rank_grows_slowly(values: [Int], start: Int, end: Int) {
   require are_rising(values), start <= end
+  decreases end - start
   claim rank_of(values, end) <= rank_of(values, start) + end - start
 
   if start < end {
     rank_grows_slowly(values, start, end - 1)
     rank_steps(values, end - 1)
+  }
+}
+
+pub proof fn full_set_has_all(values: [Int]) {
+  require is_set(values, values.size)
+  claim every at, value in values { value == at } by {
+    rising_values_spread(values, 0, at)
+    rising_values_spread(values, at, values.size - 1)
   }
 }

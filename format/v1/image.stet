@@ -21,7 +21,7 @@ import ./block { Encoder, Header }
 import ../image { Image }
 import ../listing { Listing }
 import ../palette { Palette, Seen }
-import ../writer
+import ../writer { Section, blocks_per_section }
 import ../../number
 
 pub const version = 1
@@ -52,11 +52,26 @@ pub fn converted(bytes: [u8]) -> Image? {
     }
   }
 
-  writer.of_listings(entries.size, Palette(seen.list()), newest_move, (index, edit listing) => {
-    entry = entries[index]
-    if not entry.header.unpack(bytes[entry.start..], edit listing) { panic("it was checked") }
-    entry.first_key
+  palette = Palette(seen.list())
+  sections = parallel.filled_by(entries.size.ceil_div(blocks_per_section), at => {
+    converted_section(
+      entries[at * blocks_per_section..].first_items(blocks_per_section),
+      bytes,
+      palette,
+    )
   })
+
+  writer.finish(sections, palette, newest_move)
+}
+
+fn converted_section(entries: [Entry], bytes: [u8], palette: Palette) -> Section {
+  var section = Section(palette), listing = Listing {}
+  for entry in entries {
+    if not entry.header.unpack(bytes[entry.start..], edit listing) { panic("it was checked") }
+    section.add_listed(entry.first_key, edit listing, palette)
+  }
+
+  section
 }
 
 // Returns none unless the blocks are in order, and their bodies fill the space before the entries.
