@@ -35,13 +35,22 @@ pub fn open(take bytes: List<u8>) -> Table fails Damaged { Table { image: openin
 // Returns the carrier that serves a number, or none if it isn't in any block.
 pub fn Table.lookup(self, phone: Number) -> Carrier? {
   claim never allocates
-  claim if result is not none { @image.covers(phone.key) }
+  claim never panics
+  claim result == @image.answer(phone.key)
+  claim (result is not none) == @image.covers(phone.key) by {
+    @image.answers_what_it_covers(phone.key)
+  }
 
   @image.carrier_of(phone.key)
 }
 
 // Returns what `lookup` would for each number. On a large table, it's several times as fast.
-pub fn Table.lookup_all(self, phones: [Number]) -> List<Carrier?> { @image.carriers_of(phones) }
+pub fn Table.lookup_all(self, phones: [Number]) -> List<Carrier?> {
+  claim result.size == phones.size
+    and every at, phone in phones { result[at] == @image.answer(phone.key) }
+
+  @image.carriers_of(phones)
+}
 
 // Returns a fresh table that also has these blocks and moves, and leaves this one as it is. The new
 // one has the same bytes as a build from all the blocks and moves so far, with these listed last.

@@ -98,6 +98,7 @@ pub inline fn Shape.find(self, set: Sound, offset: Int) -> Int? {
   proved require @holds(set) and 0 <= offset < @universe
   spec offsets = set.contents.offsets
   claim result == if offsets.has(offset) { some(rank_of(offsets, offset)) } else { none }
+  claim never panics
 
   if @has(set, offset) { @count_below(set, offset) } else { none }
 }

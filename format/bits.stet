@@ -251,6 +251,7 @@ const each_byte: u64 = 0x0101_0101_0101_0101
 pub inline fn select(word: u64, rank: Int) -> Int {
   proved require 0 <= rank < word.count_ones()
   claim 0 <= result < 64 and has_bit(word, result) and ones_below(word, result) == rank
+  claim never panics
 
   totals = running_totals(count_in_bytes(word))
   prove every at in 0..8 {

@@ -153,6 +153,7 @@ inline fn Header.prefetch_code(self, body: Sound, offset: Offset) -> u32 {
 pub inline fn Header.code_at(self, body: Sound, offset: Offset, is_prefetched: Bool) -> Code {
   proved require @holds(body) and offset < @size
   claim result == body.contents.id_at(offset)
+  claim never panics
 
   proof @is_read(body)
   proof body.contents.id_is_listed(offset)

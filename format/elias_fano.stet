@@ -82,6 +82,10 @@ pub inline fn Shape.byte_size(self) -> Int { @marks_start() + 8 * @mark_count() 
 inline fn Shape.low_bits(self, offset: Int) -> Int { offset & ((1 << @low_width()) - 1) }
 
 inline fn Shape.low_at(self, bytes: [u8], index: Int) -> Int {
+  proved require 0 <= index < @count and bytes.size >= @byte_size() + bits.read_ahead
+  claim never panics
+
+  prove index * @mid_width() <= @count * @mid_width()
   if @mid_width() == 0 { return bytes[index] }
   (bits.field(bytes, @mids_start(), @mid_width(), index) << tail_width) | Int(bytes[index])
 }
@@ -358,9 +362,11 @@ pub inline fn Shape.find(self, list: Sound, offset: Offset) -> Count? {
   proved require @holds(list) and offset < @universe
   spec offsets = list.contents.offsets
   claim result == if offsets.has(offset) { some(rank_of(offsets, offset)) } else { none }
+  claim never panics
 
   proof @is_read(list)
   proof @group_has_offset(list, offset)
+  proof @highs_have_room(list)
   (image, start) = (list.image, list.start)
   group = offset >> @group_width
   (first, size) = @ranks().narrow_span(image, start + @count, group) else (0, -1)
@@ -369,11 +375,13 @@ pub inline fn Shape.find(self, list: Sound, offset: Offset) -> Count? {
     return if is_found { rank } else { none }
   }
 
+  prove 0 <= @first_bucket(group) < @bucket_count() and first + size <= @count
   row = image[start + first..start + first + row_size]
-  var matches = bits.lowest(masks.bitmask_x32(lane => row[lane] == u8.wrap(offset)), size)
+  alike = masks.bitmask_x32(lane => row[lane] == u8.wrap(offset))
+  var matches = bits.lowest(alike, size)
 
   spec wanted = rank_of(offsets, offset) - first
-  proof bits.lowest_keeps_bits(masks.bitmask_x32(lane => row[lane] == u8.wrap(offset)), size)
+  proof bits.lowest_keeps_bits(alike, size)
   prove every lane in 0..64 {
     has_bit(matches, lane) == (lane < size and offsets[first + lane] & 0xff == offset & 0xff)
   }
@@ -403,6 +411,7 @@ pub inline fn Shape.find(self, list: Sound, offset: Offset) -> Count? {
       offset >> @low_width(),
     )
     prove is_in_bucket == (offsets[first + lane] >> @low_width() == offset >> @low_width())
+    prove 0 <= first + lane < @count and list.bytes().size >= @byte_size() + bits.read_ahead
     proof @low_is_read(list, first + lane)
     proof @offsets_compare(offsets[first + lane], offset)
     proof rising.rank_is_place(offsets, first + lane)
@@ -421,18 +430,41 @@ pub simd fn Shape.search(self, list: Sound, offset: Int) -> (Int, Bool) {
   proved require @holds(list) and 0 <= offset < @universe
   spec offsets = list.contents.offsets
   claim result.0 == rank_of(offsets, offset) and result.1 == offsets.has(offset)
+  claim never panics
 
   proof @is_read(list)
   proof @bucket_has_offset(offsets, offset)
-  (bytes, bucket, low) = (list.bytes(), offset >> @low_width(), @low_bits(offset))
-  var index = @count_before(list, bucket)
+  proof @highs_have_room(list)
+  (bytes, bucket) = (list.bytes(), offset >> @low_width())
+  index = @count_before(list, bucket)
+  prove 0 <= bucket + index <= @count + @bucket_count()
   var left = (~@highs_at(bytes, bucket + index)).trailing_zeros()
-  spec end = rank_of(@buckets(offsets), bucket + 1)
-  spec start = index
   proof @run_is_measured(list, @highs_at(bytes, bucket + index), bucket)
   if left == 0 { return (index, false) }
   if left >= window_width { left = @count_through(list, bucket) - index }
 
+  @search_bucket(list, offset, index, left)
+}
+
+// Searches by halves among the `size` offsets of this one's bucket, which begin at `start`.
+inline fn Shape.search_bucket(
+  self,
+  list: Sound,
+  offset: Offset,
+  start: Int,
+  size: Int,
+) -> (Int, Bool) {
+  spec offsets = list.contents.offsets
+  spec end = start + size
+  proved require @holds(list)
+    and 0 <= start < end <= @count
+    and @is_bucket_of(offsets, offset, start, end)
+  claim result.0 == rank_of(offsets, offset) and result.1 == offsets.has(offset)
+  claim never panics
+
+  (bytes, low) = (list.bytes(), @low_bits(offset))
+  proof @low_is_read(list, start)
+  var index = start, left = size
   while left > 1 {
     invariant start <= index and left >= 1 and index + left <= end
     invariant index == start or offsets[index] <= offset
@@ -460,23 +492,33 @@ inline fn Shape.count_through(self, list: Sound, bucket: Int) -> Int {
   if bucket + 1 == @bucket_count() { @count } else { @count_before(list, bucket + 1) }
 }
 
-// Returns how many offsets are in the buckets before this one. It reads the highs from the start of
-// the bucket's group, or from the group's last mark before the bucket if there is one.
+// Returns how many offsets are in the buckets before this one.
 inline fn Shape.count_before(self, list: Sound, bucket: Int) -> Int {
+  (from, rank) = @nearest_start(list, bucket)
+  @start_of_bucket(list, bucket, from + rank, skip_count: bucket - from) - bucket
+}
+
+// Returns a bucket and a rank from which to read the highs. They're those at the start of this
+// bucket's group, or at the group's last mark before the bucket if there is one.
+inline fn Shape.nearest_start(self, list: Sound, bucket: Int) -> (Int, Int) {
   proved require @holds(list) and 0 <= bucket < @bucket_count()
   spec buckets = @buckets(list.contents.offsets)
-  claim result == rank_of(buckets, bucket)
+  claim 0 <= result.0 <= bucket and 0 <= result.1 <= rank_of(buckets, bucket)
+  claim @zeros_before(list.bytes(), result.0 + result.1) == result.0
+  claim never panics
 
   bytes = list.bytes()
   proof @is_read(list)
   group = bucket >> (@group_width - @low_width())
+  prove group < @ranks().group_count() and @first_bucket(group) <= bucket by { cases @group_width }
   proof @group_is_buckets(list, group)
   proof @group_is_buckets(list, group + 1)
   var from = @first_bucket(group), rank = @count_before_group(bytes, group)
   var low = rank / mark_step + 1, high = (@count_before_group(bytes, group + 1) - 1) / mark_step
   while low <= high {
     invariant low >= 1 and high <= @mark_count()
-    invariant 0 <= from <= bucket and rank_of(buckets, from) <= rank <= rank_of(buckets, from + 1)
+    invariant 0 <= from <= bucket and 0 <= rank <= @count
+    invariant rank_of(buckets, from) <= rank <= rank_of(buckets, from + 1)
     invariant from < bucket or rank == rank_of(buckets, from)
 
     mark = (low + high) / 2
@@ -487,23 +529,33 @@ inline fn Shape.count_before(self, list: Sound, bucket: Int) -> Int {
     }
   }
 
-  var place = from + rank, to_skip = bucket - from
-  spec goal = bucket + rank_of(buckets, bucket)
-  proof @bucket_is_a_run(list, from, place)
+  proof @bucket_is_a_run(list, from, from + rank)
   proof rising.ranks_rise(buckets, min(from + 1, bucket), bucket)
+  (from, rank)
+}
+
+// Returns where a bucket starts in the highs, given a place that's `skip_count` zeros before it.
+inline fn Shape.start_of_bucket(self, list: Sound, bucket: Int, from: Int, skip_count: Int) -> Int {
+  spec goal = bucket + rank_of(@buckets(list.contents.offsets), bucket)
+  proved require @holds(list) and 0 <= bucket < @bucket_count() and 0 <= from <= goal
+  proved require skip_count == bucket - @zeros_before(list.bytes(), from) and skip_count >= 0
+  claim result == goal
+  claim never panics
+
+  bytes = list.bytes()
+  proof @is_read(list)
+  proof @highs_have_room(list)
+  var place = from, to_skip = skip_count
   loop {
     invariant 0 <= place <= goal
       and to_skip == bucket - @zeros_before(bytes, place)
       and to_skip >= 0
-    decreases goal - place
 
     zeros = bits.lowest(~@highs_at(bytes, place), window_width)
     proof @zeros_lead_to_bucket(list, @highs_at(bytes, place), place, bucket)
 
     // The extra one at the bottom is what's selected if there are no zeros to skip.
-    if to_skip <= zeros.count_ones() {
-      return place + bits.select((zeros << 1) | 1, to_skip) - bucket
-    }
+    if to_skip <= zeros.count_ones() { return place + bits.select((zeros << 1) | 1, to_skip) }
 
     to_skip -= zeros.count_ones()
     place += window_width

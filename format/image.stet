@@ -115,18 +115,30 @@ pub fn Image.newest_move(self) -> u64 { layout.newest_move(@bytes) }
 
 // Returns how many blocks start below this key.
 pub fn Image.count_below(self, key: Int) -> Int {
+  claim 0 <= result <= @blocks.size
+  claim every at, block in @blocks { (at < result) == (block.first_key < key) }
+
   var count = @search.count_through(key, _ => {})
-  while count > 0 and @first_key(count - 1) >= key { count -= 1 }
+  proof @keys_are_read()
+  while count > 0 and @first_key(count - 1) >= key {
+    invariant 0 <= count <= @blocks.size
+      and every at in count..@blocks.size { @blocks[at].first_key >= key }
+
+    count -= 1
+  }
+
   count
 }
 
-// Whether the key is in the range of one of the image's blocks.
-pub spec fn Image.covers(self, key: Int) -> Bool {
-  any index in 0..@block_count() { @block_covers(index, key) }
+pub proof fn Image.keys_are_read(self) {
+  claim every at, block in @blocks { @first_key(at) == block.first_key } by { @body_is_sound(at) }
 }
 
-spec fn Image.block_covers(self, index: Int, key: Int) -> Bool {
-  @entry(index).first_key <= key < @entry(index).first_key + @entry(index).header.size
+// Whether the key is in the range of one of the image's blocks.
+pub spec fn Image.covers(self, key: Int) -> Bool { @blocks.any(block => block.covers(key)) }
+
+pub proof fn Image.answers_what_it_covers(self, key: Int) {
+  claim (@answer(key) is not none) == @covers(key)
 }
 
 // A lookup has three stages. Each starts to load the memory that the next will read.
@@ -137,13 +149,27 @@ inline fn Image.prefetch_entries(self, count: Size, reach: Int) {
   @bytes.prefetch(@layout.entry_start(count) + reach)
 }
 
-// Returns the entry of the block that has this key, which is one of the first `count`.
+// Whether all the blocks but the first `count` start after this key.
+spec fn Image.is_among_first(self, key: Int, count: Int) -> Bool {
+  0 <= count <= @blocks.size and every at in count..@blocks.size { @blocks[at].first_key > key }
+}
+
+// Whether this is the entry of the block that has the key, or none if no block has it.
+spec fn Image.is_found(self, key: Int, found: Entry?) -> Bool {
+  opaque
+
+  entry = found else return not @covers(key)
+  any index in 0..@blocks.size { @blocks[index].covers(key) and entry == @entry(index) }
+}
+
 inline fn Image.find_block(self, key: Key, count: Size) -> Entry? {
   require count <= @block_count()
-  claim if result is not none { @covers(key) }
+  proved require @is_among_first(key, count)
+  claim @is_found(key, result)
 
   if count == 0 { return none }
   entry = @entry(count - 1)
+  proof @body_is_sound(count - 1)
   if 0 <= key - entry.first_key < entry.header.size { return entry }
   if key >= entry.first_key { return none }
   @find_earlier_block(key, count - 1)
@@ -151,10 +177,14 @@ inline fn Image.find_block(self, key: Key, count: Size) -> Entry? {
 
 fn Image.find_earlier_block(self, key: Key, count: Size) -> Entry? {
   require count <= @block_count()
-  claim if result is not none { @covers(key) }
+  proved require @is_among_first(key, count)
+  claim @is_found(key, result)
 
   for index in reverse 0..count {
+    invariant @is_among_first(key, index)
+
     entry = @entry(index)
+    proof @body_is_sound(index)
     if key >= entry.first_key {
       return if key - entry.first_key < entry.header.size { entry } else { none }
     }
@@ -163,24 +193,48 @@ fn Image.find_earlier_block(self, key: Key, count: Size) -> Entry? {
   none
 }
 
+proof fn Image.found_entry_is_sound(self, key: Int, entry: Entry) {
+  require @is_found(key, entry)
+  claim 0 <= key - entry.first_key < entry.header.size and entry.header.holds(@body(entry))
+
+  spec code = @body(entry).contents.id_at(key - entry.first_key)
+  claim 0 <= code < @palette.size and @answer(key) == @palette[code]
+
+  unfold @is_found(key, entry)
+  if range_list(0, @blocks.size).first_where(at => @blocks[at].covers(key) and entry == @entry(at))
+      is some(index) {
+    @body_is_sound(index)
+    stored.block_is_found(@blocks, index, key)
+  }
+}
+
 inline fn Image.carrier_in_block(self, key: Key, entry: Entry, is_prefetched: Bool) -> Carrier {
+  proved require @is_found(key, entry)
+  claim @answer(key) == result
+
+  proof @found_entry_is_sound(key, entry)
   layout.carrier(@bytes, entry.header.code_at(@body(entry), key - entry.first_key, is_prefetched))
 }
 
 // Returns none if the key isn't in any block.
 pub simd fn Image.carrier_of(self, key: Key) -> Carrier? {
-  claim if result is not none { @covers(key) }
+  claim result == @answer(key)
 
   count = @search.count_through(key, estimate => @prefetch_entries(estimate, reach: 44))
   @carrier_in_block(key, try @find_block(key, count), is_prefetched: false)
 }
 
 pub fn Image.carriers_of(self, numbers: [Number]) -> List<Carrier?> {
+  claim result.size == numbers.size
+    and every at, phone in numbers { result[at] == @answer(phone.key) }
+
   var carriers = List<Carrier?>.filled(numbers.size, none)
   if numbers.size < 2 * share_size {
     @fill_carriers(numbers, edit carriers)
   } else {
     carriers.parallel_chunks(share_size, (start, edit share) => {
+      invariant every at in 0..min(start, numbers.size) { carriers[at] == @answer(numbers[at].key) }
+
       @fill_carriers(numbers[start..start + share.size], edit share)
     })
   }
@@ -191,23 +245,35 @@ pub fn Image.carriers_of(self, numbers: [Number]) -> List<Carrier?> {
 // Takes a batch of numbers through each stage together, so that their waits for memory overlap.
 simd fn Image.fill_carriers(self, numbers: [Number], edit carriers: [Carrier?]) {
   require carriers.size == numbers.size
+  claim every at, phone in numbers { carriers[at] == @answer(phone.key) }
 
   var counts: [Size; batch_size] = [0; batch_size], found: [Entry?; batch_size] = [none; batch_size]
   for start in 0..numbers.size by batch_size {
+    invariant every done in 0..min(start, numbers.size) {
+      carriers[done] == @answer(numbers[done].key)
+    }
+
     batch = numbers[start..].first_items(batch_size)
     for at, phone in batch {
+      invariant every done in 0..at { @is_among_first(batch[done].key, counts[done]) }
+
       counts[at] = @search.count_through(phone.key, _ => {})
       @prefetch_entries(counts[at], reach: 0)
     }
 
     for at, phone in batch {
+      invariant every done in 0..at { @is_found(batch[done].key, found[done]) }
+
       found[at] = @find_block(phone.key, counts[at])
       if found[at] is some(entry) {
+        proof @found_entry_is_sound(phone.key, entry)
         entry.header.prefetch(@body(entry), phone.key - entry.first_key)
       }
     }
 
     for at, phone in batch {
+      invariant every done in 0..start + at { carriers[done] == @answer(numbers[done].key) }
+
       carriers[start + at] =
         found[at].map(entry => @carrier_in_block(phone.key, entry, is_prefetched: true))
     }

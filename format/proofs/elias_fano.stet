@@ -156,6 +156,19 @@ proof fn Shape.group_is_buckets(self, list: Sound, group: Int) {
   @groups_are_buckets(list.contents.offsets, group)
 }
 
+// Whether the offsets from `start` up to `end` are those in this one's bucket.
+spec fn Shape.is_bucket_of(self, offsets: [Int], offset: Offset, start: Int, end: Int) -> Bool {
+  every at, other in offsets {
+    if at < start {
+      other < offset
+    } else if at >= end {
+      other > offset
+    } else {
+      other >> @low_width() == offset >> @low_width()
+    }
+  }
+}
+
 proof fn Shape.bucket_has_offset(self, offsets: [Int], offset: Offset) {
   require is_set(offsets, @universe), offsets.size == @count, offset < @universe
 
@@ -163,15 +176,7 @@ proof fn Shape.bucket_has_offset(self, offsets: [Int], offset: Offset) {
   spec start = rank_of(@buckets(offsets), bucket)
   spec end = rank_of(@buckets(offsets), bucket + 1)
   claim bucket < @bucket_count() and start <= end
-  claim every at, other in offsets {
-    if at < start {
-      other < offset
-    } else if at >= end {
-      other > offset
-    } else {
-      other >> @low_width() == bucket
-    }
-  }
+  claim @is_bucket_of(offsets, offset, start, end)
 
   @places_rise(offsets)
   rising.shift_keeps_order(offset, @universe - 1, @low_width())
@@ -379,4 +384,10 @@ proof fn Shape.one_is_in_bucket(
   prove has_bit(word, place) == places.has(start + place)
   rising.rank_steps(places, start + place)
   rising.rank_is_place(places, first + lane)
+}
+
+proof fn Shape.highs_have_room(self, list: Sound) {
+  require @holds(list)
+  claim @count <= @highs_start() and @bucket_count() >= 0
+  claim 8 * @highs_start() + @count + @bucket_count() <= 8 * (list.bytes().size - bits.read_ahead)
 }
