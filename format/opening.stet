@@ -6,6 +6,8 @@ import ./block { Checker }
 import ./image { Image }
 import ./index { Index }
 import ./layout { Fields, Layout, magic, version }
+import ./rising
+import ./stored { Block, are_apart }
 import ./v1/image as v1
 import ../number
 
@@ -27,6 +29,10 @@ pub Damaged is Shown {
 // Accepts only what a build could have made. Lookups rely on that to stay inside the bytes, and a
 // fold relies on it to copy the blocks that haven't changed.
 pub fn open(take bytes: List<u8>) -> Image fails Damaged {
+  claim if succeeds and bytes.get(magic.size) == u8(version) {
+    result.bytes == bytes and layout.has_right_checksum(bytes)
+  }
+
   if bytes.size < v1.header_size or not bytes.starts_with(magic) { fail :not_an_image }
   found = bytes[magic.size]
   if found != version and found != v1.version { fail :unknown_version(found) }
@@ -39,10 +45,60 @@ pub fn open(take bytes: List<u8>) -> Image fails Damaged {
     parallel.both_complete(() => layout.has_right_checksum(bytes), () => check(bytes))
   if not has_right_checksum { fail :wrong_checksum }
   (places, search) = checked else fail :malformed
-  Image(bytes, places, search, proof_only([]), proof_only([]))
+  spec carriers = places.carriers(bytes)
+  spec blocks = blocks_in(places, bytes)
+  proof rising.neighbors_rise(carriers)
+  proof places.keys_are_read(bytes, blocks, search.keys())
+  Image(bytes, places, search, proof_only(carriers), proof_only(blocks))
+}
+
+// Returns the blocks that the bytes hold, if they're sound.
+spec fn blocks_in(places: Layout, bytes: [u8]) -> [Block] {
+  opaque
+
+  require places.fits_in(bytes.size)
+  claim result.size == places.block_count
+  claim every index, block in result { block == block_in(places, bytes, index) }
+
+  range_list(0, places.block_count).map(index => block_in(places, bytes, index))
+}
+
+spec fn block_in(places: Layout, bytes: [u8], index: Size) -> Block {
+  opaque
+
+  require places.fits_in(bytes.size), index < places.block_count
+
+  entry = places.entry(bytes, index)
+  body = bytes[min(places.bodies_start + entry.start, bytes.size)..]
+  Block {
+    first_key: entry.first_key,
+    header: entry.header,
+    body: body[..entry.header.body_size().clamp(0, body.size)],
+    contents: entry.header.contents_in(body),
+  }
+}
+
+spec fn holds_a_table(places: Layout, bytes: [u8]) -> Bool {
+  places.fits_in(bytes.size)
+    and places.has_blocks(bytes, blocks_in(places, bytes))
+    and are_apart(blocks_in(places, bytes))
+    and every code in 1..places.palette_size {
+      bytes.load_le16(layout.header_size + 2 * code - 2)
+        < bytes.load_le16(layout.header_size + 2 * code)
+    }
+}
+
+spec fn has_keys(search: Index, places: Layout, bytes: [u8]) -> Bool {
+  places.fits_in(bytes.size)
+    and search.keys().size == places.block_count
+    and every index, key in search.keys() { key == places.first_key(bytes, index) }
 }
 
 fn check(bytes: [u8]) -> (Layout, Index)? {
+  claim if result is some((places, search)) {
+    holds_a_table(places, bytes) and has_keys(search, places, bytes)
+  }
+
   places = try Layout.read(bytes)
   (search, is_all_sound) =
     parallel.both_complete(() => index_of(places, bytes), () => is_sound(places, bytes))
@@ -51,6 +107,9 @@ fn check(bytes: [u8]) -> (Layout, Index)? {
 
 // Returns none unless the keys are positive and rising.
 fn index_of(places: Layout, bytes: [u8]) -> Index? {
+  proved require places.fits_in(bytes.size)
+  claim if result is some(search) { has_keys(search, places, bytes) }
+
   keys = places.first_keys(bytes)
   var previous = 0
   for key in keys {
@@ -62,6 +121,9 @@ fn index_of(places: Layout, bytes: [u8]) -> Index? {
 }
 
 fn is_sound(places: Layout, bytes: [u8]) -> Bool {
+  proved require places.fits_in(bytes.size)
+  claim if result { holds_a_table(places, bytes) }
+
   if places.block_count == 0 and layout.newest_move(bytes) != 0 { return false }
 
   first_start = if places.block_count == 0 {
@@ -84,19 +146,43 @@ fn is_sound(places: Layout, bytes: [u8]) -> Bool {
   var largest = [0; 4]
   for fields in checks { largest = layout.larger(largest, fields else return false) }
 
+  spec blocks = blocks_in(places, bytes)
+  prove every index in 0..blocks.size { is_checked(places, bytes, index) } by {
+    prove checks[index / blocks_per_check] is not none
+  }
+
+  proof stored.neighbors_are_apart(blocks)
+
   carriers = places.carriers(bytes)
   places.widths == layout.widths_for(largest)
-    and carriers.is_sorted()
-    and Set.of(carriers).size == carriers.size
-    and places.codes_in_use(bytes, proof_only([])).size == carriers.size
+    and (every code in 1..carriers.size { carriers[code - 1] < carriers[code] })
+    and places.codes_in_use(bytes, proof_only(blocks)).size == carriers.size
+}
+
+spec fn is_checked(places: Layout, bytes: [u8], index: Int) -> Bool {
+  require places.fits_in(bytes.size), 0 <= index < places.block_count
+
+  block = block_in(places, bytes, index)
+  places.has_block(bytes, index, block)
+    and block.is_sound(places.palette_size)
+    and (index + 1 == places.block_count
+      or block.end() <= block_in(places, bytes, index + 1).first_key)
 }
 
 // Checks that each of these blocks is sound, ends before the next one, and has a body that ends
 // where the next one's starts. If so, returns the largest of their entries' fields.
 simd fn check_blocks(places: Layout, bytes: [u8], from: Int, to: Int) -> Fields? {
+  proved require places.fits_in(bytes.size) and 0 <= from and to <= places.block_count
+  claim if result is not none {
+    every index in from..to { is_checked(places, bytes, index) }
+  }
+
   room = places.bodies_size(bytes)
   var checker = Checker(places.palette_size), largest = [0; 4]
   for index in from..to {
+    invariant checker.palette_size() == places.palette_size
+    invariant every done in from..index { is_checked(places, bytes, done) }
+
     entry = places.entry(bytes, index)
     header = entry.header
     (next_key, end) = if index + 1 < places.block_count {
@@ -112,8 +198,32 @@ simd fn check_blocks(places: Layout, bytes: [u8], from: Int, to: Int) -> Fields?
       and entry.start <= end <= room
       and checker.accepts(header, places.body(bytes, entry), size: end - entry.start)
     if not is_block_sound { return none }
+    proof block_is_checked(places, bytes, index, end - entry.start)
     largest = layout.larger(largest, entry.fields())
   }
 
   largest
+}
+
+proof fn block_is_checked(places: Layout, bytes: [u8], index: Size, size: Size) {
+  require places.fits_in(bytes.size), index < places.block_count
+
+  spec entry = places.entry(bytes, index)
+  spec body = places.body(bytes, entry)
+  spec contents = entry.header.contents_in(body)
+
+  require entry.start + size <= places.bodies_size(bytes)
+  require entry.header.is_written(body[..size], contents), contents.is_below(places.palette_size)
+  require index + 1 == places.block_count
+    or entry.first_key + entry.header.size <= places.entry(bytes, index + 1).first_key
+
+  claim is_checked(places, bytes, index)
+
+  entry.header.has_contents(body[..size], contents)
+  unfold block_in(places, bytes, index)
+  if index + 1 < places.block_count { unfold block_in(places, bytes, index + 1) }
+  block = block_in(places, bytes, index)
+  prove block.body == body[..size] and block.header == entry.header and block.contents == contents
+  prove block.is_sound(places.palette_size)
+  unfold places.has_block(bytes, index, block_in(places, bytes, index))
 }

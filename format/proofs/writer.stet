@@ -30,7 +30,7 @@ spec fn are_totals(blocks_before: [Int], bytes_before: [Int], sections: [Section
     }
 }
 
-proof fn section_is_added(sections: [Section], at: Int) {
+pub proof fn section_is_added(sections: [Section], at: Int) {
   require 0 <= at < sections.size
 
   spec (before, own) = (blocks_of(sections[..at]), sections[at].blocks)

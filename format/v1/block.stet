@@ -11,6 +11,7 @@ import ./bitmap
 import ../bits
 import ./elias_fano
 import ../listing { Carrier, Listing, Tally, commonest }
+import ../rising
 
 pub type Form = elias_fano | bitmap
 
@@ -55,12 +56,15 @@ pub fn Header.body_size(self) -> Int {
 
 // Holds the scratch space that writing a block needs, so that many blocks can share it.
 pub type Encoder { tally: Tally, codes: List<u16> }
+  claim @tally.is_clear()
 
 pub fn Encoder.new() -> Encoder { Encoder { tally: Tally(), codes: [] } }
 
 // Appends a block's body, which depends only on what carrier each number has, and not on how the
 // listing says so. The listing is left with just the exceptions.
 pub fn Encoder.write(edit self, edit listing: Listing, edit out: List<u8>) -> Header {
+  proved require listing.contents().is_valid()
+
   shares = @tally.shares(listing)
   listing.set_default(commonest(shares).carrier)
   header = Header {
@@ -90,9 +94,22 @@ pub fn Encoder.write(edit self, edit listing: Listing, edit out: List<u8>) -> He
   header
 }
 
+// Whether a carrier is in the body's palette.
+pub spec fn Header.lists(self, body: [u8], carrier: Carrier) -> Bool {
+  any code in 0..Int(@palette_size) {
+    2 * code + 2 <= body.size and body.load_le16(2 * code) == carrier
+  }
+}
+
 // Unpacks a body into the listing. Returns false if the body is too damaged to make a listing.
 pub fn Header.unpack(self, body: [u8], edit listing: Listing) -> Bool {
   require body.size >= @body_size() + bits.read_ahead
+  proved require @size > 0
+  claim if result {
+    listing.contents().is_valid() and listing.size == @size and listing.default == @default
+  }
+
+  claim if result { listing.carriers.all(carrier => @lists(body, carrier)) }
 
   listing.reset(@size, @default)
   match @form {
@@ -105,6 +122,11 @@ pub fn Header.unpack(self, body: [u8], edit listing: Listing) -> Bool {
   codes_start = @codes_start()
   var previous = -1
   for rank, offset in listing.offsets {
+    invariant listing.carriers.size == rank
+      and listing.carriers.all(carrier => @lists(body, carrier))
+    invariant previous == (listing.offsets.get(rank - 1) else -1)
+      and rising.is_set(listing.offsets[..rank], previous + 1)
+
     code = bits.field(body, codes_start, @code_width(), rank)
     if offset <= previous or code >= @palette_size { return false }
     listing.carriers.push(body.load_le16(2 * code))

@@ -16,11 +16,14 @@
 //
 // The entries come last so that reads of packed bits can run on into them.
 
+part proofs/image
+
 import parallel
 import ./block { Encoder, Header }
 import ../image { Image }
 import ../listing { Listing }
 import ../palette { Palette, Seen }
+import ../stored { Block }
 import ../writer { Section, blocks_per_section }
 import ../../number
 
@@ -41,18 +44,13 @@ pub fn converted(bytes: [u8]) -> Image? {
   (entries, newest_move) = (try entries_of(bytes), bytes.load_le64(newest_move_at))
   if entries.is_empty() and newest_move != 0 { return none }
 
-  verdicts = parallel.map(entries.chunks(blocks_per_check).list(), run => are_sound(run, bytes))
+  verdicts = parallel.filled_by(entries.size.ceil_div(blocks_per_check), at => {
+    are_sound(entries[at * blocks_per_check..].first_items(blocks_per_check), bytes)
+  })
+
   if verdicts.has(false) { return none }
 
-  var seen = Seen()
-  for entry in entries {
-    seen.add(entry.header.default)
-    for code in 0..Int(entry.header.palette_size) {
-      seen.add(bytes.load_le16(entry.start + 2 * code))
-    }
-  }
-
-  palette = Palette(seen.list())
+  palette = palette_of(entries, bytes)
   sections = parallel.filled_by(entries.size.ceil_div(blocks_per_section), at => {
     converted_section(
       entries[at * blocks_per_section..].first_items(blocks_per_section),
@@ -61,12 +59,42 @@ pub fn converted(bytes: [u8]) -> Image? {
     )
   })
 
+  proof sections_have_spans(sections, entries, sections.size)
+  proof stored.neighbors_are_apart(writer.blocks_of(sections))
   writer.finish(sections, palette, newest_move)
 }
 
+fn palette_of(entries: [Entry], bytes: [u8]) -> Palette {
+  proved require are_in_order(entries, bytes.size)
+  claim entries.all(entry => entry.has_carriers_in(result.carriers, bytes))
+
+  var seen = Seen()
+  for at, entry in entries {
+    invariant every done in entries[..at] { done.is_seen(seen, bytes, done.header.palette_size) }
+
+    seen.add(entry.header.default)
+    for code in 0..Int(entry.header.palette_size) {
+      invariant every done in entries[..at] { done.is_seen(seen, bytes, done.header.palette_size) }
+      invariant entry.is_seen(seen, bytes, code)
+
+      seen.add(bytes.load_le16(entry.start + 2 * code))
+    }
+  }
+
+  Palette(seen.list())
+}
+
 fn converted_section(entries: [Entry], bytes: [u8], palette: Palette) -> Section {
+  proved require entries.all(
+    entry => entry.header.size > 0 and entry.has_carriers_in(palette.carriers, bytes)
+  )
+  claim result.palette_size == palette.carriers.size and have_spans(result.blocks, entries)
+
   var section = Section(palette), listing = Listing {}
-  for entry in entries {
+  for at, entry in entries {
+    invariant section.palette_size == palette.carriers.size
+      and have_spans(section.blocks, entries[..at])
+
     if not entry.header.unpack(bytes[entry.start..], edit listing) { panic("it was checked") }
     section.add_listed(entry.first_key, edit listing, palette)
   }
@@ -76,12 +104,19 @@ fn converted_section(entries: [Entry], bytes: [u8], palette: Palette) -> Section
 
 // Returns none unless the blocks are in order, and their bodies fill the space before the entries.
 fn entries_of(bytes: [u8]) -> List<Entry>? {
+  claim if result is some(entries) { are_in_order(entries, bytes.size) }
+
   block_count = try Size.of(bytes.load_le64(block_count_at))
   if block_count > (bytes.size - header_size) / entry_size { return none }
 
   bodies_end = bytes.size - block_count * entry_size
   var entries = List<Entry>(), first_free_key = 0, next_start = header_size
   for fields in bytes[bodies_end..].chunks(entry_size) {
+    invariant are_in_order(entries, bytes.size) and next_start >= 0
+    invariant if entries.last() is some(last) {
+      first_free_key == last.first_key + last.header.size
+    }
+
     entry = try entry_of(fields)
     header = entry.header
     is_readable = entry.first_key >= first_free_key
@@ -118,6 +153,8 @@ fn entry_of(fields: [u8]) -> Entry? {
 
 // Whether each block comes out the same if it's unpacked and written again.
 fn are_sound(entries: [Entry], bytes: [u8]) -> Bool {
+  proved require entries.all(entry => entry.header.size > 0)
+
   var encoder = Encoder(), listing = Listing {}, again = List<u8>()
   for entry in entries {
     body = bytes[entry.start..]
