@@ -4,12 +4,22 @@
 // The numbers are cut into sections, which are written on separate cores. Where the cuts fall makes
 // no difference to the image, or to which refusal is the first.
 
+part proofs/builder
+
 import parallel
-import ./changes { Assignment, Move, Refused, latest_moves, newest_time, sorted_blocks }
+import ./changes {
+  Assignment, Move, Refused, are_by_number, carrier_after, latest_move, latest_moves, newest_time,
+  sorted_blocks,
+}
+import ./format/bits { Sound }
+import ./format/block as bodies
+import ./format/contents { Contents }
 import ./format/image { Image }
-import ./format/listing { Listing }
+import ./format/layout { Entry }
+import ./format/listing { Carrier, Listing }
 import ./format/palette as palettes { Palette, Seen }
 import ./format/splice { Edit }
+import ./format/stored { Block, are_apart }
 import ./format/writer { Section }
 import ./number { Number }
 import ./survey { Survey }
@@ -108,6 +118,7 @@ fn write_sections(
       section: Section(palette),
       palette,
       moves_left: latest,
+      moves: moves_of(latest),
       first_free_key: end_of_blocks(base, old_start, blocks[..new_start]),
     }
 
@@ -140,9 +151,33 @@ type Builder {
   palette: read Palette,
   moves_left: [Move],
   first_free_key: Int,
+  moves: ProofOnly<List<Move>>,
   edits: List<Edit> = [],
   before: Listing = Listing {},
   after: Listing = Listing {},
+}
+  claim @section.palette_size == @palette.carriers.size
+  // The moves that are left are those of the section's that come after its last block so far.
+  claim are_by_number(@moves) and @moves.all(move => @palette.carriers.has(move.carrier))
+  claim @moves_left.size <= @moves.size and @moves_left == @moves[@moves.size - @moves_left.size..]
+  claim every at, move in @moves {
+    (move.number.key < @first_free_key) == (at < @moves.size - @moves_left.size)
+  }
+
+// Whether a block can start here, with no overlap and no unassigned move before it.
+spec fn Builder.can_enter(self, first_key: Int) -> Bool {
+  first_key >= @first_free_key
+    and not @moves.any(move => @first_free_key <= move.number.key < first_key)
+}
+
+// Whether it has one more block than `earlier`, which is this one after its moves.
+spec fn Builder.has_added(self, earlier: Builder, source: Source) -> Bool {
+  @moves == earlier.moves
+    and @palette.carriers == earlier.palette.carriers
+    and @first_free_key == source.end()
+    and @section.blocks.last() is some(block)
+    and @section.blocks == earlier.section.blocks + [block]
+    and source.gives(block, @palette.carriers, @moves)
 }
 
 // Adds the image's blocks from `start` up to `end`, and the new ones among them.
@@ -163,57 +198,142 @@ fn Builder.add_all(edit self, base: Image, start: Int, end: Int, blocks: [Assign
 }
 
 fn Builder.add_new(edit self, block: Assignment) fails Refused {
+  spec source = Source.assigned(block)
+  proved require block.first.key <= block.last.key and @palette.carriers.has(block.carrier)
+  claim succeeds == (old self).can_enter(block.first.key) and not fails :late(_)
+  claim if succeeds { @has_added(old self, source) }
+
   size = block.last.key - block.first.key + 1
   moves = @enter_block(block.first.key, size)
   @before.reset(size, @palette.code_of(block.carrier))
   @add_moved(block.first.key, moves)
 }
 
-simd fn Builder.add_old(edit self, base: Image, index: Int) fails Refused {
+simd fn Builder.add_old(edit self, base: Image, index: Size) fails Refused {
+  proved require index < base.blocks.size and base.palette == @palette.carriers
+  spec source = Source.stored(base.blocks[index], base.palette)
+  claim succeeds == (old self).can_enter(base.blocks[index].first_key) and not fails :late(_)
+  claim if succeeds { @has_added(old self, source) }
+
+  proof base.body_is_sound(index)
   entry = base.entry(index)
   moves = @enter_block(entry.first_key, entry.header.size)
   body = base.body(entry)
   if moves.is_empty() { return @section.add_copy(entry, body) }
 
-  @edits.clear()
-  for move in moves {
-    offset = move.number.key - entry.first_key
-    @edits.push(entry.header.edit_for(body, offset, @palette.code_of(move.carrier)))
+  list_edits(entry, body, moves, @palette, edit @edits)
+  if @section.add_edited(entry, body, @edits) {
+    proof edits_make_moves(source, @section.blocks[@section.blocks.size - 1], @edits, moves)
+    return
   }
 
-  if @section.add_edited(entry, body, @edits) { return }
   entry.header.unpack(body, edit @before)
   @add_moved(entry.first_key, moves)
 }
 
+inline fn list_edits(
+  entry: Entry,
+  body: Sound,
+  moves: [Move],
+  palette: Palette,
+  edit edits: List<Edit>,
+) {
+  proved require entry.header.holds(body)
+    and are_moves_of(moves, entry.first_key, entry.header.size, palette.carriers)
+  claim bodies.can_edit(body.contents, edits, palette.carriers.size)
+  claim are_edits_for(edits, moves, entry.first_key, palette.carriers)
+
+  proof entry.header.is_read(body)
+  edits.clear()
+  for at, move in moves {
+    invariant are_edits_for(edits, moves[..at], entry.first_key, palette.carriers)
+    invariant every change in edits {
+      change.is_edit_of(body.contents.offsets, body.contents.size)
+        and change.adds == (change.code != body.contents.default)
+    }
+
+    offset = move.number.key - entry.first_key
+    edits.push(entry.header.edit_for(body, offset, palette.code_of(move.carrier)))
+  }
+}
+
 // Steps past the next block, and returns the moves that are in it.
 fn Builder.enter_block(edit self, first_key: Int, size: Int) -> [Move] fails Refused {
+  proved require size >= 0
+  claim succeeds == (old self).can_enter(first_key) and not fails :late(_)
+  claim if succeeds {
+    @first_free_key == first_key + size
+      and are_moves_of(result, first_key, size, @palette.carriers)
+      and every key in first_key..first_key + size {
+        latest_move(result, key) == latest_move(@moves, key)
+      }
+  }
+
   if first_key < @first_free_key { fail :assigned_twice(Number { key: first_key }) }
-  @first_free_key = first_key + size
 
   moves = @moves_left
   if moves.first() is some(move) and move.number.key < first_key { fail :unassigned(move) }
   count = moves.find_where(move => move.number.key >= first_key + size) else moves.size
-  @moves_left = moves[count..]
+  proof run_has_its_moves(@moves, @moves.size - moves.size, count, first_key, first_key + size)
+  (@moves_left, @first_free_key) = (moves[count..], first_key + size)
   moves[..count]
 }
 
 // Writes the block that `before` lists, as it is after these moves.
 fn Builder.add_moved(edit self, first_key: Int, moves: [Move]) {
-  @after.reset(@before.size, @before.default)
-  (offsets, carriers) = (@before.offsets[..], @before.carriers[..])
+  spec source = Source {
+    first_key,
+    contents: (old @before).contents(),
+    carriers: old @palette.carriers,
+  }
+
+  proved require source.is_valid()
+    and are_moves_of(moves, first_key, @before.size, @palette.carriers)
+  claim @section.blocks.last() is some(block)
+    and @section.blocks == old @section.blocks + [block]
+    and source.gives(block, @palette.carriers, moves)
+
+  merge(@before, first_key, moves, @palette, edit @after)
+  @section.add(first_key, edit @after)
+}
+
+fn merge(before: Listing, first_key: Int, moves: [Move], palette: Palette, edit after: Listing) {
+  spec source = Source { first_key, contents: before.contents(), carriers: palette.carriers }
+  proved require source.is_valid() and are_moves_of(moves, first_key, before.size, palette.carriers)
+  claim after.size == before.size
+    and after.contents().is_valid()
+    and after.contents().is_below(palette.carriers.size)
+  claim every offset in 0..after.size {
+    source.has_code(moves, offset, after.contents().id_at(offset))
+  } by {
+    source.merge_is_right(after.contents(), moves, offset)
+  }
+
+  after.reset(before.size, before.default)
+  (offsets, carriers) = (before.offsets[..], before.carriers[..])
   var next = 0
-  for move in moves {
+  for at, move in moves {
+    invariant source.is_merged(after.contents(), moves, next, at)
+
     offset = move.number.key - first_key
-    while next < offsets.size and offsets[next] <= offset {
-      if offsets[next] < offset { @after.add(offsets[next], carriers[next]) }
+    while next < offsets.size and offsets[next] < offset {
+      invariant source.is_merged(after.contents(), moves, next, at)
+
+      proof source.listed_number_is_merged(after.contents(), moves, next, at)
+      after.add(offsets[next], carriers[next])
       next += 1
     }
 
-    @after.add(offset, @palette.code_of(move.carrier))
+    code = palette.code_of(move.carrier)
+    proof source.move_is_merged(after.contents(), moves, next, at, code)
+    if offsets.get(next) == offset { next += 1 }
+    after.add(offset, code)
   }
 
-  @after.offsets.extend(offsets[next..])
-  @after.carriers.extend(carriers[next..])
-  @section.add(first_key, edit @after)
+  proof source.rest_is_merged(after.contents(), moves, next)
+  after.offsets.extend(offsets[next..])
+  after.carriers.extend(carriers[next..])
+  prove source.is_merged(after.contents(), moves, offsets.size, moves.size)
 }
+
+fn moves_of(moves: [Move]) -> ProofOnly<List<Move>> { proof_only(moves) }

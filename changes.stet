@@ -1,10 +1,18 @@
 // What goes into a table: blocks that are assigned to carriers, and numbers that move.
 
+part proofs/changes
+
 import ./format/listing { Carrier }
 import ./number { Number }
 
 // The block of numbers from `first` to `last`, both included, which have to be of one length.
 pub data Assignment { first: Number, last: Number, carrier: Carrier }
+
+internal spec fn Assignment.covers(self, key: Int) -> Bool { @first.key <= key <= @last.key }
+
+internal spec fn Assignment.is_a_block(self) -> Bool {
+  @first.key <= @last.key and @first.digit_count() == @last.digit_count()
+}
 
 // The time can be in any unit that later moves have more of, such as seconds or a serial number.
 pub data Move { number: Number, carrier: Carrier, time: u64 }
@@ -24,6 +32,12 @@ pub Refused is Shown {
 
 // Returns the assignments in the order of their first numbers.
 internal fn sorted_blocks(assignments: [Assignment]) -> List<Assignment> fails Refused {
+  claim succeeds == assignments.all(block => block.is_a_block())
+  claim if fails { fails :not_a_block(_) }
+  claim if succeeds {
+    is_permutation(result, assignments) and result.sorted((a, b) => a.first.key < b.first.key)
+  }
+
   for block in assignments {
     if block.first > block.last or block.first.digit_count() != block.last.digit_count() {
       fail :not_a_block(block)
@@ -68,10 +82,40 @@ internal spec fn wins_at(moves: [Move], at: Int) -> Bool {
   }
 }
 
+// Returns the move that decides this key's carrier, if it has any.
+internal spec fn latest_move(moves: [Move], key: Int) -> Move? {
+  opaque
+
+  claim (result is not none) == moves.any(move => move.number.key == key)
+  claim if result is some(move) { move.number.key == key and moves.has(move) }
+
+  last = moves.last() else return none
+  earlier = latest_move(moves[..moves.size - 1], key)
+  if last.number.key != key or (earlier is some(move) and move.time > last.time) {
+    earlier
+  } else {
+    last
+  }
+}
+
+// Returns a key's carrier after these moves, given the one that it had.
+internal spec fn carrier_after(moves: [Move], key: Int, before: Carrier?) -> Carrier? {
+  move = latest_move(moves, key) else return before
+  move.carrier
+}
+
+// Whether there's at most one move for each number, in the order of the numbers.
+internal spec fn are_by_number(moves: [Move]) -> Bool {
+  every j in 0..moves.size {
+    every i in 0..j { moves[i].number.key < moves[j].number.key }
+  }
+}
+
 // Returns each number's latest move, in the order of the numbers. Of two moves at one time, the one
 // that's listed later wins.
 internal fn latest_moves(take moves: List<Move>) -> List<Move> {
   claim every at in 1..result.size { result[at - 1].number.key < result[at].number.key }
+  claim are_by_number(result)
   claim every winner in result { moves.has(winner) }
   claim every winner in result { wins(winner, moves) }
   claim every move in moves {
@@ -117,10 +161,4 @@ internal fn latest_moves(take moves: List<Move>) -> List<Move> {
 
   sorted.truncate(kept)
   sorted
-}
-
-proof fn won_before_sort(sorted: [Move], moves: [Move], at: Int) {
-  require keeps_ties(sorted, moves, (a, b) => a.number.key < b.number.key)
-  require 0 <= at < sorted.size, wins_at(sorted, at)
-  claim wins(sorted[at], moves)
 }

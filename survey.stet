@@ -106,6 +106,7 @@ fn Piece.new(moves: [Move], cuts: [Int], since: u64, edit places: [u16]) -> Piec
 
   for at, move in moves {
     invariant starts.size == cuts.size + 3 and starts[0] == 0 and starts[1] == 0
+    invariant every done in 0..at { named.has(moves[done].carrier) }
     invariant every k in 0..=cuts.size { starts[k + 2] == count_in(sections, at, k) }
 
     starts[Int(sections[at]) + 2] += 1
@@ -171,8 +172,15 @@ internal fn Survey.newest(self) -> u64 {
 }
 
 internal fn Survey.note_carriers(self, edit named: Seen) {
-  for piece in @pieces {
-    for carrier in piece.carriers { named.add(carrier) }
+  claim every id in 0..1 << 16 { named.has(id) or not (old named).has(id) }
+  claim every move in @moves { named.has(move.carrier) }
+
+  for at, piece in @pieces {
+    invariant every id in 0..1 << 16 { named.has(id) or not (old named).has(id) }
+    invariant every move in first_parts(@moves, @piece_size, at) { named.has(move.carrier) }
+
+    named.add_all(piece.carriers)
+    proof parts_add_up(@moves, @piece_size, at)
   }
 }
 

@@ -32,6 +32,12 @@ pub inline fn Seen.add(edit self, id: u16) {
   }
 }
 
+pub fn Seen.add_all(edit self, ids: [u16]) {
+  claim every id in 0..1 << 16 { @has(id) == (ids.has(u16(id)) or (old self).has(id)) }
+
+  for id in ids { @add(id) }
+}
+
 // Returns them rising.
 pub fn Seen.list(self) -> List<u16> {
   claim are_rising(result) and result.size == @count

@@ -46,6 +46,7 @@ spec fn Piece.describes(self, moves: [Move], places: [u16], cuts: [Int], since: 
   opaque
   @is_late == moves.any(move => move.time < since)
     and (@is_late or is_newest(@newest, moves, since))
+    and moves.all(move => @carriers.has(move.carrier))
     and @starts.size == cuts.size + 3
     and every k in 0..=cuts.size {
       lists(places, @starts[k], @starts[k + 1], moves, moves_of_section(moves, cuts, k))

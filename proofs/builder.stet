@@ -1,0 +1,187 @@
+// Why each way of writing a block gives its numbers their latest carriers.
+
+part of builder
+
+// A block as it is before its moves, whether it's in the image already or has just been assigned.
+spec data Source { first_key: Int, contents: Contents, carriers: List<Carrier> }
+
+spec fn Source.stored(block: Block, carriers: [Carrier]) -> Source {
+  Source { first_key: block.first_key, contents: block.contents, carriers }
+}
+
+spec fn Source.assigned(block: Assignment) -> Source {
+  Source {
+    first_key: block.first.key,
+    contents: Contents { size: block.last.key - block.first.key + 1 },
+    carriers: [block.carrier],
+  }
+}
+
+spec fn Source.end(self) -> Int { @first_key + @contents.size }
+
+spec fn Source.covers(self, key: Int) -> Bool { @first_key <= key < @end() }
+
+spec fn Source.is_valid(self) -> Bool {
+  @contents.is_valid() and @contents.is_below(@carriers.size)
+}
+
+spec fn Source.carrier_after(self, moves: [Move], key: Int) -> Carrier? {
+  carrier_after(moves, key, @carriers.get(@contents.id_at(key - @first_key)))
+}
+
+// Whether a block has this one's numbers, each with the carrier that it has after the moves.
+spec fn Source.gives(self, block: Block, carriers: [Carrier], moves: [Move]) -> Bool {
+  block.first_key == @first_key and block.end() == @end() and every key in @first_key..@end() {
+    block.carrier_of(carriers, key) == @carrier_after(moves, key)
+  }
+}
+
+// Whether these moves are of different numbers of one block, in order, to these carriers.
+spec fn are_moves_of(moves: [Move], first_key: Int, size: Int, carriers: [Carrier]) -> Bool {
+  are_by_number(moves) and every move in moves {
+    0 <= move.number.key - first_key < size and carriers.has(move.carrier)
+  }
+}
+
+proof fn only_move_is_latest(moves: [Move], at: Int) {
+  require are_by_number(moves), 0 <= at < moves.size
+  claim latest_move(moves, moves[at].number.key) == moves[at]
+}
+
+proof fn run_has_its_moves(moves: [Move], start: Int, count: Int, low: Int, high: Int) {
+  require are_by_number(moves), 0 <= start <= start + count <= moves.size
+  require every at, move in moves {
+    (low <= move.number.key < high) == (start <= at < start + count)
+  }
+
+  spec run = moves[start..start + count]
+  claim every key in low..high { latest_move(run, key) == latest_move(moves, key) }
+}
+
+spec fn are_edits_for(edits: [Edit], moves: [Move], first_key: Int, carriers: [Carrier]) -> Bool {
+  edits.size == moves.size and every at, change in edits {
+    change.offset == moves[at].number.key - first_key
+      and carriers.get(change.code) == moves[at].carrier
+  }
+}
+
+proof fn edits_make_moves(source: Source, block: Block, edits: [Edit], moves: [Move]) {
+  require source.is_valid(), bodies.can_edit(source.contents, edits, source.carriers.size)
+  require are_edits_for(edits, moves, source.first_key, source.carriers)
+  require block.first_key == source.first_key, block.header.size == source.contents.size
+  require block.contents.agrees_with(bodies.edited(source.contents, edits, 0))
+  claim source.gives(block, source.carriers, moves)
+
+  prove every key in source.first_key..source.end() {
+    block.carrier_of(source.carriers, key) == source.carrier_after(moves, key)
+  } by {
+    bodies.edits_set_codes(source.contents, edits, 0, key - source.first_key)
+  }
+}
+
+// Whether a code is that of the carrier which the number at this offset has after the moves.
+spec fn Source.has_code(self, moves: [Move], offset: Int, code: Int) -> Bool {
+  0 <= code < @carriers.size and @carrier_after(moves, @first_key + offset) == @carriers[code]
+}
+
+// Whether `merged` lists the first `listed` of this block's exceptions and the first `moved` moves.
+spec fn Source.is_merged(self, merged: Contents, moves: [Move], listed: Int, moved: Int) -> Bool {
+  offsets = @contents.offsets
+  0 <= listed <= offsets.size
+    and 0 <= moved <= moves.size
+    and merged.size == @contents.size
+    and merged.default == @contents.default
+    and merged.is_valid()
+    and (every at, offset in merged.offsets { @has_code(moves, offset, merged.ids[at]) })
+    and (every offset in offsets[..listed] { merged.offsets.has(offset) })
+    and (every move in moves[..moved] { merged.offsets.has(move.number.key - @first_key) })
+    and every offset in merged.offsets {
+      (listed == offsets.size or offset < offsets[listed])
+        and (moved == moves.size or offset < moves[moved].number.key - @first_key)
+    }
+}
+
+spec fn with_number(contents: Contents, offset: Int, id: Int) -> Contents {
+  Contents { ..contents, offsets: contents.offsets + [offset], ids: contents.ids + [id] }
+}
+
+proof fn Source.listed_number_is_merged(
+  self,
+  merged: Contents,
+  moves: [Move],
+  listed: Int,
+  moved: Int,
+) {
+  require @is_valid(),
+    are_by_number(moves),
+    @is_merged(merged, moves, listed, moved),
+    listed < @contents.offsets.size
+
+  spec offset = @contents.offsets[listed]
+
+  require moved == moves.size or offset < moves[moved].number.key - @first_key
+
+  claim @is_merged(with_number(merged, offset, @contents.ids[listed]), moves, listed + 1, moved)
+
+  @contents.lists(listed)
+  prove every at, move in moves { move.number.key != @first_key + offset } by {
+    prove at >= moved or merged.offsets.has(move.number.key - @first_key)
+  }
+
+  prove @has_code(moves, offset, @contents.ids[listed])
+}
+
+proof fn Source.move_is_merged(
+  self,
+  merged: Contents,
+  moves: [Move],
+  listed: Int,
+  moved: Int,
+  code: Int,
+) {
+  require @is_valid(), are_moves_of(moves, @first_key, @contents.size, @carriers)
+  require @is_merged(merged, moves, listed, moved),
+    moved < moves.size,
+    @carriers.get(code) == moves[moved].carrier
+
+  spec offset = moves[moved].number.key - @first_key
+
+  require listed == @contents.offsets.size or @contents.offsets[listed] >= offset
+
+  spec replaced = Int(@contents.offsets.get(listed) == offset)
+  claim @is_merged(with_number(merged, offset, code), moves, listed + replaced, moved + 1)
+
+  only_move_is_latest(moves, moved)
+  prove @has_code(moves, offset, code)
+}
+
+proof fn Source.rest_is_merged(self, merged: Contents, moves: [Move], listed: Int) {
+  require @is_valid(), are_by_number(moves), @is_merged(merged, moves, listed, moves.size)
+  decreases @contents.offsets.size - listed
+
+  spec all = Contents {
+    ..merged,
+    offsets: merged.offsets + @contents.offsets[listed..],
+    ids: merged.ids + @contents.ids[listed..],
+  }
+
+  claim @is_merged(all, moves, @contents.offsets.size, moves.size)
+
+  if listed < @contents.offsets.size {
+    longer = with_number(merged, @contents.offsets[listed], @contents.ids[listed])
+    @listed_number_is_merged(merged, moves, listed, moves.size)
+    @rest_is_merged(longer, moves, listed + 1)
+    prove all.offsets == longer.offsets + @contents.offsets[listed + 1..]
+      and all.ids == longer.ids + @contents.ids[listed + 1..]
+  } else {
+    prove all == merged
+  }
+}
+
+proof fn Source.merge_is_right(self, merged: Contents, moves: [Move], offset: Int) {
+  require @is_valid(), @is_merged(merged, moves, @contents.offsets.size, moves.size)
+  claim @has_code(moves, offset, merged.id_at(offset))
+
+  merged.id_is_listed(offset)
+  @contents.id_is_listed(offset)
+}

@@ -1,0 +1,72 @@
+// What it takes to be a number's latest move.
+
+part of changes
+
+proof fn won_before_sort(sorted: [Move], moves: [Move], at: Int) {
+  require keeps_ties(sorted, moves, (a, b) => a.number.key < b.number.key)
+  require 0 <= at < sorted.size, wins_at(sorted, at)
+  claim wins(sorted[at], moves)
+}
+
+internal proof fn latest_move_wins(moves: [Move], key: Int) {
+  claim if latest_move(moves, key) is some(move) { wins(move, moves) }
+
+  unfold latest_move(moves, key)
+  if moves.last() is some(last) {
+    earlier = moves[..moves.size - 1]
+    latest_move_wins(earlier, key)
+    if latest_move(earlier, key) is some(move)
+        and range_list(0, earlier.size)
+            .first_where(at => earlier[at] == move and wins_at(earlier, at))
+          is some(at) {
+      prove if last.number.key != key or move.time > last.time {
+        wins_at(moves, at)
+      } else {
+        wins_at(moves, earlier.size)
+      }
+    } else if last.number.key == key {
+      prove wins_at(moves, earlier.size)
+    }
+  }
+}
+
+// Keeping only each number's winner changes no number's latest move.
+internal proof fn winners_are_latest(winners: [Move], moves: [Move], key: Int) {
+  require every winner in winners { wins(winner, moves) }
+  require every move in moves { winners.any(winner => winner.number == move.number) }
+  claim latest_move(winners, key) == latest_move(moves, key)
+
+  latest_move_wins(moves, key)
+}
+
+// Nor does leaving out other numbers' moves.
+internal proof fn others_dont_matter(moves: [Move], key: Int, keeps: fn(Move) -> Bool) {
+  require every move in moves { move.number.key != key or keeps(move) }
+  claim latest_move(moves.filter(keeps), key) == latest_move(moves, key)
+
+  unfold latest_move(moves, key)
+  unfold latest_move(moves.filter(keeps), key)
+  if moves.last() is some(last) {
+    earlier = moves[..moves.size - 1]
+    others_dont_matter(earlier, key, keeps)
+    prove moves == earlier + [last]
+    prove moves.filter(keeps) == earlier.filter(keeps) + if keeps(last) { [last] } else { [] }
+  }
+}
+
+// A later day's move beats an earlier day's, as long as it's no older.
+internal proof fn later_moves_win(earlier: [Move], later: [Move], key: Int) {
+  require every move in later { earlier.all(other => other.time <= move.time) }
+  decreases later.size
+  claim latest_move(earlier + later, key)
+    == (latest_move(later, key) else latest_move(earlier, key))
+
+  if later.size > 0 {
+    later_moves_win(earlier, later[..later.size - 1], key)
+    unfold latest_move(later, key)
+    unfold latest_move(earlier + later, key)
+    prove (earlier + later)[..earlier.size + later.size - 1] == earlier + later[..later.size - 1]
+  } else {
+    prove earlier + later == earlier
+  }
+}
