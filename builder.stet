@@ -5,11 +5,13 @@
 // no difference to the image, or to which refusal is the first.
 
 part proofs/builder
+part proofs/plan
+part proofs/fold
 
 import parallel
 import ./changes {
-  Assignment, Move, Refused, are_by_number, carrier_after, latest_move, latest_moves, newest_time,
-  sorted_blocks,
+  Assignment, Move, Refused, are_by_number, are_in_order, carrier_after, latest_move, latest_moves,
+  newest_time, sorted_blocks,
 }
 import ./format/bits { Sound }
 import ./format/block as bodies
@@ -19,9 +21,10 @@ import ./format/layout { Entry }
 import ./format/listing { Carrier, Listing }
 import ./format/palette as palettes { Palette, Seen }
 import ./format/splice { Edit }
-import ./format/stored { Block, are_apart }
-import ./format/writer { Section }
+import ./format/stored { Block, are_alike, are_apart }
+import ./format/writer { Section, blocks_of }
 import ./number { Number }
+import ./rules
 import ./survey { Survey }
 
 // A section has about this many blocks or moves at most, so that its work fits in a core's cache.
@@ -41,6 +44,11 @@ internal fn fold(
   moves: [Move],
   grain: Grain = Grain {},
 ) -> Image fails Refused {
+  claim (fails :late(_)) == rules.has_late_move(base, moves)
+  claim succeeds
+    == (rules.can_add(base, assignments, moves) and not rules.has_late_move(base, moves))
+  claim if succeeds { rules.is_fold(result, base, assignments, moves) }
+
   blocks = sorted_blocks(assignments) catch refusal {
     _ = newest_time(moves, since: base.newest_move())  // A late move is the first to be refused.
     fail refusal
@@ -49,42 +57,90 @@ internal fn fold(
   cuts = choose_cuts(base, blocks, moves, grain)
   found = Survey(moves, cuts, since: base.newest_move())
 
-  var named = Seen()
-  for carrier in base.carriers() { named.add(carrier) }
-  for block in blocks { named.add(block.carrier) }
-  found.note_carriers(edit named)
-  palette = Palette(named.list())
+  palette = palette_for(base, blocks, found)
+  newest = found.newest()
 
   // Blocks can only be copied from an image that has the same codes.
-  newest = found.newest()
-  sections = if named.count == base.layout.palette_size {
+  spec var coded = base
+  sections = if palette.carriers == base.carriers() {
+    proof plan_is_acceptable(
+      plan_for(base, blocks, palette.carriers, moves),
+      base,
+      blocks,
+      base,
+      assignments,
+    )
     write_sections(base, blocks, found, palette)
   } else {
-    write_sections(writer.recoded(base, palette), blocks, found, palette)
+    recoded = writer.recoded(base, palette)
+    spec coded = recoded
+    proof plan_is_acceptable(
+      plan_for(coded, blocks, palette.carriers, moves),
+      coded,
+      blocks,
+      base,
+      assignments,
+    )
+    proof recoding_keeps_cuts(cuts, coded, base, blocks)
+    write_sections(recoded, blocks, found, palette)
   }
 
-  writer.finish(sections, palette, newest)
+  spec (plan, written) = (plan_for(coded, blocks, palette.carriers, moves), blocks_of(sections))
+  folded = writer.finish(sections, palette, newest)
+  proof plan_makes_fold(plan, written, folded, coded, blocks, base, assignments)
+  folded
+}
+
+// Returns a palette of each carrier that the image, the new blocks or the moves name.
+fn palette_for(base: Image, blocks: [Assignment], found: Survey) -> Palette {
+  claim every carrier in base.palette { result.carriers.has(carrier) }
+  claim every block in blocks { result.carriers.has(block.carrier) }
+  claim every move in found.moves { result.carriers.has(move.carrier) }
+
+  var named = Seen()
+  named.add_all(base.carriers())
+  for at, block in blocks {
+    invariant every carrier in base.palette { named.has(carrier) }
+    invariant every done in 0..at { named.has(blocks[done].carrier) }
+
+    named.add(block.carrier)
+  }
+
+  found.note_carriers(edit named)
+  Palette(named.list())
 }
 
 // Returns rising keys, each of which is the first of a block, so that no block is cut in two.
 fn choose_cuts(base: Image, blocks: [Assignment], moves: [Move], grain: Grain) -> List<Int> {
-  claim result.sorted((a, b) => a < b)
+  proved require are_in_order(blocks)
+  claim result.sorted((a, b) => a < b) and are_cuts(result, base, blocks)
 
+  proof first_keys_are_cuts(base, blocks)
   var cuts = sample(base.block_count(), grain.blocks, at => base.first_key(at))
+  prove are_cuts(cuts, base, blocks)
   cuts += sample(blocks.size, grain.blocks, at => blocks[at].first.key)
+  prove are_cuts(cuts, base, blocks)
 
   // With one sample for each cut, some sections would have many times their share of the moves.
   step = grain.moves.ceil_div(samples_per_cut)
   keys = sample(moves.size, step, at => moves[at].number.key).sorted()
-  cuts += sample(keys.size, samples_per_cut, at => {
-    (old_count, new_count) = blocks_below(keys[at] + 1, base, blocks)
-    last_old = if old_count > 0 { base.first_key(old_count - 1) } else { 0 }
-    max(last_old, if new_count > 0 { blocks[new_count - 1].first.key } else { 0 })
-  })
+  cuts += sample(keys.size, samples_per_cut, at => cut_before(keys[at], base, blocks))
+  prove are_cuts(cuts, base, blocks)
 
   cuts.sort()
   cuts.dedup()
   cuts
+}
+
+// Returns the first key of the last block that starts at this key or below it, or else 0.
+fn cut_before(key: Int, base: Image, blocks: [Assignment]) -> Int {
+  proved require are_in_order(blocks)
+  claim is_cut(result, base, blocks)
+
+  proof first_keys_are_cuts(base, blocks)
+  after = Mark(key + 1, base, blocks)
+  last_old = if after.old_count > 0 { base.first_key(after.old_count - 1) } else { 0 }
+  max(last_old, if after.new_count > 0 { blocks[after.new_count - 1].first.key } else { 0 })
 }
 
 // Returns the keys at every `step`th place, or further apart if that would be too many.
@@ -93,9 +149,16 @@ fn sample(count: Int, step: Int, key_at: fn(Int) -> Int) -> List<Int> {
   List.filled_by(max(count - 1, 0) / wide_step, at => key_at((at + 1) * wide_step))
 }
 
-// Returns how many of the image's blocks, and how many of the new ones, start below this key.
-fn blocks_below(key: Int, base: Image, blocks: [Assignment]) -> (Int, Int) {
-  (base.count_below(key), blocks.partition_point(block => block.first.key < key))
+// A place among the numbers, with how many of the image's blocks, and of the new ones, are before
+// it.
+data Mark { key: Int, old_count: Int, new_count: Int }
+
+fn Mark.new(key: Int, base: Image, blocks: [Assignment]) -> Mark {
+  proved require are_in_order(blocks)
+  claim result.is_at(key, base, blocks)
+
+  new_count = blocks.partition_point(block => block.first.key < key)
+  Mark { key, old_count: base.count_below(key), new_count }
 }
 
 fn write_sections(
@@ -104,46 +167,91 @@ fn write_sections(
   take found: Survey,
   palette: Palette,
 ) -> List<Section> fails Refused {
+  spec plan = plan_for(base, blocks, palette.carriers, (old found).moves)
+  proved require can_write(base, blocks, found.moves, palette.carriers)
+  proved require found.cuts.sorted((a, b) => a < b) and are_cuts(found.cuts, base, blocks)
+  claim succeeds == plan.is_acceptable() and not fails :late(_)
+  claim if succeeds {
+    writer.can_join(result, palette) and plan.is_done(blocks_of(result))
+  }
+
   cuts = found.cuts
-  parallel.filled_by(cuts.size + 1, at => {
-    (old_start, new_start) = if at == 0 { (0, 0) } else { blocks_below(cuts[at - 1], base, blocks) }
-    (old_end, new_end) = if at == cuts.size {
-      (base.block_count(), blocks.size)
+  marks = List.filled_by(cuts.size + 2, at => {
+    if at > cuts.size {
+      Mark { key: Int.max_value(), old_count: base.block_count(), new_count: blocks.size }
     } else {
-      blocks_below(cuts[at], base, blocks)
+      Mark(if at == 0 { 0 } else { cuts[at - 1] }, base, blocks)
     }
-
-    latest = latest_moves(found.moves_in(at))
-    var builder = Builder {
-      section: Section(palette),
-      palette,
-      moves_left: latest,
-      moves: moves_of(latest),
-      first_free_key: end_of_blocks(base, old_start, blocks[..new_start]),
-    }
-
-    builder.section.reserve(
-      old_end - old_start + new_end - new_start,
-      base.bodies_size(old_end)
-        - base.bodies_size(old_start)
-        + usual_move_size * latest.size
-        + spare_size,
-    )
-
-    builder.add_all(base, old_start, old_end, blocks[new_start..new_end])
-
-    // The guess is only far out if the moves are most of the section.
-    if old_end == old_start { builder.section.shrink() }
-    take builder.section
   })
+
+  prove marks[0].is_at(0, base, blocks)
+  prove marks[0].old_count == 0 by {
+    prove base.blocks.is_empty() or base.blocks[0].first_key >= 0
+  }
+
+  prove marks[0].new_count == 0 by { prove blocks.is_empty() or blocks[0].first.key >= 0 }
+  prove every at in 0..=cuts.size { plan.is_section(marks[at], marks[at + 1]) } by {
+    marks_are_ready(marks, cuts, base, blocks, palette.carriers, found.moves, at)
+  }
+
+  all_moves: ProofOnly<List<Move>> = proof_only(found.moves)
+  sections = parallel.filled_by(cuts.size + 1, at => {
+    proof section_has_its_moves(found.moves, cuts, marks, at)
+    write_section(base, blocks, found.moves_in(at), palette, marks[at], marks[at + 1], all_moves)
+  })
+
+  prove every section in sections { section.palette_size == palette.carriers.size }
+  proof plan.sections_join(sections, marks, sections.size)
+  proof plan.whole_is_done(blocks_of(sections), marks[0], marks[sections.size])
+  sections
 }
 
-// Returns the key after the image's first `count` blocks and these new ones, unless any overlap.
-fn end_of_blocks(base: Image, count: Int, blocks: [Assignment]) -> Int {
-  new_end = blocks.last().map(block => block.last.key + 1) else 0
-  if count == 0 { return new_end }
-  last_old = base.entry(count - 1)
-  max(new_end, last_old.first_key + last_old.header.size)
+fn write_section(
+  base: Image,
+  blocks: [Assignment],
+  take moves: List<Move>,
+  palette: Palette,
+  from: Mark,
+  to: Mark,
+  all_moves: ProofOnly<List<Move>>,
+) -> Section fails Refused {
+  spec plan = plan_for(base, blocks, palette.carriers, all_moves)
+  proved require can_write(base, blocks, all_moves, palette.carriers) and plan.is_section(from, to)
+  proved require are_moves_between(moves, all_moves, from, to)
+  claim (succeeds or not plan.is_acceptable()) and not fails :late(_)
+  claim if succeeds {
+    result.palette_size == palette.carriers.size and plan.is_written(result.blocks, from, to)
+  }
+
+  spec listed = moves
+  latest = latest_moves(moves)
+  prove every key in from.key..to.key { latest_move(latest, key) == latest_move(listed, key) } by {
+    changes.winners_are_latest(latest, listed, key)
+  }
+
+  var builder = Builder {
+    section: Section(palette),
+    palette,
+    moves_left: latest,
+    moves: proof_only(latest),
+    first_free_key: from.key,
+  }
+
+  builder.section.reserve(
+    to.old_count - from.old_count + to.new_count - from.new_count,
+    base.bodies_size(to.old_count)
+      - base.bodies_size(from.old_count)
+      + usual_move_size * latest.size
+      + spare_size,
+  )
+
+  proof plan.own_moves_are_enough(latest, from, to)
+  builder.add_all(base, blocks, from, to)
+  proof plan.all_moves_are_made(latest, builder.section.blocks, from, to)
+
+  // The guess is only far out if the moves are most of the section.
+  if to.old_count == from.old_count { builder.section.shrink() }
+  take builder.section
 }
 
 type Builder {
@@ -180,21 +288,57 @@ spec fn Builder.has_added(self, earlier: Builder, source: Source) -> Bool {
     and source.gives(block, @palette.carriers, @moves)
 }
 
-// Adds the image's blocks from `start` up to `end`, and the new ones among them.
-fn Builder.add_all(edit self, base: Image, start: Int, end: Int, blocks: [Assignment])
+// Adds the image's blocks and the new ones that are between two marks.
+fn Builder.add_all(edit self, base: Image, blocks: [Assignment], from: Mark, to: Mark)
     fails Refused {
-  var next_old = start
-  for block in blocks {
-    while next_old < end and base.first_key(next_old) <= block.first.key {
-      @add_old(base, next_old)
-      next_old += 1
-    }
-
-    @add_new(block)
+  spec plan = plan_for(base, blocks, old @palette.carriers, old @moves)
+  proved require can_write(base, blocks, @moves, @palette.carriers) and plan.is_section(from, to)
+  proved require @section.blocks.is_empty() and @first_free_key == from.key
+  proved require every move in @moves { move.number.key < to.key }
+  claim (succeeds or not plan.is_acceptable()) and not fails :late(_)
+  claim if succeeds {
+    @palette.carriers == plan.carriers and plan.is_written(@section.blocks, from, to)
   }
 
-  for index in next_old..end { @add_old(base, index) }
+  proof plan.gap_is_written(from, from)
+  proof base.keys_are_read()
+  var next_old = from.old_count, next_new = from.new_count
+  while next_old < to.old_count or next_new < to.new_count {
+    spec mark = Mark { key: @first_free_key, old_count: next_old, new_count: next_new }
+
+    invariant @palette.carriers == plan.carriers and @moves == plan.moves
+    invariant from.old_count <= next_old <= to.old_count
+      and from.new_count <= next_new <= to.new_count
+    invariant plan.is_written(@section.blocks, from, mark)
+    invariant if plan.is_acceptable() { plan.splits_nothing(mark) and mark.key <= to.key }
+
+    is_old = next_new == to.new_count
+      or (next_old < to.old_count and base.first_key(next_old) <= blocks[next_new].first.key)
+    spec (written, index) =
+      (@section.blocks, if is_old { next_old } else { plan.old_count + next_new })
+    proof plan.next_block_fits(index, from, mark, to)
+    if is_old {
+      @add_old(base, next_old)
+      next_old += 1
+    } else {
+      @add_new(blocks[next_new])
+      next_new += 1
+    }
+
+    spec next = Mark { key: @first_free_key, old_count: next_old, new_count: next_new }
+    proof plan.block_is_written(@section.blocks[written.size], index, mark, next, to)
+    proof plan.runs_join(written, [@section.blocks[written.size]], from, mark, next)
+    proof plan.step_splits_nothing(index, from, mark, next, to)
+  }
+
+  spec last = Mark { ..to, key: @first_free_key }
+  proof plan.no_move_is_left(from, last, to)
+
+  // The next section's first block starts at the mark.
+  if @first_free_key > to.key { fail :assigned_twice(Number { key: to.key }) }
   if @moves_left.first() is some(move) { fail :unassigned(move) }
+  proof plan.gap_is_written(last, to)
+  proof plan.runs_join(@section.blocks, [], from, last, to)
 }
 
 fn Builder.add_new(edit self, block: Assignment) fails Refused {
@@ -335,5 +479,3 @@ fn merge(before: Listing, first_key: Int, moves: [Move], palette: Palette, edit 
   after.carriers.extend(carriers[next..])
   prove source.is_merged(after.contents(), moves, offsets.size, moves.size)
 }
-
-fn moves_of(moves: [Move]) -> ProofOnly<List<Move>> { proof_only(moves) }

@@ -30,13 +30,17 @@ pub Refused is Shown {
   }
 }
 
+internal spec fn are_in_order(blocks: [Assignment]) -> Bool {
+  every j in 0..blocks.size {
+    every i in 0..j { blocks[i].first.key <= blocks[j].first.key }
+  }
+}
+
 // Returns the assignments in the order of their first numbers.
 internal fn sorted_blocks(assignments: [Assignment]) -> List<Assignment> fails Refused {
   claim succeeds == assignments.all(block => block.is_a_block())
   claim if fails { fails :not_a_block(_) }
-  claim if succeeds {
-    is_permutation(result, assignments) and result.sorted((a, b) => a.first.key < b.first.key)
-  }
+  claim if succeeds { is_permutation(result, assignments) and are_in_order(result) }
 
   for block in assignments {
     if block.first > block.last or block.first.digit_count() != block.last.digit_count() {
@@ -47,6 +51,12 @@ internal fn sorted_blocks(assignments: [Assignment]) -> List<Assignment> fails R
   var blocks = assignments.list()
   blocks.sort_by_int(block => block.first.key)
   blocks
+}
+
+internal spec fn is_newest(time: Int, moves: [Move], since: Int) -> Bool {
+  time >= since
+    and moves.all(move => move.time <= time)
+    and (time == since or moves.any(move => move.time == time))
 }
 
 // Returns the time of a table's newest move once these are folded in. The table doesn't know when

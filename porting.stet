@@ -11,6 +11,7 @@ import ./format/listing
 import ./format/opening
 import ./format/writer
 import ./number
+import ./rules
 
 pub type Number = number.Number
 pub type NotANumber = number.NotANumber
@@ -25,6 +26,17 @@ pub type Table { image: Image }
 // The blocks and moves can be in any order. A number gets the carrier of its move with the greatest
 // time, and of two at one time, the one that's listed later.
 pub fn build(assignments: [Assignment], moves: [Move]) -> Table fails Refused {
+  claim succeeds == rules.can_build(assignments, moves) and not fails :late(_)
+  claim if succeeds {
+    every key: Int {
+      result.image.answer(key) == rules.carrier_then(none, assignments, moves, key)
+    }
+  }
+
+  claim if succeeds {
+    changes.is_newest(result.newest_move_time(), moves, since: 0)
+  }
+
   Table { image: builder.fold(writer.empty(), assignments, moves) }
 }
 
@@ -56,6 +68,11 @@ pub fn Table.lookup_all(self, phones: [Number]) -> List<Carrier?> {
 // one has the same bytes as a build from all the blocks and moves so far, with these listed last.
 // No move may be older than `newest_move_time`.
 pub fn Table.fold(self, assignments: [Assignment], moves: [Move]) -> Table fails Refused {
+  claim (fails :late(_)) == rules.has_late_move(@image, moves)
+  claim succeeds
+    == (rules.can_add(@image, assignments, moves) and not rules.has_late_move(@image, moves))
+  claim if succeeds { rules.is_fold(result.image, @image, assignments, moves) }
+
   Table { image: builder.fold(@image, assignments, moves) }
 }
 

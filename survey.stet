@@ -4,7 +4,7 @@
 part proofs/survey
 
 import parallel
-import ./changes { Move, Refused, newest_time }
+import ./changes { Move, Refused, is_newest, newest_time }
 import ./format/listing { Carrier }
 import ./format/palette { Seen }
 

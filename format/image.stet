@@ -137,6 +137,10 @@ pub proof fn Image.keys_are_read(self) {
 // Whether the key is in the range of one of the image's blocks.
 pub spec fn Image.covers(self, key: Int) -> Bool { @blocks.any(block => block.covers(key)) }
 
+pub spec fn Image.has_block(self, first_key: Int, last_key: Int) -> Bool {
+  @blocks.any(block => block.first_key == first_key and block.end() == last_key + 1)
+}
+
 pub proof fn Image.answers_what_it_covers(self, key: Int) {
   claim (@answer(key) is not none) == @covers(key)
 }

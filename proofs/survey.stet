@@ -29,12 +29,6 @@ spec fn points_to(places: [Int], moves: [Move], wanted: [Move]) -> Bool {
   places.size == wanted.size and every at, place in places { moves.get(place) == wanted[at] }
 }
 
-spec fn is_newest(time: Int, moves: [Move], since: Int) -> Bool {
-  time >= since
-    and moves.all(move => move.time <= time)
-    and (time == since or moves.any(move => move.time == time))
-}
-
 // Whether places[start..end] says where in `moves` each of the `wanted` ones is.
 spec fn lists(places: [u16], start: Int, end: Int, moves: [Move], wanted: [Move]) -> Bool {
   0 <= start <= end <= places.size and end - start == wanted.size and every at in start..end {

@@ -1,0 +1,87 @@
+// What a build or a fold has to do, in terms of what it's given. Only claims use this.
+
+part proofs/rules
+
+import ./changes { Assignment, Move, carrier_after, is_newest }
+import ./format/image { Image }
+import ./format/listing { Carrier }
+
+internal spec fn is_assigned(assignments: [Assignment], key: Int) -> Bool {
+  assignments.any(block => block.covers(key))
+}
+
+// Returns the carrier that was assigned the key's block, if it's in one.
+internal spec fn assigned_carrier(assignments: [Assignment], key: Int) -> Carrier? {
+  opaque
+
+  claim (result is not none) == is_assigned(assignments, key)
+  claim if result is some(carrier) {
+    assignments.any(block => block.covers(key) and block.carrier == carrier)
+  }
+
+  assignments.first_where(block => block.covers(key)).map(block => block.carrier)
+}
+
+// Returns a key's carrier once these are folded into a table where it had `before`.
+internal spec fn carrier_then(
+  before: Carrier?,
+  assignments: [Assignment],
+  moves: [Move],
+  key: Int,
+) -> Carrier? {
+  unmoved = if before is none { assigned_carrier(assignments, key) } else { before }
+  if unmoved is none { none } else { carrier_after(moves, key, unmoved) }
+}
+
+// Whether no number is in two of these.
+internal spec fn are_separate(assignments: [Assignment]) -> Bool {
+  opaque
+
+  every j, later in assignments {
+    every i in 0..j {
+      assignments[i].last.key < later.first.key or later.last.key < assignments[i].first.key
+    }
+  }
+}
+
+internal spec fn can_build(assignments: [Assignment], moves: [Move]) -> Bool {
+  assignments.all(block => block.is_a_block())
+    and are_separate(assignments)
+    and moves.all(move => is_assigned(assignments, move.number.key))
+}
+
+// Whether the blocks and moves are right for this image, whatever the moves' times are.
+internal spec fn can_add(base: Image, assignments: [Assignment], moves: [Move]) -> Bool {
+  assignments.all(block => block.is_a_block())
+    and are_separate(assignments)
+    and (every block in assignments {
+      base.blocks.all(other => other.end() <= block.first.key or block.last.key < other.first_key)
+    })
+    and moves.all(move => base.covers(move.number.key) or is_assigned(assignments, move.number.key))
+}
+
+internal spec fn has_late_move(base: Image, moves: [Move]) -> Bool {
+  moves.any(move => move.time < base.newest_move())
+}
+
+// Whether `folded` is what these blocks and moves make of `base`.
+internal spec fn is_fold(
+  folded: Image,
+  base: Image,
+  assignments: [Assignment],
+  moves: [Move],
+) -> Bool {
+  (every key: Int {
+    folded.answer(key) == carrier_then(base.answer(key), assignments, moves, key)
+  })
+    and (every first: Int {
+      every last: Int {
+        folded.has_block(first, last)
+          == (base.has_block(first, last)
+            or assignments.any(block => block.first.key == first and block.last.key == last))
+      }
+    })
+    and is_newest(folded.newest_move(), moves, base.newest_move())
+    and folded.is_packed(folded.newest_move())
+    and folded.has_no_spare_carrier()
+}
