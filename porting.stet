@@ -27,15 +27,7 @@ pub type Table { image: Image }
 // time, and of two at one time, the one that's listed later.
 pub fn build(assignments: [Assignment], moves: [Move]) -> Table fails Refused {
   claim succeeds == rules.can_build(assignments, moves) and not fails :late(_)
-  claim if succeeds {
-    every key: Int {
-      result.image.answer(key) == rules.carrier_then(none, assignments, moves, key)
-    }
-  }
-
-  claim if succeeds {
-    changes.is_newest(result.newest_move_time(), moves, since: 0)
-  }
+  claim if succeeds { rules.is_build(result.image, assignments, moves) }
 
   Table { image: builder.fold(writer.empty(), assignments, moves) }
 }
@@ -81,3 +73,27 @@ pub fn Table.newest_move_time(self) -> u64 { @image.newest_move() }
 
 // Returns the image, to save or send.
 pub fn Table.bytes(self) -> [u8] { @image.bytes }
+
+// Folding into a table that was built gives the same bytes as building from both days' changes.
+pub proof fn folding_is_building(
+  blocks: [Assignment],
+  moves: [Move],
+  new_blocks: [Assignment],
+  new_moves: [Move],
+) {
+  require (blocks + new_blocks).size <= Size.max_items(),
+    (moves + new_moves).size <= Size.max_items()
+  claim if build(blocks, moves) returns table and table.fold(new_blocks, new_moves) returns folded {
+    rules.can_build(blocks + new_blocks, moves + new_moves)
+      and if build(blocks + new_blocks, moves + new_moves) returns built {
+        built.bytes() == folded.bytes()
+      }
+  }
+
+  if build(blocks, moves) returns table and table.fold(new_blocks, new_moves) returns folded {
+    rules.fold_is_build(folded.image, table.image, blocks, moves, new_blocks, new_moves)
+    if build(blocks + new_blocks, moves + new_moves) returns built {
+      rules.builds_are_equal(built.image, folded.image, blocks + new_blocks, moves + new_moves)
+    }
+  }
+}

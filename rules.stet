@@ -5,6 +5,7 @@ part proofs/rules
 import ./changes { Assignment, Move, carrier_after, is_newest }
 import ./format/image { Image }
 import ./format/listing { Carrier }
+import ./format/stored { Block }
 
 internal spec fn is_assigned(assignments: [Assignment], key: Int) -> Bool {
   assignments.any(block => block.covers(key))
@@ -64,6 +65,29 @@ internal spec fn has_late_move(base: Image, moves: [Move]) -> Bool {
   moves.any(move => move.time < base.newest_move())
 }
 
+// Whether this is the image of these blocks and moves.
+internal spec fn is_build(built: Image, assignments: [Assignment], moves: [Move]) -> Bool {
+  (every key: Int {
+    built.answer(key) == carrier_then(none, assignments, moves, key)
+  })
+    and has_just_blocks(built, assignments)
+    and is_newest(built.newest_move(), moves, since: 0)
+    and built.is_packed(built.newest_move())
+    and built.has_no_spare_carrier()
+}
+
+internal spec fn has_just_blocks(built: Image, assignments: [Assignment]) -> Bool {
+  every first: Int {
+    every last: Int {
+      built.has_block(first, last) == has_block(assignments, first, last)
+    }
+  }
+}
+
+internal spec fn has_block(assignments: [Assignment], first: Int, last: Int) -> Bool {
+  assignments.any(block => block.first.key == first and block.last.key == last)
+}
+
 // Whether `folded` is what these blocks and moves make of `base`.
 internal spec fn is_fold(
   folded: Image,
@@ -77,8 +101,7 @@ internal spec fn is_fold(
     and (every first: Int {
       every last: Int {
         folded.has_block(first, last)
-          == (base.has_block(first, last)
-            or assignments.any(block => block.first.key == first and block.last.key == last))
+          == (base.has_block(first, last) or has_block(assignments, first, last))
       }
     })
     and is_newest(folded.newest_move(), moves, base.newest_move())

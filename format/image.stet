@@ -1,5 +1,7 @@
 // The bytes of a whole table (layout.stet), and lookups in them.
 
+part proofs/image
+
 import ./bits { Sound }
 import ./index { Index }
 import ./layout { Entry, Layout }

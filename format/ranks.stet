@@ -189,3 +189,17 @@ proof fn Ranks.group_is_edited(self, offsets: [Int], edits: [Edit], next: Int, g
   rising.ranks_agree(shifted(after, @group_width), group, after, start)
   rising.ranks_agree(shifted(offsets, @group_width), group, offsets, start)
 }
+
+pub proof fn Ranks.are_unique(self, a: [u8], b: [u8], offsets: [Int]) {
+  require @are_written(a, offsets), @are_written(b, offsets)
+  claim a == b
+
+  unfold @are_written(a, offsets)
+  unfold @are_written(b, offsets)
+  prove every group in 0..=@group_count() { @stored(a, 0, group) == @stored(b, 0, group) }
+  if @is_narrow() {
+    bits.pairs_are_unique(a, b, 0, @group_count() + 1)
+  } else {
+    bits.words_are_unique(a, b, 0, @group_count() + 1)
+  }
+}

@@ -4,6 +4,7 @@ import ./block { Header }
 import ./contents { Contents }
 import ./listing { Carrier }
 import ./palette
+import ./rising { are_rising }
 
 // Its contents hold codes.
 pub spec data Block { first_key: Int, header: Header, body: List<u8>, contents: Contents }
@@ -158,4 +159,63 @@ pub proof fn body_is_among_bodies(blocks: [Block], at: Int) {
   claim bodies_of(blocks) == bodies_of(blocks[..at]) + blocks[at].body + bodies_of(blocks[at + 1..])
 
   prove blocks == blocks[..at] + [blocks[at]] + blocks[at + 1..]
+}
+
+// There's only one way to write a block.
+pub proof fn Block.is_unique(self, other: Block, carriers: [Carrier]) {
+  require @is_sound(carriers.size), other.is_sound(carriers.size), are_rising(carriers)
+  require @is_like(carriers, other, carriers)
+  claim self == other
+
+  prove every offset in 0..@header.size {
+    @contents.id_at(offset) == other.contents.id_at(offset)
+  } by {
+    @contents.id_is_listed(offset)
+    other.contents.id_is_listed(offset)
+    prove @carrier_of(carriers, @first_key + offset)
+      == other.carrier_of(carriers, @first_key + offset)
+  }
+
+  @contents.is_unique(other.contents)
+  prove @header == other.header
+  @header.body_is_unique(@body, other.body, @contents)
+}
+
+pub proof fn alike_blocks_serve_alike(
+  blocks: [Block],
+  carriers: [Carrier],
+  others: [Block],
+  other_carriers: [Carrier],
+) {
+  require are_alike(blocks, carriers, others, other_carriers)
+  claim every carrier: Carrier {
+    every at, other in others {
+      not other.serves(other_carriers, carrier) or blocks[at].serves(carriers, carrier)
+    }
+  }
+}
+
+// Whether each of the others has the same numbers as one of the blocks.
+pub spec fn has_spans_of(blocks: [Block], others: [Block]) -> Bool {
+  opaque
+
+  every other in others {
+    blocks.any(block => block.first_key == other.first_key and block.end() == other.end())
+  }
+}
+
+pub proof fn spans_line_up(a: [Block], b: [Block]) {
+  require are_apart(a), are_apart(b), has_spans_of(a, b), has_spans_of(b, a)
+  require every block in a + b { block.first_key >= 0 and block.header.size > 0 }
+  claim a.size == b.size and every at, block in a {
+    block.first_key == b[at].first_key and block.end() == b[at].end()
+  }
+
+  prove every key in first_keys(b) { first_keys(a).has(key) } by { unfold has_spans_of(a, b) }
+  prove every key in first_keys(a) { first_keys(b).has(key) } by { unfold has_spans_of(b, a) }
+  prove are_rising(first_keys(a)) and are_rising(first_keys(b))
+
+  same_members_sorted(first_keys(a), first_keys(b), (x, y) => x < y)
+  prove every at, block in a { block.first_key == b[at].first_key }
+  unfold has_spans_of(a, b)
 }

@@ -188,7 +188,7 @@ pub fn finish(take sections: List<Section>, palette: Palette, newest_move: u64) 
   carriers = in_use.map(code => palette.carriers[code])
   prove every code in in_use { carriers.has(palette.carriers[code]) }
   tight = recoded(joined, Palette(carriers))
-  proof alike_blocks_serve_alike(tight.blocks, tight.palette, joined.blocks, joined.palette)
+  proof stored.alike_blocks_serve_alike(tight.blocks, tight.palette, joined.blocks, joined.palette)
   tight
 }
 

@@ -152,8 +152,7 @@ proof fn blocks_are_kept(
 ) {
   require plan.is_done(folded.blocks), plan.lists(base, blocks), is_permutation(blocks, assignments)
   claim folded.has_block(first, last)
-    == (base.has_block(first, last)
-      or assignments.any(block => block.first.key == first and block.last.key == last))
+    == (base.has_block(first, last) or rules.has_block(assignments, first, last))
 
   plan.has_the_same_blocks(folded, first, last)
   prove assignments.any(block => block.first.key == first and block.last.key == last)
@@ -233,8 +232,7 @@ proof fn plan_makes_fold(
   prove every first: Int {
     every last: Int {
       folded.has_block(first, last)
-        == (base.has_block(first, last)
-          or assignments.any(block => block.first.key == first and block.last.key == last))
+        == (base.has_block(first, last) or rules.has_block(assignments, first, last))
     }
   } by {
     blocks_are_kept(recoded, folded, base, blocks, assignments, first, last)

@@ -129,3 +129,13 @@ proof fn Shape.flips_end(self, bytes: [u8], offsets: [Int], edits: [Edit]) {
   splice.edits_keep_a_set(offsets, @universe, edits, 0)
   unfold are_ones(bytes, @universe, edited_set(offsets, edits, 0))
 }
+
+pub proof fn Shape.is_unique(self, a: [u8], b: [u8], offsets: [Int]) {
+  require @is_written(a, offsets), @is_written(b, offsets)
+  claim a == b
+
+  start = @bits_start()
+  @ranks().are_unique(a[..start], b[..start], offsets)
+  bits.ones_are_unique(a[start..], b[start..], @universe, offsets)
+  prove a == a[..start] + a[start..] and b == b[..start] + b[start..]
+}

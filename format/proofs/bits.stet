@@ -421,3 +421,85 @@ pub proof fn fields_are_found(bytes: [u8], start: Int, end: Int, width: Width, v
     low_bits.slice_has_same_number(bytes, start, bytes.size, at * width, width)
   }
 }
+
+proof fn bits_make_bytes(a: [u8], b: [u8]) {
+  require a.size == b.size, every at in 0..8 * a.size { bit_at(a, at) == bit_at(b, at) }
+  claim a == b
+
+  prove every at, byte in a { byte == b[at] } by {
+    prove every bit in 0..8 { bit_at(a, 8 * at + bit) == bit_at(b, 8 * at + bit) }
+    prove every bit in 0..8 { has_bit(byte, bit) == has_bit(b[at], bit) }
+    bits_make_byte(byte, b[at])
+  }
+}
+
+proof fn bits_make_byte(a: u8, b: u8) {
+  claim if every bit in 0..8 { has_bit(a, bit) == has_bit(b, bit) } { a == b } by bits
+}
+
+proof fn number_has_one_form(a: [u8], b: [u8], bit: Int, width: Int) {
+  decreases width
+  require number_at(a, bit, width) == number_at(b, bit, width)
+  claim every at in bit..bit + width { bit_at(a, at) == bit_at(b, at) }
+
+  if width > 0 { number_has_one_form(a, b, bit + 1, width - 1) }
+}
+
+proof fn fields_have_one_form(a: [u8], b: [u8], width: Int, values: [Int], count: Int) {
+  require has_fields(a, width, values),
+    has_fields(b, width, values),
+    0 <= count <= values.size,
+    width >= 0
+  claim every at in 0..count * width { bit_at(a, at) == bit_at(b, at) }
+
+  if count > 0 {
+    fields_have_one_form(a, b, width, values, count - 1)
+    prove number_at(a, (count - 1) * width, width) == values[count - 1]
+    number_has_one_form(a, b, (count - 1) * width, width)
+  }
+}
+
+pub proof fn fields_are_unique(a: [u8], b: [u8], width: Int, values: [Int]) {
+  require are_fields(a, width, values), are_fields(b, width, values), width >= 0
+  claim a == b
+
+  unfold are_fields(a, width, values)
+  unfold are_fields(b, width, values)
+  fields_have_one_form(a, b, width, values, values.size)
+  bits_make_bytes(a, b)
+}
+
+pub proof fn ones_are_unique(a: [u8], b: [u8], size: Int, places: [Int]) {
+  require are_ones(a, size, places), are_ones(b, size, places)
+  claim a == b
+
+  unfold are_ones(a, size, places)
+  unfold are_ones(b, size, places)
+  bits_make_bytes(a, b)
+}
+
+// Two runs of 16-bit numbers that read the same are the same bytes.
+pub proof fn pairs_are_unique(a: [u8], b: [u8], start: Int, count: Int) {
+  require 0 <= start <= start + 2 * count <= min(a.size, b.size)
+  require every at in 0..count { a.load_le16(start + 2 * at) == b.load_le16(start + 2 * at) }
+  claim every at in start..start + 2 * count { a[at] == b[at] } by {
+    first = start + (at - start) / 2 * 2
+    prove a.load_le16(first) == b.load_le16(first)
+  }
+}
+
+pub proof fn word_is_unique(a: [u8], b: [u8], start: Int) {
+  require 0 <= start <= min(a.size, b.size) - 8, a.load_le64(start) == b.load_le64(start)
+  claim every at in start..start + 8 { a[at] == b[at] }
+}
+
+pub proof fn words_are_unique(a: [u8], b: [u8], start: Int, count: Int) {
+  require 0 <= start <= start + 8 * count <= min(a.size, b.size)
+  require every at in 0..count {
+    Int.wrap(a.load_le64(start + 8 * at)) == Int.wrap(b.load_le64(start + 8 * at))
+  }
+
+  claim every at in start..start + 8 * count { a[at] == b[at] } by {
+    word_is_unique(a, b, start + 8 * ((at - start) / 8))
+  }
+}

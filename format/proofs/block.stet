@@ -111,3 +111,19 @@ proof fn Header.is_checked(self, body: [u8], palette_size: Int) {
   prove own[@offsets_start()..] == offsets[..@body_size() - @offsets_start()]
   unfold @is_written(own, contents)
 }
+
+pub proof fn Header.body_is_unique(self, a: [u8], b: [u8], contents: Contents) {
+  require @is_written(a, contents), @is_written(b, contents)
+  claim a == b
+
+  unfold @is_written(a, contents)
+  unfold @is_written(b, contents)
+  start = @offsets_start()
+  bits.fields_are_unique(a[..start], b[..start], @code_width, contents.ids)
+  if @has_list() { @list().is_unique(a[start..], b[start..], contents.offsets) }
+  if @has_bitmap() {
+    @bitmap().is_unique(a[start..], b[start..], contents.offsets)
+  }
+
+  prove a == a[..start] + a[start..] and b == b[..start] + b[start..]
+}

@@ -391,3 +391,26 @@ proof fn Shape.highs_have_room(self, list: Sound) {
   claim @count <= @highs_start() and @bucket_count() >= 0
   claim 8 * @highs_start() + @count + @bucket_count() <= 8 * (list.bytes().size - bits.read_ahead)
 }
+
+pub proof fn Shape.is_unique(self, a: [u8], b: [u8], offsets: [Int]) {
+  require @is_written(a, offsets), @is_written(b, offsets)
+  claim a == b
+
+  unfold @is_written(a, offsets)
+  unfold @is_written(b, offsets)
+  (highs, mids, marks) = (@highs_start(), @mids_start(), @marks_start())
+  @ranks().are_unique(a[@count..highs], b[@count..highs], offsets)
+  bits.ones_are_unique(a[highs..mids], b[highs..mids], @count + @bucket_count(), @places(offsets))
+  bits.fields_are_unique(a[mids..marks], b[mids..marks], @mid_width(), @mids(offsets))
+  prove every at in 0..@mark_count() {
+    Int.wrap(a.load_le64(marks + 8 * at)) == Int.wrap(b.load_le64(marks + 8 * at))
+  } by {
+    prove @bucket_at_mark(a, at + 1) == @bucket_at_mark(b, at + 1)
+  }
+
+  bits.words_are_unique(a, b, marks, @mark_count())
+  prove a[..@count] == b[..@count] and a[marks..] == b[marks..]
+  prove a[..highs] == b[..highs]
+  prove a[..mids] == b[..mids]
+  prove a[..marks] == b[..marks]
+}

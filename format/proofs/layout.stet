@@ -171,3 +171,52 @@ pub proof fn Layout.keys_are_read(self, bytes: [u8], blocks: [Block], keys: [Int
     @block_is_read(bytes, blocks, index)
   }
 }
+
+pub proof fn Layout.bytes_are_unique(
+  self,
+  other: Layout,
+  a: [u8],
+  b: [u8],
+  carriers: [Carrier],
+  blocks: [Block],
+  newest: u64,
+) {
+  require @has_header(a, carriers, newest), @is_laid_out(a, blocks), has_right_checksum(a)
+  require other.has_header(b, carriers, newest), other.is_laid_out(b, blocks), has_right_checksum(b)
+  claim a == b
+
+  prove @widths == other.widths
+  prove self == other
+
+  @header_is_unique(a, b, carriers, newest)
+  prove a[@entries_start..] == b[@entries_start..] by {
+    prove a[@entries_start..] == a[@entries_start..@bodies_start] + a[@bodies_start..]
+    prove b[@entries_start..] == b[@entries_start..@bodies_start] + b[@bodies_start..]
+  }
+
+  prove a[8..] == b[8..]
+  prove a.load_le32(checksum_at) == b.load_le32(checksum_at)
+  prove a[checksum_at..8] == b[checksum_at..8]
+  prove a[..checksum_at] == b[..checksum_at]
+}
+
+proof fn Layout.header_is_unique(self, a: [u8], b: [u8], carriers: [Carrier], newest: u64) {
+  require @has_header(a, carriers, newest), @has_header(b, carriers, newest)
+  claim every at in 0..@entries_start { checksum_at <= at < block_count_at or a[at] == b[at] }
+
+  bits.word_is_unique(a, b, block_count_at)
+  bits.word_is_unique(a, b, newest_move_at)
+  prove every at in 0..checksum_at { a[at] == b[at] }
+  prove every at in palette_size_at..widths_at { a[at] == b[at] }
+  prove every at in widths_at..header_size { a[at] == b[at] } by {
+    prove a[at] == @widths[at - widths_at]
+  }
+
+  prove every code in 0..@palette_size {
+    a.load_le16(header_size + 2 * code) == b.load_le16(header_size + 2 * code)
+  } by {
+    prove a.load_le16(header_size + 2 * code) == carriers[code]
+  }
+
+  bits.pairs_are_unique(a, b, header_size, @palette_size)
+}

@@ -134,20 +134,6 @@ proof fn used_codes_are_served(image: Image, codes: [u16]) {
   }
 }
 
-proof fn alike_blocks_serve_alike(
-  blocks: [Block],
-  carriers: [Carrier],
-  others: [Block],
-  other_carriers: [Carrier],
-) {
-  require are_alike(blocks, carriers, others, other_carriers)
-  claim every carrier: Carrier {
-    every at, other in others {
-      not other.serves(other_carriers, carrier) or blocks[at].serves(carriers, carrier)
-    }
-  }
-}
-
 spec fn run_of(blocks: [Block], at: Size) -> [Block] {
   blocks[min(at * blocks_per_section, blocks.size)..min((at + 1) * blocks_per_section, blocks.size)]
 }
