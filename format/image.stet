@@ -250,7 +250,8 @@ pub fn Image.carriers_of(self, numbers: [Number]) -> List<Carrier?> {
 
 // Takes a batch of numbers through each stage together, so that their waits for memory overlap.
 simd fn Image.fill_carriers(self, numbers: [Number], edit carriers: [Carrier?]) {
-  require carriers.size == numbers.size
+  proved require carriers.size == numbers.size
+  claim never panics
   claim every at, phone in numbers { carriers[at] == @answer(phone.key) }
 
   var counts: [Size; batch_size] = [0; batch_size], found: [Entry?; batch_size] = [none; batch_size]
