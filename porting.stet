@@ -50,6 +50,7 @@ pub fn Table.lookup(self, phone: Number) -> Carrier? {
 
 // Returns what `lookup` would for each number. On a large table, it's several times as fast.
 pub fn Table.lookup_all(self, phones: [Number]) -> List<Carrier?> {
+  claim never panics
   claim result.size == phones.size
     and every at, phone in phones { result[at] == @image.answer(phone.key) }
 

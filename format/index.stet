@@ -149,6 +149,7 @@ fn Tree.add_slots(edit self, keys: [Int], before: Int) -> Node {
     invariant every done in 0..cell {
       @has_slot(
         @slots[first_slot + done],
+        first_slot,
         scale,
         before + rank_of(cells, done),
         before + rank_of(cells, done + 1),
@@ -173,10 +174,11 @@ fn Tree.add_slots(edit self, keys: [Int], before: Int) -> Node {
     }
 
     proof nodes_are_kept(earlier, self, slots_end, before, before + start)
-    prove @has_slot(@slots[slot], scale, before + start, before + start + count)
+    prove @has_slot(@slots[slot], first_slot, scale, before + start, before + start + count)
     prove every done in 0..cell {
       @has_slot(
         @slots[first_slot + done],
+        first_slot,
         scale,
         before + rank_of(cells, done),
         before + rank_of(cells, done + 1),
@@ -186,6 +188,7 @@ fn Tree.add_slots(edit self, keys: [Int], before: Int) -> Node {
         earlier,
         self,
         @slots[first_slot + done],
+        first_slot,
         scale,
         before + rank_of(cells, done),
         before + rank_of(cells, done + 1),
@@ -210,6 +213,7 @@ pub inline fn Index.count_through(self, key: Natural, near: fn(Size)) -> Size {
   loop {
     invariant 0 <= place < @tree.nodes.size
     invariant surround(@keys(), @tree.nodes[place].start, @tree.nodes[place].end, key)
+    decreases max(@tree.slots.size - @tree.nodes[place].first_slot, 0)
 
     node = @tree.nodes[place]
     proof slot_surrounds(@tree, node, key)

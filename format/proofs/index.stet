@@ -24,11 +24,20 @@ spec fn Tree.has_room(self) -> Bool {
   are_rising(@keys) and @tags.size == @keys.size + row_size and @nodes.size >= @root.cell_count()
 }
 
-// Whether a slot is right for the keys from `start` up to `end`.
-spec fn Tree.has_slot(self, slot: Size, scale: Scale, start: Int, end: Int) -> Bool {
+// Whether a slot is right for the keys from `start` up to `end`. Its node's slots begin at
+// `first_slot`, and a child's begin later, which is why a search ends.
+spec fn Tree.has_slot(
+  self,
+  slot: Size,
+  first_slot: Int,
+  scale: Scale,
+  start: Int,
+  end: Int,
+) -> Bool {
   place = slot >> 8
   if slot & 0xff == crowded {
     @root.cell_count() <= place < @nodes.size
+      and @nodes[place].first_slot > first_slot
       and @nodes[place].start == start
       and @nodes[place].end == end
   } else {
@@ -54,6 +63,7 @@ spec fn Tree.has_slots(self, node: Node) -> Bool {
     and every cell in 0..node.scale.cell_count() {
       @has_slot(
         @slots[node.first_slot + cell],
+        node.first_slot,
         node.scale,
         node.start + rank_of(cells, cell),
         node.start + rank_of(cells, cell + 1),
@@ -93,9 +103,17 @@ spec fn Tree.keeps(self, earlier: Tree, start: Int, end: Int) -> Bool {
     }
 }
 
-proof fn slot_is_kept(earlier: Tree, later: Tree, slot: Size, scale: Scale, start: Int, end: Int) {
-  require later.keeps(earlier, start, end), earlier.has_slot(slot, scale, start, end)
-  claim later.has_slot(slot, scale, start, end)
+proof fn slot_is_kept(
+  earlier: Tree,
+  later: Tree,
+  slot: Size,
+  first_slot: Int,
+  scale: Scale,
+  start: Int,
+  end: Int,
+) {
+  require later.keeps(earlier, start, end), earlier.has_slot(slot, first_slot, scale, start, end)
+  claim later.has_slot(slot, first_slot, scale, start, end)
 }
 
 proof fn nodes_are_kept(earlier: Tree, later: Tree, first_slot: Int, start: Int, end: Int) {
@@ -194,7 +212,7 @@ proof fn slot_surrounds(tree: Tree, node: Node, key: Natural) {
   spec start = node.start + rank_of(cells, cell)
   spec end = node.start + rank_of(cells, cell + 1)
   claim node.first_slot + cell < tree.slots.size
-    and tree.has_slot(tree.slots[node.first_slot + cell], node.scale, start, end)
+    and tree.has_slot(tree.slots[node.first_slot + cell], node.first_slot, node.scale, start, end)
   claim surround(tree.keys, start, end, key)
   claim every at in start..end {
     if tree.keys[at] <= key { node.scale.tag(tree.keys[at]) <= node.scale.tag(key) }
