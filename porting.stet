@@ -98,3 +98,14 @@ pub proof fn folding_is_building(
     }
   }
 }
+
+// A table that's saved and opened again has the same bytes, blocks and answers.
+pub proof fn opening_changes_nothing(table: Table, phone: Number) {
+  claim if open(table.bytes().list()) returns opened {
+    opened.bytes() == table.bytes()
+      and opened.image.blocks == table.image.blocks
+      and opened.image.answer(phone.key) == table.image.answer(phone.key)
+  }
+
+  if open(table.bytes().list()) returns opened { opened.image.is_fixed_by_bytes(table.image) }
+}

@@ -4,7 +4,7 @@ part proofs/image
 
 import ./bits { Sound }
 import ./index { Index }
-import ./layout { Entry, Layout }
+import ./layout { Entry, Layout, magic, version }
 import ./listing { Carrier }
 import ./palette { Code }
 import ./rising { are_rising, rank_of }
@@ -24,6 +24,7 @@ pub type Image {
   pub readonly blocks: ProofOnly<List<Block>>,
 }
   claim @layout.fits_in(@bytes.size)
+  claim @layout.has_sizes(@bytes) and @bytes[magic.size] == version
   // Its bytes hold its palette and its blocks, each of which is as a build would write it.
   claim @layout.has_carriers(@bytes, @palette) and are_rising(@palette)
   claim @layout.has_blocks(@bytes, @blocks) and are_apart(@blocks)
@@ -36,6 +37,7 @@ internal fn Image.new(
   palette: ProofOnly<List<Carrier>>,
   blocks: ProofOnly<List<Block>>,
 ) -> Image {
+  proved require layout.has_sizes(bytes) and bytes.get(magic.size) == u8(version)
   proved require layout.has_carriers(bytes, palette) and are_rising(palette)
   proved require layout.has_blocks(bytes, blocks) and are_apart(blocks)
   proved require search.keys() == stored.first_keys(blocks)
@@ -165,7 +167,11 @@ spec fn Image.is_found(self, key: Int, found: Entry?) -> Bool {
   opaque
 
   entry = found else return not @covers(key)
-  any index in 0..@blocks.size { @blocks[index].covers(key) and entry == @entry(index) }
+  block = block_of(@blocks, key) else return false
+  entry.first_key == block.first_key
+    and entry.header == block.header
+    and entry.header.holds(@body(entry))
+    and @body(entry).contents == block.contents
 }
 
 inline fn Image.find_block(self, key: Key, count: Size) -> Entry? {
@@ -175,7 +181,7 @@ inline fn Image.find_block(self, key: Key, count: Size) -> Entry? {
 
   if count == 0 { return none }
   entry = @entry(count - 1)
-  proof @body_is_sound(count - 1)
+  proof @entry_is_found(key, count - 1)
   if 0 <= key - entry.first_key < entry.header.size { return entry }
   if key >= entry.first_key { return none }
   @find_earlier_block(key, count - 1)
@@ -190,13 +196,25 @@ fn Image.find_earlier_block(self, key: Key, count: Size) -> Entry? {
     invariant @is_among_first(key, index)
 
     entry = @entry(index)
-    proof @body_is_sound(index)
+    proof @entry_is_found(key, index)
     if key >= entry.first_key {
       return if key - entry.first_key < entry.header.size { entry } else { none }
     }
   }
 
   none
+}
+
+proof fn Image.entry_is_found(self, key: Int, index: Size) {
+  require index < @block_count()
+
+  spec (entry, block) = (@entry(index), @blocks[index])
+  claim entry.first_key == block.first_key and entry.header == block.header
+  claim if block.covers(key) { @is_found(key, entry) }
+
+  @body_is_sound(index)
+  unfold @is_found(key, entry)
+  if block.covers(key) { stored.block_is_found(@blocks, index, key) }
 }
 
 proof fn Image.found_entry_is_sound(self, key: Int, entry: Entry) {
@@ -207,10 +225,9 @@ proof fn Image.found_entry_is_sound(self, key: Int, entry: Entry) {
   claim 0 <= code < @palette.size and @answer(key) == @palette[code]
 
   unfold @is_found(key, entry)
-  if range_list(0, @blocks.size).first_where(at => @blocks[at].covers(key) and entry == @entry(at))
-      is some(index) {
-    @body_is_sound(index)
-    stored.block_is_found(@blocks, index, key)
+  if block_of(@blocks, key) is some(block) {
+    prove block.is_sound(@palette.size)
+    block.contents.id_is_listed(key - entry.first_key)
   }
 }
 

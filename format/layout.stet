@@ -153,6 +153,16 @@ spec fn field_bytes(value: Int, width: Int) -> [u8] {
   (u64.of(value) else 0).le_bytes()[..width]
 }
 
+// Whether the bytes start with a header that gives this layout.
+pub spec fn Layout.has_sizes(self, bytes: [u8]) -> Bool {
+  opaque
+
+  bytes.size >= header_size
+    and bytes.load_le64(block_count_at) == @block_count
+    and bytes.load_le32(palette_size_at) == @palette_size
+    and every which in 0..4 { bytes[widths_at + which] == @widths[which] }
+}
+
 // Whether the bytes start with this header and palette, apart from the checksum.
 pub spec fn Layout.has_header(self, bytes: [u8], carriers: [Carrier], newest_move: u64) -> Bool {
   @has_carriers(bytes, carriers)
@@ -226,7 +236,7 @@ pub fn widths_for(largest: Fields) -> Fields {
 // Reads a header that can't be trusted. Returns none unless its palette and entries fit.
 pub fn Layout.read(bytes: [u8]) -> Layout? {
   claim never panics
-  claim if result is some(layout) { layout.fits_in(bytes.size) }
+  claim if result is some(layout) { layout.fits_in(bytes.size) and layout.has_sizes(bytes) }
 
   if bytes.size < header_size { return none }
   block_count = bytes.load_le64(block_count_at)
@@ -235,12 +245,17 @@ pub fn Layout.read(bytes: [u8]) -> Layout? {
 
   var widths = [0; 4]
   for field in 0..4 {
+    invariant every done in 0..field {
+      widths[done] == bytes[widths_at + done] and widths[done] <= max_widths[done]
+    }
+
     widths[field] = bytes[widths_at + field]
     if widths[field] > max_widths[field] { return none }
   }
 
   layout = Layout(Int(block_count), palette_size, widths)
   if layout.bodies_start + bits.read_ahead > bytes.size { return none }
+  proof { unfold layout.has_sizes(bytes) }
   layout
 }
 

@@ -96,7 +96,7 @@ spec fn has_keys(search: Index, places: Layout, bytes: [u8]) -> Bool {
 
 fn check(bytes: [u8]) -> (Layout, Index)? {
   claim if result is some((places, search)) {
-    holds_a_table(places, bytes) and has_keys(search, places, bytes)
+    places.has_sizes(bytes) and holds_a_table(places, bytes) and has_keys(search, places, bytes)
   }
 
   places = try Layout.read(bytes)

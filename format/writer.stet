@@ -221,6 +221,7 @@ fn join(take sections: List<Section>, palette: Palette, newest_move: u64) -> Ima
   layout.set_checksum(edit bytes, sum)
   prove bytes[8..] == unsummed[8..]
   proof places.header_is_kept(headed, bytes, palette.carriers, newest_move)
+  proof places.header_has_sizes(bytes, palette.carriers, newest_move)
   prove bytes[places.entries_start..places.bodies_start]
     == unsummed[places.entries_start..places.bodies_start]
   prove bytes[places.bodies_start..] == unsummed[places.bodies_start..]

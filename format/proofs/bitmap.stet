@@ -139,3 +139,10 @@ pub proof fn Shape.is_unique(self, a: [u8], b: [u8], offsets: [Int]) {
   bits.ones_are_unique(a[start..], b[start..], @universe, offsets)
   prove a == a[..start] + a[start..] and b == b[..start] + b[start..]
 }
+
+pub proof fn Shape.set_is_unique(self, bytes: [u8], a: [Int], b: [Int]) {
+  require @is_written(bytes, a), @is_written(bytes, b)
+  claim a == b
+
+  bits.places_are_unique(bytes[@bits_start()..], @universe, a, b)
+}

@@ -503,3 +503,24 @@ pub proof fn words_are_unique(a: [u8], b: [u8], start: Int, count: Int) {
     word_is_unique(a, b, start + 8 * ((at - start) / 8))
   }
 }
+
+pub proof fn values_are_unique(bytes: [u8], width: Int, a: [Int], b: [Int]) {
+  require are_fields(bytes, width, a), are_fields(bytes, width, b), a.size == b.size
+  claim a == b
+
+  unfold are_fields(bytes, width, a)
+  unfold are_fields(bytes, width, b)
+}
+
+pub proof fn places_are_unique(bytes: [u8], size: Int, a: [Int], b: [Int]) {
+  require are_ones(bytes, size, a), are_ones(bytes, size, b)
+  claim a == b
+
+  unfold are_ones(bytes, size, a)
+  unfold are_ones(bytes, size, b)
+  prove every at in 0..size { a.has(at) == b.has(at) } by {
+    prove bit_at(bytes, at) == Int(a.has(at))
+  }
+
+  rising.same_members(a, b, size)
+}

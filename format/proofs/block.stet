@@ -127,3 +127,20 @@ pub proof fn Header.body_is_unique(self, a: [u8], b: [u8], contents: Contents) {
 
   prove a == a[..start] + a[start..] and b == b[..start] + b[start..]
 }
+
+pub proof fn Header.contents_are_unique(self, bytes: [u8], a: Contents, b: Contents) {
+  require @is_written(bytes, a), @is_written(bytes, b)
+  claim a == b
+
+  unfold @is_written(bytes, a)
+  unfold @is_written(bytes, b)
+  start = @offsets_start()
+  bits.values_are_unique(bytes[..start], @code_width, a.ids, b.ids)
+  @has_one_form()
+  if @has_list() { @list().set_is_unique(bytes[start..], a.offsets, b.offsets) }
+  if @has_bitmap() {
+    @bitmap().set_is_unique(bytes[start..], a.offsets, b.offsets)
+  }
+
+  prove a.offsets == b.offsets
+}

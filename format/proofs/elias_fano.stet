@@ -414,3 +414,24 @@ pub proof fn Shape.is_unique(self, a: [u8], b: [u8], offsets: [Int]) {
   prove a[..mids] == b[..mids]
   prove a[..marks] == b[..marks]
 }
+
+pub proof fn Shape.set_is_unique(self, bytes: [u8], a: [Int], b: [Int]) {
+  require @is_written(bytes, a), @is_written(bytes, b)
+  claim a == b
+
+  unfold @is_written(bytes, a)
+  unfold @is_written(bytes, b)
+  (highs, mids) = (bytes[@highs_start()..@mids_start()], bytes[@mids_start()..@marks_start()])
+  bits.places_are_unique(highs, @count + @bucket_count(), @places(a), @places(b))
+  bits.values_are_unique(mids, @mid_width(), @mids(a), @mids(b))
+  prove every at, offset in a { offset == b[at] } by {
+    prove @buckets(a)[at] + at == @places(b)[at] and @mids(a)[at] == @mids(b)[at]
+    prove @buckets(a)[at] == @buckets(b)[at] and offset & 0xff == bytes[at]
+    @parts_fix_offset(offset, b[at])
+  }
+}
+
+proof fn Shape.parts_fix_offset(self, a: Offset, b: Offset) {
+  require a >> @low_width() == b >> @low_width(), @mid_of(a) == @mid_of(b), a & 0xff == b & 0xff
+  claim a == b by { cases @group_width }
+}

@@ -1,4 +1,4 @@
-// Why a table has only one image.
+// Why a table has only one image, and an image is of only one table.
 
 part of image
 
@@ -64,4 +64,12 @@ proof fn Image.has_carriers_of(self, other: Image) {
       prove @blocks[at].serves(@palette, carrier)
     }
   }
+}
+
+pub proof fn Image.is_fixed_by_bytes(self, other: Image) {
+  require @bytes == other.bytes
+  claim @layout == other.layout and @palette == other.palette and @blocks == other.blocks
+
+  @layout.is_unique(other.layout, @bytes)
+  @layout.blocks_are_unique(@bytes, @blocks, other.blocks)
 }

@@ -220,3 +220,31 @@ proof fn Layout.header_is_unique(self, a: [u8], b: [u8], carriers: [Carrier], ne
 
   bits.pairs_are_unique(a, b, header_size, @palette_size)
 }
+
+pub proof fn Layout.header_has_sizes(self, bytes: [u8], carriers: [Carrier], newest: u64) {
+  require @has_header(bytes, carriers, newest)
+  claim @has_sizes(bytes) by { unfold @has_sizes(bytes) }
+}
+
+pub proof fn Layout.is_unique(self, other: Layout, bytes: [u8]) {
+  require @has_sizes(bytes), other.has_sizes(bytes)
+  claim self == other
+
+  unfold @has_sizes(bytes)
+  unfold other.has_sizes(bytes)
+  prove @widths == other.widths
+}
+
+pub proof fn Layout.blocks_are_unique(self, bytes: [u8], a: [Block], b: [Block]) {
+  require @has_blocks(bytes, a), @has_blocks(bytes, b)
+  claim a == b
+
+  prove every at, own in a { own == b[at] } by {
+    unfold @has_block(bytes, at, own)
+    unfold @has_block(bytes, at, b[at])
+    own.header.has_contents(own.body, own.contents)
+    b[at].header.has_contents(b[at].body, b[at].contents)
+    prove own.body == b[at].body
+    own.header.contents_are_unique(own.body, own.contents, b[at].contents)
+  }
+}
