@@ -156,11 +156,13 @@ pub simd fn Shape.unpack(self, set: Sound, edit offsets: List<Int>) {
 
 // Whether `write` could have made these bytes.
 pub inline fn Shape.is_sound(self, bytes: [u8]) -> Bool {
-  require bytes.size >= @byte_size() + bits.read_ahead
+  proved require bytes.size >= @byte_size() + bits.read_ahead
   spec offsets = @offsets_in(bytes)
+  claim never panics
   claim if result { @is_written(bytes[..@byte_size()], offsets) } by { @is_checked(bytes) }
 
   ones = bytes[@bits_start()..]
+  proof rising.set_fits(offsets, @universe)
   var rank = 0
   for group in 0..@ranks().group_count() {
     invariant rank == rank_of(offsets, min(group * group_size, @universe))

@@ -372,8 +372,9 @@ spec fn Header.codes_in(self, body: [u8]) -> Contents {
 }
 
 inline fn Header.has_commonest_default(self, body: [u8], edit tally: Tally) -> Bool {
-  require body.size >= @offsets_start() + bits.read_ahead
-  proved require @exception_count <= @size and tally.is_clear()
+  proved require body.size >= @offsets_start() + bits.read_ahead
+  proved require @size > 0 and @exception_count <= @size and tally.is_clear()
+  claim never panics
   claim tally.is_clear() and (not result or @codes_in(body).is_commonest(@default))
 
   proof if 2 * @exception_count < @size { @codes_in(body).majority_is_commonest() }
@@ -381,56 +382,83 @@ inline fn Header.has_commonest_default(self, body: [u8], edit tally: Tally) -> B
 }
 
 simd fn Header.commonest_code(self, body: [u8], edit tally: Tally) -> Code {
-  proved require @exception_count <= @size and tally.is_clear()
+  proved require @size > 0 and @exception_count <= @size and tally.is_clear()
+  proved require body.size >= @offsets_start() + bits.read_ahead
+  claim never panics
   claim tally.is_clear() and @codes_in(body).is_commonest(result)
 
+  @tally_codes(body, edit tally)
+  if @exception_count < @size { tally.add(@default, @size - @exception_count) }
+  prove tally.has_counted(@codes_in(body))
+  spec counted_code = if @exception_count < @size { @default } else { @exception_code(body, 0) }
+  prove tally.count(counted_code) > 0
+  shares = tally.take_shares()
+  prove shares.size > 0
+  proof listings.highest_share_is_commonest(shares, @codes_in(body))
+  commonest(shares).carrier
+}
+
+inline fn Header.tally_codes(self, body: [u8], edit tally: Tally) {
   spec ids = @codes_in(body).ids
+  proved require tally.is_clear() and body.size >= @offsets_start() + bits.read_ahead
+  claim never panics
+  claim every code in 0..1 << 16 { tally.count(code) == ids.count(id => id == code) }
+
   var counted = 0
-
-  // Eight narrow codes fill whole bytes, and one load has them all.
   if @code_width <= 8 and @exception_count >= 256 {
-    var counts = [0; 256]
-    for run in 0..@exception_count / 8 {
-      invariant every code in 0..256 { counts[code] == ids[..8 * run].count(id => id == code) }
-
-      var codes = body.load_le64(run * @code_width)
-      spec word = codes
-      for place in 0..8 {
-        invariant place == 8 or codes == word >> (place * @code_width)
-        invariant every code in 0..256 {
-          counts[code] == ids[..8 * run + place].count(id => id == code)
-        }
-
-        proof code_is_in_word(body, @code_width, run, place)
-        prove ids[8 * run + place] == u8.wrap(bits.lowest(codes, @code_width))
-        counts[u8.wrap(bits.lowest(codes, @code_width))] += 1
-        codes >>= @code_width
-      }
-    }
-
-    for code, count in counts[..1 << @code_width] {
-      invariant every other in 0..1 << 16 {
-        tally.count(other) == if other < code { counts[other] } else { 0 }
-      }
-
-      if count > 0 { tally.add(u16(code), count) }
-    }
-
+    @tally_runs(body, edit tally)
     counted = @exception_count / 8 * 8
-    prove every id in ids { id < 1 << @code_width }
   }
 
   for rank in counted..@exception_count {
     invariant every code in 0..1 << 16 { tally.count(code) == ids[..rank].count(id => id == code) }
 
+    prove 0 <= rank * @code_width <= @exception_count * @code_width
+    prove tally.count(@exception_code(body, rank)) <= rank
     tally.add(@exception_code(body, rank), 1)
   }
+}
 
-  if @exception_count < @size { tally.add(@default, @size - @exception_count) }
-  prove tally.has_counted(@codes_in(body))
-  shares = tally.take_shares()
-  proof if shares.size > 0 { listings.highest_share_is_commonest(shares, @codes_in(body)) }
-  commonest(shares).carrier
+// Eight narrow codes fill whole bytes, and one load has them all. This leaves out any last few.
+inline fn Header.tally_runs(self, body: [u8], edit tally: Tally) {
+  spec ids = @codes_in(body).ids
+  proved require @code_width <= 8 and tally.is_clear()
+  proved require body.size >= @offsets_start() + bits.read_ahead
+  claim never panics
+  claim every code in 0..1 << 16 {
+    tally.count(code) == ids[..@exception_count / 8 * 8].count(id => id == code)
+  }
+
+  var counts = [0; 256]
+  for run in 0..@exception_count / 8 {
+    invariant every code in 0..256 { counts[code] == ids[..8 * run].count(id => id == code) }
+
+    prove 0 <= 8 * run * @code_width <= @exception_count * @code_width
+    var codes = body.load_le64(run * @code_width)
+    spec word = codes
+    for place in 0..8 {
+      invariant place == 8 or codes == word >> (place * @code_width)
+      invariant every code in 0..256 {
+        counts[code] == ids[..8 * run + place].count(id => id == code)
+      }
+
+      proof code_is_in_word(body, @code_width, run, place)
+      prove ids[8 * run + place] == u8.wrap(bits.lowest(codes, @code_width))
+      counts[u8.wrap(bits.lowest(codes, @code_width))] += 1
+      codes >>= @code_width
+    }
+  }
+
+  for code, count in counts[..1 << @code_width] {
+    invariant every other in 0..1 << 16 {
+      tally.count(other) == if other < code { counts[other] } else { 0 }
+    }
+
+    prove tally.count(code) == 0
+    if count > 0 { tally.add(u16(code), count) }
+  }
+
+  prove every id in ids { id < 1 << @code_width }
 }
 
 // Checks the blocks of an image with a palette of this size, and holds the scratch space for that.
@@ -463,9 +491,10 @@ pub spec fn Header.contents_in(self, body: [u8]) -> Contents {
 
 // Whether `write` could have made this header, and a body of `size` bytes that starts like these.
 pub inline fn Checker.accepts(edit self, header: Header, body: [u8], size: Size) -> Bool {
-  require body.size >= size + bits.read_ahead
+  proved require body.size >= size + bits.read_ahead
   proved require header.code_width == palette.code_width(@palette_size())
   spec contents = header.contents_in(body)
+  claim never panics
   claim @palette_size() == (old self).palette_size()
   claim if result {
     header.is_written(body[..size], contents) and contents.is_below(@palette_size())

@@ -600,8 +600,9 @@ pub spec fn Shape.offsets_in(self, bytes: [u8]) -> [Int] {
 
 // Whether `write` could have made these bytes. `starts` is scratch space.
 pub inline fn Shape.is_sound(self, bytes: [u8], edit starts: List<Int>) -> Bool {
-  require bytes.size >= @byte_size() + bits.read_ahead
+  proved require bytes.size >= @byte_size() + bits.read_ahead
   proved require 0 < @count <= @universe
+  claim never panics
   claim if result { @is_written(bytes[..@byte_size()], @offsets_in(bytes)) } by {
     @is_checked(bytes)
   }
@@ -621,6 +622,7 @@ pub inline fn Shape.is_sound(self, bytes: [u8], edit starts: List<Int>) -> Bool 
 // highs don't have `count` ones and a zero to end each bucket.
 inline fn Shape.find_starts(self, bytes: [u8], edit starts: [Int]) -> Bool {
   proved require bytes.size >= @byte_size() + bits.read_ahead and starts.size == @bucket_count() + 1
+  claim never panics
   claim if result { @are_starts(starts, bytes) }
 
   size = @count + @bucket_count()
@@ -640,6 +642,7 @@ inline fn Shape.find_starts(self, bytes: [u8], edit starts: [Int]) -> Bool {
     proof @window_has_zeros(bytes, @highs_at(bytes, start), start, width)
     if bucket + window.count_ones() >= starts.size { return false }
 
+    prove start + width - rank_of(places, start + width) < starts.size
     var zeros = window
     spec var seen = 0
     while zeros != 0 {
@@ -653,6 +656,8 @@ inline fn Shape.find_starts(self, bytes: [u8], edit starts: [Int]) -> Bool {
       proof rising.run_is_ranked(places, start + seen, zero_at)
       proof @zero_ends_bucket(bytes, zero_at)
       proof rising.rank_grows_slowly(places, zero_at + 1, start + width)
+      prove bucket + 1 == zero_at + 1 - rank_of(places, zero_at + 1)
+      prove bucket + 1 < starts.size
       starts[bucket + 1] = start + zeros.trailing_zeros() - bucket
       bucket += 1
       spec seen = zeros.trailing_zeros() + 1
@@ -669,6 +674,7 @@ inline fn Shape.find_starts(self, bytes: [u8], edit starts: [Int]) -> Bool {
 
 inline fn Shape.has_right_ranks(self, bytes: [u8], starts: [Int]) -> Bool {
   proved require bytes.size >= @byte_size() and @are_starts(starts, bytes)
+  claim never panics
   claim if result { @has_ranks(bytes) }
 
   for group in 0..@ranks().group_count() + 1 {
@@ -685,6 +691,7 @@ inline fn Shape.has_right_ranks(self, bytes: [u8], starts: [Int]) -> Bool {
 
 inline fn Shape.has_right_marks(self, bytes: [u8], starts: [Int]) -> Bool {
   proved require bytes.size >= @byte_size() and @are_starts(starts, bytes)
+  claim never panics
   claim if result { @has_marks(bytes) }
 
   for mark in 1..@mark_count() + 1 {
@@ -706,6 +713,7 @@ inline fn Shape.has_right_marks(self, bytes: [u8], starts: [Int]) -> Bool {
 inline fn Shape.has_rising_lows(self, bytes: [u8], starts: [Int]) -> Bool {
   proved require bytes.size >= @byte_size() + bits.read_ahead and @are_starts(starts, bytes)
   proved require @count > 0
+  claim never panics
   claim if result { @lows_rise(bytes, @count) }
 
   if @mid_width() > 0 {
@@ -753,6 +761,7 @@ inline fn Shape.has_rising_lows(self, bytes: [u8], starts: [Int]) -> Bool {
 inline fn Shape.ends_in_universe(self, bytes: [u8], starts: [Int]) -> Bool {
   proved require bytes.size >= @byte_size() + bits.read_ahead and @are_starts(starts, bytes)
   proved require 0 < @count <= @universe
+  claim never panics
   claim if result { @last_is_in_universe(bytes) }
 
   proof @low_in_is_read(bytes, @count - 1)

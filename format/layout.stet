@@ -317,6 +317,10 @@ inline fn read_field(entry: [u8], at: FieldStart, mask: Natural) -> Int {
 }
 
 pub inline fn Layout.entry(self, bytes: [u8], index: Size) -> Entry {
+  require @entry_start(index) + entry_window <= bytes.size
+  claim never panics
+  claim terminates
+
   entry = @window(bytes, index)
   header = Header {
     size: read_field(entry, @size_at, @size_mask),
@@ -423,6 +427,7 @@ inline fn write_field(edit window: [u8], at: FieldStart, end: ProofOnly<Int>, va
 // Returns the codes that any number has. It stops reading as soon as it has seen them all.
 pub fn Layout.codes_in_use(self, bytes: [u8], blocks: ProofOnly<List<Block>>) -> List<Code> {
   proved require @has_blocks(bytes, blocks)
+  claim never panics
   claim rising.is_set(result, @palette_size)
   claim every code in 0..@palette_size {
     result.has(u16(code)) == blocks.any(block => block.contents.names(code))
@@ -450,6 +455,7 @@ pub fn Layout.codes_in_use(self, bytes: [u8], blocks: ProofOnly<List<Block>>) ->
     proof @block_is_read(bytes, blocks, index)
     entry = @entry(bytes, index)
     body = @body(bytes, entry)
+    proof entry.header.codes_fit(blocks[index].body, blocks[index].contents)
     for rank in 0..entry.header.exception_count {
       invariant has_only_codes_of(seen, blocks)
       invariant every block in blocks { seen.has(block.contents.default) }
@@ -459,6 +465,7 @@ pub fn Layout.codes_in_use(self, bytes: [u8], blocks: ProofOnly<List<Block>>) ->
 
       invariant every id in blocks[index].contents.ids[..rank] { seen.has(id) }
 
+      prove 0 <= rank * @code_width <= entry.header.exception_count * @code_width
       seen.add(entry.header.exception_code(body, rank))
     }
   }

@@ -122,6 +122,7 @@ fn index_of(places: Layout, bytes: [u8]) -> Index? {
 
 fn is_sound(places: Layout, bytes: [u8]) -> Bool {
   proved require places.fits_in(bytes.size)
+  claim never panics
   claim if result { holds_a_table(places, bytes) }
 
   if places.block_count == 0 and layout.newest_move(bytes) != 0 { return false }
@@ -134,15 +135,7 @@ fn is_sound(places: Layout, bytes: [u8]) -> Bool {
 
   if first_start != 0 or bytes.last_items(bits.read_ahead).any(byte => byte != 0) { return false }
 
-  checks = parallel.filled_by(places.block_count.ceil_div(blocks_per_check), at => {
-    check_blocks(
-      places,
-      bytes,
-      at * blocks_per_check,
-      min((at + 1) * blocks_per_check, places.block_count),
-    )
-  })
-
+  checks = check_runs(places, bytes)
   var largest = [0; 4]
   for fields in checks { largest = layout.larger(largest, fields else return false) }
 
@@ -159,6 +152,25 @@ fn is_sound(places: Layout, bytes: [u8]) -> Bool {
     and places.codes_in_use(bytes, proof_only(blocks)).size == carriers.size
 }
 
+// Checks the blocks in runs, on separate cores.
+fn check_runs(places: Layout, bytes: [u8]) -> List<Fields?> {
+  proved require places.fits_in(bytes.size)
+  claim never panics
+  claim result.size == places.block_count.ceil_div(blocks_per_check)
+  claim every index in 0..places.block_count {
+    result[index / blocks_per_check] is none or is_checked(places, bytes, index)
+  }
+
+  parallel.filled_by(places.block_count.ceil_div(blocks_per_check), at => {
+    check_blocks(
+      places,
+      bytes,
+      at * blocks_per_check,
+      min((at + 1) * blocks_per_check, places.block_count),
+    )
+  })
+}
+
 spec fn is_checked(places: Layout, bytes: [u8], index: Int) -> Bool {
   require places.fits_in(bytes.size), 0 <= index < places.block_count
 
@@ -173,6 +185,7 @@ spec fn is_checked(places: Layout, bytes: [u8], index: Int) -> Bool {
 // where the next one's starts. If so, returns the largest of their entries' fields.
 simd fn check_blocks(places: Layout, bytes: [u8], from: Int, to: Int) -> Fields? {
   proved require places.fits_in(bytes.size) and 0 <= from and to <= places.block_count
+  claim never panics
   claim if result is not none {
     every index in from..to { is_checked(places, bytes, index) }
   }

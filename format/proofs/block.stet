@@ -144,3 +144,10 @@ pub proof fn Header.contents_are_unique(self, bytes: [u8], a: Contents, b: Conte
 
   prove a.offsets == b.offsets
 }
+
+pub proof fn Header.codes_fit(self, bytes: [u8], contents: Contents) {
+  require @is_written(bytes, contents)
+  claim @exception_count * @code_width <= 8 * bytes.size
+
+  unfold @is_written(bytes, contents)
+}
