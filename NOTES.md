@@ -31,3 +31,4 @@
   then whichever overlap or unassigned move comes first in the order of the numbers.
 - Blocks that touch stay separate blocks, even if they have the same carrier.
 - A move to the carrier that a number already has is accepted, and counts as a move at that time.
+- An image that has no blocks, but has a time for its newest move, is refused as malformed.

@@ -79,30 +79,53 @@ that brings in a new carrier, or takes the last number from one, has to write ev
 which takes several times as long. bench/main.stet times some other shapes of table.
 
 ## What's proved
-- `lookup` gives a number a carrier only if it's inside one of the image's blocks.
-- `Number.parse` accepts exactly the texts of 1 to 18 digits, and two of different lengths never make
-  the same number.
-- From the moves of one section of the table, exactly one is chosen for each number, and none of that
-  number's others there has a later time.
-- The check for late moves refuses exactly the lists that have a move older than the time it's given.
-- Given a block's counts, the carrier that's picked has the highest. Given the two forms' sizes, the
-  one that's picked is no larger.
-- `lookup` never allocates.
+rules.stet says what a table has to hold, in terms of the blocks and moves that were given, and the
+claims in porting.stet tie each call to it. A proof is about calls that return, unless it says that
+a call can't panic.
+
+**Answers**
+- After `build`, a number has the carrier of its move with the greatest time, and of two at one time,
+  the one that's listed later. If it never moved it has its block's, and if it's in none of the
+  assignments it has no carrier. That holds for both forms of a block, wherever the work is cut.
+- After `fold`, the same is true of the new blocks and moves, and each other number has the answer
+  that it had. `newest_move_time` is the greatest time so far.
+- `lookup` and `lookup_all` give just those answers. Neither can panic, on any table, even one that
+  was opened from forged bytes. `lookup` never allocates.
+- `Number.parse` accepts exactly the texts of 1 to 18 digits. It keeps their value and their length,
+  so two different texts never make the same number.
+
+**Refusals**
+- `build` and `fold` accept their input exactly if each assignment is a block, no two blocks overlap,
+  each move is in a block, and no move is late. They say `late` exactly if one is.
+
+**Images**
+- If a table was built and then takes a fold, `build` accepts both days' input together, and gives the
+  same bytes. Each further fold keeps that so, whichever of its four ways it writes a block in.
+- In each table, built or opened, the entries and bodies lie inside its bytes, and the blocks are in
+  order and don't overlap. Each block's default is its commonest carrier, and the lowest id in a tie.
+  Its exceptions take no more bytes than the other form would.
+- If `open` accepts a table's bytes, it gives a table with the same bytes and the same answers.
+- `open` accepts an image of version 2 only if its checksum is right. Reading its header and checking
+  its blocks can't panic, whatever the bytes are.
+- The search index starts a lookup at its block, or at most 16 blocks after it.
 
 ## What's only tested
-- The rest of the way from input to answer: that a parsed number has the right digits, that each move
-  reaches its section and the check for late moves, that the image has just the assigned blocks, that
-  the chosen moves are stored and read back, how ties in time go, and that the counts and sizes above
-  are right. A block that keeps over half of its numbers keeps its default without a count.
-  tests/plain.tests is a slow, separate version, which writes out both forms of each block. Answers
-  and whole images are compared with its own, on invented histories.
-- That `lookup_all` agrees with `lookup`.
-- That folding gives the same bytes as building, and refuses what it should, wherever the work is cut
-  into sections.
-- That `open` refuses a damaged image, and that a forged one can't cause a panic. The checksum
-  catches accidents, and doesn't show who made an image.
-- That an image of version 1 opens as the same table.
+- That `build` and `fold` don't panic, and that any call ends. The proofs above would allow a build
+  that panicked. Their tests compare answers and whole images with tests/plain.tests, which is a
+  slow, separate version. Its invented histories include tables of many blocks, and large blocks that
+  a fold writes in each of the four ways.
+- Which of the other three refusals is given, and which block, number or move any refusal names.
+- That `open` accepts each image that a build makes, and no other. The proofs would allow it to refuse
+  them all, or to accept a sound image that's laid out wastefully. So it's also only tested that a
+  damaged image is refused. The checksum catches accidents, and doesn't show who made an image.
+- That the rest of `open` can't panic: the checksum, making the search index, and reading version 1.
+  tests/forged.tests flips bits in small images, and in large ones where two runs of checks meet.
+- That an image of version 1 opens as the same table. It's only proved to become a sound one.
+- That the bytes are laid out as format/ describes them, so that other copies of the package can read
+  them. The proofs only show that this one's writers and readers agree.
+- `Number.plus`, and a number's text.
 - test/full_size.stet builds, opens and folds five million moves on several cores, and checks the
   answers against a Map.
 
-Indexes and sums that the compiler can't prove safe are checked at run time.
+Indexes and sums that the compiler can't prove safe are checked at run time. So are a few `require`
+lines, such as that the search index is given rising keys.
