@@ -156,7 +156,7 @@ pub simd fn Shape.unpack(self, set: Sound, edit offsets: List<Int>) {
 
 // Whether `write` could have made these bytes.
 pub inline fn Shape.is_sound(self, bytes: [u8]) -> Bool {
-  proved require bytes.size >= @byte_size() + bits.read_ahead
+  require bytes.size >= @byte_size() + bits.read_ahead
   spec offsets = @offsets_in(bytes)
   claim never panics
   claim if result { @is_written(bytes[..@byte_size()], offsets) } by { @is_checked(bytes) }

@@ -372,7 +372,7 @@ spec fn Header.codes_in(self, body: [u8]) -> Contents {
 }
 
 inline fn Header.has_commonest_default(self, body: [u8], edit tally: Tally) -> Bool {
-  proved require body.size >= @offsets_start() + bits.read_ahead
+  require body.size >= @offsets_start() + bits.read_ahead
   proved require @size > 0 and @exception_count <= @size and tally.is_clear()
   claim never panics
   claim tally.is_clear() and (not result or @codes_in(body).is_commonest(@default))
@@ -491,7 +491,7 @@ pub spec fn Header.contents_in(self, body: [u8]) -> Contents {
 
 // Whether `write` could have made this header, and a body of `size` bytes that starts like these.
 pub inline fn Checker.accepts(edit self, header: Header, body: [u8], size: Size) -> Bool {
-  proved require body.size >= size + bits.read_ahead
+  require body.size >= size + bits.read_ahead
   proved require header.code_width == palette.code_width(@palette_size())
   spec contents = header.contents_in(body)
   claim never panics

@@ -600,7 +600,7 @@ pub spec fn Shape.offsets_in(self, bytes: [u8]) -> [Int] {
 
 // Whether `write` could have made these bytes. `starts` is scratch space.
 pub inline fn Shape.is_sound(self, bytes: [u8], edit starts: List<Int>) -> Bool {
-  proved require bytes.size >= @byte_size() + bits.read_ahead
+  require bytes.size >= @byte_size() + bits.read_ahead
   proved require 0 < @count <= @universe
   claim never panics
   claim if result { @is_written(bytes[..@byte_size()], @offsets_in(bytes)) } by {

@@ -128,7 +128,7 @@ pub fn CodeChecker.new(palette_size: Int) -> CodeChecker {
 // Whether `default` and the `count` codes that the bytes start with are all in the palette, and
 // none of those is `default`.
 pub inline fn CodeChecker.accepts(self, default: Code, bytes: [u8], count: Int) -> Bool {
-  proved require bytes.size >= bits.byte_size(count * @width) + bits.read_ahead
+  require bytes.size >= bits.byte_size(count * @width) + bits.read_ahead
   proved require count >= 0
   claim never panics
   claim if result {
