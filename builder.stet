@@ -81,7 +81,6 @@ internal fn fold(
       base,
       assignments,
     )
-    proof recoding_keeps_cuts(cuts, coded, base, blocks)
     write_sections(recoded, blocks, found, palette)
   }
 
@@ -117,9 +116,7 @@ fn choose_cuts(base: Image, blocks: [Assignment], moves: [Move], grain: Grain) -
 
   proof first_keys_are_cuts(base, blocks)
   var cuts = sample(base.block_count(), grain.blocks, at => base.first_key(at))
-  prove are_cuts(cuts, base, blocks)
   cuts += sample(blocks.size, grain.blocks, at => blocks[at].first.key)
-  prove are_cuts(cuts, base, blocks)
 
   // With one sample for each cut, some sections would have many times their share of the moves.
   step = grain.moves.ceil_div(samples_per_cut)
@@ -185,11 +182,7 @@ fn write_sections(
   })
 
   prove marks[0].is_at(0, base, blocks)
-  prove marks[0].old_count == 0 by {
-    prove base.blocks.is_empty() or base.blocks[0].first_key >= 0
-  }
-
-  prove marks[0].new_count == 0 by { prove blocks.is_empty() or blocks[0].first.key >= 0 }
+  prove marks[0].old_count == 0
   prove every at in 0..=cuts.size { plan.is_section(marks[at], marks[at + 1]) } by {
     marks_are_ready(marks, cuts, base, blocks, palette.carriers, found.moves, at)
   }
@@ -306,9 +299,10 @@ fn Builder.add_all(edit self, base: Image, blocks: [Assignment], from: Mark, to:
   while next_old < to.old_count or next_new < to.new_count {
     spec mark = Mark { key: @first_free_key, old_count: next_old, new_count: next_new }
 
-    invariant @palette.carriers == plan.carriers and @moves == plan.moves
     invariant from.old_count <= next_old <= to.old_count
       and from.new_count <= next_new <= to.new_count
+
+    // All before the mark has been written, and if the input is right, the next block will fit.
     invariant plan.is_written(@section.blocks, from, mark)
     invariant if plan.is_acceptable() { plan.splits_nothing(mark) and mark.key <= to.key }
 
@@ -332,12 +326,10 @@ fn Builder.add_all(edit self, base: Image, blocks: [Assignment], from: Mark, to:
   }
 
   spec last = Mark { ..to, key: @first_free_key }
-  proof plan.no_move_is_left(from, last, to)
 
   // The next section's first block starts at the mark.
   if @first_free_key > to.key { fail :assigned_twice(Number { key: to.key }) }
   if @moves_left.first() is some(move) { fail :unassigned(move) }
-  proof plan.gap_is_written(last, to)
   proof plan.runs_join(@section.blocks, [], from, last, to)
 }
 
@@ -387,15 +379,8 @@ inline fn list_edits(
   claim bodies.can_edit(body.contents, edits, palette.carriers.size)
   claim are_edits_for(edits, moves, entry.first_key, palette.carriers)
 
-  proof entry.header.is_read(body)
   edits.clear()
-  for at, move in moves {
-    invariant are_edits_for(edits, moves[..at], entry.first_key, palette.carriers)
-    invariant every change in edits {
-      change.is_edit_of(body.contents.offsets, body.contents.size)
-        and change.adds == (change.code != body.contents.default)
-    }
-
+  for move in moves {
     offset = move.number.key - entry.first_key
     edits.push(entry.header.edit_for(body, offset, palette.code_of(move.carrier)))
   }
@@ -418,7 +403,6 @@ fn Builder.enter_block(edit self, first_key: Int, size: Int) -> [Move] fails Ref
   moves = @moves_left
   if moves.first() is some(move) and move.number.key < first_key { fail :unassigned(move) }
   count = moves.find_where(move => move.number.key >= first_key + size) else moves.size
-  proof run_has_its_moves(@moves, @moves.size - moves.size, count, first_key, first_key + size)
   (@moves_left, @first_free_key) = (moves[count..], first_key + size)
   moves[..count]
 }
@@ -457,12 +441,11 @@ fn merge(before: Listing, first_key: Int, moves: [Move], palette: Palette, edit 
   (offsets, carriers) = (before.offsets[..], before.carriers[..])
   var next = 0
   for at, move in moves {
+    // `after` has the first `next` exceptions and the first `at` moves, in order.
     invariant source.is_merged(after.contents(), moves, next, at)
 
     offset = move.number.key - first_key
     while next < offsets.size and offsets[next] < offset {
-      invariant source.is_merged(after.contents(), moves, next, at)
-
       proof source.listed_number_is_merged(after.contents(), moves, next, at)
       after.add(offsets[next], carriers[next])
       next += 1
@@ -477,5 +460,4 @@ fn merge(before: Listing, first_key: Int, moves: [Move], palette: Palette, edit 
   proof source.rest_is_merged(after.contents(), moves, next)
   after.offsets.extend(offsets[next..])
   after.carriers.extend(carriers[next..])
-  prove source.is_merged(after.contents(), moves, offsets.size, moves.size)
 }

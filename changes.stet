@@ -147,7 +147,6 @@ internal fn latest_moves(take moves: List<Move>) -> List<Move> {
       0 <= places[k] < index and sorted[k] == all[places[k]] and wins_at(all[..index], places[k])
     }
 
-    invariant kept == 0 or sorted[kept - 1].number == all[index - 1].number
     invariant every at in 0..index {
       any k in 0..kept {
         sorted[k].number == all[at].number and sorted[k].time >= all[at].time

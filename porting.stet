@@ -41,9 +41,7 @@ pub fn Table.lookup(self, phone: Number) -> Carrier? {
   claim never allocates
   claim never panics
   claim result == @image.answer(phone.key)
-  claim (result is not none) == @image.covers(phone.key) by {
-    @image.answers_what_it_covers(phone.key)
-  }
+  claim (result is not none) == @image.covers(phone.key)
 
   @image.carrier_of(phone.key)
 }

@@ -75,15 +75,7 @@ internal fn Survey.new(moves: [Move], cuts: [Int], since: u64) -> Survey fails R
     piece.describes(part_of(moves, piece_size, at), part_of(places, piece_size, at), cuts, since)
   }
 
-  prove every at, move in moves { move.time >= since or pieces[at / piece_size].is_late } by {
-    is_in_a_part(moves, piece_size, at)
-  }
-
-  prove every at, piece in pieces {
-    if piece.is_late { moves.any(move => move.time < since) }
-  } by {
-    prove part_of(moves, piece_size, at).any(move => move.time < since)
-  }
+  prove every at, move in moves { move.time >= since or pieces[at / piece_size].is_late }
 
   // The check of the whole list names the first late move. A pass that failed would hide its
   // results from the proof.
@@ -98,11 +90,6 @@ fn Piece.new(moves: [Move], cuts: [Int], since: u64, edit places: [u16]) -> Piec
 
   var starts = List.filled(cuts.size + 3, u32(0)), named = Seen()
   sections = moves.map(move => u16(cuts.partition_point(cut => cut <= move.number.key)))
-  prove every at, move in moves {
-    every k in 0..=cuts.size {
-      is_in_section(move.number.key, cuts, k) == (sections[at] == k)
-    }
-  }
 
   for at, move in moves {
     invariant starts.size == cuts.size + 3 and starts[0] == 0 and starts[1] == 0
@@ -164,7 +151,6 @@ internal fn Survey.newest(self) -> u64 {
   for at, piece in @pieces {
     invariant is_newest(newest, first_parts(@moves, @piece_size, at), @since)
 
-    proof parts_add_up(@moves, @piece_size, at)
     newest = max(newest, piece.newest)
   }
 
@@ -176,11 +162,9 @@ internal fn Survey.note_carriers(self, edit named: Seen) {
   claim every move in @moves { named.has(move.carrier) }
 
   for at, piece in @pieces {
-    invariant every id in 0..1 << 16 { named.has(id) or not (old named).has(id) }
     invariant every move in first_parts(@moves, @piece_size, at) { named.has(move.carrier) }
 
     named.add_all(piece.carriers)
-    proof parts_add_up(@moves, @piece_size, at)
   }
 }
 
@@ -194,8 +178,6 @@ internal fn Survey.moves_in(self, section: Int) -> List<Move> {
   for at, piece in @pieces {
     spec earlier = moves_of_section(first_parts(@moves, @piece_size, at), @cuts, section)
 
-    invariant points_to(places, @moves, earlier)
-
     spec own = moves_of_section(part_of(@moves, @piece_size, at), @cuts, section)
     share = @places[at * @piece_size..][piece.starts[section]..piece.starts[section + 1]]
     prove share.size == own.size
@@ -205,8 +187,6 @@ internal fn Survey.moves_in(self, section: Int) -> List<Move> {
 
       places.push(at * @piece_size + Int(place))
     }
-
-    proof parts_add_up(@moves, @piece_size, at)
   }
 
   List.filled_by(places.size, at => {

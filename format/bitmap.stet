@@ -46,10 +46,7 @@ pub simd fn Shape.write(self, offsets: [Int], edit out: List<u8>) {
   claim (old out).is_prefix_of(out) and @is_written(out[old out.size..], offsets)
 
   @ranks().write(offsets, edit out)
-  spec ranked = out
-  prove range_list(0, @count).map(at => offsets[at]) == offsets
   bits.put_ones(edit out, @universe, @count, index => offsets[index])
-  prove out[old out.size..][..@bits_start()] == ranked[old out.size..]
 }
 
 // Appends the set as it is after these edits to the one that `earlier` and `set` describe.
@@ -67,24 +64,17 @@ pub inline fn Shape.write_edited(
   claim (old out).is_prefix_of(out) and @is_written(out[old out.size..], after)
 
   bytes = set.bytes()
-  proof earlier.is_read(set)
   @ranks().write_edited(earlier.ranks(), bytes, proof_only(offsets), edits, edit out)
-  spec ranked = out
   start = out.size
   out.extend(bytes[earlier.bits_start()..earlier.byte_size()])
-  prove out[start..] == set.first_bytes(earlier.byte_size())[earlier.bits_start()..]
   proof @flips_start(out[start..], offsets, edits)
   for index, change in edits {
-    invariant ranked.is_prefix_of(out) and @is_flipped(out[start..], offsets, edits, index)
-
     spec before = out[start..]
     out[start + (change.offset >> 3)] ^= u8(change.adds != change.removes) << (change.offset & 7)
     proof @bit_is_flipped(before, out[start..], offsets, edits, index)
   }
 
   proof @flips_end(out[start..], offsets, edits)
-  prove out[old out.size..][..@bits_start()] == ranked[old out.size..]
-  prove out[old out.size..][@bits_start()..] == out[start..]
 }
 
 // Starts to load what `find` will read.
@@ -116,8 +106,6 @@ inline fn Shape.has(self, set: Sound, offset: Int) -> Bool {
   proved require @holds(set) and 0 <= offset < @universe
   claim result == set.contents.offsets.has(offset)
 
-  proof @is_read(set)
-  prove bit_at(set.bytes(), 8 * @bits_start() + offset) == Int(set.contents.offsets.has(offset))
   (set.bytes()[@bits_start() + (offset >> 3)] >> (offset & 7)) & 1 == 1
 }
 
@@ -149,7 +137,6 @@ pub simd fn Shape.unpack(self, set: Sound, edit offsets: List<Int>) {
   proved require @holds(set)
   claim offsets == old offsets + set.contents.offsets
 
-  proof @is_read(set)
   proof bits.ones_are_found(set.bytes(), @bits_start(), @universe, set.contents.offsets)
   bits.list_ones(set.bytes()[@bits_start()..], @universe, edit offsets)
 }

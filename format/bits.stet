@@ -96,7 +96,7 @@ pub inline fn lowest(word: u64, count: Int) -> u64 { word & ((u64(1) << count) -
 pub inline fn read_at(bytes: [u8], bit: Int, width: Width) -> u64 {
   claim bit >= 0 and result == number_at(bytes, bit, width) by { word_is_read(bytes, bit, width) }
   claim result >> width == 0 by bits
-  claim word_matches(result, bytes, bit, 0, width) by { word_is_read(bytes, bit, width) }
+  claim word_matches(result, bytes, bit, 0, width)
 
   lowest(bytes.load_le64(bit >> 3) >> (bit & 7), width)
 }
@@ -201,7 +201,6 @@ pub inline fn list_ones(bytes: [u8], size: Int, edit places: List<Int>) {
       ones &= ones - 1
     }
 
-    proof lowest_one_is_next(word, width, done)
     proof zeros_add_no_ones(bytes, start + done, start + width)
     start += width
   }

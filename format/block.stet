@@ -121,9 +121,6 @@ pub proof fn smaller_form_is_written(header: Header, body: [u8], contents: Conte
   claim if bitmap.Shape { universe: size, count }.is_written(other, contents.offsets) {
     offsets.size <= other.size
   }
-
-  unfold header.is_written(body, contents)
-  unfold elias_fano.Shape(size, count).is_written(other, contents.offsets)
 }
 
 pub inline fn Header.exception_code(self, body: [u8], rank: Int) -> Code {
@@ -224,13 +221,9 @@ inline fn commonest_listed(listing: Listing, edit tally: Tally) -> Code {
   claim contents.is_commonest(result) and tally.is_clear()
   claim result == contents.default or contents.ids.has(result)
 
-  if 2 * listing.offsets.size < listing.size {
-    proof contents.majority_is_commonest()
-    return listing.default
-  }
+  if 2 * listing.offsets.size < listing.size { return listing.default }
 
   shares = tally.shares(listing)
-  proof if shares.size > 0 { listings.highest_share_is_commonest(shares, contents) }
   commonest(shares).carrier
 }
 
@@ -240,7 +233,6 @@ pub inline fn Header.edit_for(self, body: Sound, offset: Int, code: Code) -> Edi
   claim result.offset == offset and result.code == code and result.adds == (code != @default)
   claim result.is_edit_of(body.contents.offsets, @size)
 
-  proof @is_read(body)
   offsets = body.skip(@offsets_start())
   (rank, removes) = if @has_list() {
     @list().search(offsets, offset)
@@ -377,7 +369,6 @@ inline fn Header.has_commonest_default(self, body: [u8], edit tally: Tally) -> B
   claim never panics
   claim tally.is_clear() and (not result or @codes_in(body).is_commonest(@default))
 
-  proof if 2 * @exception_count < @size { @codes_in(body).majority_is_commonest() }
   2 * @exception_count < @size or @commonest_code(body, edit tally) == @default
 }
 
@@ -389,12 +380,9 @@ simd fn Header.commonest_code(self, body: [u8], edit tally: Tally) -> Code {
 
   @tally_codes(body, edit tally)
   if @exception_count < @size { tally.add(@default, @size - @exception_count) }
-  prove tally.has_counted(@codes_in(body))
   spec counted_code = if @exception_count < @size { @default } else { @exception_code(body, 0) }
   prove tally.count(counted_code) > 0
   shares = tally.take_shares()
-  prove shares.size > 0
-  proof listings.highest_share_is_commonest(shares, @codes_in(body))
   commonest(shares).carrier
 }
 
@@ -431,9 +419,6 @@ inline fn Header.tally_runs(self, body: [u8], edit tally: Tally) {
 
   var counts = [0; 256]
   for run in 0..@exception_count / 8 {
-    invariant every code in 0..256 { counts[code] == ids[..8 * run].count(id => id == code) }
-
-    prove 0 <= 8 * run * @code_width <= @exception_count * @code_width
     var codes = body.load_le64(run * @code_width)
     spec word = codes
     for place in 0..8 {
@@ -454,7 +439,6 @@ inline fn Header.tally_runs(self, body: [u8], edit tally: Tally) {
       tally.count(other) == if other < code { counts[other] } else { 0 }
     }
 
-    prove tally.count(code) == 0
     if count > 0 { tally.add(u16(code), count) }
   }
 

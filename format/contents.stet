@@ -60,7 +60,6 @@ pub proof fn Contents.share_is_a_count(self, id: Int) {
   claim @share(id) == range_list(0, @size).count(offset => @id_at(offset) == id)
 
   @count_so_far(id, @size)
-  prove @ids[..rank_of(@offsets, @size)] == @ids
 }
 
 proof fn Contents.count_so_far(self, id: Int, end: Int) {
@@ -73,8 +72,6 @@ proof fn Contents.count_so_far(self, id: Int, end: Int) {
   if end > 0 {
     @count_so_far(id, end - 1)
     rising.rank_steps(@offsets, end - 1)
-    prove range_list(0, end) == range_list(0, end - 1) + [end - 1]
-    prove if @offsets.has(end - 1) { @ids[..rank] == @ids[..rank - 1] + [@ids[rank - 1]] }
   }
 }
 
@@ -86,10 +83,6 @@ pub proof fn Contents.shares_agree(self, other: Contents, id: Int) {
   prove every each in 0..1 << 16 { @share(each) == other.share(each) } by {
     @share_agrees(other, each)
   }
-
-  @share_agrees(other, id)
-  unfold @is_commonest(id)
-  unfold other.is_commonest(id)
 }
 
 proof fn Contents.share_agrees(self, other: Contents, id: Int) {
@@ -98,26 +91,17 @@ proof fn Contents.share_agrees(self, other: Contents, id: Int) {
 
   @share_is_a_count(id)
   other.share_is_a_count(id)
-  count_same(
-    range_list(0, @size),
-    offset => @id_at(offset) == id,
-    offset => other.id_at(offset) == id,
-  )
 }
 
 // A default that keeps over half of a block is its commonest id, so it needs no count.
 pub proof fn Contents.majority_is_commonest(self) {
   require 2 * @ids.size < @size
   claim @is_commonest(@default)
-
-  unfold @is_commonest(@default)
 }
 
 pub proof fn Contents.lists(self, at: Int) {
   require @is_valid(), 0 <= at < @offsets.size
   claim @id_at(@offsets[at]) == @ids[at]
-
-  rising.rank_is_place(@offsets, at)
 }
 
 pub proof fn Contents.id_is_listed(self, offset: Int) {
@@ -129,8 +113,6 @@ pub proof fn Contents.id_is_listed(self, offset: Int) {
   } else {
     @id_at(offset) == @default
   }
-
-  rising.rank_steps(@offsets, offset)
 }
 
 // Some number has the default.
@@ -138,7 +120,6 @@ pub proof fn Contents.default_is_used(self) {
   require @is_canonical()
   claim @offsets.size < @size
 
-  unfold @is_commonest(@default)
   prove if @ids.size > 0 { @share(@ids[0]) > 0 }
 }
 
@@ -148,19 +129,9 @@ pub proof fn Contents.is_unique(self, other: Contents) {
   claim self == other
 
   @shares_agree(other, @default)
-  unfold other.is_commonest(@default)
-  unfold other.is_commonest(other.default)
-  prove @default == other.default
-  prove every offset in 0..@size { @offsets.has(offset) == other.offsets.has(offset) } by {
-    @id_is_listed(offset)
-    other.id_is_listed(offset)
-  }
 
   rising.same_members(@offsets, other.offsets, @size)
-  prove every at, id in @ids { id == other.ids[at] } by {
-    @lists(at)
-    other.lists(at)
-  }
+  prove every at, id in @ids { id == other.ids[at] } by { @lists(at) }
 }
 
 // Listing one more number, after all the others, changes only that one.
@@ -170,15 +141,10 @@ pub proof fn Contents.is_extended(self, longer: Contents, offset: Int, id: Int) 
   claim longer.is_valid()
   claim every other in 0..@size {
     longer.id_at(other) == if other == offset { id } else { @id_at(other) }
-  } by {
-    prove rank_of(longer.offsets, other) == rank_of(@offsets, other) + Int(offset < other)
   }
 }
 
 pub proof fn Contents.commonest_ignores_offsets(self) {
   spec unplaced = Contents { ..self, offsets: [] }
   claim @is_commonest(@default) == unplaced.is_commonest(@default)
-
-  unfold @is_commonest(@default)
-  unfold unplaced.is_commonest(@default)
 }

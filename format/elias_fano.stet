@@ -201,7 +201,6 @@ pub inline fn Shape.write_edited(
   @write_edited_tails(earlier, list, edits, edit out)
   spec tails = out
   proof earlier.is_read(list)
-  proof earlier.ranks().are_at_start(bytes, earlier.count, offsets)
   @ranks()
     .write_edited(earlier.ranks(), bytes[earlier.count..], proof_only(offsets), edits, edit out)
   spec ranks = out
@@ -210,7 +209,6 @@ pub inline fn Shape.write_edited(
   proof @mids_fit(after)
   if @mid_width() > 0 { @write_edited_mids(earlier, list, edits, edit out) }
   spec mids = out
-  prove are_fields(mids[highs.size..], @mid_width(), @mids(after))
   proof @parts_have_sizes(start, tails, ranks, highs, mids, after)
   if @mark_count() > 0 { @append_marks(start, proof_only(after), edit out) }
   proof @parts_join(start, tails, ranks, highs, mids, out, after)
@@ -293,7 +291,6 @@ inline fn Shape.write_edited_mids(
   proof earlier.mids_are_spliced(list, edits)
   prove steps_of(edits, at => at.rank, at => @low_bits(at.offset) >> tail_width)
     == steps_of(edits, at => at.rank, at => earlier.mid_of(at.offset))
-  prove @mids(after) == earlier.mids(after)
   splice(
     list.bytes()[earlier.mids_start()..],
     earlier.count,
@@ -332,8 +329,6 @@ simd fn Shape.append_marks(self, start: Int, offsets: ProofOnly<List<Int>>, edit
     }
 
     wanted = mark * mark_step
-    prove bytes[@highs_start()..@mids_start()]
-      == (old out)[start + @highs_start()..start + @mids_start()]
     while rank + @highs_at(bytes, place).count_ones() <= wanted {
       invariant place >= 0 and rank == rank_of(places, place) and rank <= wanted
 
@@ -463,7 +458,6 @@ inline fn Shape.search_bucket(
   claim never panics
 
   (bytes, low) = (list.bytes(), @low_bits(offset))
-  proof @low_is_read(list, start)
   var index = start, left = size
   while left > 1 {
     invariant start <= index and left >= 1 and index + left <= end
@@ -512,12 +506,10 @@ inline fn Shape.nearest_start(self, list: Sound, bucket: Int) -> (Int, Int) {
   group = bucket >> (@group_width - @low_width())
   prove group < @ranks().group_count() and @first_bucket(group) <= bucket by { cases @group_width }
   proof @group_is_buckets(list, group)
-  proof @group_is_buckets(list, group + 1)
   var from = @first_bucket(group), rank = @count_before_group(bytes, group)
   var low = rank / mark_step + 1, high = (@count_before_group(bytes, group + 1) - 1) / mark_step
   while low <= high {
     invariant low >= 1 and high <= @mark_count()
-    invariant 0 <= from <= bucket and 0 <= rank <= @count
     invariant rank_of(buckets, from) <= rank <= rank_of(buckets, from + 1)
     invariant from < bucket or rank == rank_of(buckets, from)
 
@@ -530,7 +522,6 @@ inline fn Shape.nearest_start(self, list: Sound, bucket: Int) -> (Int, Int) {
   }
 
   proof @bucket_is_a_run(list, from, from + rank)
-  proof rising.ranks_rise(buckets, min(from + 1, bucket), bucket)
   (from, rank)
 }
 
@@ -574,7 +565,6 @@ pub simd fn Shape.unpack(self, list: Sound, edit offsets: List<Int>) {
   proof bits.ones_are_found(bytes, @highs_start(), @count + @bucket_count(), @places(all))
   bits.list_ones(bytes[@highs_start()..], @count + @bucket_count(), edit offsets)
   for index in 0..offsets.size {
-    invariant offsets.size == all.size
     invariant every at, offset in offsets {
       offset == if at < index { all[at] } else { @places(all)[at] }
     }
@@ -648,7 +638,6 @@ inline fn Shape.find_starts(self, bytes: [u8], edit starts: [Int]) -> Bool {
     while zeros != 0 {
       invariant 0 <= seen <= width and zeros == (window >> seen) <<% seen
       invariant bucket == start + seen - rank_of(places, start + seen) and 0 <= bucket < starts.size
-      invariant every done in 0..=bucket { starts[done] == rank_of(buckets, done) }
       decreases width - seen
 
       proof bits.lowest_one_is_next(window, width, seen)
@@ -656,8 +645,6 @@ inline fn Shape.find_starts(self, bytes: [u8], edit starts: [Int]) -> Bool {
       proof rising.run_is_ranked(places, start + seen, zero_at)
       proof @zero_ends_bucket(bytes, zero_at)
       proof rising.rank_grows_slowly(places, zero_at + 1, start + width)
-      prove bucket + 1 == zero_at + 1 - rank_of(places, zero_at + 1)
-      prove bucket + 1 < starts.size
       starts[bucket + 1] = start + zeros.trailing_zeros() - bucket
       bucket += 1
       spec seen = zeros.trailing_zeros() + 1
@@ -678,10 +665,6 @@ inline fn Shape.has_right_ranks(self, bytes: [u8], starts: [Int]) -> Bool {
   claim if result { @has_ranks(bytes) }
 
   for group in 0..@ranks().group_count() + 1 {
-    invariant every done in 0..group {
-      @ranks().stored(bytes, @count, done) == rank_of(@buckets_in(bytes), @first_bucket(done))
-    }
-
     bucket = min(@first_bucket(group), @bucket_count())
     if @count_before_group(bytes, group) != starts[bucket] { return false }
   }
@@ -695,10 +678,6 @@ inline fn Shape.has_right_marks(self, bytes: [u8], starts: [Int]) -> Bool {
   claim if result { @has_marks(bytes) }
 
   for mark in 1..@mark_count() + 1 {
-    invariant every done in 1..mark {
-      @bucket_at_mark(bytes, done) == @buckets_in(bytes)[done * mark_step]
-    }
-
     bucket = @bucket_at_mark(bytes, mark)
     is_right =
       0 <= bucket < @bucket_count() and starts[bucket] <= mark * mark_step < starts[bucket + 1]

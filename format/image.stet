@@ -124,12 +124,7 @@ pub fn Image.count_below(self, key: Int) -> Int {
 
   var count = @search.count_through(key, _ => {})
   proof @keys_are_read()
-  while count > 0 and @first_key(count - 1) >= key {
-    invariant 0 <= count <= @blocks.size
-      and every at in count..@blocks.size { @blocks[at].first_key >= key }
-
-    count -= 1
-  }
+  while count > 0 and @first_key(count - 1) >= key { count -= 1 }
 
   count
 }
@@ -193,8 +188,6 @@ fn Image.find_earlier_block(self, key: Key, count: Size) -> Entry? {
   claim @is_found(key, result)
 
   for index in reverse 0..count {
-    invariant @is_among_first(key, index)
-
     entry = @entry(index)
     proof @entry_is_found(key, index)
     if key >= entry.first_key {
@@ -213,8 +206,6 @@ proof fn Image.entry_is_found(self, key: Int, index: Size) {
   claim if block.covers(key) { @is_found(key, entry) }
 
   @body_is_sound(index)
-  unfold @is_found(key, entry)
-  if block.covers(key) { stored.block_is_found(@blocks, index, key) }
 }
 
 proof fn Image.found_entry_is_sound(self, key: Int, entry: Entry) {
@@ -225,10 +216,6 @@ proof fn Image.found_entry_is_sound(self, key: Int, entry: Entry) {
   claim 0 <= code < @palette.size and @answer(key) == @palette[code]
 
   unfold @is_found(key, entry)
-  if block_of(@blocks, key) is some(block) {
-    prove block.is_sound(@palette.size)
-    block.contents.id_is_listed(key - entry.first_key)
-  }
 }
 
 inline fn Image.carrier_in_block(self, key: Key, entry: Entry, is_prefetched: Bool) -> Carrier {
@@ -273,10 +260,6 @@ simd fn Image.fill_carriers(self, numbers: [Number], edit carriers: [Carrier?]) 
 
   var counts: [Size; batch_size] = [0; batch_size], found: [Entry?; batch_size] = [none; batch_size]
   for start in 0..numbers.size by batch_size {
-    invariant every done in 0..min(start, numbers.size) {
-      carriers[done] == @answer(numbers[done].key)
-    }
-
     batch = numbers[start..].first_items(batch_size)
     for at, phone in batch {
       invariant every done in 0..at { @is_among_first(batch[done].key, counts[done]) }
@@ -290,7 +273,6 @@ simd fn Image.fill_carriers(self, numbers: [Number], edit carriers: [Carrier?]) 
 
       found[at] = @find_block(phone.key, counts[at])
       if found[at] is some(entry) {
-        proof @found_entry_is_sound(phone.key, entry)
         entry.header.prefetch(@body(entry), phone.key - entry.first_key)
       }
     }

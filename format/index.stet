@@ -84,7 +84,6 @@ pub fn Index.new(keys: [Int]) -> Index {
   proof root_cells_rise(root, keys)
   var start = 0
   for cell in 0..tree.nodes.size {
-    invariant tree.root == root and tree.keys == keys and tree.has_room()
     invariant start == rank_of(cells, cell)
     invariant every at in 0..cell { tree.nodes[at].spans(0, cells, at) }
     invariant every at, node in tree.nodes {
@@ -125,13 +124,10 @@ fn Tree.add_slots(edit self, keys: [Int], before: Int) -> Node {
   spec slots_end = first_slot + scale.cell_count()
   proof cells_rise(scale, keys)
   for at, key in keys {
-    invariant @extends(old self, before, before + keys.size)
     invariant @slots.size == slots_end and @nodes.size == old @nodes.size
     invariant every cell in 0..scale.cell_count() {
       @slots[first_slot + cell] == min(at, rank_of(cells, cell + 1)) - min(at, rank_of(cells, cell))
     }
-
-    invariant every i in 0..at { @tags[before + i] == scale.tag(keys[i]) }
 
     @slots[first_slot + scale.cell(key)] += 1
     @tags[before + at] = scale.tag(key)
@@ -139,7 +135,6 @@ fn Tree.add_slots(edit self, keys: [Int], before: Int) -> Node {
 
   var start = 0
   for cell in 0..scale.cell(high) + 1 {
-    invariant @extends(old self, before, before + keys.size) and @slots.size >= slots_end
     invariant start == rank_of(cells, cell)
     invariant every later in cell..scale.cell_count() {
       @slots[first_slot + later] == rank_of(cells, later + 1) - rank_of(cells, later)
@@ -175,25 +170,6 @@ fn Tree.add_slots(edit self, keys: [Int], before: Int) -> Node {
 
     proof nodes_are_kept(earlier, self, slots_end, before, before + start)
     prove @has_slot(@slots[slot], first_slot, scale, before + start, before + start + count)
-    prove every done in 0..cell {
-      @has_slot(
-        @slots[first_slot + done],
-        first_slot,
-        scale,
-        before + rank_of(cells, done),
-        before + rank_of(cells, done + 1),
-      )
-    } by {
-      slot_is_kept(
-        earlier,
-        self,
-        @slots[first_slot + done],
-        first_slot,
-        scale,
-        before + rank_of(cells, done),
-        before + rank_of(cells, done + 1),
-      )
-    }
 
     start += count
   }
@@ -211,8 +187,6 @@ pub inline fn Index.count_through(self, key: Natural, near: fn(Size)) -> Size {
   var place = @tree.root.cell(magnitude(key))
   proof root_cell_surrounds(@tree, key)
   loop {
-    invariant 0 <= place < @tree.nodes.size
-    invariant surround(@keys(), @tree.nodes[place].start, @tree.nodes[place].end, key)
     decreases max(@tree.slots.size - @tree.nodes[place].first_slot, 0)
 
     node = @tree.nodes[place]

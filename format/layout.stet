@@ -375,7 +375,6 @@ pub fn Layout.write_entries(
 
   var packed = List.filled(out.size + entry_window, u8(0))
   for index, entry in entries {
-    invariant packed.size == out.size + entry_window and index * @entry_size <= out.size
     invariant packed[..index * @entry_size] == @entries_of(blocks[..index], shift)
 
     edit window = packed[index * @entry_size..][..entry_window]
@@ -384,7 +383,6 @@ pub fn Layout.write_entries(
       proof_only(blocks[index]),
       edit window,
     )
-    proof @entry_is_added(blocks, index, shift)
   }
 
   out.copy_from(packed[..out.size])
@@ -408,12 +406,10 @@ inline fn Layout.write_entry(self, entry: Entry, block: ProofOnly<Block>, edit w
 
   window.store_le16(0, entry.header.default)
   window[style_at] = entry.header.style
-  prove window[..key_at] == entry.header.default.le_bytes() + [u8(entry.header.style)]
   write_field(edit window, key_at, proof_only(@size_at), entry.first_key)
   write_field(edit window, @size_at, proof_only(@count_at), entry.header.size)
   write_field(edit window, @count_at, proof_only(@start_at), entry.header.exception_count)
   write_field(edit window, @start_at, proof_only(@entry_size), entry.start)
-  proof unfold @entry_of(block, entry.start)
 }
 
 inline fn write_field(edit window: [u8], at: FieldStart, end: ProofOnly<Int>, value: Natural) {
@@ -421,7 +417,6 @@ inline fn write_field(edit window: [u8], at: FieldStart, end: ProofOnly<Int>, va
   claim window[..end] == (old window)[..at] + field_bytes(value, end - at)
 
   window.store_le64(at, u64(value))
-  prove window[at..at + 8] == u64(value).le_bytes()
 }
 
 // Returns the codes that any number has. It stops reading as soon as it has seen them all.

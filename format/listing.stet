@@ -52,16 +52,9 @@ pub fn Listing.set_default(edit self, default: Carrier) {
   @default = default
 
   spec all = @contents()
-  prove all.agrees_with((old self).contents()) by {
-    prove every offset in 0..@size { all.id_at(offset) == (old self).contents().id_at(offset) } by {
-      if default != old @default { all.lists(offset) }
-    }
-  }
 
   var kept = 0
   for index in 0..@offsets.size {
-    invariant @size == all.size and @default == default and 0 <= kept <= index
-    invariant @offsets.size == all.offsets.size and @carriers.size == all.offsets.size
     invariant every at in index..@offsets.size {
       @offsets[at] == all.offsets[at] and @carriers[at] == all.ids[at]
     }
@@ -77,7 +70,6 @@ pub fn Listing.set_default(edit self, default: Carrier) {
   @offsets.truncate(kept)
   @carriers.truncate(kept)
   proof exceptions_are_enough(all, all.offsets.size)
-  prove @contents() == exceptions_among(all, all.offsets.size)
 }
 
 // Returns the contents with just those of the first `count` listed numbers that are exceptions.
@@ -102,17 +94,7 @@ proof fn exceptions_are_enough(all: Contents, count: Int) {
   claim kept.is_valid() and kept.size == all.size and kept.default == all.default
   claim every offset in kept.offsets { offset < end }
   claim every id in kept.ids { id != all.default and all.ids.has(id) }
-  claim every offset in 0..end { kept.id_at(offset) == all.id_at(offset) } by {
-    all.id_is_listed(offset)
-    if count > 0 {
-      rest = exceptions_among(all, count - 1)
-      all.lists(count - 1)
-      rest.id_is_listed(offset)
-      if all.ids[count - 1] != all.default {
-        rest.is_extended(kept, all.offsets[count - 1], all.ids[count - 1])
-      }
-    }
-  }
+  claim every offset in 0..end { kept.id_at(offset) == all.id_at(offset) }
 
   if count > 0 { exceptions_are_enough(all, count - 1) }
 }
@@ -128,12 +110,10 @@ fn Listing.list_every_number(edit self) {
 
   var carriers = List.filled(@size, @default)
   for index, offset in @offsets {
-    invariant carriers.size == @size
     invariant every at, carrier in carriers {
       carrier == if rank_of(@offsets, at) < index { before.id_at(at) } else { @default }
     }
 
-    proof rising.rank_is_place(@offsets, index)
     carriers[offset] = @carriers[index]
   }
 
@@ -189,7 +169,6 @@ pub fn Tally.take_shares(edit self) -> List<Share> {
   present = @present.take().sorted()
   shares = present.map(carrier => Share { carrier, count: @counts[carrier] })
   for at, carrier in present {
-    invariant @present.is_empty() and @counts.size == old @counts.size
     invariant every other in 0..1 << 16 {
       (@counts.get(other) else 0) == 0 or present[at..].has(u16(other))
     }
@@ -215,7 +194,6 @@ pub fn Tally.shares(edit self, listing: Listing) -> List<Share> {
   proof rising.set_fits(listing.offsets, listing.size)
   unlisted = listing.size - listing.carriers.size
   if unlisted > 0 { @add(listing.default, unlisted) }
-  prove @has_counted(listing.contents())
   @take_shares()
 }
 
@@ -254,6 +232,4 @@ pub proof fn highest_share_is_commonest(shares: [Share], contents: Contents) {
   require shares.size > 0, are_shares(shares, contents)
   claim contents.is_commonest(commonest(shares).carrier)
   claim contents.ids.has(commonest(shares).carrier) or commonest(shares).carrier == contents.default
-
-  unfold contents.is_commonest(commonest(shares).carrier)
 }

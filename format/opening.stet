@@ -194,7 +194,6 @@ simd fn check_blocks(places: Layout, bytes: [u8], from: Int, to: Int) -> Fields?
   var checker = Checker(places.palette_size), largest = [0; 4]
   for index in from..to {
     invariant checker.palette_size() == places.palette_size
-    invariant every done in from..index { is_checked(places, bytes, done) }
 
     entry = places.entry(bytes, index)
     header = entry.header
@@ -233,7 +232,6 @@ proof fn block_is_checked(places: Layout, bytes: [u8], index: Size, size: Size) 
   claim is_checked(places, bytes, index)
 
   entry.header.has_contents(body[..size], contents)
-  unfold block_in(places, bytes, index)
   if index + 1 < places.block_count { unfold block_in(places, bytes, index + 1) }
   block = block_in(places, bytes, index)
   prove block.body == body[..size] and block.header == entry.header and block.contents == contents

@@ -46,7 +46,6 @@ pub fn Seen.list(self) -> List<u16> {
   var ids = List<u16>()
   for id, is_seen in @is_seen {
     invariant rising.is_set(ids, id) and ids.size == @is_seen[..id].count(each => each)
-    invariant every other in 0..id { ids.has(u16(other)) == @has(other) }
 
     if is_seen { ids.push(u16(id)) }
   }
@@ -62,7 +61,6 @@ pub fn Palette.new(take carriers: List<Carrier>) -> Palette {
   proved require are_rising(carriers)
   claim result.carriers == carriers
 
-  proof rising.set_fits(carriers, 1 << 16)
   var codes = List.filled(Int(carriers.last() else 0) + 1, u16(0))
   for code, carrier in carriers { codes[carrier] = u16(code) }
   Palette { carriers, codes }

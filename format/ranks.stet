@@ -45,18 +45,11 @@ pub proof fn Ranks.are_read(self, bytes: [u8], start: Int, offsets: [Int]) {
 
   spec own = bytes[start..start + @byte_size()]
   claim @are_written(own, offsets) == @are_at(bytes, start, offsets)
-
-  unfold @are_written(own, offsets)
-  prove every group in 0..=@group_count() { @stored(own, 0, group) == @stored(bytes, start, group) }
 }
 
 pub proof fn Ranks.are_at_start(self, bytes: [u8], start: Int, offsets: [Int]) {
   require @are_at(bytes, start, offsets)
   claim @are_at(bytes[start..], 0, offsets)
-
-  prove every group in 0..=@group_count() {
-    @stored(bytes[start..], 0, group) == @stored(bytes, start, group)
-  }
 }
 
 // Returns how many offsets come before this group. The ranks begin at `start`.
@@ -146,7 +139,6 @@ pub inline fn Ranks.write_edited(
   claim @are_written(out[old out.size..], after)
 
   proof splice.edits_keep_a_set(offsets, @universe, edits, 0)
-  proof rising.shifted_set_is_in_order(after, @universe, @group_width)
   out.grow_by(@byte_size(), 0)
   edit fresh = out.last_items(@byte_size())
   var next = 0, growth = 0
@@ -159,7 +151,6 @@ pub inline fn Ranks.write_edited(
 
     while next < edits.size and edits[next].offset >> @group_width < group {
       invariant 0 <= next <= edits.size and growth == edits[..next].sum(change => change.growth())
-      invariant next == 0 or edits[next - 1].offset >> @group_width < group
 
       growth += edits[next].growth()
       next += 1
@@ -180,9 +171,6 @@ proof fn Ranks.group_is_edited(self, offsets: [Int], edits: [Edit], next: Int, g
     == rank_of(shifted(offsets, @group_width), group) + edits[..next].sum(change => change.growth())
 
   start = min(group << @group_width, @universe)
-  prove every offset in 0..@universe { (offset >> @group_width < group) == (offset < start) } by {
-    cases @group_width
-  }
 
   splice.edits_keep_a_set(offsets, @universe, edits, 0)
   splice.growth_adds_up(edits, 0, next, start)
@@ -194,12 +182,5 @@ pub proof fn Ranks.are_unique(self, a: [u8], b: [u8], offsets: [Int]) {
   require @are_written(a, offsets), @are_written(b, offsets)
   claim a == b
 
-  unfold @are_written(a, offsets)
-  unfold @are_written(b, offsets)
-  prove every group in 0..=@group_count() { @stored(a, 0, group) == @stored(b, 0, group) }
-  if @is_narrow() {
-    bits.pairs_are_unique(a, b, 0, @group_count() + 1)
-  } else {
-    bits.words_are_unique(a, b, 0, @group_count() + 1)
-  }
+  if @is_narrow() {} else { bits.words_are_unique(a, b, 0, @group_count() + 1) }
 }

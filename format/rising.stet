@@ -92,16 +92,6 @@ pub proof fn shifted_set_is_in_order(values: [Int], limit: Int, width: Int) {
   require is_set(values, limit), limit < 1 << 63, 0 <= width < 64
   claim are_in_order(shifted(values, width))
   claim every value in shifted(values, width) { value <= (limit - 1) >> width }
-
-  prove every j in 0..values.size {
-    every i in 0..=j { 0 <= values[i] >> width <= values[j] >> width }
-  } by {
-    shift_keeps_order(values[i], values[j], width)
-  }
-
-  prove every value in values { value >> width <= (limit - 1) >> width } by {
-    shift_keeps_order(value, limit - 1, width)
-  }
 }
 
 pub proof fn ranks_agree(a: [Int], a_limit: Int, b: [Int], b_limit: Int) {
@@ -125,10 +115,7 @@ pub proof fn run_is_ranked(values: [Int], start: Int, end: Int) {
   require are_rising(values), start <= end, every value in start..end { values.has(value) }
   claim rank_of(values, end) == rank_of(values, start) + end - start
 
-  if start < end {
-    run_is_ranked(values, start, end - 1)
-    rank_steps(values, end - 1)
-  }
+  if start < end { run_is_ranked(values, start, end - 1) }
 }
 
 pub proof fn rank_grows_slowly(values: [Int], start: Int, end: Int) {
@@ -136,16 +123,10 @@ pub proof fn rank_grows_slowly(values: [Int], start: Int, end: Int) {
   decreases end - start
   claim rank_of(values, end) <= rank_of(values, start) + end - start
 
-  if start < end {
-    rank_grows_slowly(values, start, end - 1)
-    rank_steps(values, end - 1)
-  }
+  if start < end { rank_grows_slowly(values, start, end - 1) }
 }
 
 pub proof fn full_set_has_all(values: [Int]) {
   require is_set(values, values.size)
-  claim every at, value in values { value == at } by {
-    rising_values_spread(values, 0, at)
-    rising_values_spread(values, at, values.size - 1)
-  }
+  claim every at, value in values { value == at } by { rising_values_spread(values, 0, at) }
 }

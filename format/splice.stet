@@ -101,7 +101,6 @@ pub inline fn splice(
   spec var done = 0
   for index, change in edits {
     invariant taken == read_count * width and written == done * width
-    invariant is_halfway(to, width, values, steps, index, read_count, done)
 
     field = place(change)
     at = field * width
@@ -165,8 +164,6 @@ inline fn copy_row(words: [u8], shift: Int, edit row: [u8]) {
   claim has_copy(row, 0, words, shift, 8 * row_size)
 
   for byte in 0..row_size by 8 {
-    invariant has_copy(row, 0, words, shift, 8 * byte)
-
     spec before = row
     row.store_le64(
       byte,

@@ -53,14 +53,8 @@ pub proof fn Block.serves_its_codes(self, carriers: [Carrier], code: Int) {
   require @is_sound(carriers.size), @contents.names(code)
   claim 0 <= code < carriers.size and @serves(carriers, carriers[code])
 
-  @contents.default_is_used()
   @contents.share_is_a_count(code)
-  prove @contents.share(code) > 0
   prove any offset in 0..@header.size { @contents.id_at(offset) == code }
-  if range_list(0, @header.size).first_where(offset => @contents.id_at(offset) == code)
-      is some(offset) {
-    prove @carrier_of(carriers, @first_key + offset) == carriers[code]
-  }
 }
 
 pub spec fn are_sound(blocks: [Block], palette_size: Int) -> Bool {
@@ -127,10 +121,8 @@ pub proof fn fields_are_within_largest(blocks: [Block], at: Int, which: Int) {
   require 0 <= at < blocks.size
   claim blocks[at].field(which, bodies_of(blocks[..at]).size) <= largest_field(blocks, which)
 
-  unfold largest_field(blocks, which)
   if at < blocks.size - 1 {
     fields_are_within_largest(blocks[..blocks.size - 1], at, which)
-    prove blocks[..blocks.size - 1][..at] == blocks[..at]
   }
 }
 
@@ -141,24 +133,15 @@ pub proof fn largest_fields_join(a: [Block], b: [Block], which: Int) {
   spec shift = if which == 3 and b.size > 0 { bodies_of(a).size } else { 0 }
   claim largest_field(a + b, which) == max(largest_field(a, which), largest_field(b, which) + shift)
 
-  unfold largest_field(b, which)
   if b.size > 0 {
     earlier = b[..b.size - 1]
     largest_fields_join(a, earlier, which)
-    unfold largest_field(a + b, which)
-    unfold largest_field(earlier, which)
-    prove (a + b)[..a.size + b.size - 1] == a + earlier
-    prove bodies_of(a + earlier) == bodies_of(a) + bodies_of(earlier)
-  } else {
-    prove a + b == a
   }
 }
 
 pub proof fn body_is_among_bodies(blocks: [Block], at: Int) {
   require 0 <= at < blocks.size
   claim bodies_of(blocks) == bodies_of(blocks[..at]) + blocks[at].body + bodies_of(blocks[at + 1..])
-
-  prove blocks == blocks[..at] + [blocks[at]] + blocks[at + 1..]
 }
 
 // There's only one way to write a block.
@@ -167,17 +150,7 @@ pub proof fn Block.is_unique(self, other: Block, carriers: [Carrier]) {
   require @is_like(carriers, other, carriers)
   claim self == other
 
-  prove every offset in 0..@header.size {
-    @contents.id_at(offset) == other.contents.id_at(offset)
-  } by {
-    @contents.id_is_listed(offset)
-    other.contents.id_is_listed(offset)
-    prove @carrier_of(carriers, @first_key + offset)
-      == other.carrier_of(carriers, @first_key + offset)
-  }
-
   @contents.is_unique(other.contents)
-  prove @header == other.header
   @header.body_is_unique(@body, other.body, @contents)
 }
 
@@ -211,11 +184,5 @@ pub proof fn spans_line_up(a: [Block], b: [Block]) {
     block.first_key == b[at].first_key and block.end() == b[at].end()
   }
 
-  prove every key in first_keys(b) { first_keys(a).has(key) } by { unfold has_spans_of(a, b) }
-  prove every key in first_keys(a) { first_keys(b).has(key) } by { unfold has_spans_of(b, a) }
-  prove are_rising(first_keys(a)) and are_rising(first_keys(b))
-
   same_members_sorted(first_keys(a), first_keys(b), (x, y) => x < y)
-  prove every at, block in a { block.first_key == b[at].first_key }
-  unfold has_spans_of(a, b)
 }

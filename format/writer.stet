@@ -64,7 +64,6 @@ pub fn Section.add(edit self, first_key: Int, edit listing: Listing) {
   header = block.write(edit listing, @code_width, edit @tally, edit @bodies)
   add_entry(Entry { first_key, header, start }, edit @entries, edit @largest)
   spec added = Block { first_key, header, body: @bodies[start..], contents: listing.contents() }
-  proof header.has_contents(added.body, added.contents)
   proof block_is_added(@blocks, added, old @entries, @entries)
   @blocks = proof_only(@blocks + [added])
 }
@@ -87,23 +86,7 @@ pub fn Section.add_listed(edit self, first_key: Int, edit listing: Listing, pale
 
   listing.default = palette.code_of(listing.default)
   for at in 0..listing.carriers.size {
-    invariant listing.size == contents.size and listing.offsets == contents.offsets
-    invariant listing.carriers.size == contents.ids.size
-    invariant palette.carriers.get(listing.default) == old listing.default
-    invariant every other, id in listing.carriers {
-      if other < at {
-        palette.carriers.get(id) == (old listing.carriers)[other]
-      } else {
-        id == (old listing.carriers)[other]
-      }
-    }
-
     listing.carriers[at] = palette.code_of(listing.carriers[at])
-  }
-
-  spec coded = listing.contents()
-  prove every offset in 0..contents.size {
-    palette.carriers.get(coded.id_at(offset)) is some(carrier) and carrier == contents.id_at(offset)
   }
 
   @add(first_key, edit listing)
@@ -349,7 +332,6 @@ fn recoded_section(base: Image, carriers: [Carrier], palette: Palette, at: Size)
   start = at * blocks_per_section
   for index in start..min(start + blocks_per_section, base.block_count()) {
     invariant section.palette_size == palette.carriers.size
-    invariant are_alike(section.blocks, palette.carriers, base.blocks[start..index], carriers)
 
     proof base.body_is_sound(index)
     entry = base.entry(index)

@@ -43,21 +43,6 @@ spec fn are_moves_of(moves: [Move], first_key: Int, size: Int, carriers: [Carrie
   }
 }
 
-proof fn only_move_is_latest(moves: [Move], at: Int) {
-  require are_by_number(moves), 0 <= at < moves.size
-  claim latest_move(moves, moves[at].number.key) == moves[at]
-}
-
-proof fn run_has_its_moves(moves: [Move], start: Int, count: Int, low: Int, high: Int) {
-  require are_by_number(moves), 0 <= start <= start + count <= moves.size
-  require every at, move in moves {
-    (low <= move.number.key < high) == (start <= at < start + count)
-  }
-
-  spec run = moves[start..start + count]
-  claim every key in low..high { latest_move(run, key) == latest_move(moves, key) }
-}
-
 spec fn are_edits_for(edits: [Edit], moves: [Move], first_key: Int, carriers: [Carrier]) -> Bool {
   edits.size == moves.size and every at, change in edits {
     change.offset == moves[at].number.key - first_key
@@ -122,13 +107,6 @@ proof fn Source.listed_number_is_merged(
   require moved == moves.size or offset < moves[moved].number.key - @first_key
 
   claim @is_merged(with_number(merged, offset, @contents.ids[listed]), moves, listed + 1, moved)
-
-  @contents.lists(listed)
-  prove every at, move in moves { move.number.key != @first_key + offset } by {
-    prove at >= moved or merged.offsets.has(move.number.key - @first_key)
-  }
-
-  prove @has_code(moves, offset, @contents.ids[listed])
 }
 
 proof fn Source.move_is_merged(
@@ -150,9 +128,6 @@ proof fn Source.move_is_merged(
 
   spec replaced = Int(@contents.offsets.get(listed) == offset)
   claim @is_merged(with_number(merged, offset, code), moves, listed + replaced, moved + 1)
-
-  only_move_is_latest(moves, moved)
-  prove @has_code(moves, offset, code)
 }
 
 proof fn Source.rest_is_merged(self, merged: Contents, moves: [Move], listed: Int) {
@@ -169,19 +144,11 @@ proof fn Source.rest_is_merged(self, merged: Contents, moves: [Move], listed: In
 
   if listed < @contents.offsets.size {
     longer = with_number(merged, @contents.offsets[listed], @contents.ids[listed])
-    @listed_number_is_merged(merged, moves, listed, moves.size)
     @rest_is_merged(longer, moves, listed + 1)
-    prove all.offsets == longer.offsets + @contents.offsets[listed + 1..]
-      and all.ids == longer.ids + @contents.ids[listed + 1..]
-  } else {
-    prove all == merged
   }
 }
 
 proof fn Source.merge_is_right(self, merged: Contents, moves: [Move], offset: Int) {
   require @is_valid(), @is_merged(merged, moves, @contents.offsets.size, moves.size)
   claim @has_code(moves, offset, merged.id_at(offset))
-
-  merged.id_is_listed(offset)
-  @contents.id_is_listed(offset)
 }

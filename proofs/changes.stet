@@ -11,22 +11,9 @@ proof fn won_before_sort(sorted: [Move], moves: [Move], at: Int) {
 internal proof fn latest_move_wins(moves: [Move], key: Int) {
   claim if latest_move(moves, key) is some(move) { wins(move, moves) }
 
-  unfold latest_move(moves, key)
   if moves.last() is some(last) {
     earlier = moves[..moves.size - 1]
     latest_move_wins(earlier, key)
-    if latest_move(earlier, key) is some(move)
-        and range_list(0, earlier.size)
-            .first_where(at => earlier[at] == move and wins_at(earlier, at))
-          is some(at) {
-      prove if last.number.key != key or move.time > last.time {
-        wins_at(moves, at)
-      } else {
-        wins_at(moves, earlier.size)
-      }
-    } else if last.number.key == key {
-      prove wins_at(moves, earlier.size)
-    }
   }
 }
 
@@ -44,13 +31,9 @@ internal proof fn others_dont_matter(moves: [Move], key: Int, keeps: fn(Move) ->
   require every move in moves { move.number.key != key or keeps(move) }
   claim latest_move(moves.filter(keeps), key) == latest_move(moves, key)
 
-  unfold latest_move(moves, key)
-  unfold latest_move(moves.filter(keeps), key)
   if moves.last() is some(last) {
     earlier = moves[..moves.size - 1]
     others_dont_matter(earlier, key, keeps)
-    prove moves == earlier + [last]
-    prove moves.filter(keeps) == earlier.filter(keeps) + if keeps(last) { [last] } else { [] }
   }
 }
 
@@ -61,12 +44,5 @@ internal proof fn later_moves_win(earlier: [Move], later: [Move], key: Int) {
   claim latest_move(earlier + later, key)
     == (latest_move(later, key) else latest_move(earlier, key))
 
-  if later.size > 0 {
-    later_moves_win(earlier, later[..later.size - 1], key)
-    unfold latest_move(later, key)
-    unfold latest_move(earlier + later, key)
-    prove (earlier + later)[..earlier.size + later.size - 1] == earlier + later[..later.size - 1]
-  } else {
-    prove earlier + later == earlier
-  }
+  if later.size > 0 { later_moves_win(earlier, later[..later.size - 1], key) }
 }

@@ -25,12 +25,9 @@ proof fn plan_is_acceptable(
     plan == plan_for(coded, blocks, plan.carriers, plan.moves)
   claim plan.is_acceptable() == rules.can_add(base, assignments, plan.moves)
 
-  sources_are_listed(plan, coded, blocks, base)
   sources_cover(plan, blocks, base, assignments)
   sources_are_disjoint(plan, base, blocks)
   rules.order_keeps_separate(blocks, assignments)
-  rules.order_keeps_separate(assignments, blocks)
-  unfold plan.is_acceptable()
 }
 
 // Whether the sources have the numbers of the image's blocks and then of the new ones.
@@ -58,16 +55,6 @@ proof fn sources_cover(plan: Plan, blocks: [Assignment], base: Image, assignment
   claim every key: Int {
     plan.sources.any(source => source.covers(key))
       == (base.covers(key) or rules.is_assigned(assignments, key))
-  } by {
-    if base.blocks.find_where(block => block.covers(key)) is some(at) {
-      prove plan.sources[at].covers(key)
-    }
-
-    if blocks.find_where(block => block.covers(key)) is some(at) {
-      prove plan.sources[plan.old_count + at].covers(key)
-    }
-
-    prove rules.is_assigned(assignments, key) == rules.is_assigned(blocks, key)
   }
 }
 
@@ -77,26 +64,6 @@ proof fn sources_are_disjoint(plan: Plan, base: Image, blocks: [Assignment]) {
     == (rules.are_separate(blocks) and every block in blocks {
       base.blocks.all(other => other.end() <= block.first.key or block.last.key < other.first_key)
     })
-
-  unfold are_disjoint(plan.sources)
-  unfold rules.are_separate(blocks)
-  if are_disjoint(plan.sources) {
-    prove every j, later in blocks {
-      every i in 0..j {
-        blocks[i].last.key < later.first.key or later.last.key < blocks[i].first.key
-      }
-    } by {
-      prove plan.sources[plan.old_count + i].is_apart_from(plan.sources[plan.old_count + j])
-    }
-
-    prove every j, block in blocks {
-      every i, other in base.blocks {
-        other.end() <= block.first.key or block.last.key < other.first_key
-      }
-    } by {
-      prove plan.sources[i].is_apart_from(plan.sources[plan.old_count + j])
-    }
-  }
 }
 
 // Recoding the blocks that were written leaves the plan done.
@@ -110,35 +77,19 @@ proof fn Plan.stays_done(self, written: [Block], folded: Image) {
     every index in 0..@sources.size { plan.gives(index, folded.blocks[at]) == @gives(index, block) }
   } by {
     unfold plan.gives(index, folded.blocks[at])
-    unfold @gives(index, block)
   }
-
-  unfold @is_done(written)
-  unfold plan.is_done(folded.blocks)
 }
 
 proof fn Plan.source_is_answered(self, folded: Image, index: Int, key: Int) {
   require @is_done(folded.blocks), @carriers == folded.palette
   require 0 <= index < @sources.size, @sources[index].covers(key)
   claim folded.answer(key) == @sources[index].carrier_after(@moves, key)
-
-  unfold @is_done(folded.blocks)
-  if folded.blocks.find_where(block => @gives(index, block)) is some(at) {
-    unfold @gives(index, folded.blocks[at])
-    stored.block_is_found(folded.blocks, at, key)
-  }
 }
 
 proof fn Plan.has_the_same_blocks(self, folded: Image, first: Int, last: Int) {
   require @is_done(folded.blocks)
   claim folded.has_block(first, last)
     == @sources.any(source => source.first_key == first and source.end() == last + 1)
-
-  unfold @is_done(folded.blocks)
-  if @sources.find_where(source => source.first_key == first and source.end() == last + 1)
-      is some(index) {
-    prove folded.blocks.any(block => @gives(index, block))
-  }
 }
 
 proof fn blocks_are_kept(
@@ -155,16 +106,6 @@ proof fn blocks_are_kept(
     == (base.has_block(first, last) or rules.has_block(assignments, first, last))
 
   plan.has_the_same_blocks(folded, first, last)
-  prove assignments.any(block => block.first.key == first and block.last.key == last)
-    == blocks.any(block => block.first.key == first and block.last.key == last)
-  if base.blocks.find_where(block => block.first_key == first and block.end() == last + 1)
-      is some(at) {
-    prove plan.sources[at].first_key == first
-  }
-
-  if blocks.find_where(block => block.first.key == first and block.last.key == last) is some(at) {
-    prove plan.sources[plan.old_count + at].first_key == first
-  }
 }
 
 proof fn key_is_answered(
@@ -188,9 +129,7 @@ proof fn key_is_answered(
     prove coded.blocks[at].carrier_of(coded.palette, key) == base.answer(key)
     plan.source_is_answered(folded, at, key)
   } else if rules.assigned_carrier(assignments, key) is some(carrier) {
-    prove blocks.any(block => block.covers(key) and block.carrier == carrier)
     if blocks.find_where(block => block.covers(key) and block.carrier == carrier) is some(at) {
-      prove plan.sources[plan.old_count + at] == Source.assigned(blocks[at])
       plan.source_is_answered(folded, plan.old_count + at, key)
     }
   } else {
@@ -198,7 +137,6 @@ proof fn key_is_answered(
     sources_cover(plan, blocks, base, assignments)
     if folded.blocks.first_where(block => block.covers(key)) is some(block) {
       plan.has_the_same_blocks(folded, block.first_key, block.end() - 1)
-      prove plan.sources.any(source => source.covers(key))
     }
   }
 }
@@ -221,8 +159,6 @@ proof fn plan_makes_fold(
 
   recoded = plan_for(coded, blocks, folded.palette, plan.moves)
   plan.stays_done(written, folded)
-  prove recoded == Plan { ..plan, carriers: folded.palette }
-  sources_are_listed(recoded, coded, blocks, base)
   prove every key: Int {
     folded.answer(key) == rules.carrier_then(base.answer(key), assignments, plan.moves, key)
   } by {
@@ -236,17 +172,5 @@ proof fn plan_makes_fold(
     }
   } by {
     blocks_are_kept(recoded, folded, base, blocks, assignments, first, last)
-  }
-}
-
-proof fn recoding_keeps_cuts(cuts: [Int], coded: Image, base: Image, blocks: [Assignment]) {
-  require are_alike(coded.blocks, coded.palette, base.blocks, base.palette),
-    are_cuts(cuts, base, blocks)
-  claim every cut in cuts { is_cut(cut, coded, blocks) } by {
-    unfold is_cut(cut, base, blocks)
-    unfold is_cut(cut, coded, blocks)
-    if base.blocks.find_where(block => block.first_key == cut) is some(at) {
-      prove coded.blocks[at].first_key == cut
-    }
   }
 }

@@ -24,10 +24,8 @@ proof fn word_spells(digits: [u8], start: Int, word: u64, count: Int) {
 proof fn value_splits(digits: [u8], count: Int) {
   require 0 <= count <= min(digits.size, 8)
   claim value_of_digits(digits, 10)
-      == value_of_digits(digits[..digits.size - count], 10) * powers_of_ten[count]
-        + value_of_digits(digits[digits.size - count..], 10) by {
-    cases count
-  }
+    == value_of_digits(digits[..digits.size - count], 10) * powers_of_ten[count]
+      + value_of_digits(digits[digits.size - count..], 10)
 
   if count > 0 { value_splits(digits[..digits.size - 1], count - 1) }
 }

@@ -53,15 +53,10 @@ spec fn are_cuts(cuts: [Int], base: Image, blocks: [Assignment]) -> Bool {
 }
 
 proof fn first_keys_are_cuts(base: Image, blocks: [Assignment]) {
-  claim is_cut(0, base, blocks) by { unfold is_cut(0, base, blocks) }
-  claim every at in 0..base.block_count() { is_cut(base.first_key(at), base, blocks) } by {
-    base.body_is_sound(at)
-    unfold is_cut(base.first_key(at), base, blocks)
-  }
+  claim is_cut(0, base, blocks)
+  claim every at in 0..base.block_count() { is_cut(base.first_key(at), base, blocks) }
 
-  claim every block in blocks { is_cut(block.first.key, base, blocks) } by {
-    unfold is_cut(block.first.key, base, blocks)
-  }
+  claim every block in blocks { is_cut(block.first.key, base, blocks) }
 }
 
 spec fn Mark.is_at(self, key: Int, base: Image, blocks: [Assignment]) -> Bool {
@@ -220,38 +215,17 @@ proof fn Plan.gap_is_written(self, from: Mark, to: Mark) {
   require from.key <= to.key, to == Mark { ..from, key: to.key }
   require not @moves.any(move => from.key <= move.number.key < to.key)
   claim @is_written([], from, to)
-
-  unfold @has_only([], from, to)
-  unfold @has_each([], from, to)
-  unfold @has_no_overlap(from, to)
-  unfold @has_no_stray(from, to)
 }
 
 proof fn Plan.runs_join(self, first: [Block], second: [Block], from: Mark, middle: Mark, to: Mark) {
   require @is_written(first, from, middle), @is_written(second, middle, to)
-  claim @has_only(first + second, from, to) by {
-    unfold @has_only(first, from, middle)
-    unfold @has_only(second, middle, to)
-    unfold @has_only(first + second, from, to)
-  }
+  claim @has_only(first + second, from, to)
 
-  claim @has_each(first + second, from, to) by {
-    unfold @has_each(first, from, middle)
-    unfold @has_each(second, middle, to)
-    unfold @has_each(first + second, from, to)
-  }
+  claim @has_each(first + second, from, to)
 
-  claim @has_no_overlap(from, to) by {
-    unfold @has_no_overlap(from, middle)
-    unfold @has_no_overlap(middle, to)
-    unfold @has_no_overlap(from, to)
-  }
+  claim @has_no_overlap(from, to)
 
-  claim @has_no_stray(from, to) by {
-    unfold @has_no_stray(from, middle)
-    unfold @has_no_stray(middle, to)
-    unfold @has_no_stray(from, to)
-  }
+  claim @has_no_stray(from, to)
 }
 
 // Whether this source starts first, of those that are left between two marks.
@@ -286,12 +260,6 @@ proof fn Plan.block_is_written(self, block: Block, index: Int, mark: Mark, next:
   require not @moves.any(move => mark.key <= move.number.key < source.first_key)
 
   claim @is_written([block], mark, next)
-
-  unfold @gives(index, block)
-  unfold @has_only([block], mark, next)
-  unfold @has_each([block], mark, next)
-  unfold @has_no_overlap(mark, next)
-  unfold @has_no_stray(mark, next)
 }
 
 // If nothing has to be refused, the source that starts first can be written next.
@@ -307,14 +275,6 @@ proof fn Plan.next_block_fits(self, index: Int, from: Mark, mark: Mark, to: Mark
     mark.key <= source.first_key
       and not @moves.any(move => mark.key <= move.number.key < source.first_key)
   }
-
-  unfold @is_ordered()
-  prove every other, later in @sources {
-    @is_before(other, mark) or source.first_key <= later.first_key
-  }
-
-  unfold @is_acceptable()
-  unfold @splits_nothing(mark)
 }
 
 proof fn Plan.step_splits_nothing(self, index: Int, from: Mark, mark: Mark, next: Mark, to: Mark) {
@@ -322,23 +282,6 @@ proof fn Plan.step_splits_nothing(self, index: Int, from: Mark, mark: Mark, next
   claim if @is_acceptable() and @splits_nothing(mark) {
     @splits_nothing(next) and next.key <= to.key
   }
-
-  @next_block_fits(index, from, mark, to)
-  unfold @is_ordered()
-  unfold are_disjoint(@sources)
-  unfold @splits_nothing(mark)
-  unfold @splits_nothing(next)
-  unfold @splits_nothing(to)
-}
-
-proof fn Plan.no_move_is_left(self, from: Mark, last: Mark, to: Mark) {
-  require @is_section(from, to), last == Mark { ..to, key: last.key }
-  claim if @is_acceptable() and @splits_nothing(last) {
-    not @moves.any(move => last.key <= move.number.key < to.key)
-  }
-
-  unfold @is_acceptable()
-  unfold @splits_nothing(last)
 }
 
 // Whether `own` decides the carriers from one mark to the other just as `moves` does.
@@ -372,15 +315,6 @@ proof fn Plan.own_moves_are_enough(self, own: [Move], from: Mark, to: Mark) {
 
   spec part = Plan { ..self, moves: own }
   claim part.is_section(from, to) and (part.is_acceptable() or not @is_acceptable())
-
-  unfold @is_ordered()
-  unfold part.is_ordered()
-  unfold @is_acceptable()
-  unfold part.is_acceptable()
-  unfold @splits_nothing(from)
-  unfold part.splits_nothing(from)
-  unfold @splits_nothing(to)
-  unfold part.splits_nothing(to)
 }
 
 proof fn Plan.all_moves_are_made(self, own: [Move], blocks: [Block], from: Mark, to: Mark) {
@@ -390,25 +324,6 @@ proof fn Plan.all_moves_are_made(self, own: [Move], blocks: [Block], from: Mark,
 
   claim @is_written(blocks, from, to)
 
-  unfold part.has_only(blocks, from, to)
-  prove every block in blocks {
-    every index in 0..@sources.size { @gives(index, block) or not part.gives(index, block) }
-  } by {
-    unfold @gives(index, block)
-    unfold part.gives(index, block)
-  }
-
-  prove @has_only(blocks, from, to) by { unfold @has_only(blocks, from, to) }
-  prove @has_each(blocks, from, to) by {
-    unfold part.has_each(blocks, from, to)
-    unfold @has_each(blocks, from, to)
-  }
-
-  prove @has_no_overlap(from, to) by {
-    unfold part.has_no_overlap(from, to)
-    unfold @has_no_overlap(from, to)
-  }
-
   prove every move in @moves {
     if from.key <= move.number.key < to.key {
       latest_move(own, move.number.key) is some(winner)
@@ -416,9 +331,6 @@ proof fn Plan.all_moves_are_made(self, own: [Move], blocks: [Block], from: Mark,
         and winner.number == move.number
     }
   }
-
-  unfold part.has_no_stray(from, to)
-  unfold @has_no_stray(from, to)
 }
 
 proof fn plan_is_ordered(base: Image, blocks: [Assignment], carriers: [Carrier], moves: [Move]) {
@@ -426,8 +338,6 @@ proof fn plan_is_ordered(base: Image, blocks: [Assignment], carriers: [Carrier],
 
   spec plan = plan_for(base, blocks, carriers, moves)
   claim plan.is_ordered() and plan.sources.all(source => 0 <= source.first_key <= Int.max_value())
-
-  unfold plan.is_ordered()
 }
 
 proof fn Plan.cut_splits_nothing(self, mark: Mark) {
@@ -438,10 +348,6 @@ proof fn Plan.cut_splits_nothing(self, mark: Mark) {
 
   require mark.key == 0 or @sources.any(source => source.first_key == mark.key)
   claim @splits_nothing(mark)
-
-  unfold @is_ordered()
-  unfold are_disjoint(@sources)
-  unfold @splits_nothing(mark)
 }
 
 proof fn marks_are_ready(
@@ -472,7 +378,6 @@ proof fn marks_are_ready(
 
   prove from.is_at(from.key, base, blocks) and (at == cuts.size or to.is_at(to.key, base, blocks))
   unfold is_cut(from.key, base, blocks)
-  unfold is_cut(to.key, base, blocks)
   prove from.key <= to.key
   if are_disjoint(plan.sources) {
     plan.cut_splits_nothing(from)
@@ -485,11 +390,8 @@ proof fn Plan.sections_join(self, sections: [Section], marks: [Mark], count: Int
   require every at, section in sections { @is_written(section.blocks, marks[at], marks[at + 1]) }
   claim @is_written(blocks_of(sections[..count]), marks[0], marks[count])
 
-  if count == 0 {
-    @gap_is_written(marks[0], marks[0])
-  } else {
+  if count == 0 {} else {
     @sections_join(sections, marks, count - 1)
-    writer.section_is_added(sections, count - 1)
     @runs_join(
       blocks_of(sections[..count - 1]),
       sections[count - 1].blocks,
@@ -505,15 +407,4 @@ proof fn Plan.whole_is_done(self, blocks: [Block], from: Mark, to: Mark) {
   require to
     == Mark { key: Int.max_value(), old_count: @old_count, new_count: @sources.size - @old_count }
   claim @is_done(blocks) and @is_acceptable()
-
-  prove @is_done(blocks) by {
-    unfold @has_only(blocks, from, to)
-    unfold @has_each(blocks, from, to)
-    unfold @is_done(blocks)
-  }
-
-  unfold @has_no_overlap(from, to)
-  unfold @has_no_stray(from, to)
-  unfold are_disjoint(@sources)
-  unfold @is_acceptable()
 }

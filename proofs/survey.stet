@@ -14,17 +14,6 @@ spec fn first_parts(moves: [Move], size: Int, count: Int) -> [Move] {
   moves[..min(count * size, moves.size)]
 }
 
-proof fn parts_add_up(moves: [Move], size: Int, at: Int) {
-  require size >= 0, at >= 0
-  claim first_parts(moves, size, at + 1) == first_parts(moves, size, at) + part_of(moves, size, at)
-}
-
-proof fn is_in_a_part(moves: [Move], size: Int, at: Int) {
-  require size > 0, 0 <= at < moves.size
-  claim 0 <= at / size < moves.size.ceil_div(size)
-  claim part_of(moves, size, at / size).get(at % size) == moves[at]
-}
-
 spec fn points_to(places: [Int], moves: [Move], wanted: [Move]) -> Bool {
   places.size == wanted.size and every at, place in places { moves.get(place) == wanted[at] }
 }
@@ -76,25 +65,9 @@ spec fn place_of(sections: [u16], at: Int) -> Int {
   start_of(sections, sections[at]) + count_in(sections, at, sections[at])
 }
 
-proof fn counts_rise(sections: [u16], few: Int, many: Int, section: Int) {
-  require few <= many <= sections.size
-  claim count_in(sections, few, section) <= count_in(sections, many, section)
-}
-
-proof fn starts_rise(sections: [u16], low: Int, high: Int) {
-  require low <= high
-  claim start_of(sections, low) <= start_of(sections, high)
-}
-
 proof fn places_differ(sections: [u16], i: Int, j: Int) {
   require 0 <= i < j < sections.size
   claim place_of(sections, i) != place_of(sections, j)
-
-  counts_rise(sections, i + 1, j, sections[i])
-  counts_rise(sections, i + 1, sections.size, sections[i])
-  counts_rise(sections, j + 1, sections.size, sections[j])
-  if sections[i] < sections[j] { starts_rise(sections, sections[i] + 1, sections[j]) }
-  if sections[j] < sections[i] { starts_rise(sections, sections[j] + 1, sections[i]) }
 }
 
 proof fn section_is_listed(
@@ -125,7 +98,5 @@ proof fn section_is_listed(
 
   if count > 0 {
     section_is_listed(moves, cuts, sections, places, section, count - 1)
-    prove places.get(place_of(sections, count - 1)) is some(place) and place == count - 1
-    prove moves[..count] == moves[..count - 1] + [moves[count - 1]]
   }
 }

@@ -2,12 +2,6 @@
 
 part of bitmap
 
-proof fn groups_are_ranked(offsets: [Int], group: Int) {
-  claim rank_of(shifted(offsets, group_width), group) == rank_of(offsets, group * group_size)
-
-  rising.ranks_agree(shifted(offsets, group_width), group, offsets, group * group_size)
-}
-
 proof fn Shape.is_read(self, set: Sound) {
   require @holds(set)
 
@@ -17,11 +11,6 @@ proof fn Shape.is_read(self, set: Sound) {
   claim every at in 0..@universe {
     bit_at(bytes, 8 * @bits_start() + at) == Int(offsets.has(at))
   }
-
-  prove set.first_bytes(@byte_size())[..@bits_start()] == bytes[..@bits_start()]
-  prove set.first_bytes(@byte_size())[@bits_start()..] == bytes[@bits_start()..@byte_size()]
-  @ranks().are_read(bytes, 0, offsets)
-  bits.ones_are_read(bytes, @bits_start(), @byte_size(), @universe, offsets)
 }
 
 proof fn Shape.group_is_counted(self, set: Sound, words: [u8], group: Int, bit: Int) {
@@ -34,12 +23,6 @@ proof fn Shape.group_is_counted(self, set: Sound, words: [u8], group: Int, bit: 
     == rank_of(set.contents.offsets, group * group_size + bit)
 
   @is_read(set)
-  groups_are_ranked(set.contents.offsets, group)
-  bits.slice_has_same_bits(set.bytes(), start, start + group_size / 8)
-  prove every at in 0..bit {
-    bit_at(set.bytes(), 8 * @bits_start() + (group * group_size + at))
-      == Int(set.contents.offsets.has(group * group_size + at))
-  }
 
   bits.ones_are_ranked(words, 0, set.contents.offsets, group * group_size, bit)
 }
@@ -58,17 +41,7 @@ proof fn Shape.is_checked(self, bytes: [u8]) {
 
   claim @is_written(bytes[..@byte_size()], offsets)
 
-  prove every group in 0..=groups {
-    @ranks().stored(bytes, 0, group) == rank_of(shifted(offsets, group_width), group)
-  } by {
-    groups_are_ranked(offsets, group)
-  }
-
   @ranks().are_read(bytes, 0, offsets)
-  bits.padded_ones_are_written(bytes[@bits_start()..], @universe)
-  prove bytes[..@byte_size()][@bits_start()..]
-    == bytes[@bits_start()..][..bits.byte_size(@universe)]
-  prove bytes[..@byte_size()][..@bits_start()] == bytes[..@bits_start()]
 }
 
 // Whether the bits are the edited set's below the offset of edit `next`, and the old set's after.
@@ -84,7 +57,6 @@ proof fn Shape.flips_start(self, bytes: [u8], offsets: [Int], edits: [Edit]) {
   require are_ones(bytes, @universe, offsets), are_edits_of(edits, offsets, @universe)
   claim @is_flipped(bytes, offsets, edits, 0)
 
-  unfold are_ones(bytes, @universe, offsets)
   prove every at in 0..@universe {
     if edits.size == 0 or at < edits[0].offset {
       edited_set(offsets, edits, 0).has(at) == offsets.has(at)
@@ -127,7 +99,6 @@ proof fn Shape.flips_end(self, bytes: [u8], offsets: [Int], edits: [Edit]) {
   claim are_ones(bytes, @universe, edited_set(offsets, edits, 0))
 
   splice.edits_keep_a_set(offsets, @universe, edits, 0)
-  unfold are_ones(bytes, @universe, edited_set(offsets, edits, 0))
 }
 
 pub proof fn Shape.is_unique(self, a: [u8], b: [u8], offsets: [Int]) {
@@ -137,7 +108,6 @@ pub proof fn Shape.is_unique(self, a: [u8], b: [u8], offsets: [Int]) {
   start = @bits_start()
   @ranks().are_unique(a[..start], b[..start], offsets)
   bits.ones_are_unique(a[start..], b[start..], @universe, offsets)
-  prove a == a[..start] + a[start..] and b == b[..start] + b[start..]
 }
 
 pub proof fn Shape.set_is_unique(self, bytes: [u8], a: [Int], b: [Int]) {

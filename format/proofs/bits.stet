@@ -38,7 +38,6 @@ proof fn word_is_read(bytes: [u8], bit: Int, width: Width) {
 
   low_bits.shifted_load_matches(bytes, bit)
   low_bits.field_is_number(word, bytes, bit, 0, width)
-  lowest_keeps_bits(word, width)
 }
 
 pub proof fn lowest_keeps_bits(word: u64, count: Int) {
@@ -60,9 +59,7 @@ proof fn zero_has_no_ones(bytes: [u8], bit: Int, width: Int) {
 
 pub proof fn one_more_is_counted(word: u64, count: Int) {
   require 0 <= count < 64
-  claim ones_below(word, count + 1) == ones_below(word, count) + Int(has_bit(word, count)) by {
-    cases count
-  }
+  claim ones_below(word, count + 1) == ones_below(word, count) + Int(has_bit(word, count))
 }
 
 pub proof fn word_is_counted(word: u64, bytes: [u8], start: Int, count: Int) {
@@ -72,7 +69,6 @@ pub proof fn word_is_counted(word: u64, bytes: [u8], start: Int, count: Int) {
   if count > 0 {
     word_is_counted(word, bytes, start, count - 1)
     one_more_is_counted(word, count - 1)
-    unfold ones_before(bytes, start + count)
   }
 }
 
@@ -81,7 +77,6 @@ pub proof fn load_is_counted(bytes: [u8], at: Int, count: Int) {
   claim ones_below(bytes.load_le64(at), count)
     == ones_before(bytes, 8 * at + count) - ones_before(bytes, 8 * at)
 
-  low_bits.load_matches(bytes, at)
   word_is_counted(bytes.load_le64(at), bytes, 8 * at, count)
 }
 
@@ -173,9 +168,6 @@ proof fn field_is_packed(
         Int(has_bit(next, at - index * width))
       }
   }
-
-  prove every earlier in 0..index { earlier * width + width <= index * width }
-  unfold is_packing(more, rest, width, values, index + 1)
 }
 
 proof fn words_join(pending: u64, next: u64, used: Int, width: Width) {
@@ -208,14 +200,10 @@ proof fn packing_ends(bytes: [u8], pending: u64, all: [u8], width: Width, values
 
   claim are_fields(all, width, values)
 
-  unfold is_packing(bytes, pending, width, values, values.size)
-  prove every at in 0..64 { bit_at(pending.le_bytes(), at) == Int(has_bit(pending, at)) } by {
-    cases at
-  }
+  prove every at in 0..64 { bit_at(pending.le_bytes(), at) == Int(has_bit(pending, at)) }
 
   prove every at in 0..8 * all.size { bit_at(all, at) == packed_bit(bytes, pending, at) }
   prove every index, value in values { number_at(all, index * width, width) == value } by {
-    prove index * width + width <= values.size * width
     bits_make_number(all, index * width, width, u64(value))
   }
 }
@@ -230,7 +218,6 @@ pub proof fn ones_are_ranked(bytes: [u8], start: Int, places: [Int], first: Int,
   if count > 0 {
     ones_are_ranked(bytes, start, places, first, count - 1)
     rising.rank_steps(places, first + count - 1)
-    unfold ones_before(bytes, start + count)
   }
 }
 
@@ -239,17 +226,11 @@ pub proof fn ones_are_read(bytes: [u8], start: Int, end: Int, size: Int, places:
   require 0 <= start <= end <= bytes.size, are_ones(bytes[start..end], size, places)
   claim is_set(places, size) and end - start == (size + 7) / 8
   claim every at in 0..size { bit_at(bytes, 8 * start + at) == Int(places.has(at)) }
-
-  unfold are_ones(bytes[start..end], size, places)
-  slice_has_same_bits(bytes, start, end)
 }
 
 pub proof fn padded_ones_are_written(bytes: [u8], size: Int) {
   require 0 <= size <= 8 * bytes.size, ends_after(bytes[..(size + 7) / 8], size)
   claim are_ones(bytes[..(size + 7) / 8], size, ones_of(bytes, size))
-
-  slice_has_same_bits(bytes, 0, (size + 7) / 8)
-  unfold are_ones(bytes[..(size + 7) / 8], size, ones_of(bytes, size))
 }
 
 pub proof fn ones_are_found(bytes: [u8], start: Int, size: Int, places: [Int]) {
@@ -257,8 +238,6 @@ pub proof fn ones_are_found(bytes: [u8], start: Int, size: Int, places: [Int]) {
   require every at in 0..size { bit_at(bytes, 8 * start + at) == Int(places.has(at)) }
   claim ones_of(bytes[start..], size) == places
 
-  slice_has_same_bits(bytes, start, bytes.size)
-  prove every at in 0..size { ones_of(bytes[start..], size).has(at) == places.has(at) }
   rising.same_members(ones_of(bytes[start..], size), places, size)
 }
 
@@ -280,9 +259,7 @@ proof fn table_selects(byte: u8, rank: Int) {
   require 0 <= rank < ones_below(byte, 8)
 
   spec place = Int(ones_in_byte[Int(byte) * 8 + rank])
-  claim rank < 8 and place < 8 and has_bit(byte, place) and ones_below(byte, place) == rank by {
-    cases byte
-  }
+  claim rank < 8 and place < 8 and has_bit(byte, place) and ones_below(byte, place) == rank
 }
 
 // Reads one of the fields in bytes[start..end] from the whole.
@@ -299,8 +276,6 @@ pub proof fn field_is_read(
   claim number_at(bytes, start * 8 + index * width, width) == values[index]
   claim 0 <= index * width <= 8 * (end - start) - width
 
-  unfold are_fields(bytes[start..end], width, values)
-  prove index * width + width <= values.size * width
   low_bits.slice_has_same_number(bytes, start, end, index * width, width)
 }
 
@@ -321,13 +296,6 @@ pub proof fn padded_fields_are_written(bytes: [u8], width: Width, values: [Int])
     ends_after(bytes[..size], values.size * width)
 
   claim are_fields(bytes[..size], width, values)
-
-  prove every at, value in values { number_at(bytes[..size], at * width, width) == value } by {
-    prove at * width + width <= values.size * width
-    low_bits.slice_has_same_number(bytes, 0, size, at * width, width)
-  }
-
-  unfold are_fields(bytes[..size], width, values)
 }
 
 pub proof fn lowest_one_is_cleared(word: u64) {
@@ -345,10 +313,7 @@ pub proof fn ones_add_up(bytes: [u8], start: Int, end: Int) {
   decreases end - start
   claim 0 <= ones_before(bytes, end) - ones_before(bytes, start) <= end - start
 
-  if start < end {
-    ones_add_up(bytes, start, end - 1)
-    unfold ones_before(bytes, end)
-  }
+  if start < end { ones_add_up(bytes, start, end - 1) }
 }
 
 // Turning a window's bits over counts its zeros.
@@ -403,13 +368,6 @@ pub spec fn flags_of(places: [Int], size: Int) -> [Int] {
 pub proof fn flags_are_ones(bytes: [u8], size: Int, places: [Int]) {
   require size >= 0, is_set(places, size), are_fields(bytes, 1, flags_of(places, size))
   claim are_ones(bytes, size, places)
-
-  unfold are_fields(bytes, 1, flags_of(places, size))
-  prove every at in 0..size { bit_at(bytes, at) == flags_of(places, size)[at] } by {
-    unfold number_at(bytes, at, 1) 2
-  }
-
-  unfold are_ones(bytes, size, places)
 }
 
 pub proof fn fields_are_found(bytes: [u8], start: Int, end: Int, width: Width, values: [Int]) {
@@ -428,13 +386,7 @@ proof fn bits_make_bytes(a: [u8], b: [u8]) {
 
   prove every at, byte in a { byte == b[at] } by {
     prove every bit in 0..8 { bit_at(a, 8 * at + bit) == bit_at(b, 8 * at + bit) }
-    prove every bit in 0..8 { has_bit(byte, bit) == has_bit(b[at], bit) }
-    bits_make_byte(byte, b[at])
   }
-}
-
-proof fn bits_make_byte(a: u8, b: u8) {
-  claim if every bit in 0..8 { has_bit(a, bit) == has_bit(b, bit) } { a == b } by bits
 }
 
 proof fn number_has_one_form(a: [u8], b: [u8], bit: Int, width: Int) {
@@ -454,7 +406,6 @@ proof fn fields_have_one_form(a: [u8], b: [u8], width: Int, values: [Int], count
 
   if count > 0 {
     fields_have_one_form(a, b, width, values, count - 1)
-    prove number_at(a, (count - 1) * width, width) == values[count - 1]
     number_has_one_form(a, b, (count - 1) * width, width)
   }
 }
@@ -463,8 +414,6 @@ pub proof fn fields_are_unique(a: [u8], b: [u8], width: Int, values: [Int]) {
   require are_fields(a, width, values), are_fields(b, width, values), width >= 0
   claim a == b
 
-  unfold are_fields(a, width, values)
-  unfold are_fields(b, width, values)
   fields_have_one_form(a, b, width, values, values.size)
   bits_make_bytes(a, b)
 }
@@ -473,8 +422,6 @@ pub proof fn ones_are_unique(a: [u8], b: [u8], size: Int, places: [Int]) {
   require are_ones(a, size, places), are_ones(b, size, places)
   claim a == b
 
-  unfold are_ones(a, size, places)
-  unfold are_ones(b, size, places)
   bits_make_bytes(a, b)
 }
 
@@ -482,10 +429,7 @@ pub proof fn ones_are_unique(a: [u8], b: [u8], size: Int, places: [Int]) {
 pub proof fn pairs_are_unique(a: [u8], b: [u8], start: Int, count: Int) {
   require 0 <= start <= start + 2 * count <= min(a.size, b.size)
   require every at in 0..count { a.load_le16(start + 2 * at) == b.load_le16(start + 2 * at) }
-  claim every at in start..start + 2 * count { a[at] == b[at] } by {
-    first = start + (at - start) / 2 * 2
-    prove a.load_le16(first) == b.load_le16(first)
-  }
+  claim every at in start..start + 2 * count { a[at] == b[at] }
 }
 
 pub proof fn word_is_unique(a: [u8], b: [u8], start: Int) {
@@ -507,20 +451,11 @@ pub proof fn words_are_unique(a: [u8], b: [u8], start: Int, count: Int) {
 pub proof fn values_are_unique(bytes: [u8], width: Int, a: [Int], b: [Int]) {
   require are_fields(bytes, width, a), are_fields(bytes, width, b), a.size == b.size
   claim a == b
-
-  unfold are_fields(bytes, width, a)
-  unfold are_fields(bytes, width, b)
 }
 
 pub proof fn places_are_unique(bytes: [u8], size: Int, a: [Int], b: [Int]) {
   require are_ones(bytes, size, a), are_ones(bytes, size, b)
   claim a == b
-
-  unfold are_ones(bytes, size, a)
-  unfold are_ones(bytes, size, b)
-  prove every at in 0..size { a.has(at) == b.has(at) } by {
-    prove bit_at(bytes, at) == Int(a.has(at))
-  }
 
   rising.same_members(a, b, size)
 }

@@ -5,8 +5,6 @@ part of block
 pub proof fn Header.has_contents(self, bytes: [u8], contents: Contents) {
   require @is_written(bytes, contents)
   claim @describes(contents) and bytes.size == @body_size()
-
-  unfold @is_written(bytes, contents)
 }
 
 proof fn Header.has_one_form(self) {
@@ -17,9 +15,6 @@ proof fn Header.has_one_form(self) {
 proof fn Header.is_empty(self, bytes: [u8], contents: Contents) {
   require @describes(contents), @exception_count == 0, bytes.size == 0
   claim @is_written(bytes, contents)
-
-  unfold are_fields(bytes[..0], @code_width, contents.ids)
-  unfold @is_written(bytes, contents)
 }
 
 // `coded` is what had been written by the end of the codes.
@@ -33,16 +28,7 @@ proof fn Header.parts_join(self, start: Int, coded: [u8], all: [u8], contents: C
   require @has_list() or @bitmap().is_written(all[coded.size..], contents.offsets)
   claim @is_written(all[start..], contents)
 
-  @has_one_form()
-  unfold are_fields(coded[start..], @code_width, contents.ids)
-  if @has_list() {
-    unfold @list().is_written(all[coded.size..], contents.offsets)
-  }
-
-  prove coded.size == start + @offsets_start()
   prove all[start..][..@offsets_start()] == coded[start..]
-  prove all[start..][@offsets_start()..] == all[coded.size..]
-  unfold @is_written(all[start..], contents)
 }
 
 pub proof fn Header.is_read(self, body: Sound) {
@@ -53,9 +39,6 @@ pub proof fn Header.is_read(self, body: Sound) {
   claim if @has_bitmap() { @bitmap().holds(body.skip(@offsets_start())) }
 
   own = body.first_bytes(@body_size())
-  unfold @is_written(own, body.contents)
-  @has_one_form()
-  prove own[..@offsets_start()] == body.bytes()[0..@offsets_start()]
   prove own[@offsets_start()..]
     == body.skip(@offsets_start()).first_bytes(@body_size() - @offsets_start())
   prove every at, id in body.contents.ids {
@@ -71,9 +54,7 @@ proof fn code_is_in_word(body: [u8], width: CodeWidth, run: Int, place: Int) {
   spec word = body.load_le64(run * width)
   claim bits.lowest(word >> (place * width), width)
     == number_at(body, (8 * run + place) * width, width)
-  claim place == 7 or (word >> (place * width)) >> width == word >> ((place + 1) * width) by {
-    cases width, place
-  }
+  claim place == 7 or (word >> (place * width)) >> width == word >> ((place + 1) * width)
 
   low_bits.load_matches(body, run * width)
   low_bits.field_is_number(word, body, 8 * run * width, place * width, width)
@@ -97,7 +78,6 @@ proof fn Header.is_checked(self, body: [u8], palette_size: Int) {
 
   (own, contents) = (body[..@body_size()], @contents_in(body))
   unfold @contents_in(body)
-  @has_one_form()
   if @has_list() {
     unfold @list().is_written(offsets[..@list().byte_size()], contents.offsets)
   }
@@ -116,16 +96,12 @@ pub proof fn Header.body_is_unique(self, a: [u8], b: [u8], contents: Contents) {
   require @is_written(a, contents), @is_written(b, contents)
   claim a == b
 
-  unfold @is_written(a, contents)
-  unfold @is_written(b, contents)
   start = @offsets_start()
   bits.fields_are_unique(a[..start], b[..start], @code_width, contents.ids)
   if @has_list() { @list().is_unique(a[start..], b[start..], contents.offsets) }
   if @has_bitmap() {
     @bitmap().is_unique(a[start..], b[start..], contents.offsets)
   }
-
-  prove a == a[..start] + a[start..] and b == b[..start] + b[start..]
 }
 
 pub proof fn Header.contents_are_unique(self, bytes: [u8], a: Contents, b: Contents) {
@@ -133,21 +109,14 @@ pub proof fn Header.contents_are_unique(self, bytes: [u8], a: Contents, b: Conte
   claim a == b
 
   unfold @is_written(bytes, a)
-  unfold @is_written(bytes, b)
   start = @offsets_start()
-  bits.values_are_unique(bytes[..start], @code_width, a.ids, b.ids)
-  @has_one_form()
   if @has_list() { @list().set_is_unique(bytes[start..], a.offsets, b.offsets) }
   if @has_bitmap() {
     @bitmap().set_is_unique(bytes[start..], a.offsets, b.offsets)
   }
-
-  prove a.offsets == b.offsets
 }
 
 pub proof fn Header.codes_fit(self, bytes: [u8], contents: Contents) {
   require @is_written(bytes, contents)
   claim @exception_count * @code_width <= 8 * bytes.size
-
-  unfold @is_written(bytes, contents)
 }

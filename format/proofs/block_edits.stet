@@ -13,12 +13,7 @@ pub proof fn edits_keep_contents(contents: Contents, edits: [Edit], first: Int, 
   }
 
   splices.edits_keep_a_set(contents.offsets, contents.size, edits, first)
-  unfold spliced(contents.ids, steps_of(edits, at => at.rank, at => Int(at.code)), first)
-  unfold spliced(contents.offsets, steps_of(edits, at => at.rank, at => at.offset), first)
-  if first < edits.size {
-    edits_keep_contents(contents, edits, first + 1, limit)
-    edits[first].keeps_a_set(edited_set(contents.offsets, edits, first + 1), contents.size)
-  }
+  if first < edits.size { edits_keep_contents(contents, edits, first + 1, limit) }
 }
 
 proof fn one_edit_sets_a_code(before: Contents, after: Contents, change: Edit, offset: Int) {
@@ -41,21 +36,6 @@ proof fn one_edit_sets_a_code(before: Contents, after: Contents, change: Edit, o
 
   claim after.id_at(offset)
     == if offset == change.offset { Int(change.code) } else { before.id_at(offset) }
-
-  change.keeps_a_set(before.offsets, before.size)
-  change.shifts_ranks(before.offsets, before.size, offset)
-  change.shifts_ranks(before.offsets, before.size, offset + 1)
-  rising.rank_steps(before.offsets, offset)
-  rising.rank_steps(after.offsets, offset)
-  rising.rank_steps(before.offsets, change.offset)
-  rising.ranks_rise(
-    before.offsets,
-    min(offset, change.offset) + 1,
-    max(offset, change.offset) + Int(offset == change.offset),
-  )
-  prove after.is_valid()
-  before.id_is_listed(offset)
-  after.id_is_listed(offset)
 }
 
 // A number has its edit's code if it has an edit, and otherwise the one that it had.
@@ -70,8 +50,6 @@ pub proof fn edits_set_codes(contents: Contents, edits: [Edit], first: Int, offs
   }
 
   splices.edits_keep_a_set(contents.offsets, contents.size, edits, first)
-  unfold spliced(contents.ids, steps_of(edits, at => at.rank, at => Int(at.code)), first)
-  unfold spliced(contents.offsets, steps_of(edits, at => at.rank, at => at.offset), first)
   if first < edits.size {
     edits_set_codes(contents, edits, first + 1, offset)
     edits_keep_contents(contents, edits, first + 1, 1 << 16)

@@ -15,7 +15,6 @@ pub proof fn Edit.keeps_a_set(self, offsets: [Int], limit: Int) {
   claim every at in @rank + Int(@removes)..offsets.size { offsets[at] > @offset }
   claim is_set(after, limit)
 
-  rising.rank_steps(offsets, @offset)
   prove every at, offset in after {
     offset
       == if at < @rank {
@@ -34,13 +33,6 @@ pub proof fn Edit.shifts_ranks(self, offsets: [Int], limit: Int, offset: Int) {
   spec after = @applied_to(offsets)
   claim rank_of(after, offset)
     == rank_of(offsets, offset) + if @offset < offset { @growth() } else { 0 }
-
-  @keeps_a_set(offsets, limit)
-  rank = rank_of(offsets, offset) + if @offset < offset { @growth() } else { 0 }
-  prove rising.are_in_order(offsets) and rising.are_in_order(after)
-  prove 0 <= rank <= after.size
-  prove rank == 0 or after[rank - 1] < offset
-  prove rank == after.size or after[rank] >= offset
 }
 
 // Returns how many offsets below this one are added by the edits from `first` on.
@@ -80,17 +72,13 @@ pub proof fn edits_keep_a_set(offsets: [Int], limit: Int, edits: [Edit], first: 
       and after == edits[first].applied_to(edited_set(offsets, edits, first + 1))
   }
 
-  unfold spliced(offsets, steps_of(edits, at => at.rank, at => at.offset), first)
   if first < edits.size {
     change = edits[first]
     later = edited_set(offsets, edits, first + 1)
     edits_keep_a_set(offsets, limit, edits, first + 1)
     no_growth_below(edits, first + 1, change.offset)
     no_growth_below(edits, first + 1, change.offset + 1)
-    rising.rank_steps(offsets, change.offset)
-    rising.rank_steps(later, change.offset)
     change.keeps_a_set(later, limit)
-    prove edits[first..] == [change] + edits[first + 1..]
   }
 }
 
@@ -112,15 +100,12 @@ pub proof fn edits_decide_members(
   }
 
   edits_keep_a_set(offsets, limit, edits, first)
-  unfold spliced(offsets, steps_of(edits, at => at.rank, at => at.offset), first)
   if first < edits.size {
     later = edited_set(offsets, edits, first + 1)
     edits_keep_a_set(offsets, limit, edits, first + 1)
     edits_decide_members(offsets, limit, edits, first + 1, offset)
     edits[first].shifts_ranks(later, limit, offset)
-    edits[first].shifts_ranks(later, limit, offset + 1)
     rising.rank_steps(later, offset)
-    rising.rank_steps(edited_set(offsets, edits, first), offset)
   }
 }
 
@@ -129,12 +114,6 @@ pub proof fn edits_are_in_order(offsets: [Int], limit: Int, edits: [Edit]) {
   claim every at, change in edits {
     0 <= change.rank <= offsets.size - Int(change.removes)
       and (at == 0 or edits[at - 1].rank + Int(edits[at - 1].removes) <= change.rank)
-  } by {
-    rising.rank_steps(offsets, change.offset)
-    if at > 0 {
-      rising.rank_steps(offsets, edits[at - 1].offset)
-      rising.ranks_rise(offsets, edits[at - 1].offset + 1, change.offset)
-    }
   }
 }
 
@@ -146,8 +125,6 @@ pub proof fn parts_are_spliced(offsets: [Int], edits: [Edit], first: Int, part: 
   spec steps = steps_of(edits, at => at.rank, at => part(at.offset))
   claim spliced(offsets.map(part), steps, first) == edited_set(offsets, edits, first).map(part)
 
-  unfold spliced(offsets.map(part), steps, first)
-  unfold spliced(offsets, steps_of(edits, at => at.rank, at => at.offset), first)
   if first < edits.size { parts_are_spliced(offsets, edits, first + 1, part) }
 }
 
@@ -158,10 +135,5 @@ pub proof fn growth_adds_up(edits: [Edit], first: Int, next: Int, offset: Int) {
   decreases next - first
   claim growth_below(edits, first, offset) == edits[first..next].sum(change => change.growth())
 
-  if first < next {
-    growth_adds_up(edits, first + 1, next, offset)
-    prove edits[first..next] == [edits[first]] + edits[first + 1..next]
-  } else {
-    no_growth_below(edits, first, offset)
-  }
+  if first < next { growth_adds_up(edits, first + 1, next, offset) }
 }

@@ -18,18 +18,12 @@ proof fn Shape.places_rise(self, offsets: [Int]) {
   claim are_in_order(@buckets(offsets))
     and every bucket in @buckets(offsets) { bucket < @bucket_count() }
   claim is_set(@places(offsets), @count + @bucket_count())
-
-  rising.shifted_set_is_in_order(offsets, @universe, @low_width())
 }
 
 proof fn Shape.mids_fit(self, offsets: [Int]) {
   require is_set(offsets, @universe)
   claim bits.all_fit(@mids(offsets), @mid_width())
   claim if @mid_width() == 0 { are_fields([], 0, @mids(offsets)) }
-
-  prove every offset in offsets { 0 <= @mid_of(offset) < 1 << @mid_width() } by {
-    @offsets_compare(offset, offset)
-  }
 }
 
 // Each list is what had been written by the end of one part.
@@ -61,16 +55,6 @@ proof fn Shape.parts_join(
   claim all.size == start + @byte_size() and @is_written(all[start..], offsets)
 
   @parts_have_sizes(start, tails, ranks, highs, mids, offsets)
-  prove all[start..][@count..@highs_start()] == ranks[tails.size..]
-  prove all[start..][@highs_start()..@mids_start()] == highs[ranks.size..]
-  prove all[start..][@mids_start()..@marks_start()] == mids[highs.size..]
-
-  @places_rise(offsets)
-  prove every mark in 1..=@mark_count() {
-    @bucket_at_mark(all[start..], mark) == @buckets(offsets)[mark * mark_step]
-  }
-
-  unfold @is_written(all[start..], offsets)
 }
 
 proof fn Shape.is_read(self, list: Sound) {
@@ -95,22 +79,8 @@ proof fn Shape.is_read(self, list: Sound) {
 
   own = list.first_bytes(@byte_size())
   unfold @is_written(own, offsets)
-  @places_rise(offsets)
-  prove own[@count..@highs_start()] == bytes[@count..@highs_start()]
-  prove own[@highs_start()..@mids_start()] == bytes[@highs_start()..@mids_start()]
-  prove own[@mids_start()..@marks_start()] == bytes[@mids_start()..@marks_start()]
-  prove every mark in 1..=@mark_count() {
-    @bucket_at_mark(bytes, mark) == @bucket_at_mark(own, mark)
-  }
 
   @ranks().are_read(bytes, @count, offsets)
-  bits.ones_are_read(
-    bytes,
-    @highs_start(),
-    @mids_start(),
-    @count + @bucket_count(),
-    @places(offsets),
-  )
 }
 
 proof fn Shape.low_is_read(self, list: Sound, index: Int) {
@@ -121,7 +91,6 @@ proof fn Shape.low_is_read(self, list: Sound, index: Int) {
   claim @low_at(list.bytes(), index) == @low_bits(offsets[index])
   claim if @mid_width() == 0 { @low_bits(offsets[index]) == offsets[index] & 0xff }
 
-  @is_read(list)
   @offsets_compare(offsets[index], offsets[index])
   bits.field_is_read(
     list.bytes(),
@@ -140,11 +109,7 @@ proof fn Shape.groups_are_buckets(self, offsets: [Int], group: Int) {
 
   prove every offset in offsets {
     (offset >> @group_width < group) == (offset >> @low_width() < @first_bucket(group))
-  } by {
-    cases @group_width
   }
-
-  rising.ranks_agree(shifted(offsets, @group_width), group, @buckets(offsets), @first_bucket(group))
 }
 
 proof fn Shape.group_is_buckets(self, list: Sound, group: Int) {
@@ -177,16 +142,6 @@ proof fn Shape.bucket_has_offset(self, offsets: [Int], offset: Offset) {
   spec end = rank_of(@buckets(offsets), bucket + 1)
   claim bucket < @bucket_count() and start <= end
   claim @is_bucket_of(offsets, offset, start, end)
-
-  @places_rise(offsets)
-  rising.shift_keeps_order(offset, @universe - 1, @low_width())
-  prove every other in offsets {
-    (other >> @low_width() >= bucket or other < offset)
-      and (other >> @low_width() <= bucket or other > offset)
-  } by {
-    @offsets_compare(other, offset)
-    @offsets_compare(offset, other)
-  }
 }
 
 proof fn Shape.group_has_offset(self, list: Sound, offset: Offset) {
@@ -196,11 +151,7 @@ proof fn Shape.group_has_offset(self, list: Sound, offset: Offset) {
   spec group = offset >> @group_width
   spec bucket = offset >> @low_width()
   claim group < @ranks().group_count() and bucket < @bucket_count()
-  claim @first_bucket(group)
-      <= bucket
-      < min(@first_bucket(group) + 16, @first_bucket(group + 1)) by {
-    cases @group_width
-  }
+  claim @first_bucket(group) <= bucket < min(@first_bucket(group) + 16, @first_bucket(group + 1))
 
   spec first = @ranks().stored(list.bytes(), @count, group)
   spec end = @ranks().stored(list.bytes(), @count, group + 1)
@@ -210,11 +161,7 @@ proof fn Shape.group_has_offset(self, list: Sound, offset: Offset) {
   }
 
   @is_read(list)
-  rising.shift_keeps_order(offset, @universe - 1, @group_width)
-  rising.shift_keeps_order(offset, @universe - 1, @low_width())
-  @group_is_buckets(list, group)
   @group_is_buckets(list, group + 1)
-  rising.rank_steps(offsets, offset)
 }
 
 // Returns how many zeros the highs have before this place.
@@ -226,7 +173,6 @@ proof fn Shape.highs_are_ranked(self, list: Sound, place: Int) {
   require @holds(list), 0 <= place <= @count + @bucket_count()
   claim @zeros_before(list.bytes(), place) == place - rank_of(@places(list.contents.offsets), place)
 
-  @is_read(list)
   bits.ones_are_ranked(list.bytes(), 8 * @highs_start(), @places(list.contents.offsets), 0, place)
 }
 
@@ -245,8 +191,6 @@ proof fn Shape.bucket_is_a_run(self, list: Sound, bucket: Int, place: Int) {
   @is_read(list)
   @highs_are_ranked(list, place)
   prove every at, other in places { (other < place) == (at < place - bucket) }
-  prove rank_of(places, place) == place - bucket
-  rising.rank_steps(places, place)
 }
 
 proof fn Shape.bucket_starts_after_its_zeros(self, list: Sound, bucket: Int, place: Int) {
@@ -256,10 +200,7 @@ proof fn Shape.bucket_starts_after_its_zeros(self, list: Sound, bucket: Int, pla
   claim (@zeros_before(list.bytes(), place) >= bucket) == (place >= start)
   claim @zeros_before(list.bytes(), start) == bucket
 
-  buckets = @buckets(list.contents.offsets)
   base = 8 * @highs_start()
-  rising.ranks_rise(buckets, bucket, bucket + 1)
-  rising.ranks_rise(buckets, bucket - 1, bucket)
   @is_read(list)
   @bucket_is_a_run(list, bucket, start)
   if place >= start {
@@ -329,7 +270,6 @@ proof fn Shape.zeros_lead_to_bucket(self, list: Sound, word: u64, place: Int, bu
     @bucket_starts_after_its_zeros(list, bucket, place + at)
   }
 
-  prove bits.lowest(zeros, window_width) == zeros and bits.lowest(zeros, 63) == zeros by bits
   extra_one_is_counted(zeros, 63)
   bits.zeros_are_counted(word, window_width, window_width)
   @window_is_counted(list.bytes(), word, place, window_width)
@@ -347,10 +287,7 @@ proof fn Shape.run_is_measured(self, list: Sound, word: u64, bucket: Int) {
   claim run == min(size, window_width)
 
   prove run <= window_width and not has_bit(word, run) by bits
-  prove every at in 0..64 { at >= run or has_bit(word, at) } by bits
-  rising.ranks_rise(buckets, bucket, bucket + 1)
   @bucket_is_a_run(list, bucket, start + min(run, size))
-  prove size >= run or has_bit(word, size)
 }
 
 // `word` is the highs from the start of a group, which has `first` offsets before it.
@@ -382,8 +319,6 @@ proof fn Shape.one_is_in_bucket(
   @window_is_counted(list.bytes(), word, start, place)
   @highs_are_ranked(list, start + place)
   prove has_bit(word, place) == places.has(start + place)
-  rising.rank_steps(places, start + place)
-  rising.rank_is_place(places, first + lane)
 }
 
 proof fn Shape.highs_have_room(self, list: Sound) {
@@ -396,23 +331,12 @@ pub proof fn Shape.is_unique(self, a: [u8], b: [u8], offsets: [Int]) {
   require @is_written(a, offsets), @is_written(b, offsets)
   claim a == b
 
-  unfold @is_written(a, offsets)
-  unfold @is_written(b, offsets)
   (highs, mids, marks) = (@highs_start(), @mids_start(), @marks_start())
   @ranks().are_unique(a[@count..highs], b[@count..highs], offsets)
   bits.ones_are_unique(a[highs..mids], b[highs..mids], @count + @bucket_count(), @places(offsets))
   bits.fields_are_unique(a[mids..marks], b[mids..marks], @mid_width(), @mids(offsets))
-  prove every at in 0..@mark_count() {
-    Int.wrap(a.load_le64(marks + 8 * at)) == Int.wrap(b.load_le64(marks + 8 * at))
-  } by {
-    prove @bucket_at_mark(a, at + 1) == @bucket_at_mark(b, at + 1)
-  }
 
   bits.words_are_unique(a, b, marks, @mark_count())
-  prove a[..@count] == b[..@count] and a[marks..] == b[marks..]
-  prove a[..highs] == b[..highs]
-  prove a[..mids] == b[..mids]
-  prove a[..marks] == b[..marks]
 }
 
 pub proof fn Shape.set_is_unique(self, bytes: [u8], a: [Int], b: [Int]) {
@@ -424,14 +348,4 @@ pub proof fn Shape.set_is_unique(self, bytes: [u8], a: [Int], b: [Int]) {
   (highs, mids) = (bytes[@highs_start()..@mids_start()], bytes[@mids_start()..@marks_start()])
   bits.places_are_unique(highs, @count + @bucket_count(), @places(a), @places(b))
   bits.values_are_unique(mids, @mid_width(), @mids(a), @mids(b))
-  prove every at, offset in a { offset == b[at] } by {
-    prove @buckets(a)[at] + at == @places(b)[at] and @mids(a)[at] == @mids(b)[at]
-    prove @buckets(a)[at] == @buckets(b)[at] and offset & 0xff == bytes[at]
-    @parts_fix_offset(offset, b[at])
-  }
-}
-
-proof fn Shape.parts_fix_offset(self, a: Offset, b: Offset) {
-  require a >> @low_width() == b >> @low_width(), @mid_of(a) == @mid_of(b), a & 0xff == b & 0xff
-  claim a == b by { cases @group_width }
 }

@@ -66,8 +66,6 @@ proof fn Shape.buckets_in_are_in_order(self, bytes: [u8]) {
   places = @places_in(bytes)
   prove every j in 0..places.size {
     every i in 0..j { places[j] - places[i] >= j - i }
-  } by {
-    rising.rising_values_spread(places, i, j)
   }
 }
 
@@ -79,26 +77,13 @@ proof fn Shape.window_has_zeros(self, bytes: [u8], word: u64, start: Int, width:
   spec window = bits.lowest(~word, width)
   spec places = @places_in(bytes)
   claim window >> width == 0
-  claim every place in start..start + width {
-    has_bit(window, place - start) != places.has(place)
-  } by {
-    bits.zeros_are_counted(word, width, place - start)
-  }
+  claim every place in start..start + width { has_bit(window, place - start) != places.has(place) }
 
   claim window.count_ones() == width - rank_of(places, start + width) + rank_of(places, start)
-
-  bits.lowest_keeps_bits(~word, width)
-  bits.slice_has_same_bits(bytes, @highs_start(), bytes.size)
-  prove every at in 0..width {
-    bit_at(bytes, 8 * @highs_start() + start + at) == Int(places.has(start + at))
-  } by {
-    prove bit_at(bytes[@highs_start()..], start + at) == Int(places.has(start + at))
-  }
 
   bits.ones_are_ranked(bytes, 8 * @highs_start() + start, places, start, width)
   @window_is_counted(bytes, word, start, width)
   bits.zeros_are_counted(word, width, width)
-  prove bits.lowest(window, width) == window by bits
 }
 
 proof fn Shape.zero_ends_bucket(self, bytes: [u8], place: Int) {
@@ -110,9 +95,7 @@ proof fn Shape.zero_ends_bucket(self, bytes: [u8], place: Int) {
   claim rank_of(@buckets_in(bytes), place - rank + 1) == rank and rank_of(places, place + 1) == rank
 
   @buckets_in_are_in_order(bytes)
-  rising.rank_steps(places, place)
   prove rank == 0 or @buckets_in(bytes)[rank - 1] <= place - rank
-  prove rank == places.size or @buckets_in(bytes)[rank] > place - rank
 }
 
 proof fn Shape.low_in_is_read(self, bytes: [u8], at: Int) {
@@ -145,16 +128,6 @@ proof fn falls_are_counted(bytes: [u8], mask: u64, start: Int, count: Int) {
   }
 }
 
-proof fn falls_add_up(bytes: [u8], start: Int, end: Int) {
-  require 0 <= start <= end < bytes.size
-  claim falls_before(bytes, start) <= falls_before(bytes, end)
-  claim if falls_before(bytes, start) == falls_before(bytes, end) {
-    every at in start + 1..=end { bytes[at - 1] < bytes[at] }
-  }
-
-  if start < end { falls_add_up(bytes, start, end - 1) }
-}
-
 proof fn Shape.bucket_has_no_falls(self, bytes: [u8], starts: [Int], bucket: Int) {
   require bytes.size > @count,
     @are_starts(starts, bytes),
@@ -171,7 +144,6 @@ proof fn Shape.bucket_has_no_falls(self, bytes: [u8], starts: [Int], bucket: Int
   }
 
   rising.ranks_rise(@buckets_in(bytes), bucket, bucket + 1)
-  if start < end { falls_add_up(bytes, start, end - 1) }
 }
 
 proof fn Shape.parts_make_offset(self, bucket: Int, mid: Int, tail: u8) {
@@ -179,11 +151,9 @@ proof fn Shape.parts_make_offset(self, bucket: Int, mid: Int, tail: u8) {
 
   spec offset = (bucket << @low_width()) + 256 * mid + tail
   claim 0 <= offset < 1 << 60 by { cases @group_width }
-  claim offset >> @low_width() == bucket and @low_bits(offset) == 256 * mid + tail by {
-    cases @group_width
-  }
+  claim offset >> @low_width() == bucket and @low_bits(offset) == 256 * mid + tail
 
-  claim offset & 0xff == tail and @mid_of(offset) == mid by { cases @group_width }
+  claim offset & 0xff == tail and @mid_of(offset) == mid
 }
 
 proof fn Shape.offsets_in_are_a_set(self, bytes: [u8]) {
@@ -206,11 +176,8 @@ proof fn Shape.offsets_in_are_a_set(self, bytes: [u8]) {
     @parts_make_offset(@buckets_in(bytes)[at], @mid_in(bytes, at), bytes[at])
   }
 
-  prove every at in 1..@count { offsets[at - 1] < offsets[at] } by {
-    @offsets_compare(offsets[at - 1], offsets[at])
-  }
+  prove every at in 1..@count { offsets[at - 1] < offsets[at] }
 
-  rising.neighbors_rise(offsets)
   prove offsets[@count - 1] < @universe by {
     @offsets_compare(offsets[@count - 1], @universe - 1)
     @offsets_compare(@universe - 1, offsets[@count - 1])
@@ -241,9 +208,6 @@ proof fn Shape.is_checked(self, bytes: [u8]) {
     } by {
       @groups_are_buckets(offsets, group)
     }
-
-    @ranks().are_read(bytes, @count, offsets)
-    prove own[@count..@highs_start()] == bytes[@count..@highs_start()]
   }
 
   prove are_ones(
@@ -252,8 +216,6 @@ proof fn Shape.is_checked(self, bytes: [u8]) {
     @places(offsets),
   ) by {
     prove @places(offsets) == @places_in(bytes)
-    bits.padded_ones_are_written(highs, @count + @bucket_count())
-    prove own[@highs_start()..@mids_start()] == highs[..@mids_start() - @highs_start()]
   }
 
   prove are_fields(own[@mids_start()..@marks_start()], @mid_width(), @mids(offsets)) by {
@@ -270,12 +232,5 @@ proof fn Shape.is_checked(self, bytes: [u8]) {
     }
 
     bits.padded_fields_are_written(mids, @mid_width(), @mids(offsets))
-    prove own[@mids_start()..@marks_start()] == mids[..@marks_start() - @mids_start()]
   }
-
-  prove every mark in 1..=@mark_count() {
-    @bucket_at_mark(own, mark) == @bucket_at_mark(bytes, mark)
-  }
-
-  unfold @is_written(own, offsets)
 }

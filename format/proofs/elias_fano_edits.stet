@@ -5,9 +5,6 @@ part of elias_fano
 proof fn fields_are_bytes(bytes: [u8], values: [Int]) {
   require are_fields(bytes, 8, values)
   claim bytes.size == values.size and every at, value in values { bytes[at] == value }
-
-  unfold are_fields(bytes, 8, values)
-  prove every at, value in values { bytes[at] == value } by { low_bits.byte_is_number(bytes, at) }
 }
 
 proof fn Shape.tails_are_spliced(self, list: Sound, edits: [Edit]) {
@@ -21,10 +18,6 @@ proof fn Shape.tails_are_spliced(self, list: Sound, edits: [Edit]) {
     == edited_set(offsets, edits, 0).map(offset => offset & 0xff)
 
   @is_read(list)
-  splices.edits_are_in_order(offsets, @universe, edits)
-  prove every at, offset in offsets { number_at(list.bytes(), at * 8, 8) == offset & 0xff } by {
-    low_bits.byte_is_number(list.bytes(), at)
-  }
 
   prove bits.fields_of(list.bytes(), tail_width, @count) == offsets.map(offset => offset & 0xff)
   splices.parts_are_spliced(offsets, edits, 0, offset => offset & 0xff)
@@ -42,9 +35,6 @@ proof fn Shape.mids_are_spliced(self, list: Sound, edits: [Edit]) {
 
   @is_read(list)
   splices.edits_are_in_order(offsets, @universe, edits)
-  prove every change in edits { 0 <= @mid_of(change.offset) < 1 << @mid_width() } by {
-    @offsets_compare(change.offset, change.offset)
-  }
 
   bits.fields_are_found(list.bytes(), @mids_start(), @marks_start(), @mid_width(), @mids(offsets))
   splices.parts_are_spliced(offsets, edits, 0, offset => @mid_of(offset))
@@ -72,16 +62,7 @@ proof fn Shape.edit_has_a_place(self, offsets: [Int], change: Edit) {
     } else {
       other >= place + Int(change.removes)
     }
-  } by {
-    rising.shift_keeps_order(
-      min(offsets[at], change.offset),
-      max(offsets[at], change.offset),
-      @low_width(),
-    )
   }
-
-  change.keeps_a_set(offsets, @universe)
-  rising.shift_keeps_order(change.offset, @universe - 1, @low_width())
 }
 
 proof fn Shape.one_high_is_spliced(self, offsets: [Int], change: Edit) {
@@ -93,7 +74,6 @@ proof fn Shape.one_high_is_spliced(self, offsets: [Int], change: Edit) {
 
   (before, after) = (@places(offsets), @places(change.applied_to(offsets)))
   growth = change.growth()
-  change.keeps_a_set(offsets, @universe)
   @edit_has_a_place(offsets, change)
   prove every at, one in after {
     one
@@ -104,14 +84,6 @@ proof fn Shape.one_high_is_spliced(self, offsets: [Int], change: Edit) {
       } else {
         before[at - growth] + growth
       }
-  }
-
-  prove every at, one in before {
-    if at < change.rank { after[at] == one }
-  }
-
-  prove every at, one in before {
-    if at >= change.rank + Int(change.removes) { after[at + growth] == one + growth }
   }
 
   prove if change.adds { after[change.rank] == place }
@@ -127,14 +99,11 @@ proof fn Shape.flags_are_spliced(self, offsets: [Int], edits: [Edit], first: Int
   claim spliced(@flags(offsets), @high_steps(edits), first)
     == @flags(edited_set(offsets, edits, first))
 
-  unfold spliced(@flags(offsets), @high_steps(edits), first)
   if first < edits.size {
     @flags_are_spliced(offsets, edits, first + 1)
     splices.edits_keep_a_set(offsets, @universe, edits, first)
     splices.edits_keep_a_set(offsets, @universe, edits, first + 1)
     @one_high_is_spliced(edited_set(offsets, edits, first + 1), edits[first])
-  } else {
-    unfold spliced(offsets, steps_of(edits, at => at.rank, at => at.offset), first)
   }
 }
 
@@ -154,19 +123,11 @@ proof fn Shape.highs_are_spliced(self, list: Sound, edits: [Edit]) {
   prove every at, change in edits {
     0 <= change.offset >> @low_width() < @bucket_count()
       and (at == 0 or edits[at - 1].offset >> @low_width() <= change.offset >> @low_width())
-  } by {
-    rising.shift_keeps_order(change.offset, @universe - 1, @low_width())
-    if at > 0 {
-      rising.shift_keeps_order(edits[at - 1].offset, change.offset, @low_width())
-    }
   }
 
   bits.slice_has_same_bits(list.bytes(), @highs_start(), list.bytes().size)
-  prove every at in 0..size { number_at(highs, at, 1) == @flags(offsets)[at] } by {
-    unfold number_at(highs, at, 1) 2
-  }
+  prove every at in 0..size { number_at(highs, at, 1) == @flags(offsets)[at] }
 
-  prove bits.fields_of(highs, 1, size) == @flags(offsets)
   @flags_are_spliced(offsets, edits, 0)
 }
 
@@ -212,7 +173,6 @@ proof fn Shape.ones_lead_to_mark(
   claim every at in 0..64 {
     if has_bit(word, at) and ones_below(word, at) == wanted - rank { at == distance }
   } by {
-    bits.one_more_is_counted(word, at)
     prove at < window_width by bits
     if at < distance {
       bits.ones_below_rise(word, at + 1, min(distance, window_width))
@@ -227,8 +187,6 @@ proof fn Shape.ones_lead_to_mark(
   count = min(distance, window_width)
   prove every at in 0..count {
     bit_at(bytes, 8 * @highs_start() + place + at) == Int(places.has(place + at))
-  } by {
-    prove bit_at(bytes, 8 * @highs_start() + (place + at)) == Int(places.has(place + at))
   }
 
   bits.ones_are_ranked(bytes, 8 * @highs_start() + place, places, place, count)

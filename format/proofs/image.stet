@@ -33,7 +33,6 @@ pub proof fn Image.is_unique(self, other: Image, newest_move: u64) {
     block.is_unique(other.blocks[at], @palette)
   }
 
-  prove @blocks == other.blocks
   @layout.bytes_are_unique(other.layout, @bytes, other.bytes, @palette, @blocks, newest_move)
 }
 
@@ -51,19 +50,13 @@ proof fn Image.block_is_like(self, other: Image, at: Int) {
     stored.block_is_found(@blocks, at, key)
     stored.block_is_found(other.blocks, at, key)
     prove @agrees_on(other, key)
-    unfold @agrees_on(other, key)
   }
 }
 
 proof fn Image.has_carriers_of(self, other: Image) {
   require stored.are_alike(@blocks, @palette, other.blocks, other.palette),
     other.has_no_spare_carrier()
-  claim every carrier in other.palette { @palette.has(carrier) } by {
-    stored.alike_blocks_serve_alike(@blocks, @palette, other.blocks, other.palette)
-    if other.blocks.find_where(block => block.serves(other.palette, carrier)) is some(at) {
-      prove @blocks[at].serves(@palette, carrier)
-    }
-  }
+  claim every carrier in other.palette { @palette.has(carrier) }
 }
 
 pub proof fn Image.is_fixed_by_bytes(self, other: Image) {

@@ -103,27 +103,11 @@ spec fn Tree.keeps(self, earlier: Tree, start: Int, end: Int) -> Bool {
     }
 }
 
-proof fn slot_is_kept(
-  earlier: Tree,
-  later: Tree,
-  slot: Size,
-  first_slot: Int,
-  scale: Scale,
-  start: Int,
-  end: Int,
-) {
-  require later.keeps(earlier, start, end), earlier.has_slot(slot, first_slot, scale, start, end)
-  claim later.has_slot(slot, first_slot, scale, start, end)
-}
-
 proof fn nodes_are_kept(earlier: Tree, later: Tree, first_slot: Int, start: Int, end: Int) {
   require later.keeps(earlier, start, end), later.slots.size >= earlier.slots.size
   require every at, slot in earlier.slots { at < first_slot or later.slots[at] == slot }
   claim every node: Node {
     if earlier.has_node(node, first_slot, start, end) { later.has_slots(node) }
-  } by {
-    unfold earlier.has_slots(node)
-    unfold later.has_slots(node)
   }
 }
 
@@ -138,7 +122,6 @@ proof fn scale_rises(scale: Scale, low: Natural, high: Natural) {
   claim if scale.cell(low) == scale.cell(high) { scale.tag(low) <= scale.tag(high) }
 
   shifts_keep_order(scale.distance(low), scale.distance(high), scale.shift)
-  shifts_keep_order(scale.distance(high), scale.span, scale.shift)
 }
 
 proof fn shifts_keep_order(low: Natural, high: Natural, shift: Shift) {
@@ -153,12 +136,6 @@ proof fn cells_rise(scale: Scale, keys: List<Int>) {
   require are_rising(keys)
   claim every at, key in keys { cells_of(scale, keys)[at] == scale.cell(key) }
   claim are_in_order(cells_of(scale, keys))
-
-  prove every j in 0..keys.size {
-    every i in 0..j { scale.cell(keys[i]) <= scale.cell(keys[j]) }
-  } by {
-    scale_rises(scale, keys[i], keys[j])
-  }
 }
 
 proof fn root_cells_rise(root: Scale, keys: List<Int>) {
@@ -172,7 +149,6 @@ proof fn root_cells_rise(root: Scale, keys: List<Int>) {
     }
   } by {
     magnitude_rises(keys[i], keys[j])
-    scale_rises(root, magnitude(keys[i]), magnitude(keys[j]))
   }
 }
 
@@ -190,8 +166,6 @@ proof fn root_cell_surrounds(tree: Tree, key: Natural) {
   claim cell < tree.nodes.size
     and surround(tree.keys, tree.nodes[cell].start, tree.nodes[cell].end, key)
 
-  root_cells_rise(tree.root, tree.keys)
-  scale_rises(tree.root, magnitude(key), magnitude(key))
   prove every at, other in tree.keys {
     if other <= key {
       root_cells(tree.root, tree.keys)[at] <= cell
@@ -218,9 +192,6 @@ proof fn slot_surrounds(tree: Tree, node: Node, key: Natural) {
     if tree.keys[at] <= key { node.scale.tag(tree.keys[at]) <= node.scale.tag(key) }
   }
 
-  unfold tree.has_slots(node)
-  cells_rise(node.scale, tree.keys[node.start..node.end])
-  scale_rises(node.scale, key, key)
   prove every at in node.start..node.end {
     if tree.keys[at] <= key {
       cells[at - node.start] <= cell

@@ -2,40 +2,19 @@
 
 part of layout
 
-proof fn Layout.entry_is_added(self, blocks: [Block], at: Int, shift: Int) {
-  require 0 <= at < blocks.size
-  claim @entries_of(blocks[..at + 1], shift)
-    == @entries_of(blocks[..at], shift)
-      + @entry_of(blocks[at], shift + bodies_of(blocks[..at]).size)
-  claim at * @entry_size + @entry_size <= blocks.size * @entry_size
-
-  unfold @entries_of(blocks[..at + 1], shift)
-  prove blocks[..at + 1][..at] == blocks[..at]
-}
-
 pub proof fn Layout.entries_join(self, a: [Block], b: [Block]) {
   decreases b.size
   claim @entries_of(a + b, 0) == @entries_of(a, 0) + @entries_of(b, bodies_of(a).size)
 
-  unfold @entries_of(b, bodies_of(a).size)
   if b.size > 0 {
     earlier = b[..b.size - 1]
     @entries_join(a, earlier)
-    unfold @entries_of(a + b, 0)
-    prove (a + b)[..a.size + b.size - 1] == a + earlier
-    prove bodies_of(a + earlier) == bodies_of(a) + bodies_of(earlier)
-  } else {
-    prove a + b == a
   }
 }
 
 proof fn width_is_enough(value: Int, largest: Int) {
   require 0 <= value <= largest, width_for(largest) <= 8
-  claim 0 <= width_for(largest) and value < 1 << (8 * width_for(largest)) by {
-    cases width_for(largest)
-  }
-
-  unfold width_for(largest)
+  claim 0 <= width_for(largest) and value < 1 << (8 * width_for(largest))
 }
 
 proof fn field_reads_back(window: [u8], at: FieldStart, width: Int, max_bits: Int, value: Natural) {
@@ -46,12 +25,6 @@ proof fn field_reads_back(window: [u8], at: FieldStart, width: Int, max_bits: In
   claim read_field(window, at, mask_for(width, max_bits)) == value
 
   word = window.load_le64(at)
-  loaded_word_has_bytes(window, at)
-  prove every byte in 0..8 {
-    byte >= width or byte_of(word, byte) == byte_of(u64(value), byte)
-  } by {
-    cases byte
-  }
 
   same_bytes_make_value(word, u64(value), width, max_bits)
 }
@@ -74,11 +47,8 @@ proof fn Layout.entry_reads_back(self, bytes: [u8], index: Size, block: Block, s
 
   window = bytes[at..at + entry_window]
   unfold @entry_of(block, start)
-  prove window[..@entry_size] == @entry_of(block, start)
   prove window[..key_at] == block.header.default.le_bytes() + [u8(block.header.style)]
   prove window.load_le16(0) == block.header.default and window[style_at] == block.header.style
-  prove block.field(0, start) == block.first_key and block.field(1, start) == block.header.size
-  prove block.field(2, start) == block.header.exception_count and block.field(3, start) == start
   field_reads_back(window, key_at, @widths[0], 63, block.first_key)
   field_reads_back(window, @size_at, @widths[1], 60, block.header.size)
   field_reads_back(window, @count_at, @widths[2], 47, block.header.exception_count)
@@ -99,14 +69,8 @@ proof fn Layout.block_reads_back(self, bytes: [u8], blocks: [Block], index: Size
   claim @has_block(bytes, index, blocks[index])
 
   start = bodies_of(blocks[..index]).size
-  at = @entries_start + index * @entry_size
   stored.body_is_among_bodies(blocks, index)
-  prove bytes[@bodies_start + start..@bodies_start + start + blocks[index].body.size]
-    == blocks[index].body
-  @entry_is_added(blocks, index, 0)
   @entries_join(blocks[..index + 1], blocks[index + 1..])
-  prove blocks[..index + 1] + blocks[index + 1..] == blocks
-  prove bytes[at..at + @entry_size] == @entry_of(blocks[index], start)
   prove every which in 0..4 {
     blocks[index].field(which, start) < 1 << (8 * @widths[which])
   } by {
@@ -115,7 +79,6 @@ proof fn Layout.block_reads_back(self, bytes: [u8], blocks: [Block], index: Size
   }
 
   @entry_reads_back(bytes, index, blocks[index], start)
-  unfold @has_block(bytes, index, blocks[index])
 }
 
 pub proof fn Layout.block_is_read(self, bytes: [u8], blocks: [Block], index: Size) {
@@ -156,20 +119,12 @@ pub proof fn Layout.header_is_kept(
   }
 
   claim @has_header(after, carriers, newest_move)
-
-  prove every code in 0..carriers.size {
-    after.load_le16(header_size + 2 * code) == before.load_le16(header_size + 2 * code)
-  }
 }
 
 pub proof fn Layout.keys_are_read(self, bytes: [u8], blocks: [Block], keys: [Int]) {
   require @has_blocks(bytes, blocks), keys.size == @block_count
   require every index, key in keys { key == @first_key(bytes, index) }
   claim keys == stored.first_keys(blocks)
-
-  prove every index, key in keys { key == blocks[index].first_key } by {
-    @block_is_read(bytes, blocks, index)
-  }
 }
 
 pub proof fn Layout.bytes_are_unique(
@@ -186,53 +141,23 @@ pub proof fn Layout.bytes_are_unique(
   claim a == b
 
   prove @widths == other.widths
-  prove self == other
 
   @header_is_unique(a, b, carriers, newest)
-  prove a[@entries_start..] == b[@entries_start..] by {
-    prove a[@entries_start..] == a[@entries_start..@bodies_start] + a[@bodies_start..]
-    prove b[@entries_start..] == b[@entries_start..@bodies_start] + b[@bodies_start..]
-  }
-
-  prove a[8..] == b[8..]
-  prove a.load_le32(checksum_at) == b.load_le32(checksum_at)
-  prove a[checksum_at..8] == b[checksum_at..8]
-  prove a[..checksum_at] == b[..checksum_at]
 }
 
 proof fn Layout.header_is_unique(self, a: [u8], b: [u8], carriers: [Carrier], newest: u64) {
   require @has_header(a, carriers, newest), @has_header(b, carriers, newest)
   claim every at in 0..@entries_start { checksum_at <= at < block_count_at or a[at] == b[at] }
-
-  bits.word_is_unique(a, b, block_count_at)
-  bits.word_is_unique(a, b, newest_move_at)
-  prove every at in 0..checksum_at { a[at] == b[at] }
-  prove every at in palette_size_at..widths_at { a[at] == b[at] }
-  prove every at in widths_at..header_size { a[at] == b[at] } by {
-    prove a[at] == @widths[at - widths_at]
-  }
-
-  prove every code in 0..@palette_size {
-    a.load_le16(header_size + 2 * code) == b.load_le16(header_size + 2 * code)
-  } by {
-    prove a.load_le16(header_size + 2 * code) == carriers[code]
-  }
-
-  bits.pairs_are_unique(a, b, header_size, @palette_size)
 }
 
 pub proof fn Layout.header_has_sizes(self, bytes: [u8], carriers: [Carrier], newest: u64) {
   require @has_header(bytes, carriers, newest)
-  claim @has_sizes(bytes) by { unfold @has_sizes(bytes) }
+  claim @has_sizes(bytes)
 }
 
 pub proof fn Layout.is_unique(self, other: Layout, bytes: [u8]) {
   require @has_sizes(bytes), other.has_sizes(bytes)
   claim self == other
-
-  unfold @has_sizes(bytes)
-  unfold other.has_sizes(bytes)
-  prove @widths == other.widths
 }
 
 pub proof fn Layout.blocks_are_unique(self, bytes: [u8], a: [Block], b: [Block]) {
@@ -240,8 +165,6 @@ pub proof fn Layout.blocks_are_unique(self, bytes: [u8], a: [Block], b: [Block])
   claim a == b
 
   prove every at, own in a { own == b[at] } by {
-    unfold @has_block(bytes, at, own)
-    unfold @has_block(bytes, at, b[at])
     own.header.has_contents(own.body, own.contents)
     b[at].header.has_contents(b[at].body, b[at].contents)
     prove own.body == b[at].body

@@ -4,7 +4,7 @@ part of palette
 
 proof fn fields_fill_a_window(width: CodeWidth) {
   require width > 0
-  claim field_ones[width].count_ones() == window_width / width by { cases width }
+  claim field_ones[width].count_ones() == window_width / width
 }
 
 proof fn CodeChecker.field_is_checked(self, codes: u64, default: Code, field: Int) {
@@ -12,11 +12,10 @@ proof fn CodeChecker.field_is_checked(self, codes: u64, default: Code, field: In
 
   spec top = field * @width + @width - 1
   spec code = bits.lowest(codes >> (field * @width), @width)
-  claim top < window_width and has_bit(@top_bits, top) by { cases @width }
+  claim top < window_width and has_bit(@top_bits, top)
   claim has_bit(@flaws_of(codes, default), top) or (code < @palette_size and code != default)
 
   (start, lower_bits) = (field * @width, @top_bits - @ones)
-  prove masks_field(lower_bits, start, @width) by { cases @width, field }
   product_fills_fields(@width, field, default)
   product_fills_fields(@width, field, u16((1 << @width) - @palette_size))
   defaults = u64(@ones * u64(default))
@@ -29,8 +28,6 @@ proof fn CodeChecker.field_is_checked(self, codes: u64, default: Code, field: In
   prove has_bit(is_too_large | is_default, top)
     == (has_bit(is_too_large, top) or has_bit(is_default, top)) by bits
   prove field_of(@to_overflow, start, @width) == (1 << @width) - @palette_size
-  prove field_of(defaults, start, @width) == default
-  prove has_bit(is_too_large, top) or code < @palette_size by { cases @width }
 }
 
 spec fn field_of(word: u64, start: Int, width: CodeWidth) -> u64 {
@@ -41,11 +38,9 @@ spec fn field_of(word: u64, start: Int, width: CodeWidth) -> u64 {
 
 proof fn product_fills_fields(width: CodeWidth, field: Int, value: u16) {
   require width > 0, 0 <= field < window_width / width, value < 1 << width
-  claim field * width + width <= window_width and field_ones[width] * value < 1 << window_width by {
-    cases width
-  }
+  claim field * width + width <= window_width and field_ones[width] * value < 1 << window_width
 
-  claim field_of(field_ones[width] * value, field * width, width) == value by { cases width, field }
+  claim field_of(field_ones[width] * value, field * width, width) == value
 }
 
 // Whether a mask has all but the top bit of this field, and no carry can come from the one below.
@@ -97,9 +92,6 @@ proof fn CodeChecker.window_is_checked(
     } by {
       start = (at - done) * @width
       @field_is_checked(codes, default, at - done)
-      prove 0 <= start and start + @width <= size
-      bits.lowest_keeps_bits(@flaws_of(codes, default), size)
-      prove not has_bit(found, start + @width - 1) by bits
       low_bits.field_is_number(codes, bytes, done * @width, start, @width)
     }
   }

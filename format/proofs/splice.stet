@@ -22,15 +22,6 @@ proof fn word_is_put(before: [u8], after: [u8], at: Int, word: u64) {
   claim starts_alike(after, before, at) and word_matches(word, after, at, 0, window_width)
 
   low_bits.load_matches(after, at >> 3)
-  prove every bit in 0..56 { has_bit(stored, bit + (at & 7)) == has_bit(word, bit) } by bits
-  prove every bit in 0..8 {
-    bit >= at & 7 or has_bit(stored, bit) == has_bit(before[at >> 3], bit)
-  } by bits
-
-  prove every bit in 8 * (at >> 3)..at { bit_at(after, bit) == bit_at(before, bit) } by {
-    prove bit_at(after, bit) == Int(has_bit(stored, bit - 8 * (at >> 3)))
-    prove bit_at(before, bit) == Int(has_bit(before[at >> 3], bit - 8 * (at >> 3)))
-  }
 }
 
 proof fn word_is_copied(words: [u8], before: [u8], after: [u8], shift: Int, byte: Int) {
@@ -50,15 +41,6 @@ proof fn word_is_copied(words: [u8], before: [u8], after: [u8], shift: Int, byte
   low_bits.load_matches(after, byte)
   low_bits.load_matches(words, byte)
   low_bits.load_matches(words, byte + 1)
-  prove every bit in 0..64 {
-    has_bit(stored, bit) == (has_bit(low, bit + shift) or has_bit(high, bit + shift - 8))
-  } by bits
-
-  prove every bit in 8 * byte..8 * byte + 64 {
-    bit_at(after, bit) == bit_at(words, bit + shift)
-  } by {
-    prove bit_at(after, bit) == Int(has_bit(stored, bit - 8 * byte))
-  }
 }
 
 proof fn row_is_copied(from: [u8], before: [u8], after: [u8], start: Int, at: Int, count: Int) {
@@ -81,12 +63,6 @@ proof fn row_is_copied(from: [u8], before: [u8], after: [u8], start: Int, at: In
     and has_copy(after, at, from, start, count + 8 * row_size)
 
   bits.slice_has_same_bits(after, target, target + row_size)
-  bits.slice_has_same_bits(from, source, source + row_size + 1)
-  prove every bit in at + count..at + count + 8 * row_size {
-    bit_at(after, bit) == bit_at(from, bit - at + start)
-  } by {
-    prove bit_at(after, bit) == bit_at(after[target..][..row_size], bit - 8 * target)
-  }
 }
 
 // Returns where the run of fields that comes before this step ends.
@@ -117,18 +93,12 @@ pub proof fn start_is_kept(values: [Int], steps: [Step], width: Int, index: Int)
   decreases steps.size - index
   claim values[..run_end(values, steps, index)].is_prefix_of(spliced(values, steps, index))
 
-  unfold spliced(values, steps, index)
   if index < steps.size { start_is_kept(values, steps, width, index + 1) }
 }
 
 proof fn fields_are_kept(before: [u8], after: [u8], width: Width, values: [Int]) {
   require has_fields(before, width, values), starts_alike(after, before, values.size * width)
   claim has_fields(after, width, values)
-
-  prove every at, value in values { number_at(after, at * width, width) == value } by {
-    prove at * width + width <= values.size * width
-    low_bits.same_bits_give_same_number(after, at * width, before, at * width, width)
-  }
 }
 
 proof fn run_is_copied(
@@ -155,13 +125,10 @@ proof fn run_is_copied(
 
   wanted = spliced(values, steps, 0)
   start_is_kept(values, steps, width, index)
-  fields_are_kept(before, after, width, wanted[..done])
   prove every at in done..done + end - read_count {
     number_at(after, at * width, width) == wanted[at]
   } by {
     source = at - done + read_count
-    prove wanted[done..][at - done] == values[source]
-    prove done * width <= at * width and source * width + width <= end * width
     low_bits.same_bits_give_same_number(after, at * width, from, source * width, width)
   }
 }
@@ -187,8 +154,6 @@ proof fn step_is_taken(
 
   wanted = spliced(values, steps, 0)
   start_is_kept(values, steps, width, index + 1)
-  unfold spliced(values, steps, index)
-  fields_are_kept(before, after, width, wanted[..done])
   bits.bits_make_number(after, done * width, width, u64(step.value))
   prove if step.adds { wanted[done..].first() == step.value }
 }
@@ -212,13 +177,6 @@ proof fn splice_ends(
   claim are_fields(after[..size], width, spliced(values, steps, 0))
 
   wanted = spliced(values, steps, 0)
-  unfold spliced(values, steps, steps.size)
-  prove wanted[..done] == wanted
   fields_are_kept(before, after, width, wanted)
   bits.slice_has_same_bits(after, 0, size)
-  prove every at in done * width..8 * size { bit_at(after, at) == 0 } by {
-    prove not has_bit(0, at - done * width)
-  }
-
-  bits.padded_fields_are_written(after, width, wanted)
 }

@@ -14,11 +14,7 @@ proof fn block_is_added(blocks: [Block], added: Block, entries: [Entry], more: [
   claim every which in 0..4 {
     largest_field(blocks + [added], which)
       == max(largest_field(blocks, which), added.field(which, bodies_of(blocks).size))
-  } by {
-    unfold largest_field(blocks + [added], which)
   }
-
-  prove every at in 0..=blocks.size { (blocks + [added])[..at] == blocks[..at] }
 }
 
 spec fn are_totals(blocks_before: [Int], bytes_before: [Int], sections: [Section]) -> Bool {
@@ -45,8 +41,6 @@ pub proof fn section_is_added(sections: [Section], at: Int) {
   } by {
     stored.largest_fields_join(before, own, which)
   }
-
-  prove sections[..at + 1] == sections[..at] + [sections[at]]
 }
 
 // The first parts are the sections' entries, and the rest are their bodies.
@@ -159,7 +153,6 @@ proof fn runs_are_alike(
 
   if count > 0 {
     runs_are_alike(sections, carriers, blocks, palette, count - 1)
-    section_is_added(sections, count - 1)
   }
 }
 

@@ -122,8 +122,6 @@ pub fn Header.unpack(self, body: [u8], edit listing: Listing) -> Bool {
   codes_start = @codes_start()
   var previous = -1
   for rank, offset in listing.offsets {
-    invariant listing.carriers.size == rank
-      and listing.carriers.all(carrier => @lists(body, carrier))
     invariant previous == (listing.offsets.get(rank - 1) else -1)
       and rising.is_set(listing.offsets[..rank], previous + 1)
 

@@ -60,7 +60,6 @@ pub fn converted(bytes: [u8]) -> Image? {
   })
 
   proof sections_have_spans(sections, entries, sections.size)
-  proof stored.neighbors_are_apart(writer.blocks_of(sections))
   writer.finish(sections, palette, newest_move)
 }
 
@@ -91,10 +90,7 @@ fn converted_section(entries: [Entry], bytes: [u8], palette: Palette) -> Section
   claim result.palette_size == palette.carriers.size and have_spans(result.blocks, entries)
 
   var section = Section(palette), listing = Listing {}
-  for at, entry in entries {
-    invariant section.palette_size == palette.carriers.size
-      and have_spans(section.blocks, entries[..at])
-
+  for entry in entries {
     if not entry.header.unpack(bytes[entry.start..], edit listing) { panic("it was checked") }
     section.add_listed(entry.first_key, edit listing, palette)
   }

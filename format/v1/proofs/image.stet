@@ -43,8 +43,5 @@ proof fn sections_have_spans(sections: [Section], entries: [Entry], count: Size)
     entries[..min(count * blocks_per_section, entries.size)],
   )
 
-  if count > 0 {
-    sections_have_spans(sections, entries, count - 1)
-    writer.section_is_added(sections, count - 1)
-  }
+  if count > 0 { sections_have_spans(sections, entries, count - 1) }
 }
