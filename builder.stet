@@ -18,7 +18,7 @@ import ./format/block as bodies
 import ./format/contents { Contents }
 import ./format/image { Image }
 import ./format/layout { Entry }
-import ./format/listing { Carrier, Listing }
+import ./format/listing { Carrier, Listing, Tally }
 import ./format/palette as palettes { Palette, Seen }
 import ./format/splice { Edit }
 import ./format/stored { Block, are_alike, are_apart }
@@ -256,8 +256,9 @@ type Builder {
   edits: List<Edit> = [],
   before: Listing = Listing {},
   after: Listing = Listing {},
+  tally: Tally = Tally(),
 }
-  claim @section.palette_size == @palette.carriers.size
+  claim @section.palette_size == @palette.carriers.size and @tally.is_clear()
   // The moves that are left are those of the section's that come after its last block so far.
   claim are_by_number(@moves) and @moves.all(move => @palette.carriers.has(move.carrier))
   claim @moves_left.size <= @moves.size and @moves_left == @moves[@moves.size - @moves_left.size..]
@@ -358,7 +359,7 @@ simd fn Builder.add_old(edit self, base: Image, index: Size) fails Refused {
   if moves.is_empty() { return @section.add_copy(entry, body) }
 
   list_edits(entry, body, moves, @palette, edit @edits)
-  if @section.add_edited(entry, body, @edits) {
+  if @section.add_edited(entry, body, @edits, edit @tally) {
     proof edits_make_moves(source, @section.blocks[@section.blocks.size - 1], @edits, moves)
     return
   }
@@ -422,7 +423,7 @@ fn Builder.add_moved(edit self, first_key: Int, moves: [Move]) {
     and source.gives(block, @palette.carriers, moves)
 
   merge(@before, first_key, moves, @palette, edit @after)
-  @section.add(first_key, edit @after)
+  @section.add(first_key, edit @after, edit @tally)
 }
 
 fn merge(before: Listing, first_key: Int, moves: [Move], palette: Palette, edit after: Listing) {

@@ -1,5 +1,5 @@
 import crc
-import ./listing { Listing }
+import ./listing { Listing, Tally }
 import ./palette { Palette }
 import ./writer { Section }
 
@@ -10,10 +10,10 @@ fn image_of(
   newest_move: u64,
   list: fn(Int, edit Listing) -> Int,
 ) -> Image {
-  var section = Section(palette), listing = Listing {}
+  var section = Section(palette), listing = Listing {}, tally = Tally()
   for index in 0..block_count {
     first_key = list(index, edit listing)
-    section.add_listed(first_key, edit listing, palette)
+    section.add_listed(first_key, edit listing, palette, edit tally)
   }
 
   writer.finish([section], palette, newest_move)

@@ -17,18 +17,18 @@ import ./stored { Block, are_alike, are_apart, are_sound, bodies_of, largest_fie
 
 pub const blocks_per_section = 1024
 
-// Each entry's start counts from the section's own first body.
+// Each entry's start counts from the section's own first body. All of an image's sections are held
+// until they're joined, so scratch space belongs to whoever is writing one.
 pub type Section {
   code_width: CodeWidth,
   entries: List<Entry> = [],
   bodies: List<u8> = [],
   largest: Fields = [0; 4],
-  tally: Tally = Tally(),
   pub readonly palette_size: ProofOnly<Int>,
   pub readonly blocks: ProofOnly<List<Block>> = proof_only([]),
 }
   claim 0 <= @palette_size <= 1 << 16 and @code_width == palettes.code_width(@palette_size)
-  claim are_sound(@blocks, @palette_size) and @tally.is_clear()
+  claim are_sound(@blocks, @palette_size)
   claim layout.are_entries_of(@entries, @blocks) and @bodies == bodies_of(@blocks)
   claim every which in 0..4 { @largest[which] == largest_field(@blocks, which) }
 
@@ -55,13 +55,13 @@ pub spec fn Section.has_added(self, earlier: Section, first_key: Int, contents: 
 }
 
 // The listing holds codes.
-pub fn Section.add(edit self, first_key: Int, edit listing: Listing) {
+pub fn Section.add(edit self, first_key: Int, edit listing: Listing, edit tally: Tally) {
   spec contents = (old listing).contents()
-  proved require contents.is_valid() and contents.is_below(@palette_size)
-  claim @has_added(old self, first_key, contents)
+  proved require contents.is_valid() and contents.is_below(@palette_size) and tally.is_clear()
+  claim @has_added(old self, first_key, contents) and tally.is_clear()
 
   start = @bodies.size
-  header = block.write(edit listing, @code_width, edit @tally, edit @bodies)
+  header = block.write(edit listing, @code_width, edit tally, edit @bodies)
   add_entry(Entry { first_key, header, start }, edit @entries, edit @largest)
   spec added = Block { first_key, header, body: @bodies[start..], contents: listing.contents() }
   proof block_is_added(@blocks, added, old @entries, @entries)
@@ -69,12 +69,19 @@ pub fn Section.add(edit self, first_key: Int, edit listing: Listing) {
 }
 
 // Does the same for a listing that holds carriers.
-pub fn Section.add_listed(edit self, first_key: Int, edit listing: Listing, palette: Palette) {
+pub fn Section.add_listed(
+  edit self,
+  first_key: Int,
+  edit listing: Listing,
+  palette: Palette,
+  edit tally: Tally,
+) {
   spec contents = (old listing).contents()
-  proved require contents.is_valid() and @palette_size == palette.carriers.size
+  proved require contents.is_valid() and @palette_size == palette.carriers.size and tally.is_clear()
   proved require palette.carriers.has(listing.default)
     and listing.carriers.all(carrier => palette.carriers.has(carrier))
   claim @palette_size == old @palette_size and @blocks.size == old @blocks.size + 1
+  claim tally.is_clear()
   claim @blocks.last() is some(added)
     and @blocks == old @blocks + [added]
     and added.first_key == first_key
@@ -89,7 +96,7 @@ pub fn Section.add_listed(edit self, first_key: Int, edit listing: Listing, pale
     listing.carriers[at] = palette.code_of(listing.carriers[at])
   }
 
-  @add(first_key, edit listing)
+  @add(first_key, edit listing, edit tally)
 }
 
 // Adds a block of an image that has the same palette, without unpacking it.
@@ -118,9 +125,17 @@ pub spec fn Section.can_take(self, entry: Entry, body: Sound) -> Bool {
 }
 
 // Does the same with a few changes. Returns false, and adds nothing, if it has to be unpacked.
-pub inline fn Section.add_edited(edit self, entry: Entry, body: Sound, edits: [Edit]) -> Bool {
+pub inline fn Section.add_edited(
+  edit self,
+  entry: Entry,
+  body: Sound,
+  edits: [Edit],
+  edit tally: Tally,
+) -> Bool {
   spec contents = block.edited(body.contents, edits, 0)
   proved require @can_take(entry, body) and block.can_edit(body.contents, edits, @palette_size)
+  proved require tally.is_clear()
+  claim tally.is_clear()
   claim if result {
     @has_added(old self, entry.first_key, contents)
   } else {
@@ -128,7 +143,7 @@ pub inline fn Section.add_edited(edit self, entry: Entry, body: Sound, edits: [E
   }
 
   start = @bodies.size
-  header = entry.header.write_edited(body, edits, edit @tally, edit @bodies) else return false
+  header = entry.header.write_edited(body, edits, edit tally, edit @bodies) else return false
   add_entry(Entry { ..entry, header, start }, edit @entries, edit @largest)
   spec added = Block { first_key: entry.first_key, header, body: @bodies[start..], contents }
   proof entry.header.is_read(body)
@@ -328,16 +343,16 @@ fn recoded_section(base: Image, carriers: [Carrier], palette: Palette, at: Size)
   claim result.palette_size == palette.carriers.size
   claim are_alike(result.blocks, palette.carriers, run, carriers)
 
-  var section = Section(palette), listing = Listing {}
+  var section = Section(palette), listing = Listing {}, tally = Tally()
   start = at * blocks_per_section
   for index in start..min(start + blocks_per_section, base.block_count()) {
-    invariant section.palette_size == palette.carriers.size
+    invariant section.palette_size == palette.carriers.size and tally.is_clear()
 
     proof base.body_is_sound(index)
     entry = base.entry(index)
     entry.header.unpack(base.body(entry), edit listing)
     listing.decode(carriers)
-    section.add_listed(entry.first_key, edit listing, palette)
+    section.add_listed(entry.first_key, edit listing, palette, edit tally)
     prove section.blocks[index - start].is_like(palette.carriers, base.blocks[index], carriers)
   }
 

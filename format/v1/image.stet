@@ -21,7 +21,7 @@ part proofs/image
 import parallel
 import ./block { Encoder, Header }
 import ../image { Image }
-import ../listing { Listing }
+import ../listing { Listing, Tally }
 import ../palette { Palette, Seen }
 import ../stored { Block }
 import ../writer { Section, blocks_per_section }
@@ -89,10 +89,10 @@ fn converted_section(entries: [Entry], bytes: [u8], palette: Palette) -> Section
   )
   claim result.palette_size == palette.carriers.size and have_spans(result.blocks, entries)
 
-  var section = Section(palette), listing = Listing {}
+  var section = Section(palette), listing = Listing {}, tally = Tally()
   for entry in entries {
     if not entry.header.unpack(bytes[entry.start..], edit listing) { panic("it was checked") }
-    section.add_listed(entry.first_key, edit listing, palette)
+    section.add_listed(entry.first_key, edit listing, palette, edit tally)
   }
 
   section
