@@ -92,7 +92,8 @@ a call can't panic.
 - `lookup` and `lookup_all` give just those answers. Neither can panic, on any table, even one that
   was opened from forged bytes. `lookup` never allocates.
 - `Number.parse` accepts exactly the texts of 1 to 18 digits. It keeps their value and their length,
-  so two different texts never make the same number.
+  so two different texts never make the same number. `plus` counts on by just that many, and gives
+  none exactly if no number of that length is there.
 
 **Refusals**
 - `build` and `fold` accept their input exactly if each assignment is a block, no two blocks overlap,
@@ -123,7 +124,7 @@ a call can't panic.
 - That an image of version 1 opens as the same table. It's only proved to become a sound one.
 - That the bytes are laid out as format/ describes them, so that other copies of the package can read
   them. The proofs only show that this one's writers and readers agree.
-- `Number.plus`, and a number's text.
+- A number's text.
 - test/full_size.stet builds, opens and folds five million moves on several cores, and checks the
   answers against a Map.
 

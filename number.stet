@@ -181,9 +181,20 @@ pub fn is_run_of_numbers(first_key: Int, count: Int) -> Bool {
 
 // Returns the number that's `steps` further on, or none if no number of the same length is.
 pub fn Number.plus(self, steps: Int) -> Number? {
+  spec lowest = powers_of_ten[@digit_count()]
+  claim (result is not none) == (lowest <= @key + steps < 2 * lowest)
+  claim if result is some(next) {
+    next.key == @key + steps and next.digit_count() == @digit_count()
+  }
+
   key = try @key.checked_add(steps)
   all_zeros = powers_of_ten[@digit_count()]
   if all_zeros <= key < 2 * all_zeros { Number { key } } else { none }
+}
+
+// The rule that a block's ends are of one length goes by this count.
+pub proof fn every_digit_is_counted(digits: Str) {
+  claim if Number.parse(digits) returns number { number.digit_count() == digits.size }
 }
 
 // However many zeros they begin with, numbers of different lengths are never confused.

@@ -68,10 +68,18 @@ pub fn Table.fold(self, assignments: [Assignment], moves: [Move]) -> Table fails
 }
 
 // Returns 0 if there have been no moves.
-pub fn Table.newest_move_time(self) -> u64 { @image.newest_move() }
+pub fn Table.newest_move_time(self) -> u64 {
+  claim result == @image.newest_move()
+
+  @image.newest_move()
+}
 
 // Returns the image, to save or send.
-pub fn Table.bytes(self) -> [u8] { @image.bytes }
+pub fn Table.bytes(self) -> [u8] {
+  claim result == @image.bytes
+
+  @image.bytes
+}
 
 // Folding into a table that was built gives the same bytes as building from both days' changes.
 pub proof fn folding_is_building(
