@@ -3,7 +3,8 @@
 //
 // The classic split leaves one or two buckets for each offset. This one takes at least eight low
 // bits, and keeps those eight in bytes of their own. Then one comparison of a group's bytes rules
-// out most offsets that aren't in the set, with no need to count through the highs.
+// out most offsets that aren't in the set, with no need to count through the highs. However sparse
+// the set is, a bucket spans at most 2^56 offsets, and so does a classic one.
 //
 //   tails   each offset's lowest eight bits
 //   ranks   for groups that each span 16 classic buckets, or one of ours if that's more, and so

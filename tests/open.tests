@@ -70,6 +70,17 @@ test "bytes that version 1 of the package wrote still open" {
   expect table.newest_move_time() == 9
 }
 
+// The plain writer can't spell out a block this large, where a list's low bits are at their limit.
+test "so does the largest block, as version 1 wrote it" {
+  hex = "4d504e015b24efc801000000000000000100000000000000"
+    + "0200030000058000000000000000004ef330a64b9bb6ffff63a7b3b6e002"
+    + "000064a7b3b6e00d000064a7b3b6e00d18000000000001000300000000000200"
+  (first, middle, last) = ("0".repeat(18), "123456789012345678", "9".repeat(18))
+  moves = [move(first, 2, time: 1), move(middle, 3, time: 1), move(last, 2, time: 1)]
+  table = open(codec.from_hex(hex) else panic("it's hex"))
+  expect table.bytes() == build([block(first, last, 1)], moves).bytes()
+}
+
 test "other files and later versions are named as such" {
   expect open([]) fails :not_an_image
   expect open("number,carrier\n5551234,2\n".bytes) fails :not_an_image

@@ -1,5 +1,6 @@
 // Version 1's set of offsets as an Elias-Fano list. Each offset is split into its low bits, and its
-// high bits, which name its bucket. The split leaves one or two buckets for each offset.
+// high bits, which name its bucket. The split leaves one or two buckets for each offset, but
+// takes at most 56 low bits.
 //
 //   ranks   for each group of 64 buckets, how many offsets are before it. Each is as wide as the
 //           count
