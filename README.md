@@ -47,7 +47,8 @@ and runs.
 
 A carrier is an id from 0 to 65,535. A block is any range of numbers of one length. A move's time is
 a u64 in a unit of your choice. The move with the greatest time wins, and of two at one time, the one
-that's listed or folded in later.
+that's listed or folded in later. Check times before you pass them in, since one that's far in the
+future makes every real move after it `late`.
 
 `build` and `fold` take all of their input or none. They fail with a `Refused`, which is one of:
 
@@ -127,6 +128,8 @@ a call can't panic.
 - A number's text.
 - test/full_size.stet builds, opens and folds five million moves on several cores, and checks the
   answers against a Map.
+- How much memory a call takes. test/memory.stet limits it for a million blocks, with few carriers and
+  with all of them.
 
 Indexes and sums that the compiler can't prove safe are checked at run time. So are a few `require`
 lines, such as that the search index is given rising keys.
