@@ -11,7 +11,7 @@ part proofs/fold
 import parallel
 import ./changes {
   Assignment, Move, Refused, are_by_number, are_in_order, carrier_after, latest_move, latest_moves,
-  newest_time, sorted_blocks,
+  sorted_blocks,
 }
 import ./format/bits { Sound }
 import ./format/block as bodies
@@ -23,6 +23,7 @@ import ./format/palette as palettes { Palette, Seen }
 import ./format/splice { Edit }
 import ./format/stored { Block, are_alike, are_apart }
 import ./format/writer { Section, blocks_of }
+import ./late
 import ./number { Number }
 import ./rules
 import ./survey { Survey }
@@ -50,12 +51,14 @@ internal fn fold(
   claim if succeeds { rules.is_fold(result, base, assignments, moves) }
 
   blocks = sorted_blocks(assignments) catch refusal {
-    _ = newest_time(moves, since: base.newest_move())  // A late move is the first to be refused.
+    // A late move is the first to be refused, and new blocks have no bearing on which are.
+    late.check(base, Survey(moves, choose_cuts(base, [], moves, grain), since: base.newest_move()))
     fail refusal
   }
 
   cuts = choose_cuts(base, blocks, moves, grain)
   found = Survey(moves, cuts, since: base.newest_move())
+  late.check(base, found)
 
   palette = palette_for(base, blocks, found)
   newest = found.newest()

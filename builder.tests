@@ -78,7 +78,12 @@ test "ties in time, and late moves, are settled across the pieces of a long list
   built = fold(writer.empty(), blocks, moves)
   expect built.carrier_of(1003) == 3 and built.carrier_of(1004) == 9994 and built.newest_move() == 6
 
-  for edit move in moves[..5000] { move.time = 6 }
+  // Each number's last move decides, and only 1003 was given another carrier by the build.
+  moves[3].time = 5
   backward = Assignment { first: number_near(21), last: number_near(20), carrier: 1 }
-  expect fold(built, each([], [backward]), moves) fails :late(named) and named == moves[5000]
+  expect fold(built, each([], [backward]), moves) fails :late(named) and named == moves[9993]
+
+  // Now a move in the first piece decides instead, and it's no older than the table's newest.
+  moves[3].time = 6
+  expect fold(built, [], moves).bytes == built.bytes
 }

@@ -59,19 +59,12 @@ internal spec fn is_newest(time: Int, moves: [Move], since: Int) -> Bool {
     and (time == since or moves.any(move => move.time == time))
 }
 
-// Returns the time of a table's newest move once these are folded in. The table doesn't know when
-// each number last moved, so a move from before `since` might undo a later one, and is refused.
-internal fn newest_time(moves: [Move], since: u64) -> u64 fails Refused {
-  claim fails == moves.any(move => move.time < since)
-  claim if fails { fails :late(_) }
-  claim if succeeds { result >= since and moves.all(move => move.time <= result) }
-  claim if succeeds { result == since or moves.any(move => move.time == result) }
+// Returns the time of a table's newest move once these are folded in.
+internal fn newest_time(moves: [Move], since: u64) -> u64 {
+  claim is_newest(result, moves, since)
 
   var newest = since
-  for move in moves {
-    if move.time < since { fail :late(move) }
-    newest = max(newest, move.time)
-  }
+  for move in moves { newest = max(newest, move.time) }
 
   newest
 }

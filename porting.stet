@@ -57,7 +57,9 @@ pub fn Table.lookup_all(self, phones: [Number]) -> List<Carrier?> {
 
 // Returns a fresh table that also has these blocks and moves, and leaves this one as it is. The new
 // one has the same bytes as a build from all the blocks and moves so far, with these listed last.
-// No move may be older than `newest_move_time`.
+//
+// A move may be older than `newest_move_time`. It's only refused as late if it's the one that
+// decides its number's carrier, and this table gives that number another.
 pub fn Table.fold(self, assignments: [Assignment], moves: [Move]) -> Table fails Refused {
   claim (fails :late(_)) == rules.has_late_move(@image, moves)
   claim succeeds

@@ -2,7 +2,7 @@
 
 part proofs/rules
 
-import ./changes { Assignment, Move, carrier_after, is_newest }
+import ./changes { Assignment, Move, carrier_after, is_newest, wins_at }
 import ./format/image { Image }
 import ./format/listing { Carrier }
 import ./format/stored { Block }
@@ -61,8 +61,20 @@ internal spec fn can_add(base: Image, assignments: [Assignment], moves: [Move]) 
     and moves.all(move => base.covers(move.number.key) or is_assigned(assignments, move.number.key))
 }
 
+// Whether a move would change a number that the image has, and may have been overtaken already.
+internal spec fn is_in_doubt(base: Image, move: Move) -> Bool {
+  base.covers(move.number.key)
+    and move.time < base.newest_move()
+    and base.answer(move.number.key) != move.carrier
+}
+
+// Only the move that decides a number's carrier can be late.
+internal spec fn is_late_at(base: Image, moves: [Move], at: Int) -> Bool {
+  0 <= at < moves.size and wins_at(moves, at) and is_in_doubt(base, moves[at])
+}
+
 internal spec fn has_late_move(base: Image, moves: [Move]) -> Bool {
-  moves.any(move => move.time < base.newest_move())
+  any at in 0..moves.size { is_late_at(base, moves, at) }
 }
 
 // Whether this is the image of these blocks and moves.

@@ -4,7 +4,7 @@
 part proofs/survey
 
 import parallel
-import ./changes { Move, Refused, is_newest, newest_time }
+import ./changes { Move, is_newest, newest_time }
 import ./format/listing { Carrier }
 import ./format/palette { Seen }
 
@@ -29,7 +29,7 @@ internal spec fn moves_of_section(moves: [Move], cuts: [Int], section: Int) -> L
 
 // In a piece's share of `places`, those from starts[k] up to starts[k + 1] are of section k's
 // moves.
-type Piece { starts: List<u32>, is_late: Bool, newest: u64, carriers: List<Carrier> }
+type Piece { starts: List<u32>, has_old_move: Bool, newest: u64, carriers: List<Carrier> }
 
 // Each piece's places are in the order of their sections, and then in the order of the list. They
 // share one large list, since that memory can be used again for the image.
@@ -42,7 +42,6 @@ internal type Survey {
   pub readonly since: u64,
 }
   claim @piece_size > 0 and @places.size == @moves.size
-  claim not @pieces.any(piece => piece.is_late)
   claim @pieces.size == @moves.size.ceil_div(@piece_size)
   claim every at, piece in @pieces {
     piece.describes(
@@ -53,15 +52,11 @@ internal type Survey {
     )
   }
 
-// Refuses the first move that's older than `since`.
-internal fn Survey.new(moves: [Move], cuts: [Int], since: u64) -> Survey fails Refused {
+// `since` is the time of the table's newest move, and a move from before it is an old one.
+internal fn Survey.new(moves: [Move], cuts: [Int], since: u64) -> Survey {
   require cuts.size < 1 << 16
   proved require cuts.sorted((a, b) => a < b)
-  claim fails == moves.any(move => move.time < since)
-  claim if fails { fails :late(_) }
-  claim if succeeds {
-    result.moves == moves and result.cuts == cuts and result.since == since
-  }
+  claim result.moves == moves and result.cuts == cuts and result.since == since
 
   piece_size = (moves.size / min_piece_count).clamp(min_piece_size, max_piece_size)
   var places = List.filled(moves.size, u16(0))
@@ -75,12 +70,6 @@ internal fn Survey.new(moves: [Move], cuts: [Int], since: u64) -> Survey fails R
     piece.describes(part_of(moves, piece_size, at), part_of(places, piece_size, at), cuts, since)
   }
 
-  prove every at, move in moves { move.time >= since or pieces[at / piece_size].is_late }
-
-  // The check of the whole list names the first late move. A pass that failed would hide its
-  // results from the proof.
-  if pieces.any(piece => piece.is_late) { _ = newest_time(moves, since) }
-
   Survey { moves, cuts, piece_size, pieces, places, since }
 }
 
@@ -88,16 +77,18 @@ fn Piece.new(moves: [Move], cuts: [Int], since: u64, edit places: [u16]) -> Piec
   proved require cuts.sorted((a, b) => a < b), places.size == moves.size
   claim result.describes(moves, places, cuts, since)
 
-  var starts = List.filled(cuts.size + 3, u32(0)), named = Seen()
+  var starts = List.filled(cuts.size + 3, u32(0)), named = Seen(), has_old_move = false
   sections = moves.map(move => u16(cuts.partition_point(cut => cut <= move.number.key)))
 
   for at, move in moves {
     invariant starts.size == cuts.size + 3 and starts[0] == 0 and starts[1] == 0
     invariant every done in 0..at { named.has(moves[done].carrier) }
     invariant every k in 0..=cuts.size { starts[k + 2] == count_in(sections, at, k) }
+    invariant has_old_move == moves[..at].any(done => done.time < since)
 
     starts[Int(sections[at]) + 2] += 1
     named.add(move.carrier)
+    if move.time < since { has_old_move = true }
   }
 
   // Each start is one place late for now, and is counted up to the next section's.
@@ -139,8 +130,17 @@ fn Piece.new(moves: [Move], cuts: [Int], since: u64, edit places: [u16]) -> Piec
     section_is_listed(moves, cuts, sections, places, k, moves.size)
   }
 
-  (newest, is_late) = (newest_time(moves, since), false) catch _ { (since, true) }
-  Piece { starts, is_late, newest, carriers: named.list() }
+  Piece { starts, has_old_move, newest: newest_time(moves, since), carriers: named.list() }
+}
+
+internal fn Survey.has_old_move(self) -> Bool {
+  claim result == @moves.any(move => move.time < @since)
+
+  prove every at, move in @moves {
+    move.time >= @since or @pieces[at / @piece_size].has_old_move
+  }
+
+  @pieces.any(piece => piece.has_old_move)
 }
 
 // Returns the time of a table's newest move once these are folded in.

@@ -27,8 +27,8 @@ spec fn lists(places: [u16], start: Int, end: Int, moves: [Move], wanted: [Move]
 
 spec fn Piece.describes(self, moves: [Move], places: [u16], cuts: [Int], since: u64) -> Bool {
   opaque
-  @is_late == moves.any(move => move.time < since)
-    and (@is_late or is_newest(@newest, moves, since))
+  @has_old_move == moves.any(move => move.time < since)
+    and is_newest(@newest, moves, since)
     and moves.all(move => @carriers.has(move.carrier))
     and @starts.size == cuts.size + 3
     and every k in 0..=cuts.size {

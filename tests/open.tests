@@ -208,7 +208,7 @@ test "a spare carrier, a field that's too wide and a needless bitmap are all ref
   expect open(with_checksum_mended(forged)) fails :malformed
 }
 
-// A fold into it would refuse moves as late, though nothing has ever moved.
+// A fold into it would keep that time, and then refuse moves as late for one that never happened.
 test "a table with no blocks can't have had a move" {
   var forged = image_in(each(Version.all), [], [])
   forged[16] = 1
