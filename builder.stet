@@ -39,6 +39,9 @@ const samples_per_cut = 16
 const usual_move_size = 3
 const spare_size = 128
 
+// A block with this many moves is unpacked, unless it has over twice as many exceptions.
+const many_moves = 4096
+
 internal fn fold(
   base: Image,
   assignments: [Assignment],
@@ -361,10 +364,13 @@ simd fn Builder.add_old(edit self, base: Image, index: Size) fails Refused {
   body = base.body(entry)
   if moves.is_empty() { return @section.add_copy(entry, body) }
 
-  list_edits(entry, body, moves, @palette, edit @edits)
-  if @section.add_edited(entry, body, @edits, edit @tally) {
-    proof edits_make_moves(source, @section.blocks[@section.blocks.size - 1], @edits, moves)
-    return
+  // Each edit takes a search, which is slow in a long run. A day that made one might be repeated.
+  if moves.size < many_moves or 2 * moves.size < entry.header.exception_count {
+    list_edits(entry, body, moves, @palette, edit @edits)
+    if @section.add_edited(entry, body, @edits, edit @tally) {
+      proof edits_make_moves(source, @section.blocks[@section.blocks.size - 1], @edits, moves)
+      return
+    }
   }
 
   entry.header.unpack(body, edit @before)

@@ -23,11 +23,14 @@ internal fn check(base: Image, found: Survey) fails Refused {
 // Returns the late moves of some numbers, given all of their moves.
 fn late_among(base: Image, take moves: List<Move>) -> List<Move> {
   newest = base.newest_move()
-  latest_moves(moves).filter(move => {
-    move.time < newest
-      and base.carrier_of(move.number.key) is some(carrier)
-      and carrier != move.carrier
-  })
+  older = latest_moves(moves).filter(move => move.time < newest)
+  carriers = base.carriers_of(older.map(move => move.number))
+  var late = List<Move>()
+  for at, move in older {
+    if carriers[at] is some(carrier) and carrier != move.carrier { late.push(move) }
+  }
+
+  late
 }
 
 // Of the copies of a move, the last is the one that decides. So this searches from the end, until

@@ -53,6 +53,19 @@ fn time_crowded_block() {
   time_table("one long run", table, List.filled_by(10_000, index => numbers[index * 100]))
 }
 
+// This is the worst case for repeating a day, since a run is quick to write and slow to search.
+fn time_repeated_run() {
+  (first, last) = (Number.parse("0".repeat(18)), Number.parse("9".repeat(18)))
+  day = List.filled_by(moves_in_a_day, index => {
+    number = first.plus(index) else panic("the block has room")
+    porting.Move { number, carrier: 2, time: u64(index) }
+  })
+
+  table = porting.build([porting.Assignment { first, last, carrier: 1 }], [])
+  folded = timed("fold in one long run", () => table.fold([], day))
+  _ = timed("fold it in again", () => folded.fold([], day))
+}
+
 fn main() {
   var country = Country(block_count)
   moves = country.moves(move_count)
@@ -60,11 +73,13 @@ fn main() {
 
   built = timed("build", () => porting.build(country.blocks, moves))
   table = timed("open", () => porting.open(built.bytes()))
-  _ = timed("fold in a day", () => table.fold([], day))
+  folded = timed("fold in a day", () => table.fold([], day))
+  _ = timed("fold it in again", () => folded.fold([], day))
   Console.print("{"image".pad_end(32)} {table.bytes().size.with_commas()} bytes")
 
   time_table("any number", table, country.numbers(lookup_count))
   time_table("moved numbers", table, moves[..lookup_count].map(move => move.number))
   time_small_table()
   time_crowded_block()
+  time_repeated_run()
 }

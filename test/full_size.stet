@@ -22,6 +22,26 @@ fn check_answers(table: Table, blocks: [Assignment], moves: [Move], others: [Num
   }
 }
 
+// The best of several, since the machine may be busy.
+fn time_to_fold(table: Table, day: [Move]) -> Duration {
+  var best = 1h
+  for _ in 0..9 {
+    start = Clock.monotonic()
+    _ = table.fold([], day) catch refusal { panic("{refusal}") }
+    best = min(best, Clock.monotonic() - start)
+  }
+
+  best
+}
+
+fn check_repeating(table: Table, day: [Move]) {
+  folded = table.fold([], day)
+  if folded.fold([], day).bytes() != folded.bytes() { panic("repeating a day changed the table") }
+
+  (once, again) = (time_to_fold(table, day), time_to_fold(folded, day))
+  if again > once * 4 { panic("a day took {once} to fold in, and {again} to repeat") }
+}
+
 fn main() {
   var country = Country(block_count: 100_000)
   var moves = country.moves(5_000_000)
@@ -35,6 +55,9 @@ fn main() {
   if table.bytes() != porting.build(country.blocks, moves).bytes() {
     panic("folding and building gave different bytes")
   }
+
+  if table.fold([], moves).bytes() != table.bytes() { panic("old moves changed the table") }
+  check_repeating(table, country.moves(100_000))
 
   others = country.numbers(1_000_000)
   check_answers(table, country.blocks, moves, others)

@@ -116,3 +116,12 @@ test "a fold across the change to wide ranks, and back" {
   expect narrow.fold([], moves[..1]).bytes() == wide.bytes()
   expect wide.fold([], [move("0000000", 1, time: 0)]).bytes() == narrow.bytes()
 }
+
+test "a block with thousands of moves in one day, whether it's edited or unpacked" {
+  blocks = [block("000000", "999999", 1)]
+  earlier = List.filled_by(each(8000, 9000), at => move((3 * at).zero_pad(6), 2, time: 0))
+  day = List.filled_by(each(4095, 4096), at => move(at.zero_pad(6), u16(1 + at % 2), u64(at)))
+  folded = build(blocks, earlier).fold([], day)
+  expect folded.bytes() == build(blocks, earlier + day).bytes()
+  expect folded.fold([], day).bytes() == folded.bytes()
+}
