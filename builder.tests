@@ -1,4 +1,4 @@
-import ./tests/history { Day, invent_days }
+import ./tests/history { Day, invent_days, invent_untidy_days }
 import ./tests/large_history { invent_large_days }
 
 // Returns the image's bytes or the refusal, whichever there is.
@@ -17,6 +17,14 @@ test "cutting the work into sections doesn't change the image" (seed: u64) {
   for day in invent_days(seed) {
     check_every_grain(base, day)
     base = fold(base, day.blocks, day.moves)
+  }
+}
+
+test "the cuts don't change which move is late either" (seed: u64) {
+  var base = writer.empty()
+  for day in invent_untidy_days(seed) {
+    check_every_grain(base, day)
+    base = fold(base, day.blocks, day.moves) catch _ { fold(base, day.blocks, []) }
   }
 }
 

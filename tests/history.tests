@@ -35,6 +35,29 @@ pub fn invent_days(seed: u64) -> List<Day> {
   days
 }
 
+// Returns days that also bring old moves: their new blocks' past moves, repeats of moves that came
+// before, and stragglers. So some of the days are late.
+pub fn invent_untidy_days(seed: u64) -> List<Day> {
+  var rng = random.new(i128(seed) + 1), days = invent_days(seed), known = List<Move>()
+  for edit day in days {
+    for edit move in day.moves {
+      if day.blocks.any(block => block.first <= move.number <= block.last) {
+        move.time = u64(rng.below(Int(move.time) + 1))
+      }
+    }
+
+    known.extend(day.moves)
+    for _ in 0..[0, 2, 6, 30][rng.below(4)] {
+      var extra = rng.choice(known) else break
+      if rng.chance(0.2) { extra.time = u64(rng.below(Int(extra.time) + 1)) }
+      if rng.chance(0.2) { extra.carrier = carriers[rng.below(carriers.size)] }
+      for _ in 0..rng.between(1, 2) { day.moves.insert(rng.below(day.moves.size + 1), extra) }
+    }
+  }
+
+  days
+}
+
 // Returns blocks and their sizes. Some touch, and some differ only in their leading zeros.
 fn invent_blocks(edit rng: random.Rng) -> List<(Assignment, Int)> {
   var blocks = List<(Assignment, Int)>()

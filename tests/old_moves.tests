@@ -2,6 +2,8 @@
 
 import porting { build }
 import ./helpers { ask, block, first_blocks, first_moves, first_table, move }
+import ./history { Day, all_of, invent_untidy_days }
+import ./plain
 
 test "a new block may come with its past moves" {
   blocks = [block("07700901000", "07700901999", 4)]
@@ -55,4 +57,44 @@ test "a late move is refused before a flaw in the blocks, and a harmless one isn
   expect table.fold([], [move("1", 2, time: 50), late]) fails :late(_)
   expect table.fold([backward], [harmless]) fails :not_a_block(_)
   expect table.fold([again], [harmless]) fails :assigned_twice(_)
+}
+
+// Returns how many days were late, and how many were accepted with an old move in an old block.
+fn check_history(days: [Day]) -> (Int, Int) {
+  var table = build([], []), so_far = Day {}, late_count = 0, harmless_count = 0
+  for day in days {
+    var accepted = copy day
+
+    // Each late move is taken out in turn, which can leave another one to decide.
+    while plain.first_late(accepted.moves, so_far.blocks, so_far.moves) is some(late) {
+      expect table.fold(accepted.blocks, accepted.moves) fails :late(named) and named == late
+      accepted.moves.retain(other => other != late)
+    }
+
+    late_count += Int(accepted != day)
+    harmless_count += Int(accepted.moves.any(each_move => {
+      each_move.time < table.newest_move_time() and table.lookup(each_move.number) is not none
+    }))
+
+    table = table.fold(accepted.blocks, accepted.moves)
+    so_far = all_of([so_far, accepted])
+    expect table.bytes() == build(so_far.blocks, so_far.moves).bytes()
+    expect table.newest_move_time() == plain.newest_of(so_far.moves)
+    expect table.fold([], accepted.moves).bytes() == table.bytes()
+    expect table.fold([], so_far.moves).bytes() == table.bytes()
+  }
+
+  (late_count, harmless_count)
+}
+
+test "a fold is late where the plain version says, and otherwise gives a build's bytes" (
+  seed: u64,
+) {
+  _ = check_history(invent_untidy_days(seed))
+}
+
+// Without this, a change to the inventor could leave the test above passing, but idle.
+test "untidy histories have late days, and harmless old moves" {
+  counts = List.filled_by(30, seed => check_history(invent_untidy_days(u64(seed))))
+  expect counts.sum(count => count.0) >= 10 and counts.sum(count => count.1) >= 10
 }

@@ -20,6 +20,21 @@ pub fn carrier_of(digits: Str, blocks: [Assignment], moves: [Move]) -> Carrier? 
   carrier
 }
 
+// Returns the first of a day's moves that's late, for a table of these blocks and moves.
+pub fn first_late(day: [Move], blocks: [Assignment], moves: [Move]) -> Move? {
+  newest = newest_of(moves)
+  for at, move in day {
+    is_overtaken = day[..at].any(other => other.number == move.number and other.time > move.time)
+      or day[at + 1..].any(other => other.number == move.number and other.time >= move.time)
+    if is_overtaken or move.time >= newest { continue }
+
+    carrier = carrier_of(move.number.text(), blocks, moves) else continue
+    if carrier != move.carrier { return move }
+  }
+
+  none
+}
+
 // Returns each block's first key and the carrier of its every number, so they have to be small.
 pub fn spelled_out(blocks: [Assignment], moves: [Move]) -> List<(Int, List<Carrier>)> {
   moves_of = moves.group_by(move => move.number.text())
