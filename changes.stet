@@ -2,6 +2,7 @@
 
 part proofs/changes
 
+import parallel
 import ./format/listing { Carrier }
 import ./number { Number }
 
@@ -17,7 +18,12 @@ internal spec fn Assignment.is_a_block(self) -> Bool {
 // The time can be in any unit that later moves have more of, such as seconds or a serial number.
 pub data Move { number: Number, carrier: Carrier, time: u64 }
 
-pub type Refused = not_a_block(Assignment) | assigned_twice(Number) | unassigned(Move) | late(Move)
+pub type Refused =
+  | not_a_block(Assignment)
+  | assigned_twice(Number)
+  | unassigned(Move)
+  | late(Move)
+  | future(Move)
 
 pub Refused is Shown {
   fn text(self) -> Text {
@@ -26,8 +32,15 @@ pub Refused is Shown {
       :assigned_twice(number) => "{number} is in two blocks"
       :unassigned(move) => "{move.number} can't move, because it isn't in any block"
       :late(move) => "the move of {move.number} at {move.time} is older than the table's newest"
+      :future(move) => "the move of {move.number} at {move.time} is beyond the time limit"
     }
   }
+}
+
+// Refuses the first move whose time is beyond the limit, if there is one.
+internal fn check_times(moves: [Move], time_limit: u64?) fails Refused {
+  limit = time_limit else return
+  if parallel.find_where(moves, move => move.time > limit) is some(at) { fail :future(moves[at]) }
 }
 
 internal spec fn are_in_order(blocks: [Assignment]) -> Bool {

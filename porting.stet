@@ -25,10 +25,22 @@ pub type Table { image: Image }
 
 // The blocks and moves can be in any order. A number gets the carrier of its move with the greatest
 // time, and of two at one time, the one that's listed later.
-pub fn build(assignments: [Assignment], moves: [Move]) -> Table fails Refused {
-  claim succeeds == rules.can_build(assignments, moves) and not fails :late(_)
-  claim if succeeds { rules.is_build(result.image, assignments, moves) }
+//
+// `time_limit` is the latest time to believe. A move with a greater time refuses the whole call.
+pub fn build(assignments: [Assignment], moves: [Move], time_limit: u64? = none) -> Table
+    fails Refused {
+  spec future = rules.future_move(moves, time_limit)
+  claim if future is some(move) {
+    fails :future(named) and named == move
+  } else {
+    never fails :future(_)
+  }
 
+  claim succeeds == (future is none and rules.can_build(assignments, moves)) and not fails :late(_)
+  claim if succeeds { rules.is_build(result.image, assignments, moves) }
+  claim if succeeds and time_limit is some(limit) { result.image.newest_move() <= limit }
+
+  changes.check_times(moves, time_limit)
   Table { image: builder.fold(writer.empty(), assignments, moves) }
 }
 
@@ -60,12 +72,26 @@ pub fn Table.lookup_all(self, phones: [Number]) -> List<Carrier?> {
 //
 // A move may be older than `newest_move_time`. It's only refused as late if it's the one that
 // decides its number's carrier, and this table gives that number another.
-pub fn Table.fold(self, assignments: [Assignment], moves: [Move]) -> Table fails Refused {
-  claim (fails :late(_)) == rules.has_late_move(@image, moves)
-  claim succeeds
-    == (rules.can_add(@image, assignments, moves) and not rules.has_late_move(@image, moves))
-  claim if succeeds { rules.is_fold(result.image, @image, assignments, moves) }
+//
+// `time_limit` is as for `build`. It judges only these moves, and the fresh table doesn't keep it.
+pub fn Table.fold(self, assignments: [Assignment], moves: [Move], time_limit: u64? = none) -> Table
+    fails Refused {
+  spec future = rules.future_move(moves, time_limit)
+  spec is_late = rules.has_late_move(@image, moves)
+  claim if future is some(move) {
+    fails :future(named) and named == move
+  } else {
+    never fails :future(_)
+  }
 
+  claim (fails :late(_)) == (future is none and is_late)
+  claim succeeds == (future is none and not is_late and rules.can_add(@image, assignments, moves))
+  claim if succeeds { rules.is_fold(result.image, @image, assignments, moves) }
+  claim if succeeds and time_limit is some(limit) {
+    result.image.newest_move() <= max(limit, @image.newest_move())
+  }
+
+  changes.check_times(moves, time_limit)
   Table { image: builder.fold(@image, assignments, moves) }
 }
 

@@ -61,6 +61,12 @@ internal spec fn can_add(base: Image, assignments: [Assignment], moves: [Move]) 
     and moves.all(move => base.covers(move.number.key) or is_assigned(assignments, move.number.key))
 }
 
+// Returns the first move listed whose time is beyond the limit.
+internal spec fn future_move(moves: [Move], time_limit: u64?) -> Move? {
+  limit = time_limit else return none
+  moves.first_where(move => move.time > limit)
+}
+
 // Whether a move would change a number that the image has, and may have been overtaken already.
 internal spec fn is_in_doubt(base: Image, move: Move) -> Bool {
   base.covers(move.number.key)
