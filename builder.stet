@@ -48,7 +48,8 @@ internal fn fold(
   moves: [Move],
   grain: Grain = Grain {},
 ) -> Image fails Refused {
-  claim (fails :late(_)) == rules.has_late_move(base, moves)
+  claim (fails :late(_)) == rules.has_late_move(base, moves) and not fails :future(_)
+  claim if fails :late(named) { rules.is_first_late(named, base, moves) }
   claim succeeds
     == (rules.can_add(base, assignments, moves) and not rules.has_late_move(base, moves))
   claim if succeeds { rules.is_fold(result, base, assignments, moves) }
@@ -173,7 +174,7 @@ fn write_sections(
   spec plan = plan_for(base, blocks, palette.carriers, (old found).moves)
   proved require can_write(base, blocks, found.moves, palette.carriers)
   proved require found.cuts.sorted((a, b) => a < b) and are_cuts(found.cuts, base, blocks)
-  claim succeeds == plan.is_acceptable() and not fails :late(_)
+  claim succeeds == plan.is_acceptable() and not fails :late(_) and not fails :future(_)
   claim if succeeds {
     writer.can_join(result, palette) and plan.is_done(blocks_of(result))
   }
@@ -217,7 +218,7 @@ fn write_section(
   spec plan = plan_for(base, blocks, palette.carriers, all_moves)
   proved require can_write(base, blocks, all_moves, palette.carriers) and plan.is_section(from, to)
   proved require are_moves_between(moves, all_moves, from, to)
-  claim (succeeds or not plan.is_acceptable()) and not fails :late(_)
+  claim (succeeds or not plan.is_acceptable()) and not fails :late(_) and not fails :future(_)
   claim if succeeds {
     result.palette_size == palette.carriers.size and plan.is_written(result.blocks, from, to)
   }
@@ -295,7 +296,7 @@ fn Builder.add_all(edit self, base: Image, blocks: [Assignment], from: Mark, to:
   proved require can_write(base, blocks, @moves, @palette.carriers) and plan.is_section(from, to)
   proved require @section.blocks.is_empty() and @first_free_key == from.key
   proved require every move in @moves { move.number.key < to.key }
-  claim (succeeds or not plan.is_acceptable()) and not fails :late(_)
+  claim (succeeds or not plan.is_acceptable()) and not fails :late(_) and not fails :future(_)
   claim if succeeds {
     @palette.carriers == plan.carriers and plan.is_written(@section.blocks, from, to)
   }
@@ -343,7 +344,9 @@ fn Builder.add_all(edit self, base: Image, blocks: [Assignment], from: Mark, to:
 fn Builder.add_new(edit self, block: Assignment) fails Refused {
   spec source = Source.assigned(block)
   proved require block.first.key <= block.last.key and @palette.carriers.has(block.carrier)
-  claim succeeds == (old self).can_enter(block.first.key) and not fails :late(_)
+  claim succeeds == (old self).can_enter(block.first.key)
+    and not fails :late(_)
+    and not fails :future(_)
   claim if succeeds { @has_added(old self, source) }
 
   size = block.last.key - block.first.key + 1
@@ -355,7 +358,9 @@ fn Builder.add_new(edit self, block: Assignment) fails Refused {
 simd fn Builder.add_old(edit self, base: Image, index: Size) fails Refused {
   proved require index < base.blocks.size and base.palette == @palette.carriers
   spec source = Source.stored(base.blocks[index], base.palette)
-  claim succeeds == (old self).can_enter(base.blocks[index].first_key) and not fails :late(_)
+  claim succeeds == (old self).can_enter(base.blocks[index].first_key)
+    and not fails :late(_)
+    and not fails :future(_)
   claim if succeeds { @has_added(old self, source) }
 
   proof base.body_is_sound(index)
@@ -399,7 +404,7 @@ inline fn list_edits(
 // Steps past the next block, and returns the moves that are in it.
 fn Builder.enter_block(edit self, first_key: Int, size: Int) -> [Move] fails Refused {
   proved require size >= 0
-  claim succeeds == (old self).can_enter(first_key) and not fails :late(_)
+  claim succeeds == (old self).can_enter(first_key) and not fails :late(_) and not fails :future(_)
   claim if succeeds {
     @first_free_key == first_key + size
       and are_moves_of(result, first_key, size, @palette.carriers)

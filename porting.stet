@@ -85,6 +85,7 @@ pub fn Table.fold(self, assignments: [Assignment], moves: [Move], time_limit: u6
   }
 
   claim (fails :late(_)) == (future is none and is_late)
+  claim if fails :late(named) { rules.is_first_late(named, @image, moves) }
   claim succeeds == (future is none and not is_late and rules.can_add(@image, assignments, moves))
   claim if succeeds { rules.is_fold(result.image, @image, assignments, moves) }
   claim if succeeds and time_limit is some(limit) {
@@ -115,21 +116,43 @@ pub proof fn folding_is_building(
   moves: [Move],
   new_blocks: [Assignment],
   new_moves: [Move],
+  limit: u64?,
+  new_limit: u64?,
 ) {
   require (blocks + new_blocks).size <= Size.max_items(),
     (moves + new_moves).size <= Size.max_items()
-  claim if build(blocks, moves) returns table and table.fold(new_blocks, new_moves) returns folded {
+  claim if build(blocks, moves, limit) returns table
+      and table.fold(new_blocks, new_moves, new_limit) returns folded {
     rules.can_build(blocks + new_blocks, moves + new_moves)
       and if build(blocks + new_blocks, moves + new_moves) returns built {
         built.bytes() == folded.bytes()
       }
   }
 
-  if build(blocks, moves) returns table and table.fold(new_blocks, new_moves) returns folded {
+  if build(blocks, moves, limit) returns table
+      and table.fold(new_blocks, new_moves, new_limit) returns folded {
     rules.fold_is_build(folded.image, table.image, blocks, moves, new_blocks, new_moves)
     if build(blocks + new_blocks, moves + new_moves) returns built {
       rules.builds_are_equal(built.image, folded.image, blocks + new_blocks, moves + new_moves)
     }
+  }
+}
+
+// A day's moves can always be folded in a second time, and that changes no answer.
+pub proof fn repeating_a_day_is_harmless(
+  table: Table,
+  blocks: [Assignment],
+  moves: [Move],
+  phone: Number,
+) {
+  claim if table.fold(blocks, moves) returns once {
+    rules.can_add(once.image, [], moves)
+      and not rules.has_late_move(once.image, moves)
+      and if once.fold([], moves) returns twice { twice.lookup(phone) == once.lookup(phone) }
+  }
+
+  if table.fold(blocks, moves) returns once {
+    rules.repeat_is_not_late(once.image, table.image, blocks, moves)
   }
 }
 

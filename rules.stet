@@ -83,6 +83,14 @@ internal spec fn has_late_move(base: Image, moves: [Move]) -> Bool {
   any at in 0..moves.size { is_late_at(base, moves, at) }
 }
 
+internal spec fn is_first_late(named: Move, base: Image, moves: [Move]) -> Bool {
+  any at, move in moves {
+    move == named
+      and is_late_at(base, moves, at)
+      and every earlier in 0..at { not is_late_at(base, moves, earlier) }
+  }
+}
+
 // Whether this is the image of these blocks and moves.
 internal spec fn is_build(built: Image, assignments: [Assignment], moves: [Move]) -> Bool {
   (every key: Int {

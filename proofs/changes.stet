@@ -17,6 +17,13 @@ internal proof fn latest_move_wins(moves: [Move], key: Int) {
   }
 }
 
+// A number has only one winner.
+internal proof fn winner_is_latest(winner: Move, moves: [Move]) {
+  claim wins(winner, moves) == (latest_move(moves, winner.number.key) == winner)
+
+  latest_move_wins(moves, winner.number.key)
+}
+
 // Keeping only each number's winner changes no number's latest move.
 internal proof fn winners_are_latest(winners: [Move], moves: [Move], key: Int) {
   require every winner in winners { wins(winner, moves) }
@@ -37,12 +44,17 @@ internal proof fn others_dont_matter(moves: [Move], key: Int, keeps: fn(Move) ->
   }
 }
 
-// A later day's move beats an earlier day's, as long as it's no older.
+// A later day's move beats an earlier day's, unless it's older.
 internal proof fn later_moves_win(earlier: [Move], later: [Move], key: Int) {
-  require every move in later { earlier.all(other => other.time <= move.time) }
   decreases later.size
+
+  spec (first, second) = (latest_move(earlier, key), latest_move(later, key))
   claim latest_move(earlier + later, key)
-    == (latest_move(later, key) else latest_move(earlier, key))
+    == if first is some(a) and second is some(b) and a.time > b.time {
+      first
+    } else {
+      second else first
+    }
 
   if later.size > 0 { later_moves_win(earlier, later[..later.size - 1], key) }
 }

@@ -54,7 +54,8 @@ internal proof fn fold_is_build(
   prove every key: Int {
     folded.answer(key) == carrier_then(none, all_blocks, all_moves, key)
   } by {
-    days_add_up(blocks, moves, new_blocks, new_moves, key)
+    lateness_is_of_latest(base, new_moves, key)
+    days_add_up(base, blocks, moves, new_blocks, new_moves, key)
   }
 
   prove every first: Int {
@@ -75,7 +76,17 @@ proof fn days_are_separate(base: Image, blocks: [Assignment], new_blocks: [Assig
   claim are_separate(blocks + new_blocks)
 }
 
+proof fn lateness_is_of_latest(base: Image, moves: [Move], key: Int) {
+  claim if changes.latest_move(moves, key) is some(move) and is_in_doubt(base, move) {
+    has_late_move(base, moves)
+  }
+
+  changes.latest_move_wins(moves, key)
+}
+
+// If the table's own move of a number is the newer, the fold's has the same carrier.
 proof fn days_add_up(
+  base: Image,
   blocks: [Assignment],
   moves: [Move],
   new_blocks: [Assignment],
@@ -83,9 +94,32 @@ proof fn days_add_up(
   key: Int,
 ) {
   require are_separate(blocks + new_blocks), moves.all(move => is_assigned(blocks, move.number.key))
-  require every move in new_moves { moves.all(other => other.time <= move.time) }
+  require moves.all(move => move.time <= base.newest_move())
+  require base.answer(key) == carrier_then(none, blocks, moves, key),
+    base.covers(key) == is_assigned(blocks, key)
+  require if changes.latest_move(new_moves, key) is some(move) { not is_in_doubt(base, move) }
   claim carrier_then(none, blocks + new_blocks, moves + new_moves, key)
     == carrier_then(carrier_then(none, blocks, moves, key), new_blocks, new_moves, key)
 
   changes.later_moves_win(moves, new_moves, key)
+}
+
+internal proof fn repeat_is_not_late(
+  folded: Image,
+  base: Image,
+  blocks: [Assignment],
+  moves: [Move],
+) {
+  require can_add(base, blocks, moves), is_fold(folded, base, blocks, moves)
+  claim can_add(folded, [], moves) and not has_late_move(folded, moves)
+
+  prove every move in moves { folded.covers(move.number.key) } by {
+    base.answers_what_it_covers(move.number.key)
+    folded.answers_what_it_covers(move.number.key)
+  }
+
+  prove every at, move in moves { not is_late_at(folded, moves, at) } by {
+    base.answers_what_it_covers(move.number.key)
+    changes.winner_is_latest(move, moves)
+  }
 }
