@@ -66,10 +66,6 @@ internal fn Survey.new(moves: [Move], cuts: [Int], since: u64) -> Survey {
     Piece(moves[bounds[at]..bounds[at + 1]], cuts, since, edit share)
   })
 
-  prove every at, piece in pieces {
-    piece.describes(part_of(moves, piece_size, at), part_of(places, piece_size, at), cuts, since)
-  }
-
   Survey { moves, cuts, piece_size, pieces, places, since }
 }
 

@@ -16,12 +16,6 @@ proof fn sections_join(sections: [List<Move>], base: Image, moves: [Move], cuts:
 
   claim are_the_late(sections.flat_map(section => section), base, moves)
 
-  prove every at, section in sections {
-    every move in section { wins(move, moves) }
-  } by {
-    wins_in_section(move, moves, cuts, at)
-  }
-
   prove every at, move in moves {
     if rules.is_late_at(base, moves, at) { sections.any(section => section.has(move)) }
   } by {
@@ -41,7 +35,6 @@ proof fn wins_in_section(move: Move, moves: [Move], cuts: [Int], section: Int) {
     == (survey.is_in_section(move.number.key, cuts, section) and wins(move, moves))
 
   changes.winner_is_latest(move, own)
-  changes.winner_is_latest(move, moves)
   if survey.is_in_section(move.number.key, cuts, section) {
     changes.others_dont_matter(
       moves,

@@ -115,11 +115,9 @@ internal proof fn repeat_is_not_late(
 
   prove every move in moves { folded.covers(move.number.key) } by {
     base.answers_what_it_covers(move.number.key)
-    folded.answers_what_it_covers(move.number.key)
   }
 
   prove every at, move in moves { not is_late_at(folded, moves, at) } by {
-    base.answers_what_it_covers(move.number.key)
     changes.winner_is_latest(move, moves)
   }
 }
