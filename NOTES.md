@@ -30,7 +30,8 @@ None.
   list, when a refusal names the first late move.
 - A fold with no old moves pays nothing for their check, and repeating a day of 100,000 moves takes
   at most a few times as long as folding it did.
-- A fold only adds blocks. Withdrawing or reassigning one takes a build from scratch.
+- A fold only adds blocks. Withdrawing or reassigning one takes a build from scratch. So a day that's
+  folded in again has to leave out its blocks, or it's refused as `assigned_twice`.
 - Images are written in version 2, which the package that wrote version 1 can't open. So partners
   have to upgrade before whoever builds.
 - An image has no signature, since partners get it by a channel that they trust. One that's changed

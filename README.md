@@ -14,12 +14,16 @@ fn main() {
   last = Number.parse("07700900999")
   phone = Number.parse("07700900123")
 
+  // These moves are timed in seconds, and none that's over an hour ahead is to be believed.
+  time_limit = u64((Clock.now() + 1h).seconds())
+
   monday = porting.build(
     [Assignment { first, last, carrier: 1 }],
     [Move { number: phone, carrier: 2, time: 100 }],
+    time_limit,
   )
 
-  tuesday = monday.fold([], [Move { number: phone, carrier: 3, time: 200 }])
+  tuesday = monday.fold([], [Move { number: phone, carrier: 3, time: 200 }], time_limit)
 
   // The bytes could as well have come from a file, or over the network.
   table = porting.open(tuesday.bytes())
@@ -37,27 +41,34 @@ and runs.
 |-|-|
 | `Number.parse(digits)` | Reads 1 to 18 digits, with no + or spaces. 0123 and 123 are different numbers. |
 | `number.plus(steps)` | Counts on from a number, or returns none if that would change its length. |
-| `build(assignments, moves)` | Makes a table. Both lists can be in any order. |
+| `build(assignments, moves, time_limit)` | Makes a table. Both lists can be in any order. |
 | `table.lookup(number)` | Returns the number's carrier, or none if it's unassigned. |
 | `table.lookup_all(numbers)` | Does that for many numbers, several times as fast on a large table. |
-| `table.fold(assignments, moves)` | Returns a fresh table that also has these new blocks and moves. |
+| `table.fold(assignments, moves, time_limit)` | Returns a fresh table that also has these new blocks and moves. |
 | `table.newest_move_time()` | Returns the time of the newest move, or 0 if there's none. |
 | `table.bytes()` | Returns the image, to save or send. format/layout.stet describes it. |
 | `open(bytes)` | Checks all of an image and keeps it, or fails with `Damaged`. Do it once, and not for each lookup. An image of version 1 is converted to version 2. |
 
 A carrier is an id from 0 to 65,535. A block is any range of numbers of one length. A move's time is
 a u64 in a unit of your choice. The move with the greatest time wins, and of two at one time, the one
-that's listed or folded in later. Check times before you pass them in, since one that's far in the
-future makes every real move after it `late`.
+that's listed or folded in later.
+
+`time_limit` is the latest time to believe, in the same unit. It judges only that call's moves, and
+isn't kept in the image. Without it any time is believed, and one that's far in the future makes
+later real moves `late` until you correct it and build from scratch. So pass a limit.
+
+A fold takes old moves too, such as a new block's past moves, or a day's moves for a second time.
+Only a number's deciding move can be late, which is the one that wins among its moves in that fold.
 
 `build` and `fold` take all of their input or none. They fail with a `Refused`, which is one of:
 
 | Case | Why |
 |-|-|
+| `future` | A move's time is greater than `time_limit`. It names the first such move listed, and comes before any other refusal. |
 | `not_a_block` | An assignment runs backward, or its ends have different lengths. |
 | `assigned_twice` | Two blocks overlap. |
 | `unassigned` | A move's number isn't in any block. |
-| `late` | A fold was given a move that's older than the table's newest. The image can't say whether that number has moved since, so build from scratch. |
+| `late` | A number's deciding move is older than the table's newest, and the table already gives that number another carrier. The image can't say whether it has moved since, so build from scratch. It names the first such move listed. |
 
 ## Speed and size
 bench/month.stet builds a table from 200,000 blocks and 20 million moves. Then for each of 30 days it
@@ -70,6 +81,7 @@ times are from four cores of a shared 2.1 GHz Xeon, and vary by a fifth from run
 | The image | 34 MB, growing to 38 MB |
 | `build` | 0.4 s, and about 100 MB beside its input, counting the image |
 | `fold` | 18 ms, and room for two more images meanwhile |
+| `fold`, of the same day again | about as long |
 | `open` | 20 ms, counting a copy of the bytes, or 0.25 s for version 1 |
 | `Number.parse` and `lookup` | 150 ns, mostly waiting for memory |
 | `Number.parse` and `lookup_all` | 30 ns a number, in batches of 1,000 |
@@ -78,6 +90,15 @@ times are from four cores of a shared 2.1 GHz Xeon, and vary by a fifth from run
 of them. Beside its image, a table keeps a search index of about four bytes for each block. A fold
 that brings in a new carrier, or takes the last number from one, has to write every block again,
 which takes several times as long. bench/main.stet times some other shapes of table.
+
+Some shapes cost more:
+- Where there are many carriers but each block's moves go to a few, version 2 is larger than
+  version 1. It's 2.17 MB against 0.95 MB for 2,000 blocks of 10,000 numbers with 400 moves each,
+  2,000 carriers in all, and three moved to in each block.
+- A lookup takes 1 to 1.6 µs in a run of millions of moved numbers, or among very unevenly spread
+  blocks.
+- A fold looks up the numbers of its old moves. So a day that moved one run of 100,000 numbers in a
+  vast block takes 3 ms to fold in, and 12 ms to repeat, or 30 ms on a single core.
 
 ## What's proved
 rules.stet says what a table has to hold, in terms of the blocks and moves that were given, and the
@@ -90,6 +111,8 @@ a call can't panic.
   assignments it has no carrier. That holds for both forms of a block, wherever the work is cut.
 - After `fold`, the same is true of the new blocks and moves, and each other number has the answer
   that it had. `newest_move_time` is the greatest time so far.
+- Once a fold is accepted, its moves can be folded into the fresh table again. With no limit that's
+  never refused, and it changes no answer.
 - `lookup` and `lookup_all` give just those answers. Neither can panic, on any table, even one that
   was opened from forged bytes. `lookup` never allocates.
 - `Number.parse` accepts exactly the texts of 1 to 18 digits. It keeps their value and their length,
@@ -98,11 +121,15 @@ a call can't panic.
 
 **Refusals**
 - `build` and `fold` accept their input exactly if each assignment is a block, no two blocks overlap,
-  each move is in a block, and no move is late. They say `late` exactly if one is.
+  each move is in a block, and no move is late or beyond the limit.
+- They say `future` exactly if a move is beyond the limit. Otherwise `fold` says `late` exactly if a
+  move is late, and `build` never does. Both refusals name the first such move listed.
+- A call with a limit never raises the table's newest time above it.
 
 **Images**
 - If a table was built and then takes a fold, `build` accepts both days' input together, and gives the
-  same bytes. Each further fold keeps that so, whichever of its four ways it writes a block in.
+  same bytes, old moves or not. Each further fold keeps that so, whichever of its four ways it writes
+  a block in.
 - In each table, built or opened, the entries and bodies lie inside its bytes, and the blocks are in
   order and don't overlap. Each block's default is its commonest carrier, and the lowest id in a tie.
   Its exceptions take no more bytes than the other form would.
@@ -114,9 +141,9 @@ a call can't panic.
 ## What's only tested
 - That `build` and `fold` don't panic, and that any call ends. The proofs above would allow a build
   that panicked. Their tests compare answers and whole images with tests/plain.tests, which is a
-  slow, separate version. Its invented histories include tables of many blocks, and large blocks that
-  a fold writes in each of the four ways.
-- Which of the other three refusals is given, and which block, number or move any refusal names.
+  slow, separate version. Its invented histories include tables of many blocks, days with old
+  moves, and large blocks that a fold writes in each of the four ways.
+- Which of the other three refusals is given, and which block, number or move it names.
 - That `open` accepts each image that a build makes, and no other. The proofs would allow it to refuse
   them all, or to accept a sound image that's laid out wastefully. So it's also only tested that a
   damaged image is refused. The checksum catches accidents, and doesn't show who made an image.
@@ -127,7 +154,7 @@ a call can't panic.
   them. The proofs only show that this one's writers and readers agree.
 - A number's text.
 - test/full_size.stet builds, opens and folds five million moves on several cores, and checks the
-  answers against a Map.
+  answers against a Map. It also checks that repeating a day takes at most four times as long.
 - How much memory a call takes. test/memory.stet limits it for a million blocks, with few carriers and
   with all of them.
 
