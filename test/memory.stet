@@ -62,6 +62,9 @@ fn check_each_call(rival_count: Int) {
   _ = table.fold([], moves)
   check_peak("a fold that edits each block")
 
+  _ = table.fold([], moves.map(move => Move { ..move, time: 0 }))
+  check_peak("a fold of old moves")
+
   _ = table.fold([], [Move { number: number_at(0), carrier: 1, time: 1 }])
   check_peak("a fold that brings in a carrier")
 }
