@@ -17,8 +17,14 @@ None.
 10. A fold says `late` only where the table can't tell what a number's carrier should be. That's when
     the number's deciding move in that fold is in a block that the table already had, is older than
     the table's newest, and isn't to the carrier that the table gives the number now.
-11. The time of a table's newest move never goes back.
+11. A fold never turns back the time of a table's newest move. Only a patch can.
 12. No move with a time beyond a call's limit gets into a table.
+13. A patch that's applied to its old table gives exactly the new table's bytes.
+14. A number is in a listed run exactly if its lookup differs, and the run gives both its answers.
+15. No patch, however damaged or forged, crashes a partner, gives a table that wouldn't open, or takes
+    time or memory out of proportion to the table and the patch.
+16. Making a patch, applying it and listing the changes never go through a vast block number by
+    number.
 
 ## Other rules
 - If carriers tie for commonest in a block, the one with the lowest id is the default.
@@ -30,8 +36,18 @@ None.
   list, when a refusal names the first late move.
 - A fold with no old moves pays nothing for their check, and repeating a day of 100,000 moves takes
   at most a few times as long as folding it did.
-- A fold only adds blocks. Withdrawing or reassigning one takes a build from scratch. So a day that's
-  folded in again has to leave out its blocks, or it's refused as `assigned_twice`.
+- A fold only adds blocks. Withdrawing or reassigning one takes a build from scratch, which partners
+  can get as a patch. So a day that's folded in again has to leave out its blocks, or it's refused as
+  `assigned_twice`.
+- A patch between equal tables is at most 100 bytes, and one for a day of the month benchmark is at
+  most 500,000, even if the day brings in a carrier or changes which is commonest in a block. A block
+  that's added, withdrawn, split or reassigned costs at most in proportion to its moved numbers.
+- For such a day, making the patch, applying it and listing the changes each take no longer than
+  building the table.
+- A patch knows its two tables by a CRC-64 of their bytes, and like an image it has no signature. One
+  that's changed on purpose, with its checksums mended, can be applied and give other carriers.
+- A forged patch whose flaw only shows as it's applied is `damaged` to its old table, and is the
+  `wrong_table` or `already_applied` to others.
 - Images are written in version 2, which the package that wrote version 1 can't open. So partners
   have to upgrade before whoever builds.
 - An image has no signature, since partners get it by a channel that they trust. One that's changed
