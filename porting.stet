@@ -6,6 +6,7 @@ pub module
 
 import ./builder
 import ./changes
+import ./differences
 import ./format/image { Image }
 import ./format/listing
 import ./format/opening
@@ -20,6 +21,7 @@ pub type Assignment = changes.Assignment
 pub type Move = changes.Move
 pub type Refused = changes.Refused
 pub type Damaged = opening.Damaged
+pub type Run = differences.Run
 
 pub type Table { image: Image }
 
@@ -94,6 +96,12 @@ pub fn Table.fold(self, assignments: [Assignment], moves: [Move], time_limit: u6
 
   changes.check_times(moves, time_limit)
   Table { image: builder.fold(@image, assignments, moves) }
+}
+
+// Returns the numbers whose lookups differ in the other table, in order of length and then of
+// value. Each run is as long as it can be, even across the edges of blocks.
+pub fn Table.changes_to(self, other: Table) -> List<Run> {
+  differences.between(@image, other.image)
 }
 
 // Returns 0 if there have been no moves.

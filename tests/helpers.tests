@@ -16,7 +16,7 @@ pub fn with_checksum_mended(take bytes: List<u8>) -> List<u8> {
   bytes
 }
 
-// The table that the tests of old moves and of the time limit start from.
+// The table that the tests of old moves, the time limit, changes and patches start from.
 pub fn first_blocks() -> List<Assignment> { [block("07700900000", "07700900999", 1)] }
 
 pub fn first_moves() -> List<Move> {
@@ -24,3 +24,32 @@ pub fn first_moves() -> List<Move> {
 }
 
 pub fn first_table() -> Table { porting.build(first_blocks(), first_moves()) }
+
+// These are rebuilds of that table, each with a change that a fold can't make.
+
+pub fn with_straggler() -> Table {
+  porting.build(first_blocks(), first_moves() + [move("07700900123", 7, time: 150)])
+}
+
+pub fn reassigned() -> Table {
+  porting.build([block("07700900000", "07700900999", 3)], first_moves())
+}
+
+pub fn partly_withdrawn() -> Table {
+  blocks = [block("07700900000", "07700900299", 1), block("7700900000", "7700900999", 4)]
+  porting.build(blocks, first_moves()[..1])
+}
+
+pub fn split() -> Table {
+  blocks = [block("07700900000", "07700900499", 1), block("07700900500", "07700900999", 1)]
+  porting.build(blocks, first_moves())
+}
+
+pub fn with_short_numbers() -> Table {
+  porting.build([block("90", "99", 1), block("000", "004", 1), block("005", "009", 1)], [])
+}
+
+pub fn with_vast_block(carrier: Carrier) -> Table {
+  moves = [move("000000000000000005", 2, time: 100)]
+  porting.build([block("0".repeat(18), "9".repeat(18), carrier)], moves)
+}
