@@ -3,6 +3,9 @@ import ./helpers {
   block, first_table, move, partly_withdrawn, reassigned, split, with_short_numbers, with_straggler,
   with_vast_block,
 }
+import ./history { all_of, invent_pair, invent_rebuild }
+import ./large_history { invent_large_days }
+import ./plain
 
 fn run(first: Str, last: Str, before: Carrier?, after: Carrier?) -> Run {
   Run { first: Number.parse(first), last: Number.parse(last), before, after }
@@ -55,4 +58,43 @@ test "a run crosses the edges of sections" {
   (before, after) = (build(blocks, []), build(others, []))
   expect before.changes_to(after) == [run("0000", "5999", 1, 2)]
   expect after.changes_to(before) == [run("0000", "5999", 2, 1)]
+}
+
+test "the runs are those of the plain version" (seed: u64) {
+  (before, after) = invent_pair(seed)
+  runs = build(before.blocks, before.moves).changes_to(build(after.blocks, after.moves))
+  expected = plain.runs_between(
+    plain.spelled_out(before.blocks, before.moves),
+    plain.spelled_out(after.blocks, after.moves),
+  )
+
+  expect runs.map(one => {
+    plain.Run {
+      first: one.first.text(),
+      last: one.last.text(),
+      before: one.before,
+      after: one.after,
+    }
+  }) == expected
+}
+
+// A lookup can only change at the edge of a block or at a move, so those are the numbers to ask.
+test "in large tables, a number is in a run exactly if its lookup differs" {
+  seed = u64(each(0..8))
+  first = all_of(invent_large_days(seed))
+  second = invent_rebuild(first, seed)
+  (before, after) = (build(first.blocks, first.moves), build(second.blocks, second.moves))
+  runs = before.changes_to(after)
+  edges = (first.blocks + second.blocks).flat_map(one => [one.first, one.last])
+    + first.moves.map(one => one.number)
+    + runs.flat_map(one => [one.first, one.last])
+  for number in edges.flat_map(edge => [-1, 0, 1].filter_map(steps => edge.plus(steps))) {
+    answers = (before.lookup(number), after.lookup(number))
+    if runs.get(runs.partition_point(one => one.last < number)) is some(found)
+        and found.first <= number {
+      expect answers.0 != answers.1 and answers == (found.before, found.after)
+    } else {
+      expect answers.0 == answers.1
+    }
+  }
 }

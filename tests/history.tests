@@ -58,6 +58,47 @@ pub fn invent_untidy_days(seed: u64) -> List<Day> {
   days
 }
 
+// Returns the input of two tables. The second is usually a rebuild of the first.
+pub fn invent_pair(seed: u64) -> (Day, Day) {
+  first = all_of(invent_days(seed))
+  (first, if seed % 4 == 3 { all_of(invent_days(seed ^ 1)) } else { invent_rebuild(first, seed) })
+}
+
+// Withdraws, reassigns, splits and shortens some of the blocks, and drops or corrects some moves.
+pub fn invent_rebuild(all: Day, seed: u64) -> Day {
+  var rng = random.new(i128(seed) + 2), rebuilt = Day {}
+  for block in all.blocks {
+    carrier = carriers[rng.below(carriers.size)]
+    middle = block.first.plus(rng.below(70)) else block.last
+    match rng.below(8) {
+      0 => {}
+      1 | 2 => rebuilt.blocks.push(Assignment { ..block, carrier })
+      3 | 4 if middle < block.last => {
+        rebuilt.blocks.push(Assignment { ..block, last: middle })
+        rest = Assignment { ..block, first: further_on(middle, 1) }
+        if rng.chance(0.7) { rebuilt.blocks.push(rest) }
+      }
+      else => rebuilt.blocks.push(block)
+    }
+  }
+
+  blocks = rebuilt.blocks.sorted_by(block => block.first)
+  flawed_share = [0.0, 0.05, 0.5][rng.below(3)]
+  for move in all.moves {
+    home = blocks.get(blocks.partition_point(block => block.first <= move.number) - 1) else continue
+    if move.number > home.last or rng.chance(flawed_share) { continue }
+    carrier = if rng.chance(flawed_share) {
+      carriers[rng.below(carriers.size)]
+    } else {
+      move.carrier
+    }
+
+    rebuilt.moves.push(Move { ..move, carrier })
+  }
+
+  rebuilt
+}
+
 // Returns blocks and their sizes. Some touch, and some differ only in their leading zeros.
 fn invent_blocks(edit rng: random.Rng) -> List<(Assignment, Int)> {
   var blocks = List<(Assignment, Int)>()

@@ -49,6 +49,38 @@ pub fn spelled_out(blocks: [Assignment], moves: [Move]) -> List<(Int, List<Carri
   })
 }
 
+pub data Run { first: Text, last: Text, before: Carrier?, after: Carrier? }
+
+// Returns the runs that differ between two tables, as `spelled_out` gives them.
+pub fn runs_between(before: [(Int, List<Carrier>)], after: [(Int, List<Carrier>)]) -> List<Run> {
+  (was, now) = (by_number(before), by_number(after))
+  var runs = List<Run>()
+  for digits in Set.of(was.keys() + now.keys()).keys().sorted_by(text => (text.size, text[..])) {
+    run = Run { first: digits, last: digits, before: was.get(digits), after: now.get(digits) }
+    if run.before == run.after { continue }
+
+    if runs.last() is some(last)
+        and last.last.size == digits.size
+        and key_of(last.last) + 1 == key_of(digits)
+        and (last.before, last.after) == (run.before, run.after) {
+      runs[runs.size - 1].last = digits
+    } else {
+      runs.push(run)
+    }
+  }
+
+  runs
+}
+
+fn by_number(spelled: [(Int, List<Carrier>)]) -> Map<Text, Carrier> {
+  var carrier_by_digits = Map<Text, Carrier>()
+  for (first, carriers) in spelled {
+    for offset, carrier in carriers { carrier_by_digits["{first + offset}"[1..]] = carrier }
+  }
+
+  carrier_by_digits
+}
+
 fn key_of(digits: Str) -> Int { "1{digits}".to_int() else panic("digits") }
 
 // It writes out both forms of each block, to see which is smaller.
