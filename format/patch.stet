@@ -1,0 +1,141 @@
+// The bytes of a patch, which turns one table into another. All numbers are little-endian.
+//
+//   header      4 bytes   "MPP" and the version, 1
+//               4 bytes   the CRC-32C of everything after it
+//               8 bytes   the CRC-64 of the old table's image
+//               8 bytes   the CRC-64 of the new table's image
+//               8 bytes   the time of the new table's newest move
+//   withdrawn   a list of the first number of each block that's taken out
+//   added       a list of the first number of each block that's put in, a list of the last number
+//               of each, and the carrier of each in 2 bytes
+//   moves       a list of the numbers that then need another carrier, and each one's in 2 bytes
+//
+// A list is a count, and then how far each number's key (number.stet) is past the one before, or
+// past 0. All of those are in LEB128.
+//
+// A patch names carriers by their ids, and says nothing of codes or forms. So it doesn't grow when
+// a new carrier, or a block's new default, changes the bytes of numbers that haven't moved.
+
+import crc
+import leb128
+import ./layout
+import ./listing { Carrier }
+import ../changes { Assignment, Move }
+import ../number { Key, Number }
+
+const magic = "MPP"
+const version = 1
+const header_size = 32
+const old_table_at = 8
+const new_table_at = 16
+const newest_move_at = 24
+
+// Each list is in the order of its numbers, and each move has the time `newest_move`.
+pub data Patch {
+  old_table: u64,
+  new_table: u64,
+  newest_move: u64,
+  withdrawn: List<Number>,
+  added: List<Assignment>,
+  moves: List<Move>,
+}
+
+pub type Damage = not_a_patch | unknown_version(u8) | wrong_checksum | malformed
+
+pub Damage is Shown {
+  fn text(self) -> Text {
+    match self {
+      :not_a_patch => "this isn't a patch for a phone number table"
+      :unknown_version(found) => "the patch is of version {found}, and only {version} is known"
+      :wrong_checksum => "the patch has been changed or cut short"
+      :malformed => "the patch has a correct checksum, but wasn't made from two tables"
+    }
+  }
+}
+
+// Returns what a patch knows a table by. An image's own checksum would be too short for that, as
+// one pair of tables in four billion would pass for each other.
+pub fn fingerprint(image: [u8]) -> u64 { crc.crc64(0, image) }
+
+pub fn Patch.bytes(self) -> List<u8> {
+  var out = concat([magic, [u8(version), 0, 0, 0, 0]])
+  out.put_le64(@old_table)
+  out.put_le64(@new_table)
+  out.put_le64(@newest_move)
+  put_numbers(edit out, @withdrawn)
+  put_numbers(edit out, @added.map(block => block.first))
+  put_numbers(edit out, @added.map(block => block.last))
+  put_carriers(edit out, @added.map(block => block.carrier))
+  put_numbers(edit out, @moves.map(move => move.number))
+  put_carriers(edit out, @moves.map(move => move.carrier))
+  layout.set_checksum(edit out, layout.checksum(out))
+  out
+}
+
+fn put_numbers(edit out: List<u8>, numbers: [Number]) {
+  leb128.put(edit out, u64(numbers.size))
+  var previous = 0
+  for phone in numbers {
+    leb128.put(edit out, u64(phone.key - previous))
+    previous = phone.key
+  }
+}
+
+fn put_carriers(edit out: List<u8>, carriers: [Carrier]) {
+  for carrier in carriers { out.put_le16(carrier) }
+}
+
+// Only checks that the bytes can be read. Whether they make a table shows as they're applied.
+pub fn read(bytes: [u8]) -> Patch fails Damage {
+  if bytes.size < header_size or not bytes.starts_with(magic) { fail :not_a_patch }
+  if bytes[magic.size] != version { fail :unknown_version(bytes[magic.size]) }
+  if not layout.has_right_checksum(bytes) { fail :wrong_checksum }
+  read_fields(bytes) else fail :malformed
+}
+
+fn read_fields(bytes: [u8]) -> Patch? {
+  require bytes.size >= header_size
+
+  var at = header_size
+  withdrawn = try read_numbers(bytes, edit at)
+  firsts = try read_numbers(bytes, edit at)
+  lasts = try read_numbers(bytes, edit at)
+  defaults = try read_carriers(bytes, edit at, firsts.size)
+  moved = try read_numbers(bytes, edit at)
+  carriers = try read_carriers(bytes, edit at, moved.size)
+  if lasts.size != firsts.size or at != bytes.size { return none }
+
+  time = bytes.load_le64(newest_move_at)
+  Patch {
+    old_table: bytes.load_le64(old_table_at),
+    new_table: bytes.load_le64(new_table_at),
+    newest_move: time,
+    withdrawn,
+    added: List.filled_by(firsts.size, index => {
+      Assignment { first: firsts[index], last: lasts[index], carrier: defaults[index] }
+    }),
+    moves: List.filled_by(moved.size, index => {
+      Move { number: moved[index], carrier: carriers[index], time }
+    }),
+  }
+}
+
+// No room is reserved by the count, which may be forged. Each number takes a byte at least.
+fn read_numbers(bytes: [u8], edit at: Int) -> List<Number>? {
+  count = try Size.of(try leb128.read(bytes, edit at))
+  var numbers = List<Number>(), previous = 0
+  for _ in 0..count {
+    gap = try Int.of(try leb128.read(bytes, edit at))
+    key = try Key.of(try previous.checked_add(gap))
+    numbers.push(Number { key })
+    previous = key
+  }
+
+  numbers
+}
+
+fn read_carriers(bytes: [u8], edit at: Int, count: Size) -> List<Carrier>? {
+  packed = try bytes.slice(at, at + 2 * count)
+  at += packed.size
+  List.filled_by(count, index => packed.load_le16(2 * index))
+}
