@@ -10,8 +10,10 @@ import ./differences
 import ./format/image { Image }
 import ./format/listing
 import ./format/opening
+import ./format/patch as patches
 import ./format/writer
 import ./number
+import ./patching
 import ./rules
 
 pub type Number = number.Number
@@ -21,6 +23,8 @@ pub type Assignment = changes.Assignment
 pub type Move = changes.Move
 pub type Refused = changes.Refused
 pub type Damaged = opening.Damaged
+pub type PatchRefused = patching.PatchRefused
+pub type PatchDamage = patches.Damage
 pub type Run = differences.Run
 
 pub type Table { image: Image }
@@ -96,6 +100,15 @@ pub fn Table.fold(self, assignments: [Assignment], moves: [Move], time_limit: u6
 
   changes.check_times(moves, time_limit)
   Table { image: builder.fold(@image, assignments, moves) }
+}
+
+// Returns the bytes of a patch, to save or send, that turns this table into the other.
+pub fn Table.patch_to(self, other: Table) -> List<u8> { patching.make(@image, other.image).bytes() }
+
+// Returns a fresh table with the bytes of the patch's new one, and leaves this one as it is. So it
+// has that one's blocks and `newest_move_time`, even if that's earlier.
+pub fn Table.apply(self, patch: [u8]) -> Table fails PatchRefused {
+  Table { image: patching.apply(@image, patch) }
 }
 
 // Returns the numbers whose lookups differ in the other table, in order of length and then of

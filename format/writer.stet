@@ -14,6 +14,7 @@ import ./palette as palettes { CodeWidth, Palette }
 import ./rising
 import ./splice { Edit }
 import ./stored { Block, are_alike, are_apart, are_sound, bodies_of, largest_field }
+import ../number { Number }
 
 pub const blocks_per_section = 1024
 
@@ -310,6 +311,34 @@ fn write_part(sections: [Section], places: Layout, bytes_before: [Int], at: Int,
   } else {
     part.copy_from(sections[at - sections.size].bodies)
   }
+}
+
+// Copies the image with another time, leaving out the blocks that start with these numbers, which
+// are in order. The copy may have spare carriers.
+pub fn without(base: Image, firsts: [Number], newest_move: u64) -> Image {
+  palette = Palette(base.carriers())
+  sections = parallel.filled_by(base.block_count().ceil_div(blocks_per_section), at => {
+    section_without(base, firsts, palette, at)
+  })
+
+  join(sections, palette, newest_move)
+}
+
+fn section_without(base: Image, firsts: [Number], palette: Palette, at: Size) -> Section {
+  start = at * blocks_per_section
+  end = min(start + blocks_per_section, base.block_count())
+  var section = Section(palette)
+  section.reserve(end - start, base.bodies_size(end) - base.bodies_size(start))
+  for index in start..end {
+    entry = base.entry(index)
+    if not is_among(entry.first_key, firsts) { section.add_copy(entry, base.body(entry)) }
+  }
+
+  section
+}
+
+fn is_among(key: Int, numbers: [Number]) -> Bool {
+  numbers.get(numbers.partition_point(phone => phone.key < key))?.key == key
 }
 
 // Writes the same blocks with another palette.
