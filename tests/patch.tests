@@ -1,8 +1,11 @@
-import porting { PatchRefused, Table, build, open }
+import porting { Carrier, Move, PatchRefused, Table, build, open }
 import ./helpers {
   ask, block, first_blocks, first_moves, first_table, move, partly_withdrawn, reassigned, split,
   with_short_numbers, with_straggler, with_vast_block,
 }
+import ./history { all_of, invent_pair, invent_rebuild }
+import ./large_history { invent_large_days }
+import ./plain
 import ./plain_v1
 
 fn patched(before: Table, after: Table) -> Table { before.apply(before.patch_to(after)) }
@@ -93,3 +96,59 @@ test "reassigning a vast block takes a small patch" {
 
 expect PatchRefused.damaged(:unknown_version(2)).text()
   == "the patch is of version 2, and only 1 is known"
+
+test "a patch gives the new table's bytes, whatever was rebuilt" (seed: u64) {
+  (first, second) = invent_pair(seed)
+  (before, after) = (build(first.blocks, first.moves), build(second.blocks, second.moves))
+  expect patched(before, after).bytes() == plain.image_of(second.blocks, second.moves)
+  expect patched(after, before).bytes() == before.bytes()
+}
+
+test "a partner follows a builder through large folds and rebuilds by patches alone" {
+  seed = u64(each(0..8))
+  days = invent_large_days(seed)
+  var published = build([], []), partner = build([], [])
+  for count in 1..=days.size {
+    all = all_of(days[..count])
+    for input in [invent_rebuild(all, seed), all] {
+      fresh = build(input.blocks, input.moves)
+      partner = partner.apply(published.patch_to(fresh))
+      expect partner.bytes() == fresh.bytes()
+      published = fresh
+    }
+
+    if days.get(count) is some(day) {
+      published = published.fold(day.blocks, day.moves)
+      partner = partner.fold(day.blocks, day.moves)
+    }
+  }
+}
+
+// Returns moves of the first `count` numbers of six digits.
+fn first_moved(count: Int, carrier: Carrier) -> List<Move> {
+  List.filled_by(count, at => move(at.zero_pad(6), carrier, time: 1))
+}
+
+test "a move that brings in a carrier, or changes the commonest, costs just that move" {
+  before = build([block("000000", "009999", 1)], first_moved(5000, 2))
+  after = before.fold([], [move("009999", each(u16(0), 2), time: 1)])
+  expect before.patch_to(after).size <= 50 and after.patch_to(before).size <= 50
+  expect patched(before, after).bytes() == after.bytes()
+  expect patched(after, before).bytes() == before.bytes()
+}
+
+test "a block that's added, withdrawn, split or reassigned costs by its moved numbers" {
+  count = each(0, 1, 1000, 3333, 3334, 6000)
+  last = each("009999", "999999")
+  moves = first_moved(count, 2)
+  before = build([block("000000", last, 1)], moves)
+  after = each(
+    build([], []),
+    build([block("000000", last, 3)], moves),
+    build([block("000000", "000499", 1), block("000500", last, 1)], moves),
+  )
+
+  expect max(before.patch_to(after).size, after.patch_to(before).size) <= 100 + 6 * count
+  expect patched(before, after).bytes() == after.bytes()
+  expect patched(after, before).bytes() == before.bytes()
+}
