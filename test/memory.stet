@@ -67,6 +67,16 @@ fn check_each_call(rival_count: Int) {
 
   _ = table.fold([], [Move { number: number_at(0), carrier: 1, time: 1 }])
   check_peak("a fold that brings in a carrier")
+
+  empty = porting.build([], [])
+  patch = empty.patch_to(table)
+  check_peak("making a patch that adds each block")
+
+  if empty.apply(patch).bytes() != table.bytes() { panic("the patch gave other bytes") }
+  check_peak("applying it")
+
+  _ = empty.changes_to(table)
+  check_peak("listing its changes")
 }
 
 fn main() {
