@@ -1,9 +1,12 @@
 // Lists the numbers whose lookups differ between two images.
 
+part proofs/differences
+
 import parallel
 import ./format/image { Image }
 import ./format/listing { Carrier }
 import ./format/reader { Reader }
+import ./format/rising
 import ./format/writer { blocks_per_section }
 import ./number { Number }
 
@@ -11,16 +14,67 @@ import ./number { Number }
 // unassigned number's carrier is none.
 pub data Run { first: Number, last: Number, before: Carrier?, after: Carrier? }
 
+internal spec fn Run.covers(self, key: Int) -> Bool { @first.key <= key <= @last.key }
+
+// Whether each of its numbers had its one carrier, and now has its other.
+internal spec fn Run.is_true_of(self, before: Image, after: Image) -> Bool {
+  @first.key <= @last.key and @before != @after and every key in @first.key..=@last.key {
+    before.answer(key) == @before and after.answer(key) == @after
+  }
+}
+
+// Whether the runs are in order, and no two could be one.
+internal spec fn are_tidy(runs: [Run]) -> Bool {
+  (every j in 0..runs.size {
+    every i in 0..j { runs[i].last.key < runs[j].first.key }
+  })
+    and every at in 1..runs.size {
+      runs[at].first.key - runs[at - 1].last.key > 1
+        or runs[at].before != runs[at - 1].before
+        or runs[at].after != runs[at - 1].after
+    }
+}
+
+// Whether these are the runs of just the keys from `from` up to `to`.
+internal spec fn are_the_runs(
+  runs: [Run],
+  before: Image,
+  after: Image,
+  from: Int,
+  to: Int,
+) -> Bool {
+  are_tidy(runs)
+    and runs.all(
+      run => from <= run.first.key and run.last.key < to and run.is_true_of(before, after)
+    )
+    and every key in from..to {
+      before.answer(key) == after.answer(key) or runs.any(run => run.covers(key))
+    }
+}
+
 // Keys are in order of length and then of value, and those of different lengths never touch. So
 // the runs need only be in the order of their keys.
 internal fn between(before: Image, after: Image) -> List<Run> {
+  claim are_the_runs(result, before, after, 0, Int.max_value())
+
   bounds = [0] + choose_cuts(before, after) + [Int.max_value()]
   sections =
     parallel.filled_by(bounds.size - 1, at => among(before, after, bounds[at], bounds[at + 1]))
 
   var runs = List<Run>()
-  for section in sections {
-    for run in section { add_run(edit runs, run) }
+  for at, section in sections {
+    invariant are_the_runs(runs, before, after, 0, bounds[at])
+
+    for done, run in section {
+      invariant are_the_runs(runs, before, after, 0, reach(section, done, bounds[at]))
+
+      proof gap_has_no_run(runs, section, done, before, after, bounds[at], bounds[at + 1])
+      spec earlier = runs
+      add_run(edit runs, run)
+      proof run_is_added(earlier, runs, run, before, after, 0)
+    }
+
+    proof gap_has_no_run(runs, section, section.size, before, after, bounds[at], bounds[at + 1])
   }
 
   runs
@@ -28,8 +82,14 @@ internal fn between(before: Image, after: Image) -> List<Run> {
 
 // Returns rising keys. None cuts a block in two, since each section would have to unpack all of it.
 fn choose_cuts(before: Image, after: Image) -> List<Int> {
+  claim rising.are_rising(result)
+
+  proof after.keys_are_read()
   var cuts = List<Int>()
   for index in blocks_per_section..after.block_count() by blocks_per_section {
+    invariant rising.are_rising(cuts)
+    invariant every cut in cuts { after.blocks[..index].any(block => block.first_key == cut) }
+
     key = after.first_key(index)
     if not cuts_a_block(key, before) { cuts.push(key) }
   }
@@ -46,13 +106,23 @@ fn cuts_a_block(key: Int, image: Image) -> Bool {
 
 // Returns the runs among the keys from `from` up to `to`.
 fn among(before: Image, after: Image, from: Int, to: Int) -> List<Run> {
+  proved require 0 <= from <= to
+  claim are_the_runs(result, before, after, from, to)
+
   var runs = List<Run>(), earlier = Reader(before), later = Reader(after), key = from
   while key < to {
+    invariant identical(earlier.image, before) and identical(later.image, after)
+    invariant from <= key <= to and earlier.last_key <= key and later.last_key <= key
+    invariant are_the_runs(runs, before, after, from, key)
+
     (was, now) = (earlier.stretch_at(key), later.stretch_at(key))
     end = min(min(was.end, now.end), to)
     if was.carrier != now.carrier {
       (first, last) = (Number { key }, Number { key: end - 1 })
-      add_run(edit runs, Run { first, last, before: was.carrier, after: now.carrier })
+      run = Run { first, last, before: was.carrier, after: now.carrier }
+      spec so_far = runs
+      add_run(edit runs, run)
+      proof run_is_added(so_far, runs, run, before, after, from)
     }
 
     key = end
@@ -63,6 +133,8 @@ fn among(before: Image, after: Image, from: Int, to: Int) -> List<Run> {
 
 // Adds a run that comes after all the others, or makes it part of the last if it carries that on.
 inline fn add_run(edit runs: List<Run>, run: Run) {
+  claim runs == with_run(old runs, run)
+
   if runs.last() is some(last) and last.is_carried_on_by(run) {
     runs[runs.size - 1].last = run.last
   } else {

@@ -114,6 +114,13 @@ pub fn Table.apply(self, patch: [u8]) -> Table fails PatchRefused {
 // Returns the numbers whose lookups differ in the other table, in order of length and then of
 // value. Each run is as long as it can be, even across the edges of blocks.
 pub fn Table.changes_to(self, other: Table) -> List<Run> {
+  claim every phone: Number {
+    result.any(run => run.covers(phone.key))
+      == (@image.answer(phone.key) != other.image.answer(phone.key))
+  }
+
+  claim result.all(run => run.is_true_of(@image, other.image)) and differences.are_tidy(result)
+
   differences.between(@image, other.image)
 }
 
