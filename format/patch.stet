@@ -16,6 +16,8 @@
 // A patch names carriers by their ids, and says nothing of codes or forms. So it doesn't grow when
 // a new carrier, or a block's new default, changes the bytes of numbers that haven't moved.
 
+part proofs/patch
+
 import crc
 import leb128
 import ./layout
@@ -40,6 +42,8 @@ pub data Patch {
   moves: List<Move>,
 }
 
+pub spec fn Patch.item_count(self) -> Int { @withdrawn.size + @added.size + @moves.size }
+
 pub type Damage = not_a_patch | unknown_version(u8) | wrong_checksum | malformed
 
 pub Damage is Shown {
@@ -57,7 +61,20 @@ pub Damage is Shown {
 // one pair of tables in four billion would pass for each other.
 pub fn fingerprint(image: [u8]) -> u64 { crc.crc64(0, image) }
 
+// Whether these are its bytes.
+pub spec fn Patch.is_written(self, bytes: [u8]) -> Bool {
+  opaque
+
+  bytes.size >= header_size
+    and bytes[..magic.size] == magic.bytes
+    and bytes[magic.size] == version
+    and layout.has_right_checksum(bytes)
+    and @has_fields(bytes)
+}
+
 pub fn Patch.bytes(self) -> List<u8> {
+  claim if @moves.all(move => move.time == @newest_move) { @is_written(result) }
+
   var out = concat([magic, [u8(version), 0, 0, 0, 0]])
   out.put_le64(@old_table)
   out.put_le64(@new_table)
@@ -68,25 +85,50 @@ pub fn Patch.bytes(self) -> List<u8> {
   put_carriers(edit out, @added.map(block => block.carrier))
   put_numbers(edit out, @moves.map(move => move.number))
   put_carriers(edit out, @moves.map(move => move.carrier))
+  spec unsummed = out
+  prove out[header_size..] == @lists()
   layout.set_checksum(edit out, layout.checksum(out))
+  prove out[8..] == unsummed[8..]
   out
 }
 
 fn put_numbers(edit out: List<u8>, numbers: [Number]) {
+  claim out == old out + list_of(numbers) and are_in_order(numbers)
+
   leb128.put(edit out, u64(numbers.size))
   var previous = 0
-  for phone in numbers {
+  for index, phone in numbers {
+    invariant out == old out + list_so_far(numbers, index)
+      and previous == key_before(numbers, index)
+    invariant are_in_order(numbers[..index])
+
     leb128.put(edit out, u64(phone.key - previous))
     previous = phone.key
   }
 }
 
 fn put_carriers(edit out: List<u8>, carriers: [Carrier]) {
-  for carrier in carriers { out.put_le16(carrier) }
+  claim out == old out + carriers_of(carriers)
+
+  for index, carrier in carriers {
+    invariant out == old out + carriers_of(carriers[..index])
+
+    out.put_le16(carrier)
+  }
 }
 
 // Only checks that the bytes can be read. Whether they make a table shows as they're applied.
 pub fn read(bytes: [u8]) -> Patch fails Damage {
+  claim never panics
+  claim terminates
+  claim if succeeds {
+    layout.has_right_checksum(bytes) and result.item_count() <= bytes.size
+  }
+
+  claim every patch: Patch {
+    if patch.is_written(bytes) { succeeds and result == patch }
+  }
+
   if bytes.size < header_size or not bytes.starts_with(magic) { fail :not_a_patch }
   if bytes[magic.size] != version { fail :unknown_version(bytes[magic.size]) }
   if not layout.has_right_checksum(bytes) { fail :wrong_checksum }
@@ -95,6 +137,12 @@ pub fn read(bytes: [u8]) -> Patch fails Damage {
 
 fn read_fields(bytes: [u8]) -> Patch? {
   require bytes.size >= header_size
+  claim if result is some(patch) { patch.item_count() <= bytes.size }
+  claim every patch: Patch {
+    if patch.has_fields(bytes) { result == patch }
+  } by {
+    if patch.has_fields(bytes) { patch.lists_are_found(bytes) }
+  }
 
   var at = header_size
   withdrawn = try read_numbers(bytes, edit at)
@@ -122,9 +170,38 @@ fn read_fields(bytes: [u8]) -> Patch? {
 
 // No room is reserved by the count, which may be forged. Each number takes a byte at least.
 fn read_numbers(bytes: [u8], edit at: Int) -> List<Number>? {
+  require 0 <= at <= bytes.size
+  spec start = old at
+  claim if result is some(numbers) { start + numbers.size <= at <= bytes.size }
+  claim every wanted: List<Number> {
+    if has_list(bytes, start, wanted) { result == wanted and at == start + list_of(wanted).size }
+  }
+
+  prove every wanted: List<Number> {
+    if has_list(bytes, start, wanted) { has_varint(bytes, start, wanted.size) }
+  } by {
+    count_is_first(bytes, start, wanted)
+  }
+
   count = try Size.of(try leb128.read(bytes, edit at))
   var numbers = List<Number>(), previous = 0
-  for _ in 0..count {
+  for index in 0..count {
+    invariant numbers.size == index and start + index <= at <= bytes.size
+    invariant previous == key_before(numbers, index)
+    invariant every wanted: List<Number> {
+      if has_list(bytes, start, wanted) {
+        count == wanted.size
+          and numbers == wanted[..index]
+          and at == start + list_so_far(wanted, index).size
+      }
+    }
+
+    prove every wanted: List<Number> {
+      if has_list(bytes, start, wanted) { has_varint(bytes, at, gap_before(wanted, index)) }
+    } by {
+      gap_is_next(bytes, start, wanted, index)
+    }
+
     gap = try Int.of(try leb128.read(bytes, edit at))
     key = try Key.of(try previous.checked_add(gap))
     numbers.push(Number { key })
@@ -135,6 +212,14 @@ fn read_numbers(bytes: [u8], edit at: Int) -> List<Number>? {
 }
 
 fn read_carriers(bytes: [u8], edit at: Int, count: Size) -> List<Carrier>? {
+  require 0 <= at <= bytes.size
+  claim if result is some(carriers) { carriers.size == count and old at <= at <= bytes.size }
+  claim every wanted: List<Carrier> {
+    if wanted.size == count and appears_at(bytes, carriers_of(wanted), old at) {
+      result == wanted and at == old at + 2 * count
+    }
+  }
+
   packed = try bytes.slice(at, at + 2 * count)
   at += packed.size
   List.filled_by(count, index => packed.load_le16(2 * index))
