@@ -1,6 +1,8 @@
 // Makes and applies patches. A patch withdraws some of a table's blocks, and is then a fold of new
 // blocks and moves. A table has only one image, so that gives the new table's very bytes.
 
+part proofs/patching
+
 import parallel
 import ./builder
 import ./changes { Assignment, Move }
@@ -10,8 +12,10 @@ import ./format/listing { Carrier }
 import ./format/opening
 import ./format/patch as patches { Damage, Patch, fingerprint }
 import ./format/reader { Reader, Stretch }
+import ./format/stored { Block }
 import ./format/writer { blocks_per_section }
 import ./number { Number }
+import ./rules
 
 pub type PatchRefused = damaged(Damage) | already_applied | wrong_table
 
@@ -25,36 +29,49 @@ pub PatchRefused is Shown {
   }
 }
 
-internal fn make(before: Image, after: Image) -> Patch {
-  Patch {
+internal fn make(before: Image, after: Image) -> List<u8> {
+  claim leads_to(result, before, after)
+
+  patch = Patch {
     old_table: fingerprint(before.bytes),
     new_table: fingerprint(after.bytes),
     newest_move: after.newest_move(),
-    withdrawn: indexes_where(before, index => not is_kept(before, index, after))
-      .map(index => Number { key: before.first_key(index) }),
-    added: indexes_where(after, index => not is_kept(after, index, before))
-      .map(index => assignment_of(after, index)),
+    withdrawn: blocks_not_kept(before, after).map(block => block.first),
+    added: blocks_not_kept(after, before),
     moves: moves_between(before, after),
   }
+
+  prove is_patch(patch, before, after)
+  patch.bytes()
 }
 
-fn indexes_where(image: Image, test: fn(Size) -> Bool) -> List<Size> {
-  var indexes = List<Size>()
+// Returns them in order, each with its default carrier.
+fn blocks_not_kept(image: Image, other: Image) -> List<Assignment> {
+  claim are_not_kept(result, image.blocks, image, other)
+
+  var blocks = List<Assignment>()
   for index in 0..image.block_count() {
-    if test(index) { indexes.push(index) }
+    invariant are_not_kept(blocks, image.blocks[..index], image, other)
+
+    if not is_kept(image, index, other) { blocks.push(assignment_of(image, index)) }
   }
 
-  indexes
+  blocks
 }
 
 // Whether a patch keeps this block, and just moves those of its numbers that differ. The other
 // image has to have a block of the same numbers. If that has another default, each number that's an
 // exception in neither differs, and where those are many it's cheaper to send the block afresh.
 fn is_kept(image: Image, index: Size, other: Image) -> Bool {
+  proved require index < image.blocks.size
+  claim result == keeps(image, image.blocks[index], other)
+
+  proof image.body_is_sound(index)
   own = image.entry(index)
   place = other.count_below(own.first_key)
   if place == other.block_count() { return false }
 
+  proof other.body_is_sound(place)
   theirs = other.entry(place)
   if theirs.first_key != own.first_key or theirs.header.size != own.header.size { return false }
 
@@ -68,6 +85,10 @@ fn default_of(image: Image, entry: Entry) -> Carrier {
 }
 
 fn assignment_of(image: Image, index: Size) -> Assignment {
+  proved require index < image.blocks.size
+  claim is_assignment_of(result, image.blocks[index], image)
+
+  proof image.body_is_sound(index)
   entry = image.entry(index)
   Assignment {
     first: Number { key: entry.first_key },
@@ -78,28 +99,55 @@ fn assignment_of(image: Image, index: Size) -> Assignment {
 
 // Returns a move for each number that differs in a kept block, and each exception of an added one.
 fn moves_between(before: Image, after: Image) -> List<Move> {
+  claim are_moves_for(result, before, after, 0, after.blocks.size)
+
   count = after.block_count()
   sections = parallel.filled_by(count.ceil_div(blocks_per_section), at => {
     moves_among(before, after, at * blocks_per_section, min((at + 1) * blocks_per_section, count))
   })
 
+  proof sections_join(sections, before, after)
   sections.flat_map(section => section)
 }
 
 // Does that for the new image's blocks from `from` up to `to`.
 fn moves_among(before: Image, after: Image, from: Size, to: Size) -> List<Move> {
+  proved require from <= to <= after.blocks.size
+  claim are_moves_for(result, before, after, from, to)
+
   var moves = List<Move>(), earlier = Reader(before), later = Reader(after)
   time = after.newest_move()
   for index in from..to {
+    invariant identical(earlier.image, before) and identical(later.image, after)
+    invariant every next in after.blocks[index..] {
+      max(earlier.last_key, later.last_key) <= next.first_key
+    }
+
+    invariant are_moves_for(moves, before, after, from, index)
+
+    spec target = after.blocks[index]
     (block, is_added) = (assignment_of(after, index), not is_kept(after, index, before))
     as_added = Stretch { carrier: block.carrier, end: block.last.key + 1 }
     var key = block.first.key
     while key <= block.last.key {
+      invariant identical(earlier.image, before) and identical(later.image, after)
+      invariant block.first.key <= key
+        and max(earlier.last_key, later.last_key) <= min(key, block.last.key)
+      invariant are_moves_for(moves, before, after, from, index)
+      invariant every done in block.first.key..min(key, target.end()) {
+        is_settled(done, target, moves, before, after)
+      }
+
+      proof after.answers_what_it_covers(key)
       was = if is_added { as_added } else { earlier.stretch_at(key) }
       now = later.stretch_at(key)
       end = min(was.end, now.end)
       if now.carrier != was.carrier and now.carrier is some(carrier) {
+        spec so_far = moves
         for moved in key..end {
+          invariant so_far.is_prefix_of(moves) and moves.all(move => is_move_of(move, after))
+          invariant every done in key..moved { moves.any(move => move.number.key == done) }
+
           moves.push(Move { number: Number { key: moved }, carrier, time })
         }
       }
@@ -112,22 +160,65 @@ fn moves_among(before: Image, after: Image, from: Size, to: Size) -> List<Move> 
 }
 
 internal fn apply(base: Image, bytes: [u8]) -> Image fails PatchRefused {
+  spec own_sum = fingerprint(base.bytes)
+  claim if patches.read(bytes) returns patch {
+    (fails :already_applied) == (own_sum != patch.old_table and own_sum == patch.new_table)
+      and (fails :wrong_table) == (own_sum != patch.old_table and own_sum != patch.new_table)
+      and (fails or fingerprint(result.bytes) == patch.new_table)
+  } else {
+    fails :damaged(_)
+  }
+
+  claim if succeeds { opening.open returned _ }
+  claim every target: Image {
+    if leads_to(bytes, base, target) and is_built(target) {
+      if succeeds { result.bytes == target.bytes } else { fails :damaged(:malformed) }
+    }
+  }
+
   patch = patches.read(bytes) catch damage { fail :damaged(damage) }
   own = fingerprint(base.bytes)
   if own != patch.old_table {
     fail if own == patch.new_table { :already_applied } else { :wrong_table }
   }
 
-  patched(base, patch) else fail :damaged(:malformed)
+  fresh = patched(base, patch) else fail :damaged(:malformed)
+
+  // A forged patch can name keys that are no number's, or leave a time and no blocks. A fold
+  // wouldn't notice those, since no caller can give them to it.
+  opening.open(fresh.bytes) catch _ { fail :damaged(:malformed) }
 }
 
-// Returns none unless the patch makes the table that it names, and that table opens.
+// Returns none unless the patch makes the table that it names.
 fn patched(base: Image, patch: Patch) -> Image? {
+  proved require writer.are_sorted(patch.withdrawn)
+  claim if result is some(image) { fingerprint(image.bytes) == patch.new_table }
+  claim every target: Image {
+    if is_patch(patch, base, target) and is_built(target) {
+      result is some(image) and image.bytes == target.bytes
+    }
+  }
+
   // With the new time set first, none of the moves is an old one.
   rest = writer.without(base, patch.withdrawn, patch.newest_move)
-  folded = builder.fold(rest, patch.added, patch.moves) catch _ { return none }
-  if fingerprint(folded.bytes) != patch.new_table { return none }
+  prove every target: Image {
+    if is_patch(patch, base, target) and is_built(target) {
+      rules.can_add(rest, patch.added, patch.moves) and not rules.has_late_move(rest, patch.moves)
+    }
+  } by {
+    if is_patch(patch, base, target) and is_built(target) {
+      patch_can_be_folded(patch, base, rest, target)
+    }
+  }
 
-  // A fold trusts its input to be real numbers, and its table's time to be some move's.
-  opening.open(folded.bytes) catch _ { none }
+  folded = builder.fold(rest, patch.added, patch.moves) catch _ { return none }
+  prove every target: Image {
+    if is_patch(patch, base, target) and is_built(target) { folded.bytes == target.bytes }
+  } by {
+    if is_patch(patch, base, target) and is_built(target) {
+      fold_gives_target(patch, base, rest, folded, target)
+    }
+  }
+
+  if fingerprint(folded.bytes) == patch.new_table { folded } else { none }
 }

@@ -49,7 +49,7 @@ fn check_forgery(base: Image, bytes: [u8]) -> Bool {
   }
 
   expect opening.open(image.bytes).bytes == image.bytes
-  expect apply(image, make(image, base).bytes()).bytes == base.bytes
+  expect apply(image, make(image, base)).bytes == base.bytes
   true
 }
 
@@ -97,7 +97,7 @@ test "a patch with any byte of its lists forged is refused, or gives a table tha
     [move_of(110, 1), move_of(114, 3), move_of(1500, 6), move_of(vast_first + 7, 1)],
   )
 
-  bytes = make(base, target).bytes()
+  bytes = make(base, target)
   var accepted = 0
   for at in 24..bytes.size {
     for change in [1, 2, 4, 8, 16, 32, 64, 128, 255, bytes[at]] {

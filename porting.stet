@@ -103,11 +103,30 @@ pub fn Table.fold(self, assignments: [Assignment], moves: [Move], time_limit: u6
 }
 
 // Returns the bytes of a patch, to save or send, that turns this table into the other.
-pub fn Table.patch_to(self, other: Table) -> List<u8> { patching.make(@image, other.image).bytes() }
+pub fn Table.patch_to(self, other: Table) -> List<u8> {
+  claim patching.leads_to(result, @image, other.image)
+
+  patching.make(@image, other.image)
+}
 
 // Returns a fresh table with the bytes of the patch's new one, and leaves this one as it is. So it
 // has that one's blocks and `newest_move_time`, even if that's earlier.
 pub fn Table.apply(self, patch: [u8]) -> Table fails PatchRefused {
+  spec own = patches.fingerprint(@image.bytes)
+  claim if patches.read(patch) returns fields {
+    (fails :already_applied) == (own != fields.old_table and own == fields.new_table)
+      and (fails :wrong_table) == (own != fields.old_table and own != fields.new_table)
+      and (fails or patches.fingerprint(result.image.bytes) == fields.new_table)
+  } else {
+    fails :damaged(_)
+  }
+
+  claim every target: Image {
+    if patching.leads_to(patch, @image, target) and patching.is_built(target) {
+      if succeeds { result.image.bytes == target.bytes } else { fails :damaged(:malformed) }
+    }
+  }
+
   Table { image: patching.apply(@image, patch) }
 }
 
@@ -193,4 +212,24 @@ pub proof fn opening_changes_nothing(table: Table, phone: Number) {
   }
 
   if open(table.bytes().list()) returns opened { opened.image.is_fixed_by_bytes(table.image) }
+}
+
+// A patch that's applied to its old table gives the new one's bytes.
+pub proof fn a_patch_gives_the_new_table(before: Table, after: Table) {
+  require patching.is_built(after.image)
+  claim if before.patch_to(after) returns patch and before.apply(patch) returns patched {
+    patched.bytes() == after.bytes()
+  }
+}
+
+// That holds for each table that has the bytes of a build, however it came by them.
+pub proof fn a_build_can_be_patched_to(table: Table, blocks: [Assignment], moves: [Move]) {
+  claim if build(blocks, moves) returns built and built.bytes() == table.bytes() {
+    patching.is_built(table.image)
+  }
+
+  if build(blocks, moves) returns built and built.bytes() == table.bytes() {
+    patching.build_is_built(built.image, blocks, moves)
+    built.image.is_fixed_by_bytes(table.image)
+  }
 }

@@ -22,6 +22,7 @@ import crc
 import leb128
 import ./layout
 import ./listing { Carrier }
+import ./writer
 import ../changes { Assignment, Move }
 import ../number { Key, Number }
 
@@ -137,7 +138,10 @@ pub fn read(bytes: [u8]) -> Patch fails Damage {
 
 fn read_fields(bytes: [u8]) -> Patch? {
   require bytes.size >= header_size
-  claim if result is some(patch) { patch.item_count() <= bytes.size }
+  claim if result is some(patch) {
+    patch.item_count() <= bytes.size and writer.are_sorted(patch.withdrawn)
+  }
+
   claim every patch: Patch {
     if patch.has_fields(bytes) { result == patch }
   } by {
@@ -172,7 +176,10 @@ fn read_fields(bytes: [u8]) -> Patch? {
 fn read_numbers(bytes: [u8], edit at: Int) -> List<Number>? {
   require 0 <= at <= bytes.size
   spec start = old at
-  claim if result is some(numbers) { start + numbers.size <= at <= bytes.size }
+  claim if result is some(numbers) {
+    start + numbers.size <= at <= bytes.size and writer.are_sorted(numbers)
+  }
+
   claim every wanted: List<Number> {
     if has_list(bytes, start, wanted) { result == wanted and at == start + list_of(wanted).size }
   }
@@ -187,7 +194,7 @@ fn read_numbers(bytes: [u8], edit at: Int) -> List<Number>? {
   var numbers = List<Number>(), previous = 0
   for index in 0..count {
     invariant numbers.size == index and start + index <= at <= bytes.size
-    invariant previous == key_before(numbers, index)
+    invariant previous == key_before(numbers, index) and writer.are_sorted(numbers)
     invariant every wanted: List<Number> {
       if has_list(bytes, start, wanted) {
         count == wanted.size

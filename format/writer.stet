@@ -313,31 +313,63 @@ fn write_part(sections: [Section], places: Layout, bytes_before: [Int], at: Int,
   }
 }
 
-// Copies the image with another time, leaving out the blocks that start with these numbers, which
-// are in order. The copy may have spare carriers.
+// Returns the blocks that don't start with any of these numbers.
+pub spec fn others_of(blocks: [Block], firsts: [Number]) -> [Block] {
+  blocks.filter(block => not firsts.any(first => first.key == block.first_key))
+}
+
+pub spec fn are_sorted(numbers: [Number]) -> Bool {
+  every j in 0..numbers.size {
+    every i in 0..j { numbers[i].key <= numbers[j].key }
+  }
+}
+
+// Copies the image with another time, leaving out the blocks that start with these numbers. The
+// copy may have spare carriers.
 pub fn without(base: Image, firsts: [Number], newest_move: u64) -> Image {
+  proved require are_sorted(firsts)
+  claim result.blocks == others_of(base.blocks, firsts) and result.palette == base.palette
+  claim result.newest_move() == newest_move
+
   palette = Palette(base.carriers())
   sections = parallel.filled_by(base.block_count().ceil_div(blocks_per_section), at => {
     section_without(base, firsts, palette, at)
   })
 
+  proof others_join(sections, base.blocks, firsts, sections.size)
+  proof others_are_apart(base.blocks, firsts)
   join(sections, palette, newest_move)
 }
 
 fn section_without(base: Image, firsts: [Number], palette: Palette, at: Size) -> Section {
+  proved require are_sorted(firsts) and palette.carriers == base.palette
+  proved require at * blocks_per_section < base.blocks.size
+  claim result.palette_size == palette.carriers.size
+  claim result.blocks == others_of(run_of(base.blocks, at), firsts)
+
   start = at * blocks_per_section
   end = min(start + blocks_per_section, base.block_count())
   var section = Section(palette)
   section.reserve(end - start, base.bodies_size(end) - base.bodies_size(start))
   for index in start..end {
+    invariant section.palette_size == palette.carriers.size
+    invariant section.blocks == others_of(base.blocks[start..index], firsts)
+
+    proof base.body_is_sound(index)
     entry = base.entry(index)
-    if not is_among(entry.first_key, firsts) { section.add_copy(entry, base.body(entry)) }
+    if not is_among(entry.first_key, firsts) {
+      section.add_copy(entry, base.body(entry))
+      proof base.blocks[index].is_unique(section.blocks[section.blocks.size - 1], base.palette)
+    }
   }
 
   section
 }
 
 fn is_among(key: Int, numbers: [Number]) -> Bool {
+  proved require are_sorted(numbers)
+  claim result == numbers.any(phone => phone.key == key)
+
   numbers.get(numbers.partition_point(phone => phone.key < key))?.key == key
 }
 

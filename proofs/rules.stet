@@ -17,7 +17,7 @@ internal proof fn builds_are_equal(a: Image, b: Image, assignments: [Assignment]
   a.is_unique(b, a.newest_move())
 }
 
-proof fn blocks_end_in_range(built: Image, assignments: [Assignment], moves: [Move]) {
+internal proof fn blocks_end_in_range(built: Image, assignments: [Assignment], moves: [Move]) {
   require is_build(built, assignments, moves)
   claim built.blocks.all(block => block.end() <= Int.max_value())
 

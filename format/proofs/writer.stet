@@ -156,6 +156,27 @@ proof fn runs_are_alike(
   }
 }
 
+proof fn others_join(sections: [Section], blocks: [Block], firsts: [Number], count: Size) {
+  require count <= sections.size,
+    every at in 0..count { sections[at].blocks == others_of(run_of(blocks, at), firsts) }
+
+  spec done = blocks[..min(count * blocks_per_section, blocks.size)]
+  claim blocks_of(sections[..count]) == others_of(done, firsts)
+
+  if count > 0 {
+    others_join(sections, blocks, firsts, count - 1)
+    prove done
+      == blocks[..min((count - 1) * blocks_per_section, blocks.size)] + run_of(blocks, count - 1)
+  }
+}
+
+proof fn others_are_apart(blocks: [Block], firsts: [Number]) {
+  require are_apart(blocks)
+  claim are_apart(others_of(blocks, firsts))
+
+  if blocks.size > 0 { others_are_apart(blocks[..blocks.size - 1], firsts) }
+}
+
 proof fn bounds_rise(bounds: [Int]) {
   require every at in 1..bounds.size { bounds[at - 1] <= bounds[at] }
   claim every j in 0..bounds.size {
