@@ -63,15 +63,11 @@ internal fn between(before: Image, after: Image) -> List<Run> {
 
   var runs = List<Run>()
   for at, section in sections {
-    invariant are_the_runs(runs, before, after, 0, bounds[at])
-
     for done, run in section {
       invariant are_the_runs(runs, before, after, 0, reach(section, done, bounds[at]))
 
       proof gap_has_no_run(runs, section, done, before, after, bounds[at], bounds[at + 1])
-      spec earlier = runs
       add_run(edit runs, run)
-      proof run_is_added(earlier, runs, run, before, after, 0)
     }
 
     proof gap_has_no_run(runs, section, section.size, before, after, bounds[at], bounds[at + 1])
@@ -111,7 +107,6 @@ fn among(before: Image, after: Image, from: Int, to: Int) -> List<Run> {
 
   var runs = List<Run>(), earlier = Reader(before), later = Reader(after), key = from
   while key < to {
-    invariant identical(earlier.image, before) and identical(later.image, after)
     invariant from <= key <= to and earlier.last_key <= key and later.last_key <= key
     invariant are_the_runs(runs, before, after, from, key)
 
@@ -120,9 +115,7 @@ fn among(before: Image, after: Image, from: Int, to: Int) -> List<Run> {
     if was.carrier != now.carrier {
       (first, last) = (Number { key }, Number { key: end - 1 })
       run = Run { first, last, before: was.carrier, after: now.carrier }
-      spec so_far = runs
       add_run(edit runs, run)
-      proof run_is_added(so_far, runs, run, before, after, from)
     }
 
     key = end

@@ -51,8 +51,6 @@ fn blocks_not_kept(image: Image, other: Image) -> List<Assignment> {
 
   var blocks = List<Assignment>()
   for index in 0..image.block_count() {
-    invariant are_not_kept(blocks, image.blocks[..index], image, other)
-
     if not is_kept(image, index, other) { blocks.push(assignment_of(image, index)) }
   }
 
@@ -118,19 +116,15 @@ fn moves_among(before: Image, after: Image, from: Size, to: Size) -> List<Move> 
   var moves = List<Move>(), earlier = Reader(before), later = Reader(after)
   time = after.newest_move()
   for index in from..to {
-    invariant identical(earlier.image, before) and identical(later.image, after)
     invariant every next in after.blocks[index..] {
       max(earlier.last_key, later.last_key) <= next.first_key
     }
-
-    invariant are_moves_for(moves, before, after, from, index)
 
     spec target = after.blocks[index]
     (block, is_added) = (assignment_of(after, index), not is_kept(after, index, before))
     as_added = Stretch { carrier: block.carrier, end: block.last.key + 1 }
     var key = block.first.key
     while key <= block.last.key {
-      invariant identical(earlier.image, before) and identical(later.image, after)
       invariant block.first.key <= key
         and max(earlier.last_key, later.last_key) <= min(key, block.last.key)
       invariant are_moves_for(moves, before, after, from, index)

@@ -101,7 +101,6 @@ fn put_numbers(edit out: List<u8>, numbers: [Number]) {
   for index, phone in numbers {
     invariant out == old out + list_so_far(numbers, index)
       and previous == key_before(numbers, index)
-    invariant are_in_order(numbers[..index])
 
     leb128.put(edit out, u64(phone.key - previous))
     previous = phone.key
@@ -111,11 +110,7 @@ fn put_numbers(edit out: List<u8>, numbers: [Number]) {
 fn put_carriers(edit out: List<u8>, carriers: [Carrier]) {
   claim out == old out + carriers_of(carriers)
 
-  for index, carrier in carriers {
-    invariant out == old out + carriers_of(carriers[..index])
-
-    out.put_le16(carrier)
-  }
+  for carrier in carriers { out.put_le16(carrier) }
 }
 
 // Only checks that the bytes can be read. Whether they make a table shows as they're applied.

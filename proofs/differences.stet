@@ -10,12 +10,6 @@ spec fn with_run(runs: [Run], run: Run) -> [Run] {
   }
 }
 
-proof fn run_is_added(runs: [Run], more: [Run], run: Run, before: Image, after: Image, from: Int) {
-  require are_the_runs(runs, before, after, from, run.first.key), from <= run.first.key
-  require run.is_true_of(before, after), more == with_run(runs, run)
-  claim are_the_runs(more, before, after, from, run.last.key + 1)
-}
-
 // Returns the key after the first `count` runs of a section that starts at `from`.
 spec fn reach(section: [Run], count: Int, from: Int) -> Int {
   last = section.get(count - 1) else return from

@@ -169,8 +169,6 @@ proof fn key_gets_its_answer(patch: Patch, before: Image, rest: Image, after: Im
       prove not rest.covers(key)
       prove rules.assigned_carrier(patch.added, key) == usual_carrier(block, after)
     }
-  } else {
-    prove not rest.covers(key) and not rules.is_assigned(patch.added, key)
   }
 }
 

@@ -106,10 +106,7 @@ proof fn list_starts_with(numbers: [Number], count: Int, more: Int) {
 proof fn count_is_first(bytes: [u8], start: Int, numbers: List<Number>) {
   claim if has_list(bytes, start, numbers) { has_varint(bytes, start, numbers.size) }
 
-  if has_list(bytes, start, numbers) {
-    list_starts_with(numbers, 0, numbers.size)
-    leb128.reads_back(bytes[start..], u64(numbers.size))
-  }
+  if has_list(bytes, start, numbers) { list_starts_with(numbers, 0, numbers.size) }
 }
 
 proof fn gap_is_next(bytes: [u8], start: Int, numbers: [Number], index: Int) {
@@ -120,6 +117,5 @@ proof fn gap_is_next(bytes: [u8], start: Int, numbers: [Number], index: Int) {
 
   if has_list(bytes, start, numbers) and 0 <= index < numbers.size {
     list_starts_with(numbers, index + 1, numbers.size)
-    leb128.reads_back(bytes[at..], u64(gap_before(numbers, index)))
   }
 }

@@ -163,11 +163,7 @@ proof fn others_join(sections: [Section], blocks: [Block], firsts: [Number], cou
   spec done = blocks[..min(count * blocks_per_section, blocks.size)]
   claim blocks_of(sections[..count]) == others_of(done, firsts)
 
-  if count > 0 {
-    others_join(sections, blocks, firsts, count - 1)
-    prove done
-      == blocks[..min((count - 1) * blocks_per_section, blocks.size)] + run_of(blocks, count - 1)
-  }
+  if count > 0 { others_join(sections, blocks, firsts, count - 1) }
 }
 
 proof fn others_are_apart(blocks: [Block], firsts: [Number]) {
