@@ -2,7 +2,8 @@
 Says which carrier serves a phone number, even if its owner has switched and kept the number. Block
 assignments and moves go in, and a compact image comes out, which lookups read in place. Each block
 is stored as its commonest carrier and its exceptions, which are an Elias-Fano list or a bitmap,
-whichever is smaller. A day's changes can be folded into a fresh image.
+whichever is smaller. A day's changes can be folded into a fresh image, and partners can be sent a
+small patch in place of all of it.
 
 Add it to your program with `stet add PATH_TO_THIS_FOLDER telecom/porting`, and then:
 
@@ -45,6 +46,9 @@ and runs.
 | `table.lookup(number)` | Returns the number's carrier, or none if it's unassigned. |
 | `table.lookup_all(numbers)` | Does that for many numbers, several times as fast on a large table. |
 | `table.fold(assignments, moves, time_limit)` | Returns a fresh table that also has these new blocks and moves. |
+| `table.patch_to(other)` | Returns the bytes of a patch that turns this table into the other. It's never refused. |
+| `table.apply(patch)` | Returns a fresh table with the bytes of the patch's new one, or fails with `PatchRefused`. |
+| `table.changes_to(other)` | Lists the numbers whose lookups differ, as runs. |
 | `table.newest_move_time()` | Returns the time of the newest move, or 0 if there's none. |
 | `table.bytes()` | Returns the image, to save or send. format/layout.stet describes it. |
 | `open(bytes)` | Checks all of an image and keeps it, or fails with `Damaged`. Do it once, and not for each lookup. An image of version 1 is converted to version 2. |
@@ -55,7 +59,8 @@ that's listed or folded in later.
 
 `time_limit` is the latest time to believe, in the same unit. It judges only that call's moves, and
 isn't kept in the image. Without it any time is believed, and one that's far in the future makes
-later real moves `late` until you correct it and build from scratch. So pass a limit.
+later real moves `late` until you correct it, build from scratch and send partners a patch. So pass
+a limit.
 
 A fold takes old moves too, such as a new block's past moves, or a day's moves for a second time.
 Only a number's deciding move can be late, which is the one that wins among its moves in that fold.
@@ -69,6 +74,56 @@ Only a number's deciding move can be late, which is the one that wins among its 
 | `assigned_twice` | Two blocks overlap. |
 | `unassigned` | A move's number isn't in any block. |
 | `late` | A number's deciding move is older than the table's newest, and the table already gives that number another carrier. The image can't say whether it has moved since, so build from scratch. It names the first such move listed. |
+
+## Patches, and what changed
+A straggler, or a block that's withdrawn, reassigned or split, takes a build from scratch. The
+builder can check what that changed, and send partners just the difference:
+
+```stet
+import telecom/porting { Assignment, Carrier, Move, Number }
+
+fn name_of(carrier: Carrier?) -> Text {
+  if carrier is some(id) { "carrier {id}" } else { "nobody" }
+}
+
+fn main() {
+  first = Number.parse("07700900000")
+  last = Number.parse("07700900999")
+  moves = [Move { number: Number.parse("07700900123"), carrier: 2, time: 100 }]
+  published = porting.build([Assignment { first, last, carrier: 1 }], moves)
+
+  // The builder reassigns the block, sees what that changes, and makes a patch.
+  rebuilt = porting.build([Assignment { first, last, carrier: 3 }], moves)
+  for run in published.changes_to(rebuilt) {
+    // 07700900000 to 07700900122, and then 07700900124 to 07700900999, go from carrier 1 to 3.
+    Console.print("{run.first} to {run.last}: {name_of(run.before)} to {name_of(run.after)}")
+  }
+
+  patch = published.patch_to(rebuilt)
+
+  // A partner has the published table, and gets the patch from a file or over the network.
+  var table = porting.open(published.bytes())
+  table = table.apply(patch) catch :already_applied { table }
+  Console.print("Same bytes: {table.bytes() == rebuilt.bytes()}")  // They are.
+}
+```
+
+The patched table has the new one's blocks and newest time, even if that time is earlier. A patch
+takes no time limit and is never late. It's taken whole, or refused with the first of these that
+fits, where two tables are the same if their bytes are:
+
+| Case | Why |
+|-|-|
+| `damaged` | It isn't a patch, is of an unknown version, or was changed, cut short or added to. Its `PatchDamage` says which. |
+| `already_applied` | This table is the patch's new one, and isn't its old one. |
+| `wrong_table` | This table is neither. Apply the patches that were missed, or fetch the whole image. |
+
+format/patch.stet describes a patch's bytes. Its checksums catch accidents, and don't show who
+made it.
+
+A `Run` has its `first` and `last` number, and the carrier `before` and `after`, which is none for an
+unassigned number. Runs are in order of length and then of value. Each is as long as it can be, even
+across the edges of blocks. A difference only in times, or in where blocks are cut, lists nothing.
 
 ## Speed and size
 bench/month.stet builds a table from 200,000 blocks and 20 million moves. Then for each of 30 days it
@@ -91,7 +146,23 @@ of them. Beside its image, a table keeps a search index of about four bytes for 
 that brings in a new carrier, or takes the last number from one, has to write every block again,
 which takes several times as long. bench/main.stet times some other shapes of table.
 
+test/month_patch.stet patches that table by a day of 100,000 moves and 20 new blocks. `build` took
+400 ms in the same run, and these three calls use every idle core too.
+
+| The day | The patch | `patch_to` | `apply` | `changes_to` |
+|-|-|-|-|-|
+| As in the benchmark | 369,036 bytes | 130 ms | 50 ms | 120 ms |
+| It changes a large block's commonest carrier | 360,364 bytes | 140 ms | 50 ms | 120 ms |
+| All its moves are to a new carrier | 411,795 bytes | 130 ms | 140 ms | 130 ms |
+| So they are, and another carrier loses its last number | 411,795 bytes | 130 ms | 250 ms | 130 ms |
+
+A patch between equal tables is 36 bytes. A number that differs adds 3 or 4 as a rule, and a block
+that's added, split or reassigned costs about that for each of its exceptions, however many numbers
+it spans.
+
 Some shapes cost more:
+- A patch that adds or reassigns every block is larger than the image: 52 MB against 34 MB. It takes
+  0.5 s to make and as long to apply. Listing such a change gives up to 30 million runs, in over 1 GB.
 - Where there are many carriers but each block's moves go to a few, version 2 is larger than
   version 1. It's 2.17 MB against 0.95 MB for 2,000 blocks of 10,000 numbers with 400 moves each,
   2,000 carriers in all, and three moved to in each block.
@@ -138,6 +209,17 @@ a call can't panic.
   its blocks can't panic, whatever the bytes are.
 - The search index starts a lookup at its block, or at most 16 blocks after it.
 
+**Patches and changes**
+- A number is in one of the runs of `changes_to` exactly if its lookup differs, and that run gives
+  both its answers. The runs are in order, and no two could be one.
+- If the new table has the bytes of a build, a patch that its old table accepts gives exactly those
+  bytes. The patch reads back as it was made, and folding it in is never refused.
+- Reading a patch ends and can't panic, whatever the bytes are, and gives no more blocks and moves
+  than there are bytes. It's only read if its checksum is right.
+- A patch that can't be read is `damaged`, to any table. Otherwise `apply` says `already_applied` or
+  `wrong_table` exactly as the table's CRC-64 calls for.
+- That a patched table would open is checked on every call, since `apply` ends by opening it.
+
 ## What's only tested
 - That `build` and `fold` don't panic, and that any call ends. The proofs above would allow a build
   that panicked. Their tests compare answers and whole images with tests/plain.tests, which is a
@@ -152,6 +234,14 @@ a call can't panic.
 - That an image of version 1 opens as the same table. It's only proved to become a sound one.
 - That the bytes are laid out as format/ describes them, so that other copies of the package can read
   them. The proofs only show that this one's writers and readers agree.
+- That `patch_to`, `changes_to` and the rest of `apply` don't panic. That rest copies the blocks that
+  stay, folds in the others and the moves, and opens the result. patching.tests gives it forged
+  patches with both checksums mended.
+- That `apply` accepts a true patch. The proofs would allow its last step, which is `open`, to refuse
+  it as malformed.
+- That a patch which was changed by accident is refused, and that a run keeps to one length.
+  tests/changes.tests compares the runs with the plain version's.
+- A patch's size, and the time that its calls take, by tests/patch.tests and test/month_patch.stet.
 - A number's text.
 - test/full_size.stet builds, opens and folds five million moves on several cores, and checks the
   answers against a Map. It also checks that repeating a day takes at most four times as long.
