@@ -106,7 +106,12 @@ proof fn list_starts_with(numbers: [Number], count: Int, more: Int) {
 proof fn count_is_first(bytes: [u8], start: Int, numbers: List<Number>) {
   claim if has_list(bytes, start, numbers) { has_varint(bytes, start, numbers.size) }
 
-  if has_list(bytes, start, numbers) { list_starts_with(numbers, 0, numbers.size) }
+  if has_list(bytes, start, numbers) {
+    list_starts_with(numbers, 0, numbers.size)
+
+    // So the bytes here start with the count's encoding. Without this step, the search is slow.
+    leb128.reads_back(bytes[start..], u64(numbers.size))
+  }
 }
 
 proof fn gap_is_next(bytes: [u8], start: Int, numbers: [Number], index: Int) {
