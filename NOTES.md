@@ -4,7 +4,8 @@
 None.
 
 ## Rules that must always hold
-1. A number's latest move always wins, and a number that never moved has its block's carrier.
+1. A number's latest move always wins, and a number that never moved has its block's carrier. A merge
+   counts as changing the old carrier to the new in every block and move so far, here and in rule 4.
 2. An unassigned number never gets a carrier.
 3. Leading zeros matter: 0123 and 123 are different numbers.
 4. A fold that's accepted gives the same bytes as building from scratch, old moves or not.
@@ -23,8 +24,10 @@ None.
 14. A number is in a listed run exactly if its lookup differs, and the run gives both its answers.
 15. No patch, however damaged or forged, crashes a partner, gives a table that wouldn't open, or takes
     time or memory out of proportion to the table and the patch.
-16. Making a patch, applying it and listing the changes never go through a vast block number by
-    number.
+16. Making a patch, applying it, listing the changes and merging never go through a vast block number
+    by number.
+17. After a merge, each number that had the old carrier has the new one, and every other number has
+    the answer that it had.
 
 ## Other rules
 - If carriers tie for commonest in a block, the one with the lowest id is the default.
@@ -36,14 +39,19 @@ None.
   list, when a refusal names the first late move.
 - A fold with no old moves pays nothing for their check, and repeating a day of 100,000 moves takes
   at most a few times as long as folding it did.
-- A fold only adds blocks. Withdrawing or reassigning one takes a build from scratch, which partners
-  can get as a patch. So a day that's folded in again has to leave out its blocks, or it's refused as
-  `assigned_twice`.
+- A fold only adds blocks. Withdrawing one, or reassigning it other than by a merge, takes a build
+  from scratch, which partners can get as a patch. So a day that's folded in again has to leave out
+  its blocks, or it's refused as `assigned_twice`.
 - A patch between equal tables is at most 100 bytes, and one for a day of the month benchmark is at
   most 500,000, even if the day brings in a carrier or changes which is commonest in a block. A block
   that's added, withdrawn, split or reassigned costs at most in proportion to its moved numbers.
 - For such a day, making the patch, applying it and listing the changes each take no longer than
   building the table.
+- A merge is never refused, and keeps the blocks and the time of the newest move. If its two carriers
+  are the same, or no number has the old one, it gives the same bytes.
+- A table doesn't remember a merge, so a later block or move that uses the old id is judged as any
+  other is.
+- On the month benchmark's table, a merge takes at most three times as long as building it.
 - A patch knows its two tables by a CRC-64 of their bytes, and like an image it has no signature. One
   that's changed on purpose, with its checksums mended, can be applied and give other carriers.
 - A forged patch whose flaw only shows as it's applied is `damaged` to its old table, and is the
