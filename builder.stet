@@ -79,7 +79,7 @@ internal fn fold(
     )
     write_sections(base, blocks, found, palette)
   } else {
-    recoded = writer.recoded(base, palette)
+    recoded = writer.recoded(base, base.carriers(), palette)
     spec coded = recoded
     proof plan_is_acceptable(
       plan_for(coded, blocks, palette.carriers, moves),

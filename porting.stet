@@ -12,6 +12,7 @@ import ./format/listing
 import ./format/opening
 import ./format/patch as patches
 import ./format/writer
+import ./merging
 import ./number
 import ./patching
 import ./rules
@@ -100,6 +101,14 @@ pub fn Table.fold(self, assignments: [Assignment], moves: [Move], time_limit: u6
 
   changes.check_times(moves, time_limit)
   Table { image: builder.fold(@image, assignments, moves) }
+}
+
+// Returns a fresh table in which each number of the old carrier has the new one, and leaves this
+// one as it is. The blocks and `newest_move_time` stay as they were.
+//
+// The table doesn't remember the merge, so a later block or move may use the old id again.
+pub fn Table.merge(self, old_carrier: Carrier, new_carrier: Carrier) -> Table {
+  Table { image: merging.merge(@image, old_carrier, new_carrier) }
 }
 
 // Returns the bytes of a patch, to save or send, that turns this table into the other.

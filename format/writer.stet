@@ -186,7 +186,7 @@ pub fn finish(take sections: List<Section>, palette: Palette, newest_move: u64) 
 
   carriers = in_use.map(code => palette.carriers[code])
   prove every code in in_use { carriers.has(palette.carriers[code]) }
-  tight = recoded(joined, Palette(carriers))
+  tight = recoded(joined, palette.carriers, Palette(carriers))
   proof stored.alike_blocks_serve_alike(tight.blocks, tight.palette, joined.blocks, joined.palette)
   tight
 }
@@ -373,25 +373,25 @@ fn is_among(key: Int, numbers: [Number]) -> Bool {
   numbers.get(numbers.partition_point(phone => phone.key < key))?.key == key
 }
 
-// Writes the same blocks with another palette.
-pub fn recoded(base: Image, palette: Palette) -> Image {
-  proved require has_carriers_of(palette, base)
-  claim are_alike(result.blocks, result.palette, base.blocks, base.palette)
+// Writes the same blocks with another palette. Each of the image's codes is taken to mean the
+// carrier at its place in `carriers`, which needn't be the image's own, and may repeat.
+pub fn recoded(base: Image, carriers: [Carrier], palette: Palette) -> Image {
+  proved require can_recode(base, carriers, palette)
+  claim are_alike(result.blocks, result.palette, base.blocks, carriers)
   claim result.palette == palette.carriers and result.is_packed(base.newest_move())
 
-  carriers: List<Carrier> = base.carriers()
   sections = parallel.filled_by(base.block_count().ceil_div(blocks_per_section), at => {
     recoded_section(base, carriers, palette, at)
   })
 
-  proof runs_are_alike(sections, palette.carriers, base.blocks, base.palette, sections.size)
+  proof runs_are_alike(sections, palette.carriers, base.blocks, carriers, sections.size)
   join(sections, palette, base.newest_move())
 }
 
-// Whether the palette has each carrier that any of the image's numbers has.
-pub spec fn has_carriers_of(palette: Palette, image: Image) -> Bool {
-  every block in image.blocks {
-    every code, carrier in image.palette {
+// Whether each code has a carrier, which is in the palette if any of the image's numbers has it.
+pub spec fn can_recode(image: Image, carriers: [Carrier], palette: Palette) -> Bool {
+  carriers.size == image.palette.size and every block in image.blocks {
+    every code, carrier in carriers {
       not block.contents.names(code) or palette.carriers.has(carrier)
     }
   }
@@ -399,7 +399,7 @@ pub spec fn has_carriers_of(palette: Palette, image: Image) -> Bool {
 
 fn recoded_section(base: Image, carriers: [Carrier], palette: Palette, at: Size) -> Section {
   spec run = run_of(base.blocks, at)
-  proved require has_carriers_of(palette, base) and carriers == base.palette
+  proved require can_recode(base, carriers, palette)
   proved require at * blocks_per_section < base.blocks.size
   claim result.palette_size == palette.carriers.size
   claim are_alike(result.blocks, palette.carriers, run, carriers)

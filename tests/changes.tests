@@ -1,15 +1,11 @@
-import porting { Carrier, Number, Run, build }
+import porting { build }
 import ./helpers {
-  block, first_table, move, partly_withdrawn, reassigned, split, with_short_numbers, with_straggler,
-  with_vast_block,
+  block, first_table, move, partly_withdrawn, reassigned, run, split, with_short_numbers,
+  with_straggler, with_vast_block,
 }
 import ./history { all_of, invent_pair, invent_rebuild }
 import ./large_history { invent_large_days }
 import ./plain
-
-fn run(first: Str, last: Str, before: Carrier?, after: Carrier?) -> Run {
-  Run { first: Number.parse(first), last: Number.parse(last), before, after }
-}
 
 test "a straggler is one run, in either direction" {
   expect first_table().changes_to(with_straggler()) == [run("07700900123", "07700900123", 2, 7)]

@@ -1,5 +1,5 @@
 import crc
-import porting { Assignment, Carrier, Move, Number, Table }
+import porting { Assignment, Carrier, Move, Number, Run, Table }
 
 pub fn block(first: Str, last: Str, carrier: Carrier) -> Assignment {
   Assignment { first: Number.parse(first), last: Number.parse(last), carrier }
@@ -7,6 +7,10 @@ pub fn block(first: Str, last: Str, carrier: Carrier) -> Assignment {
 
 pub fn move(digits: Str, carrier: Carrier, time: u64) -> Move {
   Move { number: Number.parse(digits), carrier, time }
+}
+
+pub fn run(first: Str, last: Str, before: Carrier?, after: Carrier?) -> Run {
+  Run { first: Number.parse(first), last: Number.parse(last), before, after }
 }
 
 pub fn ask(table: Table, digits: Str) -> Carrier? { table.lookup(Number.parse(digits)) }
