@@ -1,6 +1,6 @@
 // Invents small histories, in which ties, repeated moves and takeovers of a block are common.
 
-import porting { Assignment, Move, Number }
+import porting { Assignment, Carrier, Move, Number }
 import random
 
 pub data Day { blocks: List<Assignment> = [], moves: List<Move> = [] }
@@ -97,6 +97,26 @@ pub fn invent_rebuild(all: Day, seed: u64) -> Day {
   }
 
   rebuilt
+}
+
+// Returns an old carrier and a new one. Either may have no numbers, and they may be the same.
+pub fn invent_merge(edit rng: random.Rng) -> (Carrier, Carrier) {
+  ids = carriers.list() + [7]
+  (ids[rng.below(ids.size)], ids[rng.below(ids.size)])
+}
+
+// Returns the history as it would be if it were edited by hand for a merge.
+pub fn with_carrier_changed(take all: Day, old_carrier: Carrier, new_carrier: Carrier) -> Day {
+  var edited = all
+  for edit block in edited.blocks {
+    if block.carrier == old_carrier { block.carrier = new_carrier }
+  }
+
+  for edit move in edited.moves {
+    if move.carrier == old_carrier { move.carrier = new_carrier }
+  }
+
+  edited
 }
 
 // Returns blocks and their sizes. Some touch, and some differ only in their leading zeros.

@@ -1,5 +1,10 @@
-import porting { build }
-import ./helpers { ask, block, first_table, move, run, with_vast_block }
+import porting { Assignment, Carrier, Move, build, open }
+import random
+import ./helpers { ask, block, first_blocks, first_moves, first_table, move, run, with_vast_block }
+import ./history { Day, all_of, invent_days, invent_merge, with_carrier_changed }
+import ./large_history { invent_large_days }
+import ./plain
+import ./plain_v1
 
 test "a moved number gets the new carrier, and the old table is left as it is" {
   table = first_table()
@@ -57,4 +62,61 @@ test "a vast block isn't gone through number by number" {
 
   whole = with_vast_block(1).merge(1, 2)
   expect whole.bytes() == with_vast_block(2).bytes()
+}
+
+test "a table that was opened from version 1 merges as any other does" {
+  opened = open(plain_v1.image_of(first_blocks(), first_moves()))
+  expect opened.merge(1, 3).bytes() == first_table().merge(1, 3).bytes()
+}
+
+fn check_against_plain(blocks: [Assignment], moves: [Move], old_id: Carrier, new_id: Carrier) {
+  spelled = plain.merged(plain.spelled_out(blocks, moves), old_id, new_id)
+  expect build(blocks, moves).merge(old_id, new_id).bytes()
+    == plain.image_of_spelled(spelled, plain.newest_of(moves))
+}
+
+// These give a block a new default, settle a tie the other way, reorder the codes, and narrow them.
+test "each merge of a block of ten numbers has the plain version's bytes" {
+  carriers = each("2222444666", "2222244444", "2222244466", "4444422266", "2222222222")
+  moves = List.filled_by(10, at => move("{at}", u16(carriers[at] - '0'), time: 1))
+  for old_id in [2, 4, 6, 8] {
+    for new_id in 1..=8 {
+      check_against_plain([block("0", "9", 8)], moves, u16(old_id), u16(new_id))
+    }
+  }
+}
+
+test "a merge has the same bytes as the plain version's" (seed: u64) {
+  var rng = random.new(i128(seed))
+  all = all_of(invent_days(seed))
+  (old_id, new_id) = invent_merge(edit rng)
+  check_against_plain(all.blocks, all.moves, old_id, new_id)
+}
+
+// Each day is folded in and then has a merge, which a partner gets as a patch.
+fn check_days(days: [Day], choose_merge: fn(Day) -> (Carrier, Carrier)) {
+  var table = build([], []), all = Day {}
+  for day in days {
+    folded = table.fold(day.blocks, day.moves)
+    all = all_of([all, day])
+    (old_id, new_id) = choose_merge(all)
+    table = folded.merge(old_id, new_id)
+    all = with_carrier_changed(all, old_id, new_id)
+    expect table.bytes() == build(all.blocks, all.moves).bytes()
+    expect folded.apply(folded.patch_to(table)).bytes() == table.bytes()
+  }
+}
+
+test "folds and merges give the bytes of a build from the edited history" (seed: u64) {
+  var rng = random.new(i128(seed))
+  check_days(invent_days(seed), _ => invent_merge(edit rng))
+}
+
+test "so they do in large tables" {
+  seed = each(0..8)
+  var rng = random.new(i128(seed))
+  check_days(invent_large_days(u64(seed)), all => {
+    old_id = all.blocks[rng.below(all.blocks.size)].carrier
+    (old_id, [all.moves[rng.below(all.moves.size)].carrier, 2, 65_535][rng.below(3)])
+  })
 }

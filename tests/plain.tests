@@ -49,6 +49,17 @@ pub fn spelled_out(blocks: [Assignment], moves: [Move]) -> List<(Int, List<Carri
   })
 }
 
+// Returns what `spelled_out` gives, once each number of the old carrier has the new one.
+pub fn merged(
+  spelled: [(Int, List<Carrier>)],
+  old_carrier: Carrier,
+  new_carrier: Carrier,
+) -> List<(Int, List<Carrier>)> {
+  spelled.map(((first, carriers)) => {
+    (first, carriers.map(carrier => if carrier == old_carrier { new_carrier } else { carrier }))
+  })
+}
+
 pub data Run { first: Text, last: Text, before: Carrier?, after: Carrier? }
 
 // Returns the runs that differ between two tables, as `spelled_out` gives them.
@@ -83,9 +94,12 @@ fn by_number(spelled: [(Int, List<Carrier>)]) -> Map<Text, Carrier> {
 
 fn key_of(digits: Str) -> Int { "1{digits}".to_int() else panic("digits") }
 
-// It writes out both forms of each block, to see which is smaller.
 pub fn image_of(blocks: [Assignment], moves: [Move]) -> List<u8> {
-  spelled = spelled_out(blocks, moves)
+  image_of_spelled(spelled_out(blocks, moves), newest_of(moves))
+}
+
+// It writes out both forms of each block, to see which is smaller.
+pub fn image_of_spelled(spelled: [(Int, List<Carrier>)], newest: u64) -> List<u8> {
   palette = Set.of(spelled.flat_map(block => block.1)).keys().sorted()
   var bodies = List<u8>(), rows = List<[Int; 6]>()
   for (first, carriers) in spelled {
@@ -115,8 +129,8 @@ pub fn image_of(blocks: [Assignment], moves: [Move]) -> List<u8> {
   })
 
   rest = concat([
-    packed([blocks.size], 64),
-    newest_of(moves).le_bytes(),
+    packed([spelled.size], 64),
+    newest.le_bytes(),
     packed([palette.size], 32),
     packed(widths[2..], 8),
     packed(palette.map(id => Int(id)), 16),
