@@ -146,7 +146,7 @@ of them. Beside its image, a table keeps a search index of about four bytes for 
 that brings in a new carrier, or takes the last number from one, has to write every block again,
 which takes several times as long. bench/main.stet times some other shapes of table.
 
-test/month_patch.stet patches that table by a day of 100,000 moves and 20 new blocks. `build` took
+test/month.stet patches that table by a day of 100,000 moves and 20 new blocks. `build` took
 400 ms in the same run, and these three calls use every idle core too.
 
 | The day | The patch | `patch_to` | `apply` | `changes_to` |
@@ -241,7 +241,7 @@ a call can't panic.
   it as malformed.
 - That a patch which was changed by accident is refused, and that a run keeps to one length.
   tests/changes.tests compares the runs with the plain version's.
-- A patch's size, and the time that its calls take, by tests/patch.tests and test/month_patch.stet.
+- A patch's size, and the time that its calls take, by tests/patch.tests and test/month.stet.
 - A number's text.
 - test/full_size.stet builds, opens and folds five million moves on several cores, and checks the
   answers against a Map. It also checks that repeating a day takes at most four times as long.

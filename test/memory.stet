@@ -68,6 +68,9 @@ fn check_each_call(rival_count: Int) {
   _ = table.fold([], [Move { number: number_at(0), carrier: 1, time: 1 }])
   check_peak("a fold that brings in a carrier")
 
+  _ = table.merge(0, 2)
+  check_peak("a merge that changes each block's default")
+
   empty = porting.build([], [])
   patch = empty.patch_to(table)
   check_peak("making a patch that adds each block")

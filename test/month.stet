@@ -1,5 +1,5 @@
-// Patches the table of bench/month.stet by a day. It prints the patch's size and each call's time,
-// and checks that none takes longer than building the table.
+// Patches the table of bench/month.stet by a day, and merges its carriers. It prints each patch's
+// size and each call's time, and checks those against the time that building the table takes.
 
 import porting { Assignment, Carrier, Move, Table }
 import ../bench/nation { Nation }
@@ -22,6 +22,12 @@ fn Stopwatch.time<T: Owned, E>(edit self, name: Str, work: fn() -> T fails E) ->
   answer
 }
 
+fn Stopwatch.slowest(self) -> Duration { @best.values().max() else panic("nothing was timed") }
+
+fn Stopwatch.print(self) {
+  for call, time in @best { Console.print("  {call.pad_end(12)} {time.ms()} ms") }
+}
+
 // The calls take turns, and each counts its best time, since the machine may be busy.
 fn check_day(name: Str, first: Input, before: Table, day: Input) {
   after = before.fold(day.blocks, day.moves)
@@ -36,9 +42,9 @@ fn check_day(name: Str, first: Input, before: Table, day: Input) {
   }
 
   Console.print("{name}: {size.with_commas()} bytes")
-  for call, time in watch.best { Console.print("  {call.pad_end(12)} {time.ms()} ms") }
+  watch.print()
   if size > max_patch_size { panic("the patch is too large") }
-  if watch.best.any((_, time) => time > watch.best["build"]) { panic("a build is quicker") }
+  if watch.slowest() > watch.best["build"] { panic("a build is quicker") }
 }
 
 // Returns moves of a block's first `count` numbers to one other carrier.
@@ -47,6 +53,38 @@ fn raid_on(block: Assignment, count: Int, time: u64) -> List<Move> {
     number = block.first.plus(steps) else panic("it's in the block")
     Move { number, carrier: block.carrier ^ 1, time }
   })
+}
+
+// Carrier 0 has the most numbers, and 39 has the fewest.
+const merges: List<(Carrier, Carrier)> = [(0, 1), (0, newcomer), (39, 0)]
+
+fn check_merges(first: Input, table: Table) {
+  var watch = Stopwatch {}
+  for _ in 0..3 {
+    _ = watch.time("build", () => porting.build(first.blocks, first.moves))
+    for (old_id, new_id) in merges {
+      _ = watch.time("{old_id} into {new_id}", () => table.merge(old_id, new_id))
+    }
+  }
+
+  Console.print("Merges:")
+  watch.print()
+  if watch.slowest() > watch.best["build"] * 3 { panic("three builds are quicker") }
+}
+
+fn check_merged_bytes(take first: Input, table: Table, old_id: Carrier, new_id: Carrier) {
+  var edited = first
+  for edit block in edited.blocks {
+    if block.carrier == old_id { block.carrier = new_id }
+  }
+
+  for edit move in edited.moves {
+    if move.carrier == old_id { move.carrier = new_id }
+  }
+
+  if table.merge(old_id, new_id).bytes() != porting.build(edited.blocks, edited.moves).bytes() {
+    panic("merging and building from the edited history gave different bytes")
+  }
 }
 
 fn main() {
@@ -68,4 +106,7 @@ fn main() {
   raid = raid_on(large, 505_000, time)
   takeover = Input { ..day, moves: raid[485_000..] + day.moves[..80_000] }
   check_day("With a new default in a large block", first, table.fold([], raid[..485_000]), takeover)
+
+  check_merges(first, table)
+  check_merged_bytes(first, table, 0, 1)
 }
