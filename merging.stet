@@ -2,17 +2,35 @@
 // the order and the width of the codes, and any block's commonest carrier. So each block is written
 // again.
 
+part proofs/merging
+
 import ./format/image { Image }
 import ./format/listing { Carrier }
 import ./format/palette { Palette, Seen }
+import ./format/stored { are_alike }
 import ./format/writer
+import ./patching { is_built }
+import ./rules
 
 internal fn merge(base: Image, old_carrier: Carrier, new_carrier: Carrier) -> Image {
+  claim rules.is_merge(result, base, old_carrier, new_carrier)
+  claim if old_carrier == new_carrier { result.bytes == base.bytes }
+  claim if is_built(base) and every key: Int { base.answer(key) != old_carrier } {
+    result.bytes == base.bytes
+  } by {
+    carrier_is_answered(base, old_carrier)
+  }
+
+  claim if is_built(base) { is_built(result) }
+
   before = base.carriers()
   if old_carrier == new_carrier or not before.has(old_carrier) { return base }
 
   after = before.map(carrier => if carrier == old_carrier { new_carrier } else { carrier })
   var named = Seen()
   named.add_all(after)
-  writer.recoded(base, after, Palette(named.list()))
+  merged = writer.recoded(base, after, Palette(named.list()))
+  proof recoding_is_a_merge(merged, base, after, old_carrier, new_carrier)
+  proof if is_built(base) { recoding_stays_built(merged, base, after) }
+  merged
 }

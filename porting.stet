@@ -108,6 +108,14 @@ pub fn Table.fold(self, assignments: [Assignment], moves: [Move], time_limit: u6
 //
 // The table doesn't remember the merge, so a later block or move may use the old id again.
 pub fn Table.merge(self, old_carrier: Carrier, new_carrier: Carrier) -> Table {
+  claim rules.is_merge(result.image, @image, old_carrier, new_carrier)
+  claim if old_carrier == new_carrier { result.image.bytes == @image.bytes }
+  claim if patching.is_built(@image) and every key: Int { @image.answer(key) != old_carrier } {
+    result.image.bytes == @image.bytes
+  }
+
+  claim if patching.is_built(@image) { patching.is_built(result.image) }
+
   Table { image: merging.merge(@image, old_carrier, new_carrier) }
 }
 

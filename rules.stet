@@ -1,4 +1,4 @@
-// What a build or a fold has to do, in terms of what it's given. Only claims use this.
+// What a build, a fold or a merge has to do, in terms of what it's given. Only claims use this.
 
 part proofs/rules
 
@@ -133,4 +133,24 @@ internal spec fn is_fold(
     and is_newest(folded.newest_move(), moves, base.newest_move())
     and folded.is_packed(folded.newest_move())
     and folded.has_no_spare_carrier()
+}
+
+// Whether `merged` is `base`, with the old carrier's numbers handed to the new one.
+internal spec fn is_merge(
+  merged: Image,
+  base: Image,
+  old_carrier: Carrier,
+  new_carrier: Carrier,
+) -> Bool {
+  (every key: Int {
+    if base.answer(key) == old_carrier {
+      merged.answer(key) == new_carrier
+    } else {
+      merged.answer(key) == base.answer(key)
+    }
+  })
+    and (every first: Int {
+      every last: Int { merged.has_block(first, last) == base.has_block(first, last) }
+    })
+    and merged.newest_move() == base.newest_move()
 }

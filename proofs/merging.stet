@@ -1,0 +1,74 @@
+// Why giving an image's codes other carriers is a merge.
+
+part of merging
+
+proof fn key_is_recoded(merged: Image, base: Image, carriers: [Carrier], key: Int) {
+  require are_alike(merged.blocks, merged.palette, base.blocks, carriers)
+  claim if stored.block_of(base.blocks, key) is some(block) {
+    merged.answer(key) == block.carrier_of(carriers, key)
+  } else {
+    merged.answer(key) is none
+  }
+
+  if base.blocks.find_where(block => block.covers(key)) is some(at) {
+    stored.block_is_found(base.blocks, at, key)
+    stored.block_is_found(merged.blocks, at, key)
+  }
+}
+
+proof fn recoding_is_a_merge(
+  merged: Image,
+  base: Image,
+  carriers: [Carrier],
+  old_carrier: Carrier,
+  new_carrier: Carrier,
+) {
+  require are_alike(merged.blocks, merged.palette, base.blocks, carriers)
+  require merged.newest_move() == base.newest_move(), carriers.size == base.palette.size
+  require every code, carrier in base.palette {
+    carriers[code] == if carrier == old_carrier { new_carrier } else { carrier }
+  }
+
+  claim rules.is_merge(merged, base, old_carrier, new_carrier)
+
+  prove every key: Int {
+    if base.answer(key) == old_carrier {
+      merged.answer(key) == new_carrier
+    } else {
+      merged.answer(key) == base.answer(key)
+    }
+  } by {
+    key_is_recoded(merged, base, carriers, key)
+  }
+}
+
+// In a table that was built, some number has each carrier of the palette.
+proof fn carrier_is_answered(image: Image, carrier: Carrier) {
+  claim if is_built(image) and image.palette.has(carrier) {
+    any key: Int { image.answer(key) == carrier }
+  }
+
+  if is_built(image)
+      and image.blocks.find_where(block => block.serves(image.palette, carrier)) is some(at) {
+    block = image.blocks[at]
+    prove every key in block.first_key..block.end() {
+      image.answer(key) == block.carrier_of(image.palette, key)
+    } by {
+      stored.block_is_found(image.blocks, at, key)
+    }
+  }
+}
+
+proof fn recoding_stays_built(merged: Image, base: Image, carriers: [Carrier]) {
+  require is_built(base), are_alike(merged.blocks, merged.palette, base.blocks, carriers)
+  require merged.is_packed(merged.newest_move()), carriers.size == base.palette.size
+  require every carrier in merged.palette { carriers.has(carrier) }
+  claim is_built(merged)
+
+  stored.alike_blocks_serve_alike(merged.blocks, merged.palette, base.blocks, carriers)
+  prove every code, carrier in carriers {
+    base.blocks.any(block => block.serves(carriers, carrier))
+  } by {
+    prove base.blocks.any(block => block.serves(base.palette, base.palette[code]))
+  }
+}
