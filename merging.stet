@@ -4,6 +4,7 @@
 
 part proofs/merging
 
+import ./changes { Assignment, Move }
 import ./format/image { Image }
 import ./format/listing { Carrier }
 import ./format/palette { Palette, Seen }

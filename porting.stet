@@ -220,6 +220,30 @@ pub proof fn repeating_a_day_is_harmless(
   }
 }
 
+// Merging in a table that was built gives the same bytes as building from the edited history.
+pub proof fn merging_is_building(
+  blocks: [Assignment],
+  moves: [Move],
+  old_carrier: Carrier,
+  new_carrier: Carrier,
+) {
+  spec new_blocks = rules.edited_blocks(blocks, old_carrier, new_carrier)
+  spec new_moves = rules.edited_moves(moves, old_carrier, new_carrier)
+  claim if build(blocks, moves) returns table
+      and table.merge(old_carrier, new_carrier) returns merged {
+    rules.can_build(new_blocks, new_moves)
+      and if build(new_blocks, new_moves) returns built { built.bytes() == merged.bytes() }
+  }
+
+  if build(blocks, moves) returns table and table.merge(old_carrier, new_carrier) returns merged {
+    patching.build_is_built(table.image, blocks, moves)
+    merging.merge_is_build(merged.image, table.image, blocks, moves, old_carrier, new_carrier)
+    if build(new_blocks, new_moves) returns built {
+      rules.builds_are_equal(built.image, merged.image, new_blocks, new_moves)
+    }
+  }
+}
+
 // A table that's saved and opened again has the same bytes, blocks and answers.
 pub proof fn opening_changes_nothing(table: Table, phone: Number) {
   claim if open(table.bytes().list()) returns opened {

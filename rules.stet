@@ -154,3 +154,25 @@ internal spec fn is_merge(
     })
     and merged.newest_move() == base.newest_move()
 }
+
+// These return a history as it would be if it were edited by hand, in place of a merge.
+
+internal spec fn edited_blocks(
+  blocks: [Assignment],
+  old_carrier: Carrier,
+  new_carrier: Carrier,
+) -> [Assignment] {
+  blocks.map(block => if block.carrier == old_carrier {
+    Assignment { ..block, carrier: new_carrier }
+  } else {
+    block
+  })
+}
+
+internal spec fn edited_moves(moves: [Move], old_carrier: Carrier, new_carrier: Carrier) -> [Move] {
+  moves.map(move => if move.carrier == old_carrier {
+    Move { ..move, carrier: new_carrier }
+  } else {
+    move
+  })
+}

@@ -1,4 +1,4 @@
-// Why giving an image's codes other carriers is a merge.
+// Why giving an image's codes other carriers is a merge, and that's a build of an edited history.
 
 part of merging
 
@@ -70,5 +70,65 @@ proof fn recoding_stays_built(merged: Image, base: Image, carriers: [Carrier]) {
     base.blocks.any(block => block.serves(carriers, carrier))
   } by {
     prove base.blocks.any(block => block.serves(base.palette, base.palette[code]))
+  }
+}
+
+// What a merge makes of a build is a build too, so this holds after any mix of folds and merges.
+internal proof fn merge_is_build(
+  merged: Image,
+  base: Image,
+  blocks: [Assignment],
+  moves: [Move],
+  old_carrier: Carrier,
+  new_carrier: Carrier,
+) {
+  require rules.can_build(blocks, moves), rules.is_build(base, blocks, moves)
+  require rules.is_merge(merged, base, old_carrier, new_carrier), is_built(merged)
+
+  spec new_blocks = rules.edited_blocks(blocks, old_carrier, new_carrier)
+  spec new_moves = rules.edited_moves(moves, old_carrier, new_carrier)
+  claim rules.can_build(new_blocks, new_moves) and rules.is_build(merged, new_blocks, new_moves)
+
+  prove rules.are_separate(new_blocks)
+  prove every key: Int {
+    merged.answer(key) == rules.carrier_then(none, new_blocks, new_moves, key)
+  } by {
+    assigned_carrier_is_edited(blocks, old_carrier, new_carrier, key)
+    latest_move_is_edited(moves, old_carrier, new_carrier, key)
+  }
+
+  prove every first: Int {
+    every last: Int {
+      rules.has_block(new_blocks, first, last) == rules.has_block(blocks, first, last)
+    }
+  }
+}
+
+proof fn assigned_carrier_is_edited(
+  blocks: [Assignment],
+  old_carrier: Carrier,
+  new_carrier: Carrier,
+  key: Int,
+) {
+  spec before = rules.assigned_carrier(blocks, key)
+  spec after = rules.assigned_carrier(rules.edited_blocks(blocks, old_carrier, new_carrier), key)
+  claim if before == old_carrier { after == new_carrier } else { after == before }
+}
+
+proof fn latest_move_is_edited(
+  moves: [Move],
+  old_carrier: Carrier,
+  new_carrier: Carrier,
+  key: Int,
+) {
+  spec after = changes.latest_move(rules.edited_moves(moves, old_carrier, new_carrier), key)
+  claim if changes.latest_move(moves, key) is some(move) {
+    after == if move.carrier == old_carrier { Move { ..move, carrier: new_carrier } } else { move }
+  } else {
+    after is none
+  }
+
+  if moves.size > 0 {
+    latest_move_is_edited(moves[..moves.size - 1], old_carrier, new_carrier, key)
   }
 }
