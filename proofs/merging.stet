@@ -12,7 +12,6 @@ proof fn key_is_recoded(merged: Image, base: Image, carriers: [Carrier], key: In
 
   if base.blocks.find_where(block => block.covers(key)) is some(at) {
     stored.block_is_found(base.blocks, at, key)
-    stored.block_is_found(merged.blocks, at, key)
   }
 }
 
