@@ -46,6 +46,7 @@ and runs.
 | `table.lookup(number)` | Returns the number's carrier, or none if it's unassigned. |
 | `table.lookup_all(numbers)` | Does that for many numbers, several times as fast on a large table. |
 | `table.fold(assignments, moves, time_limit)` | Returns a fresh table that also has these new blocks and moves. |
+| `table.merge(old_carrier, new_carrier)` | Returns a fresh table in which the old carrier's numbers have the new one. It's never refused. |
 | `table.patch_to(other)` | Returns the bytes of a patch that turns this table into the other. It's never refused. |
 | `table.apply(patch)` | Returns a fresh table with the bytes of the patch's new one, or fails with `PatchRefused`. |
 | `table.changes_to(other)` | Lists the numbers whose lookups differ, as runs. |
@@ -74,6 +75,19 @@ Only a number's deciding move can be late, which is the one that wins among its 
 | `assigned_twice` | Two blocks overlap. |
 | `unassigned` | A move's number isn't in any block. |
 | `late` | A number's deciding move is older than the table's newest, and the table already gives that number another carrier. The image can't say whether it has moved since, so build from scratch. It names the first such move listed. |
+
+## Merging carriers
+When one carrier buys another, or is given a new id, `table.merge(2, 9)` returns a table in which
+each number of carrier 2 has carrier 9, whether it had 2 from its block or from a move. That needs no
+history, so a partner can do it too, and gets the same bytes as the builder. The new carrier may have
+numbers already. The blocks and `newest_move_time` stay as they were, and if the two carriers are the
+same, or no number has the old one, so do the bytes.
+
+The table doesn't remember a merge, and a later block or move may use the old id again. So change the
+id in any earlier input that you use again:
+- A build from the unedited history brings the old carrier back.
+- If a day from before the merge is folded in again, a deciding move to the old id is `late`. If it's
+  as new as the table's newest, it's accepted, and gives its number the old id again.
 
 ## Patches, and what changed
 A straggler, or a block that's withdrawn, reassigned or split, takes a build from scratch. The
@@ -160,6 +174,11 @@ A patch between equal tables is 36 bytes. A number that differs adds 3 or 4 as a
 that's added, split or reassigned costs about that for each of its exceptions, however many numbers
 it spans.
 
+The same script merges that table's carriers. `merge` takes 60 to 80 ms, where `build` took 320 ms in
+the same run. It writes every block again, on every idle core, so that's the same for a large carrier
+as for a small one. If it has nothing to change, it only copies the table. A patch for the largest
+carrier's merge is 11 MB, so it's cheaper for partners to make the call themselves.
+
 Some shapes cost more:
 - A patch that adds or reassigns every block is larger than the image: 52 MB against 34 MB. It takes
   0.5 s to make and as long to apply. Listing such a change gives up to 30 million runs, in over 1 GB.
@@ -182,6 +201,8 @@ a call can't panic.
   assignments it has no carrier. That holds for both forms of a block, wherever the work is cut.
 - After `fold`, the same is true of the new blocks and moves, and each other number has the answer
   that it had. `newest_move_time` is the greatest time so far.
+- After `merge`, each number that had the old carrier has the new one, and every other number has the
+  answer that it had. The blocks and `newest_move_time` are the same. That holds for any table.
 - Once a fold is accepted, its moves can be folded into the fresh table again. With no limit that's
   never refused, and it changes no answer.
 - `lookup` and `lookup_all` give just those answers. Neither can panic, on any table, even one that
@@ -201,6 +222,10 @@ a call can't panic.
 - If a table was built and then takes a fold, `build` accepts both days' input together, and gives the
   same bytes, old moves or not. Each further fold keeps that so, whichever of its four ways it writes
   a block in.
+- If a table was built, a merge gives the same bytes as building with the old carrier changed to the
+  new in every block and move. Further folds and merges keep that so.
+- Merging a carrier into itself keeps any table's bytes. If the table has the bytes of a build, so
+  does merging one that no number has.
 - In each table, built or opened, the entries and bodies lie inside its bytes, and the blocks are in
   order and don't overlap. Each block's default is its commonest carrier, and the lowest id in a tie.
   Its exceptions take no more bytes than the other form would.
@@ -225,6 +250,9 @@ a call can't panic.
   that panicked. Their tests compare answers and whole images with tests/plain.tests, which is a
   slow, separate version. Its invented histories include tables of many blocks, days with old
   moves, and large blocks that a fold writes in each of the four ways.
+- That `merge` doesn't panic. tests/merge.tests compares its images with the plain version's, and with
+  builds from an edited history. test/month.stet checks that it takes at most three times as long as
+  a build.
 - Which of the other three refusals is given, and which block, number or move it names.
 - That `open` accepts each image that a build makes, and no other. The proofs would allow it to refuse
   them all, or to accept a sound image that's laid out wastefully. So it's also only tested that a
