@@ -174,7 +174,7 @@ A patch between equal tables is 36 bytes. A number that differs adds 3 or 4 as a
 that's added, split or reassigned costs about that for each of its exceptions, however many numbers
 it spans.
 
-The same script merges that table's carriers. `merge` takes 60 to 80 ms, where `build` took 320 ms in
+The same script merges that table's carriers. `merge` takes about 60 ms, where `build` took 320 ms in
 the same run. It writes every block again, on every idle core, so that's the same for a large carrier
 as for a small one. If it has nothing to change, it only copies the table. A patch for the largest
 carrier's merge is 11 MB, so it's cheaper for partners to make the call themselves.
