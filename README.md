@@ -195,21 +195,24 @@ rules.stet says what a table has to hold, in terms of the blocks and moves that 
 claims in porting.stet tie each call to it. A proof is about calls that return, unless it says that
 a call can't panic.
 
+A *built* table here is one that came from `build`, and then any number of folds and merges. A table
+with the same bytes counts too, such as a copy that was opened or made by a patch.
+
 **Answers**
 - After `build`, a number has the carrier of its move with the greatest time, and of two at one time,
   the one that's listed later. If it never moved it has its block's, and if it's in none of the
-  assignments it has no carrier. That holds for both forms of a block, wherever the work is cut.
+  assignments it has no carrier.
 - After `fold`, the same is true of the new blocks and moves, and each other number has the answer
   that it had. `newest_move_time` is the greatest time so far.
 - After `merge`, each number that had the old carrier has the new one, and every other number has the
   answer that it had. The blocks and `newest_move_time` are the same. That holds for any table.
-- Once a fold is accepted, its moves can be folded into the fresh table again. With no limit that's
-  never refused, and it changes no answer.
+- A fold's moves can be folded in again straight away, without its blocks. With no limit that's never
+  refused, and it changes no answer. That may not hold if another fold or a merge has come between.
 - `lookup` and `lookup_all` give just those answers. Neither can panic, on any table, even one that
   was opened from forged bytes. `lookup` never allocates.
 - `Number.parse` accepts exactly the texts of 1 to 18 digits. It keeps their value and their length,
-  so two different texts never make the same number. `plus` counts on by just that many, and gives
-  none exactly if no number of that length is there.
+  so two different texts never make the same number. `plus` counts on by the steps that it's given,
+  and gives none exactly if no number of that length is there.
 
 **Refusals**
 - `build` and `fold` accept their input exactly if each assignment is a block, no two blocks overlap,
@@ -219,44 +222,47 @@ a call can't panic.
 - A call with a limit never raises the table's newest time above it.
 
 **Images**
-- If a table was built and then takes a fold, `build` accepts both days' input together, and gives the
-  same bytes, old moves or not. Each further fold keeps that so, whichever of its four ways it writes
-  a block in.
-- If a table was built, a merge gives the same bytes as building with the old carrier changed to the
-  new in every block and move. Further folds and merges keep that so.
-- Merging a carrier into itself keeps any table's bytes. If the table has the bytes of a build, so
-  does merging one that no number has.
-- In each table, built or opened, the entries and bodies lie inside its bytes, and the blocks are in
-  order and don't overlap. Each block's default is its commonest carrier, and the lowest id in a tie.
-  Its exceptions take no more bytes than the other form would.
+- A fold that a built table accepts gives the same bytes as building from all the blocks and moves so
+  far, old moves or not. `build` accepts that input too.
+- A merge in a built table gives the same bytes as building with the old carrier changed to the new in
+  every block and move so far. Later folds match a build from that edited history.
+- Merging a carrier into itself keeps any table's bytes. In a built table, so does merging one that no
+  number has.
+- In every table, however it was made, the blocks are in order, don't overlap, and are stored wholly
+  inside the image. Each block's default is its commonest carrier, and the lowest id in a tie. Its
+  exceptions take no more bytes than the other form would.
 - If `open` accepts a table's bytes, it gives a table with the same bytes and the same answers.
-- `open` accepts an image of version 2 only if its checksum is right. Reading its header and checking
+- `open` accepts an image of version 2 only if it passes the checksum. Reading its header and checking
   its blocks can't panic, whatever the bytes are.
-- The search index starts a lookup at its block, or at most 16 blocks after it.
+- The search index brings a lookup to within 16 blocks of the right one.
 
 **Patches and changes**
 - A number is in one of the runs of `changes_to` exactly if its lookup differs, and that run gives
   both its answers. The runs are in order, and no two could be one.
-- If the new table has the bytes of a build, a patch that its old table accepts gives exactly those
-  bytes. The patch reads back as it was made, and folding it in is never refused.
-- Reading a patch ends and can't panic, whatever the bytes are, and gives no more blocks and moves
-  than there are bytes. It's only read if its checksum is right.
-- A patch that can't be read is `damaged`, to any table. Otherwise `apply` says `already_applied` or
-  `wrong_table` exactly as the table's CRC-64 calls for.
+- If `patch_to` makes a patch to a built table, and the old table accepts it, the result has exactly
+  the new table's bytes. That it's accepted is only tested.
+- The first step of `apply`, which reads the patch, ends and can't panic, whatever the bytes are. It
+  gives no more blocks and moves than there are bytes.
+- A patch that fails its checksum, or can't be read, is `damaged` to any table. Otherwise `apply` says
+  `already_applied` exactly if this is the patch's new table and not its old one, and `wrong_table`
+  exactly if it's neither. It tells tables apart by a fingerprint of their bytes.
 - That a patched table would open is checked on every call, since `apply` ends by opening it.
 
 ## What's only tested
 - That `build` and `fold` don't panic, and that any call ends. The proofs above would allow a build
   that panicked. Their tests compare answers and whole images with tests/plain.tests, which is a
   slow, separate version. Its invented histories include tables of many blocks, days with old
-  moves, and large blocks that a fold writes in each of the four ways.
+  moves, and large blocks that a fold writes in each of its four ways.
 - That `merge` doesn't panic. tests/merge.tests compares its images with the plain version's, and with
   builds from an edited history. test/month.stet checks that it takes at most three times as long as
   a build.
 - Which of the other three refusals is given, and which block, number or move it names.
-- That `open` accepts each image that a build makes, and no other. The proofs would allow it to refuse
-  them all, or to accept a sound image that's laid out wastefully. So it's also only tested that a
-  damaged image is refused. The checksum catches accidents, and doesn't show who made an image.
+- That `open` accepts each image that a build makes, and no other, and that `apply` accepts each patch
+  that was made for its table. The proofs would allow both to refuse everything as malformed, and
+  `open` to accept a sound image that's laid out wastefully.
+- That an image or a patch which was changed by accident is refused, and so is a patch for another
+  table. The proofs show that the checksum (a CRC-32C) and the fingerprint (a CRC-64) are compared, but
+  not that they're worked out rightly or cover every byte. Neither shows who made the bytes.
 - That the rest of `open` can't panic: the checksum, making the search index, and reading version 1.
   tests/forged.tests flips bits in small images, and in large ones where two runs of checks meet.
 - That an image of version 1 opens as the same table. It's only proved to become a sound one.
@@ -265,12 +271,9 @@ a call can't panic.
 - That `patch_to`, `changes_to` and the rest of `apply` don't panic. That rest copies the blocks that
   stay, folds in the others and the moves, and opens the result. patching.tests gives it forged
   patches with both checksums mended.
-- That `apply` accepts a true patch. The proofs would allow its last step, which is `open`, to refuse
-  it as malformed.
-- That a patch which was changed by accident is refused, and that a run keeps to one length.
-  tests/changes.tests compares the runs with the plain version's.
+- That a run keeps to one length. tests/changes.tests compares the runs with the plain version's.
 - A patch's size, and the time that its calls take, by tests/patch.tests and test/month.stet.
-- A number's text.
+- That `Number.parse` and `plus` don't panic, and that a number prints as the digits that it came from.
 - test/full_size.stet builds, opens and folds five million moves on several cores, and checks the
   answers against a Map. It also checks that repeating a day takes at most four times as long.
 - How much memory a call takes. test/memory.stet limits it for a million blocks, with few carriers and
