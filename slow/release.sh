@@ -1,0 +1,58 @@
+#!/bin/sh
+# Releases separate programs that add this package as README.md says, and runs them. The package's
+# own checks can't show that a partner's release works. It takes minutes, so the gate leaves it out.
+set -eu
+
+package=$(cd "$(dirname "$0")/.." && pwd)
+work=$(mktemp -d)
+trap 'rm -rf "$work"' EXIT
+cd "$work"
+
+# Runs a command, and only shows what it printed if it fails.
+quietly() {
+  "$@" > "$work/log" 2>&1 || { cat "$work/log"; exit 1; }
+}
+
+# Makes a new program in app/ from a main file, with the package added from a folder or an archive.
+release() {
+  echo "Releasing $(basename "$1")"
+  rm -rf app
+  quietly stet new app tool
+  rm app/src/* app/test/*
+  sed 's|^import porting|import telecom/porting|' "$1" > app/src/main.stet
+  (cd app && quietly stet add "$2" telecom/porting && quietly stet release)
+}
+
+# Each argument is a line that the released program has to print.
+expect_output() {
+  app/out/main > printed
+  printf '%s\n' "$@" | diff - printed
+}
+
+readme_example() {
+  awk -v wanted="$1" '/^```/ { is_in = /stet/ && ++count == wanted; next } is_in' "$package/README.md"
+}
+
+readme_example 1 > first_example.stet
+release first_example.stet "$package"
+expect_output "07700900123 is with carrier 3"
+
+readme_example 2 > second_example.stet
+release second_example.stet "$package"
+expect_output \
+  "07700900000 to 07700900122: carrier 1 to carrier 3" \
+  "07700900124 to 07700900999: carrier 1 to carrier 3" \
+  "Same bytes: true"
+
+echo "Publishing the package"
+(cd "$package" && quietly stet publish "$work/published" porting 1.0)
+
+for source in "$package" "$work"/published/*.tar; do
+  echo "With the package from $source:"
+
+  # That image has the block 0000 to 0999 with carrier 1, and a move of 0123 to carrier 2.
+  release "$package/slow/lookup.stet" "$source"
+  expect_output "0123 is with carrier 2" < "$package/slow/table.image"
+done
+
+echo "Every program was released."
