@@ -28,6 +28,8 @@ None.
     by number.
 17. After a merge, each number that had the old carrier has the new one, and every other number has
     the answer that it had.
+18. A program that adds the package as README.md says can be released, whichever calls it makes, with
+    no proofs from its author.
 
 ## Other rules
 - If carriers tie for commonest in a block, the one with the lowest id is the default.

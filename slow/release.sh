@@ -47,12 +47,31 @@ expect_output \
 echo "Publishing the package"
 (cd "$package" && quietly stet publish "$work/published" porting 1.0)
 
+# It passes even if it warns that importers can't rely on the package's proofs.
+if grep -E 'will have to prove|warning:|error:' log; then exit 1; fi
+
+grep -v '^ *claim ' "$package/slow/every_call.stet" > every_call_with_no_claim.stet
+
 for source in "$package" "$work"/published/*.tar; do
   echo "With the package from $source:"
 
   # That image has the block 0000 to 0999 with carrier 1, and a move of 0123 to carrier 2.
   release "$package/slow/lookup.stet" "$source"
   expect_output "0123 is with carrier 2" < "$package/slow/table.image"
+
+  for program in every_call_with_no_claim.stet "$package/slow/every_call.stet"; do
+    release "$program" "$source"
+    expect_output \
+      "0123 has 4 digits, and is after 0000: true" \
+      "It was merged: true" \
+      "The block's ends have [1, 3]" \
+      "The newest move was at 200" \
+      "a phone number is 1 to 18 digits, and nothing else" \
+      "0000 is in two blocks" \
+      "this isn't an image of a phone number table" \
+      "this isn't a patch for a phone number table" \
+      "2 runs differ"
+  done
 done
 
 echo "Every program was released."
