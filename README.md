@@ -269,8 +269,8 @@ with the same bytes counts too, such as a copy that was opened or made by a patc
 - That the bytes are laid out as format/ describes them, so that other copies of the package can read
   them. The proofs only show that this one's writers and readers agree.
 - That `patch_to`, `changes_to` and the rest of `apply` don't panic. That rest copies the blocks that
-  stay, folds in the others and the moves, and opens the result. patching.tests gives it forged
-  patches with both checksums mended.
+  stay, folds in the others and the moves, and opens the result. format/patching.tests gives it
+  forged patches with both checksums mended.
 - That a run keeps to one length. tests/changes.tests compares the runs with the plain version's.
 - A patch's size, and the time that its calls take, by tests/patch.tests and test/month.stet.
 - That `Number.parse` and `plus` don't panic, and that a number prints as the digits that it came from.

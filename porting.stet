@@ -1,21 +1,23 @@
 // Says which carrier serves a phone number, even if its owner has switched and kept the number.
 //
-// A table is one run of bytes, its image, which lookups read in place. format/ describes it.
+// A table is one run of bytes, its image, which lookups read in place. format/ describes it, and
+// has all the code that reads or writes one.
 
 pub module
 
-import ./builder
 import ./changes
-import ./differences
+import ./format/builder
+import ./format/differences
 import ./format/image { Image }
 import ./format/listing
+import ./format/merging
 import ./format/opening
 import ./format/patch as patches
+import ./format/patching
 import ./format/writer
-import ./merging
 import ./number
-import ./patching
 import ./rules
+import ./runs
 
 pub type Number = number.Number
 pub type NotANumber = number.NotANumber
@@ -26,7 +28,7 @@ pub type Refused = changes.Refused
 pub type Damaged = opening.Damaged
 pub type PatchRefused = patching.PatchRefused
 pub type PatchDamage = patches.Damage
-pub type Run = differences.Run
+pub type Run = runs.Run
 
 pub type Table { image: Image }
 
@@ -155,7 +157,7 @@ pub fn Table.changes_to(self, other: Table) -> List<Run> {
       == (@image.answer(phone.key) != other.image.answer(phone.key))
   }
 
-  claim result.all(run => run.is_true_of(@image, other.image)) and differences.are_tidy(result)
+  claim result.all(run => run.is_true_of(@image, other.image)) and runs.are_tidy(result)
 
   differences.between(@image, other.image)
 }

@@ -73,7 +73,7 @@ proof fn recoding_stays_built(merged: Image, base: Image, carriers: [Carrier]) {
 }
 
 // What a merge makes of a build is a build too, so this holds after any mix of folds and merges.
-internal proof fn merge_is_build(
+pub proof fn merge_is_build(
   merged: Image,
   base: Image,
   blocks: [Assignment],

@@ -4,16 +4,16 @@
 
 part proofs/merging
 
-import ./changes { Assignment, Move }
-import ./format/image { Image }
-import ./format/listing { Carrier }
-import ./format/palette { Palette, Seen }
-import ./format/stored { are_alike }
-import ./format/writer
+import ./image { Image }
+import ./listing { Carrier }
+import ./palette { Palette, Seen }
 import ./patching { is_built }
-import ./rules
+import ./stored { are_alike }
+import ./writer
+import ../changes { Assignment, Move }
+import ../rules
 
-internal fn merge(base: Image, old_carrier: Carrier, new_carrier: Carrier) -> Image {
+pub fn merge(base: Image, old_carrier: Carrier, new_carrier: Carrier) -> Image {
   claim rules.is_merge(result, base, old_carrier, new_carrier)
   claim if old_carrier == new_carrier { result.bytes == base.bytes }
   claim if is_built(base) and every key: Int { base.answer(key) != old_carrier } {

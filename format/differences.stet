@@ -3,46 +3,15 @@
 part proofs/differences
 
 import parallel
-import ./format/image { Image }
-import ./format/listing { Carrier }
-import ./format/reader { Reader }
-import ./format/rising
-import ./format/writer { blocks_per_section }
-import ./number { Number }
-
-// The numbers from `first` to `last`, both included, had one carrier and now have another. An
-// unassigned number's carrier is none.
-pub data Run { first: Number, last: Number, before: Carrier?, after: Carrier? }
-
-internal spec fn Run.covers(self, key: Int) -> Bool { @first.key <= key <= @last.key }
-
-// Whether each of its numbers had its one carrier, and now has its other.
-internal spec fn Run.is_true_of(self, before: Image, after: Image) -> Bool {
-  @first.key <= @last.key and @before != @after and every key in @first.key..=@last.key {
-    before.answer(key) == @before and after.answer(key) == @after
-  }
-}
-
-// Whether the runs are in order, and no two could be one.
-internal spec fn are_tidy(runs: [Run]) -> Bool {
-  (every j in 0..runs.size {
-    every i in 0..j { runs[i].last.key < runs[j].first.key }
-  })
-    and every at in 1..runs.size {
-      runs[at].first.key - runs[at - 1].last.key > 1
-        or runs[at].before != runs[at - 1].before
-        or runs[at].after != runs[at - 1].after
-    }
-}
+import ./image { Image }
+import ./reader { Reader }
+import ./rising
+import ./writer { blocks_per_section }
+import ../number { Number }
+import ../runs { Run, are_tidy }
 
 // Whether these are the runs of just the keys from `from` up to `to`.
-internal spec fn are_the_runs(
-  runs: [Run],
-  before: Image,
-  after: Image,
-  from: Int,
-  to: Int,
-) -> Bool {
+spec fn are_the_runs(runs: [Run], before: Image, after: Image, from: Int, to: Int) -> Bool {
   are_tidy(runs)
     and runs.all(
       run => from <= run.first.key and run.last.key < to and run.is_true_of(before, after)
@@ -54,7 +23,7 @@ internal spec fn are_the_runs(
 
 // Keys are in order of length and then of value, and those of different lengths never touch. So
 // the runs need only be in the order of their keys.
-internal fn between(before: Image, after: Image) -> List<Run> {
+pub fn between(before: Image, after: Image) -> List<Run> {
   claim are_the_runs(result, before, after, 0, Int.max_value())
 
   bounds = [0] + choose_cuts(before, after) + [Int.max_value()]
@@ -133,8 +102,4 @@ inline fn add_run(edit runs: List<Run>, run: Run) {
   } else {
     runs.push(run)
   }
-}
-
-inline fn Run.is_carried_on_by(self, next: Run) -> Bool {
-  @last.key + 1 == next.first.key and @before == next.before and @after == next.after
 }

@@ -5,10 +5,10 @@
 part proofs/late
 
 import parallel
-import ./changes { Move, Refused, latest_moves, wins, wins_at }
-import ./format/image { Image }
-import ./rules
+import ./image { Image }
 import ./survey { Survey }
+import ../changes { Move, Refused, latest_moves, wins, wins_at }
+import ../rules
 
 // Refuses the first late move that's listed.
 internal fn check(base: Image, found: Survey) fails Refused {

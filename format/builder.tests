@@ -1,5 +1,5 @@
-import ./tests/history { Day, invent_days, invent_untidy_days }
-import ./tests/large_history { invent_large_days }
+import ../tests/history { Day, invent_days, invent_untidy_days }
+import ../tests/large_history { invent_large_days }
 
 // Returns the image's bytes or the refusal, whichever there is.
 fn outcome(base: Image, day: Day, grain: Grain) -> (List<u8>, Refused?) {

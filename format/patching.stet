@@ -5,17 +5,17 @@ part proofs/patching
 
 import parallel
 import ./builder
-import ./changes { Assignment, Move }
-import ./format/image { Image }
-import ./format/layout { Entry }
-import ./format/listing { Carrier }
-import ./format/opening
-import ./format/patch as patches { Damage, Patch, fingerprint }
-import ./format/reader { Reader, Stretch }
-import ./format/stored { Block }
-import ./format/writer { blocks_per_section }
-import ./number { Number }
-import ./rules
+import ./image { Image }
+import ./layout { Entry }
+import ./listing { Carrier }
+import ./opening
+import ./patch as patches { Damage, Patch, fingerprint }
+import ./reader { Reader, Stretch }
+import ./stored { Block }
+import ./writer { blocks_per_section }
+import ../changes { Assignment, Move }
+import ../number { Number }
+import ../rules
 
 pub type PatchRefused = damaged(Damage) | already_applied | wrong_table
 
@@ -29,7 +29,7 @@ pub PatchRefused is Shown {
   }
 }
 
-internal fn make(before: Image, after: Image) -> List<u8> {
+pub fn make(before: Image, after: Image) -> List<u8> {
   claim leads_to(result, before, after)
 
   patch = Patch {
@@ -153,7 +153,7 @@ fn moves_among(before: Image, after: Image, from: Size, to: Size) -> List<Move> 
   moves
 }
 
-internal fn apply(base: Image, bytes: [u8]) -> Image fails PatchRefused {
+pub fn apply(base: Image, bytes: [u8]) -> Image fails PatchRefused {
   spec own_sum = fingerprint(base.bytes)
   claim if patches.read(bytes) returns patch {
     (fails :already_applied) == (own_sum != patch.old_table and own_sum == patch.new_table)

@@ -9,27 +9,27 @@ part proofs/plan
 part proofs/fold
 
 import parallel
-import ./changes {
+import ./bits { Sound }
+import ./block as bodies
+import ./contents { Contents }
+import ./image { Image }
+import ./late
+import ./layout { Entry }
+import ./listing { Carrier, Listing, Tally }
+import ./palette as palettes { Palette, Seen }
+import ./splice { Edit }
+import ./stored { Block, are_alike, are_apart }
+import ./survey { Survey }
+import ./writer { Section, blocks_of }
+import ../changes {
   Assignment, Move, Refused, are_by_number, are_in_order, carrier_after, latest_move, latest_moves,
   sorted_blocks,
 }
-import ./format/bits { Sound }
-import ./format/block as bodies
-import ./format/contents { Contents }
-import ./format/image { Image }
-import ./format/layout { Entry }
-import ./format/listing { Carrier, Listing, Tally }
-import ./format/palette as palettes { Palette, Seen }
-import ./format/splice { Edit }
-import ./format/stored { Block, are_alike, are_apart }
-import ./format/writer { Section, blocks_of }
-import ./late
-import ./number { Number }
-import ./rules
-import ./survey { Survey }
+import ../number { Number }
+import ../rules
 
 // A section has about this many blocks or moves at most, so that its work fits in a core's cache.
-internal data Grain { blocks: Int = 1024, moves: Int = 16_384 }
+pub data Grain { blocks: Int = 1024, moves: Int = 16_384 }
 
 // This keeps the count of sections within a u16, however large the table is.
 const max_samples = 20_000
@@ -42,12 +42,8 @@ const spare_size = 128
 // A block with this many moves is unpacked, unless it has over twice as many exceptions.
 const many_moves = 4096
 
-internal fn fold(
-  base: Image,
-  assignments: [Assignment],
-  moves: [Move],
-  grain: Grain = Grain {},
-) -> Image fails Refused {
+pub fn fold(base: Image, assignments: [Assignment], moves: [Move], grain: Grain = Grain {}) -> Image
+    fails Refused {
   claim (fails :late(_)) == rules.has_late_move(base, moves) and not fails :future(_)
   claim if fails :late(named) { rules.is_first_late(named, base, moves) }
   claim succeeds

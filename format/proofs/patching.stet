@@ -3,7 +3,7 @@
 part of patching
 
 // Whether its blocks are ranges of numbers of one length, and it's laid out as a build would do it.
-internal spec fn is_built(image: Image) -> Bool {
+pub spec fn is_built(image: Image) -> Bool {
   opaque
 
   image.is_packed(image.newest_move())
@@ -89,7 +89,7 @@ spec fn is_patch(patch: Patch, before: Image, after: Image) -> Bool {
 }
 
 // Whether these are the bytes of a patch from the one image to the other.
-internal spec fn leads_to(bytes: [u8], before: Image, after: Image) -> Bool {
+pub spec fn leads_to(bytes: [u8], before: Image, after: Image) -> Bool {
   opaque
 
   any patch: Patch { patch.is_written(bytes) and is_patch(patch, before, after) }
@@ -193,7 +193,7 @@ proof fn fold_gives_target(patch: Patch, before: Image, rest: Image, folded: Ima
   folded.is_unique(after, after.newest_move())
 }
 
-internal proof fn build_is_built(image: Image, assignments: [Assignment], moves: [Move]) {
+pub proof fn build_is_built(image: Image, assignments: [Assignment], moves: [Move]) {
   require rules.can_build(assignments, moves), rules.is_build(image, assignments, moves)
   claim is_built(image)
 
