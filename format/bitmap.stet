@@ -40,7 +40,7 @@ pub spec fn Shape.offsets_in(self, bytes: [u8]) -> [Int] {
   bits.ones_of(bytes[min(@bits_start(), bytes.size)..], @universe)
 }
 
-pub simd fn Shape.write(self, offsets: [Int], edit out: List<u8>) {
+internal simd fn Shape.write(self, offsets: [Int], edit out: List<u8>) {
   require offsets.size == @count
   proved require is_set(offsets, @universe)
   claim (old out).is_prefix_of(out) and @is_written(out[old out.size..], offsets)
@@ -50,7 +50,7 @@ pub simd fn Shape.write(self, offsets: [Int], edit out: List<u8>) {
 }
 
 // Appends the set as it is after these edits to the one that `earlier` and `set` describe.
-pub inline fn Shape.write_edited(
+internal inline fn Shape.write_edited(
   self,
   earlier: Shape,
   set: Sound,
@@ -84,7 +84,7 @@ pub inline fn Shape.prefetch(self, set: Sound, offset: Int) {
 }
 
 // Returns how many of the set's offsets are below this one, or none if it isn't in the set.
-pub inline fn Shape.find(self, set: Sound, offset: Int) -> Int? {
+internal inline fn Shape.find(self, set: Sound, offset: Int) -> Int? {
   proved require @holds(set) and 0 <= offset < @universe
   spec offsets = set.contents.offsets
   claim result == if offsets.has(offset) { some(rank_of(offsets, offset)) } else { none }
@@ -94,7 +94,7 @@ pub inline fn Shape.find(self, set: Sound, offset: Int) -> Int? {
 }
 
 // Returns how many of the set's offsets are below this one, and whether it's in the set.
-pub inline fn Shape.search(self, set: Sound, offset: Int) -> (Int, Bool) {
+internal inline fn Shape.search(self, set: Sound, offset: Int) -> (Int, Bool) {
   proved require @holds(set) and 0 <= offset < @universe
   claim result.0 == rank_of(set.contents.offsets, offset)
   claim result.1 == set.contents.offsets.has(offset)
@@ -133,7 +133,7 @@ inline fn Shape.count_below(self, set: Sound, offset: Int) -> Int {
 }
 
 // Appends the set's offsets.
-pub simd fn Shape.unpack(self, set: Sound, edit offsets: List<Int>) {
+internal simd fn Shape.unpack(self, set: Sound, edit offsets: List<Int>) {
   proved require @holds(set)
   claim offsets == old offsets + set.contents.offsets
 

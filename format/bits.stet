@@ -247,7 +247,7 @@ fn plain_select(word: u64, rank: Int) -> u8 {
 const each_byte: u64 = 0x0101_0101_0101_0101
 
 // Returns the place of the one that has `rank` ones below it.
-pub inline fn select(word: u64, rank: Int) -> Int {
+internal inline fn select(word: u64, rank: Int) -> Int {
   proved require 0 <= rank < word.count_ones()
   claim 0 <= result < 64 and has_bit(word, result) and ones_below(word, result) == rank
   claim never panics

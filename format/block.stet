@@ -147,7 +147,7 @@ inline fn Header.prefetch_code(self, body: Sound, offset: Offset) -> u32 {
 
 // Returns the code of the number at this offset from the block's start. Unless the caller has, it
 // calls `prefetch`, and in each branch so that the form is only tested once.
-pub inline fn Header.code_at(self, body: Sound, offset: Offset, is_prefetched: Bool) -> Code {
+internal inline fn Header.code_at(self, body: Sound, offset: Offset, is_prefetched: Bool) -> Code {
   proved require @holds(body) and offset < @size
   claim result == body.contents.id_at(offset)
   claim never panics
@@ -169,7 +169,7 @@ pub inline fn Header.code_at(self, body: Sound, offset: Offset, is_prefetched: B
 
 // Appends a block's body, which depends only on what carrier each number has, and not on how the
 // listing says so. The listing is left with just the exceptions.
-pub simd fn write(
+internal simd fn write(
   edit listing: Listing,
   code_width: CodeWidth,
   edit tally: Tally,
@@ -228,7 +228,7 @@ inline fn commonest_listed(listing: Listing, edit tally: Tally) -> Code {
 }
 
 // Returns the edit that gives the number at this offset this code.
-pub inline fn Header.edit_for(self, body: Sound, offset: Int, code: Code) -> Edit {
+internal inline fn Header.edit_for(self, body: Sound, offset: Int, code: Code) -> Edit {
   proved require @holds(body) and 0 <= offset < @size
   claim result.offset == offset and result.code == code and result.adds == (code != @default)
   claim result.is_edit_of(body.contents.offsets, @size)
@@ -265,7 +265,7 @@ pub spec fn edited(contents: Contents, edits: [Edit], first: Int) -> Contents {
 
 // Appends the body that `write` would after these edits, without unpacking the block. If they
 // change its default or its style, it appends nothing and returns none.
-pub simd fn Header.write_edited(
+internal simd fn Header.write_edited(
   self,
   body: Sound,
   edits: [Edit],
@@ -333,7 +333,7 @@ pub simd fn Header.write_edited(
 }
 
 // Unpacks a body into the listing.
-pub simd fn Header.unpack(self, body: Sound, edit listing: Listing) {
+internal simd fn Header.unpack(self, body: Sound, edit listing: Listing) {
   proved require @holds(body)
   claim listing.contents() == body.contents
 
@@ -474,7 +474,7 @@ pub spec fn Header.contents_in(self, body: [u8]) -> Contents {
 }
 
 // Whether `write` could have made this header, and a body of `size` bytes that starts like these.
-pub inline fn Checker.accepts(edit self, header: Header, body: [u8], size: Size) -> Bool {
+internal inline fn Checker.accepts(edit self, header: Header, body: [u8], size: Size) -> Bool {
   require body.size >= size + bits.read_ahead
   proved require header.code_width == palette.code_width(@palette_size())
   spec contents = header.contents_in(body)

@@ -141,7 +141,7 @@ spec fn Shape.mid_of(self, offset: Int) -> Int {
   (offset & ((1 << @low_width()) - 1)) >> tail_width
 }
 
-pub simd fn Shape.write(self, offsets: [Int], edit out: List<u8>) {
+internal simd fn Shape.write(self, offsets: [Int], edit out: List<u8>) {
   require offsets.size == @count
   proved require is_set(offsets, @universe)
   claim (old out).is_prefix_of(out) and out.size == old out.size + @byte_size()
@@ -182,7 +182,7 @@ pub simd fn Shape.write(self, offsets: [Int], edit out: List<u8>) {
 }
 
 // Appends the set as it is after these edits to the one that `earlier` and `list` describe.
-pub inline fn Shape.write_edited(
+internal inline fn Shape.write_edited(
   self,
   earlier: Shape,
   list: Sound,
@@ -354,7 +354,7 @@ pub inline fn Shape.prefetch(self, list: Sound, offset: Offset, rank: u32) {
 }
 
 // Returns how many of the set's offsets are below this one, or none if it isn't in the set.
-pub inline fn Shape.find(self, list: Sound, offset: Offset) -> Count? {
+internal inline fn Shape.find(self, list: Sound, offset: Offset) -> Count? {
   proved require @holds(list) and offset < @universe
   spec offsets = list.contents.offsets
   claim result == if offsets.has(offset) { some(rank_of(offsets, offset)) } else { none }
@@ -422,7 +422,7 @@ pub inline fn Shape.find(self, list: Sound, offset: Offset) -> Count? {
 }
 
 // Returns how many of the set's offsets are below this one, and whether it's in the set.
-pub simd fn Shape.search(self, list: Sound, offset: Int) -> (Int, Bool) {
+internal simd fn Shape.search(self, list: Sound, offset: Int) -> (Int, Bool) {
   proved require @holds(list) and 0 <= offset < @universe
   spec offsets = list.contents.offsets
   claim result.0 == rank_of(offsets, offset) and result.1 == offsets.has(offset)
@@ -555,7 +555,7 @@ inline fn Shape.start_of_bucket(self, list: Sound, bucket: Int, from: Int, skip_
 }
 
 // Fills the list with the set's offsets.
-pub simd fn Shape.unpack(self, list: Sound, edit offsets: List<Int>) {
+internal simd fn Shape.unpack(self, list: Sound, edit offsets: List<Int>) {
   require offsets.is_empty()
   proved require @holds(list)
   spec all = list.contents.offsets
@@ -590,7 +590,7 @@ pub spec fn Shape.offsets_in(self, bytes: [u8]) -> [Int] {
 }
 
 // Whether `write` could have made these bytes. `starts` is scratch space.
-pub inline fn Shape.is_sound(self, bytes: [u8], edit starts: List<Int>) -> Bool {
+internal inline fn Shape.is_sound(self, bytes: [u8], edit starts: List<Int>) -> Bool {
   require bytes.size >= @byte_size() + bits.read_ahead
   proved require 0 < @count <= @universe
   claim never panics

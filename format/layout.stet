@@ -193,7 +193,7 @@ pub spec fn width_for(value: Int) -> Int {
 }
 
 // Each width is in bytes.
-pub fn Layout.new(block_count: Size, palette_size: Int, widths: Fields) -> Layout {
+internal fn Layout.new(block_count: Size, palette_size: Int, widths: Fields) -> Layout {
   require every field in 0..4 { widths[field] <= max_widths[field] }
   proved require every field in 0..4 { widths[field] >= 0 }
   claim result.block_count == block_count
@@ -260,7 +260,7 @@ pub fn Layout.read(bytes: [u8]) -> Layout? {
 }
 
 // Writes the header and the palette, apart from the checksum.
-pub fn Layout.write(self, carriers: [Carrier], newest_move: u64, edit bytes: [u8]) {
+internal fn Layout.write(self, carriers: [Carrier], newest_move: u64, edit bytes: [u8]) {
   proved require @fits_in(bytes.size) and carriers.size == @palette_size
   claim @has_header(bytes, carriers, newest_move)
   claim bytes[@bodies_start..] == (old bytes)[@bodies_start..]
@@ -297,7 +297,7 @@ pub inline fn carrier(bytes: [u8], code: Code) -> Carrier {
   bytes.load_le16(header_size + 2 * Int(code))
 }
 
-pub fn Layout.carriers(self, bytes: [u8]) -> List<Carrier> {
+internal fn Layout.carriers(self, bytes: [u8]) -> List<Carrier> {
   proved require @fits_in(bytes.size)
   claim @has_carriers(bytes, result)
 
@@ -363,7 +363,7 @@ pub inline fn Layout.body(self, bytes: [u8], entry: Entry) -> [u8] {
 }
 
 // Fills `out` with these entries, whose bodies have moved on by `shift` bytes.
-pub fn Layout.write_entries(
+internal fn Layout.write_entries(
   self,
   entries: [Entry],
   blocks: ProofOnly<List<Block>>,
@@ -420,7 +420,7 @@ inline fn write_field(edit window: [u8], at: FieldStart, end: ProofOnly<Int>, va
 }
 
 // Returns the codes that any number has. It stops reading as soon as it has seen them all.
-pub fn Layout.codes_in_use(self, bytes: [u8], blocks: ProofOnly<List<Block>>) -> List<Code> {
+internal fn Layout.codes_in_use(self, bytes: [u8], blocks: ProofOnly<List<Block>>) -> List<Code> {
   proved require @has_blocks(bytes, blocks)
   claim never panics
   claim rising.is_set(result, @palette_size)

@@ -42,7 +42,7 @@ pub inline fn Listing.decode(edit self, palette: [Carrier]) {
 }
 
 // Lists the same carriers against another default, leaving out the numbers that have it.
-pub fn Listing.set_default(edit self, default: Carrier) {
+internal fn Listing.set_default(edit self, default: Carrier) {
   proved require @contents().is_valid()
   claim @contents().is_valid() and @contents().agrees_with((old self).contents())
   claim @default == default and not @carriers.has(default)
@@ -180,7 +180,7 @@ pub fn Tally.take_shares(edit self) -> List<Share> {
 }
 
 // Returns each carrier that serves any of the block's numbers, with how many, lowest id first.
-pub fn Tally.shares(edit self, listing: Listing) -> List<Share> {
+internal fn Tally.shares(edit self, listing: Listing) -> List<Share> {
   proved require @is_clear() and listing.contents().is_valid()
   claim @is_clear() and are_shares(result, listing.contents())
 

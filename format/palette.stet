@@ -57,7 +57,7 @@ pub type Palette { pub readonly carriers: List<Carrier>, codes: List<Code> }
   claim are_rising(@carriers) and @carriers.size <= 1 << 16
   claim every code, carrier in @carriers { @codes.get(carrier) is some(found) and found == code }
 
-pub fn Palette.new(take carriers: List<Carrier>) -> Palette {
+internal fn Palette.new(take carriers: List<Carrier>) -> Palette {
   proved require are_rising(carriers)
   claim result.carriers == carriers
 
@@ -66,7 +66,7 @@ pub fn Palette.new(take carriers: List<Carrier>) -> Palette {
   Palette { carriers, codes }
 }
 
-pub inline fn Palette.code_of(self, carrier: Carrier) -> Code {
+internal inline fn Palette.code_of(self, carrier: Carrier) -> Code {
   proved require @carriers.has(carrier)
   claim @carriers.get(result) == carrier
 
@@ -125,7 +125,7 @@ pub fn CodeChecker.new(palette_size: Int) -> CodeChecker {
 
 // Whether `default` and the `count` codes that the bytes start with are all in the palette, and
 // none of those is `default`.
-pub inline fn CodeChecker.accepts(self, default: Code, bytes: [u8], count: Int) -> Bool {
+internal inline fn CodeChecker.accepts(self, default: Code, bytes: [u8], count: Int) -> Bool {
   require bytes.size >= bits.byte_size(count * @width) + bits.read_ahead
   proved require count >= 0
   claim never panics

@@ -81,7 +81,7 @@ inline fn Ranks.set(self, edit bytes: [u8], group: Int, rank: Int) {
   }
 }
 
-pub inline fn Ranks.write(self, offsets: [Int], edit out: List<u8>) {
+internal inline fn Ranks.write(self, offsets: [Int], edit out: List<u8>) {
   proved require is_set(offsets, @universe)
   claim (old out).is_prefix_of(out) and out.size == old out.size + @byte_size()
   claim @are_written(out[old out.size..], offsets)
@@ -124,7 +124,7 @@ spec fn end_so_far(groups: [Int], count: Int, group: Int) -> Int {
 }
 
 // Appends these ranks, given those from before the edits, which had the same groups.
-pub inline fn Ranks.write_edited(
+internal inline fn Ranks.write_edited(
   self,
   earlier: Ranks,
   bytes: [u8],

@@ -44,7 +44,7 @@ pub fn Reader.new(image: Image) -> Reader {
   Reader { image }
 }
 
-pub inline fn Reader.stretch_at(edit self, key: Int) -> Stretch {
+internal inline fn Reader.stretch_at(edit self, key: Int) -> Stretch {
   proved require @last_key <= key < Int.max_value()
   claim identical(@image, old @image) and @last_key == key
   claim result.end > key

@@ -77,7 +77,7 @@ pub spec fn edited_set(offsets: [Int], edits: [Edit], first: Int) -> [Int] {
 
 // Appends `count` fields of `from` with these edits made, padded with zeros to a whole byte. Each
 // edit removes or adds the field at `place`.
-pub inline fn splice(
+internal inline fn splice(
   from: [u8],
   count: Size,
   width: Width,

@@ -56,7 +56,7 @@ pub spec fn Section.has_added(self, earlier: Section, first_key: Int, contents: 
 }
 
 // The listing holds codes.
-pub fn Section.add(edit self, first_key: Int, edit listing: Listing, edit tally: Tally) {
+internal fn Section.add(edit self, first_key: Int, edit listing: Listing, edit tally: Tally) {
   spec contents = (old listing).contents()
   proved require contents.is_valid() and contents.is_below(@palette_size) and tally.is_clear()
   claim @has_added(old self, first_key, contents) and tally.is_clear()
@@ -70,7 +70,7 @@ pub fn Section.add(edit self, first_key: Int, edit listing: Listing, edit tally:
 }
 
 // Does the same for a listing that holds carriers.
-pub fn Section.add_listed(
+internal fn Section.add_listed(
   edit self,
   first_key: Int,
   edit listing: Listing,
@@ -101,7 +101,7 @@ pub fn Section.add_listed(
 }
 
 // Adds a block of an image that has the same palette, without unpacking it.
-pub inline fn Section.add_copy(edit self, entry: Entry, body: Sound) {
+internal inline fn Section.add_copy(edit self, entry: Entry, body: Sound) {
   proved require @can_take(entry, body)
   claim @has_added(old self, entry.first_key, body.contents)
 
@@ -126,7 +126,7 @@ pub spec fn Section.can_take(self, entry: Entry, body: Sound) -> Bool {
 }
 
 // Does the same with a few changes. Returns false, and adds nothing, if it has to be unpacked.
-pub inline fn Section.add_edited(
+internal inline fn Section.add_edited(
   edit self,
   entry: Entry,
   body: Sound,
@@ -171,7 +171,7 @@ pub fn empty() -> Image {
 }
 
 // Makes an image of the sections, whose codes are this palette's. It may have spare carriers.
-pub fn finish(take sections: List<Section>, palette: Palette, newest_move: u64) -> Image {
+internal fn finish(take sections: List<Section>, palette: Palette, newest_move: u64) -> Image {
   proved require can_join(sections, palette)
   claim are_alike(result.blocks, result.palette, blocks_of(sections), palette.carriers)
   claim result.is_packed(newest_move) and result.has_no_spare_carrier()
@@ -326,7 +326,7 @@ pub spec fn are_sorted(numbers: [Number]) -> Bool {
 
 // Copies the image with another time, leaving out the blocks that start with these numbers. The
 // copy may have spare carriers.
-pub fn without(base: Image, firsts: [Number], newest_move: u64) -> Image {
+internal fn without(base: Image, firsts: [Number], newest_move: u64) -> Image {
   proved require are_sorted(firsts)
   claim result.blocks == others_of(base.blocks, firsts) and result.palette == base.palette
   claim result.newest_move() == newest_move
@@ -375,7 +375,7 @@ fn is_among(key: Int, numbers: [Number]) -> Bool {
 
 // Writes the same blocks with another palette. Each of the image's codes is taken to mean the
 // carrier at its place in `carriers`, which needn't be the image's own, and may repeat.
-pub fn recoded(base: Image, carriers: [Carrier], palette: Palette) -> Image {
+internal fn recoded(base: Image, carriers: [Carrier], palette: Palette) -> Image {
   proved require can_recode(base, carriers, palette)
   claim are_alike(result.blocks, result.palette, base.blocks, carriers)
   claim result.palette == palette.carriers and result.is_packed(base.newest_move())

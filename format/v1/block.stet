@@ -62,7 +62,7 @@ pub fn Encoder.new() -> Encoder { Encoder { tally: Tally(), codes: [] } }
 
 // Appends a block's body, which depends only on what carrier each number has, and not on how the
 // listing says so. The listing is left with just the exceptions.
-pub fn Encoder.write(edit self, edit listing: Listing, edit out: List<u8>) -> Header {
+internal fn Encoder.write(edit self, edit listing: Listing, edit out: List<u8>) -> Header {
   proved require listing.contents().is_valid()
 
   shares = @tally.shares(listing)
@@ -102,7 +102,7 @@ pub spec fn Header.lists(self, body: [u8], carrier: Carrier) -> Bool {
 }
 
 // Unpacks a body into the listing. Returns false if the body is too damaged to make a listing.
-pub fn Header.unpack(self, body: [u8], edit listing: Listing) -> Bool {
+internal fn Header.unpack(self, body: [u8], edit listing: Listing) -> Bool {
   require body.size >= @body_size() + bits.read_ahead
   proved require @size > 0
   claim if result {
