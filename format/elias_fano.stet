@@ -108,6 +108,7 @@ pub spec fn Shape.is_written(self, bytes: [u8], offsets: [Int]) -> Bool {
   opaque
 
   bytes.size == @byte_size()
+    and bytes.size <= Size.max_items()
     and offsets.size == @count
     and is_set(offsets, @universe)
     and (every at, offset in offsets { bytes[at] == offset & 0xff })

@@ -8,7 +8,7 @@ part proofs/index
 
 import masks
 import ./bits { Natural }
-import ./rising { are_in_order, are_rising, rank_of }
+import ./rising { are_in_order, are_rising, is_set, rank_of }
 
 const keys_per_root_node = 64
 const keys_per_slot = 3

@@ -91,7 +91,9 @@ pub type Layout {
   claim @code_width == palette.code_width(@palette_size)
 
 // Whether an image of this size has room for the header, the palette, the entries and the padding.
-pub spec fn Layout.fits_in(self, size: Int) -> Bool { @bodies_start + bits.read_ahead <= size }
+pub spec fn Layout.fits_in(self, size: Int) -> Bool {
+  @bodies_start + bits.read_ahead <= size <= Size.max_items()
+}
 
 // Whether the bytes have an entry for each of these blocks, which leads to its body.
 pub spec fn Layout.has_blocks(self, bytes: [u8], blocks: [Block]) -> Bool {

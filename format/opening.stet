@@ -6,6 +6,7 @@ import ./block { Checker }
 import ./image { Image }
 import ./index { Index }
 import ./layout { Fields, Layout, magic, version }
+import ./listing { Carrier }
 import ./rising
 import ./stored { Block, are_apart }
 import ./v1/image as v1
@@ -45,11 +46,18 @@ pub fn open(take bytes: List<u8>) -> Image fails Damaged {
     parallel.both_complete(() => layout.has_right_checksum(bytes), () => check(bytes))
   if not has_right_checksum { fail :wrong_checksum }
   (places, search) = checked else fail :malformed
-  spec carriers = places.carriers(bytes)
+  spec carriers = carriers_in(places, bytes)
   spec blocks = blocks_in(places, bytes)
   proof rising.neighbors_rise(carriers)
   proof places.keys_are_read(bytes, blocks, search.keys())
   Image(bytes, places, search, proof_only(carriers), proof_only(blocks))
+}
+
+spec fn carriers_in(places: Layout, bytes: [u8]) -> [Carrier] {
+  require places.fits_in(bytes.size)
+  claim places.has_carriers(bytes, result)
+
+  range_list(0, places.palette_size).map(code => bytes.load_le16(layout.header_size + 2 * code))
 }
 
 // Returns the blocks that the bytes hold, if they're sound.

@@ -106,7 +106,14 @@ proof fn one_bit_is_set(before: [u8], after: [u8], bit: Int) {
   require after == before.with_item_at(bit >> 3, before[bit >> 3] | (u8(1) << (bit & 7)))
   claim every at in 0..8 * before.size {
     bit_at(after, at) == if at == bit { 1 } else { bit_at(before, at) }
+  } by {
+    if at >> 3 == bit >> 3 { byte_gains_a_bit(before[bit >> 3], bit & 7, at & 7) }
   }
+}
+
+proof fn byte_gains_a_bit(byte: u8, bit: Int, at: Int) {
+  require 0 <= bit < 8, 0 <= at < 8
+  claim ((byte | (u8(1) << bit)) >> at) & 1 == if at == bit { 1 } else { (byte >> at) & 1 } by bits
 }
 
 // The bit of a stream that's `bytes` and then `pending`.

@@ -47,7 +47,7 @@ proof fn Shape.parts_join(
   require @ranks().are_written(ranks[tails.size..], offsets)
   require are_ones(highs[ranks.size..], @count + @bucket_count(), @places(offsets))
   require are_fields(mids[highs.size..], @mid_width(), @mids(offsets))
-  require all.size == mids.size + 8 * @mark_count()
+  require all.size == mids.size + 8 * @mark_count(), all.size <= Size.max_items()
   require every mark in 1..=@mark_count() {
     all.load_le64(mids.size + 8 * (mark - 1)) == @buckets(offsets)[mark * mark_step]
   }

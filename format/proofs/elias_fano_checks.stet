@@ -42,7 +42,7 @@ spec fn Shape.has_ranks(self, bytes: [u8]) -> Bool {
 }
 
 spec fn Shape.has_marks(self, bytes: [u8]) -> Bool {
-  bytes.size >= @byte_size() and every mark in 1..=@mark_count() {
+  @byte_size() <= bytes.size <= Size.max_items() and every mark in 1..=@mark_count() {
     @buckets_in(bytes).get(mark * mark_step) == @bucket_at_mark(bytes, mark)
   }
 }
@@ -99,7 +99,7 @@ proof fn Shape.zero_ends_bucket(self, bytes: [u8], place: Int) {
 }
 
 proof fn Shape.low_in_is_read(self, bytes: [u8], at: Int) {
-  require bytes.size >= @byte_size() + bits.read_ahead, 0 <= at < @count
+  require @byte_size() + bits.read_ahead <= bytes.size <= Size.max_items(), 0 <= at < @count
   claim @low_at(bytes, at) == @low_in(bytes, at)
 }
 

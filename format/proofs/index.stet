@@ -133,13 +133,13 @@ proof fn shifts_keep_order(low: Natural, high: Natural, shift: Shift) {
 }
 
 proof fn cells_rise(scale: Scale, keys: List<Int>) {
-  require are_rising(keys)
+  require is_set(keys, 1 << 63)
   claim every at, key in keys { cells_of(scale, keys)[at] == scale.cell(key) }
   claim are_in_order(cells_of(scale, keys))
 }
 
 proof fn root_cells_rise(root: Scale, keys: List<Int>) {
-  require are_rising(keys)
+  require is_set(keys, 1 << 63)
   claim every at, key in keys { root_cells(root, keys)[at] == root.cell(magnitude(key)) }
   claim are_in_order(root_cells(root, keys))
 

@@ -19,7 +19,7 @@ proof fn width_is_enough(value: Int, largest: Int) {
 
 proof fn field_reads_back(window: [u8], at: FieldStart, width: Int, max_bits: Int, value: Natural) {
   require 0 <= width <= 8,
-    at + 8 <= window.size,
+    at + 8 <= window.size <= entry_window,
     window[at..at + width] == field_bytes(value, width)
   require 0 <= max_bits < 64, value < 1 << max_bits, value < 1 << (8 * width)
   claim read_field(window, at, mask_for(width, max_bits)) == value
@@ -38,7 +38,8 @@ proof fn same_bytes_make_value(word: u64, value: u64, width: Int, max_bits: Int)
 proof fn Layout.entry_reads_back(self, bytes: [u8], index: Size, block: Block, start: Int) {
   spec at = @entries_start + index * @entry_size
 
-  require at + entry_window <= bytes.size, bytes[at..at + @entry_size] == @entry_of(block, start)
+  require at + entry_window <= bytes.size <= Size.max_items()
+  require bytes[at..at + @entry_size] == @entry_of(block, start)
   require block.is_sound(@palette_size), 0 <= start < 1 << 48
   require every which in 0..4 { block.field(which, start) < 1 << (8 * @widths[which]) }
 
@@ -125,6 +126,10 @@ pub proof fn Layout.keys_are_read(self, bytes: [u8], blocks: [Block], keys: [Int
   require @has_blocks(bytes, blocks), keys.size == @block_count
   require every index, key in keys { key == @first_key(bytes, index) }
   claim keys == stored.first_keys(blocks)
+
+  prove every index, block in blocks { keys[index] == block.first_key } by {
+    @block_is_read(bytes, blocks, index)
+  }
 }
 
 pub proof fn Layout.bytes_are_unique(

@@ -104,6 +104,7 @@ proof fn list_starts_with(numbers: [Number], count: Int, more: Int) {
 }
 
 proof fn count_is_first(bytes: [u8], start: Int, numbers: List<Number>) {
+  require numbers.size <= Size.max_items()
   claim if has_list(bytes, start, numbers) { has_varint(bytes, start, numbers.size) }
 
   if has_list(bytes, start, numbers) {
