@@ -4,6 +4,7 @@
 // The numbers are cut into sections, which are written on separate cores. Where the cuts fall makes
 // no difference to the image, or to which refusal is the first.
 
+part spec/builder
 part proofs/builder
 part proofs/plan
 part proofs/fold

@@ -443,6 +443,19 @@ internal simd fn Shape.search(self, list: Sound, offset: Int) -> (Int, Bool) {
   @search_bucket(list, offset, index, left)
 }
 
+// Whether the offsets from `start` up to `end` are those in this one's bucket.
+spec fn Shape.is_bucket_of(self, offsets: [Int], offset: Offset, start: Int, end: Int) -> Bool {
+  every at, other in offsets {
+    if at < start {
+      other < offset
+    } else if at >= end {
+      other > offset
+    } else {
+      other >> @low_width() == offset >> @low_width()
+    }
+  }
+}
+
 // Searches by halves among the `size` offsets of this one's bucket, which begin at `start`.
 inline fn Shape.search_bucket(
   self,
@@ -492,6 +505,11 @@ inline fn Shape.count_through(self, list: Sound, bucket: Int) -> Int {
 inline fn Shape.count_before(self, list: Sound, bucket: Int) -> Int {
   (from, rank) = @nearest_start(list, bucket)
   @start_of_bucket(list, bucket, from + rank, skip_count: bucket - from) - bucket
+}
+
+// Returns how many zeros the highs have before this place.
+spec fn Shape.zeros_before(self, bytes: [u8], place: Int) -> Int {
+  place - ones_before(bytes, 8 * @highs_start() + place) + ones_before(bytes, 8 * @highs_start())
 }
 
 // Returns a bucket and a rank from which to read the highs. They're those at the start of this
@@ -608,6 +626,31 @@ internal inline fn Shape.is_sound(self, bytes: [u8], edit starts: List<Int>) -> 
     and @ends_in_universe(bytes, own)
     and bits.is_padded(bytes[@highs_start()..], @count + @bucket_count())
     and bits.is_padded(bytes[@mids_start()..], @count * @mid_width())
+}
+
+spec fn Shape.places_in(self, bytes: [u8]) -> [Int] {
+  bits.ones_of(bytes[min(@highs_start(), bytes.size)..], @count + @bucket_count())
+}
+
+spec fn Shape.buckets_in(self, bytes: [u8]) -> [Int] {
+  opaque
+
+  claim result.size == @places_in(bytes).size
+  claim every at, place in @places_in(bytes) { result[at] == place - at }
+
+  range_list(0, @places_in(bytes).size).map(at => @places_in(bytes)[at] - at)
+}
+
+// Whether there are `count` offsets, and `starts` has how many come before each bucket.
+spec fn Shape.are_starts(self, starts: [Int], bytes: [u8]) -> Bool {
+  @has_buckets(bytes)
+    and starts.size == @bucket_count() + 1
+    and every bucket, start in starts { start == rank_of(@buckets_in(bytes), bucket) }
+}
+
+spec fn Shape.has_buckets(self, bytes: [u8]) -> Bool {
+  buckets = @buckets_in(bytes)
+  buckets.size == @count and are_in_order(buckets) and rank_of(buckets, @bucket_count()) == @count
 }
 
 // Notes how many offsets come before each bucket, and then how many there are. Returns false if the

@@ -4,6 +4,7 @@
 // A node cuts the range that its own keys span into equal slots, with a few keys in each. Sixteen
 // bits of each of those are then compared at once. A slot with too many keys has its own node.
 
+part spec/index
 part proofs/index
 
 import masks

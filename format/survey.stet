@@ -31,6 +31,30 @@ internal spec fn moves_of_section(moves: [Move], cuts: [Int], section: Int) -> L
 // moves.
 type Piece { starts: List<u32>, has_old_move: Bool, newest: u64, carriers: List<Carrier> }
 
+spec fn part_of<T: Exact>(items: [T], size: Int, at: Int) -> [T] {
+  require size >= 0, at >= 0
+
+  items[min(at * size, items.size)..min((at + 1) * size, items.size)]
+}
+
+// Whether places[start..end] says where in `moves` each of the `wanted` ones is.
+spec fn lists(places: [u16], start: Int, end: Int, moves: [Move], wanted: [Move]) -> Bool {
+  0 <= start <= end <= places.size and end - start == wanted.size and every at in start..end {
+    places[at] < moves.size and moves[places[at]] == wanted[at - start]
+  }
+}
+
+spec fn Piece.describes(self, moves: [Move], places: [u16], cuts: [Int], since: u64) -> Bool {
+  opaque
+  @has_old_move == moves.any(move => move.time < since)
+    and is_newest(@newest, moves, since)
+    and moves.all(move => @carriers.has(move.carrier))
+    and @starts.size == cuts.size + 3
+    and every k in 0..=cuts.size {
+      lists(places, @starts[k], @starts[k + 1], moves, moves_of_section(moves, cuts, k))
+    }
+}
+
 // Each piece's places are in the order of their sections, and then in the order of the list. They
 // share one large list, since that memory can be used again for the image.
 internal type Survey {

@@ -228,6 +228,15 @@ fn join(take sections: List<Section>, palette: Palette, newest_move: u64) -> Ima
   Image(bytes, places, search, proof_only(palette.carriers), proof_only(blocks))
 }
 
+spec fn are_totals(blocks_before: [Int], bytes_before: [Int], sections: [Section]) -> Bool {
+  blocks_before.size == sections.size + 1
+    and bytes_before.size == sections.size + 1
+    and every at in 0..=sections.size {
+      blocks_before[at] == blocks_of(sections[..at]).size
+        and bytes_before[at] == bodies_of(blocks_of(sections[..at])).size
+    }
+}
+
 // Returns how many blocks and how many bytes of bodies come before each section, and then in all,
 // and the largest of the entries' fields.
 fn measure(sections: [Section]) -> (List<Int>, List<Int>, Fields) {
@@ -299,6 +308,19 @@ fn write_blocks(
   }
 
   proof parts_join(sections, places, blocks_before, bytes_before, bounds, bytes, count)
+}
+
+// The first parts are the sections' entries, and the rest are their bodies.
+spec fn part_of(sections: [Section], places: Layout, bytes_before: [Int], at: Int) -> [u8] {
+  opaque
+
+  require 0 <= at < 2 * sections.size, bytes_before.size > sections.size
+
+  if at < sections.size {
+    places.entries_of(sections[at].blocks, bytes_before[at])
+  } else {
+    bodies_of(sections[at - sections.size].blocks)
+  }
 }
 
 fn write_part(sections: [Section], places: Layout, bytes_before: [Int], at: Int, edit part: [u8]) {

@@ -2,28 +2,7 @@
 
 part of builder
 
-// A block as it is before its moves, whether it's in the image already or has just been assigned.
-spec data Source { first_key: Int, contents: Contents, carriers: List<Carrier> }
-
-spec fn Source.stored(block: Block, carriers: [Carrier]) -> Source {
-  Source { first_key: block.first_key, contents: block.contents, carriers }
-}
-
-spec fn Source.assigned(block: Assignment) -> Source {
-  Source {
-    first_key: block.first.key,
-    contents: Contents { size: block.last.key - block.first.key + 1 },
-    carriers: [block.carrier],
-  }
-}
-
-spec fn Source.end(self) -> Int { @first_key + @contents.size }
-
 spec fn Source.covers(self, key: Int) -> Bool { @first_key <= key < @end() }
-
-spec fn Source.is_valid(self) -> Bool {
-  @contents.is_valid() and @contents.is_below(@carriers.size)
-}
 
 spec fn Source.carrier_after(self, moves: [Move], key: Int) -> Carrier? {
   carrier_after(moves, key, @carriers.get(@contents.id_at(key - @first_key)))
@@ -33,13 +12,6 @@ spec fn Source.carrier_after(self, moves: [Move], key: Int) -> Carrier? {
 spec fn Source.gives(self, block: Block, carriers: [Carrier], moves: [Move]) -> Bool {
   block.first_key == @first_key and block.end() == @end() and every key in @first_key..@end() {
     block.carrier_of(carriers, key) == @carrier_after(moves, key)
-  }
-}
-
-// Whether these moves are of different numbers of one block, in order, to these carriers.
-spec fn are_moves_of(moves: [Move], first_key: Int, size: Int, carriers: [Carrier]) -> Bool {
-  are_by_number(moves) and every move in moves {
-    0 <= move.number.key - first_key < size and carriers.has(move.carrier)
   }
 }
 

@@ -121,19 +121,6 @@ proof fn Shape.group_is_buckets(self, list: Sound, group: Int) {
   @groups_are_buckets(list.contents.offsets, group)
 }
 
-// Whether the offsets from `start` up to `end` are those in this one's bucket.
-spec fn Shape.is_bucket_of(self, offsets: [Int], offset: Offset, start: Int, end: Int) -> Bool {
-  every at, other in offsets {
-    if at < start {
-      other < offset
-    } else if at >= end {
-      other > offset
-    } else {
-      other >> @low_width() == offset >> @low_width()
-    }
-  }
-}
-
 proof fn Shape.bucket_has_offset(self, offsets: [Int], offset: Offset) {
   require is_set(offsets, @universe), offsets.size == @count, offset < @universe
 
@@ -162,11 +149,6 @@ proof fn Shape.group_has_offset(self, list: Sound, offset: Offset) {
 
   @is_read(list)
   @group_is_buckets(list, group + 1)
-}
-
-// Returns how many zeros the highs have before this place.
-spec fn Shape.zeros_before(self, bytes: [u8], place: Int) -> Int {
-  place - ones_before(bytes, 8 * @highs_start() + place) + ones_before(bytes, 8 * @highs_start())
 }
 
 proof fn Shape.highs_are_ranked(self, list: Sound, place: Int) {

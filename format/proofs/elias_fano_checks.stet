@@ -2,37 +2,12 @@
 
 part of elias_fano
 
-spec fn Shape.places_in(self, bytes: [u8]) -> [Int] {
-  bits.ones_of(bytes[min(@highs_start(), bytes.size)..], @count + @bucket_count())
-}
-
-spec fn Shape.buckets_in(self, bytes: [u8]) -> [Int] {
-  opaque
-
-  claim result.size == @places_in(bytes).size
-  claim every at, place in @places_in(bytes) { result[at] == place - at }
-
-  range_list(0, @places_in(bytes).size).map(at => @places_in(bytes)[at] - at)
-}
-
 spec fn Shape.mid_in(self, bytes: [u8], at: Int) -> Int {
   number_at(bytes, @mids_start() * 8 + at * @mid_width(), @mid_width())
 }
 
 spec fn Shape.low_in(self, bytes: [u8], at: Int) -> Int {
   256 * @mid_in(bytes, at) + (bytes.get(at) else 0)
-}
-
-// Whether there are `count` offsets, and `starts` has how many come before each bucket.
-spec fn Shape.are_starts(self, starts: [Int], bytes: [u8]) -> Bool {
-  @has_buckets(bytes)
-    and starts.size == @bucket_count() + 1
-    and every bucket, start in starts { start == rank_of(@buckets_in(bytes), bucket) }
-}
-
-spec fn Shape.has_buckets(self, bytes: [u8]) -> Bool {
-  buckets = @buckets_in(bytes)
-  buckets.size == @count and are_in_order(buckets) and rank_of(buckets, @bucket_count()) == @count
 }
 
 spec fn Shape.has_ranks(self, bytes: [u8]) -> Bool {

@@ -2,56 +2,6 @@
 
 part of builder
 
-// All that a fold has to write. The image's blocks are the first sources, and the new ones follow.
-spec data Plan { sources: List<Source>, old_count: Int, carriers: List<Carrier>, moves: List<Move> }
-
-spec fn plan_for(base: Image, blocks: [Assignment], carriers: [Carrier], moves: [Move]) -> Plan {
-  opaque
-
-  claim result.old_count == base.blocks.size
-    and result.carriers == carriers
-    and result.moves == moves
-  claim result.sources.size == base.blocks.size + blocks.size
-  claim every at, source in result.sources {
-    source
-      == if at < base.blocks.size {
-        Source.stored(base.blocks[at], base.palette)
-      } else {
-        Source.assigned(blocks[at - base.blocks.size])
-      }
-  }
-
-  claim result.sources == sources_of(base, blocks)
-
-  Plan { sources: sources_of(base, blocks), old_count: base.blocks.size, carriers, moves }
-}
-
-spec fn sources_of(base: Image, blocks: [Assignment]) -> List<Source> {
-  base.blocks.map(block => Source.stored(block, base.palette))
-    + blocks.map(block => Source.assigned(block))
-}
-
-spec fn can_write(base: Image, blocks: [Assignment], moves: [Move], carriers: [Carrier]) -> Bool {
-  base.palette == carriers
-    and are_in_order(blocks)
-    and (every block in blocks {
-      block.first.key <= block.last.key and carriers.has(block.carrier)
-    })
-    and every move in moves { carriers.has(move.carrier) }
-}
-
-spec fn is_cut(key: Int, base: Image, blocks: [Assignment]) -> Bool {
-  opaque
-
-  key == 0
-    or base.blocks.any(block => block.first_key == key)
-    or blocks.any(block => block.first.key == key)
-}
-
-spec fn are_cuts(cuts: [Int], base: Image, blocks: [Assignment]) -> Bool {
-  cuts.all(cut => is_cut(cut, base, blocks))
-}
-
 proof fn first_keys_are_cuts(base: Image, blocks: [Assignment]) {
   claim is_cut(0, base, blocks)
   claim every at in 0..base.block_count() { is_cut(base.first_key(at), base, blocks) }
@@ -67,43 +17,8 @@ spec fn Mark.is_at(self, key: Int, base: Image, blocks: [Assignment]) -> Bool {
     and every at, block in blocks { (at < @new_count) == (block.first.key < key) }
 }
 
-spec fn Mark.is_up_to(self, other: Mark) -> Bool {
-  @key <= other.key and @old_count <= other.old_count and @new_count <= other.new_count
-}
-
-spec fn Plan.has(self, mark: Mark) -> Bool {
-  0 <= mark.old_count <= @old_count and 0 <= mark.new_count <= @sources.size - @old_count
-}
-
-spec fn Plan.is_before(self, index: Int, mark: Mark) -> Bool {
-  if index < @old_count { index < mark.old_count } else { index - @old_count < mark.new_count }
-}
-
 spec fn Plan.is_between(self, index: Int, from: Mark, to: Mark) -> Bool {
   @is_before(index, to) and not @is_before(index, from)
-}
-
-// Whether the old sources are in order, and so are the new ones, and none is empty.
-spec fn Plan.is_ordered(self) -> Bool {
-  opaque
-
-  every j, later in @sources {
-    later.first_key < later.end() and every i in 0..j {
-      i < @old_count <= j or @sources[i].first_key <= later.first_key
-    }
-  }
-}
-
-spec fn Source.is_apart_from(self, other: Source) -> Bool {
-  @end() <= other.first_key or other.end() <= @first_key
-}
-
-spec fn are_disjoint(sources: [Source]) -> Bool {
-  opaque
-
-  every j, later in sources {
-    every i in 0..j { sources[i].is_apart_from(later) }
-  }
 }
 
 // Whether no sources overlap, and each move is in one of them.
@@ -114,27 +29,6 @@ spec fn Plan.is_acceptable(self) -> Bool {
 
   are_disjoint(@sources)
     and every move in @moves { @sources.any(source => source.covers(move.number.key)) }
-}
-
-spec fn Plan.splits_nothing(self, mark: Mark) -> Bool {
-  opaque
-
-  every index, source in @sources {
-    if @is_before(index, mark) { source.end() <= mark.key } else { source.first_key >= mark.key }
-  }
-}
-
-spec fn Plan.is_section(self, from: Mark, to: Mark) -> Bool {
-  @is_ordered()
-    and @has(from)
-    and @has(to)
-    and from.is_up_to(to)
-    and (every index, source in @sources {
-      if @is_before(index, to) { source.first_key <= to.key } else { source.first_key >= to.key }
-    })
-    and if are_disjoint(@sources) {
-      @splits_nothing(from) and (to.key == Int.max_value() or @splits_nothing(to))
-    }
 }
 
 // Whether this source, after its moves, is this block.
@@ -282,12 +176,6 @@ proof fn Plan.step_splits_nothing(self, index: Int, from: Mark, mark: Mark, next
   claim if @is_acceptable() and @splits_nothing(mark) {
     @splits_nothing(next) and next.key <= to.key
   }
-}
-
-// Whether `own` decides the carriers from one mark to the other just as `moves` does.
-spec fn are_moves_between(own: [Move], moves: [Move], from: Mark, to: Mark) -> Bool {
-  (every move in own { moves.has(move) and from.key <= move.number.key < to.key })
-    and every key in from.key..to.key { latest_move(own, key) == latest_move(moves, key) }
 }
 
 proof fn section_has_its_moves(moves: [Move], cuts: [Int], marks: [Mark], at: Int) {

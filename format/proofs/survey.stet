@@ -2,12 +2,6 @@
 
 part of survey
 
-spec fn part_of<T: Exact>(items: [T], size: Int, at: Int) -> [T] {
-  require size >= 0, at >= 0
-
-  items[min(at * size, items.size)..min((at + 1) * size, items.size)]
-}
-
 spec fn first_parts(moves: [Move], size: Int, count: Int) -> [Move] {
   require size >= 0, count >= 0
 
@@ -16,24 +10,6 @@ spec fn first_parts(moves: [Move], size: Int, count: Int) -> [Move] {
 
 spec fn points_to(places: [Int], moves: [Move], wanted: [Move]) -> Bool {
   places.size == wanted.size and every at, place in places { moves.get(place) == wanted[at] }
-}
-
-// Whether places[start..end] says where in `moves` each of the `wanted` ones is.
-spec fn lists(places: [u16], start: Int, end: Int, moves: [Move], wanted: [Move]) -> Bool {
-  0 <= start <= end <= places.size and end - start == wanted.size and every at in start..end {
-    places[at] < moves.size and moves[places[at]] == wanted[at - start]
-  }
-}
-
-spec fn Piece.describes(self, moves: [Move], places: [u16], cuts: [Int], since: u64) -> Bool {
-  opaque
-  @has_old_move == moves.any(move => move.time < since)
-    and is_newest(@newest, moves, since)
-    and moves.all(move => @carriers.has(move.carrier))
-    and @starts.size == cuts.size + 3
-    and every k in 0..=cuts.size {
-      lists(places, @starts[k], @starts[k + 1], moves, moves_of_section(moves, cuts, k))
-    }
 }
 
 // How many of the first `count` moves are in this section.

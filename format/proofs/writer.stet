@@ -17,15 +17,6 @@ proof fn block_is_added(blocks: [Block], added: Block, entries: [Entry], more: [
   }
 }
 
-spec fn are_totals(blocks_before: [Int], bytes_before: [Int], sections: [Section]) -> Bool {
-  blocks_before.size == sections.size + 1
-    and bytes_before.size == sections.size + 1
-    and every at in 0..=sections.size {
-      blocks_before[at] == blocks_of(sections[..at]).size
-        and bytes_before[at] == bodies_of(blocks_of(sections[..at])).size
-    }
-}
-
 pub proof fn section_is_added(sections: [Section], at: Int) {
   require 0 <= at < sections.size
 
@@ -40,19 +31,6 @@ pub proof fn section_is_added(sections: [Section], at: Int) {
     )
   } by {
     stored.largest_fields_join(before, own, which)
-  }
-}
-
-// The first parts are the sections' entries, and the rest are their bodies.
-spec fn part_of(sections: [Section], places: Layout, bytes_before: [Int], at: Int) -> [u8] {
-  opaque
-
-  require 0 <= at < 2 * sections.size, bytes_before.size > sections.size
-
-  if at < sections.size {
-    places.entries_of(sections[at].blocks, bytes_before[at])
-  } else {
-    bodies_of(sections[at - sections.size].blocks)
   }
 }
 

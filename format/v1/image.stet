@@ -63,6 +63,20 @@ pub fn converted(bytes: [u8]) -> Image? {
   writer.finish(sections, palette, newest_move)
 }
 
+spec fn are_in_order(entries: [Entry], image_size: Int) -> Bool {
+  every at, entry in entries {
+    entry.header.size > 0
+      and 0 <= entry.start <= image_size
+      and (at == 0 or entries[at - 1].first_key + entries[at - 1].header.size <= entry.first_key)
+  }
+}
+
+spec fn Entry.has_carriers_in(self, carriers: [u16], bytes: [u8]) -> Bool {
+  0 <= @start <= bytes.size and carriers.has(@header.default) and every carrier: u16 {
+    not @header.lists(bytes[@start..], carrier) or carriers.has(carrier)
+  }
+}
+
 fn palette_of(entries: [Entry], bytes: [u8]) -> Palette {
   proved require are_in_order(entries, bytes.size)
   claim entries.all(entry => entry.has_carriers_in(result.carriers, bytes))

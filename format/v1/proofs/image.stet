@@ -2,24 +2,10 @@
 
 part of image
 
-spec fn are_in_order(entries: [Entry], image_size: Int) -> Bool {
-  every at, entry in entries {
-    entry.header.size > 0
-      and 0 <= entry.start <= image_size
-      and (at == 0 or entries[at - 1].first_key + entries[at - 1].header.size <= entry.first_key)
-  }
-}
-
 // Whether the default, and the first `count` carriers of the block's palette, have been seen.
 spec fn Entry.is_seen(self, seen: Seen, bytes: [u8], count: Int) -> Bool {
   seen.has(@header.default) and every code in 0..count {
     0 <= @start <= bytes.size - 2 * code - 2 and seen.has(bytes.load_le16(@start + 2 * code))
-  }
-}
-
-spec fn Entry.has_carriers_in(self, carriers: [u16], bytes: [u8]) -> Bool {
-  0 <= @start <= bytes.size and carriers.has(@header.default) and every carrier: u16 {
-    not @header.lists(bytes[@start..], carrier) or carriers.has(carrier)
   }
 }
 
