@@ -194,17 +194,19 @@ pub fn Number.plus(self, steps: Int) -> Number? {
 
 // The rule that a block's ends are of one length goes by this count.
 pub proof fn every_digit_is_counted(digits: Str) {
+  require digits.size <= Size.max_items()
   claim if Number.parse(digits) returns number { number.digit_count() == digits.size }
 }
 
 // However many zeros they begin with, numbers of different lengths are never confused.
 pub proof fn leading_zeros_matter(shorter: Str, longer: Str) {
-  require shorter.size < longer.size
+  require shorter.size < longer.size <= Size.max_items()
   claim (Number.parse(shorter) != Number.parse(longer)) catch _ { true }
 }
 
 // No two texts make the same number, even if they're of one length.
 pub proof fn no_two_texts_share_a_number(a: Str, b: Str) {
+  require a.size <= Size.max_items(), b.size <= Size.max_items()
   claim if Number.parse(a) returns first and Number.parse(b) returns second {
     (first == second) == (a == b)
   }

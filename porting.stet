@@ -177,6 +177,7 @@ pub fn Table.bytes(self) -> [u8] {
 }
 
 // Folding into a table that was built gives the same bytes as building from both days' changes.
+// allow(not-assumed): it's about lists that code can hold, so whoever cites it proves it again.
 pub proof fn folding_is_building(
   blocks: [Assignment],
   moves: [Move],
@@ -205,6 +206,7 @@ pub proof fn folding_is_building(
 }
 
 // A day's moves can always be folded in a second time, and that changes no answer.
+// allow(not-assumed): it's about lists that code can hold, so whoever cites it proves it again.
 pub proof fn repeating_a_day_is_harmless(
   table: Table,
   blocks: [Assignment],
@@ -223,6 +225,7 @@ pub proof fn repeating_a_day_is_harmless(
 }
 
 // Merging in a table that was built gives the same bytes as building from the edited history.
+// allow(not-assumed): it's about lists that code can hold, so whoever cites it proves it again.
 pub proof fn merging_is_building(
   blocks: [Assignment],
   moves: [Move],
@@ -266,6 +269,7 @@ pub proof fn a_patch_gives_the_new_table(before: Table, after: Table) {
 }
 
 // That holds for each table that has the bytes of a build, however it came by them.
+// allow(not-assumed): it's about lists that code can hold, so whoever cites it proves it again.
 pub proof fn a_build_can_be_patched_to(table: Table, blocks: [Assignment], moves: [Move]) {
   claim if build(blocks, moves) returns built and built.bytes() == table.bytes() {
     patching.is_built(table.image)

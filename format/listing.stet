@@ -229,7 +229,7 @@ pub fn commonest(shares: [Share]) -> Share {
 }
 
 pub proof fn highest_share_is_commonest(shares: [Share], contents: Contents) {
-  require shares.size > 0, are_shares(shares, contents)
+  require 0 < shares.size <= Size.max_items(), are_shares(shares, contents)
   claim contents.is_commonest(commonest(shares).carrier)
   claim contents.ids.has(commonest(shares).carrier) or commonest(shares).carrier == contents.default
 }

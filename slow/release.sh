@@ -44,8 +44,10 @@ expect_output \
   "07700900124 to 07700900999: carrier 1 to carrier 3" \
   "Same bytes: true"
 
+# Publishing leaves a file in the package's folder, so it's given a copy.
 echo "Publishing the package"
-(cd "$package" && quietly stet publish "$work/published" porting 1.0)
+cp -R "$package" copy
+(cd copy && quietly stet publish "$work/published" porting 1.0)
 
 # It passes even if it warns that importers can't rely on the package's proofs.
 if grep -E 'will have to prove|warning:|error:' log; then exit 1; fi
