@@ -13,13 +13,15 @@ quietly() {
   "$@" > "$work/log" 2>&1 || { cat "$work/log"; exit 1; }
 }
 
+as_partner() { sed 's|^import porting|import telecom/porting|' "$1"; }
+
 # Makes a new program in app/ from a main file, with the package added from a folder or an archive.
 release() {
   echo "Releasing $(basename "$1")"
   rm -rf app
   quietly stet new app tool
   rm app/src/* app/test/*
-  sed 's|^import porting|import telecom/porting|' "$1" > app/src/main.stet
+  as_partner "$1" > app/src/main.stet
   (cd app && quietly stet add "$2" telecom/porting && quietly stet release)
 }
 
@@ -60,6 +62,12 @@ for source in "$package" "$work"/published/*.tar; do
   # That image has the block 0000 to 0999 with carrier 1, and a move of 0123 to carrier 2.
   release "$package/slow/lookup.stet" "$source"
   expect_output "0123 is with carrier 2" < "$package/slow/table.image"
+
+  echo "Testing it with generated numbers"
+  mkdir app/tests
+  as_partner "$package/tests/generated.tests" > app/tests/generated.tests
+  (cd app && quietly stet test --thorough)
+  grep '^Tested  *2 tests passed' log
 
   for program in every_call_with_no_claim.stet "$package/slow/every_call.stet"; do
     release "$program" "$source"
