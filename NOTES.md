@@ -30,6 +30,8 @@ None.
     the answer that it had.
 18. A program that adds the package as README.md says can be released, whichever calls it makes, with
     no proofs from its author.
+19. Every number that a caller can get, even in a test, prints as digits that read back as that same
+    number.
 
 ## Other rules
 - If carriers tie for commonest in a block, the one with the lowest id is the default.

@@ -9,7 +9,10 @@ const max_digits = 18
 // length have consecutive keys, and no two numbers share a key.
 pub type Key = Int where 10 <= it < 2_000_000_000_000_000_000
 
-pub type Number { internal key: Key }
+pub type Number { internal key: Key } where starts_with_one(key)
+
+// The other keys lie between two lengths, and are no number's.
+inline fn starts_with_one(key: Key) -> Bool { key < 2 * powers_of_ten[key.ilog10()] }
 
 pub Number is Equal, Ordered
 

@@ -1,7 +1,7 @@
 import porting { Carrier, Move, PatchRefused, Table, build, open }
 import ./helpers {
   ask, block, first_blocks, first_moves, first_table, move, partly_withdrawn, reassigned, split,
-  with_short_numbers, with_straggler, with_vast_block,
+  with_checksum_mended, with_short_numbers, with_straggler, with_vast_block,
 }
 import ./history { all_of, invent_pair, invent_rebuild }
 import ./large_history { invent_large_days }
@@ -151,4 +151,22 @@ test "a block that's added, withdrawn, split or reassigned costs by its moved nu
   expect max(before.patch_to(after).size, after.patch_to(before).size) <= 100 + 6 * count
   expect patched(before, after).bytes() == after.bytes()
   expect patched(after, before).bytes() == before.bytes()
+}
+
+// Returns a patch with this one's header, but other lists. format/patch.stet describes them.
+fn with_lists(patch: [u8], lists: [u8]) -> List<u8> { with_checksum_mended(patch[..32] + lists) }
+
+// No number has the key 20. The lists give it to a block's first number, its last, and a move.
+test "a patch that adds or moves what's no number is only damaged to its old table" {
+  lists: List<u8> =
+    each([0, 1, 20, 1, 100, 1, 0, 0], [0, 1, 10, 1, 20, 1, 0, 0], [0, 0, 0, 1, 20, 1, 0])
+  patch = with_lists(first_table().patch_to(reassigned()), lists)
+  expect first_table().apply(patch) fails :damaged(:malformed)
+  expect reassigned().apply(patch) fails :already_applied
+  expect split().apply(patch) fails :wrong_table
+}
+
+test "a patch that withdraws what's no number withdraws nothing" {
+  table = first_table()
+  expect table.apply(with_lists(table.patch_to(table), [1, 20, 0, 0, 0])).bytes() == table.bytes()
 }
