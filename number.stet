@@ -2,6 +2,9 @@
 
 part proofs/number
 
+// This has the compiler search hard enough to prove Number's `where`, so `parse` doesn't test it.
+must only panic explicitly
+
 // The most that fit in a key. An international number has up to 15, after a prefix such as 011.
 const max_digits = 18
 
@@ -9,17 +12,25 @@ const max_digits = 18
 // length have consecutive keys, and no two numbers share a key.
 pub type Key = Int where 10 <= it < 2_000_000_000_000_000_000
 
+// If the key were private or readonly, a caller's tests couldn't be given generated numbers.
 pub type Number { internal key: Key } where starts_with_one(key)
 
 // The other keys lie between two lengths, and are no number's.
-inline fn starts_with_one(key: Key) -> Bool { key < 2 * powers_of_ten[key.ilog10()] }
+inline fn starts_with_one(key: Key) -> Bool {
+  all_zeros = largest_power_in[key.bit_width()]
+  u64.wrap(key - all_zeros) < u64.wrap(all_zeros)
+}
+
+// The largest power of ten that fits in each count of bits. It's quicker than counting digits.
+const largest_power_in: List<Int> =
+  List.filled_by(64, width => 10.pow(max(Int.max_value() >> (63 - width), 1).ilog10()))
 
 pub Number is Equal, Ordered
 
 pub Number is Shown {
   fn text(self) -> Text {
     digits = "{@key}"
-    digits[1..]
+    digits.trim_prefix("1")
   }
 }
 
@@ -32,6 +43,12 @@ pub NotANumber is Shown {
 }
 
 const powers_of_ten: List<Int> = List.filled_by(max_digits + 1, n => 10.pow(n))
+
+// Use this for a key that can't be trusted.
+internal inline fn Number.from_key(key: Key) -> Number fails NotANumber {
+  if not starts_with_one(key) { fail NotANumber {} }
+  Number { key }
+}
 
 // Accepts only digits. A + is refused, since it might stand for 00, 011 or nothing, and each of
 // those makes a different number.
@@ -46,15 +63,22 @@ pub fn Number.parse(digits: Str) -> Number fails NotANumber {
   }
 
   if 8 < digits.size <= 16 {
-    return Number {
-      key: powers_of_ten[digits.size] + (two_words(digits.bytes) else fail NotANumber {}),
-    }
+    return number_of(digits.size, two_words(digits.bytes) else fail NotANumber {})
   }
 
   if digits.size > max_digits { fail NotANumber {} }
   value = digits.bytes.parse_digits(10) else fail NotANumber {}
   proof value_is_below_power(digits.bytes)
-  Number { key: powers_of_ten[digits.size] + value }
+  number_of(digits.size, value)
+}
+
+// Its one comparison proves Number's `where`, which takes much longer to test.
+inline fn number_of(digit_count: Int, value: Int) -> Number {
+  require 1 <= digit_count <= max_digits
+
+  all_zeros = powers_of_ten[digit_count]
+  if not (0 <= value < all_zeros) { panic("a value has no more digits than it was read from") }
+  Number { key: all_zeros + value }
 }
 
 const each_byte: u64 = 0x0101_0101_0101_0101

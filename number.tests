@@ -54,3 +54,12 @@ test "a stray character is refused in any place, at any length" {
     }
   }
 }
+
+test "a key is a number's just if its first digit is 1" {
+  tens = List.filled_by(18, n => 10.pow(n + 1))
+  for edge in tens + tens.map(ten => 2 * ten) + List.filled_by(61, n => 2.pow(n)) {
+    for key in [edge - 1, edge, edge + 1].filter_map(near => Key.of(near)) {
+      expect (Number.from_key(key) succeeds) == "{key}".starts_with("1")
+    }
+  }
+}

@@ -46,12 +46,13 @@ test "a key is found among blocks that the index can't tell apart" {
     keys[index]
   })
 
-  numbers = keys.flat_map(key => List.filled_by(100, at => Number { key: key + at - 1 }))
-  expected =
-    numbers.map(phone => keys.find_where(key => key <= phone.key < key + 5).map(at => u16(at)))
+  asked = keys.flat_map(key => List.filled_by(100, at => key + at - 1))
+  expected = asked.map(key => keys.find_where(first => first <= key < first + 5).map(at => u16(at)))
   expect image.search.count_through(keys[0], _ => {}) == 3
-  expect numbers.map(phone => image.carrier_of(phone.key)) == expected
-  expect image.carriers_of(numbers) == expected
+  expect asked.map(key => image.carrier_of(key)) == expected
+
+  // The key before the first block is no number's.
+  expect image.carriers_of(asked[1..].map(key => Number { key })) == expected[1..]
 }
 
 test "a key is found only inside a block" (count: u8) {

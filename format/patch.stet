@@ -24,7 +24,7 @@ import ./layout
 import ./listing { Carrier }
 import ./writer
 import ../changes { Assignment, Move }
-import ../number { Key, Number }
+import ../number { Key, NotANumber, Number }
 
 const magic = "MPP"
 const version = 1
@@ -38,12 +38,79 @@ pub data Patch {
   old_table: u64,
   new_table: u64,
   newest_move: u64,
-  withdrawn: List<Number>,
+  withdrawn: List<Key>,
   added: List<Assignment>,
   moves: List<Move>,
 }
 
-pub spec fn Patch.item_count(self) -> Int { @withdrawn.size + @added.size + @moves.size }
+// A patch as its bytes have it. A forged one's keys may be no number's.
+pub data Fields {
+  old_table: u64,
+  new_table: u64,
+  newest_move: u64,
+  withdrawn: List<Key>,
+  firsts: List<Key>,
+  lasts: List<Key>,
+  defaults: List<Carrier>,
+  moved: List<Key>,
+  carriers: List<Carrier>,
+} where lasts.size == firsts.size and defaults.size == firsts.size and carriers.size == moved.size
+
+pub spec fn Fields.item_count(self) -> Int { @withdrawn.size + @firsts.size + @moved.size }
+
+pub spec fn Fields.are_of(self, patch: Patch) -> Bool {
+  @old_table == patch.old_table
+    and @new_table == patch.new_table
+    and @newest_move == patch.newest_move
+    and @withdrawn == patch.withdrawn
+    and @firsts == patch.added.map(block => block.first.key)
+    and @lasts == patch.added.map(block => block.last.key)
+    and @defaults == patch.added.map(block => block.carrier)
+    and @moved == patch.moves.map(move => move.number.key)
+    and @carriers == patch.moves.map(move => move.carrier)
+    and patch.moves.all(move => move.time == @newest_move)
+}
+
+pub fn Patch.fields(self) -> Fields {
+  claim if @moves.all(move => move.time == @newest_move) { result.are_of(self) }
+
+  Fields {
+    old_table: @old_table,
+    new_table: @new_table,
+    newest_move: @newest_move,
+    withdrawn: @withdrawn,
+    firsts: @added.map(block => block.first.key),
+    lasts: @added.map(block => block.last.key),
+    defaults: @added.map(block => block.carrier),
+    moved: @moves.map(move => move.number.key),
+    carriers: @moves.map(move => move.carrier),
+  }
+}
+
+// Fails if a new block or a move has a key that's no number's.
+pub fn Fields.into_patch(take self) -> Patch fails NotANumber {
+  claim if succeeds {
+    result.new_table == @new_table and result.withdrawn == @withdrawn
+  }
+
+  claim every patch: Patch {
+    if @are_of(patch) { succeeds and result == patch }
+  }
+
+  Patch {
+    old_table: @old_table,
+    new_table: @new_table,
+    newest_move: @newest_move,
+    withdrawn: @withdrawn,
+    added: List.filled_by(@firsts.size, at => {
+      (first, last) = (Number.from_key(@firsts[at]), Number.from_key(@lasts[at]))
+      Assignment { first, last, carrier: @defaults[at] }
+    }),
+    moves: List.filled_by(@moved.size, at => {
+      Move { number: Number.from_key(@moved[at]), carrier: @carriers[at], time: @newest_move }
+    }),
+  }
+}
 
 pub type Damage = not_a_patch | unknown_version(u8) | wrong_checksum | malformed
 
@@ -62,8 +129,8 @@ pub Damage is Shown {
 // one pair of tables in four billion would pass for each other.
 pub fn fingerprint(image: [u8]) -> u64 { crc.crc64(0, image) }
 
-// Whether these are its bytes.
-pub spec fn Patch.is_written(self, bytes: [u8]) -> Bool {
+// Whether these are their bytes.
+pub spec fn Fields.is_written(self, bytes: [u8]) -> Bool {
   opaque
 
   bytes.size >= header_size
@@ -73,19 +140,19 @@ pub spec fn Patch.is_written(self, bytes: [u8]) -> Bool {
     and @has_fields(bytes)
 }
 
-pub fn Patch.bytes(self) -> List<u8> {
-  claim if @moves.all(move => move.time == @newest_move) { @is_written(result) }
+pub fn Fields.bytes(self) -> List<u8> {
+  claim @is_written(result)
 
   var out = concat([magic, [u8(version), 0, 0, 0, 0]])
   out.put_le64(@old_table)
   out.put_le64(@new_table)
   out.put_le64(@newest_move)
-  put_numbers(edit out, @withdrawn)
-  put_numbers(edit out, @added.map(block => block.first))
-  put_numbers(edit out, @added.map(block => block.last))
-  put_carriers(edit out, @added.map(block => block.carrier))
-  put_numbers(edit out, @moves.map(move => move.number))
-  put_carriers(edit out, @moves.map(move => move.carrier))
+  put_keys(edit out, @withdrawn)
+  put_keys(edit out, @firsts)
+  put_keys(edit out, @lasts)
+  put_carriers(edit out, @defaults)
+  put_keys(edit out, @moved)
+  put_carriers(edit out, @carriers)
   spec unsummed = out
   prove out[header_size..] == @lists()
   layout.set_checksum(edit out, layout.checksum(out))
@@ -93,17 +160,16 @@ pub fn Patch.bytes(self) -> List<u8> {
   out
 }
 
-fn put_numbers(edit out: List<u8>, numbers: [Number]) {
-  claim out == old out + list_of(numbers) and are_in_order(numbers)
+fn put_keys(edit out: List<u8>, keys: [Key]) {
+  claim out == old out + list_of(keys) and are_in_order(keys)
 
-  leb128.put(edit out, u64(numbers.size))
+  leb128.put(edit out, u64(keys.size))
   var previous = 0
-  for index, phone in numbers {
-    invariant out == old out + list_so_far(numbers, index)
-      and previous == key_before(numbers, index)
+  for index, key in keys {
+    invariant out == old out + list_so_far(keys, index) and previous == key_before(keys, index)
 
-    leb128.put(edit out, u64(phone.key - previous))
-    previous = phone.key
+    leb128.put(edit out, u64(key - previous))
+    previous = key
   }
 }
 
@@ -114,15 +180,15 @@ fn put_carriers(edit out: List<u8>, carriers: [Carrier]) {
 }
 
 // Only checks that the bytes can be read. Whether they make a table shows as they're applied.
-pub fn read(bytes: [u8]) -> Patch fails Damage {
+pub fn read(bytes: [u8]) -> Fields fails Damage {
   claim never panics
   claim terminates
   claim if succeeds {
     layout.has_right_checksum(bytes) and result.item_count() <= bytes.size
   }
 
-  claim every patch: Patch {
-    if patch.is_written(bytes) { succeeds and result == patch }
+  claim every fields: Fields {
+    if fields.is_written(bytes) { succeeds and result == fields }
   }
 
   if bytes.size < header_size or not bytes.starts_with(magic) { fail :not_a_patch }
@@ -131,74 +197,72 @@ pub fn read(bytes: [u8]) -> Patch fails Damage {
   read_fields(bytes) else fail :malformed
 }
 
-fn read_fields(bytes: [u8]) -> Patch? {
+fn read_fields(bytes: [u8]) -> Fields? {
   require bytes.size >= header_size
-  claim if result is some(patch) {
-    patch.item_count() <= bytes.size and writer.are_sorted(patch.withdrawn)
+  claim if result is some(fields) {
+    fields.item_count() <= bytes.size and writer.are_sorted(fields.withdrawn)
   }
 
-  claim every patch: Patch {
-    if patch.has_fields(bytes) { result == patch }
+  claim every fields: Fields {
+    if fields.has_fields(bytes) { result == fields }
   } by {
-    if patch.has_fields(bytes) { patch.lists_are_found(bytes) }
+    if fields.has_fields(bytes) { fields.lists_are_found(bytes) }
   }
 
   var at = header_size
-  withdrawn = try read_numbers(bytes, edit at)
-  firsts = try read_numbers(bytes, edit at)
-  lasts = try read_numbers(bytes, edit at)
+  withdrawn = try read_keys(bytes, edit at)
+  firsts = try read_keys(bytes, edit at)
+  lasts = try read_keys(bytes, edit at)
   defaults = try read_carriers(bytes, edit at, firsts.size)
-  moved = try read_numbers(bytes, edit at)
+  moved = try read_keys(bytes, edit at)
   carriers = try read_carriers(bytes, edit at, moved.size)
   if lasts.size != firsts.size or at != bytes.size { return none }
 
-  time = bytes.load_le64(newest_move_at)
-  Patch {
+  Fields {
     old_table: bytes.load_le64(old_table_at),
     new_table: bytes.load_le64(new_table_at),
-    newest_move: time,
+    newest_move: bytes.load_le64(newest_move_at),
     withdrawn,
-    added: List.filled_by(firsts.size, index => {
-      Assignment { first: firsts[index], last: lasts[index], carrier: defaults[index] }
-    }),
-    moves: List.filled_by(moved.size, index => {
-      Move { number: moved[index], carrier: carriers[index], time }
-    }),
+    firsts,
+    lasts,
+    defaults,
+    moved,
+    carriers,
   }
 }
 
-// No room is reserved by the count, which may be forged. Each number takes a byte at least.
-fn read_numbers(bytes: [u8], edit at: Int) -> List<Number>? {
+// No room is reserved by the count, which may be forged. Each key takes a byte at least.
+fn read_keys(bytes: [u8], edit at: Int) -> List<Key>? {
   require 0 <= at <= bytes.size
   spec start = old at
-  claim if result is some(numbers) {
-    start + numbers.size <= at <= bytes.size and writer.are_sorted(numbers)
+  claim if result is some(keys) {
+    start + keys.size <= at <= bytes.size and writer.are_sorted(keys)
   }
 
-  claim every wanted: List<Number> {
+  claim every wanted: List<Key> {
     if has_list(bytes, start, wanted) { result == wanted and at == start + list_of(wanted).size }
   }
 
-  prove every wanted: List<Number> {
+  prove every wanted: List<Key> {
     if has_list(bytes, start, wanted) { has_varint(bytes, start, wanted.size) }
   } by {
     count_is_first(bytes, start, wanted)
   }
 
   count = try Size.of(try leb128.read(bytes, edit at))
-  var numbers = List<Number>(), previous = 0
+  var keys = List<Key>(), previous = 0
   for index in 0..count {
-    invariant numbers.size == index and start + index <= at <= bytes.size
-    invariant previous == key_before(numbers, index) and writer.are_sorted(numbers)
-    invariant every wanted: List<Number> {
+    invariant keys.size == index and start + index <= at <= bytes.size
+    invariant previous == key_before(keys, index) and writer.are_sorted(keys)
+    invariant every wanted: List<Key> {
       if has_list(bytes, start, wanted) {
         count == wanted.size
-          and numbers == wanted[..index]
+          and keys == wanted[..index]
           and at == start + list_so_far(wanted, index).size
       }
     }
 
-    prove every wanted: List<Number> {
+    prove every wanted: List<Key> {
       if has_list(bytes, start, wanted) { has_varint(bytes, at, gap_before(wanted, index)) }
     } by {
       gap_is_next(bytes, start, wanted, index)
@@ -206,11 +270,11 @@ fn read_numbers(bytes: [u8], edit at: Int) -> List<Number>? {
 
     gap = try Int.of(try leb128.read(bytes, edit at))
     key = try Key.of(try previous.checked_add(gap))
-    numbers.push(Number { key })
+    keys.push(key)
     previous = key
   }
 
-  numbers
+  keys
 }
 
 fn read_carriers(bytes: [u8], edit at: Int, count: Size) -> List<Carrier>? {

@@ -9,7 +9,7 @@ import ./image { Image }
 import ./layout { Entry }
 import ./listing { Carrier }
 import ./opening
-import ./patch as patches { Damage, Patch, fingerprint }
+import ./patch as patches { Damage, Fields, Patch, fingerprint }
 import ./reader { Reader, Stretch }
 import ./stored { Block }
 import ./writer { blocks_per_section }
@@ -36,13 +36,13 @@ pub fn make(before: Image, after: Image) -> List<u8> {
     old_table: fingerprint(before.bytes),
     new_table: fingerprint(after.bytes),
     newest_move: after.newest_move(),
-    withdrawn: blocks_not_kept(before, after).map(block => block.first),
+    withdrawn: blocks_not_kept(before, after).map(block => block.first.key),
     added: blocks_not_kept(after, before),
     moves: moves_between(before, after),
   }
 
   prove is_patch(patch, before, after)
-  patch.bytes()
+  patch.fields().bytes()
 }
 
 // Returns them in order, each with its default carrier.
@@ -155,10 +155,10 @@ fn moves_among(before: Image, after: Image, from: Size, to: Size) -> List<Move> 
 
 pub fn apply(base: Image, bytes: [u8]) -> Image fails PatchRefused {
   spec own_sum = fingerprint(base.bytes)
-  claim if patches.read(bytes) returns patch {
-    (fails :already_applied) == (own_sum != patch.old_table and own_sum == patch.new_table)
-      and (fails :wrong_table) == (own_sum != patch.old_table and own_sum != patch.new_table)
-      and (fails or fingerprint(result.bytes) == patch.new_table)
+  claim if patches.read(bytes) returns fields {
+    (fails :already_applied) == (own_sum != fields.old_table and own_sum == fields.new_table)
+      and (fails :wrong_table) == (own_sum != fields.old_table and own_sum != fields.new_table)
+      and (fails or fingerprint(result.bytes) == fields.new_table)
   } else {
     fails :damaged(_)
   }
@@ -170,16 +170,17 @@ pub fn apply(base: Image, bytes: [u8]) -> Image fails PatchRefused {
     }
   }
 
-  patch = patches.read(bytes) catch damage { fail :damaged(damage) }
+  fields = patches.read(bytes) catch damage { fail :damaged(damage) }
   own = fingerprint(base.bytes)
-  if own != patch.old_table {
-    fail if own == patch.new_table { :already_applied } else { :wrong_table }
+  if own != fields.old_table {
+    fail if own == fields.new_table { :already_applied } else { :wrong_table }
   }
 
+  patch = fields.into_patch() catch _ { fail :damaged(:malformed) }
   fresh = patched(base, patch) else fail :damaged(:malformed)
 
-  // A forged patch can name keys that are no number's, or leave a time and no blocks. A fold
-  // wouldn't notice those, since no caller can give them to it.
+  // A forged patch can leave a time and no blocks. A fold wouldn't notice that, since no caller can
+  // give it such a table.
   opening.open(fresh.bytes) catch _ { fail :damaged(:malformed) }
 }
 

@@ -1,6 +1,7 @@
 // A forger can mend both checksums: the patch's own, and the one of the table that it makes.
 
 import random
+import ../number { Key }
 
 fn assignment(first: Int, last: Int, carrier: Carrier) -> Assignment {
   Assignment { first: Number { key: first }, last: Number { key: last }, carrier }
@@ -23,22 +24,32 @@ fn sample() -> Image {
   )
 }
 
-fn forged(base: Image, withdrawn: [Int], added: [Assignment], moves: [Move]) -> Patch {
-  Patch {
+// Each new block is its first key, its last and its carrier, and each move is a key and a carrier.
+fn forged(
+  base: Image,
+  withdrawn: [Key],
+  added: [(Key, Key, Carrier)],
+  moves: [(Key, Carrier)],
+) -> Fields {
+  Fields {
     old_table: fingerprint(base.bytes),
     new_table: 0,
     newest_move: 5,
-    withdrawn: withdrawn.map(key => Number { key }),
-    added,
-    moves,
+    withdrawn,
+    firsts: added.map(block => block.0),
+    lasts: added.map(block => block.1),
+    defaults: added.map(block => block.2),
+    moved: moves.map(move => move.0),
+    carriers: moves.map(move => move.1),
   }
 }
 
 // Returns its bytes, naming whatever table it would make if nothing checked that.
-fn mended(take patch: Patch, base: Image) -> List<u8> {
+fn mended(take fields: Fields, base: Image) -> List<u8> {
+  patch = fields.into_patch() catch _ { return fields.bytes() }
   rest = writer.without(base, patch.withdrawn, patch.newest_move)
-  folded = builder.fold(rest, patch.added, patch.moves) catch _ { return patch.bytes() }
-  Patch { ..patch, new_table: fingerprint(folded.bytes) }.bytes()
+  folded = builder.fold(rest, patch.added, patch.moves) catch _ { return fields.bytes() }
+  Fields { ..fields, new_table: fingerprint(folded.bytes) }.bytes()
 }
 
 // A forgery may be a true patch to some other table. Returns whether it was accepted.
@@ -54,23 +65,23 @@ fn check_forgery(base: Image, bytes: [u8]) -> Bool {
 }
 
 test "a forgery that makes a sound table is accepted" {
-  patch = forged(sample(), [100], [assignment(100, 104, 9)], [move_of(104, 8)])
+  patch = forged(sample(), [100], [(100, 104, 9)], [(104, 8)])
   expect apply(sample(), mended(patch, sample())).carrier_of(104) == 8
 }
 
 test "but not if it names another table" {
-  patch = forged(sample(), [], [], [move_of(104, 8)])
+  patch = forged(sample(), [], [], [(104, 8)])
   expect apply(sample(), patch.bytes()) fails :damaged(:malformed)
 }
 
 test "nor if a build would refuse its blocks or moves" {
   patch = each(
-    forged(sample(), [], [assignment(109, 109, 1)], []),
-    forged(sample(), [], [assignment(130, 140, 1), assignment(140, 150, 1)], []),
-    forged(sample(), [], [assignment(150, 140, 1)], []),
-    forged(sample(), [vast_first], [assignment(130, vast_last, 1)], []),
-    forged(sample(), [], [], [move_of(126, 1)]),
-    forged(sample(), [100], [], [move_of(100, 2)]),
+    forged(sample(), [], [(109, 109, 1)], []),
+    forged(sample(), [], [(130, 140, 1), (140, 150, 1)], []),
+    forged(sample(), [], [(150, 140, 1)], []),
+    forged(sample(), [vast_first], [(130, vast_last, 1)], []),
+    forged(sample(), [], [], [(126, 1)]),
+    forged(sample(), [100], [], [(100, 2)]),
   )
 
   expect apply(sample(), mended(patch, sample())) fails :damaged(:malformed)
@@ -78,16 +89,15 @@ test "nor if a build would refuse its blocks or moves" {
 
 // No number's key starts with any digit but 1.
 test "nor if a block has keys that are no number's" {
-  block =
-    each(assignment(20, 99, 1), assignment(195, 205, 1), assignment(10.pow(17), vast_first - 1, 1))
-  patch = forged(sample(), [], [block], [])
+  (first, last) = each((20, 99), (195, 205), (10.pow(17), vast_first - 1))
+  patch = forged(sample(), [], [(first, last, 1)], [])
   expect apply(sample(), mended(patch, sample())) fails :damaged(:malformed)
 }
 
 test "nor if it leaves a time and no blocks" {
   patch = forged(sample(), [100, 110, vast_first], [], [])
   expect apply(sample(), mended(patch, sample())) fails :damaged(:malformed)
-  expect apply(sample(), mended(Patch { ..patch, newest_move: 0 }, sample())).block_count() == 0
+  expect apply(sample(), mended(Fields { ..patch, newest_move: 0 }, sample())).block_count() == 0
 }
 
 test "a patch with any byte of its lists forged is refused, or gives a table that opens" {
@@ -118,17 +128,17 @@ test "so is one that's made up" (seed: u64, time: u64) {
   var rng = random.new(i128(seed))
   edges = [10, 19, 100, 109, 110, 125, 126, 199, 999, 10.pow(17), vast_first, vast_last - 1]
   lists = List.filled_by(4, _ => {
-    List.filled_by(rng.below(4), _ => edges[rng.below(edges.size)] + rng.below(2)).sorted()
+    List.filled_by(rng.below(4), _ => Key(edges[rng.below(edges.size)] + rng.below(2))).sorted()
   })
 
   added = List.filled_by(min(lists[1].size, lists[2].size), at => {
-    assignment(lists[1][at], lists[2][at], u16(rng.below(6)))
+    (lists[1][at], lists[2][at], u16(rng.below(6)))
   })
 
-  moves = lists[3].map(key => Move { ..move_of(key, u16(rng.below(3)) * 32_767), time })
+  moves = lists[3].map(key => (key, u16(rng.below(3)) * 32_767))
   base = each(sample(), writer.empty())
   _ = check_forgery(
     base,
-    mended(Patch { ..forged(base, lists[0], added, moves), newest_move: time }, base),
+    mended(Fields { ..forged(base, lists[0], added, moves), newest_move: time }, base),
   )
 }

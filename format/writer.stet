@@ -14,7 +14,7 @@ import ./palette as palettes { CodeWidth, Palette }
 import ./rising
 import ./splice { Edit }
 import ./stored { Block, are_alike, are_apart, are_sound, bodies_of, largest_field }
-import ../number { Number }
+import ../number { Key }
 
 pub const blocks_per_section = 1024
 
@@ -335,20 +335,20 @@ fn write_part(sections: [Section], places: Layout, bytes_before: [Int], at: Int,
   }
 }
 
-// Returns the blocks that don't start with any of these numbers.
-pub spec fn others_of(blocks: [Block], firsts: [Number]) -> [Block] {
-  blocks.filter(block => not firsts.any(first => first.key == block.first_key))
+// Returns the blocks that don't start with any of these keys.
+pub spec fn others_of(blocks: [Block], firsts: [Key]) -> [Block] {
+  blocks.filter(block => not firsts.any(first => first == block.first_key))
 }
 
-pub spec fn are_sorted(numbers: [Number]) -> Bool {
-  every j in 0..numbers.size {
-    every i in 0..j { numbers[i].key <= numbers[j].key }
+pub spec fn are_sorted(keys: [Key]) -> Bool {
+  every j in 0..keys.size {
+    every i in 0..j { keys[i] <= keys[j] }
   }
 }
 
-// Copies the image with another time, leaving out the blocks that start with these numbers. The
+// Copies the image with another time, leaving out the blocks that start with these keys. The
 // copy may have spare carriers.
-internal fn without(base: Image, firsts: [Number], newest_move: u64) -> Image {
+internal fn without(base: Image, firsts: [Key], newest_move: u64) -> Image {
   proved require are_sorted(firsts)
   claim result.blocks == others_of(base.blocks, firsts) and result.palette == base.palette
   claim result.newest_move() == newest_move
@@ -363,7 +363,7 @@ internal fn without(base: Image, firsts: [Number], newest_move: u64) -> Image {
   join(sections, palette, newest_move)
 }
 
-fn section_without(base: Image, firsts: [Number], palette: Palette, at: Size) -> Section {
+fn section_without(base: Image, firsts: [Key], palette: Palette, at: Size) -> Section {
   proved require are_sorted(firsts) and palette.carriers == base.palette
   proved require at * blocks_per_section < base.blocks.size
   claim result.palette_size == palette.carriers.size
@@ -388,11 +388,11 @@ fn section_without(base: Image, firsts: [Number], palette: Palette, at: Size) ->
   section
 }
 
-fn is_among(key: Int, numbers: [Number]) -> Bool {
-  proved require are_sorted(numbers)
-  claim result == numbers.any(phone => phone.key == key)
+fn is_among(key: Int, keys: [Key]) -> Bool {
+  proved require are_sorted(keys)
+  claim result == keys.any(other => other == key)
 
-  numbers.get(numbers.partition_point(phone => phone.key < key))?.key == key
+  keys.get(keys.partition_point(other => other < key)) == key
 }
 
 // Writes the same blocks with another palette. Each of the image's codes is taken to mean the

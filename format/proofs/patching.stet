@@ -82,7 +82,7 @@ spec fn is_patch(patch: Patch, before: Image, after: Image) -> Bool {
     and patch.new_table == fingerprint(after.bytes)
     and patch.newest_move == after.newest_move()
     and (every block in before.blocks {
-      keeps(before, block, after) == not patch.withdrawn.any(first => first.key == block.first_key)
+      keeps(before, block, after) == not patch.withdrawn.any(first => first == block.first_key)
     })
     and are_not_kept(patch.added, after.blocks, after, before)
     and are_moves_for(patch.moves, before, after, 0, after.blocks.size)
@@ -92,7 +92,10 @@ spec fn is_patch(patch: Patch, before: Image, after: Image) -> Bool {
 pub spec fn leads_to(bytes: [u8], before: Image, after: Image) -> Bool {
   opaque
 
-  any patch: Patch { patch.is_written(bytes) and is_patch(patch, before, after) }
+  any patch: Patch {
+    is_patch(patch, before, after)
+      and any fields: Fields { fields.is_written(bytes) and fields.are_of(patch) }
+  }
 }
 
 proof fn sections_join(sections: [List<Move>], before: Image, after: Image) {

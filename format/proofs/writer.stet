@@ -134,7 +134,7 @@ proof fn runs_are_alike(
   }
 }
 
-proof fn others_join(sections: [Section], blocks: [Block], firsts: [Number], count: Size) {
+proof fn others_join(sections: [Section], blocks: [Block], firsts: [Key], count: Size) {
   require count <= sections.size,
     every at in 0..count { sections[at].blocks == others_of(run_of(blocks, at), firsts) }
 
@@ -144,7 +144,7 @@ proof fn others_join(sections: [Section], blocks: [Block], firsts: [Number], cou
   if count > 0 { others_join(sections, blocks, firsts, count - 1) }
 }
 
-proof fn others_are_apart(blocks: [Block], firsts: [Number]) {
+proof fn others_are_apart(blocks: [Block], firsts: [Key]) {
   require are_apart(blocks)
   claim are_apart(others_of(blocks, firsts))
 
