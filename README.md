@@ -83,6 +83,18 @@ history, so a partner can do it too, and gets the same bytes as the builder. The
 numbers already. The blocks and `newest_move_time` stay as they were, and if the two carriers are the
 same, or no number has the old one, so do the bytes.
 
+A patch only fits the table that it was made from. So a partner has to merge at the same point among
+the patches as the builder did:
+1. The builder sends a patch that leads to its last table before the merge.
+2. The builder merges, and tells partners the two ids, and which patch the merge follows. It makes
+   its next patch from the merged table.
+3. A partner applies each patch up to that one, then merges, and then applies the later ones.
+
+A partner who merges earlier or later finds that the next patch is the `wrong_table`. That refusal
+changes nothing. If you skipped the merge, make it now, and apply the patch again. If you merged too
+early, don't try to merge back, which would also take any numbers that the new carrier had before.
+Open an image that you saved before the merge and follow step 3, or fetch the builder's whole image.
+
 The table doesn't remember a merge, and a later block or move may use the old id again. So change the
 id in any earlier input that you use again:
 - A build from the unedited history brings the old carrier back.
