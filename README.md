@@ -66,6 +66,11 @@ a limit.
 A fold takes old moves too, such as a new block's past moves, or a day's moves for a second time.
 Only a number's deciding move can be late, which is the one that wins among its moves in that fold.
 
+But a table can't tell a repeat from a new move. If a number has since moved again with the same time,
+repeating the earlier day can silently undo that, as the move that's folded in later wins a tie. So
+give a number's successive moves different times, and such a repeat is refused as `late`. Dates
+aren't enough if there are several folds a day.
+
 `build` and `fold` take all of their input or none. They fail with a `Refused`, which is one of:
 
 | Case | Why |

@@ -1,7 +1,7 @@
 // The cases behind README.md's advice, which callers have to follow since a table can't check it.
 
 import porting { Table, build }
-import ./helpers { block, move }
+import ./helpers { ask, block, move }
 
 fn start() -> Table {
   build([block("0000", "0999", 1)], [move("0123", 2, time: 100)])
@@ -18,4 +18,14 @@ test "a partner has to merge between the same two patches as the builder" {
   partner = start().apply(first_patch)
   expect partner.apply(second_patch) fails :wrong_table
   expect partner.merge(2, 9).apply(second_patch).bytes() == last.bytes()
+}
+
+test "repeating a day undoes a later move with the same time, but not one with a later time" {
+  repeated = [move("0123", 2, time: 100)]
+  tied = start().fold([], [move("0123", 3, time: 100)])
+  expect ask(tied, "0123") == 3 and ask(tied.fold([], repeated), "0123") == 2
+
+  later = start().fold([], [move("0123", 3, time: 101)])
+  expect later.fold([], repeated) fails :late(named) and named == repeated[0]
+  expect ask(later, "0123") == 3
 }
