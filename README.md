@@ -15,8 +15,8 @@ fn main() {
   last = Number.parse("07700900999")
   phone = Number.parse("07700900123")
 
-  // These moves are timed in seconds, and none that's over an hour ahead is to be believed.
-  time_limit = u64((Clock.now() + 1h).seconds())
+  // These moves are timed in seconds, and were collected just now. So no later time is believed.
+  time_limit = u64(Clock.now().seconds())
 
   monday = porting.build(
     [Assignment { first, last, carrier: 1 }],
@@ -60,8 +60,11 @@ that's listed or folded in later.
 
 `time_limit` is the latest time to believe, in the same unit. It judges only that call's moves, and
 isn't kept in the image. Without it any time is believed, and one that's far in the future makes
-later real moves `late` until you correct it, build from scratch and send partners a patch. So pass
-a limit.
+later real moves `late` until you correct it, build from scratch and send partners a patch.
+
+A time that's ahead but within the limit does that too. If the limit allows an hour, one move that's
+stamped an hour ahead makes that hour's real moves `late`, and their folds are refused. So pass a
+limit that's no later than the moment when the moves were collected.
 
 A fold takes old moves too, such as a new block's past moves, or a day's moves for a second time.
 Only a number's deciding move can be late, which is the one that wins among its moves in that fold.

@@ -29,3 +29,12 @@ test "repeating a day undoes a later move with the same time, but not one with a
   expect later.fold([], repeated) fails :late(named) and named == repeated[0]
   expect ask(later, "0123") == 3
 }
+
+test "a limit that's ahead lets in a move that makes real ones late" {
+  (ahead, real) = (move("0456", 3, time: 3700), move("0123", 3, time: 200))
+  believed = start().fold([], [ahead], time_limit: 3700)
+  expect believed.fold([], [real], time_limit: 3700) fails :late(named) and named == real
+
+  expect start().fold([], [ahead], time_limit: 200) fails :future(refused) and refused == ahead
+  expect ask(start().fold([], [real], time_limit: 200), "0123") == 3
+}
