@@ -164,7 +164,6 @@ pub inline fn put_ones(edit out: List<u8>, size: Int, count: Int, place: fn(Int)
   start = out.size
   out.grow_by(byte_size(size), 0)
   for index in 0..count {
-    invariant out.size == start + max(byte_size(size), 0)
     invariant if is_set(places, size) {
       (old out).is_prefix_of(out) and every at in 0..8 * byte_size(size) {
         bit_at(out[start..], at) == Int(places[..index].has(at))

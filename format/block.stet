@@ -196,13 +196,9 @@ internal simd fn write(
     code_width,
   }
 
-  if exception_count == 0 {
-    proof header.is_empty(out[old out.size..], contents)
-    return header
-  }
+  if exception_count == 0 { return header }
 
   codes = listing.carriers[..]
-  prove range_list(0, codes.size).map(at => Int(codes[at])) == contents.ids
   bits.put_fields(edit out, codes.size, code_width, at => Int(codes[at]))
   spec coded = out
   if header.has_list() {
@@ -287,13 +283,8 @@ internal simd fn Header.write_edited(
   proof splices.edits_keep_a_set(body.contents.offsets, @size, edits, 0)
   fresh = Header { ..self, exception_count: @exception_count + splices.growth(edits) }
   if style_for(@size, fresh.exception_count) != @style { return none }
-  proof rising.set_fits(after.offsets, @size)
   proof fresh.has_one_form()
-  if @style == empty_style {
-    proof after.majority_is_commonest()
-    proof fresh.is_empty(out[old out.size..], after)
-    return fresh
-  }
+  if @style == empty_style { return fresh }
 
   start = out.size
   proof splices.edits_are_in_order(body.contents.offsets, @size, edits)
@@ -326,7 +317,6 @@ internal simd fn Header.write_edited(
     after.commonest_ignores_offsets()
     after.default_is_used()
     fresh.parts_join(start, coded, all, after)
-    prove out == all
   }
 
   if has_same_default { fresh } else { none }

@@ -298,7 +298,6 @@ fn Builder.add_all(edit self, base: Image, blocks: [Assignment], from: Mark, to:
     @palette.carriers == plan.carriers and plan.is_written(@section.blocks, from, to)
   }
 
-  proof plan.gap_is_written(from, from)
   proof base.keys_are_read()
   var next_old = from.old_count, next_new = from.new_count
   while next_old < to.old_count or next_new < to.new_count {

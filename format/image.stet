@@ -214,8 +214,6 @@ proof fn Image.found_entry_is_sound(self, key: Int, entry: Entry) {
 
   spec code = @body(entry).contents.id_at(key - entry.first_key)
   claim 0 <= code < @palette.size and @answer(key) == @palette[code]
-
-  unfold @is_found(key, entry)
 }
 
 inline fn Image.carrier_in_block(self, key: Key, entry: Entry, is_prefetched: Bool) -> Carrier {

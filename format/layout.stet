@@ -442,8 +442,12 @@ internal fn Layout.codes_in_use(self, bytes: [u8], blocks: ProofOnly<List<Block>
 
   for index in 0..@block_count {
     invariant has_only_codes_of(seen, blocks)
+
+    // The first loop saw every default, unless it had already seen every code.
     invariant seen.count == @palette_size
       or every block in blocks { seen.has(block.contents.default) }
+
+    // This one adds the codes of the exceptions.
     invariant every block in blocks[..index] {
       every id in block.contents.ids { seen.has(id) }
     }
@@ -468,10 +472,7 @@ internal fn Layout.codes_in_use(self, bytes: [u8], blocks: ProofOnly<List<Block>
   }
 
   codes = seen.list()
-  prove every code in codes { code < @palette_size } by {
-    prove seen.has(code)
-    prove every block in blocks { block.contents.is_below(@palette_size) }
-  }
+  prove every code in codes { code < @palette_size } by { prove seen.has(code) }
 
   proof if codes.size == @palette_size { rising.full_set_has_all(codes) }
   codes

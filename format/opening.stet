@@ -243,6 +243,4 @@ proof fn block_is_checked(places: Layout, bytes: [u8], index: Size, size: Size) 
   if index + 1 < places.block_count { unfold block_in(places, bytes, index + 1) }
   block = block_in(places, bytes, index)
   prove block.body == body[..size] and block.header == entry.header and block.contents == contents
-  prove block.is_sound(places.palette_size)
-  unfold places.has_block(bytes, index, block_in(places, bytes, index))
 }

@@ -125,8 +125,6 @@ fn moves_among(before: Image, after: Image, from: Size, to: Size) -> List<Move> 
     as_added = Stretch { carrier: block.carrier, end: block.last.key + 1 }
     var key = block.first.key
     while key <= block.last.key {
-      invariant block.first.key <= key
-        and max(earlier.last_key, later.last_key) <= min(key, block.last.key)
       invariant are_moves_for(moves, before, after, from, index)
       invariant every done in block.first.key..min(key, target.end()) {
         is_settled(done, target, moves, before, after)

@@ -54,7 +54,6 @@ pub proof fn Block.serves_its_codes(self, carriers: [Carrier], code: Int) {
   claim 0 <= code < carriers.size and @serves(carriers, carriers[code])
 
   @contents.share_is_a_count(code)
-  prove any offset in 0..@header.size { @contents.id_at(offset) == code }
 }
 
 pub spec fn are_sound(blocks: [Block], palette_size: Int) -> Bool {

@@ -147,7 +147,6 @@ internal inline fn Section.add_edited(
   header = entry.header.write_edited(body, edits, edit tally, edit @bodies) else return false
   add_entry(Entry { ..entry, header, start }, edit @entries, edit @largest)
   spec added = Block { first_key: entry.first_key, header, body: @bodies[start..], contents }
-  proof entry.header.is_read(body)
   proof block.edits_keep_contents(body.contents, edits, 0, @palette_size)
   proof header.has_contents(added.body, added.contents)
   proof block_is_added(@blocks, added, old @entries, @entries)

@@ -12,11 +12,6 @@ proof fn Header.has_one_form(self) {
   claim (@has_list() or @has_bitmap()) == (@exception_count > 0)
 }
 
-proof fn Header.is_empty(self, bytes: [u8], contents: Contents) {
-  require @describes(contents), @exception_count == 0, bytes.size == 0
-  claim @is_written(bytes, contents)
-}
-
 // `coded` is what had been written by the end of the codes.
 proof fn Header.parts_join(self, start: Int, coded: [u8], all: [u8], contents: Contents) {
   require @describes(contents),
@@ -27,8 +22,6 @@ proof fn Header.parts_join(self, start: Int, coded: [u8], all: [u8], contents: C
   require not @has_list() or @list().is_written(all[coded.size..], contents.offsets)
   require @has_list() or @bitmap().is_written(all[coded.size..], contents.offsets)
   claim @is_written(all[start..], contents)
-
-  prove all[start..][..@offsets_start()] == coded[start..]
 }
 
 pub proof fn Header.is_read(self, body: Sound) {
@@ -38,9 +31,6 @@ pub proof fn Header.is_read(self, body: Sound) {
   claim if @has_list() { @list().holds(body.skip(@offsets_start())) }
   claim if @has_bitmap() { @bitmap().holds(body.skip(@offsets_start())) }
 
-  own = body.first_bytes(@body_size())
-  prove own[@offsets_start()..]
-    == body.skip(@offsets_start()).first_bytes(@body_size() - @offsets_start())
   prove every at, id in body.contents.ids {
     number_at(body.bytes(), at * @code_width, @code_width) == id
   } by {
@@ -78,18 +68,11 @@ proof fn Header.is_checked(self, body: [u8], palette_size: Int) {
 
   (own, contents) = (body[..@body_size()], @contents_in(body))
   unfold @contents_in(body)
-  if @has_list() {
-    unfold @list().is_written(offsets[..@list().byte_size()], contents.offsets)
-  }
 
   prove contents.is_valid()
   prove contents.is_below(1 << 16) and contents.is_below(palette_size)
   contents.commonest_ignores_offsets()
-  prove @describes(contents)
   bits.padded_fields_are_written(body, @code_width, contents.ids)
-  prove own[..@offsets_start()] == body[..@offsets_start()]
-  prove own[@offsets_start()..] == offsets[..@body_size() - @offsets_start()]
-  unfold @is_written(own, contents)
 }
 
 pub proof fn Header.body_is_unique(self, a: [u8], b: [u8], contents: Contents) {
@@ -108,7 +91,6 @@ pub proof fn Header.contents_are_unique(self, bytes: [u8], a: Contents, b: Conte
   require @is_written(bytes, a), @is_written(bytes, b)
   claim a == b
 
-  unfold @is_written(bytes, a)
   start = @offsets_start()
   if @has_list() { @list().set_is_unique(bytes[start..], a.offsets, b.offsets) }
   if @has_bitmap() {

@@ -15,6 +15,7 @@ pub proof fn Edit.keeps_a_set(self, offsets: [Int], limit: Int) {
   claim every at in @rank + Int(@removes)..offsets.size { offsets[at] > @offset }
   claim is_set(after, limit)
 
+  // The offsets before the edit stay where they were, and those after it shift.
   prove every at, offset in after {
     offset
       == if at < @rank {

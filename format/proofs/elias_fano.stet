@@ -76,11 +76,6 @@ proof fn Shape.is_read(self, list: Sound) {
   claim every mark in 1..=@mark_count() {
     @bucket_at_mark(bytes, mark) == @buckets(offsets)[mark * mark_step]
   }
-
-  own = list.first_bytes(@byte_size())
-  unfold @is_written(own, offsets)
-
-  @ranks().are_read(bytes, @count, offsets)
 }
 
 proof fn Shape.low_is_read(self, list: Sound, index: Int) {
@@ -325,8 +320,6 @@ pub proof fn Shape.set_is_unique(self, bytes: [u8], a: [Int], b: [Int]) {
   require @is_written(bytes, a), @is_written(bytes, b)
   claim a == b
 
-  unfold @is_written(bytes, a)
-  unfold @is_written(bytes, b)
   (highs, mids) = (bytes[@highs_start()..@mids_start()], bytes[@mids_start()..@marks_start()])
   bits.places_are_unique(highs, @count + @bucket_count(), @places(a), @places(b))
   bits.values_are_unique(mids, @mid_width(), @mids(a), @mids(b))

@@ -151,12 +151,7 @@ proof fn Shape.offsets_in_are_a_set(self, bytes: [u8]) {
     @parts_make_offset(@buckets_in(bytes)[at], @mid_in(bytes, at), bytes[at])
   }
 
-  prove every at in 1..@count { offsets[at - 1] < offsets[at] }
-
-  prove offsets[@count - 1] < @universe by {
-    @offsets_compare(offsets[@count - 1], @universe - 1)
-    @offsets_compare(@universe - 1, offsets[@count - 1])
-  }
+  prove offsets[@count - 1] < @universe
 }
 
 proof fn Shape.is_checked(self, bytes: [u8]) {

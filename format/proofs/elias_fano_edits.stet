@@ -87,7 +87,6 @@ proof fn Shape.one_high_is_spliced(self, offsets: [Int], change: Edit) {
   }
 
   prove if change.adds { after[change.rank] == place }
-  prove every one in 0..place { after.has(one) == before.has(one) }
   prove every one in place + Int(change.adds)..after.size + @bucket_count() {
     after.has(one) == before.has(one - growth)
   }
@@ -173,7 +172,6 @@ proof fn Shape.ones_lead_to_mark(
   claim every at in 0..64 {
     if has_bit(word, at) and ones_below(word, at) == wanted - rank { at == distance }
   } by {
-    prove at < window_width by bits
     if at < distance {
       bits.ones_below_rise(word, at + 1, min(distance, window_width))
     }
@@ -185,9 +183,6 @@ proof fn Shape.ones_lead_to_mark(
   rising.rank_is_place(places, wanted)
   prove distance >= 0
   count = min(distance, window_width)
-  prove every at in 0..count {
-    bit_at(bytes, 8 * @highs_start() + place + at) == Int(places.has(place + at))
-  }
 
   bits.ones_are_ranked(bytes, 8 * @highs_start() + place, places, place, count)
   @window_is_counted(bytes, word, place, count)

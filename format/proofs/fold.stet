@@ -75,8 +75,6 @@ proof fn Plan.stays_done(self, written: [Block], folded: Image) {
 
   prove every at, block in written {
     every index in 0..@sources.size { plan.gives(index, folded.blocks[at]) == @gives(index, block) }
-  } by {
-    unfold plan.gives(index, folded.blocks[at])
   }
 }
 

@@ -47,7 +47,6 @@ proof fn Layout.entry_reads_back(self, bytes: [u8], index: Size, block: Block, s
   claim entry.first_key == block.first_key and entry.header == block.header and entry.start == start
 
   window = bytes[at..at + entry_window]
-  unfold @entry_of(block, start)
   prove window[..key_at] == block.header.default.le_bytes() + [u8(block.header.style)]
   prove window.load_le16(0) == block.header.default and window[style_at] == block.header.style
   field_reads_back(window, key_at, @widths[0], 63, block.first_key)
@@ -91,7 +90,6 @@ pub proof fn Layout.block_is_read(self, bytes: [u8], blocks: [Block], index: Siz
 
   block = blocks[index]
   unfold @has_block(bytes, index, block)
-  block.header.has_contents(block.body, block.contents)
   block.header.is_read(bits.Sound {
     image: bytes,
     start: @bodies_start + entry.start,
@@ -127,6 +125,7 @@ pub proof fn Layout.keys_are_read(self, bytes: [u8], blocks: [Block], keys: [Int
   require every index, key in keys { key == @first_key(bytes, index) }
   claim keys == stored.first_keys(blocks)
 
+  // Each key is read from its block's entry. An importer's proof doesn't find that by itself.
   prove every index, block in blocks { keys[index] == block.first_key } by {
     @block_is_read(bytes, blocks, index)
   }
@@ -171,8 +170,6 @@ pub proof fn Layout.blocks_are_unique(self, bytes: [u8], a: [Block], b: [Block])
 
   prove every at, own in a { own == b[at] } by {
     own.header.has_contents(own.body, own.contents)
-    b[at].header.has_contents(b[at].body, b[at].contents)
-    prove own.body == b[at].body
     own.header.contents_are_unique(own.body, own.contents, b[at].contents)
   }
 }

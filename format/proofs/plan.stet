@@ -105,12 +105,6 @@ spec fn Plan.is_done(self, blocks: [Block]) -> Bool {
     and every index in 0..@sources.size { blocks.any(block => @gives(index, block)) }
 }
 
-proof fn Plan.gap_is_written(self, from: Mark, to: Mark) {
-  require from.key <= to.key, to == Mark { ..from, key: to.key }
-  require not @moves.any(move => from.key <= move.number.key < to.key)
-  claim @is_written([], from, to)
-}
-
 proof fn Plan.runs_join(self, first: [Block], second: [Block], from: Mark, middle: Mark, to: Mark) {
   require @is_written(first, from, middle), @is_written(second, middle, to)
   claim @has_only(first + second, from, to)
@@ -259,7 +253,6 @@ proof fn marks_are_ready(
 
   plan_is_ordered(base, blocks, carriers, moves)
   (from, to) = (marks[at], marks[at + 1])
-  prove every index, block in base.blocks { plan.sources[index].first_key == block.first_key }
   prove every index, block in blocks {
     plan.sources[plan.old_count + index].first_key == block.first.key
   }

@@ -152,10 +152,8 @@ proof fn step_is_taken(
 
   claim is_halfway(after, width, values, steps, index + 1, step.end(), done + Int(step.adds))
 
-  wanted = spliced(values, steps, 0)
   start_is_kept(values, steps, width, index + 1)
   bits.bits_make_number(after, done * width, width, u64(step.value))
-  prove if step.adds { wanted[done..].first() == step.value }
 }
 
 proof fn splice_ends(

@@ -83,8 +83,6 @@ fn palette_of(entries: [Entry], bytes: [u8]) -> Palette {
 
   var seen = Seen()
   for at, entry in entries {
-    invariant every done in entries[..at] { done.is_seen(seen, bytes, done.header.palette_size) }
-
     seen.add(entry.header.default)
     for code in 0..Int(entry.header.palette_size) {
       invariant every done in entries[..at] { done.is_seen(seen, bytes, done.header.palette_size) }
