@@ -41,8 +41,8 @@ None.
   unassigned move comes first in the order of the numbers.
 - If the same move is listed twice, the later copy is the deciding one. So that's its place in the
   list, when a refusal names the first late move.
-- A fold with no old moves pays nothing for their check, and repeating a day of 100,000 moves takes
-  at most a few times as long as folding it did.
+- A fold with no old moves pays nothing for their check. For a table and a day like the month
+  benchmark's, repeating the day takes at most a few times as long as folding it did.
 - A fold only adds blocks. Withdrawing one, or reassigning it other than by a merge, takes a build
   from scratch, which partners can get as a patch. So a day that's folded in again has to leave out
   its blocks, or it's refused as `assigned_twice`.
@@ -58,6 +58,7 @@ None.
 - On the month benchmark's table, a merge takes at most three times as long as building it.
 - A patch knows its two tables by a CRC-64 of their bytes, and like an image it has no signature. One
   that's changed on purpose, with its checksums mended, can be applied and give other carriers.
+- If a table is rolled back to the bytes that it had, a patch from those bytes applies again.
 - A forged patch whose flaw only shows as it's applied is `damaged` to its old table, and is the
   `wrong_table` or `already_applied` to others.
 - Images are written in version 2, which the package that wrote version 1 can't open. So partners

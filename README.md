@@ -38,6 +38,11 @@ fn main() {
 demo/main.stet is a longer example, which `stet build demo/main.stet -o tmp/demo && tmp/demo` builds
 and runs.
 
+To ship your program, run `stet release`. You write no proofs, and you can add an archive from
+`stet publish` in place of this folder. On four cores, a first release takes about half a minute. If
+you put a claim on a function that uses a table, the release proves this package's claims too, and
+the first takes about three minutes. Later ones take seconds.
+
 | Call | What it does |
 |-|-|
 | `Number.parse(digits)` | Reads 1 to 18 digits, with no + or spaces. 0123 and 123 are different numbers. |
@@ -288,9 +293,9 @@ with the same bytes counts too, such as a copy that was opened or made by a patc
 - That an image of version 1 opens as the same table. It's only proved to become a sound one.
 - That the bytes are laid out as format/ describes them, so that other copies of the package can read
   them. The proofs only show that this one's writers and readers agree.
-- That `patch_to`, `changes_to` and the rest of `apply` don't panic. That rest copies the blocks that
-  stay, folds in the others and the moves, and opens the result. format/patching.tests gives it
-  forged patches with both checksums mended.
+- That `patch_to`, `changes_to` and the rest of `apply` don't panic. That rest checks the patch's
+  numbers, copies the blocks that stay, folds in the others and the moves, and opens the result.
+  format/patching.tests gives it forged patches with both checksums mended.
 - That a run keeps to one length. tests/changes.tests compares the runs with the plain version's.
 - A patch's size, and the time that its calls take, by tests/patch.tests and test/month.stet.
 - That `Number.parse` and `plus` don't panic, and that a number prints as the digits that it came from.
@@ -298,6 +303,12 @@ with the same bytes counts too, such as a copy that was opened or made by a patc
   answers against a Map. It also checks that repeating a day takes at most four times as long.
 - How much memory a call takes. test/memory.stet limits it for a million blocks, with few carriers and
   with all of them.
+- That a program which adds the package can be released. slow/release.sh releases both examples above
+  and a program that makes every call, and checks that publishing doesn't warn. It takes five to ten
+  minutes, so the gate leaves it out. Run it after you change a proof, as an importer's are stricter.
 
 Indexes and sums that the compiler can't prove safe are checked at run time. So are a few `require`
 lines, such as that the search index is given rising keys.
+
+Each `Number` is one that 1 to 18 digits spell, even in a caller's generated tests. That's a rule of
+its type, which is checked wherever a number is made unless the compiler has proved it there.
