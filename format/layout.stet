@@ -472,7 +472,12 @@ internal fn Layout.codes_in_use(self, bytes: [u8], blocks: ProofOnly<List<Block>
   }
 
   codes = seen.list()
-  prove every code in codes { code < @palette_size } by { prove seen.has(code) }
+  prove every code in codes { code < @palette_size } by {
+    prove seen.has(code)
+
+    // So some block has it, and a block only has codes of the palette.
+    prove every block in blocks { block.contents.is_below(@palette_size) }
+  }
 
   proof if codes.size == @palette_size { rising.full_set_has_all(codes) }
   codes
