@@ -20,6 +20,11 @@ pub fn with_checksum_mended(take bytes: List<u8>) -> List<u8> {
   bytes
 }
 
+// One block of four-digit numbers with one move, for cases that are worked by hand.
+pub fn short_table() -> Table {
+  porting.build([block("0000", "0999", 1)], [move("0123", 2, time: 100)])
+}
+
 // The table that the tests of old moves, the time limit, changes and patches start from.
 pub fn first_blocks() -> List<Assignment> { [block("07700900000", "07700900999", 1)] }
 
