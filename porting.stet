@@ -5,7 +5,6 @@
 
 pub module
 
-import ./changes
 import ./format/builder
 import ./format/differences
 import ./format/image { Image }
@@ -15,6 +14,7 @@ import ./format/opening
 import ./format/patch as patches
 import ./format/patching
 import ./format/writer
+import ./input
 import ./number
 import ./rules
 import ./runs
@@ -22,9 +22,9 @@ import ./runs
 pub type Number = number.Number
 pub type NotANumber = number.NotANumber
 pub type Carrier = listing.Carrier
-pub type Assignment = changes.Assignment
-pub type Move = changes.Move
-pub type Refused = changes.Refused
+pub type Assignment = input.Assignment
+pub type Move = input.Move
+pub type Refused = input.Refused
 pub type Damaged = opening.Damaged
 pub type PatchRefused = patching.PatchRefused
 pub type PatchDamage = patches.Damage
@@ -49,7 +49,7 @@ pub fn build(assignments: [Assignment], moves: [Move], time_limit: u64? = none) 
   claim if succeeds { rules.is_build(result.image, assignments, moves) }
   claim if succeeds and time_limit is some(limit) { result.image.newest_move() <= limit }
 
-  changes.check_times(moves, time_limit)
+  input.check_times(moves, time_limit)
   Table { image: builder.fold(writer.empty(), assignments, moves) }
 }
 
@@ -101,7 +101,7 @@ pub fn Table.fold(self, assignments: [Assignment], moves: [Move], time_limit: u6
     result.image.newest_move() <= max(limit, @image.newest_move())
   }
 
-  changes.check_times(moves, time_limit)
+  input.check_times(moves, time_limit)
   Table { image: builder.fold(@image, assignments, moves) }
 }
 

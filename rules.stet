@@ -2,10 +2,10 @@
 
 part proofs/rules
 
-import ./changes { Assignment, Move, carrier_after, is_newest, wins_at }
 import ./format/image { Image }
 import ./format/listing { Carrier }
 import ./format/stored { Block }
+import ./input { Assignment, Move, carrier_after, is_newest, wins_at }
 
 internal spec fn is_assigned(assignments: [Assignment], key: Int) -> Bool {
   assignments.any(block => block.covers(key))

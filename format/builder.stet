@@ -22,7 +22,7 @@ import ./splice { Edit }
 import ./stored { Block, are_alike, are_apart }
 import ./survey { Survey }
 import ./writer { Section, blocks_of }
-import ../changes {
+import ../input {
   Assignment, Move, Refused, are_by_number, are_in_order, carrier_after, latest_move, latest_moves,
   sorted_blocks,
 }
@@ -223,7 +223,7 @@ fn write_section(
   spec listed = moves
   latest = latest_moves(moves)
   prove every key in from.key..to.key { latest_move(latest, key) == latest_move(listed, key) } by {
-    changes.winners_are_latest(latest, listed, key)
+    input.winners_are_latest(latest, listed, key)
   }
 
   var builder = Builder {

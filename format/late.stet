@@ -7,7 +7,7 @@ part proofs/late
 import parallel
 import ./image { Image }
 import ./survey { Survey }
-import ../changes { Move, Refused, latest_moves, wins, wins_at }
+import ../input { Move, Refused, latest_moves, wins, wins_at }
 import ../rules
 
 // Refuses the first late move that's listed.

@@ -10,7 +10,7 @@ import ./palette { Palette, Seen }
 import ./patching { is_built }
 import ./stored { are_alike }
 import ./writer
-import ../changes { Assignment, Move }
+import ../input { Assignment, Move }
 import ../rules
 
 pub fn merge(base: Image, old_carrier: Carrier, new_carrier: Carrier) -> Image {

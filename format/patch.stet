@@ -23,7 +23,7 @@ import leb128
 import ./layout
 import ./listing { Carrier }
 import ./writer
-import ../changes { Assignment, Move }
+import ../input { Assignment, Move }
 import ../number { Key, NotANumber, Number }
 
 const magic = "MPP"

@@ -13,7 +13,7 @@ import ./patch as patches { Damage, Fields, Patch, fingerprint }
 import ./reader { Reader, Stretch }
 import ./stored { Block }
 import ./writer { blocks_per_section }
-import ../changes { Assignment, Move }
+import ../input { Assignment, Move }
 import ../number { Number }
 import ../rules
 

@@ -6,7 +6,7 @@ part proofs/survey
 import parallel
 import ./listing { Carrier }
 import ./palette { Seen }
-import ../changes { Move, is_newest, newest_time }
+import ../input { Move, is_newest, newest_time }
 
 // A move's place in its piece has to fit in a u16.
 const max_piece_size = 1 << 16

@@ -77,11 +77,11 @@ proof fn days_are_separate(base: Image, blocks: [Assignment], new_blocks: [Assig
 }
 
 proof fn lateness_is_of_latest(base: Image, moves: [Move], key: Int) {
-  claim if changes.latest_move(moves, key) is some(move) and is_in_doubt(base, move) {
+  claim if input.latest_move(moves, key) is some(move) and is_in_doubt(base, move) {
     has_late_move(base, moves)
   }
 
-  changes.latest_move_wins(moves, key)
+  input.latest_move_wins(moves, key)
 }
 
 // If the table's own move of a number is the newer, the fold's has the same carrier.
@@ -97,11 +97,11 @@ proof fn days_add_up(
   require moves.all(move => move.time <= base.newest_move())
   require base.answer(key) == carrier_then(none, blocks, moves, key),
     base.covers(key) == is_assigned(blocks, key)
-  require if changes.latest_move(new_moves, key) is some(move) { not is_in_doubt(base, move) }
+  require if input.latest_move(new_moves, key) is some(move) { not is_in_doubt(base, move) }
   claim carrier_then(none, blocks + new_blocks, moves + new_moves, key)
     == carrier_then(carrier_then(none, blocks, moves, key), new_blocks, new_moves, key)
 
-  changes.later_moves_win(moves, new_moves, key)
+  input.later_moves_win(moves, new_moves, key)
 }
 
 internal proof fn repeat_is_not_late(
@@ -118,6 +118,6 @@ internal proof fn repeat_is_not_late(
   }
 
   prove every at, move in moves { not is_late_at(folded, moves, at) } by {
-    changes.winner_is_latest(move, moves)
+    input.winner_is_latest(move, moves)
   }
 }

@@ -151,7 +151,7 @@ proof fn plan_makes_fold(
   require are_inputs(coded, blocks, base, assignments),
     plan == plan_for(coded, blocks, plan.carriers, plan.moves)
   require plan.is_done(written), are_alike(folded.blocks, folded.palette, written, plan.carriers)
-  require changes.is_newest(folded.newest_move(), plan.moves, base.newest_move())
+  require input.is_newest(folded.newest_move(), plan.moves, base.newest_move())
   require folded.is_packed(folded.newest_move()), folded.has_no_spare_carrier()
   claim rules.is_fold(folded, base, assignments, plan.moves)
 

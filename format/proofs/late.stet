@@ -34,9 +34,9 @@ proof fn wins_in_section(move: Move, moves: [Move], cuts: [Int], section: Int) {
   claim wins(move, own)
     == (survey.is_in_section(move.number.key, cuts, section) and wins(move, moves))
 
-  changes.winner_is_latest(move, own)
+  input.winner_is_latest(move, own)
   if survey.is_in_section(move.number.key, cuts, section) {
-    changes.others_dont_matter(
+    input.others_dont_matter(
       moves,
       move.number.key,
       other => survey.is_in_section(other.number.key, cuts, section),

@@ -120,8 +120,8 @@ proof fn latest_move_is_edited(
   new_carrier: Carrier,
   key: Int,
 ) {
-  spec after = changes.latest_move(rules.edited_moves(moves, old_carrier, new_carrier), key)
-  claim if changes.latest_move(moves, key) is some(move) {
+  spec after = input.latest_move(rules.edited_moves(moves, old_carrier, new_carrier), key)
+  claim if input.latest_move(moves, key) is some(move) {
     after == if move.carrier == old_carrier { Move { ..move, carrier: new_carrier } } else { move }
   } else {
     after is none

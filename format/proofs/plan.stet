@@ -181,7 +181,7 @@ proof fn section_has_its_moves(moves: [Move], cuts: [Int], marks: [Mark], at: In
   prove every key in marks[at].key..marks[at + 1].key {
     latest_move(own, key) == latest_move(moves, key)
   } by {
-    changes.others_dont_matter(moves, key, move => survey.is_in_section(move.number.key, cuts, at))
+    input.others_dont_matter(moves, key, move => survey.is_in_section(move.number.key, cuts, at))
   }
 }
 

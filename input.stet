@@ -1,6 +1,6 @@
 // What goes into a table: blocks that are assigned to carriers, and numbers that move.
 
-part proofs/changes
+part proofs/input
 
 import parallel
 import ./format/listing { Carrier }

@@ -1,6 +1,6 @@
 // What it takes to be a number's latest move.
 
-part of changes
+part of input
 
 proof fn won_before_sort(sorted: [Move], moves: [Move], at: Int) {
   require keeps_ties(sorted, moves, (a, b) => a.number.key < b.number.key)
