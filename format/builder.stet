@@ -432,11 +432,18 @@ fn Builder.add_moved(edit self, first_key: Int, moves: [Move]) {
     and @section.blocks == old @section.blocks + [block]
     and source.gives(block, @palette.carriers, moves)
 
-  merge(@before, first_key, moves, @palette, edit @after)
+  put_moves(@before, first_key, moves, @palette, edit @after)
   @section.add(first_key, edit @after, edit @tally)
 }
 
-fn merge(before: Listing, first_key: Int, moves: [Move], palette: Palette, edit after: Listing) {
+// Lists a block in `after` as it is once these moves are made.
+fn put_moves(
+  before: Listing,
+  first_key: Int,
+  moves: [Move],
+  palette: Palette,
+  edit after: Listing,
+) {
   spec source = Source { first_key, contents: before.contents(), carriers: palette.carriers }
   proved require source.is_valid() and are_moves_of(moves, first_key, before.size, palette.carriers)
   claim after.size == before.size
@@ -445,7 +452,7 @@ fn merge(before: Listing, first_key: Int, moves: [Move], palette: Palette, edit 
   claim every offset in 0..after.size {
     source.has_code(moves, offset, after.contents().id_at(offset))
   } by {
-    source.merge_is_right(after.contents(), moves, offset)
+    source.all_moves_are_put(after.contents(), moves, offset)
   }
 
   after.reset(before.size, before.default)
@@ -453,22 +460,22 @@ fn merge(before: Listing, first_key: Int, moves: [Move], palette: Palette, edit 
   var next = 0
   for at, move in moves {
     // `after` has the first `next` exceptions and the first `at` moves, in order.
-    invariant source.is_merged(after.contents(), moves, next, at)
+    invariant source.is_moved_so_far(after.contents(), moves, next, at)
 
     offset = move.number.key - first_key
     while next < offsets.size and offsets[next] < offset {
-      proof source.listed_number_is_merged(after.contents(), moves, next, at)
+      proof source.exception_is_copied(after.contents(), moves, next, at)
       after.add(offsets[next], carriers[next])
       next += 1
     }
 
     code = palette.code_of(move.carrier)
-    proof source.move_is_merged(after.contents(), moves, next, at, code)
+    proof source.move_is_put(after.contents(), moves, next, at, code)
     if offsets.get(next) == offset { next += 1 }
     after.add(offset, code)
   }
 
-  proof source.rest_is_merged(after.contents(), moves, next)
+  proof source.rest_is_copied(after.contents(), moves, next)
   after.offsets.extend(offsets[next..])
   after.carriers.extend(carriers[next..])
 }

@@ -41,18 +41,24 @@ spec fn Source.has_code(self, moves: [Move], offset: Int, code: Int) -> Bool {
   0 <= code < @carriers.size and @carrier_after(moves, @first_key + offset) == @carriers[code]
 }
 
-// Whether `merged` lists the first `listed` of this block's exceptions and the first `moved` moves.
-spec fn Source.is_merged(self, merged: Contents, moves: [Move], listed: Int, moved: Int) -> Bool {
+// Whether `after` lists the first `listed` of this block's exceptions and the first `moved` moves.
+spec fn Source.is_moved_so_far(
+  self,
+  after: Contents,
+  moves: [Move],
+  listed: Int,
+  moved: Int,
+) -> Bool {
   offsets = @contents.offsets
   0 <= listed <= offsets.size
     and 0 <= moved <= moves.size
-    and merged.size == @contents.size
-    and merged.default == @contents.default
-    and merged.is_valid()
-    and (every at, offset in merged.offsets { @has_code(moves, offset, merged.ids[at]) })
-    and (every offset in offsets[..listed] { merged.offsets.has(offset) })
-    and (every move in moves[..moved] { merged.offsets.has(move.number.key - @first_key) })
-    and every offset in merged.offsets {
+    and after.size == @contents.size
+    and after.default == @contents.default
+    and after.is_valid()
+    and (every at, offset in after.offsets { @has_code(moves, offset, after.ids[at]) })
+    and (every offset in offsets[..listed] { after.offsets.has(offset) })
+    and (every move in moves[..moved] { after.offsets.has(move.number.key - @first_key) })
+    and every offset in after.offsets {
       (listed == offsets.size or offset < offsets[listed])
         and (moved == moves.size or offset < moves[moved].number.key - @first_key)
     }
@@ -62,35 +68,34 @@ spec fn with_number(contents: Contents, offset: Int, id: Int) -> Contents {
   Contents { ..contents, offsets: contents.offsets + [offset], ids: contents.ids + [id] }
 }
 
-proof fn Source.listed_number_is_merged(
-  self,
-  merged: Contents,
-  moves: [Move],
-  listed: Int,
-  moved: Int,
-) {
+proof fn Source.exception_is_copied(self, after: Contents, moves: [Move], listed: Int, moved: Int) {
   require @is_valid(),
     are_by_number(moves),
-    @is_merged(merged, moves, listed, moved),
+    @is_moved_so_far(after, moves, listed, moved),
     listed < @contents.offsets.size
 
   spec offset = @contents.offsets[listed]
 
   require moved == moves.size or offset < moves[moved].number.key - @first_key
 
-  claim @is_merged(with_number(merged, offset, @contents.ids[listed]), moves, listed + 1, moved)
+  claim @is_moved_so_far(
+    with_number(after, offset, @contents.ids[listed]),
+    moves,
+    listed + 1,
+    moved,
+  )
 }
 
-proof fn Source.move_is_merged(
+proof fn Source.move_is_put(
   self,
-  merged: Contents,
+  after: Contents,
   moves: [Move],
   listed: Int,
   moved: Int,
   code: Int,
 ) {
   require @is_valid(), are_moves_of(moves, @first_key, @contents.size, @carriers)
-  require @is_merged(merged, moves, listed, moved),
+  require @is_moved_so_far(after, moves, listed, moved),
     moved < moves.size,
     @carriers.get(code) == moves[moved].carrier
 
@@ -99,28 +104,28 @@ proof fn Source.move_is_merged(
   require listed == @contents.offsets.size or @contents.offsets[listed] >= offset
 
   spec replaced = Int(@contents.offsets.get(listed) == offset)
-  claim @is_merged(with_number(merged, offset, code), moves, listed + replaced, moved + 1)
+  claim @is_moved_so_far(with_number(after, offset, code), moves, listed + replaced, moved + 1)
 }
 
-proof fn Source.rest_is_merged(self, merged: Contents, moves: [Move], listed: Int) {
-  require @is_valid(), are_by_number(moves), @is_merged(merged, moves, listed, moves.size)
+proof fn Source.rest_is_copied(self, after: Contents, moves: [Move], listed: Int) {
+  require @is_valid(), are_by_number(moves), @is_moved_so_far(after, moves, listed, moves.size)
   decreases @contents.offsets.size - listed
 
   spec all = Contents {
-    ..merged,
-    offsets: merged.offsets + @contents.offsets[listed..],
-    ids: merged.ids + @contents.ids[listed..],
+    ..after,
+    offsets: after.offsets + @contents.offsets[listed..],
+    ids: after.ids + @contents.ids[listed..],
   }
 
-  claim @is_merged(all, moves, @contents.offsets.size, moves.size)
+  claim @is_moved_so_far(all, moves, @contents.offsets.size, moves.size)
 
   if listed < @contents.offsets.size {
-    longer = with_number(merged, @contents.offsets[listed], @contents.ids[listed])
-    @rest_is_merged(longer, moves, listed + 1)
+    longer = with_number(after, @contents.offsets[listed], @contents.ids[listed])
+    @rest_is_copied(longer, moves, listed + 1)
   }
 }
 
-proof fn Source.merge_is_right(self, merged: Contents, moves: [Move], offset: Int) {
-  require @is_valid(), @is_merged(merged, moves, @contents.offsets.size, moves.size)
-  claim @has_code(moves, offset, merged.id_at(offset))
+proof fn Source.all_moves_are_put(self, after: Contents, moves: [Move], offset: Int) {
+  require @is_valid(), @is_moved_so_far(after, moves, @contents.offsets.size, moves.size)
+  claim @has_code(moves, offset, after.id_at(offset))
 }
