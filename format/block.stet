@@ -3,7 +3,7 @@
 //   codes     each exception's carrier (palette.stet), padded with zeros to a whole byte
 //   offsets   which numbers are exceptions, as an Elias-Fano list or a bitmap
 //
-// A block with no exceptions has an empty body. The listings here hold codes in place of carriers.
+// A block with no exceptions has an empty body.
 
 part proofs/block, proofs/block_edits
 
@@ -198,7 +198,7 @@ internal simd fn write(
 
   if exception_count == 0 { return header }
 
-  codes = listing.carriers[..]
+  codes = listing.ids[..]
   bits.put_fields(edit out, codes.size, code_width, at => Int(codes[at]))
   spec coded = out
   if header.has_list() {
@@ -220,7 +220,7 @@ inline fn commonest_listed(listing: Listing, edit tally: Tally) -> Code {
   if 2 * listing.offsets.size < listing.size { return listing.default }
 
   shares = tally.shares(listing)
-  commonest(shares).carrier
+  commonest(shares).id
 }
 
 // Returns the edit that gives the number at this offset this code.
@@ -340,7 +340,7 @@ internal simd fn Header.unpack(self, body: Sound, edit listing: Listing) {
   for rank in 0..@exception_count {
     invariant listing.contents() == Contents { ..body.contents, ids: body.contents.ids[..rank] }
 
-    listing.carriers.push(@exception_code(body.bytes(), rank))
+    listing.ids.push(@exception_code(body.bytes(), rank))
   }
 }
 
@@ -373,7 +373,7 @@ simd fn Header.commonest_code(self, body: [u8], edit tally: Tally) -> Code {
   spec counted_code = if @exception_count < @size { @default } else { @exception_code(body, 0) }
   prove tally.count(counted_code) > 0
   shares = tally.take_shares()
-  commonest(shares).carrier
+  commonest(shares).id
 }
 
 inline fn Header.tally_codes(self, body: [u8], edit tally: Tally) {

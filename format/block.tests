@@ -27,7 +27,7 @@ test "a block keeps each number's carrier" (default: FewCarriers, listed: List<F
 }
 
 test "a block with no exceptions has no body" {
-  header = check_round_trip(Listing { size: 100, default: 7, offsets: [5], carriers: [7] })
+  header = check_round_trip(Listing { size: 100, default: 7, offsets: [5], ids: [7] })
   expect header.body_size() == 0
 }
 
@@ -47,13 +47,12 @@ test "a default that has only just kept a large block is accepted, and one that 
   }
 
   header = Header { size: 1003, default: 5, exception_count: 702, style: bitmap_style, code_width }
-  bits.put_fields(edit out, 702, code_width, at => Int(listing.carriers[at]))
+  bits.put_fields(edit out, 702, code_width, at => Int(listing.ids[at]))
   expect header.has_commonest_default(padded(out), edit tally) == (rival_count < 301)
 }
 
 test "a carrier that has won most of a block becomes its default" {
-  header =
-    check_round_trip(Listing { size: 5, default: 1, offsets: [0, 1, 4], carriers: [2, 2, 2] })
+  header = check_round_trip(Listing { size: 5, default: 1, offsets: [0, 1, 4], ids: [2, 2, 2] })
   expect header.default == 2 and header.exception_count == 2
 }
 

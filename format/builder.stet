@@ -433,7 +433,7 @@ fn Builder.add_moved(edit self, first_key: Int, moves: [Move]) {
     and source.gives(block, @palette.carriers, moves)
 
   put_moves(@before, first_key, moves, @palette, edit @after)
-  @section.add(first_key, edit @after, edit @tally)
+  @section.add_codes(first_key, edit @after, edit @tally)
 }
 
 // Lists a block in `after` as it is once these moves are made.
@@ -456,7 +456,7 @@ fn put_moves(
   }
 
   after.reset(before.size, before.default)
-  (offsets, carriers) = (before.offsets[..], before.carriers[..])
+  (offsets, codes) = (before.offsets[..], before.ids[..])
   var next = 0
   for at, move in moves {
     // `after` has the first `next` exceptions and the first `at` moves, in order.
@@ -465,7 +465,7 @@ fn put_moves(
     offset = move.number.key - first_key
     while next < offsets.size and offsets[next] < offset {
       proof source.exception_is_copied(after.contents(), moves, next, at)
-      after.add(offsets[next], carriers[next])
+      after.add(offsets[next], codes[next])
       next += 1
     }
 
@@ -477,5 +477,5 @@ fn put_moves(
 
   proof source.rest_is_copied(after.contents(), moves, next)
   after.offsets.extend(offsets[next..])
-  after.carriers.extend(carriers[next..])
+  after.ids.extend(codes[next..])
 }

@@ -13,7 +13,7 @@ fn image_of(
   var section = Section(palette), listing = Listing {}, tally = Tally()
   for index in 0..block_count {
     first_key = list(index, edit listing)
-    section.add_listed(first_key, edit listing, palette, edit tally)
+    section.add_carriers(first_key, edit listing, palette, edit tally)
   }
 
   writer.finish([section], palette, newest_move)
@@ -21,7 +21,7 @@ fn image_of(
 
 test "an image of one block, worked by hand" {
   bytes = image_of(1, Palette([7, 9]), 3, (_, edit listing) => {
-    listing = Listing { size: 100, default: 7, offsets: [42], carriers: [9] }
+    listing = Listing { size: 100, default: 7, offsets: [42], ids: [9] }
     1500
   }).bytes
 

@@ -12,7 +12,7 @@ pub fn listing_of(default: Carrier, listed: [FewCarriers?]) -> Listing {
 
 pub fn spelled_out(listing: Listing) -> List<Carrier> {
   List.filled_by(listing.size, offset => {
-    listing.offsets.find(offset).map(at => listing.carriers[at]) else listing.default
+    listing.offsets.find(offset).map(at => listing.ids[at]) else listing.default
   })
 }
 
@@ -24,7 +24,7 @@ test "a new default changes no number's carrier" (
   var listing = listing_of(before, listed)
   carriers = spelled_out(listing)
   listing.set_default(after)
-  expect listing.default == after and not listing.carriers.has(after)
+  expect listing.default == after and not listing.ids.has(after)
   expect spelled_out(listing) == carriers
 }
 
@@ -35,12 +35,12 @@ test "a tally counts listed and unlisted numbers, and can be used again" (
   for (default, listed) in blocks {
     listing = listing_of(default, listed)
     runs = spelled_out(listing).sorted()
-    expected = runs.chunks_by(id => id).map(run => Share { carrier: run[0], count: run.size })
+    expected = runs.chunks_by(id => id).map(run => Share { id: run[0], count: run.size })
     expect tally.shares(listing) == expected
   }
 }
 
 test "a tie for commonest goes to the lowest id" {
-  shares = [(7, 1), (9, 4), (8, 4)].map(((id, count)) => Share { carrier: u16(id), count })
-  expect commonest(shares).carrier == 8
+  shares = [(7, 1), (9, 4), (8, 4)].map(((id, count)) => Share { id: u16(id), count })
+  expect commonest(shares).id == 8
 }

@@ -10,7 +10,7 @@ import ./stored
 pub data Stretch { carrier: Carrier?, end: Int }
 
 // It's in the block, or the gap between blocks, that has the keys from `start` up to `end`. In a
-// block, `listing` holds its codes, and the first `passed` of its exceptions are behind the reader.
+// block, `listing` has it unpacked, and the first `passed` of its exceptions are behind the reader.
 pub type Reader {
   pub readonly image: read Image,
   pub readonly last_key: ProofOnly<Int> = proof_only(0),
@@ -59,7 +59,7 @@ internal inline fn Reader.stretch_at(edit self, key: Int) -> Stretch {
 
   next = offsets.get(@passed) else @listing.size
   (code, end) = if next == offset {
-    (@listing.carriers[@passed], key + 1)
+    (@listing.ids[@passed], key + 1)
   } else {
     (@listing.default, @start + next)
   }

@@ -55,8 +55,8 @@ pub spec fn Section.has_added(self, earlier: Section, first_key: Int, contents: 
     and block.contents.agrees_with(contents)
 }
 
-// The listing holds codes.
-internal fn Section.add(edit self, first_key: Int, edit listing: Listing, edit tally: Tally) {
+// Adds a block from a listing of this section's codes.
+internal fn Section.add_codes(edit self, first_key: Int, edit listing: Listing, edit tally: Tally) {
   spec contents = (old listing).contents()
   proved require contents.is_valid() and contents.is_below(@palette_size) and tally.is_clear()
   claim @has_added(old self, first_key, contents) and tally.is_clear()
@@ -69,8 +69,8 @@ internal fn Section.add(edit self, first_key: Int, edit listing: Listing, edit t
   @blocks = proof_only(@blocks + [added])
 }
 
-// Does the same for a listing that holds carriers.
-internal fn Section.add_listed(
+// Does the same for a listing of carriers.
+internal fn Section.add_carriers(
   edit self,
   first_key: Int,
   edit listing: Listing,
@@ -80,7 +80,7 @@ internal fn Section.add_listed(
   spec contents = (old listing).contents()
   proved require contents.is_valid() and @palette_size == palette.carriers.size and tally.is_clear()
   proved require palette.carriers.has(listing.default)
-    and listing.carriers.all(carrier => palette.carriers.has(carrier))
+    and listing.ids.all(carrier => palette.carriers.has(carrier))
   claim @palette_size == old @palette_size and @blocks.size == old @blocks.size + 1
   claim tally.is_clear()
   claim @blocks.last() is some(added)
@@ -93,11 +93,9 @@ internal fn Section.add_listed(
     }
 
   listing.default = palette.code_of(listing.default)
-  for at in 0..listing.carriers.size {
-    listing.carriers[at] = palette.code_of(listing.carriers[at])
-  }
+  for at in 0..listing.ids.size { listing.ids[at] = palette.code_of(listing.ids[at]) }
 
-  @add(first_key, edit listing, edit tally)
+  @add_codes(first_key, edit listing, edit tally)
 }
 
 // Adds a block of an image that has the same palette, without unpacking it.
@@ -434,7 +432,7 @@ fn recoded_section(base: Image, carriers: [Carrier], palette: Palette, at: Size)
     entry = base.entry(index)
     entry.header.unpack(base.body(entry), edit listing)
     listing.decode(carriers)
-    section.add_listed(entry.first_key, edit listing, palette, edit tally)
+    section.add_carriers(entry.first_key, edit listing, palette, edit tally)
     prove section.blocks[index - start].is_like(palette.carriers, base.blocks[index], carriers)
   }
 

@@ -66,7 +66,7 @@ internal fn Encoder.write(edit self, edit listing: Listing, edit out: List<u8>) 
   proved require listing.contents().is_valid()
 
   shares = @tally.shares(listing)
-  listing.set_default(commonest(shares).carrier)
+  listing.set_default(commonest(shares).id)
   header = Header {
     size: listing.size,
     default: listing.default,
@@ -77,10 +77,10 @@ internal fn Encoder.write(edit self, edit listing: Listing, edit out: List<u8>) 
 
   var code = 0
   for share in shares {
-    if share.carrier == header.default { continue }
-    out.put_le16(share.carrier)
-    @codes.grow_to(Int(share.carrier) + 1, 0)
-    @codes[share.carrier] = u16(code)
+    if share.id == header.default { continue }
+    out.put_le16(share.id)
+    @codes.grow_to(Int(share.id) + 1, 0)
+    @codes[share.id] = u16(code)
     code += 1
   }
 
@@ -89,7 +89,7 @@ internal fn Encoder.write(edit self, edit listing: Listing, edit out: List<u8>) 
     :bitmap => header.bitmap().write(listing.offsets, edit out)
   }
 
-  carriers = listing.carriers
+  carriers = listing.ids
   bits.put_fields(edit out, carriers.size, header.code_width(), at => Int(@codes[carriers[at]]))
   header
 }
@@ -109,7 +109,7 @@ internal fn Header.unpack(self, body: [u8], edit listing: Listing) -> Bool {
     listing.contents().is_valid() and listing.size == @size and listing.default == @default
   }
 
-  claim if result { listing.carriers.all(carrier => @lists(body, carrier)) }
+  claim if result { listing.ids.all(carrier => @lists(body, carrier)) }
 
   listing.reset(@size, @default)
   match @form {
@@ -127,7 +127,7 @@ internal fn Header.unpack(self, body: [u8], edit listing: Listing) -> Bool {
 
     code = bits.field(body, codes_start, @code_width(), rank)
     if offset <= previous or code >= @palette_size { return false }
-    listing.carriers.push(body.load_le16(2 * code))
+    listing.ids.push(body.load_le16(2 * code))
     previous = offset
   }
 

@@ -18,7 +18,7 @@ test "a block keeps each number's carrier" (default: FewCarriers, listed: List<F
 }
 
 test "a block with no exceptions has no body" {
-  header = check_round_trip(Listing { size: 100, default: 7, offsets: [5], carriers: [7] })
+  header = check_round_trip(Listing { size: 100, default: 7, offsets: [5], ids: [7] })
   expect header.body_size() == 0
 }
 
@@ -30,7 +30,6 @@ test "few exceptions make a list, and many make a bitmap" {
 }
 
 test "a carrier that has won most of a block becomes its default" {
-  header =
-    check_round_trip(Listing { size: 5, default: 1, offsets: [0, 1, 4], carriers: [2, 2, 2] })
+  header = check_round_trip(Listing { size: 5, default: 1, offsets: [0, 1, 4], ids: [2, 2, 2] })
   expect header.default == 2 and header.exception_count == 2
 }

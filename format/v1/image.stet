@@ -104,7 +104,7 @@ fn converted_section(entries: [Entry], bytes: [u8], palette: Palette) -> Section
   var section = Section(palette), listing = Listing {}, tally = Tally()
   for entry in entries {
     if not entry.header.unpack(bytes[entry.start..], edit listing) { panic("it was checked") }
-    section.add_listed(entry.first_key, edit listing, palette, edit tally)
+    section.add_carriers(entry.first_key, edit listing, palette, edit tally)
   }
 
   section
