@@ -93,12 +93,6 @@ proof fn Contents.share_agrees(self, other: Contents, id: Int) {
   other.share_is_a_count(id)
 }
 
-// A default that keeps over half of a block is its commonest id, so it needs no count.
-pub proof fn Contents.majority_is_commonest(self) {
-  require 2 * @ids.size < @size
-  claim @is_commonest(@default)
-}
-
 pub proof fn Contents.lists(self, at: Int) {
   require @is_valid(), 0 <= at < @offsets.size
   claim @id_at(@offsets[at]) == @ids[at]
@@ -132,16 +126,6 @@ pub proof fn Contents.is_unique(self, other: Contents) {
 
   rising.same_members(@offsets, other.offsets, @size)
   prove every at, id in @ids { id == other.ids[at] } by { @lists(at) }
-}
-
-// Listing one more number, after all the others, changes only that one.
-pub proof fn Contents.is_extended(self, longer: Contents, offset: Int, id: Int) {
-  require @is_valid(), 0 <= offset < @size, every other in @offsets { other < offset }
-  require longer == Contents { ..self, offsets: @offsets + [offset], ids: @ids + [id] }
-  claim longer.is_valid()
-  claim every other in 0..@size {
-    longer.id_at(other) == if other == offset { id } else { @id_at(other) }
-  }
 }
 
 pub proof fn Contents.commonest_ignores_offsets(self) {

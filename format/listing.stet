@@ -133,11 +133,6 @@ pub spec fn Tally.is_clear(self) -> Bool {
   every id in 0..1 << 16 { @count(id) == 0 }
 }
 
-// Whether it has counted each of this block's numbers, and nothing else.
-pub spec fn Tally.has_counted(self, contents: Contents) -> Bool {
-  every id in 0..1 << 16 { @count(id) == contents.share(id) }
-}
-
 pub fn Tally.new() -> Tally {
   claim result.is_clear()
 
@@ -224,10 +219,4 @@ pub fn commonest(shares: [Share]) -> Share {
   }
 
   best
-}
-
-pub proof fn highest_share_is_commonest(shares: [Share], contents: Contents) {
-  require 0 < shares.size <= Size.max_items(), are_shares(shares, contents)
-  claim contents.is_commonest(commonest(shares).id)
-  claim contents.ids.has(commonest(shares).id) or commonest(shares).id == contents.default
 }

@@ -47,11 +47,6 @@ pub proof fn Ranks.are_read(self, bytes: [u8], start: Int, offsets: [Int]) {
   claim @are_written(own, offsets) == @are_at(bytes, start, offsets)
 }
 
-pub proof fn Ranks.are_at_start(self, bytes: [u8], start: Int, offsets: [Int]) {
-  require @are_at(bytes, start, offsets)
-  claim @are_at(bytes[start..], 0, offsets)
-}
-
 // Returns how many offsets come before this group. The ranks begin at `start`.
 pub inline fn Ranks.before(self, bytes: [u8], start: Int, group: Int) -> Int {
   if @is_narrow() {

@@ -83,11 +83,6 @@ pub spec fn shifted(values: [Int], width: Int) -> [Int] {
   values.map(value => value >> width)
 }
 
-pub proof fn shift_keeps_order(low: Int, high: Int, width: Int) {
-  require 0 <= low <= high < 1 << 63, 0 <= width < 64
-  claim 0 <= low >> width <= high >> width by bits
-}
-
 pub proof fn shifted_set_is_in_order(values: [Int], limit: Int, width: Int) {
   require is_set(values, limit), limit < 1 << 63, 0 <= width < 64
   claim are_in_order(shifted(values, width))

@@ -235,11 +235,6 @@ pub proof fn ones_are_read(bytes: [u8], start: Int, end: Int, size: Int, places:
   claim every at in 0..size { bit_at(bytes, 8 * start + at) == Int(places.has(at)) }
 }
 
-pub proof fn padded_ones_are_written(bytes: [u8], size: Int) {
-  require 0 <= size <= 8 * bytes.size, ends_after(bytes[..(size + 7) / 8], size)
-  claim are_ones(bytes[..(size + 7) / 8], size, ones_of(bytes, size))
-}
-
 pub proof fn ones_are_found(bytes: [u8], start: Int, size: Int, places: [Int]) {
   require 0 <= start <= bytes.size, size <= 8 * (bytes.size - start), is_set(places, size)
   require every at in 0..size { bit_at(bytes, 8 * start + at) == Int(places.has(at)) }
@@ -430,13 +425,6 @@ pub proof fn ones_are_unique(a: [u8], b: [u8], size: Int, places: [Int]) {
   claim a == b
 
   bits_make_bytes(a, b)
-}
-
-// Two runs of 16-bit numbers that read the same are the same bytes.
-pub proof fn pairs_are_unique(a: [u8], b: [u8], start: Int, count: Int) {
-  require 0 <= start <= start + 2 * count <= min(a.size, b.size)
-  require every at in 0..count { a.load_le16(start + 2 * at) == b.load_le16(start + 2 * at) }
-  claim every at in start..start + 2 * count { a[at] == b[at] }
 }
 
 pub proof fn word_is_unique(a: [u8], b: [u8], start: Int) {
