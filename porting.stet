@@ -112,11 +112,11 @@ pub fn Table.fold(self, assignments: [Assignment], moves: [Move], time_limit: u6
 pub fn Table.merge(self, old_carrier: Carrier, new_carrier: Carrier) -> Table {
   claim rules.is_merge(result.image, @image, old_carrier, new_carrier)
   claim if old_carrier == new_carrier { result.image.bytes == @image.bytes }
-  claim if patching.is_built(@image) and every key: Int { @image.answer(key) != old_carrier } {
+  claim if rules.is_built(@image) and every key: Int { @image.answer(key) != old_carrier } {
     result.image.bytes == @image.bytes
   }
 
-  claim if patching.is_built(@image) { patching.is_built(result.image) }
+  claim if rules.is_built(@image) { rules.is_built(result.image) }
 
   Table { image: merging.merge(@image, old_carrier, new_carrier) }
 }
@@ -141,7 +141,7 @@ pub fn Table.apply(self, patch: [u8]) -> Table fails PatchRefused {
   }
 
   claim every target: Image {
-    if patching.leads_to(patch, @image, target) and patching.is_built(target) {
+    if patching.leads_to(patch, @image, target) and rules.is_built(target) {
       if succeeds { result.image.bytes == target.bytes } else { fails :damaged(:malformed) }
     }
   }
@@ -241,7 +241,7 @@ pub proof fn merging_is_building(
   }
 
   if build(blocks, moves) returns table and table.merge(old_carrier, new_carrier) returns merged {
-    patching.build_is_built(table.image, blocks, moves)
+    rules.build_is_built(table.image, blocks, moves)
     merging.merge_is_build(merged.image, table.image, blocks, moves, old_carrier, new_carrier)
     if build(new_blocks, new_moves) returns built {
       rules.builds_are_equal(built.image, merged.image, new_blocks, new_moves)
@@ -262,7 +262,7 @@ pub proof fn opening_changes_nothing(table: Table, phone: Number) {
 
 // A patch that's applied to its old table gives the new one's bytes.
 pub proof fn a_patch_gives_the_new_table(before: Table, after: Table) {
-  require patching.is_built(after.image)
+  require rules.is_built(after.image)
   claim if before.patch_to(after) returns patch and before.apply(patch) returns patched {
     patched.bytes() == after.bytes()
   }
@@ -272,11 +272,11 @@ pub proof fn a_patch_gives_the_new_table(before: Table, after: Table) {
 // allow(not-assumed): it's about lists that code can hold, so whoever cites it proves it again.
 pub proof fn a_build_can_be_patched_to(table: Table, blocks: [Assignment], moves: [Move]) {
   claim if build(blocks, moves) returns built and built.bytes() == table.bytes() {
-    patching.is_built(table.image)
+    rules.is_built(table.image)
   }
 
   if build(blocks, moves) returns built and built.bytes() == table.bytes() {
-    patching.build_is_built(built.image, blocks, moves)
+    rules.build_is_built(built.image, blocks, moves)
     built.image.is_fixed_by_bytes(table.image)
   }
 }

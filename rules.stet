@@ -114,6 +114,21 @@ internal spec fn has_block(assignments: [Assignment], first: Int, last: Int) -> 
   assignments.any(block => block.first.key == first and block.last.key == last)
 }
 
+// Whether an image's blocks are ranges of numbers of one length, and it's laid out as a build
+// would do it. Unlike `is_build`, it doesn't say from what.
+internal spec fn is_built(image: Image) -> Bool {
+  opaque
+
+  image.is_packed(image.newest_move())
+    and image.has_no_spare_carrier()
+    and image.blocks.all(block => is_of_one_length(block))
+}
+
+spec fn is_of_one_length(block: Block) -> Bool {
+  0 < block.first_key < block.end() <= Int.max_value()
+    and block.first_key.ilog10() == (block.end() - 1).ilog10()
+}
+
 // Whether `folded` is what these blocks and moves make of `base`.
 internal spec fn is_fold(
   folded: Image,

@@ -7,11 +7,10 @@ part proofs/merging
 import ./image { Image }
 import ./listing { Carrier }
 import ./palette { Palette, Seen }
-import ./patching { is_built }
 import ./stored { are_alike }
 import ./writer
 import ../input { Assignment, Move }
-import ../rules
+import ../rules { is_built }
 
 pub fn merge(base: Image, old_carrier: Carrier, new_carrier: Carrier) -> Image {
   claim rules.is_merge(result, base, old_carrier, new_carrier)

@@ -15,7 +15,7 @@ import ./stored { Block }
 import ./writer { blocks_per_section }
 import ../input { Assignment, Move }
 import ../number { Number }
-import ../rules
+import ../rules { is_built }
 
 pub type PatchRefused = damaged(Damage) | already_applied | wrong_table
 

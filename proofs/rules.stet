@@ -24,6 +24,16 @@ internal proof fn blocks_end_in_range(built: Image, assignments: [Assignment], m
   prove built.answer(Int.max_value()) == carrier_then(none, assignments, moves, Int.max_value())
 }
 
+internal proof fn build_is_built(image: Image, assignments: [Assignment], moves: [Move]) {
+  require can_build(assignments, moves), is_build(image, assignments, moves)
+  claim is_built(image)
+
+  blocks_end_in_range(image, assignments, moves)
+  prove every block in image.blocks { is_of_one_length(block) } by {
+    prove image.has_block(block.first_key, block.end() - 1)
+  }
+}
+
 proof fn builds_have_same_blocks(a: Image, b: Image, assignments: [Assignment]) {
   require has_just_blocks(a, assignments), has_just_blocks(b, assignments)
   require b.blocks.all(block => block.end() <= Int.max_value())

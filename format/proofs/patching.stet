@@ -2,20 +2,6 @@
 
 part of patching
 
-// Whether its blocks are ranges of numbers of one length, and it's laid out as a build would do it.
-pub spec fn is_built(image: Image) -> Bool {
-  opaque
-
-  image.is_packed(image.newest_move())
-    and image.has_no_spare_carrier()
-    and image.blocks.all(block => is_of_one_length(block))
-}
-
-spec fn is_of_one_length(block: Block) -> Bool {
-  0 < block.first_key < block.end() <= Int.max_value()
-    and block.first_key.ilog10() == (block.end() - 1).ilog10()
-}
-
 spec fn usual_carrier(block: Block, image: Image) -> Carrier? {
   image.palette.get(block.contents.default)
 }
@@ -194,14 +180,4 @@ proof fn fold_gives_target(patch: Patch, before: Image, rest: Image, folded: Ima
 
   prove folded.newest_move() == after.newest_move()
   folded.is_unique(after, after.newest_move())
-}
-
-pub proof fn build_is_built(image: Image, assignments: [Assignment], moves: [Move]) {
-  require rules.can_build(assignments, moves), rules.is_build(image, assignments, moves)
-  claim is_built(image)
-
-  rules.blocks_end_in_range(image, assignments, moves)
-  prove every block in image.blocks { is_of_one_length(block) } by {
-    prove image.has_block(block.first_key, block.end() - 1)
-  }
 }
