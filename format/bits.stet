@@ -225,15 +225,6 @@ pub inline fn count_ones(bytes: [u8], size: Int) -> Int {
   count
 }
 
-// Appends how many of the rising offsets are below 0, below `step`, below twice that and so on.
-pub fn put_ranks(edit out: List<u8>, offsets: [Int], count: Int, step: Int) {
-  var rank = 0
-  put_fields(edit out, count, offsets.size.bit_width(), index => {
-    while rank < offsets.size and offsets[rank] < index * step { rank += 1 }
-    rank
-  })
-}
-
 // For each byte, the places of its ones.
 const ones_in_byte: List<u8> = List.filled_by(256 * 8, at => plain_select(u64(at / 8), at % 8))
 

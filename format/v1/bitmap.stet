@@ -5,6 +5,7 @@
 //
 // Each part is padded with zeros to a whole byte.
 
+import ./ranks
 import ../bits
 
 const group_size = 256
@@ -22,7 +23,7 @@ pub inline fn Shape.byte_size(self) -> Int { @bits_start() + bits.byte_size(@uni
 pub fn Shape.write(self, offsets: [Int], edit out: List<u8>) {
   require offsets.size == @count
 
-  bits.put_ranks(edit out, offsets, @group_count(), group_size)
+  ranks.write(edit out, offsets, @group_count(), group_size)
   bits.put_ones(edit out, @universe, @count, index => offsets[index])
 }
 

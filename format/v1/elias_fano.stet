@@ -11,6 +11,7 @@
 //
 // Each part is padded with zeros to a whole byte. The empty set takes no bytes.
 
+import ./ranks
 import ../bits { Width, window_width }
 
 const group_size = 64
@@ -54,7 +55,7 @@ inline fn Shape.low_at(self, bytes: [u8], index: Int) -> Int {
 pub fn Shape.write(self, offsets: [Int], edit out: List<u8>) {
   require offsets.size == @count
 
-  bits.put_ranks(edit out, offsets, @group_count(), group_size << @low_width)
+  ranks.write(edit out, offsets, @group_count(), group_size << @low_width)
   bits.put_ones(edit out, @count + @bucket_count, @count, at => (offsets[at] >> @low_width) + at)
   bits.put_fields(edit out, @count, @low_width, at => @low_bits(offsets[at]))
   bits.put_fields(edit out, @mark_count(), @bucket_count.bit_width(), mark => {
