@@ -16,6 +16,11 @@ const batch_size = 64
 // A core takes this many numbers at a time.
 const share_size = 128
 
+// The index's estimate is usually a few blocks too low, so a lookup also loads this many bytes past
+// it. That reaches the third entry on, where entries take 18 bytes as in bench/month.stet. For
+// entries of up to 20, its two loads are at most 64 bytes apart, so they skip no cache line.
+const estimate_reach = 44
+
 pub type Image {
   pub readonly bytes: List<u8>,
   pub readonly layout: Layout,
@@ -228,7 +233,7 @@ inline fn Image.carrier_in_block(self, key: Key, entry: Entry, is_prefetched: Bo
 pub simd fn Image.carrier_of(self, key: Key) -> Carrier? {
   claim result == @answer(key)
 
-  count = @search.count_through(key, estimate => @prefetch_entries(estimate, reach: 44))
+  count = @search.count_through(key, estimate => @prefetch_entries(estimate, reach: estimate_reach))
   @carrier_in_block(key, try @find_block(key, count), is_prefetched: false)
 }
 
