@@ -4,9 +4,9 @@ part proofs/differences
 
 import parallel
 import ./image { Image }
+import ./portions { blocks_per_portion }
 import ./reader { Reader }
 import ./rising
-import ./writer { blocks_per_section }
 import ../number { Number }
 import ../runs { Run, are_tidy }
 
@@ -51,7 +51,7 @@ fn choose_cuts(before: Image, after: Image) -> List<Int> {
 
   proof after.keys_are_read()
   var cuts = List<Int>()
-  for index in blocks_per_section..after.block_count() by blocks_per_section {
+  for index in blocks_per_portion..after.block_count() by blocks_per_portion {
     invariant rising.are_rising(cuts)
     invariant every cut in cuts { after.blocks[..index].any(block => block.first_key == cut) }
 

@@ -10,9 +10,10 @@ import ./layout { Entry }
 import ./listing { Carrier }
 import ./opening
 import ./patch as patches { Damage, Fields, Patch, fingerprint }
+import ./portions { Portion, cover, end_of, portions_of }
 import ./reader { Reader, Stretch }
 import ./stored { Block }
-import ./writer { blocks_per_section }
+import ./writer
 import ../input { Assignment, Move }
 import ../number { Number }
 import ../rules { is_built }
@@ -99,12 +100,10 @@ fn assignment_of(image: Image, index: Size) -> Assignment {
 fn moves_between(before: Image, after: Image) -> List<Move> {
   claim are_moves_for(result, before, after, 0, after.blocks.size)
 
-  count = after.block_count()
-  sections = parallel.filled_by(count.ceil_div(blocks_per_section), at => {
-    moves_among(before, after, at * blocks_per_section, min((at + 1) * blocks_per_section, count))
-  })
-
-  proof sections_join(sections, before, after)
+  portions = portions_of(after.block_count())
+  sections =
+    parallel.map(portions, portion => moves_among(before, after, portion.start, portion.end))
+  proof sections_join(sections, portions, before, after, sections.size)
   sections.flat_map(section => section)
 }
 

@@ -11,12 +11,11 @@ import ./index { Index }
 import ./layout { Entry, Fields, Layout }
 import ./listing { Carrier, Listing, Tally }
 import ./palette as palettes { CodeWidth, Palette }
+import ./portions { Portion, cover, end_of, portions_of }
 import ./rising
 import ./splice { Edit }
 import ./stored { Block, are_alike, are_apart, are_sound, bodies_of, largest_field }
 import ../number { Key }
-
-pub const blocks_per_section = 1024
 
 // Each entry's start counts from the section's own first body. All of an image's sections are held
 // until they're joined, so scratch space belongs to whoever is writing one.
@@ -351,23 +350,20 @@ internal fn without(base: Image, firsts: [Key], newest_move: u64) -> Image {
   claim result.newest_move() == newest_move
 
   palette = Palette(base.carriers())
-  sections = parallel.filled_by(base.block_count().ceil_div(blocks_per_section), at => {
-    section_without(base, firsts, palette, at)
-  })
-
-  proof others_join(sections, base.blocks, firsts, sections.size)
+  portions = portions_of(base.block_count())
+  sections = parallel.map(portions, portion => section_without(base, firsts, palette, portion))
+  proof others_join(sections, portions, base.blocks, firsts, sections.size)
   proof others_are_apart(base.blocks, firsts)
   join(sections, palette, newest_move)
 }
 
-fn section_without(base: Image, firsts: [Key], palette: Palette, at: Size) -> Section {
+fn section_without(base: Image, firsts: [Key], palette: Palette, portion: Portion) -> Section {
   proved require are_sorted(firsts) and palette.carriers == base.palette
-  proved require at * blocks_per_section < base.blocks.size
+  proved require portion.start <= portion.end <= base.blocks.size
   claim result.palette_size == palette.carriers.size
-  claim result.blocks == others_of(run_of(base.blocks, at), firsts)
+  claim result.blocks == others_of(base.blocks[portion.start..portion.end], firsts)
 
-  start = at * blocks_per_section
-  end = min(start + blocks_per_section, base.block_count())
+  Portion { start, end } = portion
   var section = Section(palette)
   section.reserve(end - start, base.bodies_size(end) - base.bodies_size(start))
   for index in start..end {
@@ -399,11 +395,11 @@ internal fn recoded(base: Image, carriers: [Carrier], palette: Palette) -> Image
   claim are_alike(result.blocks, result.palette, base.blocks, carriers)
   claim result.palette == palette.carriers and result.is_packed(base.newest_move())
 
-  sections = parallel.filled_by(base.block_count().ceil_div(blocks_per_section), at => {
-    recoded_section(base, carriers, palette, at)
-  })
-
-  proof runs_are_alike(sections, palette.carriers, base.blocks, carriers, sections.size)
+  portions = portions_of(base.block_count())
+  sections = parallel.map(portions, portion => recoded_section(base, carriers, palette, portion))
+  proof portions_are_alike(
+    sections, portions, palette.carriers, base.blocks, carriers, sections.size,
+  )
   join(sections, palette, base.newest_move())
 }
 
@@ -416,16 +412,24 @@ pub spec fn can_recode(image: Image, carriers: [Carrier], palette: Palette) -> B
   }
 }
 
-fn recoded_section(base: Image, carriers: [Carrier], palette: Palette, at: Size) -> Section {
-  spec run = run_of(base.blocks, at)
+fn recoded_section(
+  base: Image,
+  carriers: [Carrier],
+  palette: Palette,
+  portion: Portion,
+) -> Section {
   proved require can_recode(base, carriers, palette)
-  proved require at * blocks_per_section < base.blocks.size
+  proved require portion.start <= portion.end <= base.blocks.size
   claim result.palette_size == palette.carriers.size
-  claim are_alike(result.blocks, palette.carriers, run, carriers)
+  claim are_alike(
+    result.blocks,
+    palette.carriers,
+    base.blocks[portion.start..portion.end],
+    carriers,
+  )
 
   var section = Section(palette), listing = Listing {}, tally = Tally()
-  start = at * blocks_per_section
-  for index in start..min(start + blocks_per_section, base.block_count()) {
+  for index in portion.start..portion.end {
     invariant section.palette_size == palette.carriers.size and tally.is_clear()
 
     proof base.body_is_sound(index)
@@ -433,7 +437,11 @@ fn recoded_section(base: Image, carriers: [Carrier], palette: Palette, at: Size)
     entry.header.unpack(base.body(entry), edit listing)
     listing.decode(carriers)
     section.add_carriers(entry.first_key, edit listing, palette, edit tally)
-    prove section.blocks[index - start].is_like(palette.carriers, base.blocks[index], carriers)
+    prove section.blocks[index - portion.start].is_like(
+      palette.carriers,
+      base.blocks[index],
+      carriers,
+    )
   }
 
   section

@@ -84,28 +84,22 @@ pub spec fn leads_to(bytes: [u8], before: Image, after: Image) -> Bool {
   }
 }
 
-proof fn sections_join(sections: [List<Move>], before: Image, after: Image) {
-  spec count = after.blocks.size
-
-  require sections.size == count.ceil_div(blocks_per_section)
-  require every at, section in sections {
-    are_moves_for(
-      section,
-      before,
-      after,
-      at * blocks_per_section,
-      min((at + 1) * blocks_per_section, count),
-    )
+proof fn sections_join(
+  sections: [List<Move>],
+  portions: [Portion],
+  before: Image,
+  after: Image,
+  count: Size,
+) {
+  require cover(portions, after.blocks.size), count <= sections.size == portions.size
+  require every at, portion in portions {
+    are_moves_for(sections[at], before, after, portion.start, portion.end)
   }
 
-  spec moves = sections.flat_map(section => section)
-  claim are_moves_for(moves, before, after, 0, count)
+  spec moves = sections[..count].flat_map(section => section)
+  claim are_moves_for(moves, before, after, 0, end_of(portions, count))
 
-  prove every index, block in after.blocks {
-    every key in block.first_key..block.end() { is_settled(key, block, moves, before, after) }
-  } by {
-    prove is_settled(key, block, sections[index / blocks_per_section], before, after)
-  }
+  if count > 0 { sections_join(sections, portions, before, after, count - 1) }
 }
 
 // Whether this is what's left of the old image, before the patch's blocks and moves are folded in.

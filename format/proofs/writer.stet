@@ -106,42 +106,46 @@ proof fn used_codes_are_served(image: Image, codes: [u16]) {
   }
 }
 
-spec fn run_of(blocks: [Block], at: Size) -> [Block] {
-  blocks[min(at * blocks_per_section, blocks.size)..min((at + 1) * blocks_per_section, blocks.size)]
-}
-
-proof fn runs_are_alike(
+proof fn portions_are_alike(
   sections: [Section],
+  portions: [Portion],
   carriers: [Carrier],
   blocks: [Block],
   palette: [Carrier],
   count: Size,
 ) {
-  require count <= sections.size,
-    every at in 0..count {
-      are_alike(sections[at].blocks, carriers, run_of(blocks, at), palette)
-    }
+  require cover(portions, blocks.size), count <= sections.size == portions.size
+  require every at, portion in portions {
+    are_alike(sections[at].blocks, carriers, blocks[portion.start..portion.end], palette)
+  }
 
   claim are_alike(
     blocks_of(sections[..count]),
     carriers,
-    blocks[..min(count * blocks_per_section, blocks.size)],
+    blocks[..end_of(portions, count)],
     palette,
   )
 
   if count > 0 {
-    runs_are_alike(sections, carriers, blocks, palette, count - 1)
+    portions_are_alike(sections, portions, carriers, blocks, palette, count - 1)
   }
 }
 
-proof fn others_join(sections: [Section], blocks: [Block], firsts: [Key], count: Size) {
-  require count <= sections.size,
-    every at in 0..count { sections[at].blocks == others_of(run_of(blocks, at), firsts) }
+proof fn others_join(
+  sections: [Section],
+  portions: [Portion],
+  blocks: [Block],
+  firsts: [Key],
+  count: Size,
+) {
+  require cover(portions, blocks.size), count <= sections.size == portions.size
+  require every at, portion in portions {
+    sections[at].blocks == others_of(blocks[portion.start..portion.end], firsts)
+  }
 
-  spec done = blocks[..min(count * blocks_per_section, blocks.size)]
-  claim blocks_of(sections[..count]) == others_of(done, firsts)
+  claim blocks_of(sections[..count]) == others_of(blocks[..end_of(portions, count)], firsts)
 
-  if count > 0 { others_join(sections, blocks, firsts, count - 1) }
+  if count > 0 { others_join(sections, portions, blocks, firsts, count - 1) }
 }
 
 proof fn others_are_apart(blocks: [Block], firsts: [Key]) {

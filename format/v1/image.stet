@@ -23,8 +23,9 @@ import ./block { Encoder, Header }
 import ../image { Image }
 import ../listing { Listing, Tally }
 import ../palette { Palette, Seen }
+import ../portions { Portion, cover, end_of, portions_of }
 import ../stored { Block }
-import ../writer { Section, blocks_per_section }
+import ../writer { Section }
 import ../../number
 
 pub const version = 1
@@ -34,7 +35,6 @@ const newest_move_at = 16
 const entry_size = 32
 const start_width = 48
 const count_width = 40
-const blocks_per_check = 1024
 
 type Entry { first_key: Int, header: Header, start: Int }
 
@@ -44,22 +44,17 @@ pub fn converted(bytes: [u8]) -> Image? {
   (entries, newest_move) = (try entries_of(bytes), bytes.load_le64(newest_move_at))
   if entries.is_empty() and newest_move != 0 { return none }
 
-  verdicts = parallel.filled_by(entries.size.ceil_div(blocks_per_check), at => {
-    are_sound(entries[at * blocks_per_check..].first_items(blocks_per_check), bytes)
-  })
-
+  portions = portions_of(entries.size)
+  verdicts =
+    parallel.map(portions, portion => are_sound(entries[portion.start..portion.end], bytes))
   if verdicts.has(false) { return none }
 
   palette = palette_of(entries, bytes)
-  sections = parallel.filled_by(entries.size.ceil_div(blocks_per_section), at => {
-    converted_section(
-      entries[at * blocks_per_section..].first_items(blocks_per_section),
-      bytes,
-      palette,
-    )
-  })
-
-  proof sections_have_spans(sections, entries, sections.size)
+  sections = parallel.map(
+    portions,
+    portion => converted_section(entries[portion.start..portion.end], bytes, palette),
+  )
+  proof sections_join(sections, portions, entries, sections.size)
   writer.finish(sections, palette, newest_move)
 }
 

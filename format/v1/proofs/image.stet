@@ -15,19 +15,13 @@ spec fn have_spans(blocks: [Block], entries: [Entry]) -> Bool {
   }
 }
 
-proof fn sections_have_spans(sections: [Section], entries: [Entry], count: Size) {
-  require count <= sections.size, sections.size == entries.size.ceil_div(blocks_per_section)
-  require every at, section in sections {
-    have_spans(
-      section.blocks,
-      entries[at * blocks_per_section..min((at + 1) * blocks_per_section, entries.size)],
-    )
+proof fn sections_join(sections: [Section], portions: [Portion], entries: [Entry], count: Size) {
+  require cover(portions, entries.size), count <= sections.size == portions.size
+  require every at, portion in portions {
+    have_spans(sections[at].blocks, entries[portion.start..portion.end])
   }
 
-  claim have_spans(
-    writer.blocks_of(sections[..count]),
-    entries[..min(count * blocks_per_section, entries.size)],
-  )
+  claim have_spans(writer.blocks_of(sections[..count]), entries[..end_of(portions, count)])
 
-  if count > 0 { sections_have_spans(sections, entries, count - 1) }
+  if count > 0 { sections_join(sections, portions, entries, count - 1) }
 }
