@@ -22,7 +22,7 @@ import crc
 import leb128
 import ./layout
 import ./listing { Carrier }
-import ./writer
+import ./rising
 import ../input { Assignment, Move }
 import ../number { Key, NotANumber, Number }
 
@@ -161,7 +161,7 @@ pub fn Fields.bytes(self) -> List<u8> {
 }
 
 fn put_keys(edit out: List<u8>, keys: [Key]) {
-  claim out == old out + list_of(keys) and are_in_order(keys)
+  claim out == old out + list_of(keys) and has_gaps(keys)
 
   leb128.put(edit out, u64(keys.size))
   var previous = 0
@@ -200,7 +200,7 @@ pub fn read(bytes: [u8]) -> Fields fails Damage {
 fn read_fields(bytes: [u8]) -> Fields? {
   require bytes.size >= header_size
   claim if result is some(fields) {
-    fields.item_count() <= bytes.size and writer.are_sorted(fields.withdrawn)
+    fields.item_count() <= bytes.size and rising.are_in_order(fields.withdrawn)
   }
 
   claim every fields: Fields {
@@ -236,7 +236,7 @@ fn read_keys(bytes: [u8], edit at: Int) -> List<Key>? {
   require 0 <= at <= bytes.size
   spec start = old at
   claim if result is some(keys) {
-    start + keys.size <= at <= bytes.size and writer.are_sorted(keys)
+    start + keys.size <= at <= bytes.size and rising.are_in_order(keys)
   }
 
   claim every wanted: List<Key> {
@@ -253,7 +253,7 @@ fn read_keys(bytes: [u8], edit at: Int) -> List<Key>? {
   var keys = List<Key>(), previous = 0
   for index in 0..count {
     invariant keys.size == index and start + index <= at <= bytes.size
-    invariant previous == key_before(keys, index) and writer.are_sorted(keys)
+    invariant previous == key_before(keys, index) and rising.are_in_order(keys)
     invariant every wanted: List<Key> {
       if has_list(bytes, start, wanted) {
         count == wanted.size

@@ -12,8 +12,9 @@ import ./opening
 import ./patch as patches { Damage, Fields, Patch, fingerprint }
 import ./portions { Portion, cover, end_of, portions_of }
 import ./reader { Reader, Stretch }
+import ./rising
 import ./stored { Block }
-import ./writer
+import ./withdrawing
 import ../input { Assignment, Move }
 import ../number { Number }
 import ../rules { is_built }
@@ -183,7 +184,7 @@ pub fn apply(base: Image, bytes: [u8]) -> Image fails PatchRefused {
 
 // Returns none unless the patch makes the table that it names.
 fn patched(base: Image, patch: Patch) -> Image? {
-  proved require writer.are_sorted(patch.withdrawn)
+  proved require rising.are_in_order(patch.withdrawn)
   claim if result is some(image) { fingerprint(image.bytes) == patch.new_table }
   claim every target: Image {
     if is_patch(patch, base, target) and is_built(target) {
@@ -192,7 +193,7 @@ fn patched(base: Image, patch: Patch) -> Image? {
   }
 
   // With the new time set first, none of the moves is an old one.
-  rest = writer.without(base, patch.withdrawn, patch.newest_move)
+  rest = withdrawing.without(base, patch.withdrawn, patch.newest_move)
   prove every target: Image {
     if is_patch(patch, base, target) and is_built(target) {
       rules.can_add(rest, patch.added, patch.moves) and not rules.has_late_move(rest, patch.moves)

@@ -1,6 +1,7 @@
 // A forger can mend both checksums: the patch's own, and the one of the table that it makes.
 
 import random
+import ./writer
 import ../number { Key }
 
 fn assignment(first: Int, last: Int, carrier: Carrier) -> Assignment {
@@ -47,7 +48,7 @@ fn forged(
 // Returns its bytes, naming whatever table it would make if nothing checked that.
 fn mended(take fields: Fields, base: Image) -> List<u8> {
   patch = fields.into_patch() catch _ { return fields.bytes() }
-  rest = writer.without(base, patch.withdrawn, patch.newest_move)
+  rest = withdrawing.without(base, patch.withdrawn, patch.newest_move)
   folded = builder.fold(rest, patch.added, patch.moves) catch _ { return fields.bytes() }
   Fields { ..fields, new_table: fingerprint(folded.bytes) }.bytes()
 }

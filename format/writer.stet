@@ -15,7 +15,6 @@ import ./portions { Portion, cover, end_of, portions_of }
 import ./rising
 import ./splice { Edit }
 import ./stored { Block, are_alike, are_apart, are_sound, bodies_of, largest_field }
-import ../number { Key }
 
 // Each entry's start counts from the section's own first body. All of an image's sections are held
 // until they're joined, so scratch space belongs to whoever is writing one.
@@ -192,7 +191,8 @@ pub spec fn can_join(sections: [Section], palette: Palette) -> Bool {
     and are_apart(blocks_of(sections))
 }
 
-fn join(take sections: List<Section>, palette: Palette, newest_move: u64) -> Image {
+// Makes an image of the sections, whose codes are this palette's. It may have spare carriers.
+internal fn join(take sections: List<Section>, palette: Palette, newest_move: u64) -> Image {
   proved require can_join(sections, palette)
   claim result.blocks == blocks_of(sections) and result.palette == palette.carriers
   claim result.is_packed(newest_move)
@@ -329,63 +329,6 @@ fn write_part(sections: [Section], places: Layout, bytes_before: [Int], at: Int,
   } else {
     part.copy_from(sections[at - sections.size].bodies)
   }
-}
-
-// Returns the blocks that don't start with any of these keys.
-pub spec fn others_of(blocks: [Block], firsts: [Key]) -> [Block] {
-  blocks.filter(block => not firsts.any(first => first == block.first_key))
-}
-
-pub spec fn are_sorted(keys: [Key]) -> Bool {
-  every j in 0..keys.size {
-    every i in 0..j { keys[i] <= keys[j] }
-  }
-}
-
-// Copies the image with another time, leaving out the blocks that start with these keys. The
-// copy may have spare carriers.
-internal fn without(base: Image, firsts: [Key], newest_move: u64) -> Image {
-  proved require are_sorted(firsts)
-  claim result.blocks == others_of(base.blocks, firsts) and result.palette == base.palette
-  claim result.newest_move() == newest_move
-
-  palette = Palette(base.carriers())
-  portions = portions_of(base.block_count())
-  sections = parallel.map(portions, portion => section_without(base, firsts, palette, portion))
-  proof others_join(sections, portions, base.blocks, firsts, sections.size)
-  proof others_are_apart(base.blocks, firsts)
-  join(sections, palette, newest_move)
-}
-
-fn section_without(base: Image, firsts: [Key], palette: Palette, portion: Portion) -> Section {
-  proved require are_sorted(firsts) and palette.carriers == base.palette
-  proved require portion.start <= portion.end <= base.blocks.size
-  claim result.palette_size == palette.carriers.size
-  claim result.blocks == others_of(base.blocks[portion.start..portion.end], firsts)
-
-  Portion { start, end } = portion
-  var section = Section(palette)
-  section.reserve(end - start, base.bodies_size(end) - base.bodies_size(start))
-  for index in start..end {
-    invariant section.palette_size == palette.carriers.size
-    invariant section.blocks == others_of(base.blocks[start..index], firsts)
-
-    proof base.body_is_sound(index)
-    entry = base.entry(index)
-    if not is_among(entry.first_key, firsts) {
-      section.add_copy(entry, base.body(entry))
-      proof base.blocks[index].is_unique(section.blocks[section.blocks.size - 1], base.palette)
-    }
-  }
-
-  section
-}
-
-fn is_among(key: Int, keys: [Key]) -> Bool {
-  proved require are_sorted(keys)
-  claim result == keys.any(other => other == key)
-
-  keys.get(keys.partition_point(other => other < key)) == key
 }
 
 // Writes the same blocks with another palette. Each of the image's codes is taken to mean the

@@ -8,7 +8,8 @@ spec fn gap_before(keys: [Key], index: Int) -> Int {
   key_before(keys, index + 1) - key_before(keys, index)
 }
 
-spec fn are_in_order(keys: [Key]) -> Bool {
+// Whether each key is at or past the one before, so that it can be written as a gap.
+spec fn has_gaps(keys: [Key]) -> Bool {
   every index in 0..keys.size { gap_before(keys, index) >= 0 }
 }
 
@@ -23,7 +24,7 @@ spec fn list_of(keys: [Key]) -> [u8] { list_so_far(keys, keys.size) }
 spec fn has_list(bytes: [u8], start: Int, keys: [Key]) -> Bool {
   opaque
 
-  are_in_order(keys) and appears_at(bytes, list_of(keys), start)
+  has_gaps(keys) and appears_at(bytes, list_of(keys), start)
 }
 
 spec fn carriers_of(carriers: [Carrier]) -> [u8] {
@@ -52,10 +53,10 @@ spec fn Fields.has_fields(self, bytes: [u8]) -> Bool {
     and bytes.load_le64(new_table_at) == @new_table
     and bytes.load_le64(newest_move_at) == @newest_move
     and bytes[header_size..] == @lists()
-    and are_in_order(@withdrawn)
-    and are_in_order(@firsts)
-    and are_in_order(@lasts)
-    and are_in_order(@moved)
+    and has_gaps(@withdrawn)
+    and has_gaps(@firsts)
+    and has_gaps(@lasts)
+    and has_gaps(@moved)
 }
 
 proof fn Fields.lists_are_found(self, bytes: [u8]) {

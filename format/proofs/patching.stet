@@ -104,7 +104,7 @@ proof fn sections_join(
 
 // Whether this is what's left of the old image, before the patch's blocks and moves are folded in.
 spec fn is_rest(rest: Image, patch: Patch, before: Image) -> Bool {
-  rest.blocks == writer.others_of(before.blocks, patch.withdrawn)
+  rest.blocks == withdrawing.others_of(before.blocks, patch.withdrawn)
     and rest.palette == before.palette
     and rest.newest_move() == patch.newest_move
 }
