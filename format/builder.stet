@@ -18,6 +18,7 @@ import ./late
 import ./layout { Entry }
 import ./listing { Carrier, Listing, Tally }
 import ./palette as palettes { Palette, Seen }
+import ./recoding
 import ./splice { Edit }
 import ./stored { Block, are_alike, are_apart }
 import ./survey { Survey }
@@ -76,7 +77,7 @@ pub fn fold(base: Image, assignments: [Assignment], moves: [Move], grain: Grain 
     )
     write_sections(base, blocks, found, palette)
   } else {
-    recoded = writer.recoded(base, base.carriers(), palette)
+    recoded = recoding.recoded(base, base.carriers(), palette)
     spec coded = recoded
     proof plan_is_acceptable(
       plan_for(coded, blocks, palette.carriers, moves),
@@ -89,7 +90,7 @@ pub fn fold(base: Image, assignments: [Assignment], moves: [Move], grain: Grain 
   }
 
   spec (plan, written) = (plan_for(coded, blocks, palette.carriers, moves), blocks_of(sections))
-  folded = writer.finish(sections, palette, newest)
+  folded = recoding.without_spare_carriers(writer.join(sections, palette, newest))
   proof plan_makes_fold(plan, written, folded, coded, blocks, base, assignments)
   folded
 }

@@ -1,6 +1,7 @@
 import crc
 import ./listing { Listing, Tally }
 import ./palette { Palette }
+import ./recoding
 import ./writer { Section }
 
 // `list` is given each block's place, lists its carriers, and returns its first key.
@@ -16,7 +17,7 @@ fn image_of(
     section.add_carriers(first_key, edit listing, palette, edit tally)
   }
 
-  writer.finish([section], palette, newest_move)
+  recoding.without_spare_carriers(writer.join([section], palette, newest_move))
 }
 
 test "an image of one block, worked by hand" {

@@ -7,8 +7,8 @@ part proofs/merging
 import ./image { Image }
 import ./listing { Carrier }
 import ./palette { Palette, Seen }
+import ./recoding
 import ./stored { are_alike }
-import ./writer
 import ../input { Assignment, Move }
 import ../rules { is_built }
 
@@ -29,7 +29,7 @@ pub fn merge(base: Image, old_carrier: Carrier, new_carrier: Carrier) -> Image {
   after = before.map(carrier => if carrier == old_carrier { new_carrier } else { carrier })
   var named = Seen()
   named.add_all(after)
-  merged = writer.recoded(base, after, Palette(named.list()))
+  merged = recoding.recoded(base, after, Palette(named.list()))
   proof recoding_is_a_merge(merged, base, after, old_carrier, new_carrier)
   proof if is_built(base) { recoding_stays_built(merged, base, after) }
   merged

@@ -9,12 +9,10 @@ import ./contents { Contents }
 import ./image { Image }
 import ./index { Index }
 import ./layout { Entry, Fields, Layout }
-import ./listing { Carrier, Listing, Tally }
+import ./listing { Listing, Tally }
 import ./palette as palettes { CodeWidth, Palette }
-import ./portions { Portion, cover, end_of, portions_of }
-import ./rising
 import ./splice { Edit }
-import ./stored { Block, are_alike, are_apart, are_sound, bodies_of, largest_field }
+import ./stored { Block, are_apart, are_sound, bodies_of, largest_field }
 
 // Each entry's start counts from the section's own first body. All of an image's sections are held
 // until they're joined, so scratch space belongs to whoever is writing one.
@@ -165,27 +163,6 @@ pub fn empty() -> Image {
   join([], Palette([]), newest_move: 0)
 }
 
-// Makes an image of the sections, whose codes are this palette's. It may have spare carriers.
-internal fn finish(take sections: List<Section>, palette: Palette, newest_move: u64) -> Image {
-  proved require can_join(sections, palette)
-  claim are_alike(result.blocks, result.palette, blocks_of(sections), palette.carriers)
-  claim result.is_packed(newest_move) and result.has_no_spare_carrier()
-
-  joined = join(sections, palette, newest_move)
-  in_use = joined.layout.codes_in_use(joined.bytes, joined.blocks)
-  proof used_codes_are_served(joined, in_use)
-  if in_use.size == palette.carriers.size {
-    proof rising.full_set_has_all(in_use)
-    return joined
-  }
-
-  carriers = in_use.map(code => palette.carriers[code])
-  prove every code in in_use { carriers.has(palette.carriers[code]) }
-  tight = recoded(joined, palette.carriers, Palette(carriers))
-  proof stored.alike_blocks_serve_alike(tight.blocks, tight.palette, joined.blocks, joined.palette)
-  tight
-}
-
 pub spec fn can_join(sections: [Section], palette: Palette) -> Bool {
   sections.all(section => section.palette_size == palette.carriers.size)
     and are_apart(blocks_of(sections))
@@ -329,63 +306,4 @@ fn write_part(sections: [Section], places: Layout, bytes_before: [Int], at: Int,
   } else {
     part.copy_from(sections[at - sections.size].bodies)
   }
-}
-
-// Writes the same blocks with another palette. Each of the image's codes is taken to mean the
-// carrier at its place in `carriers`, which needn't be the image's own, and may repeat.
-internal fn recoded(base: Image, carriers: [Carrier], palette: Palette) -> Image {
-  proved require can_recode(base, carriers, palette)
-  claim are_alike(result.blocks, result.palette, base.blocks, carriers)
-  claim result.palette == palette.carriers and result.is_packed(base.newest_move())
-
-  portions = portions_of(base.block_count())
-  sections = parallel.map(portions, portion => recoded_section(base, carriers, palette, portion))
-  proof portions_are_alike(
-    sections, portions, palette.carriers, base.blocks, carriers, sections.size,
-  )
-  join(sections, palette, base.newest_move())
-}
-
-// Whether each code has a carrier, which is in the palette if any of the image's numbers has it.
-pub spec fn can_recode(image: Image, carriers: [Carrier], palette: Palette) -> Bool {
-  carriers.size == image.palette.size and every block in image.blocks {
-    every code, carrier in carriers {
-      not block.contents.names(code) or palette.carriers.has(carrier)
-    }
-  }
-}
-
-fn recoded_section(
-  base: Image,
-  carriers: [Carrier],
-  palette: Palette,
-  portion: Portion,
-) -> Section {
-  proved require can_recode(base, carriers, palette)
-  proved require portion.start <= portion.end <= base.blocks.size
-  claim result.palette_size == palette.carriers.size
-  claim are_alike(
-    result.blocks,
-    palette.carriers,
-    base.blocks[portion.start..portion.end],
-    carriers,
-  )
-
-  var section = Section(palette), listing = Listing {}, tally = Tally()
-  for index in portion.start..portion.end {
-    invariant section.palette_size == palette.carriers.size and tally.is_clear()
-
-    proof base.body_is_sound(index)
-    entry = base.entry(index)
-    entry.header.unpack(base.body(entry), edit listing)
-    listing.decode(carriers)
-    section.add_carriers(entry.first_key, edit listing, palette, edit tally)
-    prove section.blocks[index - portion.start].is_like(
-      palette.carriers,
-      base.blocks[index],
-      carriers,
-    )
-  }
-
-  section
 }

@@ -24,6 +24,7 @@ import ../image { Image }
 import ../listing { Listing, Tally }
 import ../palette { Palette, Seen }
 import ../portions { Portion, cover, end_of, portions_of }
+import ../recoding
 import ../stored { Block }
 import ../writer { Section }
 import ../../number
@@ -55,7 +56,7 @@ pub fn converted(bytes: [u8]) -> Image? {
     portion => converted_section(entries[portion.start..portion.end], bytes, palette),
   )
   proof sections_join(sections, portions, entries, sections.size)
-  writer.finish(sections, palette, newest_move)
+  recoding.without_spare_carriers(writer.join(sections, palette, newest_move))
 }
 
 spec fn are_in_order(entries: [Entry], image_size: Int) -> Bool {
