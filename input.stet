@@ -49,17 +49,21 @@ internal spec fn are_in_order(blocks: [Assignment]) -> Bool {
   }
 }
 
-// Returns the assignments in the order of their first numbers.
-internal fn sorted_blocks(assignments: [Assignment]) -> List<Assignment> fails Refused {
+// Refuses the first assignment that isn't a range of numbers of one length, if there is one.
+internal fn check_blocks(assignments: [Assignment]) fails Refused {
   claim succeeds == assignments.all(block => block.is_a_block())
   claim if fails { fails :not_a_block(_) }
-  claim if succeeds { is_permutation(result, assignments) and are_in_order(result) }
 
   for block in assignments {
     if block.first > block.last or block.first.digit_count() != block.last.digit_count() {
       fail :not_a_block(block)
     }
   }
+}
+
+// Returns the assignments in the order of their first numbers.
+internal fn sorted_blocks(assignments: [Assignment]) -> List<Assignment> {
+  claim is_permutation(result, assignments) and are_in_order(result)
 
   var blocks = assignments.list()
   blocks.sort_by_int(block => block.first.key)

@@ -52,47 +52,38 @@ pub fn fold(base: Image, assignments: [Assignment], moves: [Move], grain: Grain 
     == (rules.can_add(base, assignments, moves) and not rules.has_late_move(base, moves))
   claim if succeeds { rules.is_fold(result, base, assignments, moves) }
 
-  blocks = sorted_blocks(assignments) catch refusal {
-    // A late move is the first to be refused, and new blocks have no bearing on which are.
-    late.check(base, Survey(moves, choose_cuts(base, [], moves, grain), since: base.newest_move()))
-    fail refusal
-  }
-
+  blocks = sorted_blocks(assignments)
   cuts = choose_cuts(base, blocks, moves, grain)
   found = Survey(moves, cuts, since: base.newest_move())
+
+  // A late move is refused first, and then a range that isn't a block. An overlap or an unassigned
+  // move comes last, since those are only met as the sections are written.
   late.check(base, found)
+  input.check_blocks(assignments)
 
-  palette = palette_for(base, blocks, found)
-  newest = found.newest()
+  (palette, newest) = (palette_for(base, blocks, found), found.newest())
+  recoded = recoded_for(base, palette)
+  spec coded = recoded else base
+  spec plan = plan_for(coded, blocks, palette.carriers, moves)
+  proof plan_is_acceptable(plan, coded, blocks, base, assignments)
+  sections = write_sections(recoded else base, blocks, found, palette)
+  _ = take recoded  // This frees its memory before the sections are joined.
 
-  // Blocks can only be copied from an image that has the same codes.
-  spec var coded = base
-  sections = if palette.carriers == base.carriers() {
-    proof plan_is_acceptable(
-      plan_for(base, blocks, palette.carriers, moves),
-      base,
-      blocks,
-      base,
-      assignments,
-    )
-    write_sections(base, blocks, found, palette)
-  } else {
-    recoded = recoding.recoded(base, base.carriers(), palette)
-    spec coded = recoded
-    proof plan_is_acceptable(
-      plan_for(coded, blocks, palette.carriers, moves),
-      coded,
-      blocks,
-      base,
-      assignments,
-    )
-    write_sections(recoded, blocks, found, palette)
-  }
-
-  spec (plan, written) = (plan_for(coded, blocks, palette.carriers, moves), blocks_of(sections))
+  spec written = blocks_of(sections)
   folded = recoding.without_spare_carriers(writer.join(sections, palette, newest))
   proof plan_makes_fold(plan, written, folded, coded, blocks, base, assignments)
   folded
+}
+
+// Blocks can only be copied from an image that has the same codes. Returns none if this one has.
+fn recoded_for(base: Image, palette: Palette) -> Image? {
+  proved require every carrier in base.palette { palette.carriers.has(carrier) }
+  spec coded = result else base
+  claim coded.palette == palette.carriers
+    and are_alike(coded.blocks, coded.palette, base.blocks, base.palette)
+
+  carriers = base.carriers()
+  if palette.carriers == carriers { none } else { recoding.recoded(base, carriers, palette) }
 }
 
 // Returns a palette of each carrier that the image, the new blocks or the moves name.
