@@ -49,16 +49,13 @@ internal spec fn are_in_order(blocks: [Assignment]) -> Bool {
   }
 }
 
-// Refuses the first assignment that isn't a range of numbers of one length, if there is one.
-internal fn check_blocks(assignments: [Assignment]) fails Refused {
-  claim succeeds == assignments.all(block => block.is_a_block())
-  claim if fails { fails :not_a_block(_) }
+// Returns the first assignment that isn't a range of numbers of one length, if there is one.
+internal fn first_non_block(assignments: [Assignment]) -> Assignment? {
+  claim (result is none) == assignments.all(block => block.is_a_block())
 
-  for block in assignments {
-    if block.first > block.last or block.first.digit_count() != block.last.digit_count() {
-      fail :not_a_block(block)
-    }
-  }
+  assignments.first_where(block => {
+    block.first > block.last or block.first.digit_count() != block.last.digit_count()
+  })
 }
 
 // Returns the assignments in the order of their first numbers.

@@ -21,6 +21,8 @@ inline fn starts_with_one(key: Key) -> Bool {
   u64.wrap(key - all_zeros) < u64.wrap(all_zeros)
 }
 
+internal spec fn are_numbers(keys: [Key]) -> Bool { keys.all(key => starts_with_one(key)) }
+
 // The largest power of ten that fits in each count of bits. It's quicker than counting digits.
 const largest_power_in: List<Int> =
   List.filled_by(64, width => 10.pow(max(Int.max_value() >> (63 - width), 1).ilog10()))

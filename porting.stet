@@ -132,10 +132,10 @@ pub fn Table.patch_to(self, other: Table) -> List<u8> {
 // has that one's blocks and `newest_move_time`, even if that's earlier.
 pub fn Table.apply(self, patch: [u8]) -> Table fails PatchRefused {
   spec own = patches.fingerprint(@image.bytes)
-  claim if patches.read(patch) returns fields {
-    (fails :already_applied) == (own != fields.old_table and own == fields.new_table)
-      and (fails :wrong_table) == (own != fields.old_table and own != fields.new_table)
-      and (fails or patches.fingerprint(result.image.bytes) == fields.new_table)
+  claim if patches.read(patch) returns parsed {
+    (fails :already_applied) == (own != parsed.old_table and own == parsed.new_table)
+      and (fails :wrong_table) == (own != parsed.old_table and own != parsed.new_table)
+      and (fails or patches.fingerprint(result.image.bytes) == parsed.new_table)
   } else {
     fails :damaged(_)
   }

@@ -52,14 +52,15 @@ pub fn fold(base: Image, assignments: [Assignment], moves: [Move], grain: Grain 
     == (rules.can_add(base, assignments, moves) and not rules.has_late_move(base, moves))
   claim if succeeds { rules.is_fold(result, base, assignments, moves) }
 
-  blocks = sorted_blocks(assignments)
+  non_block = input.first_non_block(assignments)
+  blocks = if non_block is none { sorted_blocks(assignments) } else { [] }
   cuts = choose_cuts(base, blocks, moves, grain)
   found = Survey(moves, cuts, since: base.newest_move())
 
   // A late move is refused first, and then a range that isn't a block. An overlap or an unassigned
   // move comes last, since those are only met as the sections are written.
   late.check(base, found)
-  input.check_blocks(assignments)
+  if non_block is some(range) { fail :not_a_block(range) }
 
   (palette, newest) = (palette_for(base, blocks, found), found.newest())
   recoded = recoded_for(base, palette)

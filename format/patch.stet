@@ -24,7 +24,7 @@ import ./layout
 import ./listing { Carrier }
 import ./rising
 import ../input { Assignment, Move }
-import ../number { Key, NotANumber, Number }
+import ../number { Key, NotANumber, Number, are_numbers }
 
 const magic = "MPP"
 const version = 1
@@ -33,83 +33,71 @@ const old_table_at = 8
 const new_table_at = 16
 const newest_move_at = 24
 
-// Each list is in the order of its numbers, and each move has the time `newest_move`.
+// It has keys and not numbers, just as its bytes do, and each list of them is in order.
 pub data Patch {
   old_table: u64,
   new_table: u64,
   newest_move: u64,
   withdrawn: List<Key>,
-  added: List<Assignment>,
-  moves: List<Move>,
+  added: BlockLists,
+  moves: MoveLists,
 }
 
-// A patch as its bytes have it. A forged one's keys may be no number's.
-pub data Fields {
-  old_table: u64,
-  new_table: u64,
-  newest_move: u64,
-  withdrawn: List<Key>,
-  firsts: List<Key>,
-  lasts: List<Key>,
-  defaults: List<Carrier>,
-  moved: List<Key>,
-  carriers: List<Carrier>,
-} where lasts.size == firsts.size and defaults.size == firsts.size and carriers.size == moved.size
+pub data BlockLists { firsts: List<Key> = [], lasts: List<Key> = [], defaults: List<Carrier> = [] }
+  where lasts.size == firsts.size and defaults.size == firsts.size
 
-pub spec fn Fields.item_count(self) -> Int { @withdrawn.size + @firsts.size + @moved.size }
-
-pub spec fn Fields.are_of(self, patch: Patch) -> Bool {
-  @old_table == patch.old_table
-    and @new_table == patch.new_table
-    and @newest_move == patch.newest_move
-    and @withdrawn == patch.withdrawn
-    and @firsts == patch.added.map(block => block.first.key)
-    and @lasts == patch.added.map(block => block.last.key)
-    and @defaults == patch.added.map(block => block.carrier)
-    and @moved == patch.moves.map(move => move.number.key)
-    and @carriers == patch.moves.map(move => move.carrier)
-    and patch.moves.all(move => move.time == @newest_move)
+pub fn BlockLists.add(edit self, block: Assignment) {
+  @firsts.push(block.first.key)
+  @lasts.push(block.last.key)
+  @defaults.push(block.carrier)
 }
 
-pub fn Patch.fields(self) -> Fields {
-  claim if @moves.all(move => move.time == @newest_move) { result.are_of(self) }
+pub data MoveLists { keys: List<Key> = [], carriers: List<Carrier> = [] }
+  where carriers.size == keys.size
 
-  Fields {
-    old_table: @old_table,
-    new_table: @new_table,
-    newest_move: @newest_move,
-    withdrawn: @withdrawn,
-    firsts: @added.map(block => block.first.key),
-    lasts: @added.map(block => block.last.key),
-    defaults: @added.map(block => block.carrier),
-    moved: @moves.map(move => move.number.key),
-    carriers: @moves.map(move => move.carrier),
-  }
+pub fn MoveLists.extend(edit self, more: MoveLists) {
+  @keys.extend(more.keys)
+  @carriers.extend(more.carriers)
 }
 
-// Fails if a new block or a move has a key that's no number's.
-pub fn Fields.into_patch(take self) -> Patch fails NotANumber {
-  claim if succeeds {
-    result.new_table == @new_table and result.withdrawn == @withdrawn
-  }
+pub spec fn Patch.item_count(self) -> Int {
+  @withdrawn.size + @added.firsts.size + @moves.keys.size
+}
 
-  claim every patch: Patch {
-    if @are_of(patch) { succeeds and result == patch }
-  }
+// Whether these are its new blocks and its moves.
+pub spec fn Patch.has_input(self, blocks: [Assignment], moves: [Move]) -> Bool {
+  blocks.size == @added.firsts.size
+    and moves.size == @moves.keys.size
+    and (every at, block in blocks {
+      block.first.key == @added.firsts[at]
+        and block.last.key == @added.lasts[at]
+        and block.carrier == @added.defaults[at]
+    })
+    and every at, move in moves {
+      move.number.key == @moves.keys[at]
+        and move.carrier == @moves.carriers[at]
+        and move.time == @newest_move
+    }
+}
 
-  Patch {
-    old_table: @old_table,
-    new_table: @new_table,
-    newest_move: @newest_move,
-    withdrawn: @withdrawn,
-    added: List.filled_by(@firsts.size, at => {
-      (first, last) = (Number.from_key(@firsts[at]), Number.from_key(@lasts[at]))
-      Assignment { first, last, carrier: @defaults[at] }
-    }),
-    moves: List.filled_by(@moved.size, at => {
-      Move { number: Number.from_key(@moved[at]), carrier: @carriers[at], time: @newest_move }
-    }),
-  }
+// Returns the blocks and moves to fold in. This is where a patch's keys are judged, since a forged
+// one's may be no number's. A withdrawn key needs no judging, as such a one matches no block.
+pub fn Patch.into_input(take self) -> (List<Assignment>, List<Move>) fails NotANumber {
+  claim succeeds
+    == (are_numbers(@added.firsts) and are_numbers(@added.lasts) and are_numbers(@moves.keys))
+  claim if succeeds { @has_input(result.0, result.1) }
+
+  blocks = List.filled_by(@added.firsts.size, at => {
+    (first, last) = (Number.from_key(@added.firsts[at]), Number.from_key(@added.lasts[at]))
+    Assignment { first, last, carrier: @added.defaults[at] }
+  })
+
+  moves = List.filled_by(@moves.keys.size, at => {
+    number = Number.from_key(@moves.keys[at])
+    Move { number, carrier: @moves.carriers[at], time: @newest_move }
+  })
+
+  (blocks, moves)
 }
 
 pub type Damage = not_a_patch | unknown_version(u8) | wrong_checksum | malformed
@@ -129,18 +117,18 @@ pub Damage is Shown {
 // one pair of tables in four billion would pass for each other.
 pub fn fingerprint(image: [u8]) -> u64 { crc.crc64(0, image) }
 
-// Whether these are their bytes.
-pub spec fn Fields.is_written(self, bytes: [u8]) -> Bool {
+// Whether these are its bytes.
+pub spec fn Patch.is_written(self, bytes: [u8]) -> Bool {
   opaque
 
   bytes.size >= header_size
     and bytes[..magic.size] == magic.bytes
     and bytes[magic.size] == version
     and layout.has_right_checksum(bytes)
-    and @has_fields(bytes)
+    and @is_laid_out(bytes)
 }
 
-pub fn Fields.bytes(self) -> List<u8> {
+pub fn Patch.bytes(self) -> List<u8> {
   claim @is_written(result)
 
   var out = concat([magic, [u8(version), 0, 0, 0, 0]])
@@ -148,11 +136,11 @@ pub fn Fields.bytes(self) -> List<u8> {
   out.put_le64(@new_table)
   out.put_le64(@newest_move)
   put_keys(edit out, @withdrawn)
-  put_keys(edit out, @firsts)
-  put_keys(edit out, @lasts)
-  put_carriers(edit out, @defaults)
-  put_keys(edit out, @moved)
-  put_carriers(edit out, @carriers)
+  put_keys(edit out, @added.firsts)
+  put_keys(edit out, @added.lasts)
+  put_carriers(edit out, @added.defaults)
+  put_keys(edit out, @moves.keys)
+  put_carriers(edit out, @moves.carriers)
   spec unsummed = out
   prove out[header_size..] == @lists()
   layout.set_checksum(edit out, layout.checksum(out))
@@ -180,33 +168,33 @@ fn put_carriers(edit out: List<u8>, carriers: [Carrier]) {
 }
 
 // Only checks that the bytes can be read. Whether they make a table shows as they're applied.
-pub fn read(bytes: [u8]) -> Fields fails Damage {
+pub fn read(bytes: [u8]) -> Patch fails Damage {
   claim never panics
   claim terminates
   claim if succeeds {
     layout.has_right_checksum(bytes) and result.item_count() <= bytes.size
   }
 
-  claim every fields: Fields {
-    if fields.is_written(bytes) { succeeds and result == fields }
+  claim every patch: Patch {
+    if patch.is_written(bytes) { succeeds and result == patch }
   }
 
   if bytes.size < header_size or not bytes.starts_with(magic) { fail :not_a_patch }
   if bytes[magic.size] != version { fail :unknown_version(bytes[magic.size]) }
   if not layout.has_right_checksum(bytes) { fail :wrong_checksum }
-  read_fields(bytes) else fail :malformed
+  read_contents(bytes) else fail :malformed
 }
 
-fn read_fields(bytes: [u8]) -> Fields? {
+fn read_contents(bytes: [u8]) -> Patch? {
   require bytes.size >= header_size
-  claim if result is some(fields) {
-    fields.item_count() <= bytes.size and rising.are_in_order(fields.withdrawn)
+  claim if result is some(patch) {
+    patch.item_count() <= bytes.size and rising.are_in_order(patch.withdrawn)
   }
 
-  claim every fields: Fields {
-    if fields.has_fields(bytes) { result == fields }
+  claim every patch: Patch {
+    if patch.is_laid_out(bytes) { result == patch }
   } by {
-    if fields.has_fields(bytes) { fields.lists_are_found(bytes) }
+    if patch.is_laid_out(bytes) { patch.lists_are_found(bytes) }
   }
 
   var at = header_size
@@ -218,16 +206,13 @@ fn read_fields(bytes: [u8]) -> Fields? {
   carriers = try read_carriers(bytes, edit at, moved.size)
   if lasts.size != firsts.size or at != bytes.size { return none }
 
-  Fields {
+  Patch {
     old_table: bytes.load_le64(old_table_at),
     new_table: bytes.load_le64(new_table_at),
     newest_move: bytes.load_le64(newest_move_at),
     withdrawn,
-    firsts,
-    lasts,
-    defaults,
-    moved,
-    carriers,
+    added: BlockLists { firsts, lasts, defaults },
+    moves: MoveLists { keys: moved, carriers },
   }
 }
 

@@ -1,25 +1,24 @@
+fn key_of(digits: Str) -> Key { Number.parse(digits).key }
+
 fn sample() -> Patch {
   Patch {
     old_table: 1,
     new_table: 2,
     newest_move: 3,
-    withdrawn: [Number.parse("00").key],
-    added: [Assignment { first: Number.parse("10"), last: Number.parse("99"), carrier: 258 }],
-    moves: [
-      Move { number: Number.parse("11"), carrier: 7, time: 3 },
-      Move { number: Number.parse("000"), carrier: 65_535, time: 3 },
-    ],
+    withdrawn: [key_of("00")],
+    added: BlockLists { firsts: [key_of("10")], lasts: [key_of("99")], defaults: [258] },
+    moves: MoveLists { keys: [key_of("11"), key_of("000")], carriers: [7, 65_535] },
   }
 }
 
 // Returns the sample's header with these lists after it, and a correct checksum.
 fn with_lists(lists: [u8]) -> List<u8> {
-  rest = sample().fields().bytes()[8..header_size] + lists
+  rest = sample().bytes()[8..header_size] + lists
   concat(["MPP", [u8(1)], crc.crc32c(0, rest).le_bytes(), rest])
 }
 
 test "a patch, worked by hand" {
-  bytes = sample().fields().bytes()
+  bytes = sample().bytes()
   expect bytes[..4] == ['M', 'P', 'P', 1] and bytes.load_le32(4) == crc.crc32c(0, bytes[8..])
   expect [8, 16, 24].map(at => bytes.load_le64(at)) == [1, 2, 3]
   expect bytes[32..34] == [1, 100]
@@ -27,7 +26,17 @@ test "a patch, worked by hand" {
 
   // The second number's key is 1000, which is 889 past the first's.
   expect bytes[41..] == [2, 111, 0xf9, 0x06, 7, 0, 0xff, 0xff]
-  expect read(bytes).into_patch() == sample()
+  expect read(bytes) == sample()
+}
+
+test "a patch's keys become numbers, and its moves all have its time" {
+  (blocks, moves) = sample().into_input()
+  expect blocks
+    == [Assignment { first: Number.parse("10"), last: Number.parse("99"), carrier: 258 }]
+  expect moves == [
+    Move { number: Number.parse("11"), carrier: 7, time: 3 },
+    Move { number: Number.parse("000"), carrier: 65_535, time: 3 },
+  ]
 }
 
 // This is the check value of the CRC-64 that xz uses.
@@ -37,14 +46,14 @@ test "other files and later versions are named as such" {
   expect read([]) fails :not_a_patch
   expect read("number,carrier\n5551234,2\n5551235,2\n") fails :not_a_patch
 
-  var bytes = sample().fields().bytes()
+  var bytes = sample().bytes()
   bytes[3] = 2
   expect read(bytes) fails :unknown_version(2)
 }
 
 test "lists that stop short or run on are malformed, even with a correct checksum" {
-  lists = sample().fields().bytes()[header_size..].list()
-  expect read(with_lists(lists)).into_patch() == sample()
+  lists = sample().bytes()[header_size..].list()
+  expect read(with_lists(lists)) == sample()
   for size in 0..lists.size { expect read(with_lists(lists[..size])) fails :malformed }
   expect read(with_lists(lists + [0])) fails :malformed
 }

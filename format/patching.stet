@@ -9,14 +9,14 @@ import ./image { Image }
 import ./layout { Entry }
 import ./listing { Carrier }
 import ./opening
-import ./patch as patches { Damage, Fields, Patch, fingerprint }
-import ./portions { Portion, cover, end_of, portions_of }
+import ./patch as patches { BlockLists, Damage, MoveLists, Patch, fingerprint }
+import ./portions { end_of, portions_of }
 import ./reader { Reader, Stretch }
 import ./rising
 import ./stored { Block }
 import ./withdrawing
 import ../input { Assignment, Move }
-import ../number { Number }
+import ../number { Key, Number, are_numbers }
 import ../rules { is_built }
 
 pub type PatchRefused = damaged(Damage) | already_applied | wrong_table
@@ -38,22 +38,24 @@ pub fn make(before: Image, after: Image) -> List<u8> {
     old_table: fingerprint(before.bytes),
     new_table: fingerprint(after.bytes),
     newest_move: after.newest_move(),
-    withdrawn: blocks_not_kept(before, after).map(block => block.first.key),
+    withdrawn: blocks_not_kept(before, after).firsts,
     added: blocks_not_kept(after, before),
     moves: moves_between(before, after),
   }
 
   prove is_patch(patch, before, after)
-  patch.fields().bytes()
+  patch.bytes()
 }
 
 // Returns them in order, each with its default carrier.
-fn blocks_not_kept(image: Image, other: Image) -> List<Assignment> {
+fn blocks_not_kept(image: Image, other: Image) -> BlockLists {
   claim are_not_kept(result, image.blocks, image, other)
 
-  var blocks = List<Assignment>()
+  var blocks = BlockLists {}
   for index in 0..image.block_count() {
-    if not is_kept(image, index, other) { blocks.push(assignment_of(image, index)) }
+    invariant are_not_kept(blocks, image.blocks[..index], image, other)
+
+    if not is_kept(image, index, other) { blocks.add(assignment_of(image, index)) }
   }
 
   blocks
@@ -98,24 +100,34 @@ fn assignment_of(image: Image, index: Size) -> Assignment {
 }
 
 // Returns a move for each number that differs in a kept block, and each exception of an added one.
-fn moves_between(before: Image, after: Image) -> List<Move> {
+fn moves_between(before: Image, after: Image) -> MoveLists {
   claim are_moves_for(result, before, after, 0, after.blocks.size)
 
   portions = portions_of(after.block_count())
   sections =
     parallel.map(portions, portion => moves_among(before, after, portion.start, portion.end))
-  proof sections_join(sections, portions, before, after, sections.size)
-  sections.flat_map(section => section)
+
+  var moves = MoveLists {}
+  for at, section in sections {
+    invariant are_moves_for(moves, before, after, 0, end_of(portions, at))
+
+    moves.extend(section)
+  }
+
+  moves
 }
 
 // Does that for the new image's blocks from `from` up to `to`.
-fn moves_among(before: Image, after: Image, from: Size, to: Size) -> List<Move> {
+fn moves_among(before: Image, after: Image, from: Size, to: Size) -> MoveLists {
   proved require from <= to <= after.blocks.size
   claim are_moves_for(result, before, after, from, to)
 
-  var moves = List<Move>(), earlier = Reader(before), later = Reader(after)
-  time = after.newest_move()
+  // Pushing to the fields of a MoveLists made this loop slower, by up to a tenth.
+  var keys = List<Key>(), carriers = List<Carrier>()
+  var earlier = Reader(before), later = Reader(after)
   for index in from..to {
+    invariant carriers.size == keys.size
+    invariant are_moves_for(MoveLists { keys, carriers }, before, after, from, index)
     invariant every next in after.blocks[index..] {
       max(earlier.last_key, later.last_key) <= next.first_key
     }
@@ -125,9 +137,10 @@ fn moves_among(before: Image, after: Image, from: Size, to: Size) -> List<Move> 
     as_added = Stretch { carrier: block.carrier, end: block.last.key + 1 }
     var key = block.first.key
     while key <= block.last.key {
-      invariant are_moves_for(moves, before, after, from, index)
+      invariant carriers.size == keys.size
+      invariant are_moves_for(MoveLists { keys, carriers }, before, after, from, index)
       invariant every done in block.first.key..min(key, target.end()) {
-        is_settled(done, target, moves, before, after)
+        is_settled(done, target, keys, before, after)
       }
 
       proof after.answers_what_it_covers(key)
@@ -135,12 +148,15 @@ fn moves_among(before: Image, after: Image, from: Size, to: Size) -> List<Move> 
       now = later.stretch_at(key)
       end = min(was.end, now.end)
       if now.carrier != was.carrier and now.carrier is some(carrier) {
-        spec so_far = moves
+        spec so_far = keys
         for moved in key..end {
-          invariant so_far.is_prefix_of(moves) and moves.all(move => is_move_of(move, after))
-          invariant every done in key..moved { moves.any(move => move.number.key == done) }
+          invariant carriers.size == keys.size and are_true_of(MoveLists { keys, carriers }, after)
+          invariant so_far.is_prefix_of(keys)
+          invariant every done in key..moved { keys.any(listed => listed == done) }
 
-          moves.push(Move { number: Number { key: moved }, carrier, time })
+          number = Number { key: moved }
+          keys.push(number.key)
+          carriers.push(carrier)
         }
       }
 
@@ -148,15 +164,15 @@ fn moves_among(before: Image, after: Image, from: Size, to: Size) -> List<Move> 
     }
   }
 
-  moves
+  MoveLists { keys, carriers }
 }
 
 pub fn apply(base: Image, bytes: [u8]) -> Image fails PatchRefused {
   spec own_sum = fingerprint(base.bytes)
-  claim if patches.read(bytes) returns fields {
-    (fails :already_applied) == (own_sum != fields.old_table and own_sum == fields.new_table)
-      and (fails :wrong_table) == (own_sum != fields.old_table and own_sum != fields.new_table)
-      and (fails or fingerprint(result.bytes) == fields.new_table)
+  claim if patches.read(bytes) returns patch {
+    (fails :already_applied) == (own_sum != patch.old_table and own_sum == patch.new_table)
+      and (fails :wrong_table) == (own_sum != patch.old_table and own_sum != patch.new_table)
+      and (fails or fingerprint(result.bytes) == patch.new_table)
   } else {
     fails :damaged(_)
   }
@@ -168,13 +184,12 @@ pub fn apply(base: Image, bytes: [u8]) -> Image fails PatchRefused {
     }
   }
 
-  fields = patches.read(bytes) catch damage { fail :damaged(damage) }
+  patch = patches.read(bytes) catch damage { fail :damaged(damage) }
   own = fingerprint(base.bytes)
-  if own != fields.old_table {
-    fail if own == fields.new_table { :already_applied } else { :wrong_table }
+  if own != patch.old_table {
+    fail if own == patch.new_table { :already_applied } else { :wrong_table }
   }
 
-  patch = fields.into_patch() catch _ { fail :damaged(:malformed) }
   fresh = patched(base, patch) else fail :damaged(:malformed)
 
   // A forged patch can leave a time and no blocks. A fold wouldn't notice that, since no caller can
@@ -183,35 +198,38 @@ pub fn apply(base: Image, bytes: [u8]) -> Image fails PatchRefused {
 }
 
 // Returns none unless the patch makes the table that it names.
-fn patched(base: Image, patch: Patch) -> Image? {
+fn patched(base: Image, take patch: Patch) -> Image? {
+  spec given = old patch
   proved require rising.are_in_order(patch.withdrawn)
-  claim if result is some(image) { fingerprint(image.bytes) == patch.new_table }
+  claim if result is some(image) { fingerprint(image.bytes) == given.new_table }
   claim every target: Image {
-    if is_patch(patch, base, target) and is_built(target) {
+    if is_patch(given, base, target) and is_built(target) {
       result is some(image) and image.bytes == target.bytes
     }
   }
 
   // With the new time set first, none of the moves is an old one.
   rest = withdrawing.without(base, patch.withdrawn, patch.newest_move)
+  new_table = patch.new_table
+  (blocks, moves) = patch.into_input() catch _ { return none }
   prove every target: Image {
-    if is_patch(patch, base, target) and is_built(target) {
-      rules.can_add(rest, patch.added, patch.moves) and not rules.has_late_move(rest, patch.moves)
+    if is_patch(given, base, target) and is_built(target) {
+      rules.can_add(rest, blocks, moves) and not rules.has_late_move(rest, moves)
     }
   } by {
-    if is_patch(patch, base, target) and is_built(target) {
-      patch_can_be_folded(patch, base, rest, target)
+    if is_patch(given, base, target) and is_built(target) {
+      patch_can_be_folded(given, blocks, moves, base, rest, target)
     }
   }
 
-  folded = builder.fold(rest, patch.added, patch.moves) catch _ { return none }
+  folded = builder.fold(rest, blocks, moves) catch _ { return none }
   prove every target: Image {
-    if is_patch(patch, base, target) and is_built(target) { folded.bytes == target.bytes }
+    if is_patch(given, base, target) and is_built(target) { folded.bytes == target.bytes }
   } by {
-    if is_patch(patch, base, target) and is_built(target) {
-      fold_gives_target(patch, base, rest, folded, target)
+    if is_patch(given, base, target) and is_built(target) {
+      fold_gives_target(given, blocks, moves, base, rest, folded, target)
     }
   }
 
-  if fingerprint(folded.bytes) == patch.new_table { folded } else { none }
+  if fingerprint(folded.bytes) == new_table { folded } else { none }
 }

@@ -31,26 +31,27 @@ fn forged(
   withdrawn: [Key],
   added: [(Key, Key, Carrier)],
   moves: [(Key, Carrier)],
-) -> Fields {
-  Fields {
+) -> Patch {
+  Patch {
     old_table: fingerprint(base.bytes),
     new_table: 0,
     newest_move: 5,
     withdrawn,
-    firsts: added.map(block => block.0),
-    lasts: added.map(block => block.1),
-    defaults: added.map(block => block.2),
-    moved: moves.map(move => move.0),
-    carriers: moves.map(move => move.1),
+    added: BlockLists {
+      firsts: added.map(block => block.0),
+      lasts: added.map(block => block.1),
+      defaults: added.map(block => block.2),
+    },
+    moves: MoveLists { keys: moves.map(move => move.0), carriers: moves.map(move => move.1) },
   }
 }
 
 // Returns its bytes, naming whatever table it would make if nothing checked that.
-fn mended(take fields: Fields, base: Image) -> List<u8> {
-  patch = fields.into_patch() catch _ { return fields.bytes() }
+fn mended(take patch: Patch, base: Image) -> List<u8> {
+  (blocks, moves) = patch.into_input() catch _ { return patch.bytes() }
   rest = withdrawing.without(base, patch.withdrawn, patch.newest_move)
-  folded = builder.fold(rest, patch.added, patch.moves) catch _ { return fields.bytes() }
-  Fields { ..fields, new_table: fingerprint(folded.bytes) }.bytes()
+  folded = builder.fold(rest, blocks, moves) catch _ { return patch.bytes() }
+  Patch { ..patch, new_table: fingerprint(folded.bytes) }.bytes()
 }
 
 // A forgery may be a true patch to some other table. Returns whether it was accepted.
@@ -98,7 +99,7 @@ test "nor if a block has keys that are no number's" {
 test "nor if it leaves a time and no blocks" {
   patch = forged(sample(), [100, 110, vast_first], [], [])
   expect apply(sample(), mended(patch, sample())) fails :damaged(:malformed)
-  expect apply(sample(), mended(Fields { ..patch, newest_move: 0 }, sample())).block_count() == 0
+  expect apply(sample(), mended(Patch { ..patch, newest_move: 0 }, sample())).block_count() == 0
 }
 
 test "a patch with any byte of its lists forged is refused, or gives a table that opens" {
@@ -140,6 +141,6 @@ test "so is one that's made up" (seed: u64, time: u64) {
   base = each(sample(), writer.empty())
   _ = check_forgery(
     base,
-    mended(Fields { ..forged(base, lists[0], added, moves), newest_move: time }, base),
+    mended(Patch { ..forged(base, lists[0], added, moves), newest_move: time }, base),
   )
 }

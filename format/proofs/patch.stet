@@ -38,41 +38,41 @@ spec fn carriers_of(carriers: [Carrier]) -> [u8] {
 }
 
 // Returns all that follows the header.
-spec fn Fields.lists(self) -> [u8] {
+spec fn Patch.lists(self) -> [u8] {
   list_of(@withdrawn)
-    + list_of(@firsts)
-    + list_of(@lasts)
-    + carriers_of(@defaults)
-    + list_of(@moved)
-    + carriers_of(@carriers)
+    + list_of(@added.firsts)
+    + list_of(@added.lasts)
+    + carriers_of(@added.defaults)
+    + list_of(@moves.keys)
+    + carriers_of(@moves.carriers)
 }
 
-spec fn Fields.has_fields(self, bytes: [u8]) -> Bool {
+spec fn Patch.is_laid_out(self, bytes: [u8]) -> Bool {
   bytes.size >= header_size
     and bytes.load_le64(old_table_at) == @old_table
     and bytes.load_le64(new_table_at) == @new_table
     and bytes.load_le64(newest_move_at) == @newest_move
     and bytes[header_size..] == @lists()
     and has_gaps(@withdrawn)
-    and has_gaps(@firsts)
-    and has_gaps(@lasts)
-    and has_gaps(@moved)
+    and has_gaps(@added.firsts)
+    and has_gaps(@added.lasts)
+    and has_gaps(@moves.keys)
 }
 
-proof fn Fields.lists_are_found(self, bytes: [u8]) {
-  require @has_fields(bytes)
+proof fn Patch.lists_are_found(self, bytes: [u8]) {
+  require @is_laid_out(bytes)
 
   spec firsts_at = header_size + list_of(@withdrawn).size
-  spec lasts_at = firsts_at + list_of(@firsts).size
-  spec defaults_at = lasts_at + list_of(@lasts).size
-  spec moved_at = defaults_at + 2 * @defaults.size
-  spec carriers_at = moved_at + list_of(@moved).size
+  spec lasts_at = firsts_at + list_of(@added.firsts).size
+  spec defaults_at = lasts_at + list_of(@added.lasts).size
+  spec moved_at = defaults_at + 2 * @added.defaults.size
+  spec carriers_at = moved_at + list_of(@moves.keys).size
   claim has_list(bytes, header_size, @withdrawn)
-  claim has_list(bytes, firsts_at, @firsts) and has_list(bytes, lasts_at, @lasts)
-  claim appears_at(bytes, carriers_of(@defaults), defaults_at)
-  claim has_list(bytes, moved_at, @moved)
-  claim appears_at(bytes, carriers_of(@carriers), carriers_at)
-  claim bytes.size == carriers_at + 2 * @carriers.size
+  claim has_list(bytes, firsts_at, @added.firsts) and has_list(bytes, lasts_at, @added.lasts)
+  claim appears_at(bytes, carriers_of(@added.defaults), defaults_at)
+  claim has_list(bytes, moved_at, @moves.keys)
+  claim appears_at(bytes, carriers_of(@moves.carriers), carriers_at)
+  claim bytes.size == carriers_at + 2 * @moves.carriers.size
 }
 
 // Whether a read from here gives this value, and stops after its shortest form.

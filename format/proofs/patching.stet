@@ -24,39 +24,52 @@ spec fn is_assignment_of(assignment: Assignment, block: Block, image: Image) -> 
     and usual_carrier(block, image) == assignment.carrier
 }
 
-// Whether the list has, in order, just those of these blocks that a patch doesn't keep.
-spec fn are_not_kept(listed: [Assignment], blocks: [Block], image: Image, other: Image) -> Bool {
-  (every j in 0..listed.size {
-    every i in 0..j { listed[i].last.key < listed[j].first.key }
-  })
-    and (every one in listed {
-      blocks.any(block => is_assignment_of(one, block, image) and not keeps(image, block, other))
+spec fn is_listed_at(listed: BlockLists, at: Int, block: Block, image: Image) -> Bool {
+  listed.firsts.get(at) == block.first_key
+    and listed.lasts.get(at) == block.end() - 1
+    and usual_carrier(block, image) == listed.defaults.get(at)
+}
+
+// Whether the lists have, in order, just those of these blocks that a patch doesn't keep.
+spec fn are_not_kept(listed: BlockLists, blocks: [Block], image: Image, other: Image) -> Bool {
+  are_numbers(listed.firsts)
+    and are_numbers(listed.lasts)
+    and (every j in 0..listed.firsts.size {
+      every i in 0..j { listed.lasts[i] < listed.firsts[j] }
+    })
+    and (every at in 0..listed.firsts.size {
+      blocks.any(block => is_listed_at(listed, at, block, image) and not keeps(image, block, other))
     })
     and every block in blocks {
-      keeps(image, block, other) or listed.any(one => is_assignment_of(one, block, image))
+      keeps(image, block, other)
+        or any at in 0..listed.firsts.size { is_listed_at(listed, at, block, image) }
     }
 }
 
-spec fn is_move_of(move: Move, after: Image) -> Bool {
-  after.answer(move.number.key) == move.carrier and move.time == after.newest_move()
+// Whether each is a move of a number to the carrier that it has in the new image.
+spec fn are_true_of(moves: MoveLists, after: Image) -> Bool {
+  are_numbers(moves.keys)
+    and every at, key in moves.keys { after.answer(key) == moves.carriers[at] }
 }
 
 // Whether a key in this block of the new image either is moved, or needn't be.
-spec fn is_settled(key: Int, block: Block, moves: [Move], before: Image, after: Image) -> Bool {
+spec fn is_settled(key: Int, block: Block, moved: [Key], before: Image, after: Image) -> Bool {
   unmoved = if keeps(after, block, before) {
     before.answer(key)
   } else {
     usual_carrier(block, after)
   }
 
-  unmoved == after.answer(key) or moves.any(move => move.number.key == key)
+  unmoved == after.answer(key) or moved.any(listed => listed == key)
 }
 
 // Whether these are true moves, and all that the new image's blocks from `from` up to `to` need.
-spec fn are_moves_for(moves: [Move], before: Image, after: Image, from: Int, to: Int) -> Bool {
-  moves.all(move => is_move_of(move, after)) and every index, block in after.blocks {
+spec fn are_moves_for(moves: MoveLists, before: Image, after: Image, from: Int, to: Int) -> Bool {
+  are_true_of(moves, after) and every index, block in after.blocks {
     if from <= index < to {
-      every key in block.first_key..block.end() { is_settled(key, block, moves, before, after) }
+      every key in block.first_key..block.end() {
+        is_settled(key, block, moves.keys, before, after)
+      }
     }
   }
 }
@@ -78,28 +91,7 @@ spec fn is_patch(patch: Patch, before: Image, after: Image) -> Bool {
 pub spec fn leads_to(bytes: [u8], before: Image, after: Image) -> Bool {
   opaque
 
-  any patch: Patch {
-    is_patch(patch, before, after)
-      and any fields: Fields { fields.is_written(bytes) and fields.are_of(patch) }
-  }
-}
-
-proof fn sections_join(
-  sections: [List<Move>],
-  portions: [Portion],
-  before: Image,
-  after: Image,
-  count: Size,
-) {
-  require cover(portions, after.blocks.size), count <= sections.size == portions.size
-  require every at, portion in portions {
-    are_moves_for(sections[at], before, after, portion.start, portion.end)
-  }
-
-  spec moves = sections[..count].flat_map(section => section)
-  claim are_moves_for(moves, before, after, 0, end_of(portions, count))
-
-  if count > 0 { sections_join(sections, portions, before, after, count - 1) }
+  any patch: Patch { patch.is_written(bytes) and is_patch(patch, before, after) }
 }
 
 // Whether this is what's left of the old image, before the patch's blocks and moves are folded in.
@@ -125,44 +117,70 @@ proof fn rest_is_kept(patch: Patch, before: Image, rest: Image, after: Image) {
   }
 }
 
-proof fn patch_can_be_folded(patch: Patch, before: Image, rest: Image, after: Image) {
-  require is_patch(patch, before, after), is_rest(rest, patch, before), is_built(after)
-  claim rules.can_add(rest, patch.added, patch.moves)
-  claim not rules.has_late_move(rest, patch.moves)
+proof fn patch_can_be_folded(
+  patch: Patch,
+  blocks: [Assignment],
+  moves: [Move],
+  before: Image,
+  rest: Image,
+  after: Image,
+) {
+  require is_patch(patch, before, after), patch.has_input(blocks, moves)
+  require is_rest(rest, patch, before), is_built(after)
+  claim rules.can_add(rest, blocks, moves)
+  claim not rules.has_late_move(rest, moves)
 
   rest_is_kept(patch, before, rest, after)
-  prove patch.added.all(block => block.is_a_block())
-  prove rules.are_separate(patch.added)
-  prove every move in patch.moves { after.covers(move.number.key) }
+  prove blocks.all(block => block.is_a_block())
+  prove rules.are_separate(blocks)
+  prove every move in moves { after.covers(move.number.key) }
 }
 
-proof fn key_gets_its_answer(patch: Patch, before: Image, rest: Image, after: Image, key: Int) {
-  require is_patch(patch, before, after), is_rest(rest, patch, before)
-  claim rules.carrier_then(rest.answer(key), patch.added, patch.moves, key) == after.answer(key)
+proof fn key_gets_its_answer(
+  patch: Patch,
+  blocks: [Assignment],
+  moves: [Move],
+  before: Image,
+  rest: Image,
+  after: Image,
+  key: Int,
+) {
+  require is_patch(patch, before, after), patch.has_input(blocks, moves)
+  require is_rest(rest, patch, before)
+  claim rules.carrier_then(rest.answer(key), blocks, moves, key) == after.answer(key)
 
   rest_is_kept(patch, before, rest, after)
   rest.answers_what_it_covers(key)
   after.answers_what_it_covers(key)
   if stored.block_of(after.blocks, key) is some(block) {
-    prove is_settled(key, block, patch.moves, before, after)
+    prove is_settled(key, block, patch.moves.keys, before, after)
     if keeps(after, block, before) {
       prove rest.covers(key)
       prove stored.block_of(rest.blocks, key) == stored.block_of(before.blocks, key)
     } else {
       prove not rest.covers(key)
-      prove rules.assigned_carrier(patch.added, key) == usual_carrier(block, after)
+      prove rules.assigned_carrier(blocks, key) == usual_carrier(block, after)
     }
   }
 }
 
-proof fn fold_gives_target(patch: Patch, before: Image, rest: Image, folded: Image, after: Image) {
-  require is_patch(patch, before, after), is_rest(rest, patch, before), is_built(after)
-  require rules.is_fold(folded, rest, patch.added, patch.moves)
+proof fn fold_gives_target(
+  patch: Patch,
+  blocks: [Assignment],
+  moves: [Move],
+  before: Image,
+  rest: Image,
+  folded: Image,
+  after: Image,
+) {
+  require is_patch(patch, before, after), patch.has_input(blocks, moves)
+  require is_rest(rest, patch, before), is_built(after)
+  require rules.is_fold(folded, rest, blocks, moves)
   claim folded.bytes == after.bytes
 
   rest_is_kept(patch, before, rest, after)
   prove every key: Int { folded.agrees_on(after, key) } by {
-    key_gets_its_answer(patch, before, rest, after, key)
+    key_gets_its_answer(patch, blocks, moves, before, rest, after, key)
   }
 
   prove folded.answer(Int.max_value()) == after.answer(Int.max_value())
