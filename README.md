@@ -185,7 +185,7 @@ of them. Beside its image, a table keeps a search index of about four bytes for 
 that brings in a new carrier, or takes the last number from one, has to write every block again,
 which takes several times as long. bench/main.stet times some other shapes of table.
 
-test/month.stet patches that table by a day of 100,000 moves and 20 new blocks. `build` took
+test/patch_and_merge.stet patches that table by a day of 100,000 moves and 20 new blocks. `build` took
 400 ms in the same run, and these three calls use every idle core too.
 
 | The day | The patch | `patch_to` | `apply` | `changes_to` |
@@ -279,7 +279,7 @@ with the same bytes counts too, such as a copy that was opened or made by a patc
   slow, separate version. Its invented histories include tables of many blocks, days with old
   moves, and large blocks that a fold writes in each of its four ways.
 - That `merge` doesn't panic. tests/merge.tests compares its images with the plain version's, and with
-  builds from an edited history. test/month.stet checks that it takes at most three times as long as
+  builds from an edited history. test/patch_and_merge.stet checks that it takes at most three times as long as
   a build.
 - Which of the other three refusals is given, and which block, number or move it names.
 - That `open` accepts each image that a build makes, and no other, and that `apply` accepts each patch
@@ -297,7 +297,7 @@ with the same bytes counts too, such as a copy that was opened or made by a patc
   numbers, copies the blocks that stay, folds in the others and the moves, and opens the result.
   format/patching.tests gives it forged patches with both checksums mended.
 - That a run keeps to one length. tests/changes.tests compares the runs with the plain version's.
-- A patch's size, and the time that its calls take, by tests/patch.tests and test/month.stet.
+- A patch's size, and the time that its calls take, by tests/patch.tests and test/patch_and_merge.stet.
 - That `Number.parse` and `plus` don't panic, and that a number prints as the digits that it came from.
 - test/full_size.stet builds, opens and folds five million moves on several cores, and checks the
   answers against a Map. It also checks that repeating a day takes at most four times as long.

@@ -2,29 +2,25 @@
 
 import porting { Number, Table }
 import ./country { Country }
+import ./stopwatch { Stopwatch }
 
 const block_count = 200_000
 const move_count = 20_000_000
 const moves_in_a_day = 100_000
 const lookup_count = 2_000_000
 
-fn timed<T: Owned, E>(name: Str, work: fn() -> T fails E) -> T fails E {
-  start = Clock.monotonic()
-  answer = work()
-  Console.print("{name.pad_end(32)} {(Clock.monotonic() - start).ms()} ms")
-  answer
+fn print_times(watch: Stopwatch) {
+  for name in watch.names() {
+    Console.print("{name.pad_end(32)} {watch.best(name).ms()} ms")
+  }
 }
 
 // Prints the best of several rounds, and a total of the answers so that none can be skipped.
 fn time_lookups(name: Str, count: Int, total_of_carriers: fn() -> Int) {
-  var best = 1h, total = 0
-  for _ in 0..5 {
-    start = Clock.monotonic()
-    total = total_of_carriers()
-    best = min(best, Clock.monotonic() - start)
-  }
-
-  Console.print("{name.pad_end(32)} {best.micros() * 1000 / count} ns each (total {total})")
+  var watch = Stopwatch(), total = 0
+  for _ in 0..5 { total = watch.time(name, () => total_of_carriers()) }
+  nanoseconds = watch.best(name).micros() * 1000 / count
+  Console.print("{name.pad_end(32)} {nanoseconds} ns each (total {total})")
 }
 
 fn time_table(name: Str, table: Table, numbers: [Number]) {
@@ -62,8 +58,10 @@ fn time_repeated_run() {
   })
 
   table = porting.build([porting.Assignment { first, last, carrier: 1 }], [])
-  folded = timed("fold in one long run", () => table.fold([], day))
-  _ = timed("fold it in again", () => folded.fold([], day))
+  var watch = Stopwatch()
+  folded = watch.time("fold in one long run", () => table.fold([], day))
+  _ = watch.time("fold it in again", () => folded.fold([], day))
+  print_times(watch)
 }
 
 fn main() {
@@ -71,10 +69,12 @@ fn main() {
   moves = country.moves(move_count)
   day = country.moves(moves_in_a_day)
 
-  built = timed("build", () => porting.build(country.blocks, moves))
-  table = timed("open", () => porting.open(built.bytes()))
-  folded = timed("fold in a day", () => table.fold([], day))
-  _ = timed("fold it in again", () => folded.fold([], day))
+  var watch = Stopwatch()
+  built = watch.time("build", () => porting.build(country.blocks, moves))
+  table = watch.time("open", () => porting.open(built.bytes()))
+  folded = watch.time("fold in a day", () => table.fold([], day))
+  _ = watch.time("fold it in again", () => folded.fold([], day))
+  print_times(watch)
   Console.print("{"image".pad_end(32)} {table.bytes().size.with_commas()} bytes")
 
   time_table("any number", table, country.numbers(lookup_count))

@@ -7,6 +7,7 @@
 import crc
 import porting { Carrier, Number, Table }
 import ./nation { Nation }
+import ./stopwatch { Stopwatch }
 
 const block_count = 200_000
 const move_count = 20_000_000
@@ -16,20 +17,11 @@ const moves_in_a_day = 100_000
 const lookups_in_a_day = 2_000_000
 const batch_size = 1000
 
-type Stopwatch { spent: Map<Text, Duration> = Map() }
-
-fn Stopwatch.time<T: Owned, E>(edit self, name: Str, work: fn() -> T fails E) -> T fails E {
-  start = Clock.monotonic()
-  answer = work()
-  @spent.get_or_insert(name, 0s) += Clock.monotonic() - start
-  answer
-}
-
-fn Stopwatch.print(self) {
+fn print_totals(watch: Stopwatch) {
   var total = 0s
-  for name, spent in @spent {
-    Console.print("{name.pad_end(12)} {spent.ms()} ms")
-    total += spent
+  for name in watch.names() {
+    Console.print("{name.pad_end(12)} {watch.total(name).ms()} ms")
+    total += watch.total(name)
   }
 
   Console.print("{"in all".pad_end(12)} {total.ms()} ms")
@@ -59,7 +51,7 @@ fn first_table(edit nation: Nation, edit watch: Stopwatch) -> Table {
 }
 
 fn main() {
-  var nation = Nation(), watch = Stopwatch {}, total = 0
+  var nation = Nation(), watch = Stopwatch(), total = 0
   var table = first_table(edit nation, edit watch)
   for _ in 0..day_count {
     blocks = nation.new_blocks(blocks_in_a_day)
@@ -72,7 +64,7 @@ fn main() {
     total += watch.time("lookup_all", () => ask_in_batches(table, texts[texts.size / 2..]))
   }
 
-  watch.print()
+  print_totals(watch)
   image = table.bytes()
   Console.print("{image.size.with_commas()} bytes, CRC {crc.crc32(0, image)}, answers {total}")
 }

@@ -2,6 +2,7 @@
 
 import porting { Assignment, Carrier, Move, Number, Table }
 import ../bench/country { Country }
+import ../bench/stopwatch { Stopwatch }
 
 fn expected_carrier(number: Number, blocks: [Assignment], moved: Map<Number, Carrier>) -> Carrier? {
   if moved.get(number) is some(carrier) { return carrier }
@@ -22,23 +23,14 @@ fn check_answers(table: Table, blocks: [Assignment], moves: [Move], others: [Num
   }
 }
 
-// The best of several, since the machine may be busy.
-fn time_to_fold(table: Table, day: [Move]) -> Duration {
-  var best = 1h
-  for _ in 0..9 {
-    start = Clock.monotonic()
-    _ = table.fold([], day) catch refusal { panic("{refusal}") }
-    best = min(best, Clock.monotonic() - start)
-  }
-
-  best
-}
-
 fn check_repeating(table: Table, day: [Move]) {
   folded = table.fold([], day)
   if folded.fold([], day).bytes() != folded.bytes() { panic("repeating a day changed the table") }
 
-  (once, again) = (time_to_fold(table, day), time_to_fold(folded, day))
+  var watch = Stopwatch()
+  for _ in 0..9 { _ = watch.time("once", () => table.fold([], day)) }
+  for _ in 0..9 { _ = watch.time("again", () => folded.fold([], day)) }
+  (once, again) = (watch.best("once"), watch.best("again"))
   if again > once * 4 { panic("a day took {once} to fold in, and {again} to repeat") }
 }
 

@@ -3,6 +3,7 @@
 
 import porting { Assignment, Carrier, Move, Table }
 import ../bench/nation { Nation }
+import ../bench/stopwatch { Stopwatch }
 
 const max_patch_size = 500_000
 
@@ -12,26 +13,21 @@ const newcomer: Carrier = 65_535
 
 data Input { blocks: List<Assignment>, moves: List<Move> }
 
-type Stopwatch { best: Map<Text, Duration> = Map() }
+// Prints each call's best time, and returns the longest of those.
+fn report(watch: Stopwatch) -> Duration {
+  var slowest = 0s
+  for call in watch.names() {
+    Console.print("  {call.pad_end(12)} {watch.best(call).ms()} ms")
+    slowest = max(slowest, watch.best(call))
+  }
 
-fn Stopwatch.time<T: Owned, E>(edit self, name: Str, work: fn() -> T fails E) -> T fails E {
-  start = Clock.monotonic()
-  answer = work()
-  edit best = @best.get_or_insert(name, 1h)
-  best = min(best, Clock.monotonic() - start)
-  answer
+  slowest
 }
 
-fn Stopwatch.slowest(self) -> Duration { @best.values().max() else panic("nothing was timed") }
-
-fn Stopwatch.print(self) {
-  for call, time in @best { Console.print("  {call.pad_end(12)} {time.ms()} ms") }
-}
-
-// The calls take turns, and each counts its best time, since the machine may be busy.
+// The calls take turns, so that a busy moment doesn't slow just one of them.
 fn check_day(name: Str, first: Input, before: Table, day: Input) {
   after = before.fold(day.blocks, day.moves)
-  var watch = Stopwatch {}, size = 0
+  var watch = Stopwatch(), size = 0
   for _ in 0..4 {
     _ = watch.time("build", () => porting.build(first.blocks, first.moves))
     patch = watch.time("patch_to", () => before.patch_to(after))
@@ -42,9 +38,9 @@ fn check_day(name: Str, first: Input, before: Table, day: Input) {
   }
 
   Console.print("{name}: {size.with_commas()} bytes")
-  watch.print()
+  slowest = report(watch)
   if size > max_patch_size { panic("the patch is too large") }
-  if watch.slowest() > watch.best["build"] { panic("a build is quicker") }
+  if slowest > watch.best("build") { panic("a build is quicker") }
 }
 
 // Returns moves of a block's first `count` numbers to one other carrier.
@@ -59,7 +55,7 @@ fn raid_on(block: Assignment, count: Int, time: u64) -> List<Move> {
 const merges: List<(Carrier, Carrier)> = [(0, 1), (0, newcomer), (39, 0)]
 
 fn check_merges(first: Input, table: Table) {
-  var watch = Stopwatch {}
+  var watch = Stopwatch()
   for _ in 0..3 {
     _ = watch.time("build", () => porting.build(first.blocks, first.moves))
     for (old_id, new_id) in merges {
@@ -68,8 +64,8 @@ fn check_merges(first: Input, table: Table) {
   }
 
   Console.print("Merges:")
-  watch.print()
-  if watch.slowest() > watch.best["build"] * 3 { panic("three builds are quicker") }
+  slowest = report(watch)
+  if slowest > watch.best("build") * 3 { panic("three builds are quicker") }
 }
 
 fn check_merged_bytes(take first: Input, table: Table, old_id: Carrier, new_id: Carrier) {
