@@ -1,7 +1,10 @@
-// Invents a country's blocks and moves, for the benchmark and the test at full size.
+// Invents plain input for bench/main.stet and test/full_size.stet. Its blocks are in order and of
+// one length, and its moves are in the order of their times, so that a test can work out each
+// answer with a search and a Map. nation.stet is more lifelike, and has neither order.
 
 import porting { Assignment, Carrier, Move, Number }
 import random
+import ./counting { further_on }
 
 const carrier_count = 40
 
@@ -53,8 +56,4 @@ fn Country.number_in(edit self, index: Int) -> Number {
 // A few carriers have most of the customers.
 fn a_carrier(edit rng: random.Rng) -> Carrier {
   u16(rng.below(rng.below(rng.below(carrier_count) + 1) + 1))
-}
-
-fn further_on(number: Number, steps: Int) -> Number {
-  number.plus(steps) else panic("the country has room for its blocks")
 }

@@ -1,6 +1,7 @@
 // Times each call on an invented country with 200,000 blocks and 20 million moves.
 
 import porting { Number, Table }
+import ./counting { further_on }
 import ./country { Country }
 import ./stopwatch { Stopwatch }
 
@@ -43,7 +44,7 @@ fn time_small_table() {
 // A firm has taken a million numbers in a row out of the largest block there can be.
 fn time_crowded_block() {
   (first, last) = (Number.parse("0".repeat(18)), Number.parse("9".repeat(18)))
-  numbers = List.filled_by(1_000_000, index => first.plus(index) else panic("the block has room"))
+  numbers = List.filled_by(1_000_000, index => further_on(first, index))
   moves = numbers.map(number => porting.Move { number, carrier: 2, time: 1 })
   table = porting.build([porting.Assignment { first, last, carrier: 1 }], moves)
   time_table("one long run", table, List.filled_by(10_000, index => numbers[index * 100]))
@@ -53,7 +54,7 @@ fn time_crowded_block() {
 fn time_repeated_run() {
   (first, last) = (Number.parse("0".repeat(18)), Number.parse("9".repeat(18)))
   day = List.filled_by(moves_in_a_day, index => {
-    number = first.plus(index) else panic("the block has room")
+    number = further_on(first, index)
     porting.Move { number, carrier: 2, time: u64(index) }
   })
 

@@ -1,8 +1,10 @@
-// Invents the blocks, moves and questions of bench/month.stet. Its numbers have 10 to 13 digits,
-// and come in areas that are far apart.
+// Invents lifelike input for bench/month.stet and test/patch_and_merge.stet. Unlike country.stet's,
+// its numbers have 10 to 13 digits, its blocks come in no order from areas that are far apart, and
+// more can be added each day. Any change to what it draws changes the benchmark's last line.
 
 import porting { Assignment, Carrier, Move, Number }
 import random
+import ./counting { further_on }
 
 const carrier_count = 40
 const area_codes = ["01", "02", "03", "05", "07", "08", "20", "31", "44", "67", "79", "91"]
@@ -81,7 +83,3 @@ pub fn Nation.questions(edit self, count: Int) -> List<Text> {
 
 // A few carriers have most of the customers.
 fn Nation.a_carrier(edit self) -> Carrier { u16(@rng.below(@rng.below(carrier_count) + 1)) }
-
-fn further_on(number: Number, steps: Int) -> Number {
-  number.plus(steps) else panic("an area has room for its blocks")
-}

@@ -2,6 +2,7 @@
 // size and each call's time, and checks those against the time that building the table takes.
 
 import porting { Assignment, Carrier, Move, Table }
+import ../bench/counting { further_on }
 import ../bench/nation { Nation }
 import ../bench/stopwatch { Stopwatch }
 
@@ -46,8 +47,7 @@ fn check_day(name: Str, first: Input, before: Table, day: Input) {
 // Returns moves of a block's first `count` numbers to one other carrier.
 fn raid_on(block: Assignment, count: Int, time: u64) -> List<Move> {
   List.filled_by(count, steps => {
-    number = block.first.plus(steps) else panic("it's in the block")
-    Move { number, carrier: block.carrier ^ 1, time }
+    Move { number: further_on(block.first, steps), carrier: block.carrier ^ 1, time }
   })
 }
 

@@ -1,5 +1,6 @@
 import porting { Number, build }
 import ./helpers { ask, block, move }
+import ../bench/counting { further_on }
 
 test "a number has its block's carrier until it moves" {
   table = build([block("5550000", "5559999", 1)], [move("5551234", 2, time: 10)])
@@ -68,7 +69,7 @@ test "blocks may touch, but not overlap" {
 
 test "a block in which every carrier there can be has a number" {
   first = Number.parse("00000")
-  numbers = List.filled_by(65_536, steps => first.plus(steps) else panic("five digits"))
+  numbers = List.filled_by(65_536, steps => further_on(first, steps))
   moves =
     List.filled_by(65_536, id => porting.Move { number: numbers[id], carrier: u16(id), time: 1 })
   table = porting.open(build([block("00000", each("65535", "99999"), 7)], moves).bytes())

@@ -3,6 +3,7 @@ import random
 import ./helpers { ask, block, move }
 import ./history { all_of, invent_days }
 import ./large_history { invent_large_days }
+import ../bench/counting { further_on }
 
 test "folding in each day gives the same bytes as building from scratch" (seed: u64) {
   days = invent_days(seed)
@@ -91,7 +92,7 @@ test "small folds into a large block give the same bytes as a build" (seed: u64)
   blocks = [block("0".repeat(digits), "9".repeat(digits), 1)]
   counts = [[3, 40, 520, 1100][rng.below(4)], 1, 5, 30]
   moves = List.filled_by(counts.sum(), _ => {
-    number = first.plus(rng.below(span)) else panic("it's in the block")
+    number = further_on(first, rng.below(span))
     porting.Move { number, carrier: u16(rng.below(5)), time: 0 }
   })
 
@@ -109,7 +110,7 @@ test "a fold across the change to wide ranks, and back" {
   first = Number.parse("0000000")
   blocks = [block("0000000", each("0199999", "0999999"), 1)]
   moves = List.filled_by(65_536, at => {
-    porting.Move { number: first.plus(3 * at) else panic("it's in the block"), carrier: 2, time: 0 }
+    porting.Move { number: further_on(first, 3 * at), carrier: 2, time: 0 }
   })
 
   (narrow, wide) = (build(blocks, moves[1..]), build(blocks, moves))

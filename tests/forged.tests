@@ -3,8 +3,8 @@
 
 import porting { Assignment, Move, Number, Table, build, open }
 import ./helpers { block, move, with_checksum_mended }
-import ./history { further_on }
 import ./plain_v1
+import ../bench/counting { further_on }
 
 const block_count = 1030
 

@@ -2,6 +2,7 @@
 
 import porting { Assignment, Carrier, Move, Number }
 import random
+import ../bench/counting { further_on }
 
 pub data Day { blocks: List<Assignment> = [], moves: List<Move> = [] }
 
@@ -134,10 +135,6 @@ fn invent_blocks(edit rng: random.Rng) -> List<(Assignment, Int)> {
 
   rng.shuffle(edit blocks)
   blocks
-}
-
-pub fn further_on(number: Number, steps: Int) -> Number {
-  number.plus(steps) else panic("there's room")
 }
 
 pub fn all_of(days: [Day]) -> Day {

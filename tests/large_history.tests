@@ -2,7 +2,8 @@
 
 import porting { Assignment, Move, Number }
 import random
-import ./history { Day, further_on }
+import ./history { Day }
+import ../bench/counting { further_on }
 
 type Inventor {
   rng: random.Rng,
