@@ -1,4 +1,5 @@
 import ./bits { offsets_below, padded }
+import ../tests/tampering { with_bit_flipped }
 
 fn check_round_trip(universe: Int, offsets: [Int]) {
   shape = Shape { universe, count: offsets.size }
@@ -51,8 +52,6 @@ test "a bitmap with any one bit flipped isn't sound" {
   var out = List<u8>()
   shape.write(List.filled_by(shape.count, index => 3 * index), edit out)
   for bit in 0..8 * out.size {
-    var bytes = padded(out)
-    bytes[bit / 8] ^= u8(1) << (bit % 8)
-    expect not shape.is_sound(bytes)
+    expect not shape.is_sound(with_bit_flipped(padded(out), bit))
   }
 }

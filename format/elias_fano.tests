@@ -1,4 +1,5 @@
 import ./bits { offsets_below, padded }
+import ../tests/tampering { with_bit_flipped }
 
 const largest_universe = 1_000_000_000_000_000_000
 
@@ -112,7 +113,7 @@ fn is_written_again(shape: Shape, bytes: [u8]) -> Bool {
 
 fn check_forgery(shape: Shape, written: [u8], flips: [Int]) {
   var bytes = padded(written), starts = List<Int>()
-  for bit in flips { bytes[bit / 8] ^= u8(1) << (bit % 8) }
+  for bit in flips { bytes = with_bit_flipped(bytes, bit) }
   expect shape.is_sound(bytes, edit starts) == is_written_again(shape, bytes)
 }
 

@@ -1,3 +1,5 @@
+import ../tests/tampering { with_lists }
+
 fn key_of(digits: Str) -> Key { Number.parse(digits).key }
 
 fn sample() -> Patch {
@@ -9,12 +11,6 @@ fn sample() -> Patch {
     added: BlockLists { firsts: [key_of("10")], lasts: [key_of("99")], defaults: [258] },
     moves: MoveLists { keys: [key_of("11"), key_of("000")], carriers: [7, 65_535] },
   }
-}
-
-// Returns the sample's header with these lists after it, and a correct checksum.
-fn with_lists(lists: [u8]) -> List<u8> {
-  rest = sample().bytes()[8..header_size] + lists
-  concat(["MPP", [u8(1)], crc.crc32c(0, rest).le_bytes(), rest])
 }
 
 test "a patch, worked by hand" {
@@ -53,13 +49,16 @@ test "other files and later versions are named as such" {
 
 test "lists that stop short or run on are malformed, even with a correct checksum" {
   lists = sample().bytes()[header_size..].list()
-  expect read(with_lists(lists)) == sample()
-  for size in 0..lists.size { expect read(with_lists(lists[..size])) fails :malformed }
-  expect read(with_lists(lists + [0])) fails :malformed
+  expect read(with_lists(sample().bytes(), lists)) == sample()
+  for size in 0..lists.size {
+    expect read(with_lists(sample().bytes(), lists[..size])) fails :malformed
+  }
+
+  expect read(with_lists(sample().bytes(), lists + [0])) fails :malformed
 }
 
 test "so is a block with no last number" {
-  expect read(with_lists([0, 1, 110, 0, 2, 1, 0])) fails :malformed
+  expect read(with_lists(sample().bytes(), [0, 1, 110, 0, 2, 1, 0])) fails :malformed
 }
 
 test "so is a count or a key that's out of range" {
@@ -67,5 +66,5 @@ test "so is a count or a key that's out of range" {
   withdrawn: List<u64> = each([vast, 10], [1 << 55, 10], [1, 9], [1, vast], [2, 10, vast])
   var lists = List<u8>()
   for field in withdrawn { leb128.put(edit lists, field) }
-  expect read(with_lists(lists + [0, 0, 0])) fails :malformed
+  expect read(with_lists(sample().bytes(), lists + [0, 0, 0])) fails :malformed
 }

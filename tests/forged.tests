@@ -2,8 +2,9 @@
 // more than the absence of a panic: an image is only accepted if a build would make the same bytes.
 
 import porting { Assignment, Move, Number, Table, build, open }
-import ./helpers { block, move, with_checksum_mended }
+import ./helpers { block, move }
 import ./plain_v1
+import ./tampering { with_bit_flipped, with_checksum_mended }
 import ../bench/counting { further_on }
 
 const block_count = 1030
@@ -64,9 +65,7 @@ fn built_again(table: Table) -> List<u8> {
 }
 
 fn opened_with_flip(bytes: [u8], bit: Int) -> Table? {
-  var forged = bytes.list()
-  forged[bit / 8] ^= u8(1) << (bit % 8)
-  open(with_checksum_mended(forged)) catch e {
+  open(with_checksum_mended(with_bit_flipped(bytes, bit))) catch e {
     expect e is :malformed
     none
   }

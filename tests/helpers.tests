@@ -1,4 +1,3 @@
-import crc
 import porting { Assignment, Carrier, Move, Number, Run, Table }
 
 pub fn block(first: Str, last: Str, carrier: Carrier) -> Assignment {
@@ -14,11 +13,6 @@ pub fn run(first: Str, last: Str, before: Carrier?, after: Carrier?) -> Run {
 }
 
 pub fn ask(table: Table, digits: Str) -> Carrier? { table.lookup(Number.parse(digits)) }
-
-pub fn with_checksum_mended(take bytes: List<u8>) -> List<u8> {
-  bytes.store_le32(4, crc.crc32c(0, bytes[8..]))
-  bytes
-}
 
 // One block of four-digit numbers with one move, for cases that are worked by hand.
 pub fn short_table() -> Table {

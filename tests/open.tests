@@ -1,8 +1,9 @@
 import codec
 import porting { Assignment, Move, Number, Table, build, open }
-import ./helpers { ask, block, move, with_checksum_mended }
+import ./helpers { ask, block, move }
 import ./history { all_of, invent_days }
 import ./plain_v1
+import ./tampering { with_bit_flipped, with_checksum_mended }
 
 type Version = one | two
 
@@ -95,19 +96,13 @@ test "an image that's cut short, extended or has any bit flipped is refused" {
   for size in 0..bytes.size { expect open(bytes[..size]) fails _ }
   expect open(bytes + [0]) fails :wrong_checksum
   for bit in 32..bytes.size * 8 {
-    var damaged = copy bytes
-    damaged[bit / 8] ^= u8(1) << (bit % 8)
-    expect open(damaged) fails :wrong_checksum
+    expect open(with_bit_flipped(bytes, bit)) fails :wrong_checksum
   }
 }
 
 test "an image with a flipped bit and a correct checksum can't cause a panic" {
   bytes = sample(each(Version.all))
-  for bit in 64..bytes.size * 8 {
-    var forged = copy bytes
-    forged[bit / 8] ^= u8(1) << (bit % 8)
-    check_forgery(forged)
-  }
+  for bit in 64..bytes.size * 8 { check_forgery(with_bit_flipped(bytes, bit)) }
 }
 
 test "nor can one with whole words changed" (version: Version, edits: List<(u16, u64)>, cut: u8?) {
@@ -140,8 +135,7 @@ test "nor can a forged image of larger blocks" (flips: List<u16>) {
   moves = values.map(value => move(value.zero_pad(4), u16(4 + value % 3), time: 1))
   var forged = build(blocks, moves).bytes().list()
   for flip in flips.first_items(2) {
-    bit = 64 + Int(flip) % (8 * forged.size - 64)
-    forged[bit / 8] ^= u8(1) << (bit % 8)
+    forged = with_bit_flipped(forged, 64 + Int(flip) % (8 * forged.size - 64))
   }
 
   table = open(with_checksum_mended(forged)) catch e {
@@ -177,9 +171,7 @@ test "a forged palette or body is only accepted if a build could have made it" {
   (palette_at, entries_at, bodies_at) = (32, 44, 68)
   for bit in 8 * palette_at..8 * bytes.size {
     if 8 * entries_at <= bit < 8 * bodies_at { continue }
-    var forged = copy bytes
-    forged[bit / 8] ^= u8(1) << (bit % 8)
-    table = open(with_checksum_mended(forged)) catch _ { continue }
+    table = open(with_checksum_mended(with_bit_flipped(bytes, bit))) catch _ { continue }
     expect table.bytes() == built_from_answers(table, blocks)
   }
 }

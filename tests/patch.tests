@@ -1,12 +1,13 @@
 import porting { Carrier, Move, PatchRefused, Table, build, open }
 import ./helpers {
   ask, block, first_blocks, first_moves, first_table, move, partly_withdrawn, reassigned, split,
-  with_checksum_mended, with_short_numbers, with_straggler, with_vast_block,
+  with_short_numbers, with_straggler, with_vast_block,
 }
 import ./history { all_of, invent_pair, invent_rebuild }
 import ./large_history { invent_large_days }
 import ./plain
 import ./plain_v1
+import ./tampering { with_bit_flipped, with_lists }
 
 fn patched(before: Table, after: Table) -> Table { before.apply(before.patch_to(after)) }
 
@@ -68,9 +69,7 @@ test "a damaged patch is refused as that, by any table" {
   }
 
   for bit in 0..8 * patch.size {
-    var damaged = copy patch
-    damaged[bit / 8] ^= u8(1) << (bit % 8)
-    expect table.apply(damaged) fails :damaged(_)
+    expect table.apply(with_bit_flipped(patch, bit)) fails :damaged(_)
   }
 }
 
@@ -152,9 +151,6 @@ test "a block that's added, withdrawn, split or reassigned costs by its moved nu
   expect patched(before, after).bytes() == after.bytes()
   expect patched(after, before).bytes() == before.bytes()
 }
-
-// Returns a patch with this one's header, but other lists. format/patch.stet describes them.
-fn with_lists(patch: [u8], lists: [u8]) -> List<u8> { with_checksum_mended(patch[..32] + lists) }
 
 // No number has the key 20. The lists give it to a block's first number, its last, and a move.
 test "a patch that adds or moves what's no number is only damaged to its old table" {

@@ -2,7 +2,8 @@
 
 import codec
 import porting { Table, build, open }
-import ./helpers { ask, block, move, short_table, with_checksum_mended }
+import ./helpers { ask, block, move, short_table }
+import ./tampering { with_checksum_mended }
 
 fn with_block_reassigned() -> Table {
   build([block("0000", "0999", 5)], [move("0123", 2, time: 100)])
