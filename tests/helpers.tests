@@ -1,4 +1,5 @@
 import porting { Assignment, Carrier, Move, Number, Run, Table }
+import ./plain_v1
 
 pub fn block(first: Str, last: Str, carrier: Carrier) -> Assignment {
   Assignment { first: Number.parse(first), last: Number.parse(last), carrier }
@@ -13,6 +14,32 @@ pub fn run(first: Str, last: Str, before: Carrier?, after: Carrier?) -> Run {
 }
 
 pub fn ask(table: Table, digits: Str) -> Carrier? { table.lookup(Number.parse(digits)) }
+
+pub type Version = one | two
+
+pub fn image_in(version: Version, blocks: [Assignment], moves: [Move]) -> List<u8> {
+  match version {
+    :one => plain_v1.image_of(blocks, moves)
+    :two => porting.build(blocks, moves).bytes()
+  }
+}
+
+// Has a block with no exceptions, a list and a bitmap, and in version 1, palettes of two sizes.
+pub fn sample_image(version: Version) -> List<u8> {
+  image_in(
+    version,
+    [block("00", "09", 1), block("100", "199", 2), block("200", "215", 3)],
+    [
+      move("107", 4, time: 1),
+      move("108", 5, time: 1),
+      move("190", 6, time: 1),
+      move("200", 1, time: 2),
+      move("203", 2, time: 2),
+      move("204", 2, time: 2),
+      move("215", 1, time: 3),
+    ],
+  )
+}
 
 // One block of four-digit numbers with one move, for cases that are worked by hand.
 pub fn short_table() -> Table {
