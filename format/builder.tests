@@ -20,7 +20,7 @@ test "cutting the work into sections doesn't change the image" (seed: u64) {
   }
 }
 
-test "the cuts don't change which move is late either" (seed: u64) {
+test "cutting the work into sections doesn't change which move is late" (seed: u64) {
   var base = writer.empty()
   for day in invent_untidy_days(seed) {
     check_every_grain(base, day)
@@ -63,7 +63,10 @@ test "large histories write both forms of a large block in each of the four ways
 
 fn number_near(offset: u8) -> Number { Number { key: 1000 + Int(offset) } }
 
-test "nor does it change which flaw is refused" (ranges: List<(u8, u8)>, strays: List<u8>) {
+test "cutting the work into sections doesn't change which flaw is refused" (
+  ranges: List<(u8, u8)>,
+  strays: List<u8>,
+) {
   blocks = ranges.first_items(5).map(((first, length)) => {
     last = u8(min(Int(first) + length % 16, 255))
     Assignment { first: number_near(first), last: number_near(last), carrier: 1 }

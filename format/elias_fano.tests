@@ -130,7 +130,11 @@ test "a list with flipped bits is sound only if it could have been written" {
   }
 }
 
-test "so is any list, with any bits flipped" (numbers: List<u64>, last: u16, flips: List<u16>) {
+test "any list, with any bits flipped, is sound only if it could have been written" (
+  numbers: List<u64>,
+  last: u16,
+  flips: List<u16>,
+) {
   universe = Int(last) + 1
   offsets = offsets_below(universe, numbers + [0])
   shape = Shape(universe, offsets.size)

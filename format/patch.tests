@@ -57,11 +57,11 @@ test "lists that stop short or run on are malformed, even with a correct checksu
   expect read(with_lists(sample().bytes(), lists + [0])) fails :malformed
 }
 
-test "so is a block with no last number" {
+test "a patch whose block has no last number is malformed" {
   expect read(with_lists(sample().bytes(), [0, 1, 110, 0, 2, 1, 0])) fails :malformed
 }
 
-test "so is a count or a key that's out of range" {
+test "a patch with a count or a key that's out of range is malformed" {
   vast = each(u64(2_000_000_000_000_000_000), u64(Int.max_value()), u64.max_value())
   withdrawn: List<u64> = each([vast, 10], [1 << 55, 10], [1, 9], [1, vast], [2, 10, vast])
   var lists = List<u8>()

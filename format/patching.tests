@@ -71,12 +71,12 @@ test "a forgery that makes a sound table is accepted" {
   expect apply(sample(), mended(patch, sample())).carrier_of(104) == 8
 }
 
-test "but not if it names another table" {
+test "a forgery is refused if it names a table that it doesn't make" {
   patch = forged(sample(), [], [], [(104, 8)])
   expect apply(sample(), patch.bytes()) fails :damaged(:malformed)
 }
 
-test "nor if a build would refuse its blocks or moves" {
+test "a forgery is refused if a build would refuse its blocks or moves" {
   patch = each(
     forged(sample(), [], [(109, 109, 1)], []),
     forged(sample(), [], [(130, 140, 1), (140, 150, 1)], []),
@@ -90,13 +90,13 @@ test "nor if a build would refuse its blocks or moves" {
 }
 
 // No number's key starts with any digit but 1.
-test "nor if a block has keys that are no number's" {
+test "a forgery is refused if a block has keys that are no number's" {
   (first, last) = each((20, 99), (195, 205), (10.pow(17), vast_first - 1))
   patch = forged(sample(), [], [(first, last, 1)], [])
   expect apply(sample(), mended(patch, sample())) fails :damaged(:malformed)
 }
 
-test "nor if it leaves a time and no blocks" {
+test "a forgery is refused if it leaves a time and no blocks" {
   patch = forged(sample(), [100, 110, vast_first], [], [])
   expect apply(sample(), mended(patch, sample())) fails :damaged(:malformed)
   expect apply(sample(), mended(Patch { ..patch, newest_move: 0 }, sample())).block_count() == 0
@@ -126,7 +126,7 @@ test "a patch with any byte of its lists forged is refused, or gives a table tha
 }
 
 // Its keys are at the edges of blocks and of lengths, and may repeat.
-test "so is one that's made up" (seed: u64, time: u64) {
+test "a made-up patch is refused, or gives a table that opens" (seed: u64, time: u64) {
   var rng = random.new(i128(seed))
   edges = [10, 19, 100, 109, 110, 125, 126, 199, 999, 10.pow(17), vast_first, vast_last - 1]
   lists = List.filled_by(4, _ => {

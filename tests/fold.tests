@@ -15,7 +15,7 @@ test "folding in each day gives the same bytes as building from scratch" (seed: 
   }
 }
 
-test "so does folding into a table of many blocks, some of them vast" (seed: u64) {
+test "folding into a table of many blocks, some of them vast, gives a build's bytes" (seed: u64) {
   set_time_limit(120s)
   days = invent_large_days(seed)
   var table = build([], [])

@@ -100,7 +100,7 @@ test "no block goes unchecked" {
   }
 }
 
-test "nor does one of version 1, where its runs meet" {
+test "no block of version 1 goes unchecked where two runs of checks meet" {
   set_time_limit(120s)
   (blocks, moves) = many_blocks()
   bytes = plain_v1.image_of(blocks, moves)
@@ -140,7 +140,11 @@ test "an image with a flipped bit and a correct checksum can't cause a panic" {
   for bit in 64..bytes.size * 8 { check_forgery(with_bit_flipped(bytes, bit)) }
 }
 
-test "nor can one with whole words changed" (version: Version, edits: List<(u16, u64)>, cut: u8?) {
+test "a forged image with whole words changed can't cause a panic" (
+  version: Version,
+  edits: List<(u16, u64)>,
+  cut: u8?,
+) {
   var forged = sample_image(version)
   for (at, word) in edits.first_items(3) {
     forged.store_le64(8 + Int(at) % (forged.size - 15), word)
@@ -164,7 +168,7 @@ test "blocks that overlap, or run past the last number of their length, are refu
 }
 
 // These blocks have marks, mids, crowded groups and a carrier that nearly has the most numbers.
-test "nor can a forged image of larger blocks" (flips: List<u16>) {
+test "a forged image of larger blocks can't cause a panic" (flips: List<u16>) {
   blocks = [block("0000", "5999", 1), block("6000", "6599", 2), block("7000", "9999", 3)]
   values = List.filled_by(520, at => 3 * at) + List.filled_by(400, at => 6000 + at) + [7000, 9000]
   moves = values.map(value => move(value.zero_pad(4), u16(4 + value % 3), time: 1))

@@ -112,7 +112,7 @@ test "folds and merges give the bytes of a build from the edited history" (seed:
   check_days(invent_days(seed), _ => invent_merge(edit rng))
 }
 
-test "so they do in large tables" {
+test "in large tables, folds and merges give the bytes of a build from the edited history" {
   seed = each(0..8)
   var rng = random.new(i128(seed))
   check_days(invent_large_days(u64(seed)), all => {

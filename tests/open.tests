@@ -33,7 +33,7 @@ test "bytes that version 1 of the package wrote still open" {
 }
 
 // The plain writer can't spell out a block this large, where a list's low bits are at their limit.
-test "so does the largest block, as version 1 wrote it" {
+test "the largest block, as version 1 wrote it, still opens" {
   hex = "4d504e015b24efc801000000000000000100000000000000"
     + "0200030000058000000000000000004ef330a64b9bb6ffff63a7b3b6e002"
     + "000064a7b3b6e00d000064a7b3b6e00d18000000000001000300000000000200"

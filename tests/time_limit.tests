@@ -35,7 +35,7 @@ test "the first move listed that's beyond the limit is named, even after a late 
   expect first_table().fold([], moves, time_limit: 300) fails :future(named) and named == moves[1]
 }
 
-test "so it is in a list that's searched on several cores" {
+test "the first move beyond the limit is named in a list that's searched on several cores" {
   moves = List.filled_by(200_000, at => move("07700900123", 4, u64(at)))
   expect build(first_blocks(), moves, time_limit: 123_456) fails :future(named)
     and named.time == 123_457
