@@ -42,8 +42,6 @@ None.
 - An image that has no blocks, but has a time for its newest move, is refused as malformed.
 - Images are written in version 2, which the package that wrote version 1 can't open. So partners
   have to upgrade before whoever builds.
-- Images and patches have no signature, since partners get them by a channel that they trust. One
-  that's changed on purpose, with its checksums mended, can be accepted and give other carriers.
 - If a table is rolled back to the bytes that it had, a patch from those bytes applies again.
 - A forged patch whose flaw only shows as it's applied is `damaged` to its old table, and is the
   `wrong_table` or `already_applied` to others.

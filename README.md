@@ -1,11 +1,15 @@
 # porting
-Says which carrier serves a phone number, even if its owner has switched and kept the number. Block
-assignments and moves go in, and a compact image comes out, which lookups read in place. Each block
-is stored as its commonest carrier and its exceptions, which are an Elias-Fano list or a bitmap,
-whichever is smaller. A day's changes can be folded into a fresh image, and partners can be sent a
-small patch in place of all of it.
+This package says which carrier serves a phone number, even if its owner has switched carrier and
+kept the number.
 
-Add it to your program with `stet add PATH_TO_THIS_FOLDER telecom/porting`, and then:
+You give it the *blocks* of numbers that were assigned to each carrier, and the *moves* of single
+numbers since then. It makes a *table*, whose bytes are a compact *image* that lookups read in place.
+Usually one program, the builder, makes the table and folds in each day's moves. Its partners get the
+image, or a small patch to the one that they have, and look numbers up.
+
+## Getting started
+Add the package to your program with `stet add PATH_TO_THIS_FOLDER telecom/porting`. This program
+builds a table, folds in a later move, opens the image as a partner would, and looks up a number:
 
 ```stet
 import telecom/porting { Assignment, Move, Number }
@@ -35,88 +39,74 @@ fn main() {
 }
 ```
 
-demo/main.stet is a longer example, which `stet build demo/main.stet -o tmp/demo && tmp/demo` builds
-and runs.
+`stet run` prints "07700900123 is with carrier 3". There's a longer example in demo/main.stet, which
+`stet build demo/main.stet -o tmp/demo && tmp/demo` builds and runs.
 
-To ship your program, run `stet release`. You write no proofs, and you can add an archive from
-`stet publish` in place of this folder. On four cores, a first release takes about half a minute. If
-you put a claim on a function that uses a table, the release proves this package's claims too, and
-the first takes about three minutes. Later ones take seconds.
+A carrier is an id from 0 to 65,535. A block is any range of numbers of one length. A move's time is
+a u64 in a unit of your choice. A number has the carrier of its *deciding* move, which is the one with
+the greatest time, or of two at one time, the one that's listed or folded in later. A number that
+never moved has its block's carrier, and one that's in no block has none.
+
+It's proved that lookups give those answers, and that a fold which is accepted gives the same bytes as
+building from scratch. It's only tested that building and folding don't panic, and that damaged bytes
+are refused. [What's proved](#whats-proved) and [What's only tested](#whats-only-tested) have the
+full lists.
+
+## The calls
+No call changes a table. Those that make a change return a fresh one.
 
 | Call | What it does |
 |-|-|
 | `Number.parse(digits)` | Reads 1 to 18 digits, with no + or spaces. 0123 and 123 are different numbers. |
 | `number.plus(steps)` | Counts on from a number, or returns none if that would change its length. |
-| `build(assignments, moves, time_limit)` | Makes a table. Both lists can be in any order. |
+| `build(assignments, moves, time_limit)` | Makes a table. Both lists can be in any order, and the limit is optional. |
+| `table.fold(assignments, moves, time_limit)` | Adds new blocks and moves. |
 | `table.lookup(number)` | Returns the number's carrier, or none if it's unassigned. |
 | `table.lookup_all(numbers)` | Does that for many numbers, several times as fast on a large table. |
-| `table.fold(assignments, moves, time_limit)` | Returns a fresh table that also has these new blocks and moves. |
-| `table.merge(old_carrier, new_carrier)` | Returns a fresh table in which the old carrier's numbers have the new one. It's never refused. |
-| `table.patch_to(other)` | Returns the bytes of a patch that turns this table into the other. It's never refused. |
-| `table.apply(patch)` | Returns a fresh table with the bytes of the patch's new one, or fails with `PatchRefused`. |
-| `table.changes_to(other)` | Lists the numbers whose lookups differ, as runs. |
+| `table.bytes()` | Returns the image, to save or send. |
+| `open(bytes)` | Checks all of an image and makes it a table, or fails with `Damaged`. Do it once, and not for each lookup. It converts an image of version 1 to version 2. |
 | `table.newest_move_time()` | Returns the time of the newest move, or 0 if there's none. |
-| `table.bytes()` | Returns the image, to save or send. format/layout.stet describes it. |
-| `open(bytes)` | Checks all of an image and keeps it, or fails with `Damaged`. Do it once, and not for each lookup. An image of version 1 is converted to version 2. |
+| `table.patch_to(other)` | Returns the bytes of a patch that turns this table into the other. It's never refused. |
+| `table.apply(patch)` | Returns the patch's new table, or fails with `PatchRefused`. |
+| `table.changes_to(other)` | Lists the numbers whose lookups differ, as runs. |
+| `table.merge(old_carrier, new_carrier)` | Gives the old carrier's numbers to the new one. It's never refused. |
 
-A carrier is an id from 0 to 65,535. A block is any range of numbers of one length. A move's time is
-a u64 in a unit of your choice. The move with the greatest time wins, and of two at one time, the one
-that's listed or folded in later.
-
-`time_limit` is the latest time to believe, in the same unit. It judges only that call's moves, and
-isn't kept in the image. Without it any time is believed, and one that's far in the future makes
-later real moves `late` until you correct it, build from scratch and send partners a patch.
-
-A time that's ahead but within the limit does that too. If the limit allows an hour, one move that's
-stamped an hour ahead makes that hour's real moves `late`, and their folds are refused. So pass a
-limit that's no later than the moment when the moves were collected.
-
-A fold takes old moves too, such as a new block's past moves, or a day's moves for a second time.
-Only a number's deciding move can be late, which is the one that wins among its moves in that fold.
-
-But a table can't tell a repeat from a new move. If a number has since moved again with the same time,
-repeating the earlier day can silently undo that, as the move that's folded in later wins a tie. So
-give a number's successive moves different times, and such a repeat is refused as `late`. Dates
-aren't enough if there are several folds a day.
-
-`build` and `fold` take all of their input or none. They fail with a `Refused`, which is one of:
+## When input is refused
+`build` and `fold` take all of their input or none. They fail with a `Refused`, which is one of these:
 
 | Case | Why |
 |-|-|
-| `future` | A move's time is greater than `time_limit`. It names the first such move listed, and comes before any other refusal. |
 | `not_a_block` | An assignment runs backward, or its ends have different lengths. |
 | `assigned_twice` | Two blocks overlap. |
 | `unassigned` | A move's number isn't in any block. |
-| `late` | A number's deciding move is older than the table's newest, and the table already gives that number another carrier. The image can't say whether it has moved since, so build from scratch. It names the first such move listed. |
+| `late` | A move is older than the table's newest, and would change a number that the table already has. |
+| `future` | A move's time is greater than `time_limit`. |
 
-## Merging carriers
-When one carrier buys another, or is given a new id, `table.merge(2, 9)` returns a table in which
-each number of carrier 2 has carrier 9, whether it had 2 from its block or from a move. That needs no
-history, so a partner can do it too, and gets the same bytes as the builder. The new carrier may have
-numbers already. The blocks and `newest_move_time` stay as they were, and if the two carriers are the
-same, or no number has the old one, so do the bytes.
+### Late moves
+A table keeps the time of its newest move, but not the time of each. So when a fold brings an older
+move, the table can't tell whether that number has moved again since. If the move decides its number's
+carrier in that fold, and the table gives the number another, the fold is refused as `late`. To take
+such a move, build from scratch with all the blocks and moves, and send partners a patch.
 
-A patch only fits the table that it was made from. So a partner has to merge at the same point among
-the patches as the builder did:
-1. The builder sends a patch that leads to its last table before the merge.
-2. The builder merges, and tells partners the two ids, and which patch the merge follows. It makes
-   its next patch from the merged table.
-3. A partner applies each patch up to that one, then merges, and then applies the later ones.
+Other old moves are accepted. So a new block can come with its past moves, and a day's moves can be
+folded in for a second time.
 
-A partner who merges earlier or later finds that the next patch is the `wrong_table`. That refusal
-changes nothing. If you skipped the merge, make it now, and apply the patch again. If you merged too
-early, don't try to merge back, which would also take any numbers that the new carrier had before.
-Open an image that you saved before the merge and follow step 3, or fetch the builder's whole image.
+### Choosing times
+**Pass a time limit that's no later than the moment when the moves were collected.** The limit is the
+latest time to believe, in the same unit as the moves. It judges only that call's moves, and without
+it any time is believed. A move that's stamped ahead makes real moves `late` until that time comes, or
+until you correct it and build from scratch. So if the limit allows an hour ahead, one bad move can
+stop the folds for an hour.
 
-The table doesn't remember a merge, and a later block or move may use the old id again. So change the
-id in any earlier input that you use again:
-- A build from the unedited history brings the old carrier back.
-- If a day from before the merge is folded in again, a deciding move to the old id is `late`. If it's
-  as new as the table's newest, it's accepted, and gives its number the old id again.
+**Give a number's successive moves different times.** A table can't tell a repeat from a new move. If
+a number has moved twice with the same time, repeating the earlier day silently undoes the later move.
+With different times, that repeat is refused as `late`. Dates aren't enough if there are several
+folds a day.
 
 ## Patches, and what changed
-A straggler, or a block that's withdrawn, reassigned or split, takes a build from scratch. The
-builder can check what that changed, and send partners just the difference:
+A fold only adds blocks and moves. Withdrawing, reassigning or splitting a block takes a build from
+scratch. However the builder made its new table, it can check what changed, and send partners just
+the difference:
 
 ```stet
 import telecom/porting { Assignment, Carrier, Move, Number }
@@ -147,6 +137,10 @@ fn main() {
 }
 ```
 
+A `Run` has its `first` and `last` number, and the carrier `before` and `after`, which is none for an
+unassigned number. Runs are in order of length and then of value. Each is as long as it can be, even
+across the edges of blocks. A difference only in times, or in where blocks are cut, lists nothing.
+
 The patched table has the new one's blocks and newest time, even if that time is earlier. A patch
 takes no time limit and is never late. It's taken whole, or refused with the first of these that
 fits, where two tables are the same if their bytes are:
@@ -157,14 +151,46 @@ fits, where two tables are the same if their bytes are:
 | `already_applied` | This table is the patch's new one, and isn't its old one. |
 | `wrong_table` | This table is neither. Apply the patches that were missed, or fetch the whole image. |
 
-format/patch.stet describes a patch's bytes. Its checksums catch accidents, and don't show who
-made it.
+Images and patches have checksums, which catch accidents, but no signature. One that's changed on
+purpose, with its checksums mended, can be accepted and give other carriers. So send them by a channel
+that you trust.
 
-A `Run` has its `first` and `last` number, and the carrier `before` and `after`, which is none for an
-unassigned number. Runs are in order of length and then of value. Each is as long as it can be, even
-across the edges of blocks. A difference only in times, or in where blocks are cut, lists nothing.
+## Merging carriers
+When one carrier buys another, or is given a new id, `table.merge(2, 9)` gives carrier 9 each number
+of carrier 2, whether it had 2 from its block or from a move. The new carrier may have numbers
+already. The blocks and `newest_move_time` stay as they were, and if the two carriers are the same, or
+no number has the old one, so do the bytes.
+
+A merge needs no history, so a partner can make it too, and gets the same bytes as the builder. But a
+patch only fits the table that it was made from. So a partner has to merge at the same point among
+the patches as the builder did:
+1. The builder sends a patch that leads to its last table before the merge.
+2. The builder merges, and tells partners the two ids, and which patch the merge follows. It makes
+   its next patch from the merged table.
+3. A partner applies each patch up to that one, then merges, and then applies the later ones.
+
+A partner who merges earlier or later finds that the next patch is the `wrong_table`. That refusal
+changes nothing. If you skipped the merge, make it now, and apply the patch again. If you merged too
+early, don't try to merge back, which would also take any numbers that the new carrier had before.
+Open an image that you saved before the merge and follow step 3, or fetch the builder's whole image.
+
+The table doesn't remember a merge, and a later block or move may use the old id again. So change the
+id in any earlier input that you use again:
+- A build from the unedited history brings the old carrier back.
+- If a day from before the merge is folded in again, a deciding move to the old id is `late`. If it's
+  as new as the table's newest, it's accepted, and gives its number the old id again.
+
+## Releasing your program
+To ship your program, run `stet release`. You write no proofs, and you can add an archive from
+`stet publish` in place of this folder. On four cores, a first release takes about half a minute. If
+you put a claim on a function that uses a table, the release proves this package's claims too, and
+the first takes about three minutes. Later ones take seconds.
 
 ## Speed and size
+An image stores each block as its commonest carrier and its exceptions, which are an Elias-Fano list
+or a bitmap, whichever is smaller. format/layout.stet describes an image's bytes, and
+format/patch.stet a patch's.
+
 bench/month.stet builds a table from 200,000 blocks and 20 million moves. Then for each of 30 days it
 folds in 100,000 moves, opens the fresh image, and looks up 2 million numbers from their text. These
 times are from four cores of a shared 2.1 GHz Xeon, and vary by a fifth from run to run.
@@ -180,13 +206,13 @@ times are from four cores of a shared 2.1 GHz Xeon, and vary by a fifth from run
 | `Number.parse` and `lookup` | 150 ns, mostly waiting for memory |
 | `Number.parse` and `lookup_all` | 30 ns a number, in batches of 1,000 |
 
-`build`, `fold`, `open` and `lookup_all` use every idle core, and give the same answers on any number
-of them. Beside its image, a table keeps a search index of about four bytes for each block. A fold
-that brings in a new carrier, or takes the last number from one, has to write every block again,
-which takes several times as long. bench/main.stet times some other shapes of table.
+`lookup_all` and the calls that make or compare tables use every idle core, and give the same answers
+on any number of them. Beside its image, a table keeps a search index of about four bytes for each
+block. A fold that brings in a new carrier, or takes the last number from one, has to write every
+block again, which takes several times as long. bench/main.stet times some other shapes of table.
 
-test/patch_and_merge.stet patches that table by a day of 100,000 moves and 20 new blocks. `build` took
-400 ms in the same run, and these three calls use every idle core too.
+test/patch_and_merge.stet patches that table by a day of 100,000 moves and 20 new blocks. `build`
+took 400 ms in the same run.
 
 | The day | The patch | `patch_to` | `apply` | `changes_to` |
 |-|-|-|-|-|
@@ -200,9 +226,9 @@ that's added, split or reassigned costs about that for each of its exceptions, h
 it spans.
 
 The same script merges that table's carriers. `merge` takes about 60 ms, where `build` took 320 ms in
-the same run. It writes every block again, on every idle core, so that's the same for a large carrier
-as for a small one. If it has nothing to change, it only copies the table. A patch for the largest
-carrier's merge is 11 MB, so it's cheaper for partners to make the call themselves.
+the same run. It writes every block again, so that's the same for a large carrier as for a small one.
+If it has nothing to change, it only copies the table. A patch for the largest carrier's merge is
+11 MB, so it's cheaper for partners to make the call themselves.
 
 Some shapes cost more:
 - A patch that adds or reassigns every block is larger than the image: 52 MB against 34 MB. It takes
@@ -224,9 +250,8 @@ A *built* table here is one that came from `build`, and then any number of folds
 with the same bytes counts too, such as a copy that was opened or made by a patch.
 
 **Answers**
-- After `build`, a number has the carrier of its move with the greatest time, and of two at one time,
-  the one that's listed later. If it never moved it has its block's, and if it's in none of the
-  assignments it has no carrier.
+- After `build`, a number has the carrier of its deciding move. If it never moved it has its block's,
+  and if it's in none of the assignments it has no carrier.
 - After `fold`, the same is true of the new blocks and moves, and each other number has the answer
   that it had. `newest_move_time` is the greatest time so far.
 - After `merge`, each number that had the old carrier has the new one, and every other number has the
@@ -274,20 +299,21 @@ with the same bytes counts too, such as a copy that was opened or made by a patc
 - That a patched table would open is checked on every call, since `apply` ends by opening it.
 
 ## What's only tested
+These have tests, but no proof:
 - That `build` and `fold` don't panic, and that any call ends. The proofs above would allow a build
   that panicked. Their tests compare answers and whole images with tests/plain.tests, which is a
   slow, separate version. Its invented histories include tables of many blocks, days with old
   moves, and large blocks that a fold writes in each of its four ways.
 - That `merge` doesn't panic. tests/merge.tests compares its images with the plain version's, and with
-  builds from an edited history. test/patch_and_merge.stet checks that it takes at most three times as long as
-  a build.
-- Which of the other three refusals is given, and which block, number or move it names.
+  builds from an edited history.
+- Which of `not_a_block`, `assigned_twice` and `unassigned` is given, and which block, number or move
+  it names.
 - That `open` accepts each image that a build makes, and no other, and that `apply` accepts each patch
   that was made for its table. The proofs would allow both to refuse everything as malformed, and
   `open` to accept a sound image that's laid out wastefully.
 - That an image or a patch which was changed by accident is refused, and so is a patch for another
   table. The proofs show that the checksum (a CRC-32C) and the fingerprint (a CRC-64) are compared, but
-  not that they're worked out rightly or cover every byte. Neither shows who made the bytes.
+  not that they're worked out rightly or cover every byte.
 - That the rest of `open` can't panic: the checksum, making the search index, and reading version 1.
   tests/forged.tests flips bits in small images, and in large ones where two runs of checks meet.
 - That an image of version 1 opens as the same table. It's only proved to become a sound one.
@@ -297,15 +323,15 @@ with the same bytes counts too, such as a copy that was opened or made by a patc
   numbers, copies the blocks that stay, folds in the others and the moves, and opens the result.
   format/patching.tests gives it forged patches with both checksums mended.
 - That a run keeps to one length. tests/changes.tests compares the runs with the plain version's.
-- A patch's size, and the time that its calls take, by tests/patch.tests and test/patch_and_merge.stet.
 - That `Number.parse` and `plus` don't panic, and that a number prints as the digits that it came from.
-- test/full_size.stet builds, opens and folds five million moves on several cores, and checks the
-  answers against a Map. It also checks that repeating a day takes at most four times as long.
+- That the built program gives the right answers on several cores. test/full_size.stet builds, opens
+  and folds five million moves, and checks the answers against a Map.
+- How large a patch is, and how long calls take. tests/patch.tests, test/patch_and_merge.stet and
+  test/full_size.stet check those against the limits in NOTES.md.
 - How much memory a call takes. test/memory.stet limits it for a million blocks, with few carriers and
   with all of them.
 - That a program which adds the package can be released. slow/release.sh releases both examples above
-  and a program that makes every call, and checks that publishing doesn't warn. It takes five to ten
-  minutes, so the gate leaves it out. Run it after you change a proof, as an importer's are stricter.
+  and a program that makes every call, and checks that publishing doesn't warn.
 
 Indexes and sums that the compiler can't prove safe are checked at run time. So are a few `require`
 lines, such as that the search index is given rising keys.
