@@ -104,8 +104,9 @@ fn moves_between(before: Image, after: Image) -> MoveLists {
   claim are_moves_for(result, before, after, 0, after.blocks.size)
 
   portions = portions_of(after.block_count())
-  sections =
-    parallel.map(portions, portion => moves_among(before, after, portion.start, portion.end))
+  sections = parallel.filled_by(portions.size, at => {
+    moves_among(before, after, portions[at].start, portions[at].end)
+  })
 
   var moves = MoveLists {}
   for at, section in sections {

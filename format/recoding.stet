@@ -20,7 +20,8 @@ internal fn recoded(base: Image, carriers: [Carrier], palette: Palette) -> Image
   claim result.palette == palette.carriers and result.is_packed(base.newest_move())
 
   portions = portions_of(base.block_count())
-  sections = parallel.map(portions, portion => recoded_section(base, carriers, palette, portion))
+  sections =
+    parallel.filled_by(portions.size, at => recoded_section(base, carriers, palette, portions[at]))
   proof portions_are_alike(
     sections, portions, palette.carriers, base.blocks, carriers, sections.size,
   )

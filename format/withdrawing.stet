@@ -25,7 +25,8 @@ internal fn without(base: Image, firsts: [Key], newest_move: u64) -> Image {
 
   palette = Palette(base.carriers())
   portions = portions_of(base.block_count())
-  sections = parallel.map(portions, portion => section_without(base, firsts, palette, portion))
+  sections =
+    parallel.filled_by(portions.size, at => section_without(base, firsts, palette, portions[at]))
   proof others_join(sections, portions, base.blocks, firsts, sections.size)
   proof others_are_apart(base.blocks, firsts)
   writer.join(sections, palette, newest_move)

@@ -46,15 +46,17 @@ pub fn converted(bytes: [u8]) -> Image? {
   if entries.is_empty() and newest_move != 0 { return none }
 
   portions = portions_of(entries.size)
-  verdicts =
-    parallel.map(portions, portion => are_sound(entries[portion.start..portion.end], bytes))
+  verdicts = parallel.filled_by(portions.size, at => {
+    are_sound(entries[portions[at].start..portions[at].end], bytes)
+  })
+
   if verdicts.has(false) { return none }
 
   palette = palette_of(entries, bytes)
-  sections = parallel.map(
-    portions,
-    portion => converted_section(entries[portion.start..portion.end], bytes, palette),
-  )
+  sections = parallel.filled_by(portions.size, at => {
+    converted_section(entries[portions[at].start..portions[at].end], bytes, palette)
+  })
+
   proof sections_join(sections, portions, entries, sections.size)
   recoding.without_spare_carriers(writer.join(sections, palette, newest_move))
 }
