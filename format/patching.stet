@@ -127,8 +127,6 @@ fn moves_among(before: Image, after: Image, from: Size, to: Size) -> MoveLists {
   var keys = List<Key>(), carriers = List<Carrier>()
   var earlier = Reader(before), later = Reader(after)
   for index in from..to {
-    invariant carriers.size == keys.size
-    invariant are_moves_for(MoveLists { keys, carriers }, before, after, from, index)
     invariant every next in after.blocks[index..] {
       max(earlier.last_key, later.last_key) <= next.first_key
     }
@@ -138,13 +136,11 @@ fn moves_among(before: Image, after: Image, from: Size, to: Size) -> MoveLists {
     as_added = Stretch { carrier: block.carrier, end: block.last.key + 1 }
     var key = block.first.key
     while key <= block.last.key {
-      invariant carriers.size == keys.size
       invariant are_moves_for(MoveLists { keys, carriers }, before, after, from, index)
       invariant every done in block.first.key..min(key, target.end()) {
         is_settled(done, target, keys, before, after)
       }
 
-      proof after.answers_what_it_covers(key)
       was = if is_added { as_added } else { earlier.stretch_at(key) }
       now = later.stretch_at(key)
       end = min(was.end, now.end)

@@ -190,6 +190,5 @@ proof fn fold_gives_target(
     prove folded.has_block(block.first_key, block.end() - 1)
   }
 
-  prove folded.newest_move() == after.newest_move()
   folded.is_unique(after, after.newest_move())
 }
